@@ -1,0 +1,109 @@
+// Assembles statements from lines, however they're typed or pasted.
+
+import ./tokens { Kind, Lexer, Token }
+
+// What psql would act on in one go: SQL as far as its semicolon, or as far as the end of a line
+// that has a backslash command. The text runs from the first token to the last, and the tokens'
+// places count from its start.
+pub data Statement { text: Text, tokens: List<Token> }
+
+pub fn Statement.kinds(self) -> List<Kind> { @tokens.map(token => token.kind) }
+
+pub type Assembler {
+  text: Text = "",
+  lexer: Lexer = Lexer.new(),
+  used: Size = 0,            // how much of the text has been given out as statements
+  tokens: List<Token> = [],  // those of the unfinished statement
+  parentheses: Size = 0,
+  blocks: Size = 0,  // how many BEGINs and CASEs are open in a routine's body
+}
+
+pub fn Assembler.new() -> Assembler { Assembler {} }
+
+// Adds a line or several, and a line break after them.
+pub fn Assembler.add(edit self, lines: Str) {
+  if @used == @text.size { self = Assembler.new() }
+
+  // A server ends a comment at a lone CR, and so does a console's line editor.
+  @text.add(lines.replace("\r\n", "\n").replace("\r", "\n"))
+  @text.add("\n")
+}
+
+// Returns the next complete statement. Empty statements are skipped, and so are comments between
+// statements.
+pub fn Assembler.next(edit self) -> Statement? {
+  while @lexer.next(@text) is some(token) {
+    if @tokens.is_empty() and token.kind is :symbol(';') { continue }
+    @track_nesting(token.kind)
+    is_last = @is_ended_by(token)
+    @tokens.push(token)
+    if is_last { return @finish_statement() }
+  }
+
+  if @continuation_mark() is none { @used = @text.size }
+  none
+}
+
+// Returns what psql's prompt would show for the unfinished statement, or none if there isn't one.
+pub fn Assembler.continuation_mark(self) -> Char? {
+  match @lexer.opening {
+    some(:string | :escape_string) => '\''
+    some(:quoted_name) => '"'
+    some(:dollar_quote(_)) => '$'
+    some(:comment(_)) => '*'
+    none if @parentheses > 0 => '('
+    none => if @tokens.is_empty() { none } else { '-' }
+  }
+}
+
+// Removes and returns all the text that hasn't been given out as statements.
+pub fn Assembler.take_rest(edit self) -> Text {
+  rest = copy @text[@used..]
+  self = Assembler.new()
+  rest
+}
+
+fn Assembler.track_nesting(edit self, kind: Kind) {
+  match kind {
+    :symbol('(') => @parentheses += 1
+    :symbol(')') if @parentheses > 0 => @parentheses -= 1
+    :word(word) if @parentheses == 0 and creates_routine(@tokens) => {
+      if word == "begin" or (word == "case" and @blocks > 0) { @blocks += 1 }
+      if word == "end" and @blocks > 0 { @blocks -= 1 }
+    }
+    else => {}
+  }
+}
+
+// Only a routine can have semicolons in an unquoted body, as in BEGIN ATOMIC … END.
+fn creates_routine(tokens: [Token]) -> Bool {
+  if tokens.first()?.kind is not some(:word("create")) { return false }
+  at = if tokens.get(1)?.kind is some(:word("or")) { 3 } else { 1 }
+  tokens.get(at)?.kind is some(:word("function" | "procedure"))
+}
+
+fn Assembler.is_ended_by(self, token: Token) -> Bool {
+  match token.kind {
+    :symbol(';') => @parentheses == 0 and @blocks == 0
+    :command(_) => true
+
+    // psql takes these as commands when they're alone on a line.
+    :word("help" | "quit" | "exit") =>
+      @tokens.is_empty() and @text[token.end..].cut('\n').0.is_blank()
+    else => false
+  }
+}
+
+fn Assembler.finish_statement(edit self) -> Statement {
+  var tokens = replace(edit @tokens, [])
+  start = tokens[0].start
+  @used = @lexer.position
+  @parentheses = 0
+  @blocks = 0
+  for edit token in tokens {
+    token.start -= start
+    token.end -= start
+  }
+
+  Statement { text: @text[start..@used], tokens }
+}
