@@ -1,0 +1,83 @@
+// Finds the functions that a statement calls. Any function may change data, even in a SELECT, so
+// we only rely on those that are built in and known not to, and those that the user vouches for.
+
+import ./syntax { keyword_at }
+import ./tokens { Kind }
+
+fn word_set(words: Str) -> Set<Text> { Set.of(words.words().map(word => copy word)) }
+
+// Words that can come before a parenthesis without being a call.
+const syntax_words = word_set("""
+  all and any array as between by case cast conflict cube distinct else except exists filter from
+  group grouping having ilike in intersect join lateral like limit materialized not offset on or
+  over rollup row select set sets some then to union using values varying when where zone
+  """)
+
+// Built-in functions that change nothing, and give the same answer from one moment to the next.
+const steady = word_set("""
+  abs age array_agg array_append array_cat array_length array_position array_remove array_to_string
+  ascii avg bool_and bool_or btrim cardinality ceil ceiling char_length chr coalesce concat
+  concat_ws count cume_dist current_database current_schema current_setting date date_bin date_part
+  date_trunc decode dense_rank div encode every exp extract first_value floor format format_type
+  generate_series greatest initcap json_agg json_array_elements json_array_length json_build_array
+  json_build_object json_each json_object_agg json_typeof jsonb_agg jsonb_array_elements
+  jsonb_array_elements_text jsonb_array_length jsonb_build_array jsonb_build_object jsonb_each
+  jsonb_each_text jsonb_extract_path jsonb_extract_path_text jsonb_object_agg jsonb_object_keys
+  jsonb_path_exists jsonb_path_query jsonb_pretty jsonb_set jsonb_strip_nulls jsonb_typeof lag
+  last_value lead least left length ln log lower lpad ltrim make_date make_interval make_timestamp
+  max md5 min mod mode now nth_value ntile nullif octet_length overlay percent_rank percentile_cont
+  percentile_disc pg_backend_pid pg_blocking_pids pg_column_size pg_database_size pg_get_indexdef
+  pg_get_viewdef pg_indexes_size pg_is_in_recovery pg_relation_size pg_size_pretty pg_table_size
+  pg_total_relation_size pg_typeof position power quote_ident quote_literal rank regexp_match
+  regexp_matches regexp_replace regexp_split_to_array regexp_split_to_table repeat replace reverse
+  right round row_number row_to_json rpad rtrim sha256 sign split_part sqrt starts_with stddev
+  string_agg string_to_array strpos substr substring sum timezone to_char to_date to_json to_jsonb
+  to_number to_timestamp to_tsquery to_tsvector translate trim trunc unnest upper variance version
+  width_bucket
+  """)
+
+// Built-in functions that change no rows, but that a count can't stand in for.
+const unsteady = word_set("clock_timestamp gen_random_uuid nextval pg_sleep random")
+
+// Returns the first function that may change data.
+pub fn first_unknown(kinds: [Kind], trusted: [Text]) -> Text? {
+  first_call(kinds, name => not (steady.has(name) or unsteady.has(name) or trusted.has(name)))
+}
+
+// Returns the first function that may change data, or answer differently in a count.
+pub fn first_uncountable(kinds: [Kind], trusted: [Text]) -> Text? {
+  first_call(kinds, name => not (steady.has(name) or trusted.has(name)))
+}
+
+fn first_call(kinds: [Kind], is_wanted: fn(Text) -> Bool) -> Text? {
+  for at in 0..kinds.size {
+    if called_at(kinds, at) is some(name) and is_wanted(name) { return name }
+  }
+
+  none
+}
+
+// We don't look inside quotes, so all quoted names are the same to us.
+const quoted = "\"…\""
+
+fn called_at(kinds: [Kind], at: Size) -> Text? {
+  if kinds.get(at + 1) is not some(:symbol('(')) { return none }
+  name = try name_of(kinds[at])
+  if kinds.get(at - 1) is some(:symbol('.')) {
+    schema = try name_of(try kinds.get(at - 2))
+    return if schema == "pg_catalog" { name } else { "{schema}.{name}" }
+  }
+
+  // These are followed by a type, or by a name with a list of its columns.
+  is_declared =
+    kinds.get(at - 1) is some(:cast) or keyword_at(kinds, at - 1) is "as" | "with" | "recursive"
+  if is_declared or syntax_words.has(name) { none } else { name }
+}
+
+fn name_of(kind: Kind) -> Text? {
+  match kind {
+    :word(word) => word
+    :quoted_name => quoted
+    else => none
+  }
+}

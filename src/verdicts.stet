@@ -1,0 +1,149 @@
+// Decides what kind of statement this is. Only what's listed here is harmless. The rules are given
+// the tokens' kinds and never the text, so they can't see inside a quote or a comment.
+
+import ./functions
+import ./syntax { find_keyword, find_outer, has_keyword, has_write, is_balanced, keyword_at }
+import ./tokens { Command, Kind }
+
+pub type Verdict =
+  | harmless
+  | insertion(rows: Size)
+  | unrecognized(Reason)
+  | needs_keyboard  // it would read keys itself, and those would go unchecked
+
+pub type Reason =
+  | unknown_statement
+  | unknown_command
+  | unknown_function(Text)
+  | variable
+  | unclear
+  | changes_quoting
+
+pub fn Reason.text(self) -> Text {
+  match self {
+    :unknown_statement => "it may change something, and its reach can't be counted"
+    :unknown_command => "this backslash command may run statements that can't be checked"
+    :unknown_function(name) => "it calls {name}(), whose effects aren't known"
+    :variable => "the console would put a variable's text into it"
+    :unclear => "the server may not read it as it appears"
+    :changes_quoting => "it changes how the server reads quotes"
+  }
+}
+
+// `kinds` are those of a whole statement. `trusted` are functions that are known to change nothing.
+pub fn judge(kinds: [Kind], trusted: [Text]) -> Verdict {
+  last = kinds.last() else return :harmless
+  body = kinds[..kinds.size - 1]
+  match last {
+    :symbol(';') => judge_sql(body, trusted)
+    :command(command) if reads_keys(command) => :needs_keyboard
+    :command(command) if body.is_empty() => judge_command(command)
+    :command(command) if only_ends_statement(command) => judge_sql(body, trusted)
+    :command(_) => :unrecognized(:unknown_command)
+    :word("help" | "quit" | "exit") if body.is_empty() => :harmless
+    else => :unrecognized(:unclear)
+  }
+}
+
+fn only_ends_statement(command: Command) -> Bool { command.name is "g" | "gx" and command.is_plain }
+
+const harmless_commands: [Str] = [
+  "?", "a", "c", "connect", "conninfo", "echo", "errverbose", "h", "help", "l", "l+", "list",
+  "list+", "pset", "q", "quit", "sf", "sf+", "sv", "sv+", "t", "timing", "x", "z",
+]
+
+fn judge_command(command: Command) -> Verdict {
+  // Each command that begins with d describes something.
+  is_listed = command.name.starts_with("d") or harmless_commands.has(command.name)
+  if is_listed and command.is_plain { :harmless } else { :unrecognized(:unknown_command) }
+}
+
+fn reads_keys(command: Command) -> Bool {
+  match command.name {
+    "e" | "edit" | "ef" | "ev" | "prompt" => true
+    "copy" => command.words.any(word => word.trim_suffix(";") is "stdin" | "pstdin")
+    "pset" => command.words.first() == "pager" and command.words.get(1) != "off"
+    else => false
+  }
+}
+
+fn judge_sql(kinds: [Kind], trusted: [Text]) -> Verdict {
+  if doubt_about(kinds) is some(reason) { return :unrecognized(reason) }
+  match keyword_at(kinds, 0) {
+    "begin" | "start" | "end" | "abort" | "savepoint" | "release" | "show" => :harmless
+    "commit" | "rollback" if keyword_at(kinds, 1) != "prepared" => :harmless
+    "set" | "reset" => judge_setting(kinds)
+    "explain" => judge_explain(kinds, trusted)
+    "insert" => judge_insert(kinds, trusted)
+    "copy" if has_keyword(kinds, ["stdin"]) => :needs_keyboard
+    else => judge_query(kinds, trusted)
+  }
+}
+
+fn doubt_about(kinds: [Kind]) -> Reason? {
+  for at, kind in kinds {
+    match kind {
+      :doubtful(:variable) => return :variable
+      :doubtful(:joined_number) | :symbol(';') | :command(_) => return :unclear
+
+      // The server joins these, and may then take a backslash as an escape where psql didn't.
+      :string if kinds.get(at + 1) is some(:string) => return :unclear
+      else => {}
+    }
+  }
+
+  if is_balanced(kinds) { none } else { :unclear }
+}
+
+fn judge_query(kinds: [Kind], trusted: [Text]) -> Verdict {
+  start = kinds.find_where(kind => kind is not :symbol('(')) else 0
+  is_query = keyword_at(kinds, start) is "select" | "values" | "table" | "with"
+  if not is_query or has_write(kinds) { return :unrecognized(:unknown_statement) }
+  name = functions.first_unknown(kinds, trusted) else return :harmless
+  :unrecognized(:unknown_function(name))
+}
+
+fn judge_setting(kinds: [Kind]) -> Verdict {
+  at = if keyword_at(kinds, 1) is "local" | "session" { 2 } else { 1 }
+  match keyword_at(kinds, at) {
+    "" => :unrecognized(:unknown_statement)
+    "standard_conforming_strings" | "client_encoding" | "names" => :unrecognized(:changes_quoting)
+    else => :harmless
+  }
+}
+
+// With ANALYZE it runs the statement, and a list of options may have that in quotes.
+fn judge_explain(kinds: [Kind], trusted: [Text]) -> Verdict {
+  if keyword_at(kinds, 1) is "insert" | "update" | "delete" { return :harmless }
+
+  var start: Size = 1
+  if kinds.get(1) is some(:symbol('(')) {
+    start = 1 + (find_outer(kinds, 1, at => kinds[at] is :symbol(')')) else panic("it's balanced"))
+  }
+
+  while keyword_at(kinds, start) is "analyze" | "analyse" | "verbose" { start += 1 }
+  judge_query(kinds[start..], trusted)
+}
+
+// Recognizes an INSERT whose rows are written out, and that leaves the existing rows alone.
+fn judge_insert(kinds: [Kind], trusted: [Text]) -> Verdict {
+  values = find_keyword(kinds, 0, "values") else return :unrecognized(:unknown_statement)
+  rest = kinds[values..]
+  has_other_rows = has_keyword(kinds[..values], ["select", "table", "values", "with"])
+    or find_keyword(rest, 0, "union") is not none
+  if has_other_rows { return :unrecognized(:unknown_statement) }
+
+  verdict = judge_query(rest, trusted)
+  if verdict is :harmless { :insertion(count_rows(rest)) } else { verdict }
+}
+
+fn count_rows(values: [Kind]) -> Size {
+  end = find_outer(values, 1, at => values[at] is :word(_)) else values.size
+  var rows: Size = 1, from: Size = 0
+  while find_outer(values[..end], from, at => values[at] is :symbol(',')) is some(comma) {
+    rows += 1
+    from = comma + 1
+  }
+
+  rows
+}
