@@ -1,12 +1,14 @@
 // Decides what kind of statement this is. Only what's listed here is harmless. The rules are given
 // the tokens' kinds and never the text, so they can't see inside a quote or a comment.
 
+import ./changes { Change }
 import ./functions
 import ./syntax { find_keyword, find_outer, has_keyword, has_write, is_balanced, keyword_at }
 import ./tokens { Command, Kind }
 
 pub type Verdict =
   | harmless
+  | change(Change, unknown_function: Text?)  // the function is in a part that a count leaves out
   | insertion(rows: Size)
   | unrecognized(Reason)
   | needs_keyboard  // it would read keys itself, and those would go unchecked
@@ -15,6 +17,7 @@ pub type Reason =
   | unknown_statement
   | unknown_command
   | unknown_function(Text)
+  | uncountable_function(Text)
   | variable
   | unclear
   | changes_quoting
@@ -24,6 +27,7 @@ pub fn Reason.text(self) -> Text {
     :unknown_statement => "it may change something, and its reach can't be counted"
     :unknown_command => "this backslash command may run statements that can't be checked"
     :unknown_function(name) => "it calls {name}(), whose effects aren't known"
+    :uncountable_function(name) => "its rows can't be counted without calling {name}()"
     :variable => "the console would put a variable's text into it"
     :unclear => "the server may not read it as it appears"
     :changes_quoting => "it changes how the server reads quotes"
@@ -76,7 +80,10 @@ fn judge_sql(kinds: [Kind], trusted: [Text]) -> Verdict {
     "explain" => judge_explain(kinds, trusted)
     "insert" => judge_insert(kinds, trusted)
     "copy" if has_keyword(kinds, ["stdin"]) => :needs_keyboard
-    else => judge_query(kinds, trusted)
+    else => match changes.parse(kinds) {
+      some(change) => judge_change(kinds, change, trusted)
+      none => judge_query(kinds, trusted)
+    }
   }
 }
 
@@ -93,6 +100,16 @@ fn doubt_about(kinds: [Kind]) -> Reason? {
   }
 
   if is_balanced(kinds) { none } else { :unclear }
+}
+
+fn judge_change(kinds: [Kind], change: Change, trusted: [Text]) -> Verdict {
+  for span in change.spans() {
+    if functions.first_uncountable(kinds[span.start..span.end], trusted) is some(name) {
+      return :unrecognized(:uncountable_function(name))
+    }
+  }
+
+  :change(change, functions.first_unknown(kinds, trusted))
 }
 
 fn judge_query(kinds: [Kind], trusted: [Text]) -> Verdict {

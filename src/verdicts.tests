@@ -86,6 +86,12 @@ test verdict {
   "\\pset pager"                            => :needs_keyboard
 }
 
+expect verdict("update t set (a, b) = (1, 2) where c;") is :change(_, none)
+expect verdict("update t set a = purge() where c;") is :change(_, some("purge"))
+
+expect verdict("delete from t where random() < 1;")
+  is :unrecognized(:uncountable_function("random"))
+
 // In each, S stands for a string, N for a quoted name, and C for comments.
 table Shape     | text: Str {
   query         | "C select S, C N from t C;"

@@ -1,0 +1,45 @@
+// Writes the query that counts a change's rows, and finds its answer in the console's output.
+
+import ./changes { Change, Span }
+import ./statements { Statement }
+
+// The answer is printed between a label and a full stop, so that it's found in any of psql's
+// output formats. The caller makes up a new `label` each time, so that nothing else can pass for
+// it.
+pub fn query(statement: Statement, change: Change, label: Str) -> Text {
+  var text = ""
+  if change.prefix is some(prefix) { text.add("{excerpt(statement, prefix)} ") }
+  text.add("SELECT '{label}=' || count(*) || '.' FROM {excerpt(statement, change.target)}")
+
+  filter = if change.condition is some(span) { " WHERE {excerpt(statement, span)}" } else { "" }
+
+  // A row that joins with several others is still changed only once.
+  text.add(match change.joined {
+    some(joined) => " WHERE EXISTS (SELECT 1 FROM {excerpt(statement, joined)}{filter});"
+    none => "{filter};"
+  })
+
+  text
+}
+
+// Returns these tokens as they were written, with a space in place of any blanks and comments.
+pub fn excerpt(statement: Statement, span: Span) -> Text {
+  var text = ""
+  for at in span.start..span.end {
+    token = statement.tokens[at]
+    if at > span.start and statement.tokens[at - 1].end < token.start { text.push(' ') }
+    text.add(statement.text[token.start..token.end])
+  }
+
+  text
+}
+
+pub fn find_answer(output: [Text], label: Str) -> Int? {
+  for line in output {
+    (_, some(rest)) = line.cut_text("{label}=") else continue
+    (digits, some(_)) = rest.cut('.') else continue
+    if digits.parse_digits(10) is some(number) { return Int.of(number) }
+  }
+
+  none
+}
