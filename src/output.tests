@@ -1,0 +1,16 @@
+test "lines and the prompt are the same wherever the output is cut" {
+  bytes = "\u{1b}[?2004l\r né\r\n(1 row)\r\n\r\n\u{1b}[?2004h\u{1b}[1;31mshop\u{1b}[0m=# ".bytes
+  cut = each(0..=bytes.size)
+  var buffer = LineBuffer.new()
+  var lines = buffer.add(bytes[..cut])
+  lines += buffer.add(bytes[cut..])
+  expect lines == [" né", "(1 row)", ""]
+  expect buffer.possible_prompt() == "shop=# "
+}
+
+test "a long unfinished line is kept, but isn't a prompt" {
+  var buffer = LineBuffer.new()
+  line = "x".repeat(2000) + "=# "
+  expect buffer.add(line).is_empty() and buffer.possible_prompt() == ""
+  expect buffer.take_unfinished() == line
+}

@@ -1,0 +1,33 @@
+fn meaning(line: Str) -> (Text, Bool, Transaction)? {
+  prompt = try parse(line)
+  expect prompt.text() == line
+  (prompt.database, prompt.is_ready(), prompt.transaction)
+}
+
+test meaning {
+  "shop=# "        => ("shop", true, :idle)
+  "shop=*> "       => ("shop", true, :active)
+  "my-shop=!# "    => ("my-shop", true, :failed)
+  "ann@db shop=> " => ("ann@db shop", true, :idle)
+  "!?> "           => ("", true, :unknown)
+  "shop-*# "       => ("shop", false, :active)
+  "shop*# "        => ("shop", false, :idle)
+  "shop**# "       => ("shop", false, :active)
+  "shop'# "        => ("shop", false, :idle)
+  "shop^# "        => none
+  " shop=# "       => none
+  "shop=#"         => none
+  "sqlite> "       => none
+  "    -> "        => none
+  "-> "            => none
+  ">> "            => none
+  "root@db:~# "    => none
+}
+
+test asks_for_secret {
+  "Password for user ann: " => true
+  "ann@db's password: "     => true
+  "Enter it again: "        => true
+  "password=# "             => false
+  " password: "             => false
+}
