@@ -1,0 +1,76 @@
+// The keys that the user has pressed and that nothing has used yet. They only ever go to one of our
+// own line editors, and never straight to the console.
+
+import system
+import extra/tui { Editor, Event, InputParser }
+
+// Keys that act at once, whatever else is waiting.
+pub type Urgent = interrupt | suspend | quit
+
+pub type Keyboard {
+  parser: InputParser = InputParser.new(system.no_limit),
+  waiting: Deque<Event> = Deque(),
+  follows_return: Bool = false,
+}
+
+// How a line ended. `closed` is Ctrl-D on an empty line.
+pub type Entry = line(Text) | canceled | closed
+
+pub fn Keyboard.new() -> Keyboard { Keyboard {} }
+
+// Takes bytes from the terminal, and returns the urgent keys among them.
+pub fn Keyboard.receive(edit self, bytes: [u8]) -> List<Urgent> {
+  @parser.push(bytes)
+  @parse()
+}
+
+// How long a lone Esc should wait for the rest of a sequence before `flush` is called.
+pub fn Keyboard.patience(self) -> Duration? { @parser.next_timeout() }
+
+pub fn Keyboard.flush(edit self) -> List<Urgent> {
+  @parser.flush()
+  @parse()
+}
+
+fn Keyboard.parse(edit self) -> List<Urgent> {
+  var urgent = List<Urgent>()
+  while @parser.next() is some(event) {
+    // A terminal that doesn't mark its pastes sends them as keys, whose lines may end in CR LF.
+    is_line_feed = @parser.last_bytes() == "\n".bytes
+    is_repeat = is_line_feed and @follows_return
+    @follows_return = @parser.last_bytes() == "\r".bytes
+    match event {
+      :key(:char('z'), :ctrl) => urgent.push(:suspend)
+      :key(:char('\\'), :ctrl) => urgent.push(:quit)
+      _ if is_repeat => {}
+      _ if is_line_feed => @waiting.push_back(:key(:enter, :plain))
+      else => {
+        if event is :key(:char('c'), :ctrl) { urgent.push(:interrupt) }
+        @waiting.push_back(event)
+      }
+    }
+  }
+
+  urgent
+}
+
+// Gives the waiting keys to the editor until its line ends. Returns none if they run out first.
+pub fn Keyboard.continue_line(edit self, edit editor: Editor) -> Entry? {
+  while @waiting.pop_front() is some(event) {
+    if press(edit editor, event) is some(entry) { return entry }
+  }
+
+  none
+}
+
+fn press(edit editor: Editor, event: Event) -> Entry? {
+  match event {
+    :key(:enter, :plain) => return :line(editor.submit())
+    :key(:char('c'), :ctrl) => return :canceled
+    :key(:char('d'), :ctrl) if editor.text().is_empty() => return :closed
+    :key(:tab, :plain) => _ = editor.handle_event(:paste("\t"))
+    else => _ = editor.handle_event(event)
+  }
+
+  none
+}

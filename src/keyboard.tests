@@ -1,0 +1,21 @@
+fn entries(typed: Str) -> List<Entry> {
+  var keyboard = Keyboard.new(), editor = Editor.new([]), found = List<Entry>()
+  _ = keyboard.receive(typed)
+  while keyboard.continue_line(edit editor) is some(entry) { found.push(entry) }
+  found
+}
+
+test entries {
+  "ab\u{7f}c\r"                             => [:line("ac")]
+  "a\tb\r\n\nc\runfinished"                 => [:line("a\tb"), :line(""), :line("c")]
+  "a\r\u{1b}[A;\r"                          => [:line("a"), :line("a;")]
+  "\u{1b}[200~a;\r\tb\u{3};\r\u{1b}[201~\r" => [:line("a;\n\tb\u{3};\n")]
+  "a\u{3}"                                  => [:canceled]
+  "\u{4}a\u{4}"                             => [:closed]
+}
+
+test "urgent keys are reported at once, unless they're in a paste" {
+  var keyboard = Keyboard.new()
+  expect keyboard.receive("a\r\u{3}\u{1a}\u{1c}") == [:interrupt, :suspend, :quit]
+  expect keyboard.receive("\u{1b}[200~\u{3}\u{1a}\u{1c}\u{1b}[201~").is_empty()
+}
