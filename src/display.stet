@@ -36,7 +36,7 @@ pub fn Display.print_entry(edit self, label: Str, text: Str) {
 }
 
 // Returns what to write to the terminal, to show the editor after a label.
-pub fn Display.draw(edit self, label: Str, editor: Editor? = none) -> Text {
+pub fn Display.draw(edit self, label: Str, editor: read Editor? = none) -> Text {
   (columns, height) = @size
   indent = min(tui.display_width(label), max(columns - 4, 0))
   (rows, cursor) = match editor {

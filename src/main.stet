@@ -1,17 +1,54 @@
 import cli
+import exec
+import io
+import terminal { Screen }
+import ./gate { Policy }
+import ./pty { Pty }
+import ./relay
+import ./station { Ended, Station }
 import ./toy/repl
 
 // Sits in front of psql, and holds sweeping changes until their reach has been shown.
-data Options { mode: Mode }
+data Options {
+  trust: List<Text>,  // a function that changes nothing, such as reports.revenue
+  mode: Mode,
+}
 
 type Mode =
+  | run(console: cli.Setting, arguments: cli.Rest)  // guard a console, as in: run psql shop
+  | practice  // guard the toy console
   | toy  // run the toy console alone, with nothing in front of it
 
-Options is cli.Cli { mode as "COMMAND" }
+Options is cli.Cli { trust as "--trust FUNCTION", mode as "COMMAND" }
 
 fn main() -> u8 {
   options = cli.read<Options>("second-thoughts") catch e { return cli.report(e) }
+  policy = Policy { trusted: options.trust.map(name => name.lower_ascii()) }
   match options.mode {
+    :run(console, arguments) =>
+      guard(exec.any_program(console.setting(), arguments.texts()), policy)
+    :practice => guard("/proc/self/exe toy", policy)
     :toy => repl.run()
   }
+}
+
+fn guard(console: Command, policy: Policy) -> u8 {
+  if not (Terminal.is_terminal(:input) and Terminal.is_terminal(:output)) {
+    return io.report(2, "second-thoughts: it needs a terminal, where someone can confirm a change")
+  }
+
+  (code, signal) = terminal.in_place(2s, screen => attend(screen, console, policy))
+  if signal is some(received) { Signals.exit_with_signal(received) }
+  code
+}
+
+// Returns the console's exit code.
+fn attend(screen: Screen, console: Command, policy: Policy) -> u8 {
+  var desk = Station.new(screen, Pty.start(console, screen.size()))
+  relay.serve(edit desk, policy) catch Ended(ended) {
+    desk.close()
+    return ended.code
+  }
+
+  panic("a session only ends by failing")
 }

@@ -1,0 +1,83 @@
+// What the end-to-end tests share: a console that records what it's sent, and a user at a terminal.
+
+import io
+import tasks
+import extra/tui
+import server/scenarios { HostProcess, start_command }
+import ./toy/session { Session }
+
+pub shared port Wire = Recording { add, take_all }
+
+pub type Recording { lines: List<Text> = [] }
+
+pub fn Recording.new() -> Recording { Recording {} }
+fn Recording.add(edit self, line: Text) { @lines.push(line) }
+fn Recording.take_all(edit self) -> List<Text> { replace(edit @lines, []) }
+
+// The toy console, with some of a real one's habits. It does a terminal's work on Ctrl-C and Ctrl-V
+// itself, since a simulated terminal doesn't.
+pub fn fake_console(name: Str) -> u8 {
+  var session = Session.new(), line = List<u8>()
+  io.write_stdout(if name == "sqlite3" { "sqlite> " } else { session.prompt() })
+  while Stdin.read(1) is :ok([byte]) {
+    match byte {
+      0x16 => {}
+      0x03 => {
+        Wire.add("^C")
+        session.interrupt()
+        io.write_stdout("\n{session.prompt()}")
+      }
+      '\n' => {
+        text = replace(edit line, []).utf8_lossy()
+        Wire.add(text)
+        if name == "ssh" { io.write_stdout("{text}\r\n") }
+        io.write_stdout(respond(edit session, text))
+        if session.has_quit { return 7 }
+        io.write_stdout(session.prompt())
+      }
+      else => line.push(byte)
+    }
+  }
+
+  0
+}
+
+fn respond(edit session: Session, line: Str) -> Text {
+  // A statement that mentions 'slow' takes a minute, unless it's interrupted.
+  if line.contains("'slow'") and tasks.limit_waits(1m, () => Stdin.read(1)) is :ok([byte]) {
+    Wire.add(if byte == 0x03 { "^C" } else { "a key came while the console was busy" })
+    return session.enter("canceled;")
+  }
+
+  // As with standard_conforming_strings off, a backslash escapes a quote.
+  session.enter(line.replace(`\'`, "''"))
+}
+
+pub type User { pub process: HostProcess }
+
+pub fn User.start(arguments: Str = "run psql") -> User {
+  process = start_command(arguments, has_terminal: true)
+  _ = tasks.sleep(5s)
+  _ = Wire.take_all()
+  User { process }
+}
+
+// Presses the keys, waits a while, and returns the lines that have reached the console.
+pub fn User.press(self, keys: Str) -> List<Text> {
+  @process.type_text(keys)
+  _ = tasks.sleep(10s)
+  Wire.take_all()
+}
+
+pub fn User.enter(self, line: Str) -> List<Text> { @press("{line}\r") }
+
+// Pastes as a terminal does that marks its pastes, and presses Enter.
+pub fn User.paste(self, text: Str) -> List<Text> {
+  @enter("\u{1b}[200~{text.replace("\n", "\r")}\u{1b}[201~")
+}
+
+pub fn User.screen(self) -> Text {
+  var pane = tui.Pane.new(80, 24, 0)
+  _ = pane.push(@process.terminal_output())
+  pane.frame(0).text().trim_end().lines().map(line => copy line.trim_end()).join("\n")
+}

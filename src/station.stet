@@ -1,0 +1,225 @@
+// The user's terminal and the console's, side by side. Whichever of them we're waiting for, this
+// goes on reading both.
+
+import tasks
+import terminal { Screen }
+import extra/tui { Editor }
+import ./display { Display, Tone }
+import ./keyboard { Entry, Keyboard, Urgent }
+import ./prompts { Prompt }
+import ./pty { Pty }
+
+// The failure that ends a session, with the code to exit with.
+pub data Ended { code: u8 }
+
+// A row of data can look like a prompt if we read it before the rest of its line. So we believe a
+// prompt once nothing has followed it for a moment, and wait longer for one that we didn't expect.
+const usual_pause = 3ms
+const doubtful_pause = 200ms
+
+// How long the console may sit at something that isn't a prompt before we say so.
+const stuck_pause = 2s
+
+pub type Station {
+  screen: Screen,
+  pty: Pty,
+  display: Display,
+  keyboard: Keyboard = Keyboard.new(),
+  editor: Editor = Editor.new([]),
+  pub readonly prompt: Prompt = Prompt {
+    database: "",
+    mark: '!',
+    transaction: :unknown,
+    sign: '>',
+  },
+  last_output: MonotonicTime,
+  last_key: MonotonicTime,
+  echo: Text? = none,            // the line that we typed, which a remote terminal may send back
+  captured: List<Text>? = none,  // the console's lines, while they aren't being shown
+}
+
+pub fn Station.new(screen: Screen, take pty: Pty) -> Station {
+  now = Clock.monotonic()
+  display = Display.new(screen.size(), terminal.palette(:output))
+  Station { screen, pty, display, last_output: now, last_key: now }
+}
+
+pub fn Station.say(edit self, text: Str, tone: Tone) { @display.print(text, tone) }
+pub fn Station.close(edit self) { write(@display.finish()) }
+
+// Waits for the console's first prompt.
+pub fn Station.connect(edit self) {
+  _ = @await_prompt(expects_more: false)
+
+  // A pager would need the keyboard, and we have to recognize the prompt for a further line.
+  _ = @run_unseen(`\pset pager off`)
+  _ = @run_unseen(`\set PROMPT2 '%/%R%x%# '`)
+}
+
+// Lets the user type or paste a line, after a prompt with this mark.
+pub fn Station.read_line(edit self, mark: Char?) -> Entry {
+  loop {
+    label = Prompt { ..@prompt, mark: mark else @prompt.mark }.text()
+    match @keyboard.continue_line(edit @editor) {
+      some(:line(text)) => {
+        @display.print_entry(label, text)
+        return :line(text)
+      }
+      some(:canceled) => {
+        @display.print_entry(label, "{@editor.text()}^C")
+        @editor = Editor.new(@editor.history)
+        return :canceled
+      }
+      some(:closed) => return :closed
+      none => {
+        write(@display.draw(label, @editor))
+        _ = @exchange(forever)
+      }
+    }
+  }
+}
+
+// Types a statement, and waits until the console is ready for another. Returns false if the user
+// interrupted it, or the console didn't agree about where it ends.
+pub fn Station.run(edit self, statement: Str) -> Bool {
+  lines = statement.split('\n').list()
+  for at, line in lines {
+    is_last = at == lines.size - 1
+    @type_line(line)
+    (prompt, was_interrupted) = @await_prompt(expects_more: not is_last)
+    if was_interrupted or prompt.is_ready() != is_last {
+      if not was_interrupted {
+        @say("The console didn't end the statement where we do.", :warning)
+      }
+
+      if not prompt.is_ready() { @cancel_unfinished() }
+      return false
+    }
+  }
+
+  true
+}
+
+// Runs one of our own statements, and returns its output without showing it.
+pub fn Station.run_unseen(edit self, statement: Str) -> List<Text> {
+  @captured = []
+  _ = @run(statement)
+  @captured.take() else panic("only this function stops capturing")
+}
+
+// Whatever the console has been left with would otherwise join the next statement.
+fn Station.cancel_unfinished(edit self) {
+  loop {
+    @pty.forget_prompt()
+    @pty.interrupt()
+    if @await_prompt(expects_more: false).0.is_ready() { return }
+  }
+}
+
+fn Station.type_line(edit self, line: Str) {
+  @pty.forget_prompt()
+  @pty.type_line(line)
+  @echo = line
+}
+
+// Returns the console's next prompt, and whether the user pressed Ctrl-C on the way.
+fn Station.await_prompt(edit self, expects_more: Bool) -> (Prompt, Bool) {
+  var was_interrupted = false, has_warned = false
+  loop {
+    line = @pty.possible_prompt()
+    silence = Clock.monotonic() - @last_output
+    var timeout: Duration = forever
+    if prompts.parse(line) is some(prompt) {
+      is_expected = prompt.is_ready() != expects_more and not was_interrupted
+      pause = if not is_expected { doubtful_pause } else if expects_more { 0s } else { usual_pause }
+      if silence >= pause { return (prompt, was_interrupted) }
+      timeout = pause - silence
+    } else if not line.is_blank() and not has_warned {
+      has_warned = silence >= stuck_pause
+      if has_warned { @warn_of_strange_prompt(line) } else { timeout = stuck_pause - silence }
+    }
+
+    write(@display.draw(""))
+    if @exchange(timeout) {
+      was_interrupted = true
+      @pty.interrupt()
+      @last_output = Clock.monotonic()  // The interrupt may bring a prompt of its own.
+    }
+  }
+}
+
+fn Station.warn_of_strange_prompt(edit self, line: Str) {
+  @say(line, :plain)
+  @say("That isn't psql's usual prompt, so nothing will be typed at it.", :warning)
+  @say("Ctrl-C interrupts the console, and Ctrl-\\ quits.", :note)
+}
+
+// Waits for output, keys or a resize, and takes in what came. Returns whether Ctrl-C was pressed.
+fn Station.exchange(edit self, timeout: Duration) -> Bool {
+  screen = @screen
+  limit = min(timeout, @keyboard.patience() else forever)
+  edit console = @pty
+  (_, typed, was_resized) = tasks.race(
+    () => tasks.limit_waits(limit, () => console.wait()),
+    () => Stdin.read(65_536),
+    () => screen.wait_for_resize(),
+  )
+
+  if tasks.is_canceled() { fail Ended { code: 1 } }
+  if was_resized {
+    @display.resize(screen.size())
+    @pty.resize(screen.size())
+  }
+
+  @receive_output()
+  now = Clock.monotonic()
+  match typed {
+    :ok(bytes) => {
+      @last_key = now
+      @obey(@keyboard.receive(bytes))
+    }
+    :timed_out | :canceled =>
+      @keyboard.patience() is some(wait) and now - @last_key >= wait and @obey(@keyboard.flush())
+    :closed | :failed(_) | :malformed => fail Ended { code: 1 }
+  }
+}
+
+fn Station.receive_output(edit self) {
+  while @pty.next() is some(event) {
+    @last_output = Clock.monotonic()
+    match event {
+      :lines(lines) => for line in lines { @receive_line(line) }
+      :exited(last_line, code) => {
+        for line in @captured.take() else [] { @say(line, :plain) }
+        if not last_line.is_blank() { @say(last_line, :plain) }
+        fail Ended { code }
+      }
+    }
+  }
+
+  if prompts.parse(@pty.possible_prompt()) is some(prompt) and prompt.is_ready() {
+    @prompt = prompt
+  }
+}
+
+fn Station.receive_line(edit self, line: Text) {
+  if @echo.take() == line { return }
+  if edit @captured is some(lines) { lines.push(line) } else { @say(line, :plain) }
+}
+
+// Returns whether one of the keys is Ctrl-C.
+fn Station.obey(edit self, keys: List<Urgent>) -> Bool {
+  if keys.has(:quit) { fail Ended { code: 131 } }
+  if keys.has(:suspend) {
+    write(@display.finish())
+    @screen.suspend()
+  }
+
+  keys.has(:interrupt)
+}
+
+// If the terminal has gone, the next read says so.
+fn write(drawing: Str) {
+  Stdout.write(drawing)
+  _ = Stdout.flush()
+}
