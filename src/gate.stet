@@ -1,18 +1,121 @@
-// Decides whether a statement goes to the console.
+// Decides whether a statement goes to the console. This is the only place that types a user's
+// statement.
 
+import codec
+import ./changes { Change }
+import ./counts
 import ./keystrokes
 import ./statements { Statement }
 import ./station { Station }
 import ./verdicts
 
 pub data Policy {
+  limit: Size,          // the most rows that may change without confirmation
   trusted: List<Text>,  // functions that change nothing, besides the built-in ones
 }
 
 // Returns whether the statement was typed and ran to its end.
 pub fn pass(edit station: Station, statement: Statement, policy: Policy) -> Bool {
-  is_harmless = verdicts.judge(statement.kinds(), policy.trusted) is :harmless
-  if is_harmless and keystrokes.can_type(statement.text) { return station.run(statement.text) }
+  if clear(edit station, statement, policy) and not station.is_interrupted() {
+    return station.run(statement.text)
+  }
+
   station.say("Not run.", :warning)
   false
+}
+
+// Returns whether the statement may run.
+fn clear(edit station: Station, statement: Statement, policy: Policy) -> Bool {
+  if not keystrokes.can_type(statement.text) {
+    station.say("This has a control character, which the console would take as a key.", :warning)
+    return false
+  }
+
+  match verdicts.judge(statement.kinds(), policy.trusted) {
+    :harmless => true
+    :change(change, unknown_function) =>
+      clear_change(edit station, statement, change, unknown_function, policy.limit)
+    :insertion(rows) => rows <= policy.limit or {
+      warning = "{row_count(rows)} would be inserted in {station.prompt.database}."
+      confirm(edit station, statement, warning, "insert {rows}")
+    }
+    :unrecognized(reason) =>
+      confirm_blindly(edit station, statement, "Unrecognized: {reason.text()}.")
+    :needs_keyboard => {
+      station.say("This would have the console read keys itself, which can't be checked.", :warning)
+      false
+    }
+  }
+}
+
+fn clear_change(
+  edit station: Station,
+  statement: Statement,
+  change: Change,
+  unknown_function: Text?,
+  limit: Size,
+) -> Bool {
+  rows = count_rows(edit station, statement, change)
+    else return confirm_blindly(edit station, statement, "Its rows couldn't be counted.")
+
+  target = counts.excerpt(statement, change.target)
+  reach =
+    "{row_count(rows)} of {target} to be {change.verb.participle} in {station.prompt.database}."
+  concern = concern_about(change, rows, unknown_function, limit) else {
+    station.say(reach, :note)
+    return true
+  }
+
+  confirm(edit station, statement, "{reach}\n{concern}", "{change.verb.name} {rows}")
+}
+
+// Returns why a change that has been counted needs confirmation, or none if it doesn't.
+fn concern_about(change: Change, rows: Int, unknown_function: Text?, limit: Size) -> Text? {
+  if change.condition is none { return "It has no WHERE." }
+  if rows > limit { return "That's over the limit of {limit.with_commas()}." }
+  "It also calls {try unknown_function}(), whose effects aren't known."
+}
+
+fn row_count(rows: Int) -> Text {
+  "{rows.with_commas()} {if rows == 1 { "row" } else { "rows" }}"
+}
+
+// Asks the console how many rows a change would reach. If it gives no number, shows what it said.
+fn count_rows(edit station: Station, statement: Statement, change: Change) -> Int? {
+  before = copy station.prompt
+  if before.transaction is :failed { return none }
+
+  // Without a savepoint, a count that fails or is canceled would abort the user's transaction.
+  needs_savepoint = before.transaction is :active
+  if needs_savepoint { station.run_chore("SAVEPOINT second_thoughts;") }
+  label = "rows_{codec.hex(Random.bytes(4))}"
+  output = station.run_unseen(counts.query(statement, change, label))
+  if needs_savepoint {
+    station.run_chore("ROLLBACK TO SAVEPOINT second_thoughts;")
+    station.run_chore("RELEASE SAVEPOINT second_thoughts;")
+  }
+
+  rows = counts.find_answer(output, label)
+  if rows is none and not output.is_empty() { station.say(output.join("\n"), :plain) }
+
+  // If psql lost its connection and made another, the statement would run outside the transaction.
+  if needs_savepoint and station.prompt != before { none } else { rows }
+}
+
+// With no number to repeat, the user names the database.
+fn confirm_blindly(edit station: Station, statement: Statement, warning: Str) -> Bool {
+  confirm(edit station, statement, warning, "run in {station.prompt.database}".trim())
+}
+
+// Returns whether the user typed the phrase.
+fn confirm(edit station: Station, statement: Statement, warning: Str, phrase: Str) -> Bool {
+  station.begin_question()
+  if station.is_interrupted() { return false }
+  station.say("Held: {statement.text.replace("\n", "\n      ")}", :plain)
+  station.say("{warning}\n{station.prompt.transaction.description}", :warning)
+  loop {
+    answer = station.read_answer("Type \"{phrase}\" to run it, or \"no\": ") else return false
+    if answer.trim() == phrase { return true }
+    if answer.trim().lower_ascii() is "no" | "n" { return false }
+  }
 }

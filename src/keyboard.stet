@@ -9,7 +9,9 @@ pub type Urgent = interrupt | suspend | quit
 
 pub type Keyboard {
   parser: InputParser = InputParser.new(system.no_limit),
-  waiting: Deque<Event> = Deque(),
+  set_aside: Deque<Event> = Deque(),  // keys that weren't meant for the question being asked
+  waiting: Deque<Event> = Deque(),    // the keys after those
+  interrupts: Size = 0,               // how many of them all are Ctrl-C
   follows_return: Bool = false,
 }
 
@@ -45,7 +47,11 @@ fn Keyboard.parse(edit self) -> List<Urgent> {
       _ if is_repeat => {}
       _ if is_line_feed => @waiting.push_back(:key(:enter, :plain))
       else => {
-        if event is :key(:char('c'), :ctrl) { urgent.push(:interrupt) }
+        if event is :key(:char('c'), :ctrl) {
+          urgent.push(:interrupt)
+          @interrupts += 1
+        }
+
         @waiting.push_back(event)
       }
     }
@@ -56,17 +62,40 @@ fn Keyboard.parse(edit self) -> List<Urgent> {
 
 // Gives the waiting keys to the editor until its line ends. Returns none if they run out first.
 pub fn Keyboard.continue_line(edit self, edit editor: Editor) -> Entry? {
-  while @waiting.pop_front() is some(event) {
-    if press(edit editor, event) is some(entry) { return entry }
+  while (@set_aside.pop_front() else @waiting.pop_front()) is some(event) {
+    if @press(edit editor, event) is some(entry) { return entry }
   }
 
   none
 }
 
-fn press(edit editor: Editor, event: Event) -> Entry? {
+pub fn Keyboard.has_interrupt(self) -> Bool { @interrupts > 0 }
+
+// Keeps the keys so far from answering a question. They stay in line for the next statement.
+pub fn Keyboard.begin_question(edit self) {
+  while @waiting.pop_front() is some(event) { @set_aside.push_back(event) }
+}
+
+// Like `continue_line`, for the keys that were pressed since `begin_question`.
+pub fn Keyboard.continue_answer(edit self, edit editor: Editor) -> Entry? {
+  while @waiting.pop_front() is some(event) {
+    if event is :paste(_) {
+      @set_aside.push_back(event)
+    } else if @press(edit editor, event) is some(entry) {
+      return entry
+    }
+  }
+
+  none
+}
+
+fn Keyboard.press(edit self, edit editor: Editor, event: Event) -> Entry? {
   match event {
     :key(:enter, :plain) => return :line(editor.submit())
-    :key(:char('c'), :ctrl) => return :canceled
+    :key(:char('c'), :ctrl) => {
+      @interrupts -= 1
+      return :canceled
+    }
     :key(:char('d'), :ctrl) if editor.text().is_empty() => return :closed
     :key(:tab, :plain) => _ = editor.handle_event(:paste("\t"))
     else => _ = editor.handle_event(event)

@@ -10,6 +10,7 @@ import ./toy/repl
 
 // Sits in front of psql, and holds sweeping changes until their reach has been shown.
 data Options {
+  limit: Size = 10,   // the most rows that may change without confirmation
   trust: List<Text>,  // a function that changes nothing, such as reports.revenue
   mode: Mode,
 }
@@ -19,11 +20,13 @@ type Mode =
   | practice  // guard the toy console
   | toy  // run the toy console alone, with nothing in front of it
 
-Options is cli.Cli { trust as "--trust FUNCTION", mode as "COMMAND" }
+Options is cli.Cli {
+  limit as "--limit ROWS", trust as "--trust FUNCTION", mode as "COMMAND"
+}
 
 fn main() -> u8 {
   options = cli.read<Options>("second-thoughts") catch e { return cli.report(e) }
-  policy = Policy { trusted: options.trust.map(name => name.lower_ascii()) }
+  policy = Policy { limit: options.limit, trusted: options.trust.map(name => name.lower_ascii()) }
   match options.mode {
     :run(console, arguments) =>
       guard(exec.any_program(console.setting(), arguments.texts()), policy)

@@ -66,7 +66,12 @@ pub fn User.start(arguments: Str = "run psql") -> User {
 pub fn User.press(self, keys: Str) -> List<Text> {
   @process.type_text(keys)
   _ = tasks.sleep(10s)
-  Wire.take_all()
+  Wire.take_all().map(line => abbreviate(line))
+}
+
+// Puts COUNT in place of a count query's select list, which has a random label.
+fn abbreviate(line: Str) -> Text {
+  if line.cut_text(" || count(*) || '.'").1 is some(rest) { "COUNT{rest}" } else { line }
 }
 
 pub fn User.enter(self, line: Str) -> List<Text> { @press("{line}\r") }

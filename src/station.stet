@@ -20,6 +20,9 @@ const doubtful_pause = 200ms
 // How long the console may sit at something that isn't a prompt before we say so.
 const stuck_pause = 2s
 
+// Some terminals send a paste as plain keys. We take it to be over when none has come for so long.
+const paste_pause = 300ms
+
 pub type Station {
   screen: Screen,
   pty: Pty,
@@ -44,7 +47,14 @@ pub fn Station.new(screen: Screen, take pty: Pty) -> Station {
   Station { screen, pty, display, last_output: now, last_key: now }
 }
 
-pub fn Station.say(edit self, text: Str, tone: Tone) { @display.print(text, tone) }
+pub fn Station.say(edit self, text: Str, tone: Tone) {
+  @display.print(text, tone)
+  write(@display.draw(""))
+}
+
+// Whether the user has pressed Ctrl-C since the line that we're working on.
+pub fn Station.is_interrupted(self) -> Bool { @keyboard.has_interrupt() }
+
 pub fn Station.close(edit self) { write(@display.finish()) }
 
 // Waits for the console's first prompt.
@@ -52,8 +62,8 @@ pub fn Station.connect(edit self) {
   _ = @await_prompt(expects_more: false)
 
   // A pager would need the keyboard, and we have to recognize the prompt for a further line.
-  _ = @run_unseen(`\pset pager off`)
-  _ = @run_unseen(`\set PROMPT2 '%/%R%x%# '`)
+  @run_chore(`\pset pager off`)
+  @run_chore(`\set PROMPT2 '%/%R%x%# '`)
 }
 
 // Lets the user type or paste a line, after a prompt with this mark.
@@ -79,14 +89,58 @@ pub fn Station.read_line(edit self, mark: Char?) -> Entry {
   }
 }
 
+// Waits for any paste to end, so that nothing in it can answer the question that comes next.
+pub fn Station.begin_question(edit self) {
+  loop {
+    silence = Clock.monotonic() - @last_key
+    _ = @exchange(max(paste_pause - silence, 1ms))
+    if Clock.monotonic() - @last_key >= paste_pause { break }
+  }
+
+  @keyboard.begin_question()
+}
+
+// Returns a line that the user has typed since `begin_question`, or none if they gave up.
+pub fn Station.read_answer(edit self, label: Str) -> Text? {
+  var editor = Editor.new([])
+  loop {
+    match @keyboard.continue_answer(edit editor) {
+      some(:line(text)) => {
+        @display.print_entry(label, text)
+        return text
+      }
+      some(:canceled | :closed) => return none
+      none => {
+        write(@display.draw(label, editor))
+        _ = @exchange(forever)
+      }
+    }
+  }
+}
+
 // Types a statement, and waits until the console is ready for another. Returns false if the user
 // interrupted it, or the console didn't agree about where it ends.
 pub fn Station.run(edit self, statement: Str) -> Bool {
+  @type_statement(statement, can_interrupt: true)
+}
+
+// Runs a query of our own, and returns its output without showing it.
+pub fn Station.run_unseen(edit self, query: Str, can_interrupt: Bool = true) -> List<Text> {
+  @captured = []
+  _ = @type_statement(query, can_interrupt)
+  @captured.take() else panic("only this function stops capturing")
+}
+
+// Runs a quick statement of our own, which Ctrl-C mustn't cancel.
+pub fn Station.run_chore(edit self, chore: Str) { _ = @run_unseen(chore, can_interrupt: false) }
+
+fn Station.type_statement(edit self, statement: Str, can_interrupt: Bool) -> Bool {
   lines = statement.split('\n').list()
   for at, line in lines {
     is_last = at == lines.size - 1
     @type_line(line)
-    (prompt, was_interrupted) = @await_prompt(expects_more: not is_last)
+    (prompt, was_interrupted) =
+      @await_prompt(expects_more: not is_last, can_interrupt: can_interrupt)
     if was_interrupted or prompt.is_ready() != is_last {
       if not was_interrupted {
         @say("The console didn't end the statement where we do.", :warning)
@@ -98,13 +152,6 @@ pub fn Station.run(edit self, statement: Str) -> Bool {
   }
 
   true
-}
-
-// Runs one of our own statements, and returns its output without showing it.
-pub fn Station.run_unseen(edit self, statement: Str) -> List<Text> {
-  @captured = []
-  _ = @run(statement)
-  @captured.take() else panic("only this function stops capturing")
 }
 
 // Whatever the console has been left with would otherwise join the next statement.
@@ -123,7 +170,11 @@ fn Station.type_line(edit self, line: Str) {
 }
 
 // Returns the console's next prompt, and whether the user pressed Ctrl-C on the way.
-fn Station.await_prompt(edit self, expects_more: Bool) -> (Prompt, Bool) {
+fn Station.await_prompt(
+  edit self,
+  expects_more: Bool,
+  can_interrupt: Bool = true,
+) -> (Prompt, Bool) {
   var was_interrupted = false, has_warned = false
   loop {
     line = @pty.possible_prompt()
@@ -140,7 +191,7 @@ fn Station.await_prompt(edit self, expects_more: Bool) -> (Prompt, Bool) {
     }
 
     write(@display.draw(""))
-    if @exchange(timeout) {
+    if @exchange(timeout) and can_interrupt {
       was_interrupted = true
       @pty.interrupt()
       @last_output = Clock.monotonic()  // The interrupt may bring a prompt of its own.
@@ -204,7 +255,7 @@ fn Station.receive_output(edit self) {
 
 fn Station.receive_line(edit self, line: Text) {
   if @echo.take() == line { return }
-  if edit @captured is some(lines) { lines.push(line) } else { @say(line, :plain) }
+  if edit @captured is some(lines) { lines.push(line) } else { @display.print(line) }
 }
 
 // Returns whether one of the keys is Ctrl-C.
