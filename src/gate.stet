@@ -117,5 +117,6 @@ fn confirm(edit station: Station, statement: Statement, warning: Str, phrase: St
     answer = station.read_answer("Type \"{phrase}\" to run it, or \"no\": ") else return false
     if answer.trim() == phrase { return true }
     if answer.trim().lower_ascii() is "no" | "n" { return false }
+    station.put_back(answer)
   }
 }

@@ -9,9 +9,10 @@ pub type Urgent = interrupt | suspend | quit
 
 pub type Keyboard {
   parser: InputParser = InputParser.new(system.no_limit),
-  set_aside: Deque<Event> = Deque(),  // keys that weren't meant for the question being asked
-  waiting: Deque<Event> = Deque(),    // the keys after those
-  interrupts: Size = 0,               // how many of them all are Ctrl-C
+  set_aside: Deque<Event> = Deque(),      // keys that weren't meant for the question being asked
+  waiting: Deque<Event> = Deque(),        // the keys after those
+  interrupts: Size = 0,                   // how many of them all are Ctrl-C
+  pub readonly has_strays: Bool = false,  // whether more of a paste came during a question
   follows_return: Bool = false,
 }
 
@@ -81,12 +82,32 @@ pub fn Keyboard.continue_answer(edit self, edit editor: Editor) -> Entry? {
   while @waiting.pop_front() is some(event) {
     if event is :paste(_) {
       @set_aside.push_back(event)
+      @has_strays = true
     } else if @press(edit editor, event) is some(entry) {
       return entry
     }
   }
 
   none
+}
+
+// Deals with a line that didn't answer a question. It's either a typing mistake, or part of a slow
+// paste that we had thought was over, which has to stay with the rest.
+pub fn Keyboard.put_back(edit self, line: Str) {
+  if not line.has(';') and @set_aside.is_empty() and @waiting.is_empty() { return }
+  @set_aside.push_back(:paste("{line}\n"))
+  @has_strays = true
+}
+
+// Removes all the keys, and returns the text that they would have typed.
+pub fn Keyboard.take_text(edit self) -> Text {
+  var text = "", editor = Editor.new([])
+  while @continue_line(edit editor) is some(entry) {
+    if entry is :line(line) { text.add("{line}\n") }
+  }
+
+  @has_strays = false
+  text + editor.text()
 }
 
 fn Keyboard.press(edit self, edit editor: Editor, event: Event) -> Entry? {

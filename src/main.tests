@@ -188,3 +188,98 @@ test "Ctrl-C during a count refuses the change, and keeps the transaction" with 
     expect user.screen().contains("Not run.") and user.screen().ends_with("shop=*#")
   })
 }
+
+// The ways that a script can arrive: as a marked paste, or as keys at some speed.
+type Delivery = marked | keys | keys_with_cr_lf | trickle | line_by_line
+
+fn User.deliver(self, script: Str, delivery: Delivery) -> List<Text> {
+  keys = "{script}\n".replace("\n", if delivery is :keys_with_cr_lf { "\r\n" } else { "\r" })
+  match delivery {
+    :marked => return @paste(script)
+    :keys | :keys_with_cr_lf => @process.type_text(keys)
+    :trickle | :line_by_line => for char in keys.chars {
+      @process.type_text("{char}")
+      _ = tasks.sleep(if delivery is :line_by_line and char == '\r' { 2s } else { 5ms })
+    }
+  }
+
+  @press("")
+}
+
+test "refusing a statement holds the rest of its paste, however that arrives" with scenarios {
+  in_scene(() => {
+    user = User.start()
+    script = "begin;\ndrop table orders; select 1;\nselect 2;\ncommit;"
+    expect user.deliver(script, each(Delivery.all)) == ["begin;"]
+    expect user.enter("no").is_empty()
+    expect user.screen().contains("Holding what came after it: 3 statements.")
+
+    // It stays held while the user does other things, and only Enter sends it on.
+    expect user.enter("select 3;") == ["select 3;"]
+    expect user.enter("\\held").is_empty()
+    expect user.enter("") == ["select 1;", "select 2;", "commit;"]
+    expect user.enter("\\held").is_empty() and user.screen().ends_with("Nothing is held.\nshop=#")
+  })
+}
+
+test "an unfinished statement is held too, and Ctrl-C drops what's recalled" with scenarios {
+  in_scene(() => {
+    user = User.start()
+    expect user.press("drop table orders; select\r1, 2").is_empty()
+    expect user.enter("no").is_empty()
+    expect user.enter("\\held").is_empty() and user.screen().ends_with("shop=# select\n       1, 2")
+    expect user.press("\u{3}select 3;\r") == ["select 3;"]
+  })
+}
+
+test "Ctrl-C during a statement holds the rest" with scenarios {
+  in_scene(() => {
+    user = User.start()
+    expect user.deliver("select 'slow';\nselect 2;", each(Delivery.marked, :keys))
+      == ["select 'slow';"]
+    expect user.press("\u{3}") == ["^C"]
+    expect user.screen().contains("Holding what came after it: 1 statement.")
+    expect user.enter("select 3;") == ["select 3;"]
+  })
+}
+
+test "lines that come during a question are held even if it's confirmed" with scenarios {
+  in_scene(() => {
+    user = User.start()
+    expect user.deliver("drop table orders;\nselect 1;", :line_by_line).is_empty()
+    expect user.enter("run in shop") == ["drop table orders;"]
+    expect user.screen().contains("Holding what came after it: 1 statement.")
+  })
+}
+
+// What the spec asks for each statement. None of them changes what the others count.
+table Step | text: Str                                    | count: Str                        | phrase: Str {
+  query    | "select 'delete from orders;' -- ;\n;"       | ""                                | ""
+  small    | "update orders set total = 1\nwhere id < 4;" | "COUNT FROM orders WHERE id < 4;" | ""
+  large    | "update orders /* where id = 1; */ set total = 2;" | "COUNT FROM orders;"        | "update 1200"
+  unknown  | "vacuum \"a;b\";"                            | ""                                | "run in shop"
+}
+
+type Steps = List<(Step, Bool)> where it.size <= 5
+
+test "a paste runs in order as far as the first refusal" (steps: Steps, is_marked: Bool)
+    with scenarios {
+  in_scene(() => {
+    user = User.start()
+    script = steps.map(((step, _)) => step.text).join("\n")
+    var seen = user.deliver(script, if is_marked { :marked } else { :keys })
+    var expected = List<Text>()
+    for (step, approves) in steps {
+      if step.count != "" { expected.push(step.count) }
+      if step.phrase != "" {
+        expect seen == expected
+        seen += user.enter(if approves { step.phrase } else { "no" })
+        if not approves { break }
+      }
+
+      for line in step.text.lines() { expected.push(line) }
+    }
+
+    expect seen + user.enter("") == expected
+  })
+}

@@ -1,27 +1,69 @@
 // Reads what the user types, and takes each statement to the gate in turn.
 
 import ./gate { Policy }
-import ./statements { Assembler }
+import ./statements { Assembler, Statement }
 import ./station { Station }
+
+type Relay {
+  policy: Policy,
+  assembler: Assembler = Assembler.new(),
+  held: List<Text> = [],  // what came after each statement that was stopped, with the newest last
+}
 
 // Goes on until it fails with `Ended`.
 pub fn serve(edit station: Station, policy: Policy) {
   station.connect()
-  var assembler = Assembler.new()
+  var relay = Relay { policy }
   loop {
-    match station.read_line(assembler.continuation_mark()) {
-      :line(text) => {
-        assembler.add(text)
-        pass_statements(edit station, edit assembler, policy)
-      }
-      :canceled => assembler = Assembler.new()
+    match station.read_line(relay.assembler.continuation_mark()) {
+      :line(text) => relay.enter(edit station, text)
+      :canceled => relay.assembler = Assembler.new()
       :closed => _ = station.run(`\q`)
     }
   }
 }
 
-fn pass_statements(edit station: Station, edit assembler: Assembler, policy: Policy) {
-  while assembler.next() is some(statement) {
-    if not gate.pass(edit station, statement, policy) { assembler = Assembler.new() }
+fn Relay.enter(edit self, edit station: Station, text: Str) {
+  @assembler.add(text)
+  while @assembler.next() is some(statement) {
+    if is_recall(statement) {
+      @recall(edit station)
+    } else if not gate.pass(edit station, statement, @policy)
+        or station.is_interrupted()
+        or station.has_strays() {
+      return @hold_rest(edit station)
+    }
   }
+}
+
+fn is_recall(statement: Statement) -> Bool {
+  statement.tokens is [only] and only.kind is :command(command) and command.name == "held"
+}
+
+fn Relay.hold_rest(edit self, edit station: Station) {
+  rest = @assembler.take_rest() + station.take_typed_ahead()
+  count = count_statements(rest)
+  if count == 0 { return }
+  @held.push(rest.trim())
+  station.say(
+    "Holding what came after it: {count.with_noun("statement", "statements")}. To review that, type \\held",
+    :warning,
+  )
+}
+
+// Includes one that's unfinished.
+fn count_statements(text: Str) -> Int {
+  var assembler = Assembler.new(), count = 0
+  assembler.add(text)
+  while assembler.next() is not none { count += 1 }
+  if assembler.continuation_mark() is none { count } else { count + 1 }
+}
+
+fn Relay.recall(edit self, edit station: Station) {
+  text = @held.pop() else return station.say("Nothing is held.", :note)
+  station.say(
+    "Edit this if you like. Enter sends it through the checks, and Ctrl-C drops it.",
+    :note,
+  )
+  station.offer(text)
 }

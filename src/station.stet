@@ -89,16 +89,31 @@ pub fn Station.read_line(edit self, mark: Char?) -> Entry {
   }
 }
 
-// Waits for any paste to end, so that nothing in it can answer the question that comes next.
+// Sets the text that the next line starts with.
+pub fn Station.offer(edit self, text: Str) { @editor.set_text(text, "") }
+
+// Removes and returns all that has been typed ahead, including the rest of a paste.
+pub fn Station.take_typed_ahead(edit self) -> Text {
+  @await_end_of_paste()
+  @keyboard.take_text()
+}
+
+// Keeps all that has been typed or pasted so far from answering the question that comes next.
 pub fn Station.begin_question(edit self) {
+  @await_end_of_paste()
+  @keyboard.begin_question()
+}
+
+fn Station.await_end_of_paste(edit self) {
   loop {
     silence = Clock.monotonic() - @last_key
     _ = @exchange(max(paste_pause - silence, 1ms))
-    if Clock.monotonic() - @last_key >= paste_pause { break }
+    if Clock.monotonic() - @last_key >= paste_pause { return }
   }
-
-  @keyboard.begin_question()
 }
+
+pub fn Station.put_back(edit self, wrong_answer: Str) { @keyboard.put_back(wrong_answer) }
+pub fn Station.has_strays(self) -> Bool { @keyboard.has_strays }
 
 // Returns a line that the user has typed since `begin_question`, or none if they gave up.
 pub fn Station.read_answer(edit self, label: Str) -> Text? {
