@@ -78,9 +78,9 @@ pub fn Keyboard.begin_question(edit self) {
 }
 
 // Like `continue_line`, for the keys that were pressed since `begin_question`.
-pub fn Keyboard.continue_answer(edit self, edit editor: Editor) -> Entry? {
+pub fn Keyboard.continue_answer(edit self, edit editor: Editor, takes_paste: Bool) -> Entry? {
   while @waiting.pop_front() is some(event) {
-    if event is :paste(_) {
+    if event is :paste(_) and not takes_paste {
       @set_aside.push_back(event)
       @has_strays = true
     } else if @press(edit editor, event) is some(entry) {

@@ -283,3 +283,23 @@ test "a paste runs in order as far as the first refusal" (steps: Steps, is_marke
     expect seen + user.enter("") == expected
   })
 }
+
+test "a password is asked for afresh, and isn't shown" with scenarios {
+  in_scene(() => {
+    user = User.start()
+    expect user.enter("\\c staging ann\rselect 1;") == ["\\c staging ann"]
+    expect user.screen().ends_with("Password for user ann:")
+    expect (if each(true, false) { user.paste("tea") } else { user.enter("tea") })
+      == ["password tea", "select 1;"]
+    expect not user.process.terminal_output().contains("tea")
+  })
+}
+
+test "a password isn't typed once the console has stopped asking" with scenarios {
+  in_scene(() => {
+    user = User.start()
+    _ = user.enter("\\c staging ann")
+    _ = tasks.sleep(2m)
+    expect user.enter("drop table orders;").is_empty()
+  })
+}

@@ -49,6 +49,14 @@ fn respond(edit session: Session, line: Str) -> Text {
     return session.enter("canceled;")
   }
 
+  // This database wants a password, and gives up after a minute.
+  if line == `\c staging ann` {
+    io.write_stdout("Password for user ann: ")
+    :ok(password) = tasks.limit_waits(1m, () => Stdin.read(99)) else return "\ntimed out\n"
+    Wire.add("password {password.utf8_lossy().trim()}")
+    if password != "tea\n".bytes { return "\nPrevious connection kept\n" }
+  }
+
   // As with standard_conforming_strings off, a backslash escapes a quote.
   session.enter(line.replace(`\'`, "''"))
 }

@@ -6,6 +6,7 @@ import terminal { Screen }
 import extra/tui { Editor }
 import ./display { Display, Tone }
 import ./keyboard { Entry, Keyboard, Urgent }
+import ./keystrokes
 import ./prompts { Prompt }
 import ./pty { Pty }
 
@@ -115,18 +116,19 @@ fn Station.await_end_of_paste(edit self) {
 pub fn Station.put_back(edit self, wrong_answer: Str) { @keyboard.put_back(wrong_answer) }
 pub fn Station.has_strays(self) -> Bool { @keyboard.has_strays }
 
-// Returns a line that the user has typed since `begin_question`, or none if they gave up.
-pub fn Station.read_answer(edit self, label: Str) -> Text? {
+// Returns a line that the user has typed since `begin_question`, or none if they gave up. A
+// secret isn't shown, and may be pasted.
+pub fn Station.read_answer(edit self, label: Str, is_secret: Bool = false) -> Text? {
   var editor = Editor.new([])
   loop {
-    match @keyboard.continue_answer(edit editor) {
+    match @keyboard.continue_answer(edit editor, takes_paste: is_secret) {
       some(:line(text)) => {
-        @display.print_entry(label, text)
+        @display.print_entry(label, if is_secret { "" } else { text })
         return text
       }
       some(:canceled | :closed) => return none
       none => {
-        write(@display.draw(label, editor))
+        write(if is_secret { @display.draw(label) } else { @display.draw(label, editor) })
         _ = @exchange(forever)
       }
     }
@@ -200,6 +202,13 @@ fn Station.await_prompt(
       pause = if not is_expected { doubtful_pause } else if expects_more { 0s } else { usual_pause }
       if silence >= pause { return (prompt, was_interrupted) }
       timeout = pause - silence
+    } else if prompts.asks_for_secret(line) {
+      if silence >= doubtful_pause {
+        if not @relay_secret(line) { was_interrupted = true }
+        continue
+      }
+
+      timeout = doubtful_pause - silence
     } else if not line.is_blank() and not has_warned {
       has_warned = silence >= stuck_pause
       if has_warned { @warn_of_strange_prompt(line) } else { timeout = stuck_pause - silence }
@@ -208,10 +217,31 @@ fn Station.await_prompt(
     write(@display.draw(""))
     if @exchange(timeout) and can_interrupt {
       was_interrupted = true
-      @pty.interrupt()
-      @last_output = Clock.monotonic()  // The interrupt may bring a prompt of its own.
+      @interrupt_console()
     }
   }
+}
+
+fn Station.interrupt_console(edit self) {
+  @pty.interrupt()
+  @last_output = Clock.monotonic()  // The interrupt may bring a prompt of its own.
+}
+
+// Asks the user for the password that the console wants. Returns false if they give none.
+fn Station.relay_secret(edit self, request: Text) -> Bool {
+  @begin_question()
+  answer = @read_answer(request, is_secret: true)
+
+  // If the console has moved on meanwhile, it could take the answer as a statement.
+  if @pty.possible_prompt() != request { return false }
+  if answer is some(secret) and keystrokes.can_type(secret) and not secret.has('\n') {
+    @type_line(secret)
+    return true
+  }
+
+  @pty.forget_prompt()
+  @interrupt_console()
+  false
 }
 
 fn Station.warn_of_strange_prompt(edit self, line: Str) {
