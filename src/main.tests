@@ -303,3 +303,13 @@ test "a password isn't typed once the console has stopped asking" with scenarios
     expect user.enter("drop table orders;").is_empty()
   })
 }
+
+test "a paste stops if it fails to switch databases" with scenarios {
+  in_scene(() => {
+    user = User.start()
+    expect user.paste("\\c stagign\nselect 1;") == ["\\c stagign"]
+    expect user.paste("\\c shop\nselect 1;") == ["\\c shop", "select 1;"]
+    expect user.paste("\\c staging ann\nselect 1;") == ["\\c staging ann"]
+    expect user.enter("coffee") == ["password coffee"]
+  })
+}

@@ -26,18 +26,27 @@ pub fn serve(edit station: Station, policy: Policy) {
 fn Relay.enter(edit self, edit station: Station, text: Str) {
   @assembler.add(text)
   while @assembler.next() is some(statement) {
-    if is_recall(statement) {
+    if statement.as_command()?.name == "held" {
       @recall(edit station)
-    } else if not gate.pass(edit station, statement, @policy)
-        or station.is_interrupted()
-        or station.has_strays() {
-      return @hold_rest(edit station)
+      continue
     }
+
+    database = copy station.prompt.database
+    may_go_on = gate.pass(edit station, statement, @policy)
+      and not station.is_interrupted()
+      and not station.has_strays()
+      and not is_failed_switch(statement, database, station.prompt.database)
+    if not may_go_on { return @hold_rest(edit station) }
   }
 }
 
-fn is_recall(statement: Statement) -> Bool {
-  statement.tokens is [only] and only.kind is :command(command) and command.name == "held"
+// When a \c fails, psql stays where it was, and the rest of a paste would run in the wrong
+// database.
+fn is_failed_switch(statement: Statement, before: Str, after: Str) -> Bool {
+  command = statement.as_command() else return false
+  command.name is "c" | "connect"
+    and after == before
+    and command.words.first() != after.lower_ascii()
 }
 
 fn Relay.hold_rest(edit self, edit station: Station) {

@@ -1,6 +1,6 @@
 // Assembles statements from lines, however they're typed or pasted.
 
-import ./tokens { Kind, Lexer, Token }
+import ./tokens { Command, Kind, Lexer, Token }
 
 // What psql would act on in one go: SQL as far as its semicolon, or as far as the end of a line
 // that has a backslash command. The text runs from the first token to the last, and the tokens'
@@ -8,6 +8,11 @@ import ./tokens { Kind, Lexer, Token }
 pub data Statement { text: Text, tokens: List<Token> }
 
 pub fn Statement.kinds(self) -> List<Kind> { @tokens.map(token => token.kind) }
+
+// Returns none unless this is a backslash command with no SQL before it.
+pub fn Statement.as_command(self) -> Command? {
+  if @tokens is [only] and only.kind is :command(command) { command } else { none }
+}
 
 pub type Assembler {
   text: Text = "",
