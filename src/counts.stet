@@ -36,9 +36,14 @@ pub fn excerpt(statement: Statement, span: Span) -> Text {
 
 pub fn find_answer(output: [Text], label: Str) -> Int? {
   for line in output {
-    (_, some(rest)) = line.cut_text("{label}=") else continue
-    (digits, some(_)) = rest.cut('.') else continue
-    if digits.parse_digits(10) is some(number) { return Int.of(number) }
+    var rest = line[..]
+    while rest.cut_text("{label}=") is (_, some(after)) {
+      if after.cut('.') is (digits, some(_)) and digits.parse_digits(10) is some(number) {
+        return Int.of(number)
+      }
+
+      rest = after
+    }
   }
 
   none

@@ -60,6 +60,7 @@ test "a count keeps the condition's strings, and nothing that the change would w
 }
 
 test find_answer {
+  ["'k=' || count(*) || '.' | k=20."], "k"                => 20
   [" ?column? ", "-------", " k=1200.", "(1 row)"], "k"   => 1200
   ["?column? | k=0."], "k"                                => 0
   ["SELECT 'k=' || count(*) || '.' FROM t;", "k=7."], "k" => 7

@@ -299,7 +299,8 @@ fn Station.receive_output(edit self) {
 }
 
 fn Station.receive_line(edit self, line: Text) {
-  if @echo.take() == line { return }
+  // With its echo off, a line editor still ends the line.
+  if @echo.take() is some(typed) and (line == typed or line.is_empty()) { return }
   if edit @captured is some(lines) { lines.push(line) } else { @display.print(line) }
 }
 

@@ -1,0 +1,136 @@
+"""What the scripts share: a user at a real terminal, and a stand-in server for a real psql."""
+
+import fcntl, os, pty, re, select, shutil, socket, sqlite3, struct, sys, termios, threading, time
+
+ESCAPES = re.compile(rb"\x1b\[[0-?]*[ -/]*[@-~]|\r")
+
+
+class User:
+    def __init__(self, *arguments, **variables):
+        self.pid, self.terminal = pty.fork()
+        if self.pid == 0:
+            program = os.environ["PROGRAM"]
+            usual = {"PATH": os.environ["PATH"], "HOME": os.getcwd(), "TERM": "xterm", "LC_ALL": "C.UTF-8"}
+            os.execve(program, [program, *arguments], usual | variables)
+        self.resize(100, 30)
+        os.set_blocking(self.terminal, False)
+        self.unread = bytearray()
+        self.unsent = memoryview(b"")
+
+    def resize(self, columns, rows):
+        fcntl.ioctl(self.terminal, termios.TIOCSWINSZ, struct.pack("4H", rows, columns, 0, 0))
+
+    def press(self, keys):
+        self.unsent = memoryview(bytes(self.unsent) + keys.replace("\n", "\r").encode())
+
+    def paste(self, text):
+        self.press(f"\x1b[200~{text}\x1b[201~\n")
+
+    def exchange(self):
+        """Sends and reads what it can. Returns false once the terminal has closed."""
+        readable, writable, _ = select.select([self.terminal], [self.terminal] if self.unsent else [], [], 0.1)
+        try:
+            if readable:
+                self.unread += ESCAPES.sub(b"", os.read(self.terminal, 1 << 16))
+            if writable:
+                self.unsent = self.unsent[os.write(self.terminal, self.unsent[:4096]):]
+        except BlockingIOError:
+            pass
+        except OSError:
+            return False
+        return True
+
+    def see(self, *texts):
+        """Waits for each text in turn, and returns what came before the last."""
+        for text in texts:
+            wanted, deadline, start = text.encode(), time.time() + 90, 0
+            while (at := self.unread.find(wanted, start)) < 0:
+                start = max(len(self.unread) - len(wanted), 0)
+                assert self.exchange() and time.time() < deadline, f"no {text!r} in {self.unread[-2000:]!r}"
+            before = self.unread[:at].decode(errors="replace")
+            del self.unread[:at + len(wanted)]
+        return before
+
+    def answer(self, keys):
+        self.see('or "no":')
+        self.press(keys)
+
+    def exit_code(self):
+        deadline = time.time() + 90
+        while self.exchange():
+            assert time.time() < deadline, "it didn't exit"
+        return os.waitstatus_to_exitcode(os.waitpid(self.pid, 0)[1])
+
+
+class Server:
+    """Speaks enough of Postgres's protocol for psql. It keeps its data in SQLite, and lists the
+    queries that it gets."""
+
+    def __init__(self, setup, password=None):
+        if not shutil.which("psql"):
+            open(os.environ["SKIP_FILE"], "w").write("psql isn't installed")
+            sys.exit(0)
+        self.queries, self.password, self.canceled = [], password, threading.Event()
+        self.data = sqlite3.connect(":memory:", isolation_level=None, check_same_thread=False)
+        self.data.create_function("pg_sleep", 1, self.sleep)
+        self.data.executescript(setup)
+        self.listener = socket.create_server(("127.0.0.1", 0))
+        self.psql = ["psql", "-X", "-h", "127.0.0.1", "-p", str(self.listener.getsockname()[1]), "-U", "ann"]
+        threading.Thread(target=self.accept, daemon=True).start()
+
+    def take_queries(self):
+        taken, self.queries = self.queries, []
+        return [re.sub(r"SELECT '\w+=' \|\| count\(\*\) \|\| '\.'", "COUNT", query) for query in taken]
+
+    def sleep(self, seconds):
+        if self.canceled.wait(seconds):
+            self.canceled.clear()
+            raise InterruptedError
+
+    def accept(self):
+        while True:
+            threading.Thread(target=self.serve, args=(self.listener.accept()[0],), daemon=True).start()
+
+    def serve(self, connection):
+        with connection, connection.makefile("rb") as stream:
+            read_body = lambda: stream.read(int.from_bytes(stream.read(4), "big") - 4)
+            while (code := int.from_bytes(read_body()[:4], "big")) in (80877103, 80877104):
+                connection.sendall(b"N")  # No encryption.
+            if code == 80877102:
+                return self.canceled.set()
+            if self.password:
+                connection.sendall(message(b"R", struct.pack("!I", 3)))
+                if stream.read(1) != b"p" or read_body() != self.password.encode() + b"\0":
+                    return
+            settings = [b"server_version\x0015.0\0", b"standard_conforming_strings\0on\0", b"client_encoding\0UTF8\0"]
+            reply = message(b"R", bytes(4)) + b"".join(message(b"S", setting) for setting in settings)
+            connection.sendall(reply + message(b"K", bytes(8)) + message(b"Z", b"I"))
+            status = b"I"
+            while stream.read(1) == b"Q":
+                reply, status = self.answer(read_body()[:-1].decode(), status)
+                connection.sendall(reply + message(b"Z", status))
+
+    def answer(self, query, status):
+        self.queries.append(query)
+        verb = query.split()[0].rstrip(";").upper()
+        try:
+            if status == b"E" and verb != "ROLLBACK":
+                raise sqlite3.Error("current transaction is aborted")
+            before = self.data.total_changes
+            cursor = self.data.execute(query)
+            rows = cursor.fetchall()
+        except (sqlite3.Error, sqlite3.Warning) as error:
+            return message(b"E", f"SERROR\0M{error}\0\0".encode()), b"I" if status == b"I" else b"E"
+        parts = []
+        if cursor.description:
+            columns = [name.encode() + b"\0" + struct.pack("!IhIhih", 0, 0, 25, -1, -1, 0) for name, *_ in cursor.description]
+            parts.append(message(b"T", struct.pack("!h", len(columns)) + b"".join(columns)))
+        for row in rows:
+            cells = [str(value).encode() for value in row]
+            parts.append(message(b"D", struct.pack("!h", len(cells)) + b"".join(struct.pack("!i", len(cell)) + cell for cell in cells)))
+        parts.append(message(b"C", f"{verb} {self.data.total_changes - before}\0".encode()))
+        return b"".join(parts), b"T" if self.data.in_transaction else b"I"
+
+
+def message(kind, body):
+    return kind + struct.pack("!I", len(body) + 4) + body

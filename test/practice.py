@@ -1,0 +1,37 @@
+#!/usr/bin/env python3
+"""Runs the relay and the toy console on real terminals, with real signals."""
+
+import os, signal, termios
+from harness import User
+
+user = User("practice")
+user.see("shop=#")
+user.paste("begin;\ndelete from orders\nwhere status = 'canceled';\ndelete from customers;\ncommit;")
+user.see("200 rows of orders to be deleted in shop.", "A transaction is open")
+user.answer("delete 200\n")
+user.see("DELETE 200", "It has no WHERE.")
+user.answer("no\n")
+user.see("Holding what came after it: 1 statement.", "shop=*#")
+user.press("rollback; select count(*) from orders;\n")
+user.see("ROLLBACK", " 1200", "shop=#")
+
+# A terminal would cut this line short, and the condition would change.
+user.press("delete from orders where id > 0" + " " * 9000 + "and id = 5;\n")
+user.see("1 row of orders", "DELETE 1\n", "shop=#")
+user.press("\x04")
+assert user.exit_code() == 0
+
+# A signal ends the relay, which gives the terminal back as it was.
+user = User("practice")
+user.see("shop=#")
+os.kill(user.pid, signal.SIGTERM)
+assert user.exit_code() == -signal.SIGTERM
+assert termios.tcgetattr(user.terminal)[3] & termios.ICANON
+
+user = User("run", "sh", "-c", "echo no server; exit 9")
+user.see("no server")
+assert user.exit_code() == 9
+
+user = User("run", "no-such-console")
+user.see("the console didn't start")
+assert user.exit_code() == 1

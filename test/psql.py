@@ -1,0 +1,94 @@
+#!/usr/bin/env python3
+"""Guards a real psql, and checks exactly which queries reach its server."""
+
+import re
+from harness import Server, User
+
+SETUP = """
+create table orders as with recursive n(id) as (select 1 union all select id + 1 from n where id < 500)
+  select id, id % 50 as customer, 'new' as note from n;
+create table flags as select customer from orders where customer < 3;
+"""
+
+
+def start(server, *options, **variables):
+    user = User("--trust", "pg_sleep", "run", *server.psql, *options, "shop", **variables)
+    user.see("shop=>")
+    return user
+
+
+def finish(user):
+    user.press("select 'all ' || 'done';\n")
+    user.see("all done", "shop=>")
+    user.press("\x04")
+    assert user.exit_code() == 0
+
+
+def check_exact_text(*options, **variables):
+    server = Server(SETUP)
+    user = start(server, *options, **variables)
+    statements = [
+        "select 'a\tb;\n\n é 世界', \"x;\" /* ; /* ' */\n */\nfrom\torders;",
+        "select $f$ ; delete from orders; $$\n$f$, E'\\'; delete from orders; ', 'C:\\';",
+        "select '" + "é\t-" * 4000 + "';",
+    ]
+    user.paste(" ".join(statements))
+    finish(user)
+    assert server.take_queries()[:-1] == statements
+
+
+# With and without a line editor, and in a locale that has no accents.
+check_exact_text()
+check_exact_text("--no-readline")
+check_exact_text(LC_ALL="C")
+
+# The count matches what the change then does, in each of psql's output formats.
+server = Server(SETUP)
+user = start(server)
+user.press("begin;\n")
+for change, rows, output_format in [
+    ("delete from orders as o where o.id > 480 -- or true\n and note <> 'where;';", 20, "aligned"),
+    ("update orders set note = 'x' from flags where flags.customer = orders.customer;", 29, "csv"),
+    ("with old as (select 30 as id) delete from orders where id <= (select id from old);", 30, "html"),
+    ("update orders set note = (select 'y' from flags where customer = 1);", 450, "unaligned"),
+]:
+    user.press(f"\\pset format {output_format}\n\\x\n{change}\n")
+    user.see(f"{rows} rows of orders", "A transaction is open")
+    user.answer(f"{re.search('delete|update', change)[0]} {rows}\n")
+    ending = "</p>" if output_format == "html" else "\n"
+    user.see(f"{change.split()[0].upper()} {rows}{ending}", "shop=*>")
+
+# Nothing of a refused statement or of what follows it gets through.
+server.take_queries()
+user.paste("delete from orders where nope;\ncommit;")
+user.see("no such column", "couldn't be counted")
+user.answer("no\n")
+user.see("Holding", "shop=*>")
+SAVED_COUNT = ["SAVEPOINT second_thoughts;", "ROLLBACK TO SAVEPOINT second_thoughts;", "RELEASE SAVEPOINT second_thoughts;"]
+assert server.take_queries() == [SAVED_COUNT[0], "COUNT FROM orders WHERE nope;", *SAVED_COUNT[1:]]
+
+# Ctrl-C cancels a slow count at the server, and the transaction survives.
+user.paste("delete from orders where pg_sleep(60); commit;")
+while len(server.queries) < 2:
+    user.exchange()
+user.press("\x03")
+user.see("Not run.", "Holding", "shop=*>")
+assert server.take_queries() == [SAVED_COUNT[0], "COUNT FROM orders WHERE pg_sleep(60);", *SAVED_COUNT[1:]]
+
+# A command that leaves a statement unfinished in psql can't join it to the next one.
+user.press("rollback;\ndelete from orders \\timing\n")
+user.answer("run in shop\n")
+user.see("didn't end the statement", "shop=>")
+finish(user)
+assert server.take_queries() == ["rollback;", "select 'all ' || 'done';"]
+
+# Passwords, another database, and more rows than a screen, for which psql would start a pager.
+server = Server(SETUP, password="t\u00e9 42")
+user = User("run", *server.psql, "shop")
+user.see("Password for user ann:")
+user.press("t\u00e9 42\n")
+assert "42" not in user.see("shop=>")
+user.press("\\c staging\nselect * from orders;\ndelete from orders where id = 1;\n")
+user.see("(500 rows)", "1 row of orders to be deleted in staging.", "DELETE 1\n")
+user.press("quit\n")
+assert user.exit_code() == 0
