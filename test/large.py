@@ -1,0 +1,41 @@
+#!/usr/bin/env python3
+"""Sends large pastes and a large result through the relay and a real psql."""
+
+import time
+from harness import Server, User
+
+server = Server("create table t (id, note);")
+user = User("run", *server.psql, "shop")
+user.see("shop=>")
+
+
+def timed(name, keys, *expected):
+    start = time.time()
+    keys()
+    user.see(*expected)
+    print(f"{name}: {time.time() - start:.1f} s")
+
+
+inserts = [f"insert into t values ({n}, 'a;b');" for n in range(1000)]
+timed("1,000 statements", lambda: user.paste("\n".join(inserts) + "select (6 * 7) || '!';"), "42!", "shop=>")
+assert server.take_queries()[:-1] == inserts
+
+rows = ",\n".join(f"({n}, 'note {n};')" for n in range(10_000))
+insert = f"insert into t values\n{rows};"
+timed("10,000 lines as keys", lambda: user.press(insert + "\n"), "10,000 rows would be inserted")
+timed("and into psql", lambda: user.answer("insert 10000\n"), "INSERT 0 10000", "shop=>")
+assert server.take_queries() == [insert]
+
+ids = ", ".join(str(n) for n in range(30_000))
+timed("a line of 200 KB", lambda: user.paste(f"delete from t where id in ({ids});"), "11,000 rows of t")
+user.answer("no\n")
+user.see("Not run.", "shop=>")
+
+tail = "delete from t where id = 1;\n" * 100_000
+timed("a paste of 3 MB", lambda: user.paste("drop table t;\n" + tail), "Unrecognized")
+timed("and holding it", lambda: user.answer("no\n"), "100,000 statements", "shop=>")
+assert [query[:12] for query in server.take_queries()] == ["COUNT FROM t"]
+
+timed("220,000 rows out", lambda: user.press("select * from t, (select id from t limit 20);\n"), "(220000 rows)", "shop=>")
+user.press("\x04")
+assert user.exit_code() == 0
