@@ -16,7 +16,8 @@ pub type Kind =
 pub data Command {
   name: Text,
   words: List<Text> = [],  // its arguments, as far as the first quote
-  is_plain: Bool = true,   // whether the line has no second command and no `shell command`
+  has_arguments: Bool = false,
+  is_plain: Bool = true,  // whether the line has no second command and no `shell command`
 }
 
 // Text that the console may not read as we do.
@@ -144,6 +145,7 @@ fn read_command(line: Str) -> Command {
   Command {
     name: line[..name_size],
     words: unquoted.words().map(word => word.lower_ascii()),
+    has_arguments: not arguments.is_blank(),
     is_plain: not line.has('\\') and not line.has('`'),
   }
 }

@@ -39,9 +39,9 @@ test kinds {
   "a::b"              => [:word("a"), :cast, :word("b")]
   ":id :'id'"         => [:doubtful(:variable), :symbol(':'), :string]
   "1where"            => [:doubtful(:joined_number), :word("where")]
-  `\c Shop 'a b' c`   => [:command(Command { name: "c", words: ["shop"], is_plain: true })]
-  `\x\g`              => [:command(Command { name: "x", words: [], is_plain: false })]
-  "\\echo `id`"       => [:command(Command { name: "echo", words: [], is_plain: false })]
+  `\c Shop 'a b' c`   => [:command(Command { name: "c", words: ["shop"], has_arguments: true, is_plain: true })]
+  `\x\g`              => [:command(Command { name: "x", words: [], has_arguments: true, is_plain: false })]
+  "\\echo `id`"       => [:command(Command { name: "echo", words: [], has_arguments: true, is_plain: false })]
 }
 
 test "a quote or a comment goes on when more lines come" {
