@@ -239,7 +239,7 @@ fn Station.relay_secret(edit self, request: Text) -> Bool {
     return true
   }
 
-  @pty.forget_prompt()
+  // If the console ignores this, its request is still there, and we ask again.
   @interrupt_console()
   false
 }

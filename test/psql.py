@@ -90,5 +90,9 @@ user.press("t\u00e9 42\n")
 assert "42" not in user.see("shop=>")
 user.press("\\c staging\nselect * from orders;\ndelete from orders where id = 1;\n")
 user.see("(500 rows)", "1 row of orders to be deleted in staging.", "DELETE 1\n")
+user.paste("\\c shop bo\ndelete from orders where id = 2;")
+user.see("Password for user bo:")
+user.press("\x03")
+user.see("Holding what came after it: 1 statement.", "staging=>")
 user.press("quit\n")
 assert user.exit_code() == 0
