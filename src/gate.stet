@@ -16,6 +16,14 @@ pub data Policy {
 
 // Returns whether the statement was typed and ran to its end.
 pub fn pass(edit station: Station, statement: Statement, policy: Policy) -> Bool {
+  // The statement is typed just as it was cleared, and only then. Nothing is typed twice.
+  claim before Station.run(_, text) {
+    text == statement.text and clear(statement: statement, policy: policy) returned true
+  }
+
+  claim Station.run.calls.size <= 1
+  claim if succeeds and result { Station.run returned true }
+
   if clear(edit station, statement, policy) and not station.is_interrupted() {
     return station.run(statement.text)
   }
@@ -26,6 +34,27 @@ pub fn pass(edit station: Station, statement: Statement, policy: Policy) -> Bool
 
 // Returns whether the statement may run.
 fn clear(edit station: Station, statement: Statement, policy: Policy) -> Bool {
+  claim Station.run never called
+  claim if succeeds and result {
+    confirm(statement: statement) returned true
+      or verdicts.judge returned :harmless
+      or (any verdicts.judge(_, _) returned verdict {
+        verdict is :insertion(rows) and rows <= policy.limit
+      })
+      or clear_change(statement: statement, limit: policy.limit) returned true
+  }
+
+  // A deletion or an update is never cleared without an attempt to count it.
+  claim if succeeds and result {
+    after verdicts.judge(_, _) returned :change(found, call) {
+      clear_change(change: found, unknown_function: call) returned true
+    }
+  }
+
+  claim before verdicts.judge(kinds, trusted) {
+    kinds == statement.kinds() and trusted == policy.trusted
+  }
+
   if not keystrokes.can_type(statement.text) {
     station.say("This has a control character, which the console would take as a key.", :warning)
     return false
@@ -55,6 +84,17 @@ fn clear_change(
   unknown_function: Text?,
   limit: Size,
 ) -> Bool {
+  claim Station.run never called
+  claim if succeeds { count_rows(statement: statement, change: change) returned _ }
+
+  // Without confirmation, it has a WHERE, and a count within the limit that has been shown.
+  claim if succeeds and result and not (confirm(statement: statement) returned true) {
+    change.condition is not none
+      and unknown_function is none
+      and (any count_rows(_, _, _) returned count { count is some(counted) and counted <= limit })
+      and Station.say called
+  }
+
   rows = count_rows(edit station, statement, change)
     else return confirm_blindly(edit station, statement, "Its rows couldn't be counted.")
 
@@ -76,12 +116,17 @@ fn concern_about(change: Change, rows: Int, unknown_function: Text?, limit: Size
   "It also calls {try unknown_function}(), whose effects aren't known."
 }
 
-fn row_count(rows: Int) -> Text {
-  "{rows.with_commas()} {if rows == 1 { "row" } else { "rows" }}"
-}
+fn row_count(rows: Int) -> Text { rows.with_noun("row", "rows") }
 
 // Asks the console how many rows a change would reach. If it gives no number, shows what it said.
 fn count_rows(edit station: Station, statement: Statement, change: Change) -> Int? {
+  // The only things that it types are the count and our savepoint's statements.
+  claim before Station.run_unseen(_, text) {
+    counts.query(statement: statement, change: change) returned text
+  }
+
+  claim before Station.run_chore(_, text) { text.ends_with("SAVEPOINT second_thoughts;") }
+
   before = copy station.prompt
   if before.transaction is :failed { return none }
 
@@ -109,6 +154,14 @@ fn confirm_blindly(edit station: Station, statement: Statement, warning: Str) ->
 
 // Returns whether the user typed the phrase.
 fn confirm(edit station: Station, statement: Statement, warning: Str, phrase: Str) -> Bool {
+  claim before Station.read_answer(_, _, is_secret) {
+    not is_secret and Station.begin_question returned _
+  }
+
+  claim if succeeds and result {
+    last Station.read_answer returned some(answer) and answer.trim() == phrase
+  }
+
   station.begin_question()
   if station.is_interrupted() { return false }
   station.say("Held: {statement.text.replace("\n", "\n      ")}", :plain)

@@ -70,15 +70,23 @@ pub fn Keyboard.continue_line(edit self, edit editor: Editor) -> Entry? {
   none
 }
 
+pub spec fn Keyboard.is_empty(self) -> Bool { @set_aside.is_empty() and @waiting.is_empty() }
+
 pub fn Keyboard.has_interrupt(self) -> Bool { @interrupts > 0 }
 
 // Keeps the keys so far from answering a question. They stay in line for the next statement.
 pub fn Keyboard.begin_question(edit self) {
+  claim @waiting.is_empty() and @set_aside.size == old @set_aside.size + old @waiting.size
+
   while @waiting.pop_front() is some(event) { @set_aside.push_back(event) }
 }
 
 // Like `continue_line`, for the keys that were pressed since `begin_question`.
 pub fn Keyboard.continue_answer(edit self, edit editor: Editor, takes_paste: Bool) -> Entry? {
+  // What was set aside can't make an answer.
+  claim if old @waiting.is_empty() { result is none and identical(editor, old editor) }
+  claim @set_aside.size >= old @set_aside.size
+
   while @waiting.pop_front() is some(event) {
     if event is :paste(_) and not takes_paste {
       @set_aside.push_back(event)

@@ -8,6 +8,18 @@ import ./relay
 import ./station { Ended, Station }
 import ./toy/repl
 
+// A user's statement only reaches the console through the gate, and a hidden query is only a count.
+claim never uses Station.run except [gate.pass]
+claim never uses Station.run_unseen except [gate.count_rows]
+claim never uses Station.run_chore except [gate.count_rows, Station.connect, Station.quit]
+
+claim never uses Pty.type_line except [
+  Station.run,
+  Station.run_unseen,
+  Station.run_chore,
+  Station.relay_secret,
+]
+
 // Sits in front of psql, and holds sweeping changes until their reach has been shown.
 data Options {
   limit: Size = 10,   // the most rows that may change without confirmation

@@ -18,12 +18,18 @@ pub fn serve(edit station: Station, policy: Policy) {
     match station.read_line(relay.assembler.continuation_mark()) {
       :line(text) => relay.enter(edit station, text)
       :canceled => relay.assembler = Assembler.new()
-      :closed => _ = station.run(`\q`)
+      :closed => station.quit()
     }
   }
 }
 
 fn Relay.enter(edit self, edit station: Station, text: Str) {
+  // Once a statement has been stopped, no other is tried, and the rest is held.
+  claim before gate.pass(_, _, _) { gate.pass never returned false }
+  claim if succeeds {
+    after gate.pass(_, _, _) returned false { Relay.hold_rest returned _ }
+  }
+
   @assembler.add(text)
   while @assembler.next() is some(statement) {
     if statement.as_command()?.name == "held" {
@@ -50,6 +56,9 @@ fn is_failed_switch(statement: Statement, before: Str, after: Str) -> Bool {
 }
 
 fn Relay.hold_rest(edit self, edit station: Station) {
+  // Nothing is left where it could run later.
+  claim if succeeds { @assembler.is_empty() and station.has_no_keys() }
+
   rest = @assembler.take_rest() + station.take_typed_ahead()
   count = count_statements(rest)
   if count == 0 { return }

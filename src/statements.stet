@@ -61,6 +61,8 @@ pub fn Assembler.continuation_mark(self) -> Char? {
   }
 }
 
+pub spec fn Assembler.is_empty(self) -> Bool { @text.is_empty() and @tokens.is_empty() }
+
 // Removes and returns all the text that hasn't been given out as statements.
 pub fn Assembler.take_rest(edit self) -> Text {
   rest = copy @text[@used..]

@@ -67,6 +67,8 @@ pub fn Station.connect(edit self) {
   @run_chore(`\set PROMPT2 '%/%R%x%# '`)
 }
 
+pub fn Station.quit(edit self) { @run_chore(`\q`) }
+
 // Lets the user type or paste a line, after a prompt with this mark.
 pub fn Station.read_line(edit self, mark: Char?) -> Entry {
   loop {
@@ -92,6 +94,8 @@ pub fn Station.read_line(edit self, mark: Char?) -> Entry {
 
 // Sets the text that the next line starts with.
 pub fn Station.offer(edit self, text: Str) { @editor.set_text(text, "") }
+
+pub spec fn Station.has_no_keys(self) -> Bool { @keyboard.is_empty() }
 
 // Removes and returns all that has been typed ahead, including the rest of a paste.
 pub fn Station.take_typed_ahead(edit self) -> Text {
@@ -142,14 +146,18 @@ pub fn Station.run(edit self, statement: Str) -> Bool {
 }
 
 // Runs a query of our own, and returns its output without showing it.
-pub fn Station.run_unseen(edit self, query: Str, can_interrupt: Bool = true) -> List<Text> {
-  @captured = []
-  _ = @type_statement(query, can_interrupt)
-  @captured.take() else panic("only this function stops capturing")
+pub fn Station.run_unseen(edit self, query: Str) -> List<Text> {
+  @capture(query, can_interrupt: true)
 }
 
 // Runs a quick statement of our own, which Ctrl-C mustn't cancel.
-pub fn Station.run_chore(edit self, chore: Str) { _ = @run_unseen(chore, can_interrupt: false) }
+pub fn Station.run_chore(edit self, chore: Str) { _ = @capture(chore, can_interrupt: false) }
+
+fn Station.capture(edit self, statement: Str, can_interrupt: Bool) -> List<Text> {
+  @captured = []
+  _ = @type_statement(statement, can_interrupt)
+  @captured.take() else panic("only this function stops capturing")
+}
 
 fn Station.type_statement(edit self, statement: Str, can_interrupt: Bool) -> Bool {
   lines = statement.split('\n').list()
