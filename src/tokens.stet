@@ -171,13 +171,42 @@ fn Lexer.read_inside(edit self, text: Str, opening: Opening) -> Kind? {
 
 // Returns the position after the quote that closes a string or a name. A doubled quote doesn't.
 fn end_of_quote(text: [u8], from: Size, quote: u8, has_escapes: Bool) -> Size? {
+  claim result == closing(text, from, quote, has_escapes)
+
   var at = from
   while at < text.size {
+    invariant closing(text, at, quote, has_escapes) == closing(text, from, quote, has_escapes)
+
     if text[at] == quote and text.get(at + 1) != quote { return at + 1 }
     at += if text[at] == quote or (has_escapes and text[at] == '\\') { 2 } else { 1 }
   }
 
   none
+}
+
+spec fn closing(text: [u8], at: Int, quote: u8, has_escapes: Bool) -> Int? {
+  decreases text.size + 2 - at
+
+  byte = text.get(at) else return none
+  if byte == quote and text.get(at + 1) != quote { return at + 1 }
+  is_pair = byte == quote or (has_escapes and byte == '\\')
+  closing(text, if is_pair { at + 2 } else { at + 1 }, quote, has_escapes)
+}
+
+// Only quote marks and backslashes decide where a quote ends. Any other bytes can be changed.
+pub proof fn words_never_end_a_quote(a: [u8], b: [u8], at: Int, quote: u8, has_escapes: Bool) {
+  require a.size == b.size
+  require every i in 0..a.size {
+    (a[i] == quote) == (b[i] == quote) and (a[i] == '\\') == (b[i] == '\\')
+  }
+
+  claim closing(a, at, quote, has_escapes) == closing(b, at, quote, has_escapes)
+  decreases a.size + 2 - at
+
+  if 0 <= at < a.size {
+    words_never_end_a_quote(a, b, at + 1, quote, has_escapes)
+    words_never_end_a_quote(a, b, at + 2, quote, has_escapes)
+  }
 }
 
 fn end_of_dollar_quote(text: [u8], from: Size, tag: Str) -> Size? {
@@ -197,9 +226,18 @@ fn Lexer.read_comment(edit self, text: [u8], depth: Int) {
 }
 
 fn next_comment_mark(text: [u8], from: Size) -> Size? {
+  // It finds the first /* or */, and stops for nothing else.
+  claim if result is some(mark) { from <= mark and is_comment_mark(text, mark) }
+  claim every at in from..(result else text.size) { not is_comment_mark(text, at) }
+
   for at in from..text.size - 1 {
     if (text[at], text[at + 1]) is ('/', '*') | ('*', '/') { return at }
   }
 
   none
+}
+
+spec fn is_comment_mark(text: [u8], at: Int) -> Bool {
+  (text.get(at) == '/' and text.get(at + 1) == '*')
+    or (text.get(at) == '*' and text.get(at + 1) == '/')
 }
