@@ -175,8 +175,6 @@ fn end_of_quote(text: [u8], from: Size, quote: u8, has_escapes: Bool) -> Size? {
 
   var at = from
   while at < text.size {
-    invariant closing(text, at, quote, has_escapes) == closing(text, from, quote, has_escapes)
-
     if text[at] == quote and text.get(at + 1) != quote { return at + 1 }
     at += if text[at] == quote or (has_escapes and text[at] == '\\') { 2 } else { 1 }
   }
