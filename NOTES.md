@@ -12,3 +12,15 @@
 4. Before a deletion or an update runs, I'm shown how many rows are at stake, or told that they couldn't be counted.
 5. A change that's large, uncounted or unrecognized runs only after I type its confirmation. Nothing that I pasted or typed ahead can answer for me.
 6. Counting changes nothing, and doesn't spoil my open transaction.
+
+## Other rules
+- In a transaction, the count runs inside a savepoint named second_thoughts. In a failed transaction nothing is counted.
+- A change isn't counted if its table or condition calls an unknown function or an unsteady one, such as random(). An unknown function elsewhere in it makes even a small change need confirmation.
+- A statement with a psql variable (`:name`, but not `:'name'`) is unrecognized. So is `\g` by itself or with an argument, `\i`, `\gexec`, `\watch` and `\set`.
+- Only `no`, `n`, Ctrl-C or Ctrl-D refuses. Any other wrong answer brings the question again.
+- A paste waits for Enter if the terminal marks it. If it comes as plain keys, it's taken to be over after 300 ms with none. Lines of it that come during a question are held even if the statement is confirmed, apart from any that come alone before the first semicolon, which are dropped as mistyped answers.
+- The rest of a paste is also held if a `\c` leaves the database as it was without naming it, or if the console ends a statement somewhere other than we do. It isn't held after an SQL error.
+- `\held` gives back the newest held text first. Held text and the history last only for the session.
+- Comments between statements aren't passed on. Those inside one are.
+- At the start we turn psql's pager off and set its PROMPT2. Its tab completion isn't available.
+- The exit code is the console's, 131 after Ctrl-\, 1 if the console didn't start, and 2 if there's no terminal.
