@@ -71,6 +71,7 @@ class Server:
             open(os.environ["SKIP_FILE"], "w").write("psql isn't installed")
             sys.exit(0)
         self.queries, self.password, self.canceled = [], password, threading.Event()
+        self.session, self.is_down = None, False
         self.data = sqlite3.connect(":memory:", isolation_level=None, check_same_thread=False)
         self.data.create_function("pg_sleep", 1, self.sleep)
         self.data.executescript(setup)
@@ -81,6 +82,15 @@ class Server:
     def take_queries(self):
         taken, self.queries = self.queries, []
         return [re.sub(r"SELECT '\w+=' \|\| count\(\*\) \|\| '\.'", "COUNT", query) for query in taken]
+
+    def drop(self):
+        """Ends the newest session and its transaction, as a timeout does."""
+        self.data.rollback()
+        self.session.sendall(message(b"E", b"SFATAL\0Mterminating connection due to timeout\0\0"))
+        self.session.shutdown(socket.SHUT_RDWR)
+
+    def value(self, query):
+        return self.data.execute(query).fetchone()[0]
 
     def sleep(self, seconds):
         if self.canceled.wait(seconds):
@@ -98,12 +108,15 @@ class Server:
                 connection.sendall(b"N")  # No encryption.
             if code == 80877102:
                 return self.canceled.set()
+            if self.is_down:
+                return
             if self.password:
                 connection.sendall(message(b"R", struct.pack("!I", 3)))
                 if stream.read(1) != b"p" or read_body() != self.password.encode() + b"\0":
                     return
             settings = [b"server_version\x0015.0\0", b"standard_conforming_strings\0on\0", b"client_encoding\0UTF8\0"]
             reply = message(b"R", bytes(4)) + b"".join(message(b"S", setting) for setting in settings)
+            self.session = connection
             connection.sendall(reply + message(b"K", bytes(8)) + message(b"Z", b"I"))
             status = b"I"
             while stream.read(1) == b"Q":

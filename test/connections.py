@@ -1,0 +1,87 @@
+#!/usr/bin/env python3
+"""Checks that a paste stops when a real psql isn't on the connection that it was meant for."""
+
+from harness import Server, User
+
+SETUP = """
+create table orders as with recursive n(id) as (select 1 union all select id + 1 from n where id < 600) select id from n;
+create table log (n);
+"""
+LOST = "The transaction is no longer open."
+
+
+def start(*options):
+    server = Server(SETUP)
+    user = User("run", *server.psql, *options, "shop")
+    user.see("shop=>")
+    return server, user
+
+
+def finish(server, user):
+    """Returns the queries that the server got, once the relay has dealt with all that was typed."""
+    user.press("\\q\n")
+    assert user.exit_code() == 0
+    return server.take_queries()
+
+
+def start_with_dropped_transaction(*statements):
+    server, user = start()
+    user.paste(" ".join(["begin;", *statements, "\\echo ready"]))
+    user.see("\\echo ready", "ready\n")
+    server.take_queries()
+    server.drop()
+    return server, user
+
+
+# The connection drops during a question.
+server, user = start()
+user.paste("begin;\ndelete from orders where id between 200 and 300;\ndelete from orders where id = 400;\nrollback;")
+user.see("A transaction is open", 'Type "delete 101"')
+server.take_queries()
+server.drop()
+user.answer("delete 101\n")
+user.see("Attempting reset: Succeeded.", LOST, "Holding what came after it: 2 statements.", "shop=>")
+user.press("\\held\n")
+user.see("Edit this", "delete from orders where id = 400;", "rollback;")
+user.press("\x03")
+assert finish(server, user) == [] and server.value("select count(*) from orders") == 600
+
+# It drops before a statement, in a transaction that's open or has failed.
+for earlier, first in [
+    ("savepoint a;", "select 1;"),
+    ("select nope;", "select 1;"),
+    ("savepoint a;", "rollback to a;"),
+    ("savepoint a; select nope;", "rollback transaction to savepoint a;"),
+]:
+    server, user = start_with_dropped_transaction(earlier)
+    user.paste(f"{first} insert into log values (1); rollback;")
+    user.see(LOST, "Holding what came after it: 2 statements.", "shop=>")
+    assert finish(server, user) == [] and server.value("select count(*) from log") == 0
+
+# It drops before a count.
+server, user = start_with_dropped_transaction()
+user.paste("delete from orders where id = 1; delete from orders where id = 2; rollback;")
+assert "Type" not in user.see(LOST)
+assert user.see("Not run.").strip() == ""
+user.see("Holding what came after it: 2 statements.", "shop=>")
+assert finish(server, user) == []
+
+# psql can't reconnect.
+server, user = start_with_dropped_transaction()
+server.is_down = True
+user.paste("select 1;\n\\c shop\ninsert into log values (1);")
+user.see("Attempting reset: Failed.", LOST, "Holding what came after it: 2 statements.", "!?>")
+assert finish(server, user) == []
+
+# Transactions that end as they were meant to hold nothing.
+server, user = start()
+pastes = [
+    ["begin;", "delete from orders where id = 3;", "commit;", "delete from orders where id = 4;"],
+    ["begin;", "select nope;", "rollback;", "select 1;"],
+    ["begin;", "END TRANSACTION;", "select 6 * 7;"],
+]
+for paste in pastes:
+    user.paste(" ".join(paste))
+shown = user.see("42\n")
+assert LOST not in shown and "Holding" not in shown
+assert [query for query in finish(server, user) if "COUNT" not in query and "SAVEPOINT" not in query] == sum(pastes, [])
