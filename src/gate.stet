@@ -7,6 +7,7 @@ import ./counts
 import ./keystrokes
 import ./statements { Statement }
 import ./station { Station }
+import ./tokens { Kind }
 import ./verdicts
 
 pub data Policy {
@@ -24,12 +25,27 @@ pub fn pass(edit station: Station, statement: Statement, policy: Policy) -> Bool
   claim Station.run.calls.size <= 1
   claim if succeeds and result { Station.run returned true }
 
+  // A statement that comes up inside a transaction is only typed inside one.
+  claim before Station.run(then, _) {
+    if old station.prompt.transaction.is_open() { then.prompt.transaction.is_open() }
+  }
+
+  // What follows it only goes on inside one too, unless it asked for the transaction to end.
+  claim if succeeds and result and old station.prompt.transaction.is_open() {
+    station.prompt.transaction.is_open() or asks_to_end(statement.kinds())
+  }
+
   if clear(edit station, statement, policy) and not station.is_interrupted() {
     return station.run(statement.text)
   }
 
   station.say("Not run.", :warning)
   false
+}
+
+spec fn asks_to_end(kinds: [Kind]) -> Bool {
+  kinds.first() is some(:word("commit" | "end" | "rollback" | "abort"))
+    and every kind in kinds { kind is not :word("to" | "prepared") }
 }
 
 // Returns whether the statement may run.

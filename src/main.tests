@@ -284,6 +284,61 @@ test "a paste runs in order as far as the first refusal" (steps: Steps, is_marke
   })
 }
 
+// What a transaction may have in it. None of these is meant to end it.
+table Inside  | text: Str {
+  query       | "select 'commit';"
+  mistake     | "select nope;"
+  insertion   | "insert into orders (id) values (0);"
+  small       | "update orders set total = 1 where id < 4;"
+  large       | "update orders set total = 2;"
+  savepoint   | "savepoint a;"
+  partly_back | "rollback to savepoint a;"
+}
+
+type Insides = List<Inside> where it.size <= 4
+
+// Answers each question with its phrase, and returns the lines that reach the console meanwhile.
+fn User.confirm_all(self) -> List<Text> {
+  var seen = List<Text>()
+  while @screen().strip_suffix(`" to run it, or "no":`) is some(front) {
+    seen += @enter(front.cut_last('"').1 else panic("the phrase is in quotes"))
+  }
+
+  seen
+}
+
+// Returns the lines that reach the console, and the screen, when a script is sent and confirmed.
+fn rehearse(script: Str, delivery: Delivery, drop_after: Int? = none) -> (List<Text>, Text) {
+  user = User.start()
+  if drop_after is some(lines) { Wire.drop_after(lines) }
+  seen = user.deliver(script, delivery) + user.confirm_all()
+  screen = user.screen()
+  _ = user.press("\u{4}")
+  (seen, screen)
+}
+
+test "wherever a transaction is lost, nothing more reaches the console" (
+  insides: Insides,
+  is_marked: Bool,
+) with scenarios {
+  set_time_limit(120s)
+  in_scene(() => {
+    script = "begin;\n{insides.map(inside => "{inside.text}\n").join("")}rollback;\nselect 1;"
+    delivery: Delivery = if is_marked { :marked } else { :keys }
+    (whole, _) = rehearse(script, delivery)
+    expect whole.last_items(2) == ["rollback;", "select 1;"]
+
+    // These lines include our own counts and savepoints.
+    for lost_at in 1..whole.size - 2 {
+      (seen, screen) = rehearse(script, delivery, drop_after: lost_at)
+      expect seen == whole[..=lost_at]
+      after = screen.cut_text("The transaction is no longer open.\n").1 else ""
+      expect after.starts_with("Not run.") == not script.contains(whole[lost_at])
+      expect after.trim_prefix("Not run.\n").starts_with("Holding what came after it")
+    }
+  })
+}
+
 test "a password is asked for afresh, and isn't shown" with scenarios {
   in_scene(() => {
     user = User.start()

@@ -8,6 +8,8 @@ pub table Transaction | mark: Str | description: Str {
   unknown             | "?"       | "The console isn't connected."
 }
 
+pub fn Transaction.is_open(self) -> Bool { self is :active | :failed }
+
 pub data Prompt { database: Text, mark: Char, transaction: Transaction, sign: Char }
 
 // The marks for a new statement: the usual one, with no connection, and in an inactive \if. We

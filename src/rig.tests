@@ -6,13 +6,23 @@ import extra/tui
 import server/scenarios { HostProcess, start_command }
 import ./toy/session { Session }
 
-pub shared port Wire = Recording { add, take_all }
+pub shared port Wire = Recording { add, take_all, drop_after, is_dropped }
 
-pub type Recording { lines: List<Text> = [] }
+pub type Recording { lines: List<Text> = [], lines_until_drop: Int? = none }
 
 pub fn Recording.new() -> Recording { Recording {} }
 fn Recording.add(edit self, line: Text) { @lines.push(line) }
 fn Recording.take_all(edit self) -> List<Text> { replace(edit @lines, []) }
+
+// The connection will carry this many more lines, and be lost at the next.
+fn Recording.drop_after(edit self, lines: Int) { @lines_until_drop = lines }
+
+// The console asks this once for each line.
+fn Recording.is_dropped(edit self) -> Bool {
+  left = @lines_until_drop else return false
+  @lines_until_drop = if left > 0 { left - 1 } else { none }
+  left == 0
+}
 
 // The toy console, with some of a real one's habits. It does a terminal's work on Ctrl-C and Ctrl-V
 // itself, since a simulated terminal doesn't.
@@ -43,6 +53,11 @@ pub fn fake_console(name: Str) -> u8 {
 }
 
 fn respond(edit session: Session, line: Str) -> Text {
+  if Wire.is_dropped() {
+    _ = session.enter(`\c`)
+    return "The connection to the server was lost. Attempting reset: Succeeded.\n"
+  }
+
   // A statement that mentions 'slow' takes a minute, unless it's interrupted.
   if line.contains("'slow'") and tasks.limit_waits(1m, () => Stdin.read(1)) is :ok([byte]) {
     Wire.add(if byte == 0x03 { "^C" } else { "a key came while the console was busy" })
