@@ -12,8 +12,10 @@
 4. Before a deletion or an update runs, I'm shown how many rows are at stake, or told that they couldn't be counted.
 5. A change that's large, uncounted or unrecognized runs only after I type its confirmation. Nothing that I pasted or typed ahead can answer for me.
 6. Counting changes nothing, and doesn't spoil my open transaction.
+7. What I pasted inside a transaction never carries on by itself once that transaction has been lost.
 
 ## Other rules
+- A COMMIT or ROLLBACK with AND CHAIN or PREPARED isn't meant to leave me with no transaction, so if it does, that counts as a loss. So does a `\c` or a PREPARE TRANSACTION that ends one, and a console that's left with no connection.
 - In a transaction, the count runs inside a savepoint named second_thoughts. In a failed transaction nothing is counted.
 - A change isn't counted if its table or condition calls an unknown function or an unsteady one, such as random(). An unknown function elsewhere in it makes even a small change need confirmation.
 - A statement with a psql variable (`:name`, but not `:'name'`) is unrecognized. So is `\g` by itself or with an argument, `\i`, `\gexec`, `\watch` and `\set`.

@@ -5,17 +5,20 @@ import codec
 import ./changes { Change }
 import ./counts
 import ./keystrokes
+import ./prompts { Transaction }
 import ./statements { Statement }
 import ./station { Station }
 import ./tokens { Kind }
 import ./verdicts
+
+const loss_warning = "The transaction is no longer open."
 
 pub data Policy {
   limit: Size,          // the most rows that may change without confirmation
   trusted: List<Text>,  // functions that change nothing, besides the built-in ones
 }
 
-// Returns whether the statement was typed and ran to its end.
+// Returns whether the statement was typed and ran to its end, with no transaction lost on the way.
 pub fn pass(edit station: Station, statement: Statement, policy: Policy) -> Bool {
   // The statement is typed just as it was cleared, and only then. Nothing is typed twice.
   claim before Station.run(_, text) {
@@ -35,11 +38,29 @@ pub fn pass(edit station: Station, statement: Statement, policy: Policy) -> Bool
     station.prompt.transaction.is_open() or asks_to_end(statement.kinds())
   }
 
-  if clear(edit station, statement, policy) and not station.is_interrupted() {
-    return station.run(statement.text)
+  before_count = station.prompt.transaction
+  is_cleared = clear(edit station, statement, policy)
+  if has_lost(station, before_count) {
+    station.say(loss_warning, :warning)
+  } else if is_cleared and not station.is_interrupted() {
+    before = station.prompt.transaction
+    has_run = station.run(statement.text)
+    return check_transaction(edit station, statement, before) and has_run
   }
 
   station.say("Not run.", :warning)
+  false
+}
+
+// When psql loses its connection it makes another, which has no transaction.
+fn has_lost(station: Station, before: Transaction) -> Bool {
+  before.is_open() and not station.prompt.transaction.is_open()
+}
+
+// Warns and returns false if a statement has left no transaction where there should be one.
+fn check_transaction(edit station: Station, statement: Statement, before: Transaction) -> Bool {
+  if not has_lost(station, before) or verdicts.ends_transaction(statement.kinds()) { return true }
+  station.say(loss_warning, :warning)
   false
 }
 
@@ -111,8 +132,11 @@ fn clear_change(
       and Station.say called
   }
 
-  rows = count_rows(edit station, statement, change)
-    else return confirm_blindly(edit station, statement, "Its rows couldn't be counted.")
+  before = station.prompt.transaction
+  answer = count_rows(edit station, statement, change)
+  if has_lost(station, before) { return false }
+  rows =
+    answer else return confirm_blindly(edit station, statement, "Its rows couldn't be counted.")
 
   target = counts.excerpt(statement, change.target)
   reach =
@@ -149,17 +173,21 @@ fn count_rows(edit station: Station, statement: Statement, change: Change) -> In
   // Without a savepoint, a count that fails or is canceled would abort the user's transaction.
   needs_savepoint = before.transaction is :active
   if needs_savepoint { station.run_chore("SAVEPOINT second_thoughts;") }
+  if has_lost(station, before.transaction) { return none }
   label = "rows_{codec.hex(Random.bytes(4))}"
   output = station.run_unseen(counts.query(statement, change, label))
-  if needs_savepoint {
+  if needs_savepoint and station.prompt.transaction.is_open() {
     station.run_chore("ROLLBACK TO SAVEPOINT second_thoughts;")
+  }
+
+  if needs_savepoint and station.prompt.transaction.is_open() {
     station.run_chore("RELEASE SAVEPOINT second_thoughts;")
   }
 
   rows = counts.find_answer(output, label)
   if rows is none and not output.is_empty() { station.say(output.join("\n"), :plain) }
 
-  // If psql lost its connection and made another, the statement would run outside the transaction.
+  // A count only stands if it has left the transaction as it was.
   if needs_savepoint and station.prompt != before { none } else { rows }
 }
 

@@ -339,6 +339,35 @@ test "wherever a transaction is lost, nothing more reaches the console" (
   })
 }
 
+test "a lost transaction holds what was typed ahead" with scenarios {
+  in_scene(() => {
+    user = User.start()
+    expect user.enter("begin; select 'slow'; select 1;") == ["begin;", "select 'slow';"]
+    Wire.drop_after(0)
+    expect user.enter("select 2;").is_empty()
+    _ = tasks.sleep(1m)
+    expect Wire.take_all() == ["select 1;"]
+    expect user.screen().contains("no longer open.\nHolding what came after it: 1 statement.")
+  })
+}
+
+test "a \\c that works ends a transaction, and the rest is held" with scenarios {
+  in_scene(() => {
+    user = User.start()
+    switch = each("\\c shop", "\\c staging")
+    expect user.paste("begin;\n{switch}\nselect 1;") == ["begin;", switch]
+    expect user.screen().contains("no longer open.\nHolding what came after it: 1 statement.")
+  })
+}
+
+test "a connection that's lost with no transaction holds nothing" with scenarios {
+  in_scene(() => {
+    user = User.start()
+    Wire.drop_after(0)
+    expect user.paste("select 1; select 2;") == ["select 1;", "select 2;"]
+  })
+}
+
 test "a password is asked for afresh, and isn't shown" with scenarios {
   in_scene(() => {
     user = User.start()

@@ -54,6 +54,18 @@ fn only_ends_statement(command: Command) -> Bool {
   command.name is "g" | "gx" and not command.has_arguments
 }
 
+// Whether this whole statement is meant to leave no transaction open. ROLLBACK TO a savepoint
+// isn't, and nor is one that ends with AND CHAIN, which begins another.
+pub fn ends_transaction(kinds: [Kind]) -> Bool {
+  if kinds.first() is not some(:word("commit" | "end" | "rollback" | "abort")) { return false }
+  start = if kinds.get(1) is some(:word("work" | "transaction")) { 2 } else { 1 }
+  match kinds[start..] {
+    [last] | [:word("and"), :word("no"), :word("chain"), last] =>
+      last is :symbol(';') or (last is :command(command) and only_ends_statement(command))
+    else => false
+  }
+}
+
 const harmless_commands: [Str] = [
   "?", "a", "c", "connect", "conninfo", "echo", "errverbose", "h", "help", "l", "l+", "list",
   "list+", "pset", "q", "quit", "sf", "sf+", "sv", "sv+", "t", "timing", "x", "z",

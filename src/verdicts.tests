@@ -93,6 +93,18 @@ expect verdict("update t set a = purge() where c;") is :change(_, some("purge"))
 expect verdict("delete from t where random() < 1;")
   is :unrecognized(:uncountable_function("random"))
 
+fn ends(text: Str) -> Bool { ends_transaction(statement(text).kinds()) }
+
+test "only a plain COMMIT, END, ROLLBACK or ABORT is meant to end a transaction" {
+  start = "{each("commit", "END", "Rollback", "abort")}{each("", " work", " transaction")}"
+  expect ends("{start}{each(";", " /* to a */;", " and no chain;", " \\g")}")
+  expect not ends(
+    "{start} {each("to a;", "to savepoint a;", "and chain;", "prepared 'x';", ":a;", "\\; begin;")}"
+  )
+}
+
+expect not ends("select 'commit';")
+
 // In each, S stands for a string, N for a quoted name, and C for comments.
 table Shape     | text: Str {
   query         | "C select S, C N from t C;"
