@@ -66,6 +66,19 @@ assert user.see("Not run.").strip() == ""
 user.see("Holding what came after it: 2 statements.", "shop=>")
 assert finish(server, user) == []
 
+# It drops before the BEGIN, so the prompt never shows the transaction.
+server, user = start()
+server.drop()
+user.paste("begin; delete from orders where id = 400; rollback;")
+user.see("The transaction didn't begin.", "Holding what came after it: 2 statements.", "shop=>")
+assert finish(server, user) == []
+
+# A prompt with no %x never shows one either, and there a BEGIN that works holds nothing.
+server, user = start("-v", "PROMPT1=%/%R%# ")
+user.paste("begin; select 6 * 7;")
+user.see("42\n")
+assert finish(server, user) == ["begin;", "select 6 * 7;"]
+
 # psql can't reconnect.
 server, user = start_with_dropped_transaction()
 server.is_down = True
