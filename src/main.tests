@@ -329,10 +329,11 @@ test "wherever a transaction is lost, nothing more reaches the console" (
     expect whole.last_items(2) == ["rollback;", "select 1;"]
 
     // These lines include our own counts and savepoints.
-    for lost_at in 1..whole.size - 2 {
+    for lost_at in 0..whole.size - 2 {
       (seen, screen) = rehearse(script, delivery, drop_after: lost_at)
       expect seen == whole[..=lost_at]
-      after = screen.cut_text("The transaction is no longer open.\n").1 else ""
+      warning = if lost_at == 0 { "didn't begin" } else { "is no longer open" }
+      after = screen.cut_text("The transaction {warning}.\n").1 else ""
       expect after.starts_with("Not run.") == not script.contains(whole[lost_at])
       expect after.trim_prefix("Not run.\n").starts_with("Holding what came after it")
     }
