@@ -4,6 +4,7 @@
 - **Does the count query count as "part of a held statement"?** A matching count has to repeat the statement's table and its condition. We take the rule to mean the statement itself: its verb, its assignments and its RETURNING list are never typed before approval, and the count is a SELECT that calls no function we don't know.
 - **Which console?** The spec names none. We chose psql, whose prompt shows both the database and the transaction. Any other prompt gets nothing typed at it.
 - **How large is "large"?** More than 10 rows, unless `--limit` says otherwise, and any change with no WHERE. A smaller change goes ahead as soon as its count has been shown.
+- **Is a transaction "lost" if the connection drops at its BEGIN?** The ticket's rule needs a prompt that showed one, but the harm is the same. So after a BEGIN or START TRANSACTION that neither the prompt nor psql's answer confirms, we say `The transaction didn't begin.` and hold the rest.
 
 ## Rules that must always hold
 1. No part of a held statement reaches the console before I approve it.
@@ -21,7 +22,7 @@
 - A statement with a psql variable (`:name`, but not `:'name'`) is unrecognized. So is `\g` by itself or with an argument, `\i`, `\gexec`, `\watch` and `\set`.
 - Only `no`, `n`, Ctrl-C or Ctrl-D refuses. Any other wrong answer brings the question again.
 - A paste waits for Enter if the terminal marks it. If it comes as plain keys, it's taken to be over after 300 ms with none. Lines of it that come during a question are held even if the statement is confirmed, apart from any that come alone before the first semicolon, which are dropped as mistyped answers.
-- The rest of a paste is also held if a `\c` leaves the database as it was without naming it, or if the console ends a statement somewhere other than we do. It isn't held after an SQL error.
+- The rest of a paste is also held if a `\c` leaves the database as it was without naming it, or if the console ends a statement somewhere other than we do. It isn't held after an SQL error that leaves the prompt's transaction as it should be.
 - `\held` gives back the newest held text first. Held text and the history last only for the session.
 - Comments between statements aren't passed on. Those inside one are.
 - At the start we turn psql's pager off and set its PROMPT2. Its tab completion isn't available.

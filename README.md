@@ -31,7 +31,7 @@ Options go before `run` or `practice`. `--limit ROWS` is the most rows that may 
 
 `\held` puts held text back on your line, to edit, send or drop. Ctrl-C refuses or cancels a statement and holds the rest. Ctrl-D quits, and Ctrl-\ quits even if the console is stuck.
 
-If a transaction disappears from the prompt with no COMMIT, END, ROLLBACK or ABORT, as when psql reconnects, you're told `The transaction is no longer open.` The rest of the paste is held, with anything typed ahead, and a change that was being counted isn't run.
+If a transaction disappears from the prompt with no COMMIT, END, ROLLBACK or ABORT, as when psql reconnects, you're told `The transaction is no longer open.` The rest of the paste is held, with anything typed ahead, and a change that was being counted isn't run. The rest is also held after a BEGIN that fails.
 
 ## What it can't see
 - The count is of the named table, at that moment. It leaves out cascades, triggers and what other sessions do while you think. It doesn't know that a view or an operator may call a function.

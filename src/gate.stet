@@ -59,9 +59,20 @@ fn has_lost(station: Station, before: Transaction) -> Bool {
 
 // Warns and returns false if a statement has left no transaction where there should be one.
 fn check_transaction(edit station: Station, statement: Statement, before: Transaction) -> Bool {
-  if not has_lost(station, before) or verdicts.ends_transaction(statement.kinds()) { return true }
-  station.say(loss_warning, :warning)
-  false
+  if station.prompt.transaction.is_open() { return true }
+  kinds = statement.kinds()
+  if before.is_open() and not verdicts.ends_transaction(kinds) {
+    station.say(loss_warning, :warning)
+    return false
+  }
+
+  // A prompt with no %x never shows a transaction, so the console's answer counts too.
+  if verdicts.begins_transaction(kinds) and not station.has_begun {
+    station.say("The transaction didn't begin.", :warning)
+    return false
+  }
+
+  true
 }
 
 spec fn asks_to_end(kinds: [Kind]) -> Bool {

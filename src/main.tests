@@ -361,6 +361,16 @@ test "a \\c that works ends a transaction, and the rest is held" with scenarios 
   })
 }
 
+test "a transaction that fails to begin holds the rest, even after an earlier one" with scenarios {
+  in_scene(() => {
+    user = User.start()
+    _ = user.enter("begin; commit;")
+    start = each("begin nonsense;", "START TRANSACTION nonsense;")
+    expect user.paste("{start} select 1;") == [start]
+    expect user.screen().contains("didn't begin.\nHolding what came after it: 1 statement.")
+  })
+}
+
 test "a connection that's lost with no transaction holds nothing" with scenarios {
   in_scene(() => {
     user = User.start()

@@ -36,6 +36,7 @@ pub type Station {
     transaction: :unknown,
     sign: '>',
   },
+  pub readonly has_begun: Bool = false,  // whether the last line was answered as a BEGIN is
   last_output: MonotonicTime,
   last_key: MonotonicTime,
   echo: Text? = none,            // the line that we typed, which a remote terminal may send back
@@ -192,6 +193,7 @@ fn Station.type_line(edit self, line: Str) {
   @pty.forget_prompt()
   @pty.type_line(line)
   @echo = line
+  @has_begun = false
 }
 
 // Returns the console's next prompt, and whether the user pressed Ctrl-C on the way.
@@ -309,6 +311,7 @@ fn Station.receive_output(edit self) {
 fn Station.receive_line(edit self, line: Text) {
   // With its echo off, a line editor still ends the line.
   if @echo.take() is some(typed) and (line == typed or line.is_empty()) { return }
+  if line is "BEGIN" | "START TRANSACTION" { @has_begun = true }
   if edit @captured is some(lines) { lines.push(line) } else { @display.print(line) }
 }
 

@@ -54,6 +54,8 @@ fn only_ends_statement(command: Command) -> Bool {
   command.name is "g" | "gx" and not command.has_arguments
 }
 
+pub fn begins_transaction(kinds: [Kind]) -> Bool { keyword_at(kinds, 0) is "begin" | "start" }
+
 // Whether this whole statement is meant to leave no transaction open. ROLLBACK TO a savepoint
 // isn't, and nor is one that ends with AND CHAIN, which begins another.
 pub fn ends_transaction(kinds: [Kind]) -> Bool {
