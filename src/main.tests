@@ -139,6 +139,36 @@ test "a sweeping change runs if it's confirmed, and never if it's refused" with 
   })
 }
 
+test "an INSERT whose values can give several rows is unrecognized" with scenarios {
+  insertion = each(
+    "insert into log values (generate_series(1, 1000000), 'x');",
+    "insert into log (n) values (1 + pg_catalog.UNNEST(array[1, 2]));",
+  )
+
+  in_scene(() => {
+    user = User.start()
+    expect user.enter(insertion).is_empty()
+    expect user.screen().contains("its rows can't be counted")
+    expect user.screen().ends_with(`Type "run in shop" to run it, or "no":`)
+    expect user.enter("no").is_empty()
+    expect user.enter(insertion).is_empty()
+    expect user.enter("run in shop") == [insertion]
+  })
+}
+
+test "other statements that mention such a function need no confirmation" with scenarios {
+  in_scene(() => {
+    user = User.start()
+    insertion = "insert into log values (1, lower('generate_series(1, 99)') || now());"
+    query = "select * from generate_series(1, 99);"
+    expect user.enter("{insertion} {query}") == [insertion, query]
+
+    rows = "orders WHERE id in (select generate_series(11, 13));"
+    expect user.enter("delete from {rows}") == ["COUNT FROM {rows}", "delete from {rows}"]
+    expect user.screen().ends_with("3 rows of orders to be deleted in shop.\nDELETE 3\nshop=#")
+  })
+}
+
 test "a phrase that's pasted or typed ahead isn't a confirmation" with scenarios {
   in_scene(() => {
     user = User.start()
