@@ -93,6 +93,60 @@ expect verdict("update t set a = purge() where c;") is :change(_, some("purge"))
 expect verdict("delete from t where random() < 1;")
   is :unrecognized(:uncountable_function("random"))
 
+// A value, and whether it calls a built-in function that can return several rows.
+table Value | text: Str                                   | has_set: Bool {
+  number    | "1"                                         | false
+  call      | "lower('unnest(a), (b)')"                   | false
+  column    | "(select a.unnest, unnest, a.\"B\" from a)" | false
+  field     | "(row(1, 2)).f1"                            | false
+  trusted   | "my.report(1)"                              | false
+  series    | "generate_series(1, 99)"                    | true
+  qualified | "PG_CATALOG.Unnest /* a */ (array[1, 2])"   | true
+  split     | "regexp_split_to_table('a b', ' ')"         | true
+  elements  | "jsonb_array_elements_text('[1, 2]')"       | true
+  as_field  | "(array[1, 2]).unnest"                      | true
+  chained   | "('(\"[1, 2]\")'::box_of).items.json_each"  | true
+  quoted    | "('\{1, 2}'::lists)[1].\"unnest\""          | true
+}
+
+// What can go around a value.
+table Wrapper | before: Str                   | after: Str {
+  sum         | "1 + "                        | ""
+  cast        | "cast("                       | " as text)"
+  call        | "coalesce(null, "             | ")"
+  trusted     | "my.report("                  | ")"
+  array       | "array[0, "                   | "]"
+  subquery    | "(select "                    | " limit 1)"
+  join        | "(select 1 from a join b on " | ")"
+}
+
+table Ending | text: Str {
+  plain      | ";"
+  command    | " \\g"
+  conflict   | " on conflict (a, b) do nothing;"
+  returning  | " returning a, (select count(*) from generate_series(1, a));"
+}
+
+type Wrappers = List<Wrapper> where it.size <= 3
+type Row = List<(Value, Wrappers)> where 1 <= it.size <= 2
+type Rows = List<Row> where 1 <= it.size <= 3
+
+fn wrap(value: Value, wrappers: [Wrapper]) -> Text {
+  var text = copy value.text
+  for wrapper in wrappers { text = "{wrapper.before}{text}{wrapper.after}" }
+  text
+}
+
+test "an INSERT is given a number of rows only if it can't add more" (rows: Rows, ending: Ending) {
+  written = rows.map(row => "({row.map(((value, wrappers)) => wrap(value, wrappers)).join(", ")})")
+  found = verdict("insert into t (a, b) values {written.join(", ")}{ending.text}")
+  if rows.any(row => row.any(((value, _)) => value.has_set)) {
+    expect found is :unrecognized(:uncountable_function(_))
+  } else {
+    expect found == :insertion(rows.size)
+  }
+}
+
 fn ends(text: Str) -> Bool { ends_transaction(statement(text).kinds()) }
 
 test "only a plain COMMIT, END, ROLLBACK or ABORT is meant to end a transaction" {
