@@ -24,17 +24,18 @@ Holding what came after it: 1 statement. To review that, type \held
 | Queries, transactions, settings, `\d`, `\c` and the like | It goes straight through |
 | DELETE, UPDATE, TRUNCATE | Its rows are counted and shown. Over the limit, or with no WHERE, you type the verb and the count |
 | INSERT … VALUES | Over the limit, you type `insert` and the count |
+| An INSERT whose values call `generate_series`, `unnest` or another built-in function that can return several rows, even in a subquery | Its rows can't be counted, so you type `run in` and the database's name |
 | Anything else, a call of an unknown function, or a change that couldn't be counted | You type `run in` and the database's name |
 | `\e`, `\prompt`, COPY FROM STDIN, turning on the pager, or a control character | It's refused, since the console would take keys that nobody has checked |
 
-Options go before `run` or `practice`. `--limit ROWS` is the most rows that may change unasked (10), and each `--trust FUNCTION` names a function of yours that changes nothing.
+Options go before `run` or `practice`. `--limit ROWS` is the most rows that may change unasked (10), and each `--trust FUNCTION` names a function of yours that changes nothing. In an INSERT, a trusted function is taken to give one row, however many it really gives.
 
 `\held` puts held text back on your line, to edit, send or drop. Ctrl-C refuses or cancels a statement and holds the rest. Ctrl-D quits, and Ctrl-\ quits even if the console is stuck.
 
 If a transaction disappears from the prompt with no COMMIT, END, ROLLBACK or ABORT, as when psql reconnects, you're told `The transaction is no longer open.` The rest of the paste is held, with anything typed ahead, and a change that was being counted isn't run. The rest is also held after a BEGIN that fails.
 
 ## What it can't see
-- The count is of the named table, at that moment. It leaves out cascades, triggers and what other sessions do while you think. It doesn't know that a view or an operator may call a function.
+- The count is of the named table, at that moment. It leaves out cascades, triggers and what other sessions do while you think. It doesn't know that a view or an operator may call a function, or that `(a).f` may call one of yours.
 - It needs psql's usual prompt, `%/%R%x%# `, with any colors. If yours has another form, use `psql -X`. With no `%x`, as before psql 13, it can't see a transaction.
 - A connection that's lost at the COMMIT itself looks like a commit at the prompt, so the paste goes on. Read what psql says.
 - It takes `standard_conforming_strings` to be on, as it is by default. What psql runs by itself, from `-c`, `-f` or `.psqlrc`, isn't checked.

@@ -39,6 +39,29 @@ const steady = word_set("""
 // Built-in functions that change no rows, but that a count can't stand in for.
 const unsteady = word_set("clock_timestamp gen_random_uuid nextval pg_sleep random")
 
+// The built-in functions that can return several rows, as of Postgres 15. A newer one is unknown.
+const set_returning = word_set("""
+  aclexplode generate_series generate_subscripts json_array_elements json_array_elements_text
+  json_each json_each_text json_object_keys json_populate_recordset json_to_recordset
+  jsonb_array_elements jsonb_array_elements_text jsonb_each jsonb_each_text jsonb_object_keys
+  jsonb_path_query jsonb_path_query_tz jsonb_populate_recordset jsonb_to_recordset
+  pg_available_extension_versions pg_available_extensions pg_config pg_cursor
+  pg_event_trigger_ddl_commands pg_event_trigger_dropped_objects pg_extension_update_paths
+  pg_get_backend_memory_contexts pg_get_catalog_foreign_keys pg_get_keywords
+  pg_get_multixact_members pg_get_publication_tables pg_get_replication_slots
+  pg_get_shmem_allocations pg_get_wal_resource_managers pg_hba_file_rules pg_ident_file_mappings
+  pg_listening_channels pg_lock_status pg_logical_slot_get_binary_changes
+  pg_logical_slot_get_changes pg_logical_slot_peek_binary_changes pg_logical_slot_peek_changes
+  pg_ls_archive_statusdir pg_ls_dir pg_ls_logdir pg_ls_logicalmapdir pg_ls_logicalsnapdir
+  pg_ls_replslotdir pg_ls_tmpdir pg_ls_waldir pg_mcv_list_items pg_options_to_table
+  pg_partition_ancestors pg_partition_tree pg_prepared_statement pg_prepared_xact
+  pg_show_all_file_settings pg_show_all_settings pg_show_replication_origin_status pg_snapshot_xip
+  pg_stat_get_activity pg_stat_get_backend_idset pg_stat_get_progress_info
+  pg_stat_get_recovery_prefetch pg_stat_get_slru pg_stat_get_subscription pg_stat_get_wal_senders
+  pg_tablespace_databases pg_timezone_abbrevs pg_timezone_names regexp_matches regexp_split_to_table
+  string_to_table ts_debug ts_parse ts_stat ts_token_type txid_snapshot_xip unnest
+  """)
+
 // Returns the first function that may change data.
 pub fn first_unknown(kinds: [Kind], trusted: [Text]) -> Text? {
   first_call(kinds, name => not (steady.has(name) or unsteady.has(name) or trusted.has(name)))
@@ -47,6 +70,16 @@ pub fn first_unknown(kinds: [Kind], trusted: [Text]) -> Text? {
 // Returns the first function that may change data, or answer differently in a count.
 pub fn first_uncountable(kinds: [Kind], trusted: [Text]) -> Text? {
   first_call(kinds, name => not (steady.has(name) or trusted.has(name)))
+}
+
+// Returns the first built-in function that can return several rows.
+pub fn first_set_returning(kinds: [Kind], trusted: [Text]) -> Text? {
+  for at in 0..kinds.size {
+    name = called_at(kinds, at) else field_at(kinds, at) else continue
+    if (set_returning.has(name) or name == quoted) and not trusted.has(name) { return name }
+  }
+
+  none
 }
 
 fn first_call(kinds: [Kind], is_wanted: fn(Text) -> Bool) -> Text? {
@@ -72,6 +105,13 @@ fn called_at(kinds: [Kind], at: Size) -> Text? {
   is_declared =
     kinds.get(at - 1) is some(:cast) or keyword_at(kinds, at - 1) is "as" | "with" | "recursive"
   if is_declared or syntax_words.has(name) { none } else { name }
+}
+
+// Returns the f of (a).f or (a).b.f, which Postgres reads as a call unless there's such a field.
+fn field_at(kinds: [Kind], at: Size) -> Text? {
+  var start: Int = at
+  while kinds.get(start - 1) is some(:symbol('.')) { start -= 2 }
+  if kinds.get(start) is some(:symbol(')' | ']')) { name_of(kinds[at]) } else { none }
 }
 
 fn name_of(kind: Kind) -> Text? {

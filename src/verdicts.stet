@@ -167,6 +167,11 @@ fn judge_insert(kinds: [Kind], trusted: [Text]) -> Verdict {
     or find_keyword(rest, 0, "union") is not none
   if has_other_rows { return :unrecognized(:unknown_statement) }
 
+  end = find_outer(rest, 0, at => keyword_at(rest, at) is "on" | "returning") else rest.size
+  if functions.first_set_returning(rest[..end], trusted) is some(name) {
+    return :unrecognized(:uncountable_function(name))
+  }
+
   verdict = judge_query(rest, trusted)
   if verdict is :harmless { :insertion(count_rows(rest)) } else { verdict }
 }

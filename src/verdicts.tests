@@ -93,6 +93,11 @@ expect verdict("update t set a = purge() where c;") is :change(_, some("purge"))
 expect verdict("delete from t where random() < 1;")
   is :unrecognized(:uncountable_function("random"))
 
+// Even a built-in function is taken to give one row if it's trusted.
+expect judge(statement("insert into t values (unnest(a));").kinds(), ["unnest"]) is :insertion(1)
+
+expect verdict("update t set a = 1 where b in (select unnest(c));") is :change(_, none)
+
 // A value, and whether it calls a built-in function that can return several rows.
 table Value | text: Str                                   | has_set: Bool {
   number    | "1"                                         | false
