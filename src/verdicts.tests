@@ -39,6 +39,7 @@ test "anything else that may write is unrecognized" {
     "explain (\"analyze\") update t set a = 1;",
     "commit prepared 'x';",
     "insert into t select * from u;",
+    "insert into t as values select * from u;",
     "insert into t values (1) union select a from u;",
     "insert into t (select a from u) union values (1);",
     "insert into t values (1) on conflict (a) do update set b = 2;",
@@ -150,6 +151,16 @@ test "an INSERT is given a number of rows only if it can't add more" (rows: Rows
   } else {
     expect found == :insertion(rows.size)
   }
+}
+
+// VALUES isn't a reserved word, so it can be the name of a table, its schema, its alias or a
+// column.
+test "no name in an INSERT's target is taken for its rows" {
+  table_name = each("t", "values", "s.values", "values.t")
+  target = "{table_name}{each("", " as a", " as values")}{each("", " (a)", " (values)")}"
+  source = each("select * from u", "(select 1 from u)", "table u", "values (1), (2), (3)")
+  found = verdict("insert into {target} {source};")
+  expect found is :unrecognized(_) or (source.starts_with("values") and found is :insertion(3))
 }
 
 fn ends(text: Str) -> Bool { ends_transaction(statement(text).kinds()) }
