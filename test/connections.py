@@ -98,3 +98,21 @@ for paste in pastes:
 shown = user.see("42\n")
 assert LOST not in shown and "Holding" not in shown
 assert [query for query in finish(server, user) if "COUNT" not in query and "SAVEPOINT" not in query] == sum(pastes, [])
+
+# A \c that leaves the database's name as it was holds the rest, whether or not it worked.
+for switch, reply in [
+    ("\\c shop ann 127.0.0.1 1", "Previous connection kept"),
+    ("\\c shop nobody", "Previous connection kept"),
+    ("\\c shop ann", "You are now connected"),
+]:
+    server, user = start()
+    user.paste(f"{switch}\ndelete from orders where id = 5;")
+    user.see(reply, "Holding what came after it: 1 statement.", "shop=>")
+    assert finish(server, user) == [] and server.value("select count(*) from orders where id = 5") == 1
+
+# The rest goes on if that name was its one argument, or if the name has changed.
+for switch in ["\\c shop", "\\c staging ann"]:
+    server, user = start()
+    user.paste(f"{switch}\nselect 1;")
+    user.see("(1 row)")
+    assert finish(server, user) == ["select 1;"]

@@ -104,11 +104,11 @@ class Server:
     def serve(self, connection):
         with connection, connection.makefile("rb") as stream:
             read_body = lambda: stream.read(int.from_bytes(stream.read(4), "big") - 4)
-            while (code := int.from_bytes(read_body()[:4], "big")) in (80877103, 80877104):
+            while (code := int.from_bytes((startup := read_body())[:4], "big")) in (80877103, 80877104):
                 connection.sendall(b"N")  # No encryption.
             if code == 80877102:
                 return self.canceled.set()
-            if self.is_down:
+            if self.is_down or b"\0nobody\0" in startup:
                 return
             if self.password:
                 connection.sendall(message(b"R", struct.pack("!I", 3)))
