@@ -438,3 +438,43 @@ test "a paste stops if it fails to switch databases" with scenarios {
     expect user.enter("coffee") == ["password coffee"]
   })
 }
+
+table Argument | text: Str {
+  this         | "shop"
+  other        | "staging"
+  capitals     | "SHOP"
+  user         | "bo"
+  default      | "-"
+  quoted       | "'bo'"
+  quoted_name  | "\"bo\""
+  joined       | "shop'_old'"
+  variable     | ":host"
+  settings     | "host=elsewhere"
+  next_command | "\\x"
+}
+
+type Arguments = List<Argument> where it.size <= 3
+
+// What may come before a \c on its line. The toy runs none of these, so it stays in shop.
+table Lead | text: Str {
+  nothing  | ""
+  command  | "\\x "
+  query    | "select 1 \\g "
+  quote    | "\\echo 'it\\'s' \"a\\\" \\\\ "
+}
+
+test "a paste only goes on after a \\c if it's sure to be where it meant to be" (
+  lead: Lead,
+  arguments: Arguments,
+  is_long: Bool,
+) with scenarios {
+  in_scene(() => {
+    user = User.start()
+    name = if is_long { "connect" } else { "c" }
+    switch = "{lead.text}\\{name}{arguments.map(argument => " \t{argument.text}").join("")}"
+    seen = user.paste("{switch}\nselect 2;") + user.confirm_all()
+    is_sure = user.screen().ends_with("staging=#") or (lead is :nothing and arguments == [:this])
+    expect seen == if is_sure { [switch, "select 2;"] } else { [switch] }
+    expect user.screen().contains("Holding what came after it: 1 statement.") == not is_sure
+  })
+}
