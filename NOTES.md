@@ -15,6 +15,7 @@
 6. Counting changes nothing, and doesn't spoil my open transaction.
 7. What I pasted inside a transaction never carries on by itself once that transaction has been lost.
 8. An INSERT runs unasked only if it adds no more rows than the limit, trusted functions aside.
+9. What I pasted after a `\c` never carries on by itself on a connection that I tried to leave.
 
 ## Other rules
 - A COMMIT or ROLLBACK with AND CHAIN or PREPARED isn't meant to leave me with no transaction, so if it does, that counts as a loss. So does a `\c` or a PREPARE TRANSACTION that ends one, and a console that's left with no connection.
@@ -24,7 +25,8 @@
 - A statement with a psql variable (`:name`, but not `:'name'`) is unrecognized. So is `\g` by itself or with an argument, `\i`, `\gexec`, `\watch` and `\set`.
 - Only `no`, `n`, Ctrl-C or Ctrl-D refuses. Any other wrong answer brings the question again.
 - A paste waits for Enter if the terminal marks it. If it comes as plain keys, it's taken to be over after 300 ms with none. Lines of it that come during a question are held even if the statement is confirmed, apart from any that come alone before the first semicolon, which are dropped as mistyped answers.
-- The rest of a paste is also held if a `\c` leaves the database as it was without naming it, or if the console ends a statement somewhere other than we do. It isn't held after an SQL error that leaves the prompt's transaction as it should be.
+- The rest of a paste is also held if the console ends a statement somewhere other than we do. It isn't held after an SQL error that leaves the prompt's transaction as it should be.
+- To count as a `\c`'s one argument, the name has to be just as the prompt shows it, with no quotes or semicolon, and with no other command on the line. A line with two `\c` commands always holds the rest.
 - `\held` gives back the newest held text first. Held text and the history last only for the session.
 - Comments between statements aren't passed on. Those inside one are.
 - At the start we turn psql's pager off and set its PROMPT2. Its tab completion isn't available.

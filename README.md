@@ -38,6 +38,7 @@ If a transaction disappears from the prompt with no COMMIT, END, ROLLBACK or ABO
 - The count is of the named table, at that moment. It leaves out cascades, triggers and what other sessions do while you think. It doesn't know that a view or an operator may call a function, or that `(a).f` may call one of yours.
 - It needs psql's usual prompt, `%/%R%x%# `, with any colors. If yours has another form, use `psql -X`. With no `%x`, as before psql 13, it can't see a transaction.
 - A connection that's lost at the COMMIT itself looks like a commit at the prompt, so the paste goes on. Read what psql says.
+- The prompt shows the database's name, but not the server or the user. So after a `\c` or `\connect` that leaves the name as it was, the rest goes on only if that name was the command's one argument. After `\c shop ann` in shop it's held, even if the switch worked.
 - It takes `standard_conforming_strings` to be on, as it is by default. What psql runs by itself, from `-c`, `-f` or `.psqlrc`, isn't checked.
 
 ## What's proved

@@ -41,18 +41,20 @@ fn Relay.enter(edit self, edit station: Station, text: Str) {
     may_go_on = gate.pass(edit station, statement, @policy)
       and not station.is_interrupted()
       and not station.has_strays()
-      and not is_failed_switch(statement, database, station.prompt.database)
+      and not is_doubtful_switch(statement, database, station.prompt.database)
     if not may_go_on { return @hold_rest(edit station) }
   }
 }
 
-// When a \c fails, psql stays where it was, and the rest of a paste would run in the wrong
-// database.
-fn is_failed_switch(statement: Statement, before: Str, after: Str) -> Bool {
-  command = statement.as_command() else return false
-  command.name is "c" | "connect"
-    and after == before
-    and command.words.first() != after.lower_ascii()
+// When a \c fails, psql stays where it was, and the prompt only shows the database's name. If that
+// hasn't changed, any other argument may have asked for another server or user.
+fn is_doubtful_switch(statement: Statement, before: Str, after: Str) -> Bool {
+  some(:command(command)) = statement.tokens.last()?.kind else return false
+  switches = ([command.name] + command.later_names).count(name => name is "c" | "connect")
+
+  // The command's own words won't do, since they're in lower case and stop at a quote.
+  only_names_it = command.is_plain and statement.text.words().list() is [_, name] and name == after
+  switches > 1 or (switches == 1 and after == before and not only_names_it)
 }
 
 fn Relay.hold_rest(edit self, edit station: Station) {

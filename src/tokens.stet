@@ -17,7 +17,8 @@ pub data Command {
   name: Text,
   words: List<Text> = [],  // its arguments, as far as the first quote
   has_arguments: Bool = false,
-  is_plain: Bool = true,  // whether the line has no second command and no `shell command`
+  is_plain: Bool = true,         // whether the line has no second command and no `shell command`
+  later_names: List<Text> = [],  // those of any further commands on the line
 }
 
 // Text that the console may not read as we do.
@@ -139,15 +140,34 @@ fn number_size(rest: Str) -> Size {
 }
 
 fn read_command(line: Str) -> Command {
-  name_size = end_of_run(line, 0, byte => not blanks.has(byte) and byte != '\\')
-  arguments = line[name_size..]
+  name = command_name(line)
+  arguments = line[name.size..]
   unquoted = arguments[..end_of_run(arguments, 0, byte => byte is not '\'' | '"' | '`' | '\\')]
   Command {
-    name: line[..name_size],
+    name,
     words: unquoted.words().map(word => word.lower_ascii()),
     has_arguments: not arguments.is_blank(),
     is_plain: not line.has('\\') and not line.has('`'),
+    later_names: later_names(arguments),
   }
+}
+
+fn command_name(line: Str) -> Str {
+  line[..end_of_run(line, 0, byte => not blanks.has(byte) and byte != '\\')]
+}
+
+// Each backslash that's outside quotes begins another command.
+fn later_names(arguments: Str) -> List<Text> {
+  var names = List<Text>(), at: Size = 0
+  while arguments.get(at) is some(byte) {
+    at += 1
+    if byte == '\\' { names.push(command_name(arguments[at..])) }
+    if byte is '\'' | '"' | '`' {
+      at = end_of_quote(arguments, at, byte, byte == '\'') else break
+    }
+  }
+
+  names
 }
 
 // Reads on inside a quote or a comment, and returns the quote's kind if it has ended.

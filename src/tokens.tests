@@ -39,9 +39,16 @@ test kinds {
   "a::b"              => [:word("a"), :cast, :word("b")]
   ":id :'id'"         => [:doubtful(:variable), :symbol(':'), :string]
   "1where"            => [:doubtful(:joined_number), :word("where")]
-  `\c Shop 'a b' c`   => [:command(Command { name: "c", words: ["shop"], has_arguments: true, is_plain: true })]
-  `\x\g`              => [:command(Command { name: "x", words: [], has_arguments: true, is_plain: false })]
-  "\\echo `id`"       => [:command(Command { name: "echo", words: [], has_arguments: true, is_plain: false })]
+  `\c Shop 'a b' c`   => [:command(Command { name: "c", words: ["shop"], has_arguments: true, is_plain: true, later_names: [] })]
+  `\x\g`              => [:command(Command { name: "x", words: [], has_arguments: true, is_plain: false, later_names: ["g"] })]
+  "\\echo `id`"       => [:command(Command { name: "echo", words: [], has_arguments: true, is_plain: false, later_names: [] })]
+}
+
+test later_names {
+  ` a\x\c b`               => ["x", "c"]
+  ` '\c' "\c" 'a\' \c' \t` => ["t"]
+  ` "a\" \c`               => ["c"]
+  " `\\c` 'é \\c"          => []
 }
 
 test "a quote or a comment goes on when more lines come" {

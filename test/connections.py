@@ -116,3 +116,11 @@ for switch in ["\\c shop", "\\c staging ann"]:
     user.paste(f"{switch}\nselect 1;")
     user.see("(1 row)")
     assert finish(server, user) == ["select 1;"]
+
+# A \c after another command is noticed too, and with two on a line the prompt can't show which worked.
+for switch in ["\\x \\c shop nobody", "\\c staging \\c staging nobody"]:
+    server, user = start()
+    user.paste(f"{switch}\nselect 1;")
+    user.answer("run in shop\n")
+    user.see("Previous connection kept", "Holding what came after it: 1 statement.")
+    assert finish(server, user) == []
