@@ -25,7 +25,7 @@
 - A statement with a psql variable (`:name`, but not `:'name'`) is unrecognized. So is `\g` by itself or with an argument, `\i`, `\gexec`, `\watch` and `\set`.
 - Only `no`, `n`, Ctrl-C or Ctrl-D refuses. Any other wrong answer brings the question again.
 - A paste waits for Enter if the terminal marks it. If it comes as plain keys, it's taken to be over after 300 ms with none. Lines of it that come during a question are held even if the statement is confirmed, apart from any that come alone before the first semicolon, which are dropped as mistyped answers.
-- The rest of a paste is also held if the console ends a statement somewhere other than we do. It isn't held after an SQL error that leaves the prompt's transaction as it should be.
+- The rest of a paste is also held if the console ends a statement somewhere other than we do. It isn't held after an SQL error, unless a transaction was lost or didn't begin.
 - To count as a `\c`'s one argument, the name has to be just as the prompt shows it, with no quotes or semicolon, and with no other command on the line. A line with two `\c` commands always holds the rest.
 - `\held` gives back the newest held text first. Held text and the history last only for the session.
 - Comments between statements aren't passed on. Those inside one are.

@@ -45,7 +45,8 @@ If a transaction disappears from the prompt with no COMMIT, END, ROLLBACK or ABO
 - A statement is handed to the console only by the gate, unchanged, and only after it was judged harmless, found to be small, or confirmed with its exact phrase. Other lines are typed only by the code that counts, starts up, quits or answers a password prompt.
 - A change that's recognized as a deletion or an update runs unconfirmed only if it has a WHERE and its count came back within the limit.
 - Once a statement is stopped, no other from that paste or line is tried, and the statements and keys that were waiting are taken out of line.
+- A statement that comes up while the prompt shows a transaction is handed over only if the prompt still shows one. If it shows none afterwards, the statement counts as stopped, unless it begins with COMMIT, END, ROLLBACK or ABORT and has no TO or PREPARED.
 - Only quote marks and backslashes decide where a `'…'` or a `"…"` ends, and only `/*` and `*/` change a block comment's depth.
 
 ## What's only tested
-The rest of reading SQL, the judging itself (which is given the kinds of tokens, and not what's quoted), that a count matches its change and changes nothing, that the console receives a line as it was handed over, what the messages say, reading prompts, and keeping pasted or typed-ahead keys from answering a question. src/ has generated statements full of decoys, and whole sessions against a simulated console. The scripts in test/ use real terminals and a real psql, but their server is a stand-in that keeps its data in SQLite. Nothing has been run against a real Postgres server.
+The rest of reading SQL, the judging itself (which is given the kinds of tokens, and not what's quoted), that a count matches its change and changes nothing, how many rows an INSERT adds, asking nothing once a count has lost the transaction, holding the rest after a `\c`, a failed BEGIN or an AND CHAIN, that the console receives a line as it was handed over, what the messages say, reading prompts, and keeping pasted or typed-ahead keys from answering a question. src/ has generated statements full of decoys, and whole sessions against a simulated console, which loses its connection at each line of a transaction in turn. The scripts in test/ use real terminals and a real psql, but their server is a stand-in that keeps its data in SQLite. One of them takes the functions that return several rows from Postgres's own catalog. No test runs against a real Postgres server.
