@@ -26,8 +26,8 @@ def finish(server, user):
 
 def start_with_dropped_transaction(*statements):
     server, user = start()
-    user.paste(" ".join(["begin;", *statements, "\\echo ready"]))
-    user.see("\\echo ready", "ready\n")
+    user.paste(" ".join(["begin;", *statements, "\\echo all'  'ready"]))
+    user.see("all  ready")
     server.take_queries()
     server.drop()
     return server, user

@@ -86,8 +86,10 @@ class Server:
     def drop(self):
         """Ends the newest session and its transaction, as a timeout does."""
         self.data.rollback()
-        self.session.sendall(message(b"E", b"SFATAL\0Mterminating connection due to timeout\0\0"))
-        self.session.shutdown(socket.SHUT_RDWR)
+        connection, thread = self.session
+        connection.sendall(message(b"E", b"SFATAL\0Mterminating connection due to timeout\0\0"))
+        connection.shutdown(socket.SHUT_RDWR)
+        thread.join()
 
     def value(self, query):
         return self.data.execute(query).fetchone()[0]
@@ -116,7 +118,7 @@ class Server:
                     return
             settings = [b"server_version\x0015.0\0", b"standard_conforming_strings\0on\0", b"client_encoding\0UTF8\0"]
             reply = message(b"R", bytes(4)) + b"".join(message(b"S", setting) for setting in settings)
-            self.session = connection
+            self.session = connection, threading.current_thread()
             connection.sendall(reply + message(b"K", bytes(8)) + message(b"Z", b"I"))
             status = b"I"
             while stream.read(1) == b"Q":
