@@ -36,7 +36,7 @@ pub type Station {
     transaction: :unknown,
     sign: '>',
   },
-  pub readonly has_begun: Bool = false,  // whether the last line was answered as a BEGIN is
+  pub readonly has_begun: Bool = false,  // whether the console's last answer confirmed a BEGIN
   last_output: MonotonicTime,
   last_key: MonotonicTime,
   echo: Text? = none,            // the line that we typed, which a remote terminal may send back
