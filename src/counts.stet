@@ -3,13 +3,13 @@
 import ./changes { Change, Span }
 import ./statements { Statement }
 
-// The answer is printed between a label and a full stop, so that it's found in any of psql's
-// output formats. The caller makes up a new `label` each time, so that nothing else can pass for
-// it.
+// The answer is printed between a label and a `!`, so that it's found in any of psql's output
+// formats. A full stop wouldn't do, since psql puts one where it wraps a value. The caller makes up
+// a new `label` each time, so that nothing else can pass for it.
 pub fn query(statement: Statement, change: Change, label: Str) -> Text {
   var text = ""
   if change.prefix is some(prefix) { text.add("{excerpt(statement, prefix)} ") }
-  text.add("SELECT '{label}=' || count(*) || '.' FROM {excerpt(statement, change.target)}")
+  text.add("SELECT '{label}=' || count(*) || '!' FROM {excerpt(statement, change.target)}")
 
   filter = if change.condition is some(span) { " WHERE {excerpt(statement, span)}" } else { "" }
 
@@ -38,7 +38,7 @@ pub fn find_answer(output: [Text], label: Str) -> Int? {
   for line in output {
     var rest = line[..]
     while rest.cut_text("{label}=") is (_, some(after)) {
-      if after.cut('.') is (digits, some(_)) and digits.parse_digits(10) is some(number) {
+      if after.cut('!') is (digits, some(_)) and digits.parse_digits(10) is some(number) {
         return Int.of(number)
       }
 

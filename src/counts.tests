@@ -5,7 +5,7 @@ import ./verdicts
 fn counted(text: Str) -> Text? {
   whole = statement(text)
   :change(change, _) = verdicts.judge(whole.kinds(), ["is_stale"]) else return none
-  query(whole, change, "n").replace("SELECT 'n=' || count(*) || '.'", "COUNT")
+  query(whole, change, "n").replace("SELECT 'n=' || count(*) || '!'", "COUNT")
 }
 
 test counted {
@@ -60,11 +60,12 @@ test "a count keeps the condition's strings, and nothing that the change would w
 }
 
 test find_answer {
-  ["'k=' || count(*) || '.' | k=20."], "k"                => 20
-  [" ?column? ", "-------", " k=1200.", "(1 row)"], "k"   => 1200
-  ["?column? | k=0."], "k"                                => 0
-  ["SELECT 'k=' || count(*) || '.' FROM t;", "k=7."], "k" => 7
-  ["ERROR:  syntax error", "LINE 1: SELECT 'k=' || count(*) || '.' FROM t WHERE 'j=0.'"], "k" => none
-  [" k=12", "00."], "k"                                   => none
-  ["k=99999999999999999999."], "k"                        => none
+  ["'k=' || count(*) || '!' | k=20!"], "k"                => 20
+  [" ?column? ", "-------", " k=1200!", "(1 row)"], "k"   => 1200
+  ["?column? | k=0!"], "k"                                => 0
+  ["SELECT 'k=' || count(*) || '!' FROM t;", "k=7!"], "k" => 7
+  ["ERROR:  syntax error", "LINE 1: SELECT 'k=' || count(*) || '!' FROM t WHERE 'j=0!'"], "k" => none
+  [" k=12", "00!"], "k"                                   => none
+  [" k=12.", ".00!"], "k"                                 => none
+  ["k=99999999999999999999!"], "k"                        => none
 }

@@ -97,7 +97,7 @@ pub fn User.press(self, keys: Str) -> List<Text> {
 
 // Puts COUNT in place of a count query's select list, which has a random label.
 fn abbreviate(line: Str) -> Text {
-  if line.cut_text(" || count(*) || '.'").1 is some(rest) { "COUNT{rest}" } else { line }
+  if line.cut_text(" || count(*) || '!'").1 is some(rest) { "COUNT{rest}" } else { line }
 }
 
 pub fn User.enter(self, line: Str) -> List<Text> { @press("{line}\r") }

@@ -81,7 +81,7 @@ class Server:
 
     def take_queries(self):
         taken, self.queries = self.queries, []
-        return [re.sub(r"SELECT '\w+=' \|\| count\(\*\) \|\| '\.'", "COUNT", query) for query in taken]
+        return [re.sub(r"SELECT '\w+=' \|\| count\(\*\) \|\| '!'", "COUNT", query) for query in taken]
 
     def drop(self):
         """Ends the newest session and its transaction, as a timeout does."""
@@ -138,7 +138,9 @@ class Server:
             return message(b"E", f"SERROR\0M{error}\0\0".encode()), b"I" if status == b"I" else b"E"
         parts = []
         if cursor.description:
-            columns = [name.encode() + b"\0" + struct.pack("!IhIhih", 0, 0, 25, -1, -1, 0) for name, *_ in cursor.description]
+            # SQLite names an expression's column by its text, which would stop psql from wrapping it.
+            names = [name if name.isidentifier() else "?column?" for name, *_ in cursor.description]
+            columns = [name.encode() + b"\0" + struct.pack("!IhIhih", 0, 0, 25, -1, -1, 0) for name in names]
             parts.append(message(b"T", struct.pack("!h", len(columns)) + b"".join(columns)))
         for row in rows:
             cells = [str(value).encode() for value in row]

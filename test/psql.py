@@ -82,6 +82,22 @@ user.see("didn't end the statement", "shop=>")
 finish(user)
 assert server.take_queries() == ["rollback;", "select 'all ' || 'done';"]
 
+# Wherever psql wraps the answer, its first digits aren't taken for the count.
+server = Server(SETUP)
+user = start(server)
+user.press("\\pset format wrapped\n")
+for expanded, columns in [("off", range(16, 22)), ("on", range(25, 32))]:
+    reaches = set()
+    for width in columns:
+        user.press(f"\\x {expanded}\n\\pset columns {width}\ndelete from orders where id > 0;\n")
+        user.see(f"Target width is {width}.")
+        reaches.add(re.search(r"\d+ rows? of orders|couldn't be counted", user.see("in shop"))[0])
+        user.answer("no\n")
+        user.see("Not run.", "shop=>")
+    assert reaches == {"500 rows of orders", "couldn't be counted"}, reaches
+user.press("\x04")
+assert user.exit_code() == 0 and server.value("select count(*) from orders") == 500
+
 # Passwords, another database, and more rows than a screen, for which psql would start a pager.
 server = Server(SETUP, password="t\u00e9 42")
 user = User("run", *server.psql, "shop")
