@@ -105,9 +105,15 @@ fn judge_sql(kinds: [Kind], trusted: [Text]) -> Verdict {
 }
 
 fn doubt_about(kinds: [Kind]) -> Reason? {
+  var brackets = 0
   for at, kind in kinds {
     match kind {
       :doubtful(:variable) => return :variable
+
+      // A variable's name can be a number too, but in brackets that's an array's slice.
+      :symbol(':') if brackets == 0 and kinds.get(at + 1) is some(:number) => return :variable
+      :symbol('[') => brackets += 1
+      :symbol(']') => brackets -= 1
       :doubtful(:joined_number) | :symbol(';') | :command(_) => return :unclear
 
       // The server joins these, and may then take a backslash as an escape where psql didn't.

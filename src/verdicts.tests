@@ -75,6 +75,8 @@ test verdict {
   "select distinct on (a) purge(a);"        => :unrecognized(:unknown_function("purge"))
   "insert into t values (purge());"         => :unrecognized(:unknown_function("purge"))
   "select 1 :more;"                         => :unrecognized(:variable)
+  "select a[1:2] :1;"                       => :unrecognized(:variable)
+  "select a[1:2], b[c[1]:2], d[:3];"        => :harmless
   "select (1; delete from t);"              => :unrecognized(:unclear)
   "select 1) (2 \\g"                        => :unrecognized(:unclear)
   "select e'a'\n'b';"                       => :unrecognized(:unclear)
