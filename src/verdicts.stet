@@ -174,18 +174,23 @@ fn judge_insert(kinds: [Kind], trusted: [Text]) -> Verdict {
     at => keyword_at(kinds, at) == "values" and keyword_at(kinds, at - 1) is not "into" | "as",
   ) else return :unrecognized(:unknown_statement)
 
-  rest = kinds[values..]
   has_other_rows = has_keyword(kinds[..values], ["select", "table", "values", "with"])
-    or find_keyword(rest, 0, "union") is not none
+    or find_keyword(kinds, values, "union") is not none
   if has_other_rows { return :unrecognized(:unknown_statement) }
 
-  end = find_outer(rest, 0, at => keyword_at(rest, at) is "on" | "returning") else rest.size
-  if functions.first_set_returning(rest[..end], trusted) is some(name) {
+  // A column's subscript, as in INSERT INTO t (a[f()]), is worked out along with the values.
+  start = kinds[..values].find_where(kind => kind is :symbol('[')) else values
+  end = find_outer(kinds, values, at => keyword_at(kinds, at) is "on" | "returning") else kinds.size
+  if functions.first_set_returning(kinds[start..end], trusted) is some(name) {
     return :unrecognized(:uncountable_function(name))
   }
 
-  verdict = judge_query(rest, trusted)
-  if verdict is :harmless { :insertion(count_rows(rest)) } else { verdict }
+  if has_write(kinds[values..]) { return :unrecognized(:unknown_statement) }
+  if functions.first_unknown(kinds[start..], trusted) is some(name) {
+    return :unrecognized(:unknown_function(name))
+  }
+
+  :insertion(count_rows(kinds[values..]))
 }
 
 fn count_rows(values: [Kind]) -> Size {

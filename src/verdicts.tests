@@ -69,25 +69,27 @@ test "a command that could run unseen statements is unrecognized" {
 }
 
 test verdict {
-  "select purge();"                         => :unrecognized(:unknown_function("purge"))
-  "select other.lower(a);"                  => :unrecognized(:unknown_function("other.lower"))
-  "select \"lower\"(a);"                    => :unrecognized(:unknown_function("\"…\""))
-  "select distinct on (a) purge(a);"        => :unrecognized(:unknown_function("purge"))
-  "insert into t values (purge());"         => :unrecognized(:unknown_function("purge"))
-  "select 1 :more;"                         => :unrecognized(:variable)
-  "select a[1:2] :1;"                       => :unrecognized(:variable)
-  "select a[1:2], b[c[1]:2], d[:3];"        => :harmless
-  "select (1; delete from t);"              => :unrecognized(:unclear)
-  "select 1) (2 \\g"                        => :unrecognized(:unclear)
-  "select e'a'\n'b';"                       => :unrecognized(:unclear)
-  "set standard_conforming_strings to off;" => :unrecognized(:changes_quoting)
+  "select purge();"                             => :unrecognized(:unknown_function("purge"))
+  "select other.lower(a);"                      => :unrecognized(:unknown_function("other.lower"))
+  "select \"lower\"(a);"                        => :unrecognized(:unknown_function("\"…\""))
+  "select distinct on (a) purge(a);"            => :unrecognized(:unknown_function("purge"))
+  "insert into t values (purge());"             => :unrecognized(:unknown_function("purge"))
+  "insert into t (a[purge()]) values (1);"      => :unrecognized(:unknown_function("purge"))
+  "insert into t (a[1], b[2:3]) values (1, c);" => :insertion(1)
+  "select 1 :more;"                             => :unrecognized(:variable)
+  "select a[1:2] :1;"                           => :unrecognized(:variable)
+  "select a[1:2], b[c[1]:2], d[:3];"            => :harmless
+  "select (1; delete from t);"                  => :unrecognized(:unclear)
+  "select 1) (2 \\g"                            => :unrecognized(:unclear)
+  "select e'a'\n'b';"                           => :unrecognized(:unclear)
+  "set standard_conforming_strings to off;"     => :unrecognized(:changes_quoting)
   "insert into t (a, b) values (1, 2), (3, 4) returning a, b;" => :insertion(2)
-  "insert into t default values;"           => :insertion(1)
+  "insert into t default values;"               => :insertion(1)
   "insert into t values (1) on conflict (a) do nothing;" => :insertion(1)
-  "copy t (a) from stdin;"                  => :needs_keyboard
-  "\\copy t from STDIN;"                    => :needs_keyboard
-  "\\e"                                     => :needs_keyboard
-  "\\pset pager"                            => :needs_keyboard
+  "copy t (a) from stdin;"                      => :needs_keyboard
+  "\\copy t from STDIN;"                        => :needs_keyboard
+  "\\e"                                         => :needs_keyboard
+  "\\pset pager"                                => :needs_keyboard
 }
 
 expect verdict("update t set (a, b) = (1, 2) where c;") is :change(_, none)
@@ -153,6 +155,11 @@ test "an INSERT is given a number of rows only if it can't add more" (rows: Rows
   } else {
     expect found == :insertion(rows.size)
   }
+}
+
+test "a column's subscript can add rows as a value can" (value: Value, wrappers: Wrappers) {
+  found = verdict("insert into t (a, b[{wrap(value, wrappers)}]) values (1, 2);")
+  expect found is :unrecognized(_) or (not value.has_set and found == :insertion(1))
 }
 
 // VALUES isn't a reserved word, so it can be the name of a table, its schema, its alias or a
