@@ -439,6 +439,15 @@ test "a paste stops if it fails to switch databases" with scenarios {
   })
 }
 
+test "a \\c on the same line as \\held isn't skipped" with scenarios {
+  in_scene(() => {
+    user = User.start()
+    expect user.paste("\\held \\c staging\nselect 1;").is_empty()
+    expect user.enter("no").is_empty()
+    expect user.screen().contains("Holding what came after it: 1 statement.")
+  })
+}
+
 table Argument | text: Str {
   this         | "shop"
   other        | "staging"
@@ -460,6 +469,7 @@ table Lead | text: Str {
   nothing  | ""
   command  | "\\x "
   query    | "select 1 \\g "
+  recall   | "\\held "
   quote    | "\\echo 'it\\'s' \"a\\\" \\\\ "
 }
 

@@ -32,7 +32,8 @@ fn Relay.enter(edit self, edit station: Station, text: Str) {
 
   @assembler.add(text)
   while @assembler.next() is some(statement) {
-    if statement.as_command()?.name == "held" {
+    // Any other command on its line would be skipped, and that may be a \c.
+    if statement.as_command() is some(command) and command.name == "held" and command.is_plain {
       @recall(edit station)
       continue
     }
