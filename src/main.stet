@@ -10,6 +10,8 @@ import ./toy/repl
 
 // A user's statement only reaches the console through the gate, and a hidden query is only a count.
 claim never uses Station.run except [gate.pass]
+claim never uses gate.pass except [relay.run_in_turn]
+claim never uses relay.run_in_turn except [relay.Relay.enter]
 claim never uses Station.run_unseen except [gate.count_rows]
 claim never uses Station.run_chore except [gate.count_rows, Station.connect, Station.quit]
 

@@ -30,6 +30,19 @@ fn Relay.enter(edit self, edit station: Station, text: Str) {
     after gate.pass(_, _, _) returned false { Relay.hold_rest returned _ }
   }
 
+  // The same goes for a statement that ran, if it isn't safe to go on after it.
+  claim before run_in_turn(_, _, _) { run_in_turn never returned false }
+  claim if succeeds {
+    after run_in_turn(_, _, _) returned false { Relay.hold_rest returned _ }
+  }
+
+  // No statement is skipped, except a \held that has its line to itself.
+  claim if succeeds and Relay.hold_rest never called {
+    after Assembler.next(_) returned some(statement) {
+      is_recall(statement) or run_in_turn(statement: statement) returned true
+    }
+  }
+
   @assembler.add(text)
   while @assembler.next() is some(statement) {
     // Any other command on its line would be skipped, and that may be a \c.
@@ -38,14 +51,48 @@ fn Relay.enter(edit self, edit station: Station, text: Str) {
       continue
     }
 
-    database = copy station.prompt.database
-    may_go_on = gate.pass(edit station, statement, @policy)
-      and not station.is_interrupted()
-      and not station.has_strays()
-      and not is_doubtful_switch(statement, database, station.prompt.database)
-    if not may_go_on { return @hold_rest(edit station) }
+    if not run_in_turn(edit station, statement, @policy) { return @hold_rest(edit station) }
   }
 }
+
+// Takes a statement to the gate, and returns whether what came after it may go on.
+fn run_in_turn(edit station: Station, statement: Statement, policy: Policy) -> Bool {
+  claim if succeeds and result {
+    gate.pass(statement: statement, policy: policy) returned true
+      and not station.is_interrupted()
+      and not station.has_strays()
+  }
+
+  // After a \c, the prompt shows another database, or the command named this one and nothing else.
+  claim if succeeds and result and statement.tokens.last()?.kind is some(:command(command)) {
+    if is_switch(command.name) or any name in command.later_names { is_switch(name) } {
+      station.prompt.database != old station.prompt.database
+        or (command.is_plain
+          and statement.text.word_list() is [_, argument]
+          and argument == station.prompt.database)
+    }
+  }
+
+  // Nothing goes on after two of them, since the prompt would change if only the first worked.
+  claim if succeeds and result and statement.tokens.last()?.kind is some(:command(command)) {
+    ([command.name] + command.later_names).count(name => is_switch(name)) <= 1
+  }
+
+  database = copy station.prompt.database
+  gate.pass(edit station, statement, policy)
+    and not station.is_interrupted()
+    and not station.has_strays()
+    and not is_doubtful_switch(statement, database, station.prompt.database)
+}
+
+spec fn is_recall(statement: Statement) -> Bool {
+  statement.tokens is [only]
+    and only.kind is :command(command)
+    and command.name == "held"
+    and command.is_plain
+}
+
+spec fn is_switch(command_name: Str) -> Bool { command_name == "c" or command_name == "connect" }
 
 // When a \c fails, psql stays where it was, and the prompt only shows the database's name. If that
 // hasn't changed, any other argument may have asked for another server or user.
