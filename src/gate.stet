@@ -178,6 +178,43 @@ fn count_rows(edit station: Station, statement: Statement, change: Change) -> In
 
   claim before Station.run_chore(_, text) { text.ends_with("SAVEPOINT second_thoughts;") }
 
+  // In a transaction, the count comes straight after a savepoint.
+  claim before Station.run_unseen(_, _) {
+    if old station.prompt.transaction.is_open() {
+      last Station.run_chore(chore: "SAVEPOINT second_thoughts;") returned _
+    }
+  }
+
+  // The savepoint is rolled back after the count, and only then released, unless the prompt has
+  // shown that the transaction is gone.
+  claim if succeeds and old station.prompt.transaction.is_open() {
+    after Station.run_unseen(then, _) returned _ {
+      not then.prompt.transaction.is_open()
+        or Station.run_chore(chore: "ROLLBACK TO SAVEPOINT second_thoughts;") returned _
+    }
+  }
+
+  claim before Station.run_chore(_, text) {
+    if text == "RELEASE SAVEPOINT second_thoughts;" {
+      last Station.run_chore(chore: "ROLLBACK TO SAVEPOINT second_thoughts;") returned _
+    }
+  }
+
+  // A transaction that's still open isn't left with our savepoint.
+  claim if succeeds and Station.run_chore called and station.prompt.transaction.is_open() {
+    last Station.run_chore(chore: "RELEASE SAVEPOINT second_thoughts;") returned _
+  }
+
+  // Nothing is typed in a transaction that has failed, where no savepoint can be made.
+  claim if old station.prompt.transaction is :failed {
+    Station.run_unseen never called and Station.run_chore never called
+  }
+
+  // A count only stands if the transaction is as it was.
+  claim if succeeds and result is not none and old station.prompt.transaction.is_open() {
+    station.prompt == old station.prompt
+  }
+
   before = copy station.prompt
   if before.transaction is :failed { return none }
 
