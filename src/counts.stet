@@ -35,9 +35,21 @@ pub fn excerpt(statement: Statement, span: Span) -> Text {
 }
 
 pub fn find_answer(output: [Text], label: Str) -> Int? {
+  claim if result is some(rows) {
+    any line in output { gives_answer(line, label, rows) }
+  }
+
   for line in output {
     var rest = line[..]
     while rest.cut_text("{label}=") is (_, some(after)) {
+      invariant rest.size <= line.size and rest == line.bytes[line.size - rest.size..]
+
+      spec start = line.size - after.size
+      prove appears_at(line, label + "=", start - label.size - 1)
+      prove if after.cut('!') is (digits, some(_)) {
+        line.bytes[start..start + digits.size] == digits and line[start + digits.size] == '!'
+      }
+
       if after.cut('!') is (digits, some(_)) and digits.parse_digits(10) is some(number) {
         return Int.of(number)
       }
@@ -47,4 +59,15 @@ pub fn find_answer(output: [Text], label: Str) -> Int? {
   }
 
   none
+}
+
+// Whether the line has `label=`, then all the digits of this number, and then `!`.
+pub spec fn gives_answer(line: [u8], label: [u8], rows: Int) -> Bool {
+  any start in 0..line.size {
+    any end in start..line.size {
+      appears_at(line, label + "=", start - label.size - 1)
+        and line[start..end].parse_digits(10) == rows
+        and line[end] == '!'
+    }
+  }
 }

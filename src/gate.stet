@@ -99,6 +99,14 @@ fn clear(edit station: Station, statement: Statement, policy: Policy) -> Bool {
     }
   }
 
+  // A question about an INSERT has its number of rows.
+  claim before confirm(_, _, warning, phrase) {
+    last verdicts.judge returned verdict
+      and if verdict is :insertion(rows) {
+        states_rows(warning, rows) and phrase == "insert " + signed_decimal(rows)
+      }
+  }
+
   claim before verdicts.judge(kinds, trusted) {
     kinds == statement.kinds() and trusted == policy.trusted
   }
@@ -143,21 +151,45 @@ fn clear_change(
       and Station.say called
   }
 
+  claim if succeeds and result and confirm never called {
+    after count_rows(_, _, _) returned some(rows) {
+      any Station.say(_, text, _) returned _ { states_rows(text, rows) }
+    }
+  }
+
+  // A question gives the count that came back, and has it in its phrase, or says that none did.
+  claim before confirm(_, _, warning, phrase) {
+    last count_rows returned count and match count {
+      some(rows) =>
+        states_rows(warning, rows) and phrase == change.verb.name + " " + signed_decimal(rows)
+      none => warning == "Its rows couldn't be counted."
+    }
+  }
+
   before = station.prompt.transaction
   answer = count_rows(edit station, statement, change)
   if has_lost(station, before) { return false }
   rows =
     answer else return confirm_blindly(edit station, statement, "Its rows couldn't be counted.")
 
-  target = counts.excerpt(statement, change.target)
-  reach =
-    "{row_count(rows)} of {target} to be {change.verb.participle} in {station.prompt.database}."
+  reach = describe_reach(statement, change, rows, station.prompt.database)
   concern = concern_about(change, rows, unknown_function, limit) else {
     station.say(reach, :note)
     return true
   }
 
   confirm(edit station, statement, "{reach}\n{concern}", "{change.verb.name} {rows}")
+}
+
+fn describe_reach(statement: Statement, change: Change, rows: Int, database: Str) -> Text {
+  claim states_rows(result, rows)
+
+  target = counts.excerpt(statement, change.target)
+  "{row_count(rows)} of {target} to be {change.verb.participle} in {database}."
+}
+
+spec fn states_rows(message: [u8], rows: Int) -> Bool {
+  (decimal_with_commas(rows) + " row").is_prefix_of(message)
 }
 
 // Returns why a change that has been counted needs confirmation, or none if it doesn't.
@@ -177,6 +209,14 @@ fn count_rows(edit station: Station, statement: Statement, change: Change) -> In
   }
 
   claim before Station.run_chore(_, text) { text.ends_with("SAVEPOINT second_thoughts;") }
+
+  // The number is the one that the console printed for this count, after this count's label.
+  claim Station.run_unseen.calls.size <= 1 and counts.query.calls.size <= 1
+  claim if succeeds and result is some(rows) {
+    last counts.query(label: label) returned _
+      and last Station.run_unseen returned output
+      and any line in output { counts.gives_answer(line, label, rows) }
+  }
 
   // In a transaction, the count comes straight after a savepoint.
   claim before Station.run_unseen(_, _) {
@@ -241,6 +281,9 @@ fn count_rows(edit station: Station, statement: Statement, change: Change) -> In
 
 // With no number to repeat, the user names the database.
 fn confirm_blindly(edit station: Station, statement: Statement, warning: Str) -> Bool {
+  // Enter alone can't confirm it, even if there's no database to name.
+  claim before confirm(_, _, _, phrase) { phrase.starts_with("run in") }
+
   confirm(edit station, statement, warning, "run in {station.prompt.database}".trim())
 }
 
@@ -248,6 +291,12 @@ fn confirm_blindly(edit station: Station, statement: Statement, warning: Str) ->
 fn confirm(edit station: Station, statement: Statement, warning: Str, phrase: Str) -> Bool {
   claim before Station.read_answer(_, _, is_secret) {
     not is_secret and Station.begin_question returned _
+  }
+
+  // The warning is shown first, and the question names the phrase.
+  claim before Station.read_answer(_, question, _) {
+    (any Station.say(_, text, _) returned _ { warning.is_prefix_of(text) })
+      and ("Type \"" + phrase + "\"").is_prefix_of(question)
   }
 
   claim if succeeds and result {
