@@ -7,6 +7,25 @@ import ./statements { Statement }
 // formats. A full stop wouldn't do, since psql puts one where it wraps a value. The caller makes up
 // a new `label` each time, so that nothing else can pass for it.
 pub fn query(statement: Statement, change: Change, label: Str) -> Text {
+  // All that it takes from the statement is the four parts that `change` marks.
+  spec lead = if change.prefix is none { "" } else { spelled(statement, change.prefix) + " " }
+  spec selection =
+    "SELECT '" + label + "=' || count(*) || '!' FROM " + spelled(statement, change.target)
+  spec test = if change.condition is none {
+    ""
+  } else {
+    " WHERE " + spelled(statement, change.condition)
+  }
+
+  claim result
+    == lead
+      + selection
+      + if change.joined is none {
+        test + ";"
+      } else {
+        " WHERE EXISTS (SELECT 1 FROM " + spelled(statement, change.joined) + test + ");"
+      }
+
   var text = ""
   if change.prefix is some(prefix) { text.add("{excerpt(statement, prefix)} ") }
   text.add("SELECT '{label}=' || count(*) || '!' FROM {excerpt(statement, change.target)}")
@@ -24,14 +43,35 @@ pub fn query(statement: Statement, change: Change, label: Str) -> Text {
 
 // Returns these tokens as they were written, with a space in place of any blanks and comments.
 pub fn excerpt(statement: Statement, span: Span) -> Text {
+  claim result == spelled(statement, span)
+
   var text = ""
   for at in span.start..span.end {
+    invariant text == spelled_between(statement, span.start, at)
+
     token = statement.tokens[at]
     if at > span.start and statement.tokens[at - 1].end < token.start { text.push(' ') }
     text.add(statement.text[token.start..token.end])
   }
 
   text
+}
+
+pub spec fn spelled(statement: Statement, part: Span?) -> [u8] {
+  span = part else return []
+  spelled_between(statement, span.start, span.end)
+}
+
+spec fn spelled_between(statement: Statement, start: Int, end: Int) -> [u8] {
+  decreases end - start
+
+  token = statement.tokens.get(end - 1) else return []
+  if end <= start or not (token.start <= token.end <= statement.text.size) { return [] }
+  has_gap =
+    end - 1 > start and statement.tokens.get(end - 2) is some(before) and before.end < token.start
+  spelled_between(statement, start, end - 1)
+    + (if has_gap { " " } else { "" })
+    + statement.text.bytes[token.start..token.end]
 }
 
 pub fn find_answer(output: [Text], label: Str) -> Int? {

@@ -9,6 +9,41 @@ pub fn keyword_at(kinds: [Kind], at: Int) -> Str {
   if kinds.get(at) is some(:word(word)) { word } else { "" }
 }
 
+pub spec fn is_keyword(kinds: [Kind], at: Int, keyword: [u8]) -> Bool {
+  kinds.get(at) is some(:word(word))
+    and word == keyword
+    and kinds.get(at - 1) is not some(:symbol('.'))
+}
+
+// How many parentheses are open just before this position.
+pub spec fn depth_before(kinds: [Kind], at: Int) -> Int {
+  decreases at
+
+  kind = kinds.get(at - 1) else return 0
+  depth_before(kinds, at - 1) + Int(kind is :symbol('(')) - Int(kind is :symbol(')'))
+}
+
+pub proof fn depth_ignores_what_follows(kinds: [Kind], end: Int) {
+  require 0 <= end <= kinds.size
+  claim every at in 0..=end { depth_before(kinds[..end], at) == depth_before(kinds, at) }
+}
+
+// Whether this keyword is here, outside all parentheses.
+pub spec fn is_clause(kinds: [Kind], at: Int, keyword: [u8]) -> Bool {
+  is_keyword(kinds, at, keyword) and depth_before(kinds, at) == 0
+}
+
+// Whether this is a keyword that can make a statement write. FOR UPDATE only locks.
+pub spec fn is_write(kinds: [Kind], at: Int) -> Bool {
+  is_keyword(kinds, at, "insert")
+    or is_keyword(kinds, at, "delete")
+    or is_keyword(kinds, at, "merge")
+    or is_keyword(kinds, at, "into")
+    or (is_keyword(kinds, at, "update")
+      and not is_keyword(kinds, at - 1, "for")
+      and not is_keyword(kinds, at - 1, "key"))
+}
+
 pub fn has_keyword(kinds: [Kind], keywords: [Str]) -> Bool {
   for at in 0..kinds.size {
     if keywords.has(keyword_at(kinds, at)) { return true }
@@ -19,8 +54,18 @@ pub fn has_keyword(kinds: [Kind], keywords: [Str]) -> Bool {
 
 // Returns the first position from `from` on that's outside all parentheses and passes the test.
 pub fn find_outer(kinds: [Kind], from: Size, is_wanted: fn(Size) -> Bool) -> Size? {
+  claim if result is some(at) {
+    from <= at < kinds.size and is_outer(kinds, from, at) and is_wanted(at)
+  }
+
+  claim every at in from..(result else kinds.size) {
+    not (is_outer(kinds, from, at) and is_wanted(at))
+  }
+
   var depth = 0
   for at in from..kinds.size {
+    invariant if from <= kinds.size { depth == depth_before(kinds, at) - depth_before(kinds, from) }
+
     if kinds[at] is :symbol(')') { depth -= 1 }
     if depth == 0 and is_wanted(at) { return at }
     if kinds[at] is :symbol('(') { depth += 1 }
@@ -29,7 +74,17 @@ pub fn find_outer(kinds: [Kind], from: Size, is_wanted: fn(Size) -> Bool) -> Siz
   none
 }
 
+// A parenthesis is at the depth of what's around it.
+pub spec fn is_outer(kinds: [Kind], from: Int, at: Int) -> Bool {
+  depth_before(kinds, at) - Int(kinds.get(at) is some(:symbol(')'))) == depth_before(kinds, from)
+}
+
 pub fn find_keyword(kinds: [Kind], from: Size, keyword: Str) -> Size? {
+  claim if keyword != "" and depth_before(kinds, from) == 0 {
+    (if result is some(at) { from <= at and is_clause(kinds, at, keyword) })
+      and every at in from..(result else kinds.size) { not is_clause(kinds, at, keyword) }
+  }
+
   find_outer(kinds, from, at => keyword_at(kinds, at) == keyword)
 }
 
@@ -46,6 +101,8 @@ pub fn is_balanced(kinds: [Kind]) -> Bool {
 
 // Whether any keyword could make this write, as in SELECT INTO or a WITH that deletes.
 pub fn has_write(kinds: [Kind]) -> Bool {
+  claim result == any at in 0..kinds.size { is_write(kinds, at) }
+
   for at in 0..kinds.size {
     match keyword_at(kinds, at) {
       "insert" | "delete" | "merge" | "into" => return true
