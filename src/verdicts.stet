@@ -3,7 +3,9 @@
 
 import ./changes { Change }
 import ./functions
-import ./syntax { find_keyword, find_outer, has_keyword, has_write, is_balanced, keyword_at }
+import ./syntax {
+  find_keyword, find_outer, has_keyword, has_write, is_balanced, is_write, keyword_at,
+}
 import ./tokens { Command, Kind }
 
 pub type Verdict =
@@ -36,6 +38,23 @@ pub fn Reason.text(self) -> Text {
 
 // `kinds` are those of a whole statement. `trusted` are functions that are known to change nothing.
 pub fn judge(kinds: [Kind], trusted: [Text]) -> Verdict {
+  // A deletion or an update is counted or stopped. An INSERT, or a query that writes, isn't
+  // harmless.
+  claim if kinds.first() is some(:word("delete" | "update" | "truncate")) {
+    result is not :harmless | :insertion(_)
+  }
+
+  claim if result is :harmless and kinds.first() is some(:word("insert" | "with" | "select")) {
+    every at in 0..kinds.size { not is_write(kinds, at) }
+  }
+
+  // The parts to count are those that `changes.parse` found, and they call only steady functions.
+  claim if result is :change(change, _) {
+    changes.parse(kinds[..kinds.size - 1]) == change and every span in change.spans() {
+      functions.first_uncountable(kinds[span.start..span.end], trusted) is none
+    }
+  }
+
   last = kinds.last() else return :harmless
   body = kinds[..kinds.size - 1]
   match last {
