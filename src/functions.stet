@@ -62,6 +62,9 @@ const set_returning = word_set("""
   string_to_table ts_debug ts_parse ts_stat ts_token_type txid_snapshot_xip unnest
   """)
 
+// None of those is taken for syntax. The build works this out, for the proof below.
+const has_no_overlap: Bool = not set_returning.has_any(syntax_words)
+
 // Returns the first function that may change data.
 pub fn first_unknown(kinds: [Kind], trusted: [Text]) -> Text? {
   first_call(kinds, name => not (steady.has(name) or unsteady.has(name) or trusted.has(name)))
@@ -74,12 +77,29 @@ pub fn first_uncountable(kinds: [Kind], trusted: [Text]) -> Text? {
 
 // Returns the first built-in function that can return several rows.
 pub fn first_set_returning(kinds: [Kind], trusted: [Text]) -> Text? {
+  claim if result is none {
+    every at in 0..kinds.size { not calls_set_returning(kinds, at, trusted) }
+  }
+
+  prove has_no_overlap
+  prove every name in set_returning { not syntax_words.has(name) }
   for at in 0..kinds.size {
+    invariant every earlier in 0..at { not calls_set_returning(kinds, earlier, trusted) }
+
     name = called_at(kinds, at) else field_at(kinds, at) else continue
     if (set_returning.has(name) or name == quoted) and not trusted.has(name) { return name }
   }
 
   none
+}
+
+// Whether one that isn't trusted is called here by its bare name, and not named as a type or alias.
+pub spec fn calls_set_returning(kinds: [Kind], at: Int, trusted: [Text]) -> Bool {
+  kinds.get(at) is some(:word(name))
+    and set_returning.has(name)
+    and not trusted.has(name)
+    and kinds.get(at + 1) is some(:symbol('('))
+    and kinds.get(at - 1) is not some(:symbol('.') | :cast | :word("as" | "with" | "recursive"))
 }
 
 fn first_call(kinds: [Kind], is_wanted: fn(Text) -> Bool) -> Text? {

@@ -45,6 +45,12 @@ pub spec fn is_write(kinds: [Kind], at: Int) -> Bool {
 }
 
 pub fn has_keyword(kinds: [Kind], keywords: [Str]) -> Bool {
+  claim if not result {
+    every at in 0..kinds.size {
+      every keyword in keywords { not is_keyword(kinds, at, keyword) }
+    }
+  }
+
   for at in 0..kinds.size {
     if keywords.has(keyword_at(kinds, at)) { return true }
   }
