@@ -4,6 +4,7 @@
 import codec
 import ./changes { Change }
 import ./counts
+import ./keyboard
 import ./keystrokes
 import ./prompts { Transaction }
 import ./statements { Statement }
@@ -291,6 +292,13 @@ fn confirm_blindly(edit station: Station, statement: Statement, warning: Str) ->
 fn confirm(edit station: Station, statement: Statement, warning: Str, phrase: Str) -> Bool {
   claim before Station.read_answer(_, _, is_secret) {
     not is_secret and Station.begin_question returned _
+  }
+
+  // Each key of the answer came after the question began, and none is a marked paste.
+  claim before keyboard.Keyboard.press(keys, _, event) {
+    keyboard.Keyboard.begin_question returned _
+      and keys.has_taken_new(event)
+      and event is not :paste(_)
   }
 
   // The warning is shown first, and the question names the phrase.

@@ -14,7 +14,12 @@ pub type Keyboard {
   interrupts: Size = 0,                   // how many of them all are Ctrl-C
   pub readonly has_strays: Bool = false,  // whether more of a paste came during a question
   follows_return: Bool = false,
+  // all that came since the last one began
+  since_question: ProofOnly<List<Event>> = proof_only([]),
 }
+  // An older key never gets back among those that can answer.
+  claim @waiting.size <= @since_question.size
+    and identical(@waiting.items(), @since_question[@since_question.size - @waiting.size..])
 
 // How a line ended. `closed` is Ctrl-D on an empty line.
 pub type Entry = line(Text) | canceled | closed
@@ -46,19 +51,30 @@ fn Keyboard.parse(edit self) -> List<Urgent> {
       :key(:char('z'), :ctrl) => urgent.push(:suspend)
       :key(:char('\\'), :ctrl) => urgent.push(:quit)
       _ if is_repeat => {}
-      _ if is_line_feed => @waiting.push_back(:key(:enter, :plain))
+      _ if is_line_feed => @add_new(:key(:enter, :plain))
       else => {
         if event is :key(:char('c'), :ctrl) {
           urgent.push(:interrupt)
           @interrupts += 1
         }
 
-        @waiting.push_back(event)
+        @add_new(event)
       }
     }
   }
 
   urgent
+}
+
+fn Keyboard.add_new(edit self, event: Event) {
+  @waiting.push_back(event)
+  @since_question = proof_only(@since_question + [event])
+}
+
+// Whether this is the key that was last taken out of line, and it came after `begin_question`.
+pub spec fn Keyboard.has_taken_new(self, event: Event) -> Bool {
+  @since_question.get(@since_question.size - @waiting.size - 1) is some(taken)
+    and identical(taken, event)
 }
 
 // Gives the waiting keys to the editor until its line ends. Returns none if they run out first.
@@ -77,8 +93,10 @@ pub fn Keyboard.has_interrupt(self) -> Bool { @interrupts > 0 }
 // Keeps the keys so far from answering a question. They stay in line for the next statement.
 pub fn Keyboard.begin_question(edit self) {
   claim @waiting.is_empty() and @set_aside.size == old @set_aside.size + old @waiting.size
+  claim @since_question.is_empty()
 
   while @waiting.pop_front() is some(event) { @set_aside.push_back(event) }
+  @since_question = proof_only([])
 }
 
 // Like `continue_line`, for the keys that were pressed since `begin_question`.
@@ -86,6 +104,7 @@ pub fn Keyboard.continue_answer(edit self, edit editor: Editor, takes_paste: Boo
   // What was set aside can't make an answer.
   claim if old @waiting.is_empty() { result is none and identical(editor, old editor) }
   claim @set_aside.size >= old @set_aside.size
+  claim if result is some(entry) { last Keyboard.press returned some(entry) }
 
   while @waiting.pop_front() is some(event) {
     if event is :paste(_) and not takes_paste {

@@ -3,6 +3,7 @@ import exec
 import io
 import terminal { Screen }
 import ./gate { Policy }
+import ./keyboard
 import ./pty { Pty }
 import ./relay
 import ./station { Ended, Station }
@@ -21,6 +22,12 @@ claim never uses Pty.type_line except [
   Station.run_chore,
   Station.relay_secret,
 ]
+
+claim never uses Pty.send except [Pty.type_line, Pty.interrupt]
+
+// A key is only new when it has just been read from the terminal.
+claim never uses keyboard.Keyboard.add_new except [keyboard.Keyboard.parse]
+claim never uses keyboard.Keyboard.parse except [Station.exchange]
 
 // Sits in front of psql, and holds sweeping changes until their reach has been shown.
 data Options {

@@ -178,6 +178,71 @@ test "a phrase that's pasted or typed ahead isn't a confirmation" with scenarios
   })
 }
 
+// Checks that the question is still waiting, and that its phrase works if it's typed now.
+fn User.expect_unanswered(self, statement: Str, phrase: Str) {
+  _ = tasks.sleep(3m)
+  expect not Wire.take_all().has(statement)
+  expect @screen().ends_with("Type \"{phrase}\" to run it, or \"no\":")
+  expect @enter(phrase).first() == statement
+}
+
+type GapMs = Int where 0 <= it <= 280
+type Gaps = List<GapMs> where it.size >= 1
+
+test "a phrase that follows its statement with only short gaps isn't a confirmation" (gaps: Gaps)
+    with scenarios {
+  in_scene(() => {
+    user = User.start()
+    user.process.type_text("drop table orders;\r")
+    for at, char in "run in shop\rrun in shop\r".char_list() {
+      _ = tasks.sleep(Duration.from_ms(gaps[at % gaps.size]))
+      user.process.type_text("{char}")
+    }
+
+    user.expect_unanswered("drop table orders;", "run in shop")
+  })
+}
+
+test "a phrase that's sent while the console is busy isn't a confirmation" with scenarios {
+  (earlier, held, phrase) = each(
+    ("select 'slow';", "drop table orders;", "run in shop"),
+    ("", "delete from orders where status <> 'slow';", "delete 1200"),
+  )
+
+  in_scene(() => {
+    user = User.start()
+    _ = user.enter(earlier + held)
+    expect user.deliver(phrase, each(Delivery.all)).is_empty()
+    user.expect_unanswered(held, phrase)
+  })
+}
+
+test "a phrase that's begun before the question can't be finished after it" with scenarios {
+  (phrase, cut) = ("run in shop", each(1, 10, 11))
+
+  // A marked paste may stall for any time.
+  (open, close) = each(("", ""), ("\u{1b}[200~", "\u{1b}[201~"))
+  in_scene(() => {
+    user = User.start()
+    expect user.press("drop table orders;\r{open}{phrase[..cut]}").is_empty()
+    expect user.enter("{phrase[cut..]}{close}").is_empty()
+    user.expect_unanswered("drop table orders;", phrase)
+  })
+}
+
+test "each question needs an answer of its own" with scenarios {
+  in_scene(() => {
+    user = User.start()
+    _ = user.enter("drop table orders; drop table customers;")
+
+    // The up arrow doesn't bring back an earlier answer.
+    again = each("run in shop\r", "\u{1b}[A\r")
+    expect user.press("run in shop\r{again}") == ["drop table orders;"]
+    expect user.press("\u{1b}[A\r").is_empty()
+    user.expect_unanswered("drop table customers;", "run in shop")
+  })
+}
+
 test "a function that the user trusts needs no confirmation" with scenarios {
   in_scene(() => {
     expect User.start("--trust Report run psql").enter("select report();") == ["select report();"]

@@ -106,11 +106,22 @@ pub fn Station.take_typed_ahead(edit self) -> Text {
 
 // Keeps all that has been typed or pasted so far from answering the question that comes next.
 pub fn Station.begin_question(edit self) {
+  claim if succeeds {
+    after Station.await_end_of_paste(_) returned _ { Keyboard.begin_question returned _ }
+  }
+
+  claim before Keyboard.begin_question(_) { Station.await_end_of_paste returned _ }
+
   @await_end_of_paste()
   @keyboard.begin_question()
 }
 
 fn Station.await_end_of_paste(edit self) {
+  // It has looked for keys, and the last one came at least 300 ms ago.
+  claim if succeeds {
+    Station.exchange returned _ and last Clock.monotonic returned now and now - @last_key >= 300ms
+  }
+
   loop {
     silence = Clock.monotonic() - @last_key
     _ = @exchange(max(paste_pause - silence, 1ms))
@@ -124,6 +135,18 @@ pub fn Station.has_strays(self) -> Bool { @keyboard.has_strays }
 // Returns a line that the user has typed since `begin_question`, or none if they gave up. A
 // secret isn't shown, and may be pasted.
 pub fn Station.read_answer(edit self, label: Str, is_secret: Bool = false) -> Text? {
+  // The answer is a line that starts empty, and that only keys can fill.
+  claim if succeeds and result is some(answer) {
+    last Keyboard.continue_answer returned some(:line(line)) and line == answer
+  }
+
+  claim before Keyboard.continue_answer(_, editor, _) {
+    Keyboard.continue_answer called or (editor.text().is_empty() and editor.history.is_empty())
+  }
+
+  claim never uses Editor.handle_event except [Keyboard.press]
+  claim never uses Editor.set_text except [Keyboard.press]
+
   var editor = Editor.new([])
   loop {
     match @keyboard.continue_answer(edit editor, takes_paste: is_secret) {
