@@ -1,5 +1,9 @@
 // Splits SQL into tokens, and ends each quote and comment where psql does.
 
+part proofs/tokens
+
+import ./outline as model { Item, Mode, outline, step }
+
 // What a token is. It has nothing of what's inside a quote, and a comment isn't a token at all. So
 // code that's given only kinds can't be swayed by either.
 pub type Kind =
@@ -42,6 +46,49 @@ pub type Lexer {
   pub readonly opening: Opening? = none,
   pub readonly start: Size = 0,
 }
+  claim if @opening is some(:dollar_quote(tag)) { tag.size > 0 }
+  claim if @opening is some(:comment(depth)) { depth > 0 }
+
+// The tokens that are still to come, by the outline.
+pub spec fn Lexer.upcoming(self, text: [u8]) -> [Item] {
+  if @position <= text.size { outline(text[@position..], mode_of(@opening)) } else { [] }
+}
+
+pub spec fn mode_of(opening: Opening?) -> Mode {
+  match opening {
+    none => :code
+    some(:string) => :quote('\'', false)
+    some(:escape_string) => :quote('\'', true)
+    some(:quoted_name) => :quote('"', false)
+    some(:dollar_quote(tag)) => :dollar_quote(tag)
+    some(:comment(depth)) => :block_comment(depth)
+  }
+}
+
+// An item has only one kind.
+pub spec fn is_kind_of(kind: Kind, item: Item) -> Bool {
+  match item {
+    :word(spelling) => kind is :word(word) and word == spelling.lower_ascii()
+    :command(spelling) => any line: Text {
+      line == spelling and read_command(line) returns _ and kind == :command(read_command(line))
+    }
+    :symbol(byte) => kind is :symbol(symbol) and symbol == byte
+    :string => kind is :string
+    :quoted_name => kind is :quoted_name
+    :number => kind is :number
+    :joined_number => kind is :doubtful(:joined_number)
+    :cast => kind is :cast
+    :variable => kind is :doubtful(:variable)
+  }
+}
+
+// Whether `after` is `before` less this one token, or less none.
+pub spec fn is_read(kind: Kind?, before: [Item], after: [Item]) -> Bool {
+  match kind {
+    some(found) => before.size > 0 and is_kind_of(found, before[0]) and before[1..] == after
+    none => before == after
+  }
+}
 
 const blanks = ascii_set(" \t\n")
 const digits = ascii_set("0123456789")
@@ -51,6 +98,10 @@ fn continues_tag(byte: u8) -> Bool { starts_name(byte) or byte.is_digit() }
 fn continues_name(byte: u8) -> Bool { continues_tag(byte) or byte == '$' }
 
 fn end_of_run(text: [u8], from: Size, belongs: fn(u8) -> Bool) -> Size {
+  claim from <= result <= max(from, text.size)
+    and (result >= text.size or not belongs(text[result]))
+  claim every at in from..result { belongs(text[at]) }
+
   var at = from
   while at < text.size and belongs(text[at]) { at += 1 }
   at
@@ -61,7 +112,12 @@ pub fn Lexer.new() -> Lexer { Lexer {} }
 // Returns the next token, or none at the end of the text. Call it again when the text has grown.
 // The text has to be whole lines, since only a quote or a comment can be resumed.
 pub fn Lexer.next(edit self, text: Str) -> Token? {
+  claim is_read(result?.kind, (old self).upcoming(text), @upcoming(text))
+  claim if result is none { @upcoming(text) == [] }
+
   while @position < text.size {
+    invariant @upcoming(text) == (old self).upcoming(text)
+
     found = if @opening is some(opening) { @read_inside(text, opening) } else { @read_code(text) }
     if found is some(kind) { return Token { kind, start: @start, end: @position } }
   }
@@ -71,11 +127,23 @@ pub fn Lexer.next(edit self, text: Str) -> Token? {
 
 // Reads one token, or skips blanks or a line's comment, or reads an opening.
 fn Lexer.read_code(edit self, text: Str) -> Kind? {
+  proved require @position < text.size and @opening is none
+  claim is_read(result, (old self).upcoming(text), @upcoming(text))
+
   @start = @position
   rest = text[@position..]
   first = rest[0]
-  if blanks.has(first) { return @skip(rest.skip(0, blanks)) }
-  if rest.starts_with("--") { return @skip(rest.find_or_end('\n')) }
+  proof step_at(text, @position, :code)
+  if blanks.has(first) {
+    proof blanks_are_skipped(text, @position, @position + rest.skip(0, blanks))
+    return @skip(rest.skip(0, blanks))
+  }
+
+  if rest.starts_with("--") {
+    proof line_comment_is_skipped(text, @position + 2, @position + rest.find_or_end('\n'))
+    return @skip(rest.find_or_end('\n'))
+  }
+
   if opening_of(rest) is some((opening, size)) {
     @opening = opening
     return @skip(size)
@@ -92,6 +160,14 @@ fn Lexer.skip(edit self, size: Size) -> Kind? {
 }
 
 fn opening_of(rest: Str) -> (Opening, Size)? {
+  proved require rest.size > 0 and rest[0] is not ' ' | '\t' | '\n' and not rest.starts_with("--")
+  spec expected = model.step_in_code(rest)
+  claim match result {
+    some((opening, size)) =>
+      expected.size == size and expected.item is none and expected.mode == mode_of(opening)
+    none => expected == model.plain_step(rest)
+  }
+
   if rest.starts_with("'") { return (:string, 1) }
   if rest.starts_with("e'") or rest.starts_with("E'") { return (:escape_string, 2) }
   if rest.starts_with("\"") { return (:quoted_name, 1) }
@@ -105,6 +181,9 @@ fn opening_of(rest: Str) -> (Opening, Size)? {
 
 // Returns the kind and the size of the token that `rest` begins with, which isn't a quote.
 fn plain_token(rest: Str) -> (Kind, Size) {
+  spec expected = model.plain_step(rest)
+  claim result.1 == expected.size and expected.item is some(item) and is_kind_of(result.0, item)
+
   first = rest[0]
   if starts_name(first) {
     size = end_of_run(rest, 0, continues_name)
@@ -131,6 +210,8 @@ fn plain_token(rest: Str) -> (Kind, Size) {
 }
 
 fn number_size(rest: Str) -> Size {
+  claim result == model.number_end(rest)
+
   var size = rest.skip(0, digits)
   if rest.get(size) == '.' { size = rest.skip(size + 1, digits) }
   if rest.get(size) is not some('e' | 'E') { return size }
@@ -172,6 +253,12 @@ fn later_names(arguments: Str) -> List<Text> {
 
 // Reads on inside a quote or a comment, and returns the quote's kind if it has ended.
 fn Lexer.read_inside(edit self, text: Str, opening: Opening) -> Kind? {
+  proved require @position < text.size and @opening == opening
+  claim is_read(result, (old self).upcoming(text), @upcoming(text))
+
+  proof quote_is_skipped(text, @position, '\'', false)
+  proof quote_is_skipped(text, @position, '\'', true)
+  proof quote_is_skipped(text, @position, '"', false)
   (end, kind): (Size?, Kind?) = match opening {
     :string => (end_of_quote(text, @position, '\'', false), :string)
     :escape_string => (end_of_quote(text, @position, '\'', true), :string)
@@ -228,16 +315,34 @@ pub proof fn words_never_end_a_quote(a: [u8], b: [u8], at: Int, quote: u8, has_e
 }
 
 fn end_of_dollar_quote(text: [u8], from: Size, tag: Str) -> Size? {
+  proved require from <= text.size and tag.size > 0
+  claim match result {
+    some(end) => from < end <= text.size
+      and outline(text[from..], :dollar_quote(tag)) == [Item.string] + outline(text[end..], :code)
+    none => outline(text[from..], :dollar_quote(tag)) == []
+  }
+
+  spec tag_at = from + (text[from..].find_bytes(tag) else text.size - from)
+  proof appears_in_rest(text, tag, from)
+  proof dollar_quote_is_skipped(text, from, tag_at, tag)
+  proof appears_in_rest(text, tag, tag_at)
+  proof if tag_at < text.size { step_at(text, tag_at, :dollar_quote(tag)) }
   from + (try text[from..].find_bytes(tag)) + tag.size
 }
 
 // Reads as far as the next change of depth, since comments nest.
 fn Lexer.read_comment(edit self, text: [u8], depth: Int) {
+  proved require @position <= text.size and @opening == :comment(depth)
+  claim @upcoming(text) == (old self).upcoming(text)
+
   mark = next_comment_mark(text, @position) else {
+    proof block_comment_is_skipped(text, @position, text.size, depth)
     @position = text.size
     return
   }
 
+  proof block_comment_is_skipped(text, @position, mark, depth)
+  proof step_at(text, mark, :block_comment(depth))
   @position = mark + 2
   new_depth = if text[mark] == '/' { depth + 1 } else { depth - 1 }
   @opening = if new_depth == 0 { none } else { :comment(new_depth) }
@@ -258,4 +363,56 @@ fn next_comment_mark(text: [u8], from: Size) -> Size? {
 spec fn is_comment_mark(text: [u8], at: Int) -> Bool {
   (text.get(at) == '/' and text.get(at + 1) == '*')
     or (text.get(at) == '*' and text.get(at + 1) == '/')
+}
+
+// The kinds of all of a text's tokens.
+pub fn kinds_in(text: Str) -> List<Kind> {
+  claim are_kinds_of(result, outline(text, :code))
+
+  spec items = outline(text, :code)
+  var lexer = Lexer.new(), kinds = List<Kind>()
+  prove text.bytes[0..] == text.bytes
+  while lexer.next(text) is some(token) {
+    invariant kinds.size <= items.size and lexer.upcoming(text) == items[kinds.size..]
+    invariant every at, kind in kinds { is_kind_of(kind, items[at]) }
+
+    kinds.push(token.kind)
+  }
+
+  kinds
+}
+
+pub spec fn are_kinds_of(kinds: [Kind], items: [Item]) -> Bool {
+  kinds.size == items.size and every at, kind in kinds { is_kind_of(kind, items[at]) }
+}
+
+// Whether two texts differ only in some words, which are inside a quote or a comment.
+pub spec fn differ_in_quote(
+  a: [u8],
+  b: [u8],
+  before: [u8],
+  one: [u8],
+  other: [u8],
+  after: [u8],
+) -> Bool {
+  a == before + one + after
+    and b == before + other + after
+    and model.stays_inside(one, model.mode_after(before, :code))
+    and model.stays_inside(other, model.mode_after(before, :code))
+}
+
+pub proof fn quoted_words_never_change_tokens(
+  a: Str,
+  b: Str,
+  before: [u8],
+  one: [u8],
+  other: [u8],
+  after: [u8],
+) {
+  require differ_in_quote(a, b, before, one, other, after)
+  claim if kinds_in(a) returns first {
+    if kinds_in(b) returns second { first == second }
+  }
+
+  model.quoted_words_are_ignored(before, one, other, after)
 }

@@ -4,7 +4,7 @@ fn all_tokens(text: Str) -> List<Token> {
   tokens
 }
 
-fn kinds(line: Str) -> List<Kind> { all_tokens("{line}\n").map(token => token.kind) }
+fn kinds(line: Str) -> List<Kind> { kinds_in("{line}\n") }
 
 // The tokens' texts, with bars between them.
 fn pieces(line: Str) -> Text {
