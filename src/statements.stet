@@ -1,13 +1,18 @@
 // Assembles statements from lines, however they're typed or pasted.
 
-import ./tokens { Command, Kind, Lexer, Token }
+import ./outline { Item }
+import ./tokens { Command, Kind, Lexer, Token, is_kind_of }
 
 // What psql would act on in one go: SQL as far as its semicolon, or as far as the end of a line
 // that has a backslash command. The text runs from the first token to the last, and the tokens'
 // places count from its start.
 pub data Statement { text: Text, tokens: List<Token> }
 
-pub fn Statement.kinds(self) -> List<Kind> { @tokens.map(token => token.kind) }
+pub fn Statement.kinds(self) -> List<Kind> {
+  claim result.size == @tokens.size and every at, token in @tokens { result[at] == token.kind }
+
+  @tokens.map(token => token.kind)
+}
 
 // Returns none unless this is a backslash command with no SQL before it.
 pub fn Statement.as_command(self) -> Command? {
@@ -22,6 +27,8 @@ pub type Assembler {
   parentheses: Size = 0,
   blocks: Size = 0,  // how many BEGINs and CASEs are open in a routine's body
 }
+  // A backslash command always ends its statement.
+  claim every token in @tokens { token.kind is not :command(_) }
 
 pub fn Assembler.new() -> Assembler { Assembler {} }
 
@@ -37,16 +44,45 @@ pub fn Assembler.add(edit self, lines: Str) {
 // Returns the next complete statement. Empty statements are skipped, and so are comments between
 // statements.
 pub fn Assembler.next(edit self) -> Statement? {
+  // Only a token can end a statement, so no semicolon in a quote or a comment does.
+  claim if result is some(statement) {
+    statement.tokens.last()?.kind
+        is some(:symbol(';') | :command(_) | :word("help" | "quit" | "exit"))
+      and every at in 0..statement.tokens.size - 1 { statement.tokens[at].kind is not :command(_) }
+  }
+
+  // Its tokens are those that were waiting, and then the text's next ones.
+  claim gathers(old @tokens, (old self).upcoming(), result?.tokens else @tokens, @upcoming())
+
   while @lexer.next(@text) is some(token) {
+    invariant @text == old @text
+      and gathers(old @tokens, (old self).upcoming(), @tokens, @upcoming())
+
     if @tokens.is_empty() and token.kind is :symbol(';') { continue }
     @track_nesting(token.kind)
     is_last = @is_ended_by(token)
+    if is_last { return @finish_statement(token) }
     @tokens.push(token)
-    if is_last { return @finish_statement() }
   }
 
   if @continuation_mark() is none { @used = @text.size }
   none
+}
+
+pub spec fn Assembler.upcoming(self) -> [Item] { @lexer.upcoming(@text) }
+
+// Whether `now` is `earlier` followed by the items that have been read, less any empty statements.
+pub spec fn gathers(earlier: [Token], items: [Item], now: [Token], unread: [Item]) -> Bool {
+  used = items.size - unread.size
+  skipped = used - (now.size - earlier.size)
+  0 <= skipped <= used
+    and items[used..] == unread
+    and (earlier.is_empty() or skipped == 0)
+    and (every at in 0..skipped { items[at] is :symbol(';') })
+    and (every at, token in earlier { now[at].kind == token.kind })
+    and every at in earlier.size..now.size {
+      is_kind_of(now[at].kind, items[skipped + at - earlier.size])
+    }
 }
 
 // Returns what psql's prompt would show for the unfinished statement, or none if there isn't one.
@@ -101,8 +137,12 @@ fn Assembler.is_ended_by(self, token: Token) -> Bool {
   }
 }
 
-fn Assembler.finish_statement(edit self) -> Statement {
+fn Assembler.finish_statement(edit self, take last: Token) -> Statement {
+  claim result.tokens.size == old @tokens.size + 1 and result.tokens.last()?.kind == old last.kind
+  claim every at, token in old @tokens { result.tokens[at].kind == token.kind }
+
   var tokens = replace(edit @tokens, [])
+  tokens.push(last)
   start = tokens[0].start
   @used = @lexer.position
   @parentheses = 0

@@ -71,6 +71,25 @@ pub fn judge(kinds: [Kind], trusted: [Text]) -> Verdict {
   }
 }
 
+pub proof fn quoted_words_never_change_the_verdict(
+  a: Str,
+  b: Str,
+  before: [u8],
+  one: [u8],
+  other: [u8],
+  after: [u8],
+  trusted: [Text],
+) {
+  require tokens.differ_in_quote(a, b, before, one, other, after)
+  claim if tokens.kinds_in(a) returns first {
+    if tokens.kinds_in(b) returns second {
+      if judge(first, trusted) returns verdict { judge(second, trusted) == verdict }
+    }
+  }
+
+  tokens.quoted_words_never_change_tokens(a, b, before, one, other, after)
+}
+
 // With an argument, \g may pipe its result to a shell command.
 fn only_ends_statement(command: Command) -> Bool {
   command.name is "g" | "gx" and not command.has_arguments
