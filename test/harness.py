@@ -72,6 +72,7 @@ class Server:
             sys.exit(0)
         self.queries, self.password, self.canceled = [], password, threading.Event()
         self.session, self.is_down = None, False
+        self.rewrites = {}  # What to run in place of a query that SQLite doesn't have.
         self.data = sqlite3.connect(":memory:", isolation_level=None, check_same_thread=False)
         self.data.create_function("pg_sleep", 1, self.sleep)
         self.data.executescript(setup)
@@ -132,7 +133,7 @@ class Server:
             if status == b"E" and verb != "ROLLBACK":
                 raise sqlite3.Error("current transaction is aborted")
             before = self.data.total_changes
-            cursor = self.data.execute(query)
+            cursor = self.data.execute(self.rewrites.get(query, query))
             rows = cursor.fetchall()
         except (sqlite3.Error, sqlite3.Warning) as error:
             return message(b"E", f"SERROR\0M{error}\0\0".encode()), b"I" if status == b"I" else b"E"
