@@ -58,6 +58,8 @@ pub fn excerpt(statement: Statement, span: Span) -> Text {
 }
 
 pub spec fn spelled(statement: Statement, part: Span?) -> [u8] {
+  opaque
+
   span = part else return []
   spelled_between(statement, span.start, span.end)
 }
@@ -103,6 +105,8 @@ pub fn find_answer(output: [Text], label: Str) -> Int? {
 
 // Whether the line has `label=`, then all the digits of this number, and then `!`.
 pub spec fn gives_answer(line: [u8], label: [u8], rows: Int) -> Bool {
+  opaque
+
   any start in 0..line.size {
     any end in start..line.size {
       appears_at(line, label + "=", start - label.size - 1)

@@ -190,6 +190,8 @@ fn describe_reach(statement: Statement, change: Change, rows: Int, database: Str
 }
 
 spec fn states_rows(message: [u8], rows: Int) -> Bool {
+  opaque
+
   (decimal_with_commas(rows) + " row").is_prefix_of(message)
 }
 
