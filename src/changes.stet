@@ -1,8 +1,7 @@
 // Finds the parts of a DELETE, an UPDATE or a TRUNCATE that decide which rows it reaches.
 
 import ./syntax {
-  depth_before, depth_ignores_what_follows, find_keyword, find_outer, has_write, is_clause,
-  is_keyword, is_write, keyword_at,
+  depth_before, find_keyword, find_outer, has_write, is_clause, is_keyword, is_write, keyword_at,
 }
 import ./tokens { Kind }
 
@@ -180,7 +179,6 @@ fn parse_update(kinds: [Kind], verb_at: Size) -> Change? {
   claim if result is some(change) { omits_assignments(kinds, change) }
 
   (end, condition) = try parse_ending(kinds, verb_at)
-  proof depth_ignores_what_follows(kinds, end)
   set = try find_keyword(kinds[..end], verb_at, "set")
 
   // An assignment may have an IS DISTINCT FROM.
@@ -208,7 +206,6 @@ fn parse_ending(kinds: [Kind], verb_at: Size) -> (Size, Span?)? {
   }
 
   end = find_keyword(kinds, verb_at, "returning") else kinds.size
-  proof depth_ignores_what_follows(kinds, end)
   where_at = find_keyword(kinds[..end], verb_at, "where") else return (end, none)
   names_cursor =
     keyword_at(kinds, where_at + 1) == "current" and keyword_at(kinds, where_at + 2) == "of"

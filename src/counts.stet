@@ -47,8 +47,6 @@ pub fn excerpt(statement: Statement, span: Span) -> Text {
 
   var text = ""
   for at in span.start..span.end {
-    invariant text == spelled_between(statement, span.start, at)
-
     token = statement.tokens[at]
     if at > span.start and statement.tokens[at - 1].end < token.start { text.push(' ') }
     text.add(statement.text[token.start..token.end])
@@ -85,12 +83,6 @@ pub fn find_answer(output: [Text], label: Str) -> Int? {
     var rest = line[..]
     while rest.cut_text("{label}=") is (_, some(after)) {
       invariant rest.size <= line.size and rest == line.bytes[line.size - rest.size..]
-
-      spec start = line.size - after.size
-      prove appears_at(line, label + "=", start - label.size - 1)
-      prove if after.cut('!') is (digits, some(_)) {
-        line.bytes[start..start + digits.size] == digits and line[start + digits.size] == '!'
-      }
 
       if after.cut('!') is (digits, some(_)) and digits.parse_digits(10) is some(number) {
         return Int.of(number)

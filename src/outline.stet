@@ -189,6 +189,7 @@ pub proof fn quoted_words_are_ignored(before: [u8], one: [u8], other: [u8], afte
   require stays_inside(other, mode_after(before, :code))
   claim outline(before + one + after, :code) == outline(before + other + after, :code)
 
+  // Each side is the same as if it had no words there at all.
   words_are_skipped(before, one, after, :code)
   words_are_skipped(before, other, after, :code)
 }
@@ -199,29 +200,15 @@ proof fn words_are_skipped(before: [u8], words: [u8], after: [u8], mode: Mode) {
     == outline(before, mode) + outline(after, mode_after(before, mode))
   decreases before.size
 
-  whole = before + words + after
-  if before.size == 0 {
-    prove whole == words + after
-    unmarked_bytes_are_skipped(words, after, mode)
-  } else if before == "\\" and mode is :quote(mark, true) and mark != '\\' {
+  if before == "\\" and mode is :quote(mark, true) and mark != '\\' {
     // The backslash escapes the first byte of the words.
     prove step(before, mode) == skip(1, mode)
-    prove mode_after(before, mode) == mode and outline(before, mode) == []
-    prove step(whole, mode) == skip(2, mode)
-    prove whole[2..] == words[1..] + after
     unmarked_bytes_are_skipped(words[1..], after, mode)
-  } else {
+  } else if before.size > 0 {
     first = step(before, mode)
     step_stays_the_same(before, words, after, mode)
-    tags_stay_sound(before, mode)
-    prove whole[first.size..] == before[first.size..] + words + after
     words_are_skipped(before[first.size..], words, after, first.mode)
   }
-}
-
-proof fn tags_stay_sound(text: [u8], mode: Mode) {
-  require has_sound_tag(mode)
-  claim has_sound_tag(step(text, mode).mode)
 }
 
 proof fn unmarked_bytes_are_skipped(words: [u8], after: [u8], mode: Mode) {
@@ -229,12 +216,7 @@ proof fn unmarked_bytes_are_skipped(words: [u8], after: [u8], mode: Mode) {
   claim outline(words + after, mode) == outline(after, mode)
   decreases words.size
 
-  if words.size > 0 {
-    prove not is_mark(words[0], mode) and (words + after)[0] == words[0]
-    prove step(words + after, mode) == skip(1, mode)
-    prove (words + after)[1..] == words[1..] + after
-    unmarked_bytes_are_skipped(words[1..], after, mode)
-  }
+  if words.size > 0 { unmarked_bytes_are_skipped(words[1..], after, mode) }
 }
 
 // A step can look ahead, but the words don't change what it finds.
@@ -244,11 +226,8 @@ proof fn step_stays_the_same(before: [u8], words: [u8], after: [u8], mode: Mode)
   claim step(before + words + after, mode) == step(before, mode)
 
   whole = before + words + after
-  prove not is_mark(words[0], mode_after(before, mode))
-  prove whole[0] == before[0] and whole[before.size] == words[0]
-  prove if before.size == 1 { mode_after(before, mode) == step(before, mode).mode }
   match mode {
-    :code => { code_step_stays_the_same(before, whole) }
+    :code => code_step_stays_the_same(before, whole)
     :dollar_quote(tag) => if before.size < tag.size {
       short_text_has_no_tag(before, tag)
       tag_does_not_reach_words(before, words, after, tag)
@@ -271,11 +250,7 @@ proof fn tag_does_not_reach_words(before: [u8], words: [u8], after: [u8], tag: [
   require before.size < tag.size and tag.last() == '$' and stays_inside(words, :dollar_quote(tag))
   claim not appears_at(before + words + after, tag, 0)
 
-  if appears_at(before + words + after, tag, 0) {
-    prove (before + words + after)[tag.size - 1] == '$'
-    prove tag.size > before.size + words.size
-    prove appears_at(tag, words, before.size)
-  }
+  if appears_at(before + words + after, tag, 0) { prove appears_at(tag, words, before.size) }
 }
 
 // If a quote or a comment is still to open, no step in code looks as far as the end.
@@ -284,11 +259,7 @@ proof fn code_step_stays_the_same(before: [u8], whole: [u8]) {
   claim step_in_code(whole) == step_in_code(before)
 
   first = step_in_code(before)
-  prove before.size > 0 and whole[0] == before[0]
-  prove mode_after(before[first.size..], first.mode) is not :code
-  prove first.size < before.size or first.mode is not :code
   if before.size > 1 {
-    prove whole[1] == before[1]
     tag_stays_the_same(before, whole)
     if first.item is not none { plain_step_stays_the_same(before, whole) }
   }
@@ -298,23 +269,10 @@ proof fn tag_stays_the_same(before: [u8], whole: [u8]) {
   require before.size > 1 and before.is_prefix_of(whole) and mode_after(before, :code) is not :code
   claim tag_size(whole) == tag_size(before)
 
-  if before[0] == '$' and not is_at(before, 1, :digit) {
-    if run_end(before, 1, :tag) == before.size {
-      prove step_in_code(before) == token(1, :symbol('$'))
-      prove every at in 0..before.size - 1 { is_at(before, at + 1, :tag) }
-      name_opens_nothing(before[1..])
-    }
-
-    run_stays_the_same(before, whole, 1, :tag)
+  // If the tag ran on to the end, there would only be a $ and a name, which open nothing.
+  if before[0] == '$' and not is_at(before, 1, :digit) and run_end(before, 1, :tag) == before.size {
+    prove step_in_code(before) == token(1, :symbol('$'))
   }
-}
-
-proof fn name_opens_nothing(text: [u8]) {
-  require is_at(text, 0, :initial) and every byte in text { is_in(byte, :tag) }
-  claim mode_after(text, :code) is :code
-
-  prove run_end(text, 0, :name) == text.size
-  prove step_in_code(text) == plain_step(text)
 }
 
 proof fn plain_step_stays_the_same(before: [u8], whole: [u8]) {
@@ -322,12 +280,6 @@ proof fn plain_step_stays_the_same(before: [u8], whole: [u8]) {
   require mode_after(before[plain_step(before).size..], :code) is not :code
   claim plain_step(whole) == plain_step(before)
 
-  size = plain_step(before).size
-  prove size < before.size and whole[..size] == before[..size] and whole[1..size] == before[1..size]
-  prove whole[0] == before[0] and whole[1] == before[1] and whole[size] == before[size]
-  run_stays_the_same(before, whole, 0, :name)
-  run_stays_the_same(before, whole, 0, :line)
-  run_stays_the_same(before, whole, 1, :tag)
   if is_at(before, 0, :digit) { number_stays_the_same(before, whole) }
 }
 
@@ -337,24 +289,12 @@ proof fn number_stays_the_same(before: [u8], whole: [u8]) {
   claim number_end(whole) == number_end(before)
 
   end = fraction_end(before)
-  prove number_end(before) < before.size
   run_stays_the_same(before, whole, 0, :digit)
-  run_stays_the_same(before, whole, run_end(before, 0, :digit) + 1, :digit)
-  prove fraction_end(whole) == end
-  run_stays_the_same(before, whole, end + 1, :digit)
-  run_stays_the_same(before, whole, end + 2, :digit)
   half_an_exponent_opens_nothing(before[end..])
 }
 
 proof fn half_an_exponent_opens_nothing(text: [u8]) {
   claim if text is ['e' | 'E'] | ['e' | 'E', '+' | '-'] { mode_after(text, :code) is :code }
-
-  if text is ['e' | 'E'] | ['e' | 'E', '+' | '-'] {
-    prove run_end(text, 0, :name) == 1
-    prove step_in_code(text) == token(1, :word(text[..1]))
-    if text.size == 2 { prove step_in_code(text[1..]) == token(1, :symbol(text[1])) }
-    prove mode_after(text[1..], :code) is :code
-  }
 }
 
 proof fn run_stays_the_same(before: [u8], whole: [u8], from: Int, class: Class) {

@@ -55,9 +55,6 @@ pub fn Assembler.next(edit self) -> Statement? {
   claim gathers(old @tokens, (old self).upcoming(), result?.tokens else @tokens, @upcoming())
 
   while @lexer.next(@text) is some(token) {
-    invariant @text == old @text
-      and gathers(old @tokens, (old self).upcoming(), @tokens, @upcoming())
-
     if @tokens.is_empty() and token.kind is :symbol(';') { continue }
     @track_nesting(token.kind)
     is_last = @is_ended_by(token)

@@ -23,11 +23,6 @@ pub spec fn depth_before(kinds: [Kind], at: Int) -> Int {
   depth_before(kinds, at - 1) + Int(kind is :symbol('(')) - Int(kind is :symbol(')'))
 }
 
-pub proof fn depth_ignores_what_follows(kinds: [Kind], end: Int) {
-  require 0 <= end <= kinds.size
-  claim every at in 0..=end { depth_before(kinds[..end], at) == depth_before(kinds, at) }
-}
-
 // Whether this keyword is here, outside all parentheses.
 pub spec fn is_clause(kinds: [Kind], at: Int, keyword: [u8]) -> Bool {
   is_keyword(kinds, at, keyword) and depth_before(kinds, at) == 0

@@ -116,8 +116,6 @@ pub fn Lexer.next(edit self, text: Str) -> Token? {
   claim if result is none { @upcoming(text) == [] }
 
   while @position < text.size {
-    invariant @upcoming(text) == (old self).upcoming(text)
-
     found = if @opening is some(opening) { @read_inside(text, opening) } else { @read_code(text) }
     if found is some(kind) { return Token { kind, start: @start, end: @position } }
   }
@@ -133,7 +131,6 @@ fn Lexer.read_code(edit self, text: Str) -> Kind? {
   @start = @position
   rest = text[@position..]
   first = rest[0]
-  proof step_at(text, @position, :code)
   if blanks.has(first) {
     proof blanks_are_skipped(text, @position, @position + rest.skip(0, blanks))
     return @skip(rest.skip(0, blanks))
@@ -323,10 +320,7 @@ fn end_of_dollar_quote(text: [u8], from: Size, tag: Str) -> Size? {
   }
 
   spec tag_at = from + (text[from..].find_bytes(tag) else text.size - from)
-  proof appears_in_rest(text, tag, from)
   proof dollar_quote_is_skipped(text, from, tag_at, tag)
-  proof appears_in_rest(text, tag, tag_at)
-  proof if tag_at < text.size { step_at(text, tag_at, :dollar_quote(tag)) }
   from + (try text[from..].find_bytes(tag)) + tag.size
 }
 
@@ -342,7 +336,6 @@ fn Lexer.read_comment(edit self, text: [u8], depth: Int) {
   }
 
   proof block_comment_is_skipped(text, @position, mark, depth)
-  proof step_at(text, mark, :block_comment(depth))
   @position = mark + 2
   new_depth = if text[mark] == '/' { depth + 1 } else { depth - 1 }
   @opening = if new_depth == 0 { none } else { :comment(new_depth) }
@@ -371,10 +364,8 @@ pub fn kinds_in(text: Str) -> List<Kind> {
 
   spec items = outline(text, :code)
   var lexer = Lexer.new(), kinds = List<Kind>()
-  prove text.bytes[0..] == text.bytes
   while lexer.next(text) is some(token) {
     invariant kinds.size <= items.size and lexer.upcoming(text) == items[kinds.size..]
-    invariant every at, kind in kinds { is_kind_of(kind, items[at]) }
 
     kinds.push(token.kind)
   }
