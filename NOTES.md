@@ -5,6 +5,7 @@
 - **Which console?** The spec names none. We chose psql, whose prompt shows both the database and the transaction. Any other prompt gets nothing typed at it.
 - **How large is "large"?** More than 10 rows, unless `--limit` says otherwise, and any change with no WHERE. A smaller change goes ahead as soon as its count has been shown.
 - **Is a transaction "lost" if the connection drops at its BEGIN?** The ticket's rule needs a prompt that showed one, but the harm is the same. So after a BEGIN or START TRANSACTION that neither the prompt nor psql's answer confirms, we say `The transaction didn't begin.` and hold the rest.
+- **Can a paste that the terminal doesn't mark answer a question?** Rule 5 says that it mustn't, but its keys look like typing. We set aside all that comes until the keys pause for 300 ms, and take what comes after that as typed.
 
 ## Rules that must always hold
 1. No part of a held statement reaches the console before I approve it.
@@ -19,7 +20,7 @@
 
 ## Other rules
 - A COMMIT or ROLLBACK with AND CHAIN or PREPARED isn't meant to leave me with no transaction, so if it does, that counts as a loss. So does a `\c` or a PREPARE TRANSACTION that ends one, and a console that's left with no connection.
-- In a transaction, the count runs inside a savepoint named second_thoughts. In a failed transaction nothing is counted.
+- In a transaction, the count runs inside a savepoint named second_thoughts. In a failed transaction nothing is counted. If psql wraps a count's answer over two lines, we say that the rows couldn't be counted.
 - A change isn't counted if its table or condition calls an unknown function or an unsteady one, such as random(). An unknown function elsewhere in it makes even a small change need confirmation.
 - In an INSERT's values, `(a).unnest` counts as a call, and so does `(a)."name"`, since we don't look inside quotes. A column's subscript is among its values, and what follows ON CONFLICT or RETURNING isn't. `--trust` covers a built-in function too.
 - A statement with a psql variable (`:name` or `:1`, but not `:'name'` or the slice in `a[1:2]`) is unrecognized. So is `\g` by itself or with an argument, `\i`, `\gexec`, `\watch` and `\set`.

@@ -39,14 +39,43 @@ If a transaction disappears from the prompt with no COMMIT, END, ROLLBACK or ABO
 - It needs psql's usual prompt, `%/%R%x%# `, with any colors. If yours has another form, use `psql -X`. With no `%x`, as before psql 13, it can't see a transaction.
 - A connection that's lost at the COMMIT itself looks like a commit at the prompt, so the paste goes on. Read what psql says.
 - The prompt shows the database's name, but not the server or the user. So after a `\c` or `\connect` that leaves the name as it was, the rest goes on only if that name was the command's one argument. After `\c shop ann` in shop it's held, even if the switch worked.
+- If a terminal doesn't mark its pastes, they look like typing. So the phrase does answer a question if it's pasted while the question is showing, or comes later in a paste that stalls for 300 ms or more.
+- A backslash command's arguments are only read as far as the first quote. So `\copy "t" from stdin` is asked about and `\pset 'pager' on` goes through, where they'd otherwise be refused. Nothing is typed at either, so they can leave the console stuck.
+- `:2` in brackets, as in `a[1:2]`, is taken for a slice, even if psql has a variable named 2.
 - It takes `standard_conforming_strings` to be on, as it is by default. What psql runs by itself, from `-c`, `-f` or `.psqlrc`, isn't checked.
 
 ## What's proved
+The numbers are those of the rules in NOTES.md. The proofs are about what the relay decides, says and hands over. They take the prompt as it was read, and say nothing of what psql or the server then does. Most would also hold of a relay that held everything, so it's the tests that show that good statements get through.
+
+**Held statements (1, 3)**
 - A statement is handed to the console only by the gate, unchanged, and only after it was judged harmless, found to be small, or confirmed with its exact phrase. Other lines are typed only by the code that counts, starts up, quits or answers a password prompt.
-- A change that's recognized as a deletion or an update runs unconfirmed only if it has a WHERE and its count came back within the limit.
+- A statement that begins with DELETE, UPDATE or TRUNCATE is never judged harmless. Nor is one that begins with INSERT, WITH or SELECT and has a keyword that writes. The rest of what's harmless is only tested.
+- A count takes from its change only the WITH, the table, the joined tables and the condition. Those have no keyword that writes, none of the assignments and none of the RETURNING list, and the condition is the whole of it. This is proved of tokens. Where each token lies in the text is only tested.
 - Once a statement is stopped, no other from that paste or line is tried, and the statements and keys that were waiting are taken out of line.
+
+**Quotes and comments (2)**
+- Words inside a `'…'`, an `E'…'`, a `"…"`, a dollar quote, a line comment or a block comment can be swapped for any others, of any length, and the text has the same tokens, and so the same verdict. They may have semicolons and any other text, except for the marks that could end or nest that quote or comment. They can't be empty, or be part of a dollar quote's own tag.
+- Statements are made of just those tokens, in order, and end only at a semicolon or a backslash command that's among them, or at `help`, `quit` or `exit`.
+- Both rest on the account of psql's reading in src/outline.stet, which the lexer is proved to follow. It's only tested that psql agrees with it, that a text reads the same a line at a time, and which semicolons are inside parentheses or a routine's body. Quotes in a backslash command's arguments aren't covered.
+
+**Counts (4, 6)**
+- A change that's recognized as a deletion or an update runs unconfirmed only if it has a WHERE, and its count came back within the limit and was shown.
+- The number that's shown, and the one in the phrase, is the one that the console printed for that count, between its label and the closing `!`. If there's none, the question says that the rows couldn't be counted. That the count is the number of rows that will change is only tested.
+- In a transaction, a count comes straight after a SAVEPOINT, and is followed by a ROLLBACK TO and then a RELEASE, unless the session ends or the prompt shows that the transaction has gone. It's only used if the prompt is then as it was. In a failed transaction, nothing is typed to count.
+- A change is only counted if the search for unknown and unsteady functions found none in those parts. That search, and its lists, are only tested.
+
+**Answers (5)**
+- A question begins only once no key has been read for 300 ms. Its warning is shown before an answer is read. The answer starts empty, and is made only of keys that came after the question began and weren't a marked paste. It's only tested that each key is read, and its time noted, as it arrives.
+
+**Transactions and connections (7, 9)**
 - A statement that comes up while the prompt shows a transaction is handed over only if the prompt still shows one. If it shows none afterwards, the statement counts as stopped, unless it begins with COMMIT, END, ROLLBACK or ABORT and has no TO or PREPARED.
-- Only quote marks and backslashes decide where a `'…'` or a `"…"` ends, and only `/*` and `*/` change a block comment's depth.
+- After a `\c` or `\connect`, the rest goes on only if the prompt shows another database, or that name was the command's one argument, and never after two on a line. If a paste goes on to its end, none of its statements was skipped, except a `\held` with no other command on its line. Finding the commands on a line is only tested.
+
+**Insertions (8)**
+- An INSERT is given a number of rows only if it has a VALUES list, with no query before it, and no UNION or keyword that writes after it. The number is one more than the commas between the rows, so no row is missed. It's the number that's held to the limit, and that a question shows and asks for.
+- That list calls none of the listed built-in functions that return several rows by its bare name, unless it's trusted. It's only tested that none is missing from the listed ones, and that they're found as `pg_catalog.f(…)`, as `(a).f` or in a column's subscript.
 
 ## What's only tested
-The rest of reading SQL, the judging itself (which is given the kinds of tokens, and not what's quoted), that a count matches its change and changes nothing, how many rows an INSERT adds, asking nothing once a count has lost the transaction, holding the rest after a `\c`, a failed BEGIN or an AND CHAIN, that the console receives a line as it was handed over, what the messages say, reading prompts, and keeping pasted or typed-ahead keys from answering a question. src/ has generated statements full of decoys, and whole sessions against a simulated console, which loses its connection at each line of a transaction in turn. The scripts in test/ use real terminals and a real psql, but their server is a stand-in that keeps its data in SQLite. One of them takes the functions that return several rows from Postgres's own catalog. No test runs against a real Postgres server.
+Besides what's named above: asking nothing once a count has lost the transaction, holding the rest after a failed BEGIN or an AND CHAIN, that the console receives a line as it was handed over and the screen a message, the rest of what the messages say, reading prompts, and that nothing panics. If something does, the relay ends and types no more.
+
+src/ has generated statements full of decoys, and whole sessions against a simulated console. In those, the connection is lost at each line of a transaction in turn, and phrases are typed ahead, pasted and split across the start of a question. The scripts in test/ use real terminals and a real psql, but their server is a stand-in that keeps its data in SQLite. One of them takes the functions that return several rows from Postgres's own catalog. Another compares the counts of deletions and updates that join other tables with the rows that then change. SQLite has no DELETE … USING, so there that's run as the join that Postgres defines it to be. No test runs against a real Postgres server.
