@@ -148,11 +148,11 @@ fn clear_change(
   claim if succeeds and result and not (confirm(statement: statement) returned true) {
     change.condition is not none
       and unknown_function is none
-      and (any count_rows(_, _, _) returned count { count is some(counted) and counted <= limit })
-      and Station.say called
+      and last count_rows returned some(counted)
+      and counted <= limit
   }
 
-  claim if succeeds and result and confirm never called {
+  claim if succeeds and result and not (confirm(statement: statement) returned true) {
     after count_rows(_, _, _) returned some(rows) {
       any Station.say(_, text, _) returned _ { states_rows(text, rows) }
     }
