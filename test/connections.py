@@ -79,6 +79,15 @@ user.paste("begin; select 6 * 7;")
 user.see("42\n")
 assert finish(server, user) == ["begin;", "select 6 * 7;"]
 
+# A transaction that's lost is noticed with such a prompt too.
+server, user = start("-v", "PROMPT1=%/%R%# ")
+user.paste("begin; select 6 * 7;")
+user.see("42\n")
+server.drop()
+user.paste("select 1; delete from orders where id = 1; rollback; \\echo no'  'statements.")
+assert LOST in user.see(" statements.")
+assert finish(server, user) == ["begin;", "select 6 * 7;"]
+
 # psql can't reconnect.
 server, user = start_with_dropped_transaction()
 server.is_down = True
