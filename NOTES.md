@@ -4,7 +4,7 @@
 - **Does the count query count as "part of a held statement"?** A matching count has to repeat the statement's table and its condition. We take the rule to mean the statement itself: its verb, its assignments and its RETURNING list are never typed before approval, and the count is a SELECT that calls no function we don't know.
 - **Which console?** The spec names none. We chose psql, whose prompt shows both the database and the transaction. Any other prompt gets nothing typed at it.
 - **How large is "large"?** More than 10 rows, unless `--limit` says otherwise, and any change with no WHERE. A smaller change goes ahead as soon as its count has been shown.
-- **Is a transaction "lost" if the connection drops at its BEGIN?** The ticket's rule needs a prompt that showed one, but the harm is the same. So after a BEGIN or START TRANSACTION that neither the prompt nor psql's answer confirms, we say `The transaction didn't begin.` and hold the rest.
+- **Is a transaction "lost" if the connection drops at its BEGIN?** The ticket's rule needs a prompt that showed one, but the harm is the same. So after a BEGIN or START TRANSACTION that the prompt doesn't confirm, we say `The transaction didn't begin.` and hold the rest.
 - **Can a paste that the terminal doesn't mark answer a question?** Rule 5 says that it mustn't, but its keys look like typing. We set aside all that comes until the keys pause for 300 ms, and take what comes after that as typed.
 
 ## Rules that must always hold
@@ -30,5 +30,5 @@
 - To count as a `\c`'s one argument, the name has to be just as the prompt shows it, with no quotes or semicolon, and with no other command on the line. A line with two `\c` commands always holds the rest.
 - `\held` gives back the newest held text first. With another command on its line, it's unrecognized. Held text and the history last only for the session.
 - Comments between statements aren't passed on. Those inside one are.
-- At the start we turn psql's pager off and set its PROMPT2. Its tab completion isn't available.
+- At the start we turn psql's pager off and set its PROMPT1 and PROMPT2. Its tab completion isn't available.
 - The exit code is the console's, 131 after Ctrl-\, 1 if the console didn't start, and 2 if there's no terminal.

@@ -36,7 +36,7 @@ If a transaction disappears from the prompt with no COMMIT, END, ROLLBACK or ABO
 
 ## What it can't see
 - The count is of the named table, at that moment. It leaves out cascades, triggers and what other sessions do while you think. It doesn't know that a view or an operator may call a function, or that `(a).f` may call one of yours.
-- It needs psql's usual prompt, `%/%R%x%# `, with any colors. If yours has another form, use `psql -X`. With no `%x`, as before psql 13, it can't see a transaction.
+- It replaces your prompt with psql's usual one, `%/%R%x%# `, and relies on that, so don't set PROMPT1 in the session. Nothing is typed until it has seen a prompt that ends like that one, with or without the `%x`. If yours has another form, use `psql -X`.
 - A connection that's lost at the COMMIT itself looks like a commit at the prompt, so the paste goes on. Read what psql says.
 - The prompt shows the database's name, but not the server or the user. So after a `\c` or `\connect` that leaves the name as it was, the rest goes on only if that name was the command's one argument. After `\c shop ann` in shop it's held, even if the switch worked.
 - If a terminal doesn't mark its pastes, they look like typing. So the phrase does answer a question if it's pasted while the question is showing, or comes later in a paste that stalls for 300 ms or more.

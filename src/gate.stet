@@ -67,8 +67,7 @@ fn check_transaction(edit station: Station, statement: Statement, before: Transa
     return false
   }
 
-  // A prompt with no %x never shows a transaction, so the console's answer counts too.
-  if verdicts.begins_transaction(kinds) and not station.has_begun {
+  if verdicts.begins_transaction(kinds) {
     station.say("The transaction didn't begin.", :warning)
     return false
   }

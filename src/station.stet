@@ -36,7 +36,6 @@ pub type Station {
     transaction: :unknown,
     sign: '>',
   },
-  pub readonly has_begun: Bool = false,  // whether the console's last answer confirmed a BEGIN
   last_output: MonotonicTime,
   last_key: MonotonicTime,
   echo: Text? = none,            // the line that we typed, which a remote terminal may send back
@@ -63,8 +62,10 @@ pub fn Station.close(edit self) { write(@display.finish()) }
 pub fn Station.connect(edit self) {
   _ = @await_prompt(expects_more: false)
 
-  // A pager would need the keyboard, and we have to recognize the prompt for a further line.
+  // A pager would need the keyboard. The user's own prompts may leave out the transaction, or have
+  // other text that we'd take for part of the database's name.
   @run_chore(`\pset pager off`)
+  @run_chore(`\set PROMPT1 '%/%R%x%# '`)
   @run_chore(`\set PROMPT2 '%/%R%x%# '`)
 }
 
@@ -216,7 +217,6 @@ fn Station.type_line(edit self, line: Str) {
   @pty.forget_prompt()
   @pty.type_line(line)
   @echo = line
-  @has_begun = false
 }
 
 // Returns the console's next prompt, and whether the user pressed Ctrl-C on the way.
@@ -334,7 +334,6 @@ fn Station.receive_output(edit self) {
 fn Station.receive_line(edit self, line: Text) {
   // With its echo off, a line editor still ends the line.
   if @echo.take() is some(typed) and (line == typed or line.is_empty()) { return }
-  if line is "BEGIN" | "START TRANSACTION" { @has_begun = true }
   if edit @captured is some(lines) { lines.push(line) } else { @display.print(line) }
 }
 

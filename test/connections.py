@@ -73,7 +73,7 @@ user.paste("begin; delete from orders where id = 400; rollback;")
 user.see("The transaction didn't begin.", "Holding what came after it: 2 statements.", "shop=>")
 assert finish(server, user) == []
 
-# A prompt with no %x never shows one either, and there a BEGIN that works holds nothing.
+# A BEGIN that works holds nothing, even if the user's own prompt has no %x.
 server, user = start("-v", "PROMPT1=%/%R%# ")
 user.paste("begin; select 6 * 7;")
 user.see("42\n")
