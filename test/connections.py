@@ -133,3 +133,10 @@ for switch in ["\\x \\c shop nobody", "\\c staging \\c staging nobody"]:
     user.answer("run in shop\n")
     user.see("Previous connection kept", "Holding what came after it: 1 statement.")
     assert finish(server, user) == []
+
+# Output that doesn't end its line isn't part of the database's name.
+server, user = start()
+user.paste("\\echo -n 'Switching... '\n\\c staging nobody\ndelete from orders where id = 5;")
+user.see("Previous connection kept")
+assert "Holding what came after it: 1 statement." in user.see("shop=>")
+assert finish(server, user) == []
