@@ -22,9 +22,18 @@ pub fn LineBuffer.add(edit self, bytes: [u8]) -> List<Text> {
   lines
 }
 
-// Returns the line that hasn't ended, if it's short enough to be a prompt, and otherwise "".
+// Returns the line that hasn't ended, from its last carriage return on, if that's short enough to
+// be a prompt, and otherwise "".
 pub fn LineBuffer.possible_prompt(self) -> Text {
-  if @unfinished.size <= max_prompt_bytes { plain_text(@unfinished) } else { "" }
+  end = @unfinished.last_items(max_prompt_bytes + 1)
+  prompt = end.cut_last('\r').1 else end
+  if prompt.size <= max_prompt_bytes { plain_text(prompt) } else { "" }
+}
+
+// Removes and returns what's on the prompt's line before it.
+pub fn LineBuffer.take_before_prompt(edit self) -> Text {
+  prompt = @unfinished.split_off(@unfinished.find_last('\r') else 0)
+  plain_text(replace(edit @unfinished, prompt))
 }
 
 pub fn LineBuffer.take_unfinished(edit self) -> Text { plain_text(replace(edit @unfinished, [])) }

@@ -14,3 +14,11 @@ test "a long unfinished line is kept, but isn't a prompt" {
   expect buffer.add(line).is_empty() and buffer.possible_prompt() == ""
   expect buffer.take_unfinished() == line
 }
+
+test "a carriage return parts a prompt from what's before it" {
+  var buffer = LineBuffer.new()
+  before = each("", " a", "shop=# ").repeat(each(1, 2000))
+  expect buffer.add("{before}\r\u{1b}[Kshop=# ").is_empty()
+  expect buffer.possible_prompt() == "shop=# "
+  expect buffer.take_before_prompt() == before and buffer.possible_prompt() == "shop=# "
+}

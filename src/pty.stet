@@ -66,6 +66,7 @@ fn exit_code(status: exec.ExitStatus) -> u8 {
 }
 
 pub fn Pty.possible_prompt(self) -> Text { @buffer.possible_prompt() }
+pub fn Pty.take_before_prompt(edit self) -> Text { @buffer.take_before_prompt() }
 pub fn Pty.forget_prompt(edit self) { _ = @buffer.take_unfinished() }
 
 pub fn Pty.type_line(edit self, line: Str) {

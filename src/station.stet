@@ -63,9 +63,10 @@ pub fn Station.connect(edit self) {
   _ = @await_prompt(expects_more: false)
 
   // A pager would need the keyboard. The user's own prompts may leave out the transaction, or have
-  // other text that we'd take for part of the database's name.
+  // other text that we'd take for part of the database's name. %015 is a carriage return, which
+  // parts the prompt from any output that didn't end its line.
   @run_chore(`\pset pager off`)
-  @run_chore(`\set PROMPT1 '%/%R%x%# '`)
+  @run_chore(`\set PROMPT1 '%015%/%R%x%# '`)
   @run_chore(`\set PROMPT2 '%/%R%x%# '`)
 }
 
@@ -233,7 +234,12 @@ fn Station.await_prompt(
     if prompts.parse(line) is some(prompt) {
       is_expected = prompt.is_ready() != expects_more and not was_interrupted
       pause = if not is_expected { doubtful_pause } else if expects_more { 0s } else { usual_pause }
-      if silence >= pause { return (prompt, was_interrupted) }
+      if silence >= pause {
+        output = @pty.take_before_prompt()
+        if not output.is_empty() { @receive_line(output) }
+        return (prompt, was_interrupted)
+      }
+
       timeout = pause - silence
     } else if prompts.asks_for_secret(line) {
       if silence >= doubtful_pause {

@@ -58,7 +58,7 @@ for options, launcher in [((), ()), (["--no-readline"], ()), ((), ECHOING)]:
     for disturb in [
         printing("\\echo -n left 'over'"),
         printing("\\echo -n ' ' left 'over' x=> ''"),
-        printing("\\pset format unaligned\n\\t on\n\\pset recordsep_zero\nselect 'left' || ' over' || hex(zeroblob(900));"),
+        printing("\\pset format unaligned\n\\t on\n\\pset recordsep_zero\nselect 'left' || ' over" + "." * 1800 + "';"),
         resize,
     ]:
         check(*options, launcher=launcher, disturb=disturb)
