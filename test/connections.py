@@ -66,6 +66,12 @@ assert user.see("Not run.").strip() == ""
 user.see("Holding what came after it: 2 statements.", "shop=>")
 assert finish(server, user) == []
 
+# It drops before the COMMIT, so the copy is lost, and the original has to stay.
+server, user = start_with_dropped_transaction("insert into log values (1);")
+user.paste("commit; delete from orders where id = 1; \\echo no'  'statements.")
+assert LOST in user.see(" statements.")
+assert finish(server, user) == []
+
 # It drops before the BEGIN, so the prompt never shows the transaction.
 server, user = start()
 server.drop()
