@@ -414,17 +414,19 @@ fn rehearse(script: Str, delivery: Delivery, drop_after: Int? = none) -> (List<T
 
 test "wherever a transaction is lost, nothing more reaches the console" (
   insides: Insides,
+  commits: Bool,
   is_marked: Bool,
 ) with scenarios {
   set_time_limit(120s)
   in_scene(() => {
-    script = "begin;\n{insides.map(inside => "{inside.text}\n").join("")}rollback;\nselect 1;"
+    ending = if commits { "commit;" } else { "rollback;" }
+    script = "begin;\n{insides.map(inside => "{inside.text}\n").join("")}{ending}\nselect 1;"
     delivery: Delivery = if is_marked { :marked } else { :keys }
     (whole, _) = rehearse(script, delivery)
-    expect whole.last_items(2) == ["rollback;", "select 1;"]
+    expect whole.last_items(2) == [ending, "select 1;"]
 
     // These lines include our own counts and savepoints.
-    for lost_at in 0..whole.size - 2 {
+    for lost_at in 0..whole.size - 1 {
       (seen, screen) = rehearse(script, delivery, drop_after: lost_at)
       expect seen == whole[..=lost_at]
       warning = if lost_at == 0 { "didn't begin" } else { "is no longer open" }

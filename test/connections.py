@@ -95,11 +95,12 @@ assert LOST in user.see(" statements.")
 assert finish(server, user) == ["begin;", "select 6 * 7;"]
 
 # psql can't reconnect.
-server, user = start_with_dropped_transaction()
-server.is_down = True
-user.paste("select 1;\n\\c shop\ninsert into log values (1);")
-user.see("Attempting reset: Failed.", LOST, "Holding what came after it: 2 statements.", "!?>")
-assert finish(server, user) == []
+for first in ["select 1;", "commit;"]:
+    server, user = start_with_dropped_transaction()
+    server.is_down = True
+    user.paste(f"{first}\n\\c shop\ninsert into log values (1);")
+    user.see("Attempting reset: Failed.", LOST, "Holding what came after it: 2 statements.", "!?>")
+    assert finish(server, user) == []
 
 # Transactions that end as they were meant to hold nothing.
 server, user = start()
