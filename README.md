@@ -32,12 +32,12 @@ Options go before `run` or `practice`. `--limit ROWS` is the most rows that may 
 
 `\held` puts held text back on your line, to edit, send or drop. Ctrl-C refuses or cancels a statement and holds the rest. Ctrl-D quits, and Ctrl-\ quits even if the console is stuck.
 
-If a transaction disappears from the prompt with no COMMIT, END, ROLLBACK or ABORT, as when psql reconnects, you're told `The transaction is no longer open.` The rest of the paste is held, with anything typed ahead, and a change that was being counted isn't run. The rest is also held after a BEGIN that fails.
+If a transaction disappears from the prompt with no COMMIT, END, ROLLBACK or ABORT, as when psql reconnects, you're told `The transaction is no longer open.` The rest of the paste is held, with anything typed ahead, and a change that was being counted isn't run. The rest is also held after a BEGIN that fails, or if the connection is lost at the COMMIT or ROLLBACK.
 
 ## What it can't see
 - The count is of the named table, at that moment. It leaves out cascades, triggers and what other sessions do while you think. It doesn't know that a view or an operator may call a function, or that `(a).f` may call one of yours.
 - It replaces your prompt with psql's usual one, `%/%R%x%# `, and relies on that, so don't set PROMPT1 in the session. Nothing is typed until it has seen a prompt that ends like that one, with or without the `%x`. If yours has another form, use `psql -X`.
-- A connection that's lost at the COMMIT itself looks like a commit at the prompt, so the paste goes on. Read what psql says.
+- A connection that's lost at the COMMIT itself looks like a commit at the prompt. It's only noticed if psql says so in English, or can't reconnect. Either way, check whether the commit took effect.
 - The prompt shows the database's name, but not the server or the user. So after a `\c` or `\connect` that leaves the name as it was, the rest goes on only if that name was the command's one argument. After `\c shop ann` in shop it's held, even if the switch worked.
 - If a terminal doesn't mark its pastes, they look like typing. So the phrase does answer a question if it's pasted while the question is showing, or comes later in a paste that stalls for 300 ms or more.
 - A backslash command's arguments are only read as far as the first quote. So `\copy "t" from stdin` is asked about and `\pset 'pager' on` goes through, where they'd otherwise be refused. Nothing is typed at either, so they can leave the console stuck.

@@ -34,9 +34,13 @@ pub fn pass(edit station: Station, statement: Statement, policy: Policy) -> Bool
     if old station.prompt.transaction.is_open() { then.prompt.transaction.is_open() }
   }
 
-  // What follows it only goes on inside one too, unless it asked for the transaction to end.
+  // What follows it only goes on inside one too, unless it asked for the transaction to end, and
+  // the connection held.
   claim if succeeds and result and old station.prompt.transaction.is_open() {
-    station.prompt.transaction.is_open() or asks_to_end(statement.kinds())
+    station.prompt.transaction.is_open()
+      or (asks_to_end(statement.kinds())
+        and station.prompt.transaction is :idle
+        and not station.was_cut_off)
   }
 
   before_count = station.prompt.transaction
@@ -62,7 +66,10 @@ fn has_lost(station: Station, before: Transaction) -> Bool {
 fn check_transaction(edit station: Station, statement: Statement, before: Transaction) -> Bool {
   if station.prompt.transaction.is_open() { return true }
   kinds = statement.kinds()
-  if before.is_open() and not verdicts.ends_transaction(kinds) {
+
+  // At the prompt, a new connection looks just like a COMMIT that worked.
+  is_connected = station.prompt.transaction is :idle and not station.was_cut_off
+  if before.is_open() and not (verdicts.ends_transaction(kinds) and is_connected) {
     station.say(loss_warning, :warning)
     return false
   }

@@ -36,6 +36,7 @@ pub type Station {
     transaction: :unknown,
     sign: '>',
   },
+  pub readonly was_cut_off: Bool = false,  // whether the connection was lost at the last line
   last_output: MonotonicTime,
   last_key: MonotonicTime,
   echo: Text? = none,            // the line that we typed, which a remote terminal may send back
@@ -218,6 +219,7 @@ fn Station.type_line(edit self, line: Str) {
   @pty.forget_prompt()
   @pty.type_line(line)
   @echo = line
+  @was_cut_off = false
 }
 
 // Returns the console's next prompt, and whether the user pressed Ctrl-C on the way.
@@ -340,6 +342,7 @@ fn Station.receive_output(edit self) {
 fn Station.receive_line(edit self, line: Text) {
   // With its echo off, a line editor still ends the line.
   if @echo.take() is some(typed) and (line == typed or line.is_empty()) { return }
+  if prompts.reports_lost_connection(line) { @was_cut_off = true }
   if edit @captured is some(lines) { lines.push(line) } else { @display.print(line) }
 }
 
