@@ -98,6 +98,19 @@ for expanded, columns in [("off", range(16, 22)), ("on", range(25, 32))]:
 user.press("\x04")
 assert user.exit_code() == 0 and server.value("select count(*) from orders") == 500
 
+# With AUTOCOMMIT off, psql begins a transaction for a count. The user isn't left in it.
+server = Server(SETUP)
+user = start(server, "-v", "AUTOCOMMIT=off")
+for condition in ["nope", "id > 0"]:
+    user.paste(f"delete from orders where {condition};")
+    user.answer("no\n")
+    user.see("Not run.", "shop=")
+    assert user.see(">") == "" and not server.data.in_transaction
+user.paste("delete from orders where id = 1; rollback;")
+user.see("DELETE 1", "shop=>")
+user.press("\x04")
+assert user.exit_code() == 0 and server.value("select count(*) from orders") == 500
+
 # Passwords, another database, and more rows than a screen, for which psql would start a pager.
 server = Server(SETUP, password="t\u00e9 42")
 user = User("run", *server.psql, "shop")
