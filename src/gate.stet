@@ -254,6 +254,12 @@ fn count_rows(edit station: Station, statement: Statement, change: Change) -> In
     last Station.run_chore(chore: "RELEASE SAVEPOINT second_thoughts;") returned _
   }
 
+  // If a count leaves a transaction where there was none, that has been told to roll back.
+  claim if succeeds and not old station.prompt.transaction.is_open() {
+    not station.prompt.transaction.is_open()
+      or last Station.run_chore(chore: "ROLLBACK;") returned _
+  }
+
   // Nothing is typed in a transaction that has failed, where no savepoint can be made.
   claim if old station.prompt.transaction is :failed {
     Station.run_unseen never called and Station.run_chore never called
