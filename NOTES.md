@@ -21,6 +21,7 @@
 ## Other rules
 - A COMMIT or ROLLBACK with AND CHAIN or PREPARED isn't meant to leave me with no transaction, so if it does, that counts as a loss. So does a `\c` or a PREPARE TRANSACTION that ends one, and a console that's left with no connection.
 - In a transaction, the count runs inside a savepoint named second_thoughts. In a failed transaction nothing is counted. If psql wraps a count's answer over two lines, we say that the rows couldn't be counted.
+- With AUTOCOMMIT off, a transaction that psql begins for a count is rolled back. The question then says that the change can't be undone, though psql will begin another for it.
 - A change isn't counted if its table or condition calls an unknown function or an unsteady one, such as random(). An unknown function elsewhere in it makes even a small change need confirmation.
 - In an INSERT's values, `(a).unnest` counts as a call, and so does `(a)."name"`, since we don't look inside quotes. A column's subscript is among its values, and what follows ON CONFLICT or RETURNING isn't. `--trust` covers a built-in function too.
 - A statement with a psql variable (`:name` or `:1`, but not `:'name'` or the slice in `a[1:2]`) is unrecognized. So is `\g` by itself or with an argument, `\i`, `\gexec`, `\watch` and `\set`.

@@ -212,12 +212,21 @@ fn row_count(rows: Int) -> Text { rows.with_noun("row", "rows") }
 
 // Asks the console how many rows a change would reach. If it gives no number, shows what it said.
 fn count_rows(edit station: Station, statement: Statement, change: Change) -> Int? {
-  // The only things that it types are the count and our savepoint's statements.
+  // The only things that it types are the count, our savepoint's statements, and a ROLLBACK of a
+  // transaction that isn't the user's.
   claim before Station.run_unseen(_, text) {
     counts.query(statement: statement, change: change) returned text
   }
 
-  claim before Station.run_chore(_, text) { text.ends_with("SAVEPOINT second_thoughts;") }
+  claim before Station.run_chore(_, text) {
+    if old station.prompt.transaction.is_open() {
+      text == "SAVEPOINT second_thoughts;"
+        or text == "ROLLBACK TO SAVEPOINT second_thoughts;"
+        or text == "RELEASE SAVEPOINT second_thoughts;"
+    } else {
+      text == "ROLLBACK;"
+    }
+  }
 
   // The number is the one that the console printed for this count, after this count's label.
   claim Station.run_unseen.calls.size <= 1 and counts.query.calls.size <= 1
@@ -250,8 +259,9 @@ fn count_rows(edit station: Station, statement: Statement, change: Change) -> In
   }
 
   // A transaction that's still open isn't left with our savepoint.
-  claim if succeeds and Station.run_chore called and station.prompt.transaction.is_open() {
-    last Station.run_chore(chore: "RELEASE SAVEPOINT second_thoughts;") returned _
+  claim if succeeds and old station.prompt.transaction is :active {
+    not station.prompt.transaction.is_open()
+      or last Station.run_chore(chore: "RELEASE SAVEPOINT second_thoughts;") returned _
   }
 
   // If a count leaves a transaction where there was none, that has been told to roll back.
@@ -286,6 +296,9 @@ fn count_rows(edit station: Station, statement: Statement, change: Change) -> In
   if needs_savepoint and station.prompt.transaction.is_open() {
     station.run_chore("RELEASE SAVEPOINT second_thoughts;")
   }
+
+  // With AUTOCOMMIT off, psql has begun a transaction for the count.
+  if not needs_savepoint and station.prompt.transaction.is_open() { station.run_chore("ROLLBACK;") }
 
   rows = counts.find_answer(output, label)
   if rows is none and not output.is_empty() { station.say(output.join("\n"), :plain) }
