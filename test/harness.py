@@ -148,7 +148,7 @@ class Server:
             parts.append(message(b"D", struct.pack("!h", len(cells)) + b"".join(struct.pack("!i", len(cell)) + cell for cell in cells)))
         tag = "INSERT 0" if verb == "INSERT" else verb
         if verb != "BEGIN":
-            tag += f" {self.data.total_changes - before}"
+            tag += f" {len(rows) if verb == 'SELECT' else self.data.total_changes - before}"
         parts.append(message(b"C", f"{tag}\0".encode()))
         return b"".join(parts), b"T" if self.data.in_transaction else b"I"
 

@@ -111,6 +111,14 @@ user.see("DELETE 1", "shop=>")
 user.press("\x04")
 assert user.exit_code() == 0 and server.value("select count(*) from orders") == 500
 
+# A change gets the same ROW_COUNT as its count did.
+server = Server(SETUP)
+user = start(server)
+user.paste("select id from orders limit 495; delete from orders where id > cast(:'ROW_COUNT' as int);")
+user.see("5 rows of orders to be deleted")
+finish(user)
+assert server.value("select count(*) from orders") == 495
+
 # Passwords, another database, and more rows than a screen, for which psql would start a pager.
 server = Server(SETUP, password="t\u00e9 42")
 user = User("run", *server.psql, "shop")
