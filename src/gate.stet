@@ -9,6 +9,7 @@ import ./keystrokes
 import ./prompts { Transaction }
 import ./statements { Statement }
 import ./station { Station }
+import ./syntax
 import ./tokens { Kind }
 import ./verdicts
 
@@ -174,7 +175,12 @@ fn clear_change(
   }
 
   before = station.prompt.transaction
+
+  // A count sets psql's ROW_COUNT and the like, which the change may be about to use.
+  has_variable = syntax.has_quoted_variable(statement.kinds())
+  if has_variable { station.save_outcome() }
   answer = count_rows(edit station, statement, change)
+  if has_variable { station.restore_outcome() }
   if has_lost(station, before) { return false }
   rows =
     answer else return confirm_blindly(edit station, statement, "Its rows couldn't be counted.")

@@ -14,7 +14,14 @@ claim never uses Station.run except [gate.pass]
 claim never uses gate.pass except [relay.run_in_turn]
 claim never uses relay.run_in_turn except [relay.Relay.enter]
 claim never uses Station.run_unseen except [gate.count_rows]
-claim never uses Station.run_chore except [gate.count_rows, Station.connect, Station.quit]
+
+claim never uses Station.run_chore except [
+  gate.count_rows,
+  Station.save_outcome,
+  Station.restore_outcome,
+  Station.connect,
+  Station.quit,
+]
 
 claim never uses Pty.type_line except [
   Station.run,

@@ -24,6 +24,11 @@ const stuck_pause = 2s
 // Some terminals send a paste as plain keys. We take it to be over when none has come for so long.
 const paste_pause = 300ms
 
+// The variables in which psql keeps the outcome of the last query.
+const outcome_variables: [Str] = [
+  "ERROR", "LAST_ERROR_MESSAGE", "LAST_ERROR_SQLSTATE", "ROW_COUNT", "SQLSTATE",
+]
+
 pub type Station {
   screen: Screen,
   pty: Pty,
@@ -72,6 +77,14 @@ pub fn Station.connect(edit self) {
 }
 
 pub fn Station.quit(edit self) { @run_chore(`\q`) }
+
+pub fn Station.save_outcome(edit self) {
+  for name in outcome_variables { @run_chore("\\set second_thoughts_{name} :{name}") }
+}
+
+pub fn Station.restore_outcome(edit self) {
+  for name in outcome_variables { @run_chore("\\set {name} :second_thoughts_{name}") }
+}
 
 // Lets the user type or paste a line, after a prompt with this mark.
 pub fn Station.read_line(edit self, mark: Char?) -> Entry {

@@ -89,6 +89,15 @@ pub fn find_keyword(kinds: [Kind], from: Size, keyword: Str) -> Size? {
   find_outer(kinds, from, at => keyword_at(kinds, at) == keyword)
 }
 
+// Whether there's a :'name' or a :"name", which psql replaces with a variable's value in quotes.
+pub fn has_quoted_variable(kinds: [Kind]) -> Bool {
+  for at, kind in kinds {
+    if kind is :symbol(':') and kinds.get(at + 1) is some(:string | :quoted_name) { return true }
+  }
+
+  false
+}
+
 pub fn is_balanced(kinds: [Kind]) -> Bool {
   var depth = 0
   for kind in kinds {

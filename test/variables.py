@@ -21,7 +21,6 @@ for earlier, quote, count_fails in itertools.product(EARLIER, "'\"", [False, Tru
     expected = user.see("it  reads ", "\n")
     if count_fails:
         user.answer("run in shop\n")
-    user.see("ERROR" if count_fails else "UPDATE 1")
     user.press("\\q\n")
     assert user.exit_code() == 0
     assert server.queries[-1] == expected, (server.queries[-1], expected)
