@@ -34,6 +34,7 @@ test "anything else that may write is unrecognized" {
     "select * into backup from t;",
     "with gone as (delete from t returning *) select count(*) from gone;",
     "with a as (select 1) insert into t table a;",
+    "with recursive r as (select 1 n union table r) search depth first by n set key update t set a = 1;",
     "explain analyze delete from t;",
     "explain verbose execute p;",
     "explain (\"analyze\") update t set a = 1;",
