@@ -119,10 +119,16 @@ pub fn has_write(kinds: [Kind]) -> Bool {
   for at in 0..kinds.size {
     match keyword_at(kinds, at) {
       "insert" | "delete" | "merge" | "into" => return true
-      "update" if keyword_at(kinds, at - 1) is not "for" | "key" => return true
+      "update" if not ends_locking_clause(kinds, at) => return true
       else => {}
     }
   }
 
   false
+}
+
+fn ends_locking_clause(kinds: [Kind], update_at: Size) -> Bool {
+  has_no_key =
+    keyword_at(kinds, update_at - 2) == "no" and keyword_at(kinds, update_at - 1) == "key"
+  keyword_at(kinds, update_at - if has_no_key { 3 } else { 1 }) == "for"
 }
