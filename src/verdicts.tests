@@ -71,6 +71,7 @@ test "a command that could run unseen statements is unrecognized" {
 
 test verdict {
   "select purge();"                             => :unrecognized(:unknown_function("purge"))
+  "select rollup('2027-01-01');"                => :unrecognized(:unknown_function("rollup"))
   "select other.lower(a);"                      => :unrecognized(:unknown_function("other.lower"))
   "select \"lower\"(a);"                        => :unrecognized(:unknown_function("\"…\""))
   "select distinct on (a) purge(a);"            => :unrecognized(:unknown_function("purge"))
