@@ -1,16 +1,22 @@
 // Finds the functions that a statement calls. Any function may change data, even in a SELECT, so
 // we only rely on those that are built in and known not to, and those that the user vouches for.
 
-import ./syntax { keyword_at }
+import ./syntax { find_outer, keyword_at, list_start }
 import ./tokens { Kind }
 
 fn word_set(words: Str) -> Set<Text> { Set.of(words.words().map(word => copy word)) }
 
-// Words that can come before a parenthesis without being a call.
+// Words that can come before a parenthesis, and that Postgres doesn't let a function be named.
 const syntax_words = word_set("""
-  all and any array as between by case cast conflict cube distinct else except exists filter from
-  group grouping having ilike in intersect join lateral like limit materialized not offset on or
-  over rollup row select set sets some then to union using values varying when where zone
+  all and any array as between case cast distinct else except exists from group grouping having in
+  intersect lateral limit not offset on or row select some then to union using values when where
+  """)
+
+// The words that can come just before a call, in a query or a change.
+const value_leaders = word_set("""
+  all and asymmetric between both by case distinct else escape first for from groups having ilike in
+  join lateral leading like limit next offset on or placing range returning rows select similar
+  symmetric then to trailing using variadic when where zone
   """)
 
 // Built-in functions that change nothing, and give the same answer from one moment to the next.
@@ -124,7 +130,49 @@ fn called_at(kinds: [Kind], at: Size) -> Text? {
   // These are followed by a type, or by a name with a list of its columns.
   is_declared =
     kinds.get(at - 1) is some(:cast) or keyword_at(kinds, at - 1) is "as" | "with" | "recursive"
-  if is_declared or syntax_words.has(name) { none } else { name }
+  if is_declared or syntax_words.has(name) or is_syntax_here(kinds, at, name) { none } else { name }
+}
+
+// These keywords can name a function too, so it depends on where they are.
+fn is_syntax_here(kinds: [Kind], at: Size, word: Str) -> Bool {
+  match word {
+    "by" | "filter" | "ilike" | "join" | "like" | "materialized" | "over" | "set" | "sets"
+      | "varying" | "zone" => not can_begin_value(kinds, at)
+    "cube" | "rollup" => is_grouping_item(kinds, at)
+    "conflict" => is_conflict_clause(kinds, at)
+    else => false
+  }
+}
+
+fn can_begin_value(kinds: [Kind], at: Size) -> Bool {
+  // In `a NOT LIKE (b)`, it's what comes before the NOT that tells.
+  var before: Int = at - 1
+  while keyword_at(kinds, before) == "not" { before -= 1 }
+  match kinds.get(before) {
+    some(:word(_)) => value_leaders.has(keyword_at(kinds, before))
+    some(:symbol(')')) => follows(kinds, list_start(kinds, before, []) - 1, "distinct", "on")
+    some(:symbol(']') | :number | :string | :quoted_name) => false
+    else => true
+  }
+}
+
+fn is_grouping_item(kinds: [Kind], at: Size) -> Bool {
+  start = list_start(kinds, at, ["by", "returning", "select"])
+  is_in_sets =
+    kinds.get(start - 1) is some(:symbol('(')) and follows(kinds, start - 1, "grouping", "sets")
+  (at == start or kinds[at - 1] is :symbol(','))
+    and (is_in_sets or follows(kinds, start, "group", "by"))
+}
+
+// A join's ON can be followed by a call, but that never leads to a DO NOTHING.
+fn is_conflict_clause(kinds: [Kind], at: Size) -> Bool {
+  keyword_at(kinds, at - 1) == "on"
+    and find_outer(kinds, at, next => keyword_at(kinds, next) is "on" | "do") is some(end)
+    and follows(kinds, end + 2, "do", "nothing")
+}
+
+fn follows(kinds: [Kind], at: Int, first: Str, second: Str) -> Bool {
+  keyword_at(kinds, at - 2) == first and keyword_at(kinds, at - 1) == second
 }
 
 // Returns the f of (a).f or (a).b.f, which Postgres reads as a call unless there's such a field.

@@ -92,6 +92,19 @@ pub fn find_keyword(kinds: [Kind], from: Size, keyword: Str) -> Size? {
   find_outer(kinds, from, at => keyword_at(kinds, at) == keyword)
 }
 
+// Returns where the list that reaches this position begins, which is just after one of these
+// keywords, or after the parenthesis or bracket that it's in.
+pub fn list_start(kinds: [Kind], end: Size, keywords: [Str]) -> Size {
+  var depth = 0
+  for at in reverse 0..end {
+    if kinds[at] is :symbol(')' | ']') { depth += 1 }
+    if kinds[at] is :symbol('(' | '[') { depth -= 1 }
+    if depth < 0 or (depth == 0 and keywords.has(keyword_at(kinds, at))) { return at + 1 }
+  }
+
+  0
+}
+
 // Whether there's a :'name' or a :"name", which psql replaces with a variable's value in quotes.
 pub fn has_quoted_variable(kinds: [Kind]) -> Bool {
   for at, kind in kinds {
