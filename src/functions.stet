@@ -12,6 +12,11 @@ const syntax_words = word_set("""
   intersect lateral limit not offset on or row select some then to union using values when where
   """)
 
+// These can name a function too, so it depends on where they stand.
+const ambiguous_words = word_set("""
+  by conflict cube filter ilike join like materialized over rollup set sets varying zone
+  """)
+
 // The words that can come just before a call, in a query or a change.
 const value_leaders = word_set("""
   all and asymmetric between both by case distinct else escape first for from groups having ilike in
@@ -69,7 +74,8 @@ const set_returning = word_set("""
   """)
 
 // None of those is taken for syntax. The build works this out, for the proof below.
-const has_no_overlap: Bool = not set_returning.has_any(syntax_words)
+const has_no_overlap: Bool =
+  not set_returning.has_any(syntax_words) and not set_returning.has_any(ambiguous_words)
 
 // Returns the first function that may change data.
 pub fn first_unknown(kinds: [Kind], trusted: [Text]) -> Text? {
@@ -88,7 +94,7 @@ pub fn first_set_returning(kinds: [Kind], trusted: [Text]) -> Text? {
   }
 
   prove has_no_overlap
-  prove every name in set_returning { not syntax_words.has(name) }
+  prove every name in set_returning { not syntax_words.has(name) and not ambiguous_words.has(name) }
   for at in 0..kinds.size {
     invariant every earlier in 0..at { not calls_set_returning(kinds, earlier, trusted) }
 
@@ -130,17 +136,16 @@ fn called_at(kinds: [Kind], at: Size) -> Text? {
   // These are followed by a type, or by a name with a list of its columns.
   is_declared =
     kinds.get(at - 1) is some(:cast) or keyword_at(kinds, at - 1) is "as" | "with" | "recursive"
-  if is_declared or syntax_words.has(name) or is_syntax_here(kinds, at, name) { none } else { name }
+  is_syntax =
+    syntax_words.has(name) or (ambiguous_words.has(name) and is_syntax_here(kinds, at, name))
+  if is_declared or is_syntax { none } else { name }
 }
 
-// These keywords can name a function too, so it depends on where they are.
 fn is_syntax_here(kinds: [Kind], at: Size, word: Str) -> Bool {
   match word {
-    "by" | "filter" | "ilike" | "join" | "like" | "materialized" | "over" | "set" | "sets"
-      | "varying" | "zone" => not can_begin_value(kinds, at)
     "cube" | "rollup" => is_grouping_item(kinds, at)
     "conflict" => is_conflict_clause(kinds, at)
-    else => false
+    else => not can_begin_value(kinds, at)
   }
 }
 
