@@ -163,6 +163,9 @@ fn doubt_about(kinds: [Kind]) -> Reason? {
 
       // The server joins these, and may then take a backslash as an escape where psql didn't.
       :string if kinds.get(at + 1) is some(:string) => return :unclear
+
+      // To the server, U&"…" is a single name.
+      :word("u") if kinds[at + 1..] is [:symbol('&'), :quoted_name, ..] => return :unclear
       else => {}
     }
   }
