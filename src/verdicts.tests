@@ -91,6 +91,8 @@ test verdict {
   "insert into t values (1) on conflict (a) do nothing;" => :insertion(1)
   "copy t (a) from stdin;"                      => :needs_keyboard
   "\\copy t from STDIN;"                        => :needs_keyboard
+  "\\pset 'pager' on"                           => :needs_keyboard
+  "\\copy \"t\" from stdin"                     => :needs_keyboard
   "\\e"                                         => :needs_keyboard
   "\\pset pager"                                => :needs_keyboard
 }
