@@ -314,3 +314,43 @@ test "what's inside quotes and comments never affects the verdict" (
 ) {
   expect verdict(fill(shape, decoy_text(decoys), quoting)) == verdict(fill(shape, "", :plain))
 }
+
+test "a command that takes the keyboard is refused, however it's written" {
+  lead = each("", `\x `, `select 1 \g `, `\echo 'it\'s' "a\" \\ `)
+  command = each(
+    `\e`,
+    `\ef "a b"`,
+    `\prompt 'a?' b`,
+    `\pset pager`,
+    `\pset pager \x off`,
+    `\pset pager off'ish'`,
+    `\pset pa'ger' on`,
+    `\pset :option on`,
+    `\COPY t FROM PSTDIN`,
+    `\copy "a b"(c)from stdin;`,
+    `\copy t from stdout with csv`,
+  )
+
+  expect verdict(lead + command) is :needs_keyboard
+}
+
+// Postgres reads the same input for either name.
+test "so is a COPY from the console, whatever else it has" {
+  target = each("t", `"a b" (c)`, ":name")
+  ending = each(";", " where a = :b;", ` \g`, ` \g file`)
+  expect verdict("copy {target} from {each("stdin", "STDOUT")}{ending}") is :needs_keyboard
+}
+
+test "what only looks like one of those isn't refused" {
+  text = each(
+    `\pset null 'pager'`,
+    `\x \pset pager off`,
+    `\echo '\e' pager`,
+    `\copy t from 'stdin'`,
+    `\copy t to stdout`,
+    `\copy (select $$ from stdin $$ /* from stdin */) to file`,
+    `copy (select stdin from stdout) to stdout;`,
+  )
+
+  expect verdict(text) is not :needs_keyboard
+}
