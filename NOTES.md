@@ -25,6 +25,7 @@
 - A change isn't counted if its table or condition calls an unknown function or an unsteady one, such as random(). An unknown function elsewhere in it makes even a small change need confirmation.
 - In an INSERT's values, `(a).unnest` counts as a call, and so does `(a)."name"`, since we don't look inside quotes. A column's subscript is among its values, and what follows ON CONFLICT or RETURNING isn't. `--trust` covers a built-in function too.
 - A statement with a psql variable (`:name` or `:1`, but not `:'name'` or the slice in `a[1:2]`) is unrecognized. So is `\g` by itself or with an argument, `\i`, `\gexec`, `\watch` and `\set`.
+- A statement with a name in `U&"…"` is unrecognized. A `\pset` is refused if its option's name is quoted or is a variable, since that may be the pager.
 - Only `no`, `n`, Ctrl-C or Ctrl-D refuses. Any other wrong answer brings the question again.
 - A paste waits for Enter if the terminal marks it. If it comes as plain keys, it's taken to be over after 300 ms with none. Lines of it that come during a question are held even if the statement is confirmed, apart from any that come alone before the first semicolon, which are dropped as mistyped answers.
 - The rest of a paste is also held if the console ends a statement somewhere other than we do. It isn't held after an SQL error, unless a transaction was lost or didn't begin.

@@ -40,7 +40,6 @@ If a transaction disappears from the prompt with no COMMIT, END, ROLLBACK or ABO
 - A connection that's lost at the COMMIT itself looks like a commit at the prompt. It's only noticed if psql says so in English, or can't reconnect. Either way, check whether the commit took effect.
 - The prompt shows the database's name, but not the server or the user. So after a `\c` or `\connect` that leaves the name as it was, the rest goes on only if that name was the command's one argument. After `\c shop ann` in shop it's held, even if the switch worked.
 - If a terminal doesn't mark its pastes, they look like typing. So the phrase does answer a question if it's pasted while the question is showing, or comes later in a paste that stalls for 300 ms or more.
-- A backslash command's arguments are only read as far as the first quote. So `\copy "t" from stdin` is asked about and `\pset 'pager' on` goes through, where they'd otherwise be refused. Nothing is typed at either, so they can leave the console stuck.
 - `:2` in brackets, as in `a[1:2]`, is taken for a slice, even if psql has a variable named 2.
 - It takes `standard_conforming_strings` to be on, as it is by default. What psql runs by itself, from `-c`, `-f` or `.psqlrc`, isn't checked.
 

@@ -19,7 +19,8 @@ pub type Kind =
 // One of psql's backslash commands, which runs to the end of its line.
 pub data Command {
   name: Text,
-  words: List<Text> = [],  // its arguments, as far as the first quote
+  // the rest of the line in lower case, with only the opening mark of each quote
+  words: List<Text> = [],
   has_arguments: Bool = false,
   is_plain: Bool = true,         // whether the line has no second command and no `shell command`
   later_names: List<Text> = [],  // those of any further commands on the line
@@ -218,34 +219,31 @@ fn number_size(rest: Str) -> Size {
 }
 
 fn read_command(line: Str) -> Command {
-  name = command_name(line)
+  name = line[..end_of_run(line, 0, byte => not blanks.has(byte) and byte != '\\')]
   arguments = line[name.size..]
-  unquoted = arguments[..end_of_run(arguments, 0, byte => byte is not '\'' | '"' | '`' | '\\')]
+  words = command_words(arguments)
   Command {
     name,
-    words: unquoted.words().map(word => word.lower_ascii()),
+    words: words.map(word => word.lower_ascii()),
     has_arguments: not arguments.is_blank(),
     is_plain: not line.has('\\') and not line.has('`'),
-    later_names: later_names(arguments),
+    later_names: words.filter_map(word => copy try word.strip_prefix("\\")),
   }
 }
 
-fn command_name(line: Str) -> Str {
-  line[..end_of_run(line, 0, byte => not blanks.has(byte) and byte != '\\')]
-}
-
-// Each backslash that's outside quotes begins another command.
-fn later_names(arguments: Str) -> List<Text> {
-  var names = List<Text>(), at: Size = 0
+// Each backslash that's outside quotes begins another command, and so another word.
+fn command_words(arguments: Str) -> List<Text> {
+  var spaced = List<u8>(), at: Size = 0
   while arguments.get(at) is some(byte) {
     at += 1
-    if byte == '\\' { names.push(command_name(arguments[at..])) }
+    if byte == '\\' { spaced.push(' ') }
+    spaced.push(byte)
     if byte is '\'' | '"' | '`' {
       at = end_of_quote(arguments, at, byte, byte == '\'') else break
     }
   }
 
-  names
+  spaced.utf8_lossy().words().map(word => copy word)
 }
 
 // Reads on inside a quote or a comment, and returns the quote's kind if it has ended.

@@ -39,10 +39,12 @@ test kinds {
   "a::b"              => [:word("a"), :cast, :word("b")]
   ":id :'id'"         => [:doubtful(:variable), :symbol(':'), :string]
   "1where"            => [:doubtful(:joined_number), :word("where")]
-  `\c Shop 'a b' c`   => [:command(Command { name: "c", words: ["shop"], has_arguments: true, is_plain: true, later_names: [] })]
-  `\x\g`              => [:command(Command { name: "x", words: [], has_arguments: true, is_plain: false, later_names: ["g"] })]
-  "\\echo `id`"       => [:command(Command { name: "echo", words: [], has_arguments: true, is_plain: false, later_names: [] })]
+  `\c Shop 'a b' c`   => [:command(Command { name: "c", words: ["shop", "'", "c"], has_arguments: true, is_plain: true, later_names: [] })]
+  `\x\g`              => [:command(Command { name: "x", words: ["\\g"], has_arguments: true, is_plain: false, later_names: ["g"] })]
+  "\\echo `id`"       => [:command(Command { name: "echo", words: ["`"], has_arguments: true, is_plain: false, later_names: [] })]
 }
+
+fn later_names(arguments: Str) -> List<Text> { read_command("x{arguments}").later_names }
 
 test later_names {
   ` a\x\c b`               => ["x", "c"]

@@ -60,6 +60,7 @@ pub fn judge(kinds: [Kind], trusted: [Text]) -> Verdict {
 
   last = kinds.last() else return :harmless
   body = kinds[..kinds.size - 1]
+  if copies_from_console(body) { return :needs_keyboard }
   match last {
     :symbol(';') => judge_sql(body, trusted)
     :command(command) if reads_keys(command) => :needs_keyboard
@@ -120,13 +121,43 @@ fn judge_command(command: Command) -> Verdict {
   if is_listed and command.is_plain { :harmless } else { :unrecognized(:unknown_command) }
 }
 
+// Whether any command on the line may have the console read keys.
 fn reads_keys(command: Command) -> Bool {
-  match command.name {
-    "e" | "edit" | "ef" | "ev" | "prompt" => true
-    "copy" => command.words.any(word => word.trim_suffix(";") is "stdin" | "pstdin")
-    "pset" => command.words.first() == "pager" and command.words.get(1) != "off"
+  for at, word in command.words {
+    if word.strip_prefix("\\") is some(name) and takes_keyboard(name, command.words[at + 1..]) {
+      return true
+    }
+  }
+
+  takes_keyboard(command.name.lower_ascii(), command.words)
+}
+
+fn takes_keyboard(name: Str, words: [Text]) -> Bool {
+  match (name, words.first()) {
+    ("e" | "edit" | "ef" | "ev" | "prompt", _) => true
+    ("copy", some(source)) => not source.starts_with("(") and names_console_input(words)
+    ("pset", some("pager")) => words.get(1) != "off"
+
+    // A quote or a variable may stand for the pager.
+    ("pset", some(option)) => option.bytes.any(byte => byte is '\'' | '`' | ':')
     else => false
   }
+}
+
+// After FROM, either stream's name means the input.
+fn names_console_input(words: [Text]) -> Bool {
+  for at in 1..words.size {
+    is_stream = words[at].cut(';').0 is "stdin" | "stdout" | "pstdin" | "pstdout"
+    if is_stream and words[at - 1].ends_with("from") { return true }
+  }
+
+  false
+}
+
+fn copies_from_console(kinds: [Kind]) -> Bool {
+  keyword_at(kinds, 0) == "copy"
+    and find_keyword(kinds, 0, "from") is some(from)
+    and keyword_at(kinds, from + 1) is "stdin" | "stdout"
 }
 
 fn judge_sql(kinds: [Kind], trusted: [Text]) -> Verdict {
@@ -141,7 +172,6 @@ fn judge_sql(kinds: [Kind], trusted: [Text]) -> Verdict {
     "set" | "reset" => judge_setting(kinds)
     "explain" => judge_explain(kinds, trusted)
     "insert" => judge_insert(kinds, trusted)
-    "copy" if has_keyword(kinds, ["stdin"]) => :needs_keyboard
     else => match changes.parse(kinds) {
       some(change) => judge_change(kinds, change, trusted)
       none => judge_query(kinds, trusted)
