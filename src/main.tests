@@ -327,6 +327,15 @@ test "an unfinished statement is held too, and Ctrl-C drops what's recalled" wit
   })
 }
 
+test "an Enter that came before held text was shown doesn't send it" with scenarios {
+  in_scene(() => {
+    user = User.start()
+    _ = user.enter("drop table orders; delete from orders where id = 1;")
+    _ = user.enter("no")
+    expect user.press("\\held\r\r").is_empty()
+  })
+}
+
 test "Ctrl-C during a statement holds the rest" with scenarios {
   in_scene(() => {
     user = User.start()
