@@ -336,6 +336,23 @@ test "an Enter that came before held text was shown doesn't send it" with scenar
   })
 }
 
+test "whatever follows a \\held, held text is neither run nor lost" with scenarios {
+  in_scene(() => {
+    user = User.start()
+    for number in 1..=2 {
+      _ = user.enter("drop table orders; select {number};")
+      _ = user.enter("no")
+    }
+
+    rest = each("\\held", "select 3;")
+    expect user.deliver("\\held\n{rest}", each(Delivery.marked, :keys, :trickle)).is_empty()
+    for text in ["select 2;", rest, "select 1;"] {
+      expect user.screen().ends_with("shop=# {text}")
+      expect user.press("\u{3}\\held\r").is_empty()
+    }
+  })
+}
+
 test "Ctrl-C during a statement holds the rest" with scenarios {
   in_scene(() => {
     user = User.start()

@@ -43,6 +43,11 @@ fn Relay.enter(edit self, edit station: Station, text: Str) {
     }
   }
 
+  // Held text only goes on the line when no key is waiting to send it, and nothing then replaces
+  // it.
+  claim before Station.offer(then, _) { then.has_no_keys() }
+  claim Station.offer.calls.size <= 1
+
   @assembler.add(text)
   while @assembler.next() is some(statement) {
     // Any other command on its line would be skipped, and that may be a \c.
