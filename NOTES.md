@@ -30,7 +30,7 @@
 - A paste waits for Enter if the terminal marks it. If it comes as plain keys, it's taken to be over after 300 ms with none. Lines of it that come during a question are held even if the statement is confirmed, apart from any that come alone before the first semicolon, which are dropped as mistyped answers.
 - The rest of a paste is also held if the console ends a statement somewhere other than we do. It isn't held after an SQL error, unless a transaction was lost or didn't begin.
 - To count as a `\c`'s one argument, the name has to be just as the prompt shows it, with no quotes or semicolon, and with no other command on the line. A line with two `\c` commands always holds the rest.
-- `\held` gives back the newest held text first. With another command on its line, it's unrecognized. Held text and the history last only for the session.
+- `\held` gives back the newest held text first, and holds whatever was pasted or typed ahead after it. With another command on its line, it's unrecognized. Held text and the history last only for the session.
 - Comments between statements aren't passed on. Those inside one are.
 - At the start we turn psql's pager off and set its PROMPT1 and PROMPT2. Its tab completion isn't available.
 - The exit code is the console's, 131 after Ctrl-\, 1 if the console didn't start, and 2 if there's no terminal.

@@ -52,7 +52,8 @@ fn Relay.enter(edit self, edit station: Station, text: Str) {
   while @assembler.next() is some(statement) {
     // Any other command on its line would be skipped, and that may be a \c.
     if statement.as_command() is some(command) and command.name == "held" and command.is_plain {
-      @recall(edit station)
+      if @held.pop() is some(newest) { return @recall(edit station, newest) }
+      station.say("Nothing is held.", :note)
       continue
     }
 
@@ -132,8 +133,8 @@ fn count_statements(text: Str) -> Int {
   if assembler.continuation_mark() is none { count } else { count + 1 }
 }
 
-fn Relay.recall(edit self, edit station: Station) {
-  text = @held.pop() else return station.say("Nothing is held.", :note)
+fn Relay.recall(edit self, edit station: Station, text: Str) {
+  @hold_rest(edit station)
   station.say(
     "Edit this if you like. Enter sends it through the checks, and Ctrl-C drops it.",
     :note,
