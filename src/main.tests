@@ -373,6 +373,16 @@ test "lines that come during a question are held even if it's confirmed" with sc
   })
 }
 
+test "a \\c that comes during a question stays with the rest of its paste" with scenarios {
+  in_scene(() => {
+    user = User.start()
+    _ = user.deliver("drop table orders;\n\\c staging\nselect 1;", :line_by_line)
+    _ = user.enter("no")
+    _ = user.enter("\\held")
+    expect user.enter("") == ["\\c staging", "select 1;"]
+  })
+}
+
 // What the spec asks for each statement. None of them changes what the others count.
 table Step | text: Str                                    | count: Str                        | phrase: Str {
   query    | "select 'delete from orders;' -- ;\n;"       | ""                                | ""
