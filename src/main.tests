@@ -383,6 +383,30 @@ test "a \\c that comes during a question stays with the rest of its paste" with 
   })
 }
 
+test "what's held means the same, however slowly it arrived" with scenarios {
+  rest = each(
+    "\\x",
+    "/*\ndelete from orders where id = 1;\n*/ select 1;",
+    "select 'a\nb;';",
+    "select $$\n;$$;",
+    "select (\n1);",
+    "explain\ndelete from orders where id = 1;",
+    "select id\nfrom orders\nlimit 1;",
+  )
+
+  in_scene(() => {
+    seen = [Delivery.marked, :line_by_line].map(delivery => {
+      user = User.start()
+      _ = user.deliver("drop table orders;\n{rest}", delivery)
+      _ = user.enter("no")
+      _ = user.enter("\\held")
+      user.enter("") + user.press("\u{4}")
+    })
+
+    expect seen[0].size > 1 and seen[1] == seen[0]
+  })
+}
+
 // What the spec asks for each statement. None of them changes what the others count.
 table Step | text: Str                                    | count: Str                        | phrase: Str {
   query    | "select 'delete from orders;' -- ;\n;"       | ""                                | ""
