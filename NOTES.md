@@ -27,7 +27,7 @@
 - A statement with a psql variable (`:name` or `:1`, but not `:'name'` or the slice in `a[1:2]`) is unrecognized. So is `\g` by itself or with an argument, `\i`, `\gexec`, `\watch` and `\set`.
 - A statement with a name in `U&"…"` is unrecognized. A `\pset` is refused if its option's name is quoted or is a variable, since that may be the pager.
 - Only `no`, `n`, Ctrl-C or Ctrl-D refuses. Any other wrong answer brings the question again.
-- A paste waits for Enter if the terminal marks it. If it comes as plain keys, it's taken to be over after 300 ms with none. Lines of it that come during a question are held even if the statement is confirmed, apart from any that come alone before the first semicolon, which are dropped as mistyped answers.
+- A paste waits for Enter if the terminal marks it. If it comes as plain keys, it's taken to be over after 300 ms with none. Lines of it that come during a question are held even if the statement is confirmed. They're dropped as mistyped answers only if each came alone, and none had a semicolon or a backslash.
 - The rest of a paste is also held if the console ends a statement somewhere other than we do. It isn't held after an SQL error, unless a transaction was lost or didn't begin.
 - To count as a `\c`'s one argument, the name has to be just as the prompt shows it, with no quotes or semicolon, and with no other command on the line. A line with two `\c` commands always holds the rest.
 - `\held` gives back the newest held text first, and holds whatever was pasted or typed ahead after it. With another command on its line, it's unrecognized. Held text and the history last only for the session.

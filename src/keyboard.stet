@@ -13,6 +13,7 @@ pub type Keyboard {
   waiting: Deque<Event> = Deque(),        // the keys after those
   interrupts: Size = 0,                   // how many of them all are Ctrl-C
   pub readonly has_strays: Bool = false,  // whether more of a paste came during a question
+  wrong_answers: Text = "",               // those that may yet turn out to be part of a paste
   follows_return: Bool = false,
   // all that came since the last one began
   since_question: ProofOnly<List<Event>> = proof_only([]),
@@ -97,6 +98,7 @@ pub fn Keyboard.begin_question(edit self) {
 
   while @waiting.pop_front() is some(event) { @set_aside.push_back(event) }
   @since_question = proof_only([])
+  @wrong_answers.clear()
 }
 
 // Like `continue_line`, for the keys that were pressed since `begin_question`.
@@ -121,8 +123,10 @@ pub fn Keyboard.continue_answer(edit self, edit editor: Editor, takes_paste: Boo
 // Deals with a line that didn't answer a question. It's either a typing mistake, or part of a slow
 // paste that we had thought was over, which has to stay with the rest.
 pub fn Keyboard.put_back(edit self, line: Str) {
-  if not line.has(';') and @set_aside.is_empty() and @waiting.is_empty() { return }
-  @set_aside.push_back(:paste("{line}\n"))
+  @wrong_answers.add("{line}\n")
+  may_end_statement = line.has(';') or line.has('\\')
+  if not may_end_statement and @set_aside.is_empty() and @waiting.is_empty() { return }
+  @set_aside.push_back(:paste(replace(edit @wrong_answers, "")))
   @has_strays = true
 }
 
