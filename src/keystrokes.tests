@@ -14,3 +14,6 @@ test "a long line goes in pieces, and none is empty, which would end the input" 
   expect pieces.all(piece => 0 < piece.size < 4095) and pieces.sum(piece => piece.size) == line.size
   expect for_line(line, false) == "{line}\n".bytes
 }
+
+// ssh sends a line's opening ~~ as a single ~.
+expect not for_line("~~ 'a%';", false).starts_with("~")
