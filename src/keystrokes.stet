@@ -20,7 +20,8 @@ pub fn for_line(line: [u8], gathers_lines: Bool) -> List<u8> {
     if gathers_lines and at > 0 and at % piece_bytes == 0 { keys.push(send_now) }
 
     // To a line editor, a tab asks for completion, and in the C locale a high byte is an Alt key.
-    if byte == '\t' or byte >= 0x80 { keys.push(quote_next) }
+    // To ssh, a ~ that begins a line is an escape.
+    if byte == '\t' or byte >= 0x80 or (at == 0 and byte == '~') { keys.push(quote_next) }
     keys.push(byte)
   }
 

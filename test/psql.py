@@ -30,6 +30,7 @@ def check_exact_text(*options, **variables):
     statements = [
         "select 'a\tb;\n\n é 世界', \"x;\" /* ; /* ' */\n */\nfrom\torders;",
         "select $f$ ; delete from orders; $$\n$f$, E'\\'; delete from orders; ', 'C:\\';",
+        "select 1 +\n~~ 2, '\n~.';",
         "select '" + "é\t-" * 4000 + "';",
     ]
     user.paste(" ".join(statements))
