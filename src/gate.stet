@@ -100,6 +100,11 @@ fn clear(edit station: Station, statement: Statement, policy: Policy) -> Bool {
       or clear_change(statement: statement, limit: policy.limit) returned true
   }
 
+  // No answer can clear what has a control character, or was judged to take the keyboard.
+  claim if succeeds and result {
+    keystrokes.can_type(statement.text) and verdicts.judge never returned :needs_keyboard
+  }
+
   // A deletion or an update is never cleared without an attempt to count it.
   claim if succeeds and result {
     after verdicts.judge(_, _) returned :change(found, call) {

@@ -36,6 +36,9 @@ fn Relay.enter(edit self, edit station: Station, text: Str) {
     after run_in_turn(_, _, _) returned false { Relay.hold_rest returned _ }
   }
 
+  // Each is checked with the user's own limit and trusted functions.
+  claim before run_in_turn(_, _, policy) { policy == old @policy }
+
   // No statement is skipped, except a \held that has its line to itself.
   claim if succeeds and Relay.hold_rest never called {
     after Assembler.next(_) returned some(statement) {

@@ -45,7 +45,9 @@ pub fn judge(kinds: [Kind], trusted: [Text]) -> Verdict {
     result is not :harmless | :insertion(_)
   }
 
-  claim if result is :harmless and kinds.first() is some(:word("insert" | "with" | "select")) {
+  claim if result is :harmless
+      and kinds.first()
+        is some(:word("insert" | "with" | "select" | "values" | "table") | :symbol('(')) {
     every at in 0..kinds.size { not is_write(kinds, at) }
   }
 
