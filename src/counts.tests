@@ -69,3 +69,22 @@ test find_answer {
   [" k=12.", ".00!"], "k"                                 => none
   ["k=99999999999999999999!"], "k"                        => none
 }
+
+// The guards on the positions of a change's parts aren't proved.
+test "a statement with any run of its words missing is judged without a panic" {
+  words = each(
+    "with a as ( select 1 ) update only s . t set a = b from u where c returning d",
+    "delete from t using u where a not like ( b ) and ( c ) . d [ 1 ]",
+    "truncate table only s . t",
+    "insert into t ( a [ 1 ] ) values ( 1 ) , ( 2 ) on conflict ( a ) do nothing",
+    "explain ( analyze ) select ( a ) filter ( u ) group by rollup ( a )",
+    "copy t from stdin",
+  )
+    .words()
+    .list()
+
+  start = each(0..=words.size)
+  end = each(start..=words.size)
+  text = "{words[..start].join(" ")} {words[end..].join(" ")} \\g"
+  if counted(text) is some(count) { expect count.contains("COUNT FROM ") }
+}
