@@ -5,7 +5,14 @@
 - **Which console?** The spec names none. We chose psql, whose prompt shows both the database and the transaction. Any other prompt gets nothing typed at it.
 - **How large is "large"?** More than 10 rows, unless `--limit` says otherwise, and any change with no WHERE. A smaller change goes ahead as soon as its count has been shown.
 - **Is a transaction "lost" if the connection drops at its BEGIN?** The ticket's rule needs a prompt that showed one, but the harm is the same. So after a BEGIN or START TRANSACTION that the prompt doesn't confirm, we say `The transaction didn't begin.` and hold the rest.
-- **Can a paste that the terminal doesn't mark answer a question?** Rule 5 says that it mustn't, but its keys look like typing. We set aside all that comes until the keys pause for 300 ms, and take what comes after that as typed.
+- **Can a paste that the terminal doesn't mark answer a question?** Rule 5 says that it mustn't, but its keys look like typing. We set aside all that comes until the keys pause for 300 ms, and take what comes after that as typed. The same pause limits rules 3, 7 and 9. The alternative is a random word in each phrase, and holding all input after a stop until the user releases it.
+- **May we replace the user's prompt?** We do, since rules 6, 7 and 9 depend on it. That loses any host name or "PROD" mark in it. The alternative is an option for a label of our own.
+- **Should a change be counted again once it's confirmed?** It isn't, so `delete 20` deletes 520 rows if 500 more arrive during the question. A second count would double the cost, and might never agree on a busy table.
+- **Do cascades and triggers belong to "how many rows are at stake"?** We count only the named table, so deleting one row can empty another table unasked. The alternative is to look in the catalog, and ask whenever a table has either. The catalog could also show the functions behind views, operators and `a.f`.
+- **Should we allow for `standard_conforming_strings` being off?** We don't, and then `select 'a\', '; delete from orders; --';` deletes unasked. We could check the setting on each connection, and refuse to go on. Asking about each string with a `\'` would let what's quoted affect the decision.
+- **Should the slice in `a[1:2]` need confirmation?** It doesn't, though psql would put in the text of a variable named 2, which could be any statement. The alternative is to ask about every such slice, and count no change that has one.
+- **Should `-c` and `-f` be refused?** The console's command is the user's own, so `run psql -c 'delete …'` runs unchecked. We could refuse them for a plain psql, but couldn't see them behind ssh or a script.
+- **What about text that isn't UTF-8?** Its bytes are dropped, or in a marked paste replaced by U+FFFD, and the statement runs as it then appears. The alternative is to refuse that line.
 
 ## Rules that must always hold
 1. No part of a held statement reaches the console before I approve it.
@@ -22,6 +29,7 @@
 - A COMMIT or ROLLBACK with AND CHAIN or PREPARED isn't meant to leave me with no transaction, so if it does, that counts as a loss. So does a `\c` or a PREPARE TRANSACTION that ends one, and a console that's left with no connection.
 - In a transaction, the count runs inside a savepoint named second_thoughts. In a failed transaction nothing is counted. If psql wraps a count's answer over two lines, we say that the rows couldn't be counted.
 - With AUTOCOMMIT off, a transaction that psql begins for a count is rolled back. The question then says that the change can't be undone, though psql will begin another for it.
+- If a change has a `:'name'` or a `:"name"`, psql's ROW_COUNT and its variables about errors are put back after the count. Their copies stay, under names that begin with second_thoughts_.
 - A change isn't counted if its table or condition calls an unknown function or an unsteady one, such as random(). An unknown function elsewhere in it makes even a small change need confirmation.
 - In an INSERT's values, `(a).unnest` counts as a call, and so does `(a)."name"`, since we don't look inside quotes. A column's subscript is among its values, and what follows ON CONFLICT or RETURNING isn't. `--trust` covers a built-in function too.
 - A statement with a psql variable (`:name` or `:1`, but not `:'name'` or the slice in `a[1:2]`) is unrecognized. So is `\g` by itself or with an argument, `\i`, `\gexec`, `\watch` and `\set`.

@@ -35,22 +35,24 @@ Options go before `run` or `practice`. `--limit ROWS` is the most rows that may 
 If a transaction disappears from the prompt with no COMMIT, END, ROLLBACK or ABORT, as when psql reconnects, you're told `The transaction is no longer open.` The rest of the paste is held, with anything typed ahead, and a change that was being counted isn't run. The rest is also held after a BEGIN that fails, or if the connection is lost at the COMMIT or ROLLBACK.
 
 ## What it can't see
-- The count is of the named table, at that moment. It leaves out cascades, triggers and what other sessions do while you think. It doesn't know that a view or an operator may call a function, or that `(a).f` may call one of yours.
+- The count is of the named table, at that moment. It leaves out cascades, triggers and what other sessions do while you think. It doesn't know that a view or an operator may call a function, or that `a.f` or `(a).f` may call one of yours.
 - It replaces your prompt with psql's usual one, `%/%R%x%# `, and relies on that, so don't set PROMPT1 in the session. Nothing is typed until it has seen a prompt that ends like that one, with or without the `%x`. If yours has another form, use `psql -X`.
 - A connection that's lost at the COMMIT itself looks like a commit at the prompt. It's only noticed if psql says so in English, or can't reconnect. Either way, check whether the commit took effect.
 - The prompt shows the database's name, but not the server or the user. So after a `\c` or `\connect` that leaves the name as it was, the rest goes on only if that name was the command's one argument. After `\c shop ann` in shop it's held, even if the switch worked.
-- If a terminal doesn't mark its pastes, they look like typing. So the phrase does answer a question if it's pasted while the question is showing, or comes later in a paste that stalls for 300 ms or more.
+- If a terminal doesn't mark its pastes, they look like typing. So the phrase does answer a question if it's pasted while the question is showing, or comes later in a paste that stalls for 300 ms or more. And once a statement has been stopped, lines that come after such a stall aren't held.
 - `:2` in brackets, as in `a[1:2]`, is taken for a slice, even if psql has a variable named 2.
-- It takes `standard_conforming_strings` to be on, as it is by default. What psql runs by itself, from `-c`, `-f` or `.psqlrc`, isn't checked.
+- It takes `standard_conforming_strings` to be on, as it is by default. If it's off, a `\'` can hide a statement, which then runs unchecked.
+- It takes your terminal's text to be UTF-8. Other bytes are dropped or replaced, even inside a string.
+- What psql runs by itself, from `-c`, `-f` or `.psqlrc`, isn't checked.
 
 ## What's proved
 The numbers are those of the rules in NOTES.md. The proofs are about what the relay decides, says and hands over. They take the prompt as it was read, and say nothing of what psql or the server then does. Most would also hold of a relay that held everything, so it's the tests that show that good statements get through.
 
 **Held statements (1, 3)**
-- A statement is handed to the console only by the gate, unchanged, and only after it was judged harmless, found to be small, or confirmed with its exact phrase. Other lines are typed only by the code that counts, starts up, quits or answers a password prompt.
-- A statement that begins with DELETE, UPDATE or TRUNCATE is never judged harmless. Nor is one that begins with INSERT, WITH or SELECT and has a keyword that writes. The rest of what's harmless is only tested.
+- A statement is handed to the console only by the gate, unchanged, and only after it was judged harmless, found to be small, or confirmed with its exact phrase. No phrase clears one that has a control character, or was judged to take the keyboard. Other lines are typed only by the code that counts, saves and restores psql's variables around a count, starts up, quits or answers a password prompt.
+- A statement that begins with DELETE, UPDATE or TRUNCATE is never judged harmless. Nor is one that begins with INSERT, WITH, SELECT, VALUES, TABLE or a parenthesis, and has a keyword that writes. The rest of what's harmless is only tested.
 - A count takes from its change only the WITH, the table, the joined tables and the condition. Those have no keyword that writes, none of the assignments and none of the RETURNING list, and the condition is the whole of it. This is proved of tokens. Where each token lies in the text is only tested.
-- Once a statement is stopped, no other from that paste or line is tried, and the statements and keys that were waiting are taken out of line.
+- Once a statement is stopped, no other from that paste or line is tried, and the statements and keys that were waiting are taken out of line. `\held` only puts text on your line when no key is waiting. That it's the text that was held is only tested.
 
 **Quotes and comments (2)**
 - Words inside a `'…'`, an `E'…'`, a `"…"`, a dollar quote, a line comment or a block comment can be swapped for any others, of any length, and the text has the same tokens, and so the same verdict. They may have semicolons and any other text, except for the marks that could end or nest that quote or comment. They can't be empty, or be part of a dollar quote's own tag.
@@ -60,14 +62,14 @@ The numbers are those of the rules in NOTES.md. The proofs are about what the re
 **Counts (4, 6)**
 - A change that's recognized as a deletion or an update runs unconfirmed only if it has a WHERE, and its count came back within the limit and was shown.
 - The number that's shown, and the one in the phrase, is the one that the console printed for that count, between its label and the closing `!`. If there's none, the question says that the rows couldn't be counted. That the count is the number of rows that will change is only tested.
-- In a transaction, a count comes straight after a SAVEPOINT, and is followed by a ROLLBACK TO and then a RELEASE, unless the session ends or the prompt shows that the transaction has gone. It's only used if the prompt is then as it was. In a failed transaction, nothing is typed to count.
+- In a transaction, a count comes straight after a SAVEPOINT, and is followed by a ROLLBACK TO and then a RELEASE, unless the session ends or the prompt shows that the transaction has gone. It's only used if the prompt is then as it was. In a failed transaction, no count or savepoint is typed. If the prompt shows a transaction after a count and showed none before it, a ROLLBACK is typed, and only then.
 - A change is only counted if the search for unknown and unsteady functions found none in those parts. That search, and its lists, are only tested.
 
 **Answers (5)**
 - A question begins only once no key has been read for 300 ms. Its warning is shown before an answer is read. The answer starts empty, and is made only of keys that came after the question began and weren't a marked paste. It's only tested that each key is read, and its time noted, as it arrives.
 
 **Transactions and connections (7, 9)**
-- A statement that comes up while the prompt shows a transaction is handed over only if the prompt still shows one. If it shows none afterwards, the statement counts as stopped, unless it begins with COMMIT, END, ROLLBACK or ABORT and has no TO or PREPARED.
+- A statement that comes up while the prompt shows a transaction is handed over only if the prompt still shows one. If it shows none afterwards, the statement counts as stopped, unless it begins with COMMIT, END, ROLLBACK or ABORT and has no TO or PREPARED, and the console is still connected, and no report of a lost connection was noticed. Noticing psql's report is only tested.
 - After a `\c` or `\connect`, the rest goes on only if the prompt shows another database, or that name was the command's one argument, and never after two on a line. If a paste goes on to its end, none of its statements was skipped, except a `\held` with no other command on its line. Finding the commands on a line is only tested.
 
 **Insertions (8)**
@@ -75,6 +77,6 @@ The numbers are those of the rules in NOTES.md. The proofs are about what the re
 - That list calls none of the listed built-in functions that return several rows by its bare name, unless it's trusted. It's only tested that none is missing from the listed ones, and that they're found as `pg_catalog.f(…)`, as `(a).f` or in a column's subscript.
 
 ## What's only tested
-Besides what's named above: asking nothing once a count has lost the transaction, holding the rest after a failed BEGIN or an AND CHAIN, that the console receives a line as it was handed over and the screen a message, the rest of what the messages say, reading prompts, and that nothing panics. If something does, the relay ends and types no more.
+Besides what's named above: asking nothing once a count has lost the transaction, holding the rest after a failed BEGIN or an AND CHAIN, that a change gets the variables' values from before its count, which commands take the keyboard, that the console receives a line as it was handed over and the screen a message, the rest of what the messages say, reading prompts, and that nothing panics. If something does, the relay ends and types no more.
 
-src/ has generated statements full of decoys, and whole sessions against a simulated console. In those, the connection is lost at each line of a transaction in turn, and phrases are typed ahead, pasted and split across the start of a question. The scripts in test/ use real terminals and a real psql, but their server is a stand-in that keeps its data in SQLite. One of them takes the functions that return several rows from Postgres's own catalog. Another compares the counts of deletions and updates that join other tables with the rows that then change. SQLite has no DELETE … USING, so there that's run as the join that Postgres defines it to be. No test runs against a real Postgres server.
+src/ has generated statements full of decoys, and whole sessions against a simulated console. In those, the connection is lost at each line of a transaction in turn, and phrases are typed ahead, pasted and split across the start of a question. The scripts in test/ use real terminals and a real psql, but their server is a stand-in that keeps its data in SQLite. One of them takes the functions that return several rows from Postgres's own catalog. Another compares the counts of deletions and updates that join other tables with the rows that then change. SQLite has no DELETE … USING, so there that's run as the join that Postgres defines it to be. No test runs against a real Postgres server, or through a real ssh.
