@@ -290,6 +290,8 @@ proof fn number_stays_the_same(before: [u8], whole: [u8]) {
 
   end = fraction_end(before)
   run_stays_the_same(before, whole, 0, :digit)
+
+  // A number looks past an e and its sign for a digit, so `before` can't end with those.
   half_an_exponent_opens_nothing(before[end..])
 }
 
