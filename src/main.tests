@@ -115,6 +115,23 @@ test "a large change waits for its exact phrase" with scenarios {
   })
 }
 
+test "a change doesn't run if many more rows came to match during its question" with scenarios {
+  in_scene(() => {
+    user = User.start()
+    Wire.meanwhile("update orders set total = 0 where id <= 33;")
+    _ = user.enter("delete from orders where total = 0;")
+    Wire.meanwhile("update orders set total = 0 where id <= 96;")
+    expect user.enter("delete 33") == ["COUNT FROM orders WHERE total = 0;"]
+    expect user.screen().ends_with("""
+      Type "delete 33" to run it, or "no": delete 33
+      Held: delete from orders where total = 0;
+      The count has grown from 33 to 96.
+      No transaction is open, so this can't be undone.
+      Type "delete 96 or more" to run it, or "no":
+      """)
+  })
+}
+
 table Sweeping | options: Str  | text: Str                                     | phrase: Str {
   no_where     | "--limit 999" | "delete from customers;"                      | "delete 200"
   truncation   | "--limit 999" | "truncate customers;"                         | "truncate 200"

@@ -6,9 +6,16 @@ import extra/tui
 import server/scenarios { HostProcess, start_command }
 import ./toy/session { Session }
 
-pub shared port Wire = Recording { add, take_all, drop_after, is_dropped }
+pub shared port Wire = Recording {
+  add,
+  take_all,
+  drop_after,
+  is_dropped,
+  meanwhile,
+  take_other_work,
+}
 
-pub type Recording { lines: List<Text> = [], lines_until_drop: Int? = none }
+pub type Recording { lines: List<Text> = [], lines_until_drop: Int? = none, other_work: Text = "" }
 
 pub fn Recording.new() -> Recording { Recording {} }
 fn Recording.add(edit self, line: Text) { @lines.push(line) }
@@ -23,6 +30,10 @@ fn Recording.is_dropped(edit self) -> Bool {
   @lines_until_drop = if left > 0 { left - 1 } else { none }
   left == 0
 }
+
+// Another session runs these statements, before the console reads its next line.
+fn Recording.meanwhile(edit self, statements: Text) { @other_work.add(statements) }
+fn Recording.take_other_work(edit self) -> Text { replace(edit @other_work, "") }
 
 // The toy console, with some of a real one's habits. It does a terminal's work on Ctrl-C and Ctrl-V
 // itself, since a simulated terminal doesn't.
@@ -53,6 +64,7 @@ pub fn fake_console(name: Str) -> u8 {
 }
 
 fn respond(edit session: Session, line: Str) -> Text {
+  for work in Wire.take_other_work().lines() { _ = session.enter(work) }
   if Wire.is_dropped() {
     _ = session.enter(`\c`)
     return "The connection to the server was lost. Attempting reset: Succeeded.\n"
