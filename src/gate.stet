@@ -170,6 +170,20 @@ fn clear_change(
     }
   }
 
+  // If one answer clears a change that was counted, a count has come back since that answer, and
+  // it's at most the limit above the one that was confirmed. Any second question was confirmed too.
+  claim if succeeds and result and confirm.calls.size == 1 {
+    every count_rows(_, _, _) returned count {
+      if count is some(rows) {
+        after confirm(_, _, _, _) returned true {
+          last count_rows returned some(fresh) and fresh <= rows + limit
+        }
+      }
+    }
+  }
+
+  claim if succeeds and result { confirm never returned false }
+
   // A question gives the count that came back, and has it in its phrase, or says that none did.
   claim before confirm(_, _, warning, phrase) {
     last count_rows returned count and match count {

@@ -132,6 +132,37 @@ test "a change doesn't run if many more rows came to match during its question" 
   })
 }
 
+test "a confirmed change runs at once only if its count has grown by no more than the limit"
+    with scenarios {
+  (verb, change) = each(
+    ("delete", "delete from customers where id > 0;"),
+    ("update", "update customers set name = 'x';"),
+    ("truncate", "truncate customers;"),
+  )
+
+  limit = each(0, 10)
+  growth = each(-200, -1, 0, limit, limit + 1, 50)
+  in_scene(() => {
+    user = User.start("--limit {limit} run psql")
+    _ = user.paste("{each("", "begin; ")}{change} select 1;")
+    rows = 200 + growth
+    Wire.meanwhile("delete from customers where id > {rows};")
+    Wire.meanwhile("insert into customers (id) values (1);".repeat(max(growth, 0)))
+    var seen = user.enter("{verb} 200")
+    expect seen.count(line => line.starts_with("COUNT")) == 1
+    expect user.screen().contains("The count is now {rows}.") == (growth != 0 and growth <= limit)
+    if growth > limit {
+      expect not seen.has(change)
+      expect user.screen().contains("The count has grown from 200 to {rows}.")
+      expect user.enter("{verb} {rows}").is_empty()
+      seen = user.enter("{verb} {rows} or more")
+      expect seen.size == 2
+    }
+
+    expect seen.last_items(2) == [change, "select 1;"]
+  })
+}
+
 table Sweeping | options: Str  | text: Str                                     | phrase: Str {
   no_where     | "--limit 999" | "delete from customers;"                      | "delete 200"
   truncation   | "--limit 999" | "truncate customers;"                         | "truncate 200"
