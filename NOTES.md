@@ -7,7 +7,6 @@
 - **Is a transaction "lost" if the connection drops at its BEGIN?** The ticket's rule needs a prompt that showed one, but the harm is the same. So after a BEGIN or START TRANSACTION that the prompt doesn't confirm, we say `The transaction didn't begin.` and hold the rest.
 - **Can a paste that the terminal doesn't mark answer a question?** Rule 5 says that it mustn't, but its keys look like typing. We set aside all that comes until the keys pause for 300 ms, and take what comes after that as typed. The same pause limits rules 3, 7 and 9. The alternative is a random word in each phrase, and holding all input after a stop until the user releases it.
 - **May we replace the user's prompt?** We do, since rules 6, 7 and 9 depend on it. That loses any host name or "PROD" mark in it. The alternative is an option for a label of our own.
-- **Should a change be counted again once it's confirmed?** It isn't, so `delete 20` deletes 520 rows if 500 more arrive during the question. A second count would double the cost, and might never agree on a busy table.
 - **Do cascades and triggers belong to "how many rows are at stake"?** We count only the named table, so deleting one row can empty another table unasked. The alternative is to look in the catalog, and ask whenever a table has either. The catalog could also show the functions behind views, operators and `a.f`.
 - **Should we allow for `standard_conforming_strings` being off?** We don't, and then `select 'a\', '; delete from orders; --';` deletes unasked. We could check the setting on each connection, and refuse to go on. Asking about each string with a `\'` would let what's quoted affect the decision.
 - **Should the slice in `a[1:2]` need confirmation?** It doesn't, though psql would put in the text of a variable named 2, which could be any statement. The alternative is to ask about every such slice, and count no change that has one.
@@ -24,6 +23,7 @@
 7. What I pasted inside a transaction never carries on by itself once that transaction has been lost.
 8. An INSERT runs unasked only if it adds no more rows than the limit, trusted functions aside.
 9. What I pasted after a `\c` never carries on by itself on a connection that I tried to leave.
+10. A change whose count I confirmed runs only if a fresh count is at most the limit above it, or I've confirmed it again.
 
 ## Other rules
 - A COMMIT or ROLLBACK with AND CHAIN or PREPARED isn't meant to leave me with no transaction, so if it does, that counts as a loss. So does a `\c` or a PREPARE TRANSACTION that ends one, and a console that's left with no connection.

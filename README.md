@@ -28,6 +28,8 @@ Holding what came after it: 1 statement. To review that, type \held
 | Anything else, a call of an unknown function, or a change that couldn't be counted | You type `run in` and the database's name |
 | `\e`, `\prompt`, COPY FROM STDIN, turning on the pager, or a control character | It's refused, since the console would take keys that nobody has checked |
 
+Once you've typed a counted change's phrase, it's counted again. If the count has shrunk, or has grown by no more than the limit, the change runs, after `The count is now 43.` if it differs. If it has grown by more, you're asked for a phrase such as `delete 96 or more`, which runs it with no third count. A second count that fails is treated as a first one is.
+
 Options go before `run` or `practice`. `--limit ROWS` is the most rows that may change unasked (10), and each `--trust FUNCTION` names a function of yours that changes nothing. In an INSERT, a trusted function is taken to give one row, however many it really gives.
 
 `\held` puts held text back on your line, to edit, send or drop. Ctrl-C refuses or cancels a statement and holds the rest. Ctrl-D quits, and Ctrl-\ quits even if the console is stuck.
@@ -35,7 +37,7 @@ Options go before `run` or `practice`. `--limit ROWS` is the most rows that may 
 If a transaction disappears from the prompt with no COMMIT, END, ROLLBACK or ABORT, as when psql reconnects, you're told `The transaction is no longer open.` The rest of the paste is held, with anything typed ahead, and a change that was being counted isn't run. The rest is also held after a BEGIN that fails, or if the connection is lost at the COMMIT or ROLLBACK.
 
 ## What it can't see
-- The count is of the named table, at that moment. It leaves out cascades, triggers and what other sessions do while you think. It doesn't know that a view or an operator may call a function, or that `a.f` or `(a).f` may call one of yours.
+- The count is of the named table, at that moment. It leaves out cascades, triggers and what other sessions do after the last count. It doesn't know that a view or an operator may call a function, or that `a.f` or `(a).f` may call one of yours.
 - It replaces your prompt with psql's usual one, `%/%R%x%# `, and relies on that, so don't set PROMPT1 in the session. Nothing is typed until it has seen a prompt that ends like that one, with or without the `%x`. If yours has another form, use `psql -X`.
 - A connection that's lost at the COMMIT itself looks like a commit at the prompt. It's only noticed if psql says so in English, or can't reconnect. Either way, check whether the commit took effect.
 - The prompt shows the database's name, but not the server or the user. So after a `\c` or `\connect` that leaves the name as it was, the rest goes on only if that name was the command's one argument. After `\c shop ann` in shop it's held, even if the switch worked.
@@ -59,9 +61,10 @@ The numbers are those of the rules in NOTES.md. The proofs are about what the re
 - Statements are made of just those tokens, in order, and end only at a semicolon or a backslash command that's among them, or at `help`, `quit` or `exit`.
 - Both rest on the account of psql's reading in src/outline.stet, which the lexer is proved to follow. It's only tested that psql agrees with it, that a text reads the same a line at a time, and which semicolons are inside parentheses or a routine's body. Quotes in a backslash command's arguments aren't covered.
 
-**Counts (4, 6)**
+**Counts (4, 6, 10)**
 - A change that's recognized as a deletion or an update runs unconfirmed only if it has a WHERE, and its count came back within the limit and was shown.
-- The number that's shown, and the one in the phrase, is the one that the console printed for that count, between its label and the closing `!`. If there's none, the question says that the rows couldn't be counted. That the count is the number of rows that will change is only tested.
+- If one answer clears a change that was counted, a second count came back after that answer, and was at most the limit above the first. If there's a second question, it has to be confirmed too. A change is only counted again once it has been confirmed, and never a third time.
+- The number that's first shown, the one that a count is said to have grown to, and the one in each phrase, is the one that the console printed for that count, between its label and the closing `!`. If there's none, the question says that the rows couldn't be counted. That the count is the number of rows that will change is only tested.
 - In a transaction, a count comes straight after a SAVEPOINT, and is followed by a ROLLBACK TO and then a RELEASE, unless the session ends or the prompt shows that the transaction has gone. It's only used if the prompt is then as it was. In a failed transaction, no count or savepoint is typed. If the prompt shows a transaction after a count and showed none before it, a ROLLBACK is typed, and only then.
 - A change is only counted if the search for unknown and unsteady functions found none in those parts. That search, and its lists, are only tested.
 

@@ -14,6 +14,7 @@ import ./tokens { Kind }
 import ./verdicts
 
 const loss_warning = "The transaction is no longer open."
+const uncounted_warning = "Its rows couldn't be counted."
 
 pub data Policy {
   limit: Size,          // the most rows that may change without confirmation
@@ -187,22 +188,24 @@ fn clear_change(
   // A question gives the count that came back, and has it in its phrase, or says that none did.
   claim before confirm(_, _, warning, phrase) {
     last count_rows returned count and match count {
-      some(rows) =>
+      some(rows) => if count_rows.calls.size == 1 {
         states_rows(warning, rows) and phrase == change.verb.name + " " + signed_decimal(rows)
+      } else {
+        states_growth(warning, rows)
+          and phrase == change.verb.name + " " + signed_decimal(rows) + " or more"
+      }
       none => warning == "Its rows couldn't be counted."
     }
   }
 
-  before = station.prompt.transaction
+  // It's only counted again once it has been confirmed, and never a third time.
+  claim before count_rows(_, _, _) { count_rows never called or confirm returned true }
+  claim count_rows.calls.size <= 2
 
-  // A count sets psql's ROW_COUNT and the like, which the change may be about to use.
-  has_variable = syntax.has_quoted_variable(statement.kinds())
-  if has_variable { station.save_outcome() }
-  answer = count_rows(edit station, statement, change)
-  if has_variable { station.restore_outcome() }
+  before = station.prompt.transaction
+  answer = count_keeping_outcome(edit station, statement, change)
   if has_lost(station, before) { return false }
-  rows =
-    answer else return confirm_blindly(edit station, statement, "Its rows couldn't be counted.")
+  rows = answer else return confirm_blindly(edit station, statement, uncounted_warning)
 
   reach = describe_reach(statement, change, rows, station.prompt.database)
   concern = concern_about(change, rows, unknown_function, limit) else {
@@ -211,6 +214,41 @@ fn clear_change(
   }
 
   confirm(edit station, statement, "{reach}\n{concern}", "{change.verb.name} {rows}")
+    and recount(edit station, statement, change, rows, limit)
+}
+
+// Other sessions may have been at work during the question. Returns whether the change may still
+// run.
+fn recount(
+  edit station: Station,
+  statement: Statement,
+  change: Change,
+  confirmed: Int,
+  limit: Size,
+) -> Bool {
+  before = station.prompt.transaction
+  answer = count_keeping_outcome(edit station, statement, change)
+  if has_lost(station, before) { return false }
+  rows = answer else return confirm_blindly(edit station, statement, uncounted_warning)
+  if rows - confirmed > limit {
+    warning = describe_growth(confirmed, rows)
+    return confirm(edit station, statement, warning, "{change.verb.name} {rows} or more")
+  }
+
+  if rows != confirmed { station.say("The count is now {rows.with_commas()}.", :note) }
+  true
+}
+
+fn describe_growth(confirmed: Int, rows: Int) -> Text {
+  claim states_growth(result, rows)
+
+  "The count has grown from {confirmed.with_commas()} to {rows.with_commas()}."
+}
+
+spec fn states_growth(message: [u8], rows: Int) -> Bool {
+  opaque
+
+  message.ends_with(" to " + decimal_with_commas(rows) + ".")
 }
 
 fn describe_reach(statement: Statement, change: Change, rows: Int, database: Str) -> Text {
@@ -234,6 +272,15 @@ fn concern_about(change: Change, rows: Int, unknown_function: Text?, limit: Size
 }
 
 fn row_count(rows: Int) -> Text { rows.with_noun("row", "rows") }
+
+// A count sets psql's ROW_COUNT and the like, which the change may be about to use.
+fn count_keeping_outcome(edit station: Station, statement: Statement, change: Change) -> Int? {
+  has_variable = syntax.has_quoted_variable(statement.kinds())
+  if has_variable { station.save_outcome() }
+  rows = count_rows(edit station, statement, change)
+  if has_variable { station.restore_outcome() }
+  rows
+}
 
 // Asks the console how many rows a change would reach. If it gives no number, shows what it said.
 fn count_rows(edit station: Station, statement: Statement, change: Change) -> Int? {

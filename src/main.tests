@@ -111,7 +111,7 @@ test "a large change waits for its exact phrase" with scenarios {
       expect user.enter(wrong).is_empty()
     }
 
-    expect user.enter("update 11") == [update]
+    expect user.enter("update 11") == ["COUNT FROM orders WHERE id <= 11;", update]
   })
 }
 
@@ -182,8 +182,9 @@ test "a sweeping change runs if it's confirmed, and never if it's refused" with 
       expect user.press(refusal).is_empty() and user.screen().ends_with("Not run.\nshop=#")
     }
 
-    _ = user.enter(sweeping.text)
-    expect user.enter(sweeping.phrase) == [sweeping.text]
+    counts = user.enter(sweeping.text)
+    recounts: List<Text> = if sweeping is :uncounted { [] } else { counts }
+    expect user.enter(sweeping.phrase) == recounts + [sweeping.text]
   })
 }
 
@@ -231,7 +232,9 @@ fn User.expect_unanswered(self, statement: Str, phrase: Str) {
   _ = tasks.sleep(3m)
   expect not Wire.take_all().has(statement)
   expect @screen().ends_with("Type \"{phrase}\" to run it, or \"no\":")
-  expect @enter(phrase).first() == statement
+  seen = @enter(phrase)
+  _ = tasks.sleep(1m)  // The second count may be slow.
+  expect (seen + Wire.take_all()).first_where(line => not line.starts_with("COUNT")) == statement
 }
 
 type GapMs = Int where 0 <= it <= 280
@@ -329,6 +332,18 @@ test "Ctrl-C during a count refuses the change, and keeps the transaction" with 
     expect user.press("\u{3}")
       == ["^C", "ROLLBACK TO SAVEPOINT second_thoughts;", "RELEASE SAVEPOINT second_thoughts;"]
     expect user.screen().contains("Not run.") and user.screen().ends_with("shop=*#")
+  })
+}
+
+test "Ctrl-C during the second count refuses the change, and holds the rest" with scenarios {
+  in_scene(() => {
+    user = User.start()
+    _ = user.enter("delete from orders where status <> 'slow'; select 1;")
+    _ = tasks.sleep(1m)
+    _ = Wire.take_all()
+    expect user.enter("delete 1200") == ["COUNT FROM orders WHERE status <> 'slow';"]
+    expect user.press("\u{3}") == ["^C"]
+    expect user.screen().contains("Not run.\nHolding what came after it: 1 statement.")
   })
 }
 
@@ -478,6 +493,7 @@ test "a paste runs in order as far as the first refusal" (steps: Steps, is_marke
         expect seen == expected
         seen += user.enter(if approves { step.phrase } else { "no" })
         if not approves { break }
+        if step.count != "" { expected.push(step.count) }
       }
 
       for line in step.text.lines() { expected.push(line) }

@@ -40,7 +40,7 @@ user.see("A transaction is open", 'Type "delete 101"')
 server.take_queries()
 server.drop()
 user.answer("delete 101\n")
-user.see("Attempting reset: Succeeded.", LOST, "Holding what came after it: 2 statements.", "shop=>")
+user.see(LOST, "Not run.", "Holding what came after it: 2 statements.", "shop=>")
 user.press("\\held\n")
 user.see("Edit this", "delete from orders where id = 400;", "rollback;")
 user.press("\x03")
@@ -55,7 +55,7 @@ for earlier, first in [
 ]:
     server, user = start_with_dropped_transaction(earlier)
     user.paste(f"{first} insert into log values (1); rollback;")
-    user.see(LOST, "Holding what came after it: 2 statements.", "shop=>")
+    user.see("Attempting reset: Succeeded.", LOST, "Holding what came after it: 2 statements.", "shop=>")
     assert finish(server, user) == [] and server.value("select count(*) from log") == 0
 
 # It drops before a count.

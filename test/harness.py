@@ -4,6 +4,12 @@ import fcntl, os, pty, re, select, shutil, socket, sqlite3, struct, sys, termios
 
 ESCAPES = re.compile(rb"\x1b\[[0-?]*[ -/]*[@-~]|\r")
 
+SHOP = """
+create table orders as with recursive n(id) as (select 1 union all select id + 1 from n where id < 600)
+  select id, 'new' as note from n;
+create table log as select 1 as n, '' as note from orders limit 20;
+"""
+
 
 class User:
     def __init__(self, *arguments, **variables):
