@@ -23,6 +23,13 @@ test "with no terminal, no console is started" with scenarios {
   })
 }
 
+test "psql isn't started with a script to run" with scenarios {
+  in_scene(() => {
+    user = User.start("run psql -f fix.sql")
+    expect user.process.exit_code() == 2
+  })
+}
+
 test "a statement is passed on whole, and the prompts are followed" with scenarios {
   in_scene(() => {
     user = User.start("run {each("psql", "ssh")} --any option")
