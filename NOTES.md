@@ -10,7 +10,6 @@
 - **Do cascades and triggers belong to "how many rows are at stake"?** We count only the named table, so deleting one row can empty another table unasked. The alternative is to look in the catalog, and ask whenever a table has either. The catalog could also show the functions behind views, operators and `a.f`.
 - **Should we allow for `standard_conforming_strings` being off?** We don't, and then `select 'a\', '; delete from orders; --';` deletes unasked. We could check the setting on each connection, and refuse to go on. Asking about each string with a `\'` would let what's quoted affect the decision.
 - **Should the slice in `a[1:2]` need confirmation?** It doesn't, though psql would put in the text of a variable named 2, which could be any statement. The alternative is to ask about every such slice, and count no change that has one.
-- **Should `-c` and `-f` be refused?** The console's command is the user's own, so `run psql -c 'delete …'` runs unchecked. We could refuse them for a plain psql, but couldn't see them behind ssh or a script.
 - **What about text that isn't UTF-8?** Its bytes are dropped, or in a marked paste replaced by U+FFFD, and the statement runs as it then appears. The alternative is to refuse that line.
 
 ## Rules that must always hold
@@ -41,4 +40,4 @@
 - `\held` gives back the newest held text first, and holds whatever was pasted or typed ahead after it. With another command on its line, it's unrecognized. Held text and the history last only for the session.
 - Comments between statements aren't passed on. Those inside one are.
 - At the start we turn psql's pager off and set its PROMPT1 and PROMPT2. Its tab completion isn't available.
-- The exit code is the console's, 131 after Ctrl-\, 1 if the console didn't start, and 2 if there's no terminal.
+- The exit code is the console's, 131 after Ctrl-\, 1 if the console didn't start, and 2 if there's no terminal or psql has a `-c` or a `-f`. Those are refused even after an option that would have ended psql first, such as `--help` or one that we don't know.

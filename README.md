@@ -45,7 +45,7 @@ If a transaction disappears from the prompt with no COMMIT, END, ROLLBACK or ABO
 - `:2` in brackets, as in `a[1:2]`, is taken for a slice, even if psql has a variable named 2.
 - It takes `standard_conforming_strings` to be on, as it is by default. If it's off, a `\'` can hide a statement, which then runs unchecked.
 - It takes your terminal's text to be UTF-8. Other bytes are dropped or replaced, even inside a string.
-- What psql runs by itself, from `-c`, `-f` or `.psqlrc`, isn't checked.
+- What psql runs by itself isn't checked. So a console whose file name is `psql` isn't started if it has a `-c` or a `-f`, however that's spelled. Those options can't be seen behind ssh or a script, and nor can what's in `.psqlrc`.
 
 ## What's proved
 The numbers are those of the rules in NOTES.md. The proofs are about what the relay decides, says and hands over. They take the prompt as it was read, and say nothing of what psql or the server then does. Most would also hold of a relay that held everything, so it's the tests that show that good statements get through.
@@ -82,4 +82,4 @@ The numbers are those of the rules in NOTES.md. The proofs are about what the re
 ## What's only tested
 Besides what's named above: asking nothing once a count has lost the transaction, holding the rest after a failed BEGIN or an AND CHAIN, that a change gets the variables' values from before its count, which commands take the keyboard, that the console receives a line as it was handed over and the screen a message, the rest of what the messages say, reading prompts, and that nothing panics. If something does, the relay ends and types no more.
 
-src/ has generated statements full of decoys, and whole sessions against a simulated console. In those, the connection is lost at each line of a transaction in turn, and phrases are typed ahead, pasted and split across the start of a question. The scripts in test/ use real terminals and a real psql, but their server is a stand-in that keeps its data in SQLite. One of them takes the functions that return several rows from Postgres's own catalog. Another compares the counts of deletions and updates that join other tables with the rows that then change. SQLite has no DELETE … USING, so there that's run as the join that Postgres defines it to be. No test runs against a real Postgres server, or through a real ssh.
+src/ has generated statements full of decoys, and whole sessions against a simulated console. In those, the connection is lost at each line of a transaction in turn, and phrases are typed ahead, pasted and split across the start of a question. The scripts in test/ use real terminals and a real psql, but their server is a stand-in that keeps its data in SQLite. One of them takes the functions that return several rows from Postgres's own catalog. Another compares the counts of deletions and updates that join other tables with the rows that then change. SQLite has no DELETE … USING, so there that's run as the join that Postgres defines it to be. A third compares the command lines that are refused with those on which psql runs a script. No test runs against a real Postgres server, or through a real ssh.

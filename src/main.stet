@@ -2,6 +2,7 @@ import cli
 import exec
 import io
 import terminal { Screen }
+import ./arguments { runs_script }
 import ./gate { Policy }
 import ./keyboard
 import ./pty { Pty }
@@ -56,6 +57,10 @@ fn main() -> u8 {
   options = cli.read<Options>("second-thoughts") catch e { return cli.report(e) }
   policy = Policy { limit: options.limit, trusted: options.trust.map(name => name.lower_ascii()) }
   match options.mode {
+    :run(console, arguments) if runs_script(console.text(), arguments.texts()) => io.report(
+      2,
+      "second-thoughts: psql would run that unchecked. Paste it at the prompt instead.",
+    )
     :run(console, arguments) =>
       guard(exec.any_program(console.setting(), arguments.texts()), policy)
     :practice => guard("/proc/self/exe toy", policy)

@@ -1,5 +1,5 @@
 import tasks
-import server/scenarios { run_command }
+import server/scenarios { run_command, start_command }
 import ./rig { Recording, User, Wire, fake_console }
 
 with Wire = Recording.new()
@@ -24,9 +24,31 @@ test "with no terminal, no console is started" with scenarios {
 }
 
 test "psql isn't started with a script to run" with scenarios {
+  arguments = each(
+    "-f fix.sql",
+    "shop -c 'select 1'",
+    "-Xf fix.sql",
+    "-ffix.sql",
+    "--file=fix.sql",
+    "--comm 'select 1'",
+  )
   in_scene(() => {
-    user = User.start("run psql -f fix.sql")
-    expect user.process.exit_code() == 2
+    process = start_command("run {each("psql", "bin/psql")} {arguments}", has_terminal: true)
+    expect process.wait_for_exit(5s) == 2 and Wire.take_all().is_empty()
+  })
+}
+
+test "a console starts if it only seems to have a script, or isn't psql" with scenarios {
+  command = each(
+    "psql -Ufred shop",
+    "psql -dconfig",
+    "psql --csv shop",
+    "psql -F -c shop",
+    "ssh -c aes128-ctr db psql",
+    "my-psql -f",
+  )
+  in_scene(() => {
+    expect User.start("run {command}").enter("select 1;") == ["select 1;"]
   })
 }
 

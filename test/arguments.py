@@ -2,7 +2,7 @@
 """Gives a real psql each of its options in many spellings, and checks that the relay refuses the
 command lines on which it runs a script, and none on which it reads its input."""
 
-import os, re, shutil, subprocess
+import os, pathlib, re, shutil, subprocess, tempfile
 from concurrent.futures import ThreadPoolExecutor
 from harness import Server
 
@@ -10,12 +10,10 @@ REFUSAL = "second-thoughts: psql would run that unchecked. Paste it at the promp
 SCRIPT = "\\echo ran"  # It's a command, and also the name of a file that has that command.
 
 connection = Server("").psql[1:]
-with open(SCRIPT, "w") as file:
-    file.write(SCRIPT)
 
 
-def run(*command):
-    return subprocess.run(command, input="\\echo read\n", capture_output=True, text=True, start_new_session=True, timeout=90)
+def run(*command, cwd=None):
+    return subprocess.run(command, cwd=cwd, input="\\echo read\n", capture_output=True, text=True, start_new_session=True, timeout=90)
 
 
 def is_refused(*command):
@@ -27,7 +25,9 @@ def is_refused(*command):
 
 def check(arguments):
     command = ["psql", *connection, *arguments, *connection]
-    printed = run(*command).stdout.splitlines()
+    with tempfile.TemporaryDirectory(dir=".") as folder:  # -o would overwrite a file that was shared.
+        pathlib.Path(folder, SCRIPT).write_text(SCRIPT)
+        printed = run(*command, cwd=folder).stdout.splitlines()
     for outcome in ["ran", "read"]:
         if outcome in printed:
             assert is_refused(*command) == (outcome == "ran"), (arguments, outcome)

@@ -134,7 +134,7 @@ class Server:
 
     def answer(self, query, status):
         self.queries.append(query)
-        verb = query.split()[0].rstrip(";").upper()
+        verb = (query or ";").split()[0].rstrip(";").upper()
         try:
             if status == b"E" and verb != "ROLLBACK":
                 raise sqlite3.Error("current transaction is aborted")
