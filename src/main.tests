@@ -337,6 +337,25 @@ test "what can't be typed safely is never typed" with scenarios {
   })
 }
 
+fn in_latin_1(text: Str) -> List<u8> { text.bytes.replace("é", [0xe9]) }
+
+test "a statement in Latin-1 is refused, and the same in UTF-8 runs" with scenarios {
+  update = "update orders set status = 'José' where id = 3;"
+  deletion = "delete from orders where status = 'café';"
+  (open, close) = each(("", ""), ("\u{1b}[200~", "\u{1b}[201~"))
+  keys = "{open}select 1; {update} {deletion}{close}\r"
+  refusal = "This has text that isn't UTF-8.\nNot run.\n"
+  in_scene(() => {
+    user = User.start()
+    expect user.press(in_latin_1(keys)) == ["select 1;"]
+    expect user.screen().contains("{refusal}Holding what came after it: 1 statement.")
+    expect user.enter("\\held").is_empty() and user.enter("").is_empty()
+    expect user.screen().ends_with("'caf\u{fffd}';\n{refusal}shop=#")
+    expect user.press(keys).filter(line => not line.starts_with("COUNT"))
+      == ["select 1;", update, deletion]
+  })
+}
+
 test "a count that fails leaves the transaction as it was" with scenarios {
   in_scene(() => {
     user = User.start()

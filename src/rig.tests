@@ -101,8 +101,8 @@ pub fn User.start(arguments: Str = "run psql") -> User {
 }
 
 // Presses the keys, waits a while, and returns the lines that have reached the console.
-pub fn User.press(self, keys: Str) -> List<Text> {
-  @process.type_text(keys)
+pub fn User.press(self, keys: [u8]) -> List<Text> {
+  @process.type_bytes(keys)
   _ = tasks.sleep(10s)
   Wire.take_all().map(line => abbreviate(line))
 }
