@@ -106,6 +106,10 @@ fn clear(edit station: Station, statement: Statement, policy: Policy) -> Bool {
     keystrokes.can_type(statement.text) and verdicts.judge never returned :needs_keyboard
   }
 
+  // Nor can one clear what has the mark that's left by bytes that weren't UTF-8.
+  claim if succeeds and result { not statement.text.contains("\u{fffd}") }
+  claim before count_rows(_, _, _) { not statement.text.contains("\u{fffd}") }
+
   // A deletion or an update is never cleared without an attempt to count it.
   claim if succeeds and result {
     after verdicts.judge(_, _) returned :change(found, call) {

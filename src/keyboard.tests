@@ -19,3 +19,22 @@ test "urgent keys are reported at once, unless they're in a paste" {
   expect keyboard.receive("a\r\u{3}\u{1a}\u{1c}") == [:interrupt, :suspend, :quit]
   expect keyboard.receive("\u{1b}[200~\u{3}\u{1a}\u{1c}\u{1b}[201~").is_empty()
 }
+
+type HighByte = u8 where it >= 0x80
+
+test "bytes that aren't UTF-8 leave a mark in their line, however they arrive" (
+  bytes: List<HighByte>,
+) {
+  (open, close) = each(("", ""), ("\u{1b}", ""), ("\u{1b}[200~", "\u{1b}[201~"))
+  typed = concat(["'a", open, bytes.map(byte => u8(byte)), "b", close, "';\r"])
+  if typed.utf8() is not none { return }
+
+  var keyboard = Keyboard.new()
+  is_slow = each(false, true)
+  cut = each(2 + open.size + 1..=typed.size)
+  _ = keyboard.receive(typed[..cut])
+  if is_slow { _ = keyboard.flush() }
+  _ = keyboard.receive(typed[cut..])
+  line = keyboard.take_text()
+  expect line.starts_with("'a") and line.contains("\u{fffd}") and line.ends_with("b';\n")
+}

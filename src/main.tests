@@ -356,6 +356,24 @@ test "a statement in Latin-1 is refused, and the same in UTF-8 runs" with scenar
   })
 }
 
+test "a byte that isn't UTF-8 stays with the text that was typed ahead" with scenarios {
+  in_scene(() => {
+    user = User.start()
+    _ = user.press(in_latin_1("drop table orders;\rselect 'café"))
+    _ = user.press("\u{3}")
+    expect user.enter("\\held").is_empty() and user.screen().ends_with("shop=# select 'caf\u{fffd}")
+  })
+}
+
+test "a password that isn't UTF-8 isn't typed" with scenarios {
+  in_scene(() => {
+    user = User.start()
+    _ = user.enter("\\c staging ann")
+    expect user.press(in_latin_1("thé\r")) == ["password \u{3}"]
+    expect user.screen().contains("This has text that isn't UTF-8.")
+  })
+}
+
 test "a count that fails leaves the transaction as it was" with scenarios {
   in_scene(() => {
     user = User.start()
