@@ -129,6 +129,11 @@ fn clear(edit station: Station, statement: Statement, policy: Policy) -> Bool {
     kinds == statement.kinds() and trusted == policy.trusted
   }
 
+  if keyboard.is_garbled(statement.text) {
+    station.say(keyboard.encoding_warning, :warning)
+    return false
+  }
+
   if not keystrokes.can_type(statement.text) {
     station.say("This has a control character, which the console would take as a key.", :warning)
     return false

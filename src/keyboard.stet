@@ -4,6 +4,13 @@
 import system
 import extra/tui { Editor, Event, InputParser }
 
+// What stands for bytes that aren't UTF-8. The parser puts the same in a paste.
+const replacement = '\u{fffd}'
+
+pub const encoding_warning = "This has text that isn't UTF-8."
+
+pub fn is_garbled(text: Str) -> Bool { text.contains("{replacement}") }
+
 // Keys that act at once, whatever else is waiting.
 pub type Urgent = interrupt | suspend | quit
 
@@ -51,6 +58,7 @@ fn Keyboard.parse(edit self) -> List<Urgent> {
     match event {
       :key(:char('z'), :ctrl) => urgent.push(:suspend)
       :key(:char('\\'), :ctrl) => urgent.push(:quit)
+      :unknown(bytes) if bytes.utf8() is none => @add_new(:key(:char(replacement), :plain))
       _ if is_repeat => {}
       _ if is_line_feed => @add_new(:key(:enter, :plain))
       else => {

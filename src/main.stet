@@ -61,8 +61,11 @@ fn main() -> u8 {
       2,
       "second-thoughts: psql would run that unchecked. Paste it at the prompt instead.",
     )
-    :run(console, arguments) =>
-      guard(exec.any_program(console.setting(), arguments.texts()), policy)
+    :run(console, arguments) => {
+      // `texts` would replace any bytes that aren't UTF-8.
+      words = arguments.settings().map(argument => copy argument[..])
+      guard(exec.any_program(console.setting(), words), policy)
+    }
     :practice => guard("/proc/self/exe toy", policy)
     :toy => repl.run()
   }

@@ -141,7 +141,9 @@ fn Station.await_end_of_paste(edit self) {
   loop {
     silence = Clock.monotonic() - @last_key
     _ = @exchange(max(paste_pause - silence, 1ms))
-    if Clock.monotonic() - @last_key >= paste_pause { return }
+
+    // Bytes that may yet become a character belong with the keys before them.
+    if Clock.monotonic() - @last_key >= paste_pause and @keyboard.patience() is none { return }
   }
 }
 
@@ -288,7 +290,9 @@ fn Station.relay_secret(edit self, request: Text) -> Bool {
 
   // If the console has moved on meanwhile, it could take the answer as a statement.
   if @pty.possible_prompt() != request { return false }
-  if answer is some(secret) and keystrokes.can_type(secret) and not secret.has('\n') {
+  if answer is some(secret) and keyboard.is_garbled(secret) {
+    @say(keyboard.encoding_warning, :warning)
+  } else if answer is some(secret) and keystrokes.can_type(secret) and not secret.has('\n') {
     @type_line(secret)
     return true
   }
