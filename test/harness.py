@@ -78,6 +78,7 @@ class Server:
             sys.exit(0)
         self.queries, self.password, self.canceled = [], password, threading.Event()
         self.session, self.is_down = None, False
+        self.role_strings = self.strings = "on"  # standard_conforming_strings, for the role and the session
         self.rewrites = {}  # What to run in place of a query that SQLite doesn't have.
         self.data = sqlite3.connect(":memory:", isolation_level=None, check_same_thread=False)
         self.data.create_function("pg_sleep", 1, self.sleep)
@@ -123,14 +124,26 @@ class Server:
                 connection.sendall(message(b"R", struct.pack("!I", 3)))
                 if stream.read(1) != b"p" or read_body() != self.password.encode() + b"\0":
                     return
-            settings = [b"server_version\x0015.0\0", b"standard_conforming_strings\0on\0", b"client_encoding\0UTF8\0"]
+            settings = [b"server_version\x0015.0\0", b"client_encoding\0UTF8\0"]
             reply = message(b"R", bytes(4)) + b"".join(message(b"S", setting) for setting in settings)
             self.session = connection, threading.current_thread()
-            connection.sendall(reply + message(b"K", bytes(8)) + message(b"Z", b"I"))
+            self.strings = self.role_strings
+            connection.sendall(reply + self.report_strings() + message(b"K", bytes(8)) + message(b"Z", b"I"))
             status = b"I"
             while stream.read(1) == b"Q":
                 reply, status = self.answer(read_body()[:-1].decode(), status)
-                connection.sendall(reply + message(b"Z", status))
+                connection.sendall(reply + self.report_strings() + message(b"Z", status))
+
+    def report_strings(self):
+        return message(b"S", f"standard_conforming_strings\0{self.strings}\0".encode())
+
+    def for_sqlite(self, query):
+        if query.startswith("SHOW standard_conforming_strings"):
+            return f"select '{self.strings}' as standard_conforming_strings"
+        if found := re.fullmatch(r"set standard_conforming_strings = (on|off);|reset all;", query):
+            self.strings = found[1] or self.role_strings
+            return ""
+        return self.rewrites.get(query, query)
 
     def answer(self, query, status):
         self.queries.append(query)
@@ -139,7 +152,7 @@ class Server:
             if status == b"E" and verb != "ROLLBACK":
                 raise sqlite3.Error("current transaction is aborted")
             before = self.data.total_changes
-            cursor = self.data.execute(self.rewrites.get(query, query))
+            cursor = self.data.execute(self.for_sqlite(query))
             rows = cursor.fetchall()
         except (sqlite3.Error, sqlite3.Warning) as error:
             return message(b"E", f"SERROR\0M{error}\0\0".encode()), b"I" if status == b"I" else b"E"
