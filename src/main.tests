@@ -1,6 +1,7 @@
 import tasks
 import server/scenarios { run_command, start_command }
 import ./rig { Recording, User, Wire, fake_console }
+import ./samples { Decoy, as_string, decoy_text }
 
 with Wire = Recording.new()
 
@@ -371,6 +372,53 @@ test "a password that isn't UTF-8 isn't typed" with scenarios {
     _ = user.enter("\\c staging ann")
     expect user.press(in_latin_1("thé\r")) == ["password \u{3}"]
     expect user.screen().contains("This has text that isn't UTF-8.")
+  })
+}
+
+// A statement for each way through the gate, with a place for a string.
+table Carrier     | text: Str {
+  query           | "select ?;"
+  sent_by_command | "select ? \\g"
+  insertion       | "insert into orders (status) values (?);"
+  small           | "update orders set status = ? where id = 1;"
+  large           | "delete from orders where status <> ?;"
+  uncounted       | "delete from orders where nope = ?;"
+  unrecognized    | "comment on table orders is ?;"
+}
+
+const backslash_refusal = "Write it as E'…'.\nNot run.\nHolding what came after it: 1 statement."
+
+type Decoys = List<Decoy> where it.size <= 4
+
+test "no plain string with a backslash is typed while the server would take that as an escape" (
+  carrier: Carrier,
+  front: Decoys,
+  back: Decoys,
+) with scenarios {
+  string = as_string("{decoy_text(front)}\\{decoy_text(back)}", :plain)
+  in_scene(() => {
+    user = User.start()
+    Wire.take_backslashes_as_escapes()
+    seen = user.paste("{carrier.text.replace("?", string)}\nselect 1;")
+    expect seen.all(line => line.starts_with("SHOW")) and user.screen().contains(backslash_refusal)
+  })
+}
+
+test "nor is one typed if the server changes its mind during a question or a count" with scenarios {
+  (text, phrase) = each(
+    (Carrier.large.text, "delete 1200\r"),
+    (Carrier.uncounted.text, "run in shop\r"),
+    (Carrier.unrecognized.text, "run in shop\r"),
+    ("delete from orders where status in ('slow', ?);", ""),
+  )
+
+  in_scene(() => {
+    user = User.start()
+    _ = user.paste("{text.replace("?", `'a\b'`)} select 1;")
+    Wire.take_backslashes_as_escapes()
+    _ = tasks.sleep(1m)
+    expect user.press(phrase).all(line => line.starts_with("SHOW"))
+    expect user.screen().contains(backslash_refusal)
   })
 }
 

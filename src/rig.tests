@@ -13,9 +13,16 @@ pub shared port Wire = Recording {
   is_dropped,
   meanwhile,
   take_other_work,
+  take_backslashes_as_escapes,
+  has_escapes,
 }
 
-pub type Recording { lines: List<Text> = [], lines_until_drop: Int? = none, other_work: Text = "" }
+pub type Recording {
+  lines: List<Text> = [],
+  lines_until_drop: Int? = none,
+  other_work: Text = "",
+  escapes: Bool = false,
+}
 
 pub fn Recording.new() -> Recording { Recording {} }
 fn Recording.add(edit self, line: Text) { @lines.push(line) }
@@ -34,6 +41,10 @@ fn Recording.is_dropped(edit self) -> Bool {
 // Another session runs these statements, before the console reads its next line.
 fn Recording.meanwhile(edit self, statements: Text) { @other_work.add(statements) }
 fn Recording.take_other_work(edit self) -> Text { replace(edit @other_work, "") }
+
+// Turns standard_conforming_strings off, as a reload of the server's settings can at any time.
+fn Recording.take_backslashes_as_escapes(edit self) { @escapes = true }
+fn Recording.has_escapes(self) -> Bool { @escapes }
 
 // The toy console, with some of a real one's habits. It does a terminal's work on Ctrl-C and Ctrl-V
 // itself, since a simulated terminal doesn't.
@@ -82,6 +93,10 @@ fn respond(edit session: Session, line: Str) -> Text {
     :ok(password) = tasks.limit_waits(1m, () => Stdin.read(99)) else return "\ntimed out\n"
     Wire.add("password {password.utf8_lossy().trim()}")
     if password != "tea\n".bytes { return "\nPrevious connection kept\n" }
+  }
+
+  if line.starts_with("SHOW standard_conforming_strings") and Wire.has_escapes() {
+    return session.enter(line).replace(" on\n", " off\n")
   }
 
   // The toy has no subqueries.
