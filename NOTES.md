@@ -8,7 +8,6 @@
 - **Can a paste that the terminal doesn't mark answer a question?** Rule 5 says that it mustn't, but its keys look like typing. We set aside all that comes until the keys pause for 300 ms, and take what comes after that as typed. The same pause limits rules 3, 7 and 9. The alternative is a random word in each phrase, and holding all input after a stop until the user releases it.
 - **May we replace the user's prompt?** We do, since rules 6, 7 and 9 depend on it. That loses any host name or "PROD" mark in it. The alternative is an option for a label of our own.
 - **Do cascades and triggers belong to "how many rows are at stake"?** We count only the named table, so deleting one row can empty another table unasked. The alternative is to look in the catalog, and ask whenever a table has either. The catalog could also show the functions behind views, operators and `a.f`.
-- **Should we allow for `standard_conforming_strings` being off?** We don't, and then `select 'a\', '; delete from orders; --';` deletes unasked. We could check the setting on each connection, and refuse to go on. Asking about each string with a `\'` would let what's quoted affect the decision.
 - **Should the slice in `a[1:2]` need confirmation?** It doesn't, though psql would put in the text of a variable named 2, which could be any statement. The alternative is to ask about every such slice, and count no change that has one.
 
 ## Rules that must always hold
@@ -23,6 +22,7 @@
 9. What I pasted after a `\c` never carries on by itself on a connection that I tried to leave.
 10. A change whose count I confirmed runs only if a fresh count is at most the limit above it, or I've confirmed it again.
 11. No statement runs with bytes that weren't UTF-8 dropped or replaced.
+12. A backslash in a string never hides a statement from the checks.
 
 ## Other rules
 - A COMMIT or ROLLBACK with AND CHAIN or PREPARED isn't meant to leave me with no transaction, so if it does, that counts as a loss. So does a `\c` or a PREPARE TRANSACTION that ends one, and a console that's left with no connection.
@@ -38,6 +38,8 @@
 - The rest of a paste is also held if the console ends a statement somewhere other than we do. It isn't held after an SQL error, unless a transaction was lost or didn't begin.
 - To count as a `\c`'s one argument, the name has to be just as the prompt shows it, with no quotes or semicolon, and with no other command on the line. A line with two `\c` commands always holds the rest.
 - `\held` gives back the newest held text first, and holds whatever was pasted or typed ahead after it. With another command on its line, it's unrecognized. Held text and the history last only for the session.
+- For a statement with a backslash in a plain string, we type a SHOW of `standard_conforming_strings` before each count and before the statement itself. psql's variables and AUTOCOMMIT are dealt with as for a count. The setting can't be found out in a failed transaction, with no connection or in an inactive `\if`.
+- The string in `N'…'` or `U&'…'` is a plain one, and so is one after `\copy`, `\\` or `\;`. The quotes in another command's arguments are psql's own, and may have backslashes.
 - A password that has a `�` isn't passed on. A typed byte that could begin a character is shown as `�` at the next key, or after a second.
 - Comments between statements aren't passed on. Those inside one are.
 - At the start we turn psql's pager off and set its PROMPT1 and PROMPT2. Its tab completion isn't available.

@@ -28,6 +28,7 @@ Holding what came after it: 1 statement. To review that, type \held
 | Anything else, a call of an unknown function, or a change that couldn't be counted | You type `run in` and the database's name |
 | `\e`, `\prompt`, COPY FROM STDIN, turning on the pager, or a control character | It's refused, since the console would take keys that nobody has checked |
 | Anything with a `�`, which is how bytes that aren't UTF-8 are shown | It's refused, even if the `�` is a real one. `chr(65533)` gives that character |
+| A backslash in a plain `'…'`, while `standard_conforming_strings` is off or can't be found out | It's refused, since the server may end the string somewhere else. Write it as `E'…'` |
 
 Once you've typed a counted change's phrase, it's counted again. If the count has shrunk, or has grown by no more than the limit, the change runs, after `The count is now 43.` if it differs. If it has grown by more, you're asked for a phrase such as `delete 96 or more`, which runs it with no third count. A second count that fails is treated as a first one is.
 
@@ -44,23 +45,25 @@ If a transaction disappears from the prompt with no COMMIT, END, ROLLBACK or ABO
 - The prompt shows the database's name, but not the server or the user. So after a `\c` or `\connect` that leaves the name as it was, the rest goes on only if that name was the command's one argument. After `\c shop ann` in shop it's held, even if the switch worked.
 - If a terminal doesn't mark its pastes, they look like typing. So the phrase does answer a question if it's pasted while the question is showing, or comes later in a paste that stalls for 300 ms or more. And once a statement has been stopped, lines that come after such a stall aren't held.
 - `:2` in brackets, as in `a[1:2]`, is taken for a slice, even if psql has a variable named 2.
-- It takes `standard_conforming_strings` to be on, as it is by default. If it's off, a `\'` can hide a statement, which then runs unchecked.
+- The server is asked for `standard_conforming_strings` just before each statement or count that depends on it. A reload of its settings in the instant between the two isn't seen. Your text is always split as if the setting were on, so `'it\'s';` leaves a quote open, which Ctrl-C drops.
 - What psql runs by itself isn't checked. So a console whose file name is `psql` isn't started if it has a `-c` or a `-f`, however that's spelled. Those options can't be seen behind ssh or a script, and nor can what's in `.psqlrc`.
 
 ## What's proved
 The numbers are those of the rules in NOTES.md. The proofs are about what the relay decides, says and hands over. They take the prompt as it was read, and say nothing of what psql or the server then does. Most would also hold of a relay that held everything, so it's the tests that show that good statements get through.
 
 **Held statements (1, 3, 11)**
-- A statement is handed to the console only by the gate, unchanged, and only after it was judged harmless, found to be small, or confirmed with its exact phrase. No phrase clears one that has a control character, or was judged to take the keyboard. Other lines are typed only by the code that counts, saves and restores psql's variables around a count, starts up, quits or answers a password prompt.
+- A statement is handed to the console only by the gate, unchanged, and only after it was judged harmless, found to be small, or confirmed with its exact phrase. No phrase clears one that has a control character, or was judged to take the keyboard. Other lines are typed only by the code that counts, asks for `standard_conforming_strings`, saves and restores psql's variables around those, starts up, quits or answers a password prompt.
 - A statement that has a `�` is neither counted nor handed over. That bytes which aren't UTF-8 always leave one is only tested.
 - A statement that begins with DELETE, UPDATE or TRUNCATE is never judged harmless. Nor is one that begins with INSERT, WITH, SELECT, VALUES, TABLE or a parenthesis, and has a keyword that writes. The rest of what's harmless is only tested.
 - A count takes from its change only the WITH, the table, the joined tables and the condition. Those have no keyword that writes, none of the assignments and none of the RETURNING list, and the condition is the whole of it. This is proved of tokens. Where each token lies in the text is only tested.
 - Once a statement is stopped, no other from that paste or line is tried, and the statements and keys that were waiting are taken out of line. `\held` only puts text on your line when no key is waiting. That it's the text that was held is only tested.
 
-**Quotes and comments (2)**
+**Quotes and comments (2, 12)**
 - Words inside a `'…'`, an `E'…'`, a `"…"`, a dollar quote, a line comment or a block comment can be swapped for any others, of any length, and the text has the same tokens, and so the same verdict. They may have semicolons and any other text, except for the marks that could end or nest that quote or comment. They can't be empty, or be part of a dollar quote's own tag.
 - Statements are made of just those tokens, in order, and end only at a semicolon or a backslash command that's among them, or at `help`, `quit` or `exit`.
 - Both rest on the account of psql's reading in src/outline.stet, which the lexer is proved to follow. It's only tested that psql agrees with it, that a text reads the same a line at a time, and which semicolons are inside parentheses or a routine's body. Quotes in a backslash command's arguments aren't covered.
+- The refusals of a control character, a `�` and a backslash aren't part of the verdict, and do look inside quotes.
+- A statement with a backslash in a plain string is counted or handed over only if the console said that `standard_conforming_strings` is on, after any earlier count or question about it. It's only tested that such strings are found on a command's line, and that asking changes nothing that you see.
 
 **Counts (4, 6, 10)**
 - A change that's recognized as a deletion or an update runs unconfirmed only if it has a WHERE, and its count came back within the limit and was shown.

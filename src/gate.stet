@@ -2,6 +2,7 @@
 // statement.
 
 import codec
+import ./backslashes
 import ./changes { Change }
 import ./counts
 import ./keyboard
@@ -15,6 +16,13 @@ import ./verdicts
 
 const loss_warning = "The transaction is no longer open."
 const uncounted_warning = "Its rows couldn't be counted."
+
+// psql would otherwise write ROLLBACK in the file that \o has sent the user's results to.
+const quiet_rollback: [Str] = [
+  `\set second_thoughts_QUIET :QUIET \set QUIET on`,
+  "ROLLBACK;",
+  `\set QUIET :second_thoughts_QUIET`,
+]
 
 pub data Policy {
   limit: Size,          // the most rows that may change without confirmation
@@ -110,6 +118,11 @@ fn clear(edit station: Station, statement: Statement, policy: Policy) -> Bool {
   claim if succeeds and result { not statement.text.contains("\u{fffd}") }
   claim before count_rows(_, _, _) { not statement.text.contains("\u{fffd}") }
 
+  // Its backslashes are checked before it's counted or cleared, and again after anything that may
+  // have taken a while, since the server's settings can change at any time.
+  claim before count_rows(_, _, _) { is_freshly_checked(statement) }
+  claim if succeeds and result { is_freshly_checked(statement) }
+
   // A deletion or an update is never cleared without an attempt to count it.
   claim if succeeds and result {
     after verdicts.judge(_, _) returned :change(found, call) {
@@ -139,11 +152,13 @@ fn clear(edit station: Station, statement: Statement, policy: Policy) -> Bool {
     return false
   }
 
-  match verdicts.judge(statement.kinds(), policy.trusted) {
-    :harmless => true
+  if not check_backslashes(edit station, statement) { return false }
+  is_approved = match verdicts.judge(statement.kinds(), policy.trusted) {
+    :harmless => return true
     :change(change, unknown_function) =>
       clear_change(edit station, statement, change, unknown_function, policy.limit)
-    :insertion(rows) => rows <= policy.limit or {
+    :insertion(rows) if rows <= policy.limit => return true
+    :insertion(rows) => {
       warning = "{row_count(rows)} would be inserted in {station.prompt.database}."
       confirm(edit station, statement, warning, "insert {rows}")
     }
@@ -154,6 +169,64 @@ fn clear(edit station: Station, statement: Statement, policy: Policy) -> Bool {
       false
     }
   }
+
+  is_approved and check_backslashes(edit station, statement)
+}
+
+spec fn is_freshly_checked(statement: Statement) -> Bool {
+  last check_backslashes(statement: statement) returned true
+    and (after confirm(_, _, _, _) returned _ { check_backslashes returned true })
+    and after count_rows(_, _, _) returned _ { check_backslashes returned true }
+}
+
+// Warns and returns false if the server may not end the statement's strings where we do.
+fn check_backslashes(edit station: Station, statement: Statement) -> Bool {
+  claim if succeeds and result and backslashes.has_plain_backslash(statement) {
+    strings_conform returned true
+  }
+
+  if not backslashes.in_plain_string(statement) { return true }
+  has_variable = syntax.may_have_variable(statement.kinds())
+  if has_variable { station.save_outcome() }
+  conforms = strings_conform(edit station)
+  if has_variable { station.restore_outcome() }
+  if not conforms {
+    station.say(
+      "The server may read a backslash in this string as an escape. Write it as E'…'.",
+      :warning,
+    )
+  }
+
+  conforms
+}
+
+// Returns whether the server says that standard_conforming_strings is on.
+fn strings_conform(edit station: Station) -> Bool {
+  claim if succeeds and result {
+    last backslashes.inquiry(label: label) returned _
+      and last Station.inquire returned output
+      and any line in output { line == label + " on" }
+  }
+
+  // It only types the inquiry, and a ROLLBACK of a transaction that isn't the user's.
+  claim before Station.inquire(_, text) { backslashes.inquiry returned text }
+  claim before Station.run_chore(_, text) {
+    quiet_rollback.has(text) and not old station.prompt.transaction.is_open()
+  }
+
+  // No query runs in a failed transaction, with no connection or in an inactive \if.
+  before = station.prompt.transaction
+  if before is :failed or station.prompt.mark != '=' { return false }
+  label = "strings_{codec.hex(Random.bytes(4))}"
+  output = station.inquire(backslashes.inquiry(label))
+
+  // With AUTOCOMMIT off, psql has begun a transaction for the inquiry.
+  if not before.is_open() and station.prompt.transaction.is_open() {
+    for line in quiet_rollback { station.run_chore(line) }
+  }
+
+  for line in backslashes.news(output, label) { station.say(line, :plain) }
+  output.has("{label} on")
 }
 
 fn clear_change(
@@ -235,6 +308,7 @@ fn recount(
   confirmed: Int,
   limit: Size,
 ) -> Bool {
+  if not check_backslashes(edit station, statement) { return false }
   before = station.prompt.transaction
   answer = count_keeping_outcome(edit station, statement, change)
   if has_lost(station, before) { return false }

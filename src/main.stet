@@ -10,14 +10,17 @@ import ./relay
 import ./station { Ended, Station }
 import ./toy/repl
 
-// A user's statement only reaches the console through the gate, and a hidden query is only a count.
+// A user's statement only reaches the console through the gate. A hidden query is only a count, or
+// asks how the server reads strings.
 claim never uses Station.run except [gate.pass]
 claim never uses gate.pass except [relay.run_in_turn]
 claim never uses relay.run_in_turn except [relay.Relay.enter]
 claim never uses Station.run_unseen except [gate.count_rows]
+claim never uses Station.inquire except [gate.strings_conform]
 
 claim never uses Station.run_chore except [
   gate.count_rows,
+  gate.strings_conform,
   Station.save_outcome,
   Station.restore_outcome,
   Station.connect,
@@ -28,6 +31,7 @@ claim never uses Pty.type_line except [
   Station.run,
   Station.run_unseen,
   Station.run_chore,
+  Station.inquire,
   Station.relay_secret,
 ]
 

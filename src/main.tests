@@ -100,7 +100,7 @@ test "keys wait while the console is busy" with scenarios {
 test "a console that reads a quote differently is cleared" with scenarios {
   in_scene(() => {
     user = User.start()
-    expect user.enter(`select 'a\'; select 2;`) == [`select 'a\';`, "^C"]
+    expect user.enter(`select 'a\'; select 2;`) == ["SHOW", `select 'a\';`, "^C"]
     expect user.screen().contains("The console didn't end the statement where we do.")
   })
 }
@@ -419,6 +419,16 @@ test "nor is one typed if the server changes its mind during a question or a cou
     _ = tasks.sleep(1m)
     expect user.press(phrase).all(line => line.starts_with("SHOW"))
     expect user.screen().contains(backslash_refusal)
+  })
+}
+
+test "while a backslash is only a backslash, the screen is as it is without one" with scenarios {
+  carrier = each(Carrier.all)
+  in_scene(() => {
+    (seen, screen) = rehearse(carrier.text.replace("?", `'a\b'`), :marked)
+    (usual, usual_screen) = rehearse(carrier.text.replace("?", "'a/b'"), :marked)
+    expect screen == usual_screen.replace("a/b", `a\b`)
+    expect seen.filter(line => line != "SHOW") == usual.map(line => line.replace("a/b", `a\b`))
   })
 }
 

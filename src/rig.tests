@@ -122,8 +122,10 @@ pub fn User.press(self, keys: [u8]) -> List<Text> {
   Wire.take_all().map(line => abbreviate(line))
 }
 
-// Puts COUNT in place of a count query's select list, which has a random label.
+// Puts COUNT in place of a count query's select list, and SHOW in place of an inquiry, since each
+// has a random label.
 fn abbreviate(line: Str) -> Text {
+  if line.starts_with("SHOW standard_conforming_strings") { return "SHOW" }
   if line.cut_text(" || count(*) || '!'").1 is some(rest) { "COUNT{rest}" } else { line }
 }
 

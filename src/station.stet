@@ -195,6 +195,11 @@ pub fn Station.run_unseen(edit self, query: Str) -> List<Text> {
 // Runs a quick statement of our own, which Ctrl-C mustn't cancel.
 pub fn Station.run_chore(edit self, chore: Str) { _ = @capture(chore, can_interrupt: false) }
 
+// Like `run_chore`, for one whose output we need.
+pub fn Station.inquire(edit self, inquiry: Str) -> List<Text> {
+  @capture(inquiry, can_interrupt: false)
+}
+
 fn Station.capture(edit self, statement: Str, can_interrupt: Bool) -> List<Text> {
   @captured = []
   _ = @type_statement(statement, can_interrupt)

@@ -114,6 +114,11 @@ pub fn has_quoted_variable(kinds: [Kind]) -> Bool {
   false
 }
 
+// Whether psql may put in a variable's value, with or without quotes.
+pub fn may_have_variable(kinds: [Kind]) -> Bool {
+  kinds.any(kind => kind is :symbol(':') | :doubtful(:variable))
+}
+
 pub fn is_balanced(kinds: [Kind]) -> Bool {
   var depth = 0
   for kind in kinds {

@@ -35,7 +35,7 @@ def check_exact_text(*options, **variables):
     ]
     user.paste(" ".join(statements))
     finish(user)
-    assert server.take_queries()[:-1] == statements
+    assert server.take_queries()[:-1] == [statements[0], "SHOW standard_conforming_strings ", *statements[1:]]
 
 
 # With and without a line editor, and in a locale that has no accents.

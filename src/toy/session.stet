@@ -73,6 +73,10 @@ fn Session.run(edit self, statement: Statement) -> Text {
     [:command(command)] => @run_command(command)
     [:word("help")] => help
     [:word("quit" | "exit")] => @run_command(Command { name: "q" })
+
+    // The relay types this before a string with a backslash, and expects its label back.
+    [:word("show"), :word("standard_conforming_strings"), :command(command)]
+      if command.name == "gset" and command.words.first() is some(label) => "{label} on"
     [.., :command(command)] if command.name != "g" =>
       "the toy console can't run \\{command.name} here"
     else => @run_sql(Phrase.of(statement))
