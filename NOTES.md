@@ -1,21 +1,14 @@
 # Notes
 
 ## Open questions about the spec
-- **Does the count query count as "part of a held statement"?** A matching count has to repeat the statement's table and its condition. We take the rule to mean the statement itself: its verb, its assignments and its RETURNING list are never typed before approval, and the count is a SELECT that calls no function we don't know.
-- **Which console?** The spec names none. We chose psql, whose prompt shows both the database and the transaction. Any other prompt gets nothing typed at it.
-- **How large is "large"?** More than 10 rows, unless `--limit` says otherwise, and any change with no WHERE. A smaller change goes ahead as soon as its count has been shown.
-- **Is a transaction "lost" if the connection drops at its BEGIN?** The ticket's rule needs a prompt that showed one, but the harm is the same. So after a BEGIN or START TRANSACTION that the prompt doesn't confirm, we say `The transaction didn't begin.` and hold the rest.
-- **Can a paste that the terminal doesn't mark answer a question?** Rule 5 says that it mustn't, but its keys look like typing. We set aside all that comes until the keys pause for 300 ms, and take what comes after that as typed. The same pause limits rules 3, 7 and 9. The alternative is a random word in each phrase, and holding all input after a stop until the user releases it.
-- **May we replace the user's prompt?** We do, since rules 6, 7 and 9 depend on it. That loses any host name or "PROD" mark in it. The alternative is an option for a label of our own.
-- **Do cascades and triggers belong to "how many rows are at stake"?** We count only the named table, so deleting one row can empty another table unasked. The alternative is to look in the catalog, and ask whenever a table has either. The catalog could also show the functions behind views, operators and `a.f`.
-- **Should the slice in `a[1:2]` need confirmation?** It doesn't, though psql would put in the text of a variable named 2, which could be any statement. The alternative is to ask about every such slice, and count no change that has one.
+None.
 
 ## Rules that must always hold
 1. No part of a held statement reaches the console before I approve it.
 2. Words and semicolons inside quotes or comments never affect the decision.
 3. When I refuse one statement in a paste, everything after it is held too.
 4. Before a deletion or an update runs, I'm shown how many rows are at stake, or told that they couldn't be counted.
-5. A change that's large, uncounted or unrecognized runs only after I type its confirmation. Nothing that I pasted or typed ahead can answer for me.
+5. A change that's large, uncounted or unrecognized runs only after I type its confirmation. Nothing that I pasted or typed ahead can answer for me. Keys that the terminal doesn't mark as a paste count as typing if they come after the 300 ms pause.
 6. Counting changes nothing, and doesn't spoil my open transaction.
 7. What I pasted inside a transaction never carries on by itself once that transaction has been lost.
 8. An INSERT runs unasked only if it adds no more rows than the limit, trusted functions aside.
@@ -25,6 +18,7 @@
 12. A backslash in a string never hides a statement from the checks.
 
 ## Other rules
+- After a BEGIN or START TRANSACTION that the prompt doesn't confirm, we say `The transaction didn't begin.`
 - A COMMIT or ROLLBACK with AND CHAIN or PREPARED isn't meant to leave me with no transaction, so if it does, that counts as a loss. So does a `\c` or a PREPARE TRANSACTION that ends one, and a console that's left with no connection.
 - In a transaction, the count runs inside a savepoint named second_thoughts. In a failed transaction nothing is counted. If psql wraps a count's answer over two lines, we say that the rows couldn't be counted.
 - With AUTOCOMMIT off, a transaction that psql begins for a count is rolled back. The question then says that the change can't be undone, though psql will begin another for it.
@@ -43,4 +37,5 @@
 - A password that has a `�` isn't passed on. A typed byte that could begin a character is shown as `�` at the next key, or after a second.
 - Comments between statements aren't passed on. Those inside one are.
 - At the start we turn psql's pager off and set its PROMPT1 and PROMPT2. Its tab completion isn't available.
+- With `--show-server`, the user, host and port are psql's `%n`, `%M` and `%>`. So the host's name is whole, and a socket is `[local]`.
 - The exit code is the console's, 131 after Ctrl-\, 1 if the console didn't start, and 2 if there's no terminal or psql has a `-c` or a `-f`. Those are refused even after an option that would have ended psql first, such as `--help` or one that we don't know.

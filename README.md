@@ -30,6 +30,8 @@ Holding what came after it: 1 statement. To review that, type \held
 | Anything with a `�`, which is how bytes that aren't UTF-8 are shown | It's refused, even if the `�` is a real one. `chr(65533)` gives that character |
 | A backslash in a plain `'…'`, while `standard_conforming_strings` is off or can't be found out | It's refused, since the server may end the string somewhere else. Write it as `E'…'` |
 
+A count repeats a change's table and its condition. The verb, the assignments and the RETURNING list aren't typed before approval.
+
 Once you've typed a counted change's phrase, it's counted again. If the count has shrunk, or has grown by no more than the limit, the change runs, after `The count is now 43.` if it differs. If it has grown by more, you're asked for a phrase such as `delete 96 or more`, which runs it with no third count. A second count that fails is treated as a first one is.
 
 Options go before `run` or `practice`. `--limit ROWS` is the most rows that may change unasked (10), and each `--trust FUNCTION` names a function of yours that changes nothing. In an INSERT, a trusted function is taken to give one row, however many it really gives.
@@ -39,12 +41,12 @@ Options go before `run` or `practice`. `--limit ROWS` is the most rows that may 
 If a transaction disappears from the prompt with no COMMIT, END, ROLLBACK or ABORT, as when psql reconnects, you're told `The transaction is no longer open.` The rest of the paste is held, with anything typed ahead, and a change that was being counted isn't run. The rest is also held after a BEGIN that fails, or if the connection is lost at the COMMIT or ROLLBACK.
 
 ## What it can't see
-- The count is of the named table, at that moment. It leaves out cascades, triggers and what other sessions do after the last count. It doesn't know that a view or an operator may call a function, or that `a.f` or `(a).f` may call one of yours.
-- It replaces your prompt with psql's usual one, `%/%R%x%# `, and relies on that, so don't set PROMPT1 in the session. Nothing is typed until it has seen a prompt that ends like that one, with or without the `%x`. If yours has another form, use `psql -X`.
+- The count is of the named table, at that moment. It leaves out what other sessions do after the last count, and also cascades and triggers, so deleting one row can empty another table unasked. It doesn't know that a view or an operator may call a function, or that `a.f` or `(a).f` may call one of yours.
+- It only knows psql. It replaces your prompt with psql's usual one, `%/%R%x%# `, and relies on that, so don't set PROMPT1 in the session. Nothing is typed until it has seen a prompt that ends like that one, with or without the `%x`. If yours has another form, use `psql -X`.
 - A connection that's lost at the COMMIT itself looks like a commit at the prompt. It's only noticed if psql says so in English, or can't reconnect. Either way, check whether the commit took effect.
 - The prompt shows the database's name, but not the server or the user. So after a `\c` or `\connect` that leaves the name as it was, the rest goes on only if that name was the command's one argument. After `\c shop ann` in shop it's held, even if the switch worked.
 - If a terminal doesn't mark its pastes, they look like typing. So the phrase does answer a question if it's pasted while the question is showing, or comes later in a paste that stalls for 300 ms or more. And once a statement has been stopped, lines that come after such a stall aren't held.
-- `:2` in brackets, as in `a[1:2]`, is taken for a slice, even if psql has a variable named 2.
+- `:2` in brackets, as in `a[1:2]`, is taken for a slice, even if psql has a variable named 2, whose text would then run unchecked.
 - The server is asked for `standard_conforming_strings` just before each statement or count that depends on it. A reload of its settings in the instant between the two isn't seen. Your text is always split as if the setting were on, so `'it\'s';` leaves a quote open, which Ctrl-C drops.
 - What psql runs by itself isn't checked. So a console whose file name is `psql` isn't started if it has a `-c` or a `-f`, however that's spelled. Those options can't be seen behind ssh or a script, and nor can what's in `.psqlrc`.
 
