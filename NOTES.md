@@ -37,5 +37,5 @@ None.
 - A password that has a `�` isn't passed on. A typed byte that could begin a character is shown as `�` at the next key, or after a second.
 - Comments between statements aren't passed on. Those inside one are.
 - At the start we turn psql's pager off and set its PROMPT1 and PROMPT2. Its tab completion isn't available.
-- With `--show-server`, the user, host and port are psql's `%n`, `%M` and `%>`. So the host's name is whole, and a socket is `[local]`.
+- With `--show-server`, the user, host and port are psql's `%n`, `%M` and `%>`. So the host's name is whole, and a socket is `[local]`. A prompt that's too wide for the window is cut short until its line is entered.
 - The exit code is the console's, 131 after Ctrl-\, 1 if the console didn't start, and 2 if there's no terminal or psql has a `-c` or a `-f`. Those are refused even after an option that would have ended psql first, such as `--help` or one that we don't know.

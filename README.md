@@ -36,15 +36,17 @@ Once you've typed a counted change's phrase, it's counted again. If the count ha
 
 Options go before `run` or `practice`. `--limit ROWS` is the most rows that may change unasked (10), and each `--trust FUNCTION` names a function of yours that changes nothing. In an INSERT, a trusted function is taken to give one row, however many it really gives.
 
+`--show-server` begins each prompt with the user, host and port, as in `ann@db.example:5432 shop=#`, and adds `On ann@db.example:5432.` to each question. Both are left out when there's no connection, and in practice.
+
 `\held` puts held text back on your line, to edit, send or drop. Ctrl-C refuses or cancels a statement and holds the rest. Ctrl-D quits, and Ctrl-\ quits even if the console is stuck.
 
 If a transaction disappears from the prompt with no COMMIT, END, ROLLBACK or ABORT, as when psql reconnects, you're told `The transaction is no longer open.` The rest of the paste is held, with anything typed ahead, and a change that was being counted isn't run. The rest is also held after a BEGIN that fails, or if the connection is lost at the COMMIT or ROLLBACK.
 
 ## What it can't see
 - The count is of the named table, at that moment. It leaves out what other sessions do after the last count, and also cascades and triggers, so deleting one row can empty another table unasked. It doesn't know that a view or an operator may call a function, or that `a.f` or `(a).f` may call one of yours.
-- It only knows psql. It replaces your prompt with psql's usual one, `%/%R%x%# `, and relies on that, so don't set PROMPT1 in the session. Nothing is typed until it has seen a prompt that ends like that one, with or without the `%x`. If yours has another form, use `psql -X`.
+- It only knows psql. It replaces your prompt with psql's usual one, `%/%R%x%# `, and relies on that, so don't set PROMPT1 in the session. Nothing is typed until it has seen a prompt that ends like that one, with or without the `%x`. If yours has another form, use `psql -X`. With `--show-server`, a console that echoes, with `TERM=dumb` in the C locale, may draw a prompt that can't be read.
 - A connection that's lost at the COMMIT itself looks like a commit at the prompt. It's only noticed if psql says so in English, or can't reconnect. Either way, check whether the commit took effect.
-- The prompt shows the database's name, but not the server or the user. So after a `\c` or `\connect` that leaves the name as it was, the rest goes on only if that name was the command's one argument. After `\c shop ann` in shop it's held, even if the switch worked.
+- A switch is judged by the database's name, and not by the server or the user, even with `--show-server`. So after a `\c` or `\connect` that leaves the name as it was, the rest goes on only if that name was the command's one argument. After `\c shop ann` in shop it's held, even if the switch worked.
 - If a terminal doesn't mark its pastes, they look like typing. So the phrase does answer a question if it's pasted while the question is showing, or comes later in a paste that stalls for 300 ms or more. And once a statement has been stopped, lines that come after such a stall aren't held.
 - `:2` in brackets, as in `a[1:2]`, is taken for a slice, even if psql has a variable named 2, whose text would then run unchecked.
 - The server is asked for `standard_conforming_strings` just before each statement or count that depends on it. A reload of its settings in the instant between the two isn't seen. Your text is always split as if the setting were on, so `'it\'s';` leaves a quote open, which Ctrl-C drops.
@@ -86,6 +88,6 @@ The numbers are those of the rules in NOTES.md. The proofs are about what the re
 - That list calls none of the listed built-in functions that return several rows by its bare name, unless it's trusted. It's only tested that none is missing from the listed ones, and that they're found as `pg_catalog.f(…)`, as `(a).f` or in a column's subscript.
 
 ## What's only tested
-Besides what's named above: asking nothing once a count has lost the transaction, holding the rest after a failed BEGIN or an AND CHAIN, that a change gets the variables' values from before its count, which commands take the keyboard, that the console receives a line as it was handed over and the screen a message, the rest of what the messages say, reading prompts, and that nothing panics. If something does, the relay ends and types no more.
+Besides what's named above: asking nothing once a count has lost the transaction, holding the rest after a failed BEGIN or an AND CHAIN, that a change gets the variables' values from before its count, which commands take the keyboard, that the console receives a line as it was handed over and the screen a message, the rest of what the messages say, reading prompts, showing the server, refusing `-c` and `-f`, and that nothing panics. If something does, the relay ends and types no more.
 
 src/ has generated statements full of decoys, and whole sessions against a simulated console. In those, the connection is lost at each line of a transaction in turn, and phrases are typed ahead, pasted and split across the start of a question. The scripts in test/ use real terminals and a real psql, but their server is a stand-in that keeps its data in SQLite. One of them takes the functions that return several rows from Postgres's own catalog. Another compares the counts of deletions and updates that join other tables with the rows that then change. SQLite has no DELETE … USING, so there that's run as the join that Postgres defines it to be. A third compares the command lines that are refused with those on which psql runs a script. No test runs against a real Postgres server, or through a real ssh.

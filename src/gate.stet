@@ -496,6 +496,7 @@ fn confirm(edit station: Station, statement: Statement, warning: Str, phrase: St
   station.begin_question()
   if station.is_interrupted() { return false }
   station.say("Held: {statement.text.replace("\n", "\n      ")}", :plain)
+  if station.prompt.server is some(server) { station.say("On {server}.", :warning) }
   station.say("{warning}\n{station.prompt.transaction.description}", :warning)
   loop {
     answer = station.read_answer("Type \"{phrase}\" to run it, or \"no\": ") else return false

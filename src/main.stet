@@ -45,6 +45,7 @@ claim never uses keyboard.Keyboard.parse except [Station.exchange]
 data Options {
   limit: Size = 10,   // the most rows that may change without confirmation
   trust: List<Text>,  // a function that changes nothing, such as reports.revenue
+  show_server: Bool,  // put the user, host and port in each prompt and question
   mode: Mode,
 }
 
@@ -54,7 +55,10 @@ type Mode =
   | toy  // run the toy console alone, with nothing in front of it
 
 Options is cli.Cli {
-  limit as "--limit ROWS", trust as "--trust FUNCTION", mode as "COMMAND"
+  limit as "--limit ROWS",
+  trust as "--trust FUNCTION",
+  show_server as "--show-server",
+  mode as "COMMAND"
 }
 
 fn main() -> u8 {
@@ -68,27 +72,27 @@ fn main() -> u8 {
     :run(console, arguments) => {
       // `texts` would replace any bytes that aren't UTF-8.
       words = arguments.settings().map(argument => copy argument[..])
-      guard(exec.any_program(console.setting(), words), policy)
+      guard(exec.any_program(console.setting(), words), policy, options.show_server)
     }
-    :practice => guard("/proc/self/exe toy", policy)
+    :practice => guard("/proc/self/exe toy", policy, shows_server: false)
     :toy => repl.run()
   }
 }
 
-fn guard(console: Command, policy: Policy) -> u8 {
+fn guard(console: Command, policy: Policy, shows_server: Bool) -> u8 {
   if not (Terminal.is_terminal(:input) and Terminal.is_terminal(:output)) {
     return io.report(2, "second-thoughts: it needs a terminal, where someone can confirm a change")
   }
 
-  (code, signal) = terminal.in_place(2s, screen => attend(screen, console, policy))
+  (code, signal) = terminal.in_place(2s, screen => attend(screen, console, policy, shows_server))
   if signal is some(received) { Signals.exit_with_signal(received) }
   code
 }
 
 // Returns the console's exit code.
-fn attend(screen: Screen, console: Command, policy: Policy) -> u8 {
+fn attend(screen: Screen, console: Command, policy: Policy, shows_server: Bool) -> u8 {
   var desk = Station.new(screen, Pty.start(console, screen.size()))
-  relay.serve(edit desk, policy) catch Ended(ended) {
+  relay.serve(edit desk, policy, shows_server) catch Ended(ended) {
     desk.close()
     return ended.code
   }

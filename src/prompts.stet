@@ -1,5 +1,5 @@
 // Reads psql's prompts, which have the form %/%R%x%#: the database, a mark for what psql is waiting
-// for, a mark for the transaction, and # or >.
+// for, a mark for the transaction, and # or >. The server may come before those.
 
 pub table Transaction | mark: Str | description: Str {
   idle                | ""        | "No transaction is open, so this can't be undone."
@@ -10,7 +10,18 @@ pub table Transaction | mark: Str | description: Str {
 
 pub fn Transaction.is_open(self) -> Bool { self is :active | :failed }
 
-pub data Prompt { database: Text, mark: Char, transaction: Transaction, sign: Char }
+pub data Prompt {
+  server: Text? = none,  // user@host:port
+  database: Text,
+  mark: Char,
+  transaction: Transaction,
+  sign: Char,
+}
+
+// Has psql give the server between two unit separators, since a name can have any printable
+// character. %[ and %] keep a line editor from wrapping a long one.
+pub const server_format = "%[%037%n@%M:%>%037%]"
+const separator = "\u{1f}"
 
 // The marks for a new statement: the usual one, with no connection, and in an inactive \if. We
 // leave out ^, since in that mode psql would run each line of a statement by itself.
@@ -18,10 +29,21 @@ const ready_marks = "=!@"
 const continuation_marks = "-'\"$(*"
 
 pub fn Prompt.is_ready(self) -> Bool { ready_marks.contains("{@mark}") }
-pub fn Prompt.text(self) -> Text { "{@database}{@mark}{@transaction.mark}{@sign} " }
+
+pub fn Prompt.text(self) -> Text {
+  front = if @server is some(server) { "{server} " } else { "" }
+  "{front}{@database}{@mark}{@transaction.mark}{@sign} "
+}
 
 // `line` is the console's unfinished last line.
 pub fn parse(line: Str) -> Prompt? {
+  front = line.strip_prefix(separator) else return parse_usual(line)
+  (server, rest) = front.cut_text(separator)
+  prompt = try parse_usual(try rest)
+  if prompt.transaction is :unknown { prompt } else { Prompt { ..prompt, server } }
+}
+
+fn parse_usual(line: Str) -> Prompt? {
   // A table's rows begin with a space.
   if line.starts_with(" ") { return none }
   sign = if line.ends_with("> ") { '>' } else { '#' }

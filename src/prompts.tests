@@ -24,6 +24,18 @@ test meaning {
   "root@db:~# "    => none
 }
 
+fn with_server(line: Str) -> (Text, Text)? {
+  prompt = try parse(line.replace("|", separator))
+  (prompt.text(), prompt.database)
+}
+
+test with_server {
+  "|ann@db.example:5432|shop=*> " => ("ann@db.example:5432 shop=*> ", "shop")
+  "| a b@[local]:5432|my shop=# " => (" a b@[local]:5432 my shop=# ", "my shop")
+  "|@:|!?> "                      => ("!?> ", "")
+  "|ann=> "                       => none
+}
+
 test asks_for_secret {
   "Password for user ann: " => true
   "ann@db's password: "     => true

@@ -65,14 +65,15 @@ pub fn Station.is_interrupted(self) -> Bool { @keyboard.has_interrupt() }
 pub fn Station.close(edit self) { write(@display.finish()) }
 
 // Waits for the console's first prompt.
-pub fn Station.connect(edit self) {
+pub fn Station.connect(edit self, shows_server: Bool) {
   _ = @await_prompt(expects_more: false)
 
   // A pager would need the keyboard. The user's own prompts may leave out the transaction, or have
   // other text that we'd take for part of the database's name. %015 is a carriage return, which
   // parts the prompt from any output that didn't end its line.
   @run_chore(`\pset pager off`)
-  @run_chore(`\set PROMPT1 '%015%/%R%x%# '`)
+  server = if shows_server { prompts.server_format } else { "" }
+  @run_chore("\\set PROMPT1 '%015{server}%/%R%x%# '")
   @run_chore(`\set PROMPT2 '%/%R%x%# '`)
 }
 

@@ -7,9 +7,9 @@ from harness import Server, User
 SETUP = "create table orders (id); insert into orders values (1);"
 
 
-def check(*options, launcher=(), disturb=lambda user: None):
+def check(*options, own_options=(), launcher=(), disturb=lambda user: None):
     server = Server(SETUP)
-    user = User("run", *launcher, *server.psql, *options, "shop")
+    user = User(*own_options, "run", *launcher, *server.psql, *options, "shop")
     user.see("shop=>")
 
     # A question names the database and the transaction, which a count that fails doesn't spoil.
@@ -62,3 +62,42 @@ for options, launcher in [((), ()), (["--no-readline"], ()), ((), ECHOING)]:
         resize,
     ]:
         check(*options, launcher=launcher, disturb=disturb)
+
+# Nor is the server, even if it's wider than the console's window. Ours stays wide, so that we
+# don't cut the prompt short.
+for echo in ["-echo", "echo"]:
+    narrow = ["sh", "-c", f'stty {echo} cols 40; LC_ALL=C exec "$@"', "sh"]
+    check("-U", "ann of " + "a" * 50, own_options=["--show-server"], launcher=narrow, disturb=resize)
+
+# With --show-server, each prompt and question follows the connection.
+server = Server(SETUP)
+address = "127.0.0.1:{}".format(server.listener.getsockname()[1])
+user = User("--show-server", "run", *server.psql, "shop")
+assert user.see("shop=>").splitlines()[-1] == f"ann@{address} "
+user.press("begin;\nrollback\n;\n")
+user.see(f"ann@{address} shop=*> rollback\n", f"ann@{address} shop-*> ;\n")
+for is_down, name in [(True, "ann"), (False, "bob")]:
+    server.is_down = is_down
+    user.paste("\\c shop bob\nselect 1;")
+    user.see("Holding what came after it: 1 statement.", f"{name}@{address} shop=>")
+    user.paste("drop table log;")
+    user.see(f"Held: drop table log;\nOn {name}@{address}.\n", 'Type "run in shop"')
+    user.answer("no\n")
+    user.see("Not run.", "shop=>")
+
+server.is_down = True
+server.drop()
+user.paste("select 1;")
+assert "@" not in user.see("Attempting reset: Failed.", "!?>")
+user.paste("drop table log;")
+assert "On " not in user.see("Held:", "to run it")
+user.answer("no\n")
+user.see("Not run.", "!?>")
+user.press("\x04")
+assert user.exit_code() == 0 and server.take_queries() == ["begin;", "rollback\n;"]
+
+user = User("--show-server", "practice")
+user.paste("drop table orders;")
+assert not re.search("@|On ", user.see("to run it"))
+user.press("\x1c")
+assert user.exit_code() == 131
