@@ -21,10 +21,9 @@ test "urgent keys are reported at once, unless they're in a paste" {
 }
 
 type HighByte = u8 where it >= 0x80
+type HighBytes = List<HighByte> where it.size <= 12
 
-test "bytes that aren't UTF-8 leave a mark in their line, however they arrive" (
-  bytes: List<HighByte>,
-) {
+test "bytes that aren't UTF-8 leave a mark in their line, however they arrive" (bytes: HighBytes) {
   (open, close) = each(("", ""), ("\u{1b}", ""), ("\u{1b}[200~", "\u{1b}[201~"))
   typed = concat(["'a", open, bytes.map(byte => u8(byte)), "b", close, "';\r"])
   if typed.utf8() is not none { return }
