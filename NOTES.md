@@ -1,11 +1,12 @@
 # Notes
 
 ## Open questions about the spec
-None.
+- Should row security on the change's own table stop it, even if no key refers to that table? For now it does, with `What it takes with it couldn't be counted.`, since `delete … where true` can delete rows that a count can't see. A foreign table is treated the same, since its keys and triggers are on another server.
+- Is `truncate t restart identity cascade` to be counted? For now it stays unrecognized, as it is without CASCADE, since it resets sequences too.
 
 ## Rules that must always hold
 1. No part of a held statement reaches the console before I approve it.
-2. Words and semicolons inside quotes or comments never affect the decision.
+2. Words and semicolons inside quotes or comments never affect the decision. A quoted name only means the table or column that it names.
 3. When I refuse one statement in a paste, everything after it is held too.
 4. Before a deletion or an update runs, I'm shown how many rows are at stake, or told that they couldn't be counted.
 5. A change that's large, uncounted or unrecognized runs only after I type its confirmation. Nothing that I pasted or typed ahead can answer for me. Keys that the terminal doesn't mark as a paste count as typing if they come after the 300 ms pause.
@@ -13,14 +14,25 @@ None.
 7. What I pasted inside a transaction never carries on by itself once that transaction has been lost.
 8. An INSERT runs unasked only if it adds no more rows than the limit, trusted functions aside.
 9. What I pasted after a `\c` never carries on by itself on a connection that I tried to leave.
-10. A change whose count I confirmed runs only if a fresh count is at most the limit above it, or I've confirmed it again.
+10. A change whose count I confirmed runs only if a fresh count is at most the limit above it, or I've confirmed it again. Both counts are totals, with what it changes through foreign keys.
 11. No statement runs with bytes that weren't UTF-8 dropped or replaced.
 12. A backslash in a string never hides a statement from the checks.
+13. A deletion or an update runs unasked only if its rows, with all that it changes through foreign keys, are within the limit, and it can fire no trigger that I haven't trusted.
+14. Finding that out changes nothing, fires no trigger, and doesn't spoil my open transaction.
 
 ## Other rules
 - After a BEGIN or START TRANSACTION that the prompt doesn't confirm, we say `The transaction didn't begin.`
 - A COMMIT or ROLLBACK with AND CHAIN or PREPARED isn't meant to leave me with no transaction, so if it does, that counts as a loss. So does a `\c` or a PREPARE TRANSACTION that ends one, and a console that's left with no connection.
 - In a transaction, the count runs inside a savepoint named second_thoughts. In a failed transaction nothing is counted. If psql wraps a count's answer over two lines, we say that the rows couldn't be counted.
+- A count is up to three queries: the change's own rows, the catalog, and the further rows if a key's action leads anywhere. The third repeats the change's condition. What's said here of a count holds for each of them.
+- ON UPDATE CASCADE assigns only the referring columns whose own referenced columns are assigned. SET NULL and SET DEFAULT assign all of the key's, or those that ON DELETE lists. Assigning a column also assigns those that are generated from it.
+- If an UPDATE names a column by `:"name"`, and any key of its table has an ON UPDATE action, what it takes with it can't be counted.
+- Further rows of a partition are shown under the topmost partitioned table. If any part of that has row security or a rule, or is a foreign table, they can't be counted. A trigger is named on the partition that has it, unless it's a copy of one that's named on the table above.
+- An update of a partition key may move rows, so it may also fire the partitions' row triggers for DELETE and INSERT. If a key with an ON DELETE action refers to just one of those partitions, what it takes with it can't be counted. Where the partition key has an expression, any column counts as part of it.
+- A trigger is enabled unless it's disabled, so one for replicas counts. A key's actions are counted even if the server has been told to skip them.
+- `--trust` ignores case outside double quotes, so a function that's shown as `"Stamp"()` needs `--trust '"Stamp"'`.
+- When what a change takes with it can't be counted, we show the server's error if there is one, and name no triggers. A trigger that only the second count finds is named then, but doesn't bring another question.
+- In practice, the key from orders to customers only acts on DELETE and TRUNCATE … CASCADE. It refuses nothing.
 - With AUTOCOMMIT off, a transaction that psql begins for a count is rolled back. The question then says that the change can't be undone, though psql will begin another for it.
 - If a change has a `:'name'` or a `:"name"`, psql's ROW_COUNT and its variables about errors are put back after the count. Their copies stay, under names that begin with second_thoughts_.
 - A change isn't counted if its table or condition calls an unknown function or an unsteady one, such as random(). An unknown function elsewhere in it makes even a small change need confirmation.
