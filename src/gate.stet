@@ -7,6 +7,7 @@ import ./changes { Change }
 import ./counts
 import ./keyboard
 import ./keystrokes
+import ./probes { count_rows, has_lost }
 import ./prompts { Transaction }
 import ./statements { Statement }
 import ./station { Station }
@@ -65,11 +66,6 @@ pub fn pass(edit station: Station, statement: Statement, policy: Policy) -> Bool
 
   station.say("Not run.", :warning)
   false
-}
-
-// When psql loses its connection it makes another, which has no transaction.
-fn has_lost(station: Station, before: Transaction) -> Bool {
-  before.is_open() and not station.prompt.transaction.is_open()
 }
 
 // Warns and returns false if a statement has left no transaction where there should be one.
@@ -285,7 +281,7 @@ fn clear_change(
   claim count_rows.calls.size <= 2
 
   before = station.prompt.transaction
-  answer = count_keeping_outcome(edit station, statement, change)
+  answer = count_rows(edit station, statement, change)
   if has_lost(station, before) { return false }
   rows = answer else return confirm_blindly(edit station, statement, uncounted_warning)
 
@@ -310,7 +306,7 @@ fn recount(
 ) -> Bool {
   if not check_backslashes(edit station, statement) { return false }
   before = station.prompt.transaction
-  answer = count_keeping_outcome(edit station, statement, change)
+  answer = count_rows(edit station, statement, change)
   if has_lost(station, before) { return false }
   rows = answer else return confirm_blindly(edit station, statement, uncounted_warning)
   if rows - confirmed > limit {
@@ -355,112 +351,6 @@ fn concern_about(change: Change, rows: Int, unknown_function: Text?, limit: Size
 }
 
 fn row_count(rows: Int) -> Text { rows.with_noun("row", "rows") }
-
-// A count sets psql's ROW_COUNT and the like, which the change may be about to use.
-fn count_keeping_outcome(edit station: Station, statement: Statement, change: Change) -> Int? {
-  has_variable = syntax.has_quoted_variable(statement.kinds())
-  if has_variable { station.save_outcome() }
-  rows = count_rows(edit station, statement, change)
-  if has_variable { station.restore_outcome() }
-  rows
-}
-
-// Asks the console how many rows a change would reach. If it gives no number, shows what it said.
-fn count_rows(edit station: Station, statement: Statement, change: Change) -> Int? {
-  // The only things that it types are the count, our savepoint's statements, and a ROLLBACK of a
-  // transaction that isn't the user's.
-  claim before Station.run_unseen(_, text) {
-    counts.query(statement: statement, change: change) returned text
-  }
-
-  claim before Station.run_chore(_, text) {
-    if old station.prompt.transaction.is_open() {
-      text == "SAVEPOINT second_thoughts;"
-        or text == "ROLLBACK TO SAVEPOINT second_thoughts;"
-        or text == "RELEASE SAVEPOINT second_thoughts;"
-    } else {
-      text == "ROLLBACK;"
-    }
-  }
-
-  // The number is the one that the console printed for this count, after this count's label.
-  claim Station.run_unseen.calls.size <= 1 and counts.query.calls.size <= 1
-  claim if succeeds and result is some(rows) {
-    last counts.query(label: label) returned _
-      and last Station.run_unseen returned output
-      and any line in output { counts.gives_answer(line, label, rows) }
-  }
-
-  // In a transaction, the count comes straight after a savepoint.
-  claim before Station.run_unseen(_, _) {
-    if old station.prompt.transaction.is_open() {
-      last Station.run_chore(chore: "SAVEPOINT second_thoughts;") returned _
-    }
-  }
-
-  // The savepoint is rolled back after the count, and only then released, unless the prompt has
-  // shown that the transaction is gone.
-  claim if succeeds and old station.prompt.transaction.is_open() {
-    after Station.run_unseen(then, _) returned _ {
-      not then.prompt.transaction.is_open()
-        or Station.run_chore(chore: "ROLLBACK TO SAVEPOINT second_thoughts;") returned _
-    }
-  }
-
-  claim before Station.run_chore(_, text) {
-    if text == "RELEASE SAVEPOINT second_thoughts;" {
-      last Station.run_chore(chore: "ROLLBACK TO SAVEPOINT second_thoughts;") returned _
-    }
-  }
-
-  // A transaction that's still open isn't left with our savepoint.
-  claim if succeeds and old station.prompt.transaction is :active {
-    not station.prompt.transaction.is_open()
-      or last Station.run_chore(chore: "RELEASE SAVEPOINT second_thoughts;") returned _
-  }
-
-  // If a count leaves a transaction where there was none, that has been told to roll back.
-  claim if succeeds and not old station.prompt.transaction.is_open() {
-    not station.prompt.transaction.is_open()
-      or last Station.run_chore(chore: "ROLLBACK;") returned _
-  }
-
-  // Nothing is typed in a transaction that has failed, where no savepoint can be made.
-  claim if old station.prompt.transaction is :failed {
-    Station.run_unseen never called and Station.run_chore never called
-  }
-
-  // A count only stands if the transaction is as it was.
-  claim if succeeds and result is not none and old station.prompt.transaction.is_open() {
-    station.prompt == old station.prompt
-  }
-
-  before = copy station.prompt
-  if before.transaction is :failed { return none }
-
-  // Without a savepoint, a count that fails or is canceled would abort the user's transaction.
-  needs_savepoint = before.transaction is :active
-  if needs_savepoint { station.run_chore("SAVEPOINT second_thoughts;") }
-  if has_lost(station, before.transaction) { return none }
-  label = "rows_{codec.hex(Random.bytes(4))}"
-  output = station.run_unseen(counts.query(statement, change, label))
-  if needs_savepoint and station.prompt.transaction.is_open() {
-    station.run_chore("ROLLBACK TO SAVEPOINT second_thoughts;")
-  }
-
-  if needs_savepoint and station.prompt.transaction.is_open() {
-    station.run_chore("RELEASE SAVEPOINT second_thoughts;")
-  }
-
-  // With AUTOCOMMIT off, psql has begun a transaction for the count.
-  if not needs_savepoint and station.prompt.transaction.is_open() { station.run_chore("ROLLBACK;") }
-
-  rows = counts.find_answer(output, label)
-  if rows is none and not output.is_empty() { station.say(output.join("\n"), :plain) }
-
-  // A count only stands if it has left the transaction as it was.
-  if needs_savepoint and station.prompt != before { none } else { rows }
-}
 
 // With no number to repeat, the user names the database.
 fn confirm_blindly(edit station: Station, statement: Statement, warning: Str) -> Bool {

@@ -5,6 +5,7 @@ import terminal { Screen }
 import ./arguments { runs_script }
 import ./gate { Policy }
 import ./keyboard
+import ./probes
 import ./pty { Pty }
 import ./relay
 import ./station { Ended, Station }
@@ -15,11 +16,13 @@ import ./toy/repl
 claim never uses Station.run except [gate.pass]
 claim never uses gate.pass except [relay.run_in_turn]
 claim never uses relay.run_in_turn except [relay.Relay.enter]
-claim never uses Station.run_unseen except [gate.count_rows]
+claim never uses Station.run_unseen except [probes.run_in_savepoint]
+claim never uses probes.run_in_savepoint except [probes.probe]
+claim never uses probes.probe except [probes.count_rows]
 claim never uses Station.inquire except [gate.strings_conform]
 
 claim never uses Station.run_chore except [
-  gate.count_rows,
+  probes.run_in_savepoint,
   gate.strings_conform,
   Station.save_outcome,
   Station.restore_outcome,

@@ -1,0 +1,141 @@
+// Asks the console about a change, with queries that the user doesn't see. Each leaves the user's
+// transaction and psql's variables as they were.
+
+import codec
+import ./changes { Change }
+import ./counts
+import ./prompts { Prompt, Transaction }
+import ./statements { Statement }
+import ./station { Station }
+import ./syntax
+
+// When psql loses its connection it makes another, which has no transaction.
+pub fn has_lost(station: Station, before: Transaction) -> Bool {
+  before.is_open() and not station.prompt.transaction.is_open()
+}
+
+// Asks the console how many rows a change would reach. If it gives no number, shows what it said.
+pub fn count_rows(edit station: Station, statement: Statement, change: Change) -> Int? {
+  // The only query that it types is the count.
+  claim before probe(_, _, text) {
+    counts.query(statement: statement, change: change) returned text
+  }
+
+  // The number is the one that the console printed for this count, after this count's label.
+  claim probe.calls.size <= 1 and counts.query.calls.size <= 1
+  claim if succeeds and result is some(rows) {
+    last counts.query(label: label) returned _
+      and last probe returned output
+      and any line in output { counts.gives_answer(line, label, rows) }
+  }
+
+  // A count only stands if the transaction is as it was.
+  claim if succeeds and result is not none and old station.prompt.transaction.is_open() {
+    station.prompt == old station.prompt
+  }
+
+  before = copy station.prompt
+  label = "rows_{codec.hex(Random.bytes(4))}"
+  output = probe(edit station, statement, counts.query(statement, change, label))
+  rows = counts.find_answer(output, label)
+  if rows is none and not output.is_empty() { station.say(output.join("\n"), :plain) }
+  if has_disturbed(station, before) { none } else { rows }
+}
+
+fn has_disturbed(station: Station, before: Prompt) -> Bool {
+  before.transaction.is_open() and station.prompt != before
+}
+
+// Returns a query's output. A query sets psql's ROW_COUNT and the like, which the statement may be
+// about to use.
+fn probe(edit station: Station, statement: Statement, query: Str) -> List<Text> {
+  claim before run_in_savepoint(_, text) { text == query }
+  claim run_in_savepoint.calls.size <= 1
+  claim if succeeds { last run_in_savepoint returned output and result == output }
+
+  has_variable = syntax.has_quoted_variable(statement.kinds())
+  if has_variable { station.save_outcome() }
+  output = run_in_savepoint(edit station, query)
+  if has_variable { station.restore_outcome() }
+  output
+}
+
+fn run_in_savepoint(edit station: Station, query: Str) -> List<Text> {
+  // The only things that it types are the query, our savepoint's statements, and a ROLLBACK of a
+  // transaction that isn't the user's.
+  claim before Station.run_unseen(_, text) { text == query }
+  claim before Station.run_chore(_, text) {
+    if old station.prompt.transaction.is_open() {
+      text == "SAVEPOINT second_thoughts;"
+        or text == "ROLLBACK TO SAVEPOINT second_thoughts;"
+        or text == "RELEASE SAVEPOINT second_thoughts;"
+    } else {
+      text == "ROLLBACK;"
+    }
+  }
+
+  // What it returns is what the console printed for that query.
+  claim Station.run_unseen.calls.size <= 1
+  claim if succeeds and not result.is_empty() {
+    last Station.run_unseen returned output and result == output
+  }
+
+  // In a transaction, the query comes straight after a savepoint.
+  claim before Station.run_unseen(_, _) {
+    if old station.prompt.transaction.is_open() {
+      last Station.run_chore(chore: "SAVEPOINT second_thoughts;") returned _
+    }
+  }
+
+  // The savepoint is rolled back after the query, and only then released, unless the prompt has
+  // shown that the transaction is gone.
+  claim if succeeds and old station.prompt.transaction.is_open() {
+    after Station.run_unseen(then, _) returned _ {
+      not then.prompt.transaction.is_open()
+        or Station.run_chore(chore: "ROLLBACK TO SAVEPOINT second_thoughts;") returned _
+    }
+  }
+
+  claim before Station.run_chore(_, text) {
+    if text == "RELEASE SAVEPOINT second_thoughts;" {
+      last Station.run_chore(chore: "ROLLBACK TO SAVEPOINT second_thoughts;") returned _
+    }
+  }
+
+  // A transaction that's still open isn't left with our savepoint.
+  claim if succeeds and old station.prompt.transaction is :active {
+    not station.prompt.transaction.is_open()
+      or last Station.run_chore(chore: "RELEASE SAVEPOINT second_thoughts;") returned _
+  }
+
+  // If the query leaves a transaction where there was none, that has been told to roll back.
+  claim if succeeds and not old station.prompt.transaction.is_open() {
+    not station.prompt.transaction.is_open()
+      or last Station.run_chore(chore: "ROLLBACK;") returned _
+  }
+
+  // Nothing is typed in a transaction that has failed, where no savepoint can be made.
+  claim if old station.prompt.transaction is :failed {
+    Station.run_unseen never called and Station.run_chore never called
+  }
+
+  before = station.prompt.transaction
+  if before is :failed { return [] }
+
+  // Without a savepoint, a query that fails or is canceled would abort the user's transaction.
+  needs_savepoint = before is :active
+  if needs_savepoint { station.run_chore("SAVEPOINT second_thoughts;") }
+  if has_lost(station, before) { return [] }
+  output = station.run_unseen(query)
+  if needs_savepoint and station.prompt.transaction.is_open() {
+    station.run_chore("ROLLBACK TO SAVEPOINT second_thoughts;")
+  }
+
+  if needs_savepoint and station.prompt.transaction.is_open() {
+    station.run_chore("RELEASE SAVEPOINT second_thoughts;")
+  }
+
+  // With AUTOCOMMIT off, psql has begun a transaction for the query.
+  if not needs_savepoint and station.prompt.transaction.is_open() { station.run_chore("ROLLBACK;") }
+  output
+}
