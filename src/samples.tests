@@ -1,11 +1,17 @@
 // Helpers that several modules' tests share.
 
+import ./changes { Change }
 import ./statements { Assembler, Statement }
 
 pub fn statement(text: Str) -> Statement {
   var assembler = Assembler.new()
   assembler.add(text)
   assembler.next() else panic("the test's statement isn't complete")
+}
+
+pub fn change(text: Str) -> Change {
+  kinds = statement(text).kinds()
+  changes.parse(kinds[..kinds.size - 1]) else panic("the test's statement isn't a change")
 }
 
 // Text that would mislead a reader who lost track of a quote or a comment.
