@@ -7,7 +7,7 @@ import ./changes { Change }
 import ./counts
 import ./keyboard
 import ./keystrokes
-import ./probes { count_rows, has_lost }
+import ./probes { count_rows, has_lost, read_catalog }
 import ./prompts { Transaction }
 import ./statements { Statement }
 import ./station { Station }
@@ -16,7 +16,6 @@ import ./tokens { Kind }
 import ./verdicts
 
 const loss_warning = "The transaction is no longer open."
-const uncounted_warning = "Its rows couldn't be counted."
 
 // psql would otherwise write ROLLBACK in the file that \o has sent the user's results to.
 const quiet_rollback: [Str] = [
@@ -281,9 +280,9 @@ fn clear_change(
   claim count_rows.calls.size <= 2
 
   before = station.prompt.transaction
-  answer = count_rows(edit station, statement, change)
+  count = measure(edit station, statement, change)
   if has_lost(station, before) { return false }
-  rows = answer else return confirm_blindly(edit station, statement, uncounted_warning)
+  :whole(rows) = count else return confirm_uncounted(edit station, statement, change, count)
 
   reach = describe_reach(statement, change, rows, station.prompt.database)
   concern = concern_about(change, rows, unknown_function, limit) else {
@@ -306,9 +305,9 @@ fn recount(
 ) -> Bool {
   if not check_backslashes(edit station, statement) { return false }
   before = station.prompt.transaction
-  answer = count_rows(edit station, statement, change)
+  count = measure(edit station, statement, change)
   if has_lost(station, before) { return false }
-  rows = answer else return confirm_blindly(edit station, statement, uncounted_warning)
+  :whole(rows) = count else return confirm_uncounted(edit station, statement, change, count)
   if rows - confirmed > limit {
     warning = describe_growth(confirmed, rows)
     return confirm(edit station, statement, warning, "{change.verb.name} {rows} or more")
@@ -316,6 +315,39 @@ fn recount(
 
   if rows != confirmed { station.say("The count is now {rows.with_commas()}.", :note) }
   true
+}
+
+// What came of an attempt to count a change.
+type Count =
+  | whole(rows: Int)
+  | partial(rows: Int)  // its own rows, but not what it takes with it
+  | failed
+  | refused  // since the server may now misread its strings
+
+// Counts a change's rows, and then what it takes with it. After Ctrl-C it starts no further query.
+fn measure(edit station: Station, statement: Statement, change: Change) -> Count {
+  rows = count_rows(edit station, statement, change) else return :failed
+  if station.is_interrupted() { return :partial(rows) }
+  if not check_backslashes(edit station, statement) { return :refused }
+  catalog = read_catalog(edit station, statement, change) else return :partial(rows)
+  if catalog.is_opaque(catalog.target) { :partial(rows) } else { :whole(rows) }
+}
+
+fn confirm_uncounted(
+  edit station: Station,
+  statement: Statement,
+  change: Change,
+  count: Count,
+) -> Bool {
+  if count is :refused { return false }
+  warning = if count is :partial(rows) {
+    own = describe_reach(statement, change, rows, station.prompt.database)
+    "{own}\nWhat it takes with it couldn't be counted."
+  } else {
+    "Its rows couldn't be counted."
+  }
+
+  confirm_blindly(edit station, statement, warning)
 }
 
 fn describe_growth(confirmed: Int, rows: Int) -> Text {

@@ -12,13 +12,13 @@ import ./station { Ended, Station }
 import ./toy/repl
 
 // A user's statement only reaches the console through the gate. A hidden query is only a count, or
-// asks how the server reads strings.
+// reads the catalog, or asks how the server reads strings.
 claim never uses Station.run except [gate.pass]
 claim never uses gate.pass except [relay.run_in_turn]
 claim never uses relay.run_in_turn except [relay.Relay.enter]
 claim never uses Station.run_unseen except [probes.run_in_savepoint]
 claim never uses probes.run_in_savepoint except [probes.probe]
-claim never uses probes.probe except [probes.count_rows]
+claim never uses probes.probe except [probes.count_rows, probes.read_catalog]
 claim never uses Station.inquire except [gate.strings_conform]
 
 claim never uses Station.run_chore except [

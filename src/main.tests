@@ -1,6 +1,6 @@
 import tasks
 import server/scenarios { run_command, start_command }
-import ./rig { Recording, User, Wire, fake_console }
+import ./rig { Recording, User, Wire, fake_console, is_count }
 import ./samples { Decoy, as_string, decoy_text }
 
 with Wire = Recording.new()
@@ -118,7 +118,7 @@ test "a small change runs once its count has been shown" with scenarios {
   in_scene(() => {
     user = User.start()
     deletion = "delete from orders where id <= 10;"
-    expect user.enter(deletion) == ["COUNT FROM orders WHERE id <= 10;", deletion]
+    expect user.enter(deletion) == ["COUNT FROM orders WHERE id <= 10;", "CATALOG", deletion]
     expect user.screen().ends_with("10 rows of orders to be deleted in shop.\nDELETE 10\nshop=#")
   })
 }
@@ -127,7 +127,7 @@ test "a large change waits for its exact phrase" with scenarios {
   in_scene(() => {
     user = User.start()
     update = "update orders set total = 0 where id <= 11;"
-    expect user.enter(update) == ["COUNT FROM orders WHERE id <= 11;"]
+    expect user.enter(update) == ["COUNT FROM orders WHERE id <= 11;", "CATALOG"]
     expect user.screen() == """
       shop=# {update}
       Held: {update}
@@ -141,7 +141,7 @@ test "a large change waits for its exact phrase" with scenarios {
       expect user.enter(wrong).is_empty()
     }
 
-    expect user.enter("update 11") == ["COUNT FROM orders WHERE id <= 11;", update]
+    expect user.enter("update 11") == ["COUNT FROM orders WHERE id <= 11;", "CATALOG", update]
   })
 }
 
@@ -151,7 +151,7 @@ test "a change doesn't run if many more rows came to match during its question" 
     Wire.meanwhile("update orders set total = 0 where id <= 33;")
     _ = user.enter("delete from orders where total = 0;")
     Wire.meanwhile("update orders set total = 0 where id <= 96;")
-    expect user.enter("delete 33") == ["COUNT FROM orders WHERE total = 0;"]
+    expect user.enter("delete 33") == ["COUNT FROM orders WHERE total = 0;", "CATALOG"]
     expect user.screen().ends_with("""
       Type "delete 33" to run it, or "no": delete 33
       Held: delete from orders where total = 0;
@@ -208,7 +208,7 @@ test "a sweeping change runs if it's confirmed, and never if it's refused" with 
   in_scene(() => {
     user = User.start("{sweeping.options} run psql")
     for refusal in ["no\r", "\u{3}", "\u{4}"] {
-      expect user.enter(sweeping.text).all(line => line.starts_with("COUNT"))
+      expect user.enter(sweeping.text).all(line => is_count(line))
       expect user.press(refusal).is_empty() and user.screen().ends_with("Not run.\nshop=#")
     }
 
@@ -243,7 +243,8 @@ test "other statements that mention such a function need no confirmation" with s
     expect user.enter("{insertion} {query}") == [insertion, query]
 
     rows = "orders WHERE id in (select generate_series(11, 13));"
-    expect user.enter("delete from {rows}") == ["COUNT FROM {rows}", "delete from {rows}"]
+    expect user.enter("delete from {rows}")
+      == ["COUNT FROM {rows}", "CATALOG", "delete from {rows}"]
     expect user.screen().ends_with("3 rows of orders to be deleted in shop.\nDELETE 3\nshop=#")
   })
 }
@@ -264,7 +265,7 @@ fn User.expect_unanswered(self, statement: Str, phrase: Str) {
   expect @screen().ends_with("Type \"{phrase}\" to run it, or \"no\":")
   seen = @enter(phrase)
   _ = tasks.sleep(1m)  // The second count may be slow.
-  expect (seen + Wire.take_all()).first_where(line => not line.starts_with("COUNT")) == statement
+  expect (seen + @press("")).first_where(line => not is_count(line)) == statement
 }
 
 type GapMs = Int where 0 <= it <= 280
@@ -352,8 +353,7 @@ test "a statement in Latin-1 is refused, and the same in UTF-8 runs" with scenar
     expect user.screen().contains("{refusal}Holding what came after it: 1 statement.")
     expect user.enter("\\held").is_empty() and user.enter("").is_empty()
     expect user.screen().ends_with("'caf\u{fffd}';\n{refusal}shop=#")
-    expect user.press(keys).filter(line => not line.starts_with("COUNT"))
-      == ["select 1;", update, deletion]
+    expect user.press(keys).filter(line => not is_count(line)) == ["select 1;", update, deletion]
   })
 }
 
@@ -612,12 +612,12 @@ test "a paste runs in order as far as the first refusal" (steps: Steps, is_marke
     var seen = user.deliver(script, if is_marked { :marked } else { :keys })
     var expected = List<Text>()
     for (step, approves) in steps {
-      if step.count != "" { expected.push(step.count) }
+      if step.count != "" { expected += [copy step.count, "CATALOG"] }
       if step.phrase != "" {
         expect seen == expected
         seen += user.enter(if approves { step.phrase } else { "no" })
         if not approves { break }
-        if step.count != "" { expected.push(step.count) }
+        if step.count != "" { expected += [copy step.count, "CATALOG"] }
       }
 
       for line in step.text.lines() { expected.push(line) }

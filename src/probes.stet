@@ -2,8 +2,12 @@
 // transaction and psql's variables as they were.
 
 import codec
+import json
+import ./answers
+import ./catalog { Catalog }
 import ./changes { Change }
 import ./counts
+import ./names
 import ./prompts { Prompt, Transaction }
 import ./statements { Statement }
 import ./station { Station }
@@ -35,11 +39,32 @@ pub fn count_rows(edit station: Station, statement: Statement, change: Change) -
   }
 
   before = copy station.prompt
-  label = "rows_{codec.hex(Random.bytes(4))}"
+  label = new_label("rows")
   output = probe(edit station, statement, counts.query(statement, change, label))
   rows = counts.find_answer(output, label)
-  if rows is none and not output.is_empty() { station.say(output.join("\n"), :plain) }
+  if rows is none { show(edit station, output) }
   if has_disturbed(station, before) { none } else { rows }
+}
+
+// Asks the console about the tables around a change, as they stand now.
+pub fn read_catalog(edit station: Station, statement: Statement, change: Change) -> Catalog? {
+  before = copy station.prompt
+  label = new_label("catalog")
+  query = catalog.query(names.table_name(statement, change))
+  output = probe(edit station, statement, answers.request(query, label))
+  found = decode<Catalog>(output, label)
+  if found is none { show(edit station, answers.complaints(output, label)) }
+  if has_disturbed(station, before) { none } else { found }
+}
+
+fn decode<T: json.Json>(output: [Text], label: Str) -> T? {
+  json.try_decode<T>(try answers.find(output, label))
+}
+
+fn new_label(subject: Str) -> Text { "{subject}_{codec.hex(Random.bytes(4))}" }
+
+fn show(edit station: Station, lines: [Text]) {
+  if not lines.is_empty() { station.say(lines.join("\n"), :plain) }
 }
 
 fn has_disturbed(station: Station, before: Prompt) -> Bool {

@@ -122,12 +122,16 @@ pub fn User.press(self, keys: [u8]) -> List<Text> {
   Wire.take_all().map(line => abbreviate(line))
 }
 
-// Puts COUNT in place of a count query's select list, and SHOW in place of an inquiry, since each
-// has a random label.
+// Puts COUNT in place of a count query's select list, and a word in place of each other query of
+// ours, since each has a random label.
 fn abbreviate(line: Str) -> Text {
   if line.starts_with("SHOW standard_conforming_strings") { return "SHOW" }
+  if line.contains(`\gset catalog_`) { return "CATALOG" }
   if line.cut_text(" || count(*) || '!'").1 is some(rest) { "COUNT{rest}" } else { line }
 }
+
+// Whether this abbreviated line is one of a count's queries.
+pub fn is_count(line: Str) -> Bool { line.starts_with("COUNT") or line == "CATALOG" }
 
 pub fn User.enter(self, line: Str) -> List<Text> { @press("{line}\r") }
 

@@ -1,6 +1,7 @@
 #!/usr/bin/env python3
 """Checks that a paste stops when a real psql isn't on the connection that it was meant for."""
 
+import re
 from harness import Server, User
 
 SETUP = """
@@ -113,7 +114,7 @@ for paste in pastes:
     user.paste(" ".join(paste))
 shown = user.see("42\n")
 assert LOST not in shown and "Holding" not in shown
-assert [query for query in finish(server, user) if "COUNT" not in query and "SAVEPOINT" not in query] == sum(pastes, [])
+assert [query for query in finish(server, user) if not re.search("COUNT|CATALOG|SAVEPOINT", query)] == sum(pastes, [])
 
 # A \c that leaves the database's name as it was holds the rest, whether or not it worked.
 for switch, reply in [

@@ -1,6 +1,7 @@
 """What the scripts share: a user at a real terminal, and a stand-in server for a real psql."""
 
 import fcntl, os, pty, re, select, shutil, socket, sqlite3, struct, sys, termios, threading, time
+from postgres import Catalog
 
 ESCAPES = re.compile(rb"\x1b\[[0-?]*[ -/]*[@-~]|\r")
 
@@ -80,6 +81,7 @@ class Server:
         self.session, self.is_down = None, False
         self.role_strings = self.strings = "on"  # standard_conforming_strings, for the role and the session
         self.rewrites = {}  # What to run in place of a query that SQLite doesn't have.
+        self.catalog = ""  # SQL that adds to Postgres's catalog what SQLite doesn't have.
         self.data = sqlite3.connect(":memory:", isolation_level=None, check_same_thread=False)
         self.data.create_function("pg_sleep", 1, self.sleep)
         self.data.executescript(setup)
@@ -89,7 +91,7 @@ class Server:
 
     def take_queries(self):
         taken, self.queries = self.queries, []
-        return [re.sub(r"SELECT '\w+=' \|\| count\(\*\) \|\| '!'", "COUNT", query) for query in taken]
+        return [abbreviate(query) for query in taken]
 
     def drop(self):
         """Ends the newest session and its transaction, as a timeout does."""
@@ -143,6 +145,8 @@ class Server:
         if found := re.fullmatch(r"set standard_conforming_strings = (on|off);|reset all;", query):
             self.strings = found[1] or self.role_strings
             return ""
+        if abbreviate(query) == "CATALOG":
+            return "select '{}' as answer".format(Catalog(self.data, self.catalog).answer(query).replace("'", "''"))
         return self.rewrites.get(query, query)
 
     def answer(self, query, status):
@@ -170,6 +174,12 @@ class Server:
             tag += f" {len(rows) if verb == 'SELECT' else self.data.total_changes - before}"
         parts.append(message(b"C", f"{tag}\0".encode()))
         return b"".join(parts), b"T" if self.data.in_transaction else b"I"
+
+
+def abbreviate(query):
+    if query.startswith("WITH RECURSIVE named"):
+        return "CATALOG"
+    return re.sub(r"SELECT '\w+=' \|\| count\(\*\) \|\| '!'", "COUNT", query)
 
 
 def message(kind, body):

@@ -34,7 +34,7 @@ user.see("Not run.", "shop=>")
 tail = "delete from t where id = 1;\n" * 100_000
 timed("a paste of 3 MB", lambda: user.paste("drop table t;\n" + tail), "Unrecognized")
 timed("and holding it", lambda: user.answer("no\n"), "100,000 statements", "shop=>")
-assert [query[:12] for query in server.take_queries()] == ["COUNT FROM t"]
+assert [query[:12] for query in server.take_queries()] == ["COUNT FROM t", "CATALOG"]
 
 timed("220,000 rows out", lambda: user.press("select * from t, (select id from t limit 20);\n"), "(220000 rows)", "shop=>")
 user.press("\x04")

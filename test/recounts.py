@@ -3,7 +3,7 @@
 
 from harness import SHOP, Server, User
 
-COUNT = "COUNT FROM log WHERE n = 1;"
+COUNT = ["COUNT FROM log WHERE n = 1;", "CATALOG"]
 DELETION = "delete from log where n = 1;"
 UPDATE = "update log set note = 'x' where n = 1;"
 
@@ -34,7 +34,7 @@ for meanwhile, rows in [(add(10), 30), ("delete from log where rowid <= 5", 15),
     user.press("delete 20\n")
     said = user.see("delete 20\n", f"DELETE {rows}\n").strip()
     assert said == ("" if rows == 20 else f"The count is now {rows}."), said
-    assert finish(server, user) == [COUNT, COUNT, DELETION]
+    assert finish(server, user) == [*COUNT, *COUNT, DELETION]
 
 for answer, reply, queries in [
     ("no", "Holding what came after it: 1 statement.", []),
@@ -47,13 +47,13 @@ for answer, reply, queries in [
     user.see("update 31\n", 'Type "update 31 or more"')
     user.answer(f"{answer}\n")
     user.see(reply)
-    assert finish(server, user) == [COUNT, COUNT, *queries]
+    assert finish(server, user) == [*COUNT, *COUNT, *queries]
 
 server, user = ask(DELETION, "alter table log rename to journal")
 user.press("delete 20\n")
 user.see("Its rows couldn't be counted.", 'Type "run in shop"')
 user.answer("run in shop\n")
-assert finish(server, user) == [COUNT, COUNT, DELETION]
+assert finish(server, user) == [*COUNT, COUNT[0], DELETION]
 
 server, user = ask(f"begin; {DELETION}")
 server.take_queries()
@@ -66,4 +66,4 @@ assert finish(server, user) == [] and server.value("select count(*) from log") =
 # The second count leaves psql's variables as they were, too.
 server, user = ask("select id from orders limit 3; delete from log where n = :'ROW_COUNT' - 2;")
 user.press("delete 20\n")
-assert finish(server, user)[-2:] == ["COUNT FROM log WHERE n = '3' - 2;", "delete from log where n = '3' - 2;"]
+assert finish(server, user)[-3:] == ["COUNT FROM log WHERE n = '3' - 2;", "CATALOG", "delete from log where n = '3' - 2;"]

@@ -4,6 +4,7 @@ import /src/prompts { Prompt, Transaction }
 import /src/statements { Assembler, Statement }
 import /src/tokens { Command }
 import ./phrases { Phrase, SqlError }
+import ./replies
 import ./tables { Database, grid }
 
 const help = """
@@ -77,6 +78,9 @@ fn Session.run(edit self, statement: Statement) -> Text {
     // The relay types this before a string with a backslash, and expects its label back.
     [:word("show"), :word("standard_conforming_strings"), :command(command)]
       if command.name == "gset" and command.words.first() is some(label) => "{label} on"
+    [:word("with"), .., :command(command)]
+      if command.name == "gset" and command.words.first() is some(label) =>
+        replies.answer(@databases[@open], Phrase.of(statement), label)
     [.., :command(command)] if command.name != "g" =>
       "the toy console can't run \\{command.name} here"
     else => @run_sql(Phrase.of(statement))

@@ -29,6 +29,8 @@ pub fn Database.sample(customer_count: Int) -> Database {
   Database { tables }
 }
 
+pub fn Database.names(self) -> List<Text> { @tables.keys() }
+
 pub fn Database.describe(self) -> Text {
   grid(["table", "columns"], @tables.map((name, found) => [name, found.columns.join(", ")]))
 }
