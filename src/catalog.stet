@@ -10,6 +10,9 @@ pub type Oid = Text
 pub data Catalog {
   target: Oid,  // the table that the change names
   tables: Map<Oid, Table>,
+  keys: List<ForeignKey> = [],
+  generated: List<Generated> = [],
+  partition_keys: List<PartitionKey> = [],
 }
 
 pub data Table {
@@ -20,7 +23,43 @@ pub data Table {
   is_opaque: Bool,
 }
 
+pub type Action = no_action | restrict | cascade | set_null | set_default
+
+pub data ForeignKey {
+  referring: Oid,
+  referenced: Oid,
+  on_delete: Action,
+  on_update: Action,
+  pairs: List<Pair>,
+}
+
+// One of a key's columns, and the one that it refers to.
+pub data Pair {
+  referring: Text,
+  referenced: Text,
+  is_set_on_delete: Bool,  // false if ON DELETE SET NULL or SET DEFAULT lists only other columns
+
+  // The key's own test for equality, and the types that it takes. A plain = may match other rows.
+  operator: Text,
+  referring_type: Text,
+  referenced_type: Text,
+}
+
+// A generated column, and one that it's worked out from.
+pub data Generated { table: Oid, column: Text, source: Text }
+
+// A column that decides which of this table's partitions a row is in.
+pub data PartitionKey { table: Oid, column: Text }
+
 Catalog is Json
+
+Action is Json {
+  no_action as "a"
+  restrict as "r"
+  cascade as "c"
+  set_null as "n"
+  set_default as "d"
+}
 
 fn Catalog.table(self, id: Str) -> read Table {
   @tables.get(id) else panic("the catalog has each table that it mentions")
@@ -29,6 +68,11 @@ fn Catalog.table(self, id: Str) -> read Table {
 // Whether the first table is the second, or a partition of it at any depth.
 pub fn Catalog.is_within(self, part: Str, whole: Str) -> Bool {
   part == whole or (@table(part).parent is some(parent) and @is_within(parent, whole))
+}
+
+// Whether two tables may share rows.
+pub fn Catalog.overlaps(self, one: Str, other: Str) -> Bool {
+  @is_within(one, other) or @is_within(other, one)
 }
 
 // Returns the topmost table that this is a partition of, or else the table itself.
@@ -46,9 +90,16 @@ pub fn Catalog.is_opaque(self, id: Str) -> Bool {
 pub fn query(table_name: Str) -> Text {
   // An E'…' means the same whatever standard_conforming_strings is.
   literal = "E'{table_name.replace(`\`, `\\`).replace("'", "''")}'"
+
+  // A key with a conparentid is only a partition's copy of another.
   rest = """
+    foreign_keys AS (
+      SELECT * FROM pg_catalog.pg_constraint WHERE contype = 'f' AND conparentid = 0
+        AND (confdeltype IN ('c', 'n', 'd') OR confupdtype IN ('c', 'n', 'd'))
+    ),
     links(origin, destination) AS (
-      SELECT inhparent, inhrelid FROM pg_catalog.pg_inherits
+      SELECT confrelid, conrelid FROM foreign_keys
+      UNION ALL SELECT inhparent, inhrelid FROM pg_catalog.pg_inherits
       UNION ALL SELECT inhrelid, inhparent FROM pg_catalog.pg_inherits
     ),
     reached(id) AS (
@@ -56,7 +107,10 @@ pub fn query(table_name: Str) -> Text {
     )
     SELECT jsonb_build_object(
       'target', (SELECT id::text FROM named),
-      'tables', ({tables_query})
+      'tables', ({tables_query}),
+      'keys', ({keys_query}),
+      'generated', ({generated_query}),
+      'partition_keys', ({partition_keys_query})
     ) AS answer
     """
 
@@ -77,4 +131,47 @@ const tables_query = """
       OR (relkind = 'r' AND EXISTS (SELECT 1 FROM pg_catalog.pg_inherits WHERE inhparent = id))
   ))
   FROM reached JOIN pg_catalog.pg_class AS c ON c.oid = id
+  """
+
+const keys_query = """
+  SELECT jsonb_agg(jsonb_build_object(
+    'referring', conrelid::text,
+    'referenced', confrelid::text,
+    'on_delete', confdeltype::text,
+    'on_update', confupdtype::text,
+    'pairs', (
+      SELECT jsonb_agg(jsonb_build_object(
+        'referring', c.attname,
+        'referenced', p.attname,
+        'is_set_on_delete', confdelsetcols IS NULL OR c.attnum = ANY (confdelsetcols),
+        'operator', oprnamespace::regnamespace::text || '.' || oprname::text,
+        'referring_type', format_type(oprright, -1),
+        'referenced_type', format_type(oprleft, -1)
+      ))
+      FROM unnest(conkey, confkey, conpfeqop) AS pair(referring, referenced, equality)
+      JOIN pg_catalog.pg_attribute AS c ON c.attrelid = conrelid AND c.attnum = pair.referring
+      JOIN pg_catalog.pg_attribute AS p ON p.attrelid = confrelid AND p.attnum = pair.referenced
+      JOIN pg_catalog.pg_operator AS o ON o.oid = pair.equality
+    )
+  ))
+  FROM reached JOIN foreign_keys ON confrelid = id
+  """
+
+const generated_query = """
+  SELECT jsonb_agg(jsonb_build_object('table', id::text, 'column', g.attname, 'source', s.attname))
+  FROM reached JOIN pg_catalog.pg_attrdef AS d ON adrelid = id
+  JOIN pg_catalog.pg_depend ON objid = d.oid AND refobjid = id
+  JOIN pg_catalog.pg_attribute AS g ON g.attrelid = id AND g.attnum = adnum
+  JOIN pg_catalog.pg_attribute AS s ON s.attrelid = id AND s.attnum = refobjsubid
+  WHERE g.attgenerated <> ''
+    AND classid = 'pg_catalog.pg_attrdef'::regclass
+    AND refclassid = 'pg_catalog.pg_class'::regclass
+  """
+
+// A 0 stands for an expression, which may use any column.
+const partition_keys_query = """
+  SELECT jsonb_agg(jsonb_build_object('table', id::text, 'column', attname))
+  FROM reached JOIN pg_catalog.pg_partitioned_table ON partrelid = id
+  JOIN pg_catalog.pg_attribute ON attrelid = id
+  WHERE attnum = ANY (partattrs) OR 0 = ANY (partattrs)
   """

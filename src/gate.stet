@@ -3,10 +3,12 @@
 
 import codec
 import ./backslashes
+import ./cascades
 import ./changes { Change }
 import ./counts
 import ./keyboard
 import ./keystrokes
+import ./names
 import ./probes { count_rows, has_lost, read_catalog }
 import ./prompts { Transaction }
 import ./statements { Statement }
@@ -330,7 +332,8 @@ fn measure(edit station: Station, statement: Statement, change: Change) -> Count
   if station.is_interrupted() { return :partial(rows) }
   if not check_backslashes(edit station, statement) { return :refused }
   catalog = read_catalog(edit station, statement, change) else return :partial(rows)
-  if catalog.is_opaque(catalog.target) { :partial(rows) } else { :whole(rows) }
+  columns = names.assigned_columns(statement, change)
+  if cascades.follow(catalog, change.verb, columns) is none { :partial(rows) } else { :whole(rows) }
 }
 
 fn confirm_uncounted(

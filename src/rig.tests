@@ -51,23 +51,26 @@ fn Recording.has_escapes(self) -> Bool { @escapes }
 pub fn fake_console(name: Str) -> u8 {
   var session = Session.new(), line = List<u8>()
   io.write_stdout(if name == "sqlite3" { "sqlite> " } else { session.prompt() })
-  while Stdin.read(1) is :ok([byte]) {
-    match byte {
-      0x16 => {}
-      0x03 => {
-        Wire.add("^C")
-        session.interrupt()
-        io.write_stdout("\n{session.prompt()}")
+  while Stdin.read(4096) is :ok(bytes) {
+    for at, byte in bytes {
+      match byte {
+        0x16 => {}
+        0x03 => {
+          Wire.add("^C")
+          session.interrupt()
+          io.write_stdout("\n{session.prompt()}")
+        }
+        '\n' => {
+          text = replace(edit line, []).utf8_lossy()
+          Wire.add(text)
+          if at < bytes.size - 1 { Wire.add("a key came while the console was busy") }
+          if name == "ssh" { io.write_stdout("{text}\r\n") }
+          io.write_stdout(respond(edit session, text))
+          if session.has_quit { return 7 }
+          io.write_stdout(session.prompt())
+        }
+        else => line.push(byte)
       }
-      '\n' => {
-        text = replace(edit line, []).utf8_lossy()
-        Wire.add(text)
-        if name == "ssh" { io.write_stdout("{text}\r\n") }
-        io.write_stdout(respond(edit session, text))
-        if session.has_quit { return 7 }
-        io.write_stdout(session.prompt())
-      }
-      else => line.push(byte)
     }
   }
 

@@ -75,7 +75,7 @@ with Trial("create view people as select * from customers;") as trial:
         "insert into pg_inherits values (id('numbers'), id('{}'))",
         "drop table pg_rewrite",  # The query about the catalog fails.
     ]:
-        for table in ["customers"]:
+        for table in ["customers", "items", "tickets"]:
             trial.server.catalog = obstacle.format(table)
             trial.asks(deletion(3), [ONE_CUSTOMER, UNKNOWN], "run in shop")
 

@@ -7,9 +7,27 @@ TABLES = {
     "pg_class": "oid, relname, relkind, relispartition default 0, relrowsecurity default 0",
     "pg_inherits": "inhrelid, inhparent",
     "pg_rewrite": "ev_class",
+    "pg_attribute": "attrelid, attnum, attname, attgenerated",
+    "pg_constraint": """contype default 'f', conparentid default 0, conrelid, confrelid, confdeltype, confupdtype,
+        conkey, confkey, conpfeqop, confdelsetcols""",
+    "pg_operator": "oid, oprnamespace default 'pg_catalog', oprname, oprleft default 'integer', oprright default 'integer'",
+    "pg_attrdef": "oid, adrelid, adnum",
+    "pg_depend": "classid, objid, refclassid, refobjid, refobjsubid",
+    "pg_partitioned_table": "partrelid, partattrs",
 }
+ACTIONS = {"NO ACTION": "a", "RESTRICT": "r", "CASCADE": "c", "SET NULL": "n", "SET DEFAULT": "d"}
 
+# An array is kept as JSON.
 IDIOMS = [
+    (r"= ANY \((\w+)\)", r"in (select value from json_each(\1))"),
+    (
+        r"unnest\((\w+), (\w+), (\w+)\) AS pair\((\w+), (\w+), (\w+)\)",
+        r"json_each(\1) as \4 join json_each(\2) as \5 using (key) join json_each(\3) as \6 using (key)",
+    ),
+    (r"pair\.(\w+)", r"\1.value"),
+    (r"format_type\((\w+), -1\)", r"\1"),
+    (r"'pg_catalog\.(\w+)'::regclass", r"'\1'"),
+    (r"::regnamespace", ""),
     (r"(\w+)::regclass::text", r"shown(\1)"),
     (r"(\w+)::text", r"cast(\1 as text)"),
 ]
@@ -34,6 +52,14 @@ class ObjectAggregate(list):
         return build_object(*self)
 
 
+class ArrayAggregate(list):
+    def step(self, value):
+        self.append(as_json(value))
+
+    def finalize(self):
+        return json.dumps(self).encode()
+
+
 def quoted(name):
     return name if re.fullmatch(r"[a-z_][a-z_0-9]*", name) else '"' + name.replace('"', '""') + '"'
 
@@ -46,10 +72,7 @@ class Catalog:
         self.tables.execute("attach ':memory:' as pg_catalog")
         for name, columns in TABLES.items():
             self.tables.execute(f"create table pg_catalog.{name} ({columns})")
-        self.names = []
-        for schema, name, kind, *_ in sorted(data.execute("pragma table_list")):
-            self.add("pg_class", oid=len(self.names), relname=name, relkind="v" if kind == "view" else "r")
-            self.names.append(quoted(name) if schema == "main" else f"{quoted(schema)}.{quoted(name)}")
+        self.describe(data)
         self.tables.create_function("id", 1, self.id)
         self.tables.executescript(additions)
         secured = dict(self.tables.execute("select oid, relrowsecurity from pg_class"))
@@ -57,6 +80,31 @@ class Catalog:
         self.tables.create_function("shown", 1, self.names.__getitem__)
         self.tables.create_function("jsonb_build_object", -1, build_object)
         self.tables.create_aggregate("jsonb_object_agg", 2, ObjectAggregate)
+        self.tables.create_aggregate("jsonb_agg", 1, ArrayAggregate)
+
+    def describe(self, data):
+        listed = sorted(data.execute("select schema, name, type from pragma_table_list"))
+        self.names = [f"{quoted(schema)}.{quoted(name)}".removeprefix("main.") for schema, name, _ in listed]
+        self.add("pg_operator", oid=0, oprname="=")
+        numbers = {}
+        for oid, (schema, name, kind) in enumerate(listed):
+            self.add("pg_class", oid=oid, relname=name, relkind="v" if kind == "view" else "r")
+            for number, column, hidden in data.execute("select cid + 1, name, hidden from pragma_table_xinfo(?, ?)", (name, schema)):
+                numbers[oid, column] = number
+                self.add("pg_attribute", attrelid=oid, attnum=number, attname=column, attgenerated="s" if hidden else "")
+        for oid, (schema, name, _) in enumerate(listed):
+            for parent, on_delete, on_update, referring, referenced in data.execute(
+                """select "table", on_delete, on_update, json_group_array("from"), json_group_array("to")
+                from pragma_foreign_key_list(?, ?) group by id""",
+                (name, schema),
+            ):
+                parent = self.id(f"{quoted(schema)}.{quoted(parent)}")
+                conkey = [numbers[oid, column] for column in json.loads(referring)]
+                confkey = [numbers[parent, column] for column in json.loads(referenced)]
+                self.add(
+                    "pg_constraint", conrelid=oid, confrelid=parent, confdeltype=ACTIONS[on_delete], confupdtype=ACTIONS[on_update],
+                    conkey=str(conkey), confkey=str(confkey), conpfeqop=str([0] * len(conkey)),
+                )
 
     def add(self, table, **row):
         self.tables.execute(f"insert into {table} ({', '.join(row)}) values (:{', :'.join(row)})", row)
