@@ -65,6 +65,8 @@ fn Catalog.table(self, id: Str) -> read Table {
   @tables.get(id) else panic("the catalog has each table that it mentions")
 }
 
+pub fn Catalog.name(self, id: Str) -> Text { @table(id).name }
+
 // Whether the first table is the second, or a partition of it at any depth.
 pub fn Catalog.is_within(self, part: Str, whole: Str) -> Bool {
   part == whole or (@table(part).parent is some(parent) and @is_within(parent, whole))
@@ -80,10 +82,14 @@ pub fn Catalog.root(self, id: Str) -> Oid {
   if @table(id).parent is some(parent) { @root(parent) } else { id }
 }
 
+// Returns the table and all its partitions.
+pub fn Catalog.parts(self, id: Str) -> List<Oid> {
+  @tables.filter_map((other, _) => if @is_within(other, id) { copy other } else { none })
+}
+
 // Whether this table is opaque. A partitioned table counts as one.
 pub fn Catalog.is_opaque(self, id: Str) -> Bool {
-  root = @root(id)
-  @tables.any((other, found) => found.is_opaque and @is_within(other, root))
+  @parts(@root(id)).any(part => @table(part).is_opaque)
 }
 
 // Returns a query whose one value is a Catalog in JSON. `table_name` is as the user wrote it.

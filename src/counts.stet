@@ -7,38 +7,42 @@ import ./statements { Statement }
 // formats. A full stop wouldn't do, since psql puts one where it wraps a value. The caller makes up
 // a new `label` each time, so that nothing else can pass for it.
 pub fn query(statement: Statement, change: Change, label: Str) -> Text {
-  // All that it takes from the statement is the four parts that `change` marks.
-  spec lead = if change.prefix is none { "" } else { spelled(statement, change.prefix) + " " }
-  spec selection =
-    "SELECT '" + label + "=' || count(*) || '!' FROM " + spelled(statement, change.target)
-  spec test = if change.condition is none {
-    ""
-  } else {
-    " WHERE " + spelled(statement, change.condition)
-  }
+  claim result == selected(statement, change, "'" + label + "=' || count(*) || '!'") + ";"
 
-  claim result
-    == lead
-      + selection
-      + if change.joined is none {
-        test + ";"
-      } else {
-        " WHERE EXISTS (SELECT 1 FROM " + spelled(statement, change.joined) + test + ");"
-      }
+  selection(statement, change, "'{label}=' || count(*) || '!'") + ";"
+}
+
+// Returns a SELECT of these columns from the rows that a change reaches, with no semicolon.
+pub fn selection(statement: Statement, change: Change, columns: Str) -> Text {
+  claim result == selected(statement, change, columns)
 
   var text = ""
   if change.prefix is some(prefix) { text.add("{excerpt(statement, prefix)} ") }
-  text.add("SELECT '{label}=' || count(*) || '!' FROM {excerpt(statement, change.target)}")
+  text.add("SELECT {columns} FROM {excerpt(statement, change.target)}")
 
   filter = if change.condition is some(span) { " WHERE {excerpt(statement, span)}" } else { "" }
 
   // A row that joins with several others is still changed only once.
   text.add(match change.joined {
-    some(joined) => " WHERE EXISTS (SELECT 1 FROM {excerpt(statement, joined)}{filter});"
-    none => "{filter};"
+    some(joined) => " WHERE EXISTS (SELECT 1 FROM {excerpt(statement, joined)}{filter})"
+    none => filter
   })
 
   text
+}
+
+// All that it takes from the statement is the four parts that `change` marks.
+spec fn selected(statement: Statement, change: Change, columns: [u8]) -> [u8] {
+  lead = if change.prefix is none { "" } else { spelled(statement, change.prefix) + " " }
+  front = lead + "SELECT " + columns + " FROM " + spelled(statement, change.target)
+  test = if change.condition is none {
+    ""
+  } else {
+    " WHERE " + spelled(statement, change.condition)
+  }
+
+  if change.joined is none { return front + test }
+  front + " WHERE EXISTS (SELECT 1 FROM " + spelled(statement, change.joined) + test + ")"
 }
 
 // Returns these tokens as they were written, with a space in place of any blanks and comments.
