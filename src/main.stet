@@ -24,8 +24,6 @@ claim never uses Station.inquire except [gate.strings_conform]
 claim never uses Station.run_chore except [
   probes.run_in_savepoint,
   gate.strings_conform,
-  Station.save_outcome,
-  Station.restore_outcome,
   Station.connect,
   Station.quit,
 ]
@@ -35,6 +33,8 @@ claim never uses Pty.type_line except [
   Station.run_unseen,
   Station.run_chore,
   Station.inquire,
+  Station.save_outcome,
+  Station.restore_outcome,
   Station.relay_secret,
 ]
 

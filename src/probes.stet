@@ -74,18 +74,18 @@ fn has_disturbed(station: Station, before: Prompt) -> Bool {
 // Returns a query's output. A query sets psql's ROW_COUNT and the like, which the statement may be
 // about to use.
 fn probe(edit station: Station, statement: Statement, query: Str) -> List<Text> {
-  claim before run_in_savepoint(_, text) { text == query }
+  claim before run_in_savepoint(_, text, _) { text == query }
   claim run_in_savepoint.calls.size <= 1
   claim if succeeds { last run_in_savepoint returned output and result == output }
 
   has_variable = syntax.has_quoted_variable(statement.kinds())
   if has_variable { station.save_outcome() }
-  output = run_in_savepoint(edit station, query)
+  output = run_in_savepoint(edit station, query, has_variable)
   if has_variable { station.restore_outcome() }
   output
 }
 
-fn run_in_savepoint(edit station: Station, query: Str) -> List<Text> {
+fn run_in_savepoint(edit station: Station, query: Str, has_variable: Bool) -> List<Text> {
   // The only things that it types are the query, our savepoint's statements, and a ROLLBACK of a
   // transaction that isn't the user's.
   claim before Station.run_unseen(_, text) { text == query }
@@ -150,6 +150,9 @@ fn run_in_savepoint(edit station: Station, query: Str) -> List<Text> {
   // Without a savepoint, a query that fails or is canceled would abort the user's transaction.
   needs_savepoint = before is :active
   if needs_savepoint { station.run_chore("SAVEPOINT second_thoughts;") }
+
+  // The SAVEPOINT has set psql's variables too.
+  if needs_savepoint and has_variable { station.restore_outcome() }
   if has_lost(station, before) { return [] }
   output = station.run_unseen(query)
   if needs_savepoint and station.prompt.transaction.is_open() {

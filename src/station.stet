@@ -80,11 +80,16 @@ pub fn Station.connect(edit self, shows_server: Bool) {
 pub fn Station.quit(edit self) { @run_chore(`\q`) }
 
 pub fn Station.save_outcome(edit self) {
-  for name in outcome_variables { @run_chore("\\set second_thoughts_{name} :{name}") }
+  for name in outcome_variables { @copy_variable(name, "second_thoughts_{name}") }
 }
 
 pub fn Station.restore_outcome(edit self) {
-  for name in outcome_variables { @run_chore("\\set {name} :second_thoughts_{name}") }
+  for name in outcome_variables { @copy_variable("second_thoughts_{name}", name) }
+}
+
+// Unlike a chore, this never reaches the server.
+fn Station.copy_variable(edit self, from: Str, to: Str) {
+  _ = @capture("\\set {to} :{from}", can_interrupt: false)
 }
 
 // Lets the user type or paste a line, after a prompt with this mark.

@@ -112,13 +112,15 @@ user.see("DELETE 1", "shop=>")
 user.press("\x04")
 assert user.exit_code() == 0 and server.value("select count(*) from orders") == 500
 
-# A change gets the same ROW_COUNT as its count did.
-server = Server(SETUP)
-user = start(server)
-user.paste("select id from orders limit 495; delete from orders where id > cast(:'ROW_COUNT' as int);")
-user.see("5 rows of orders to be deleted")
-finish(user)
-assert server.value("select count(*) from orders") == 495
+# A change gets the same ROW_COUNT as its count did, even though our SAVEPOINT sets that too.
+for beginning in ["", "begin;"]:
+    server = Server(SETUP)
+    user = start(server)
+    user.paste(f"{beginning} select id from orders limit 495; delete from orders where id > cast(:'ROW_COUNT' as int);")
+    assert user.see(" of orders to be deleted").endswith("\n5 rows")
+    user.press("commit;\n" if beginning else "")
+    finish(user)
+    assert server.value("select count(*) from orders") == 495
 
 # Passwords, another database, and more rows than a screen, for which psql would start a pager.
 server = Server(SETUP, password="t\u00e9 42")
