@@ -9,8 +9,9 @@ import ./counts
 import ./keyboard
 import ./keystrokes
 import ./names
-import ./probes { count_rows, has_lost, read_catalog }
+import ./probes { count_further, count_rows, has_lost, read_catalog }
 import ./prompts { Transaction }
+import ./reach { Reach, by_table, row_count }
 import ./statements { Statement }
 import ./station { Station }
 import ./syntax
@@ -284,16 +285,18 @@ fn clear_change(
   before = station.prompt.transaction
   count = measure(edit station, statement, change)
   if has_lost(station, before) { return false }
-  :whole(rows) = count else return confirm_uncounted(edit station, statement, change, count)
+  :whole(reach) = count else return confirm_uncounted(edit station, statement, change, count)
 
-  reach = describe_reach(statement, change, rows, station.prompt.database)
-  concern = concern_about(change, rows, unknown_function, limit) else {
-    station.say(reach, :note)
+  own = describe_rows(statement, change, reach.rows, station.prompt.database)
+  report = own + reach.details().map(line => "\n{line}").join("")
+  total = reach.total()
+  concern = concern_about(change, total, unknown_function, limit) else {
+    station.say(report, :note)
     return true
   }
 
-  confirm(edit station, statement, "{reach}\n{concern}", "{change.verb.name} {rows}")
-    and recount(edit station, statement, change, rows, limit)
+  confirm(edit station, statement, "{report}\n{concern}", "{change.verb.name} {total}")
+    and recount(edit station, statement, change, total, limit)
 }
 
 // Other sessions may have been at work during the question. Returns whether the change may still
@@ -309,7 +312,8 @@ fn recount(
   before = station.prompt.transaction
   count = measure(edit station, statement, change)
   if has_lost(station, before) { return false }
-  :whole(rows) = count else return confirm_uncounted(edit station, statement, change, count)
+  :whole(reach) = count else return confirm_uncounted(edit station, statement, change, count)
+  rows = reach.total()
   if rows - confirmed > limit {
     warning = describe_growth(confirmed, rows)
     return confirm(edit station, statement, warning, "{change.verb.name} {rows} or more")
@@ -321,7 +325,7 @@ fn recount(
 
 // What came of an attempt to count a change.
 type Count =
-  | whole(rows: Int)
+  | whole(Reach)
   | partial(rows: Int)  // its own rows, but not what it takes with it
   | failed
   | refused  // since the server may now misread its strings
@@ -333,7 +337,15 @@ fn measure(edit station: Station, statement: Statement, change: Change) -> Count
   if not check_backslashes(edit station, statement) { return :refused }
   catalog = read_catalog(edit station, statement, change) else return :partial(rows)
   columns = names.assigned_columns(statement, change)
-  if cascades.follow(catalog, change.verb, columns) is none { :partial(rows) } else { :whole(rows) }
+  cascade = cascades.follow(catalog, change.verb, columns) else return :partial(rows)
+  if cascade.steps.is_empty() { return :whole(Reach { rows }) }
+
+  if station.is_interrupted() { return :partial(rows) }
+  if not check_backslashes(edit station, statement) { return :refused }
+  tallies =
+    count_further(edit station, statement, change, catalog, cascade) else return :partial(rows)
+  further = by_table(catalog, tallies) else return :partial(rows)
+  :whole(Reach { rows, further })
 }
 
 fn confirm_uncounted(
@@ -344,7 +356,7 @@ fn confirm_uncounted(
 ) -> Bool {
   if count is :refused { return false }
   warning = if count is :partial(rows) {
-    own = describe_reach(statement, change, rows, station.prompt.database)
+    own = describe_rows(statement, change, rows, station.prompt.database)
     "{own}\nWhat it takes with it couldn't be counted."
   } else {
     "Its rows couldn't be counted."
@@ -365,7 +377,7 @@ spec fn states_growth(message: [u8], rows: Int) -> Bool {
   message.ends_with(" to " + decimal_with_commas(rows) + ".")
 }
 
-fn describe_reach(statement: Statement, change: Change, rows: Int, database: Str) -> Text {
+fn describe_rows(statement: Statement, change: Change, rows: Int, database: Str) -> Text {
   claim states_rows(result, rows)
 
   target = counts.excerpt(statement, change.target)
@@ -384,8 +396,6 @@ fn concern_about(change: Change, rows: Int, unknown_function: Text?, limit: Size
   if rows > limit { return "That's over the limit of {limit.with_commas()}." }
   "It also calls {try unknown_function}(), whose effects aren't known."
 }
-
-fn row_count(rows: Int) -> Text { rows.with_noun("row", "rows") }
 
 // With no number to repeat, the user names the database.
 fn confirm_blindly(edit station: Station, statement: Statement, warning: Str) -> Bool {

@@ -18,7 +18,7 @@ claim never uses gate.pass except [relay.run_in_turn]
 claim never uses relay.run_in_turn except [relay.Relay.enter]
 claim never uses Station.run_unseen except [probes.run_in_savepoint]
 claim never uses probes.run_in_savepoint except [probes.probe]
-claim never uses probes.probe except [probes.count_rows, probes.read_catalog]
+claim never uses probes.probe except [probes.count_rows, probes.read_catalog, probes.count_further]
 claim never uses Station.inquire except [gate.strings_conform]
 
 claim never uses Station.run_chore except [

@@ -4,6 +4,7 @@
 import codec
 import json
 import ./answers
+import ./cascades { Cascade }
 import ./catalog { Catalog }
 import ./changes { Change }
 import ./counts
@@ -12,6 +13,7 @@ import ./prompts { Prompt, Transaction }
 import ./statements { Statement }
 import ./station { Station }
 import ./syntax
+import ./tallies { Tally }
 
 // When psql loses its connection it makes another, which has no transaction.
 pub fn has_lost(station: Station, before: Transaction) -> Bool {
@@ -48,17 +50,40 @@ pub fn count_rows(edit station: Station, statement: Statement, change: Change) -
 
 // Asks the console about the tables around a change, as they stand now.
 pub fn read_catalog(edit station: Station, statement: Statement, change: Change) -> Catalog? {
-  before = copy station.prompt
-  label = new_label("catalog")
   query = catalog.query(names.table_name(statement, change))
-  output = probe(edit station, statement, answers.request(query, label))
-  found = decode<Catalog>(output, label)
-  if found is none { show(edit station, answers.complaints(output, label)) }
-  if has_disturbed(station, before) { none } else { found }
+  ask<Catalog>(edit station, statement, query, new_label("catalog"))
 }
 
-fn decode<T: json.Json>(output: [Text], label: Str) -> T? {
-  json.try_decode<T>(try answers.find(output, label))
+// Asks the console how many further rows a change would reach through foreign keys.
+pub fn count_further(
+  edit station: Station,
+  statement: Statement,
+  change: Change,
+  tables: Catalog,
+  cascade: Cascade,
+) -> List<Tally>? {
+  label = new_label("further")
+  query = try tallies.query(statement, change, tables, cascade, label)
+  ask<List<Tally>>(edit station, statement, query, label)
+}
+
+// Returns a query's one value. If the console gives none, shows what it said.
+fn ask<T: json.Json + Owned>(
+  edit station: Station,
+  statement: Statement,
+  query: Str,
+  label: Str,
+) -> T? {
+  before = copy station.prompt
+  output = probe(edit station, statement, answers.request(query, label))
+  value = if answers.find(output, label) is some(answer) {
+    json.try_decode<T>(answer)
+  } else {
+    none
+  }
+
+  if value is none { show(edit station, answers.complaints(output, label)) }
+  if has_disturbed(station, before) { none } else { value }
 }
 
 fn new_label(subject: Str) -> Text { "{subject}_{codec.hex(Random.bytes(4))}" }

@@ -1,6 +1,7 @@
 #!/usr/bin/env python3
 """Checks what's said, through a real psql, about the rows that a change takes with it."""
 
+import sqlite3
 from harness import Server, User
 
 SHOP = """
@@ -45,7 +46,7 @@ class Trial:
         if answer:
             self.user.answer(f"{answer}\n")
         if answer == "no":
-            self.after_refusal = self.user.see("Not run.", ">")
+            self.user.see("Not run.", ">")
         return before
 
     def runs(self, change, lines):
@@ -82,3 +83,79 @@ with Trial("create view people as select * from customers;") as trial:
     # A parent by INHERITS is no obstacle, and nor is a table that the change doesn't lead to.
     trial.server.catalog = "insert into pg_inherits values (id('customers'), id('numbers')); insert into pg_rewrite values (id('items'))"
     trial.runs("update customers set id = 9 where id = 3;", ["1 row of customers to be updated in shop."])
+
+
+def also(rows, table, participle="deleted"):
+    return f"Also {rows} row{'s' * (rows != 1)} of {table} to be {participle}."
+
+
+OVER = "That's over the limit of 10."
+FIRST = [ONE_CUSTOMER, also(60, "items"), also(20, "orders"), also(2, "tickets", "updated"), "83 rows in all.", OVER]
+SECOND = [ONE_CUSTOMER, also(6, "items"), also(2, "orders"), "Also 1 row of tickets to be updated.", "10 rows in all."]
+LEFT = "select (select count(*) from orders) || ' ' || (select count(*) from items)"
+
+# The total is what's held to the limit, and what the phrase has.
+with Trial() as trial:
+    before = trial.server.data.total_changes
+    trial.asks(f"{deletion(1)} select 1;", FIRST, "delete 83", answer="delete 1")
+    trial.user.see("delete 1\n", 'Type "delete 83"')
+    trial.user.answer("no\n")
+    trial.user.see("Holding what came after it: 1 statement.", "shop=>")
+    assert trial.server.take_queries() == ["COUNT FROM customers WHERE id = 1;", "CATALOG", "FURTHER"]
+    assert trial.server.data.total_changes == before
+    trial.asks(f"{deletion(1)} select 1;", FIRST, "delete 83", answer="delete 83")
+    trial.user.see("DELETE", "(1 row)", "shop=>")
+    assert trial.server.value(LEFT) == "2 6"
+    trial.runs(deletion(2), SECOND)
+
+with Trial("insert into tickets values (4, 2);") as trial:
+    trial.asks(deletion(2), [*SECOND[:3], also(2, "tickets", "updated"), "11 rows in all.", OVER], "delete 11")
+
+# A row counts once, however it's reached. The keys are taken as they stand at each count.
+with Trial("""
+create table staff (id int primary key, boss references staff (id) on delete cascade);
+insert into staff select n, nullif(n - 1, 0) from numbers where n <= 15;
+""") as trial:
+    trial.asks(deletion(1), FIRST, "delete 83")
+    trial.server.data.execute("alter table tickets add order_id references orders (id) on delete cascade")
+    trial.server.data.execute("update tickets set order_id = 5 where id = 1")
+    trial.asks(deletion(1), [*FIRST[:3], also(1, "tickets"), also(1, "tickets", "updated"), *FIRST[4:]], "delete 83")
+    lines = ["2 rows of staff to be deleted in shop.", also(13, "staff"), "15 rows in all.", OVER]
+    trial.asks("delete from staff where id <= 2;", lines, "delete 15")
+
+# An update reaches the rows that refer to an assigned column, even if its value stays.
+with Trial() as trial:
+    for assignment in ["id = 9", '"id" = 9', "(name, ID) = ('x', id)"]:
+        lines = ["1 row of customers to be updated in shop.", also(20, "orders", "updated"), also(2, "tickets", "updated")]
+        trial.asks(f"update customers set {assignment} where id = 1;", [*lines, "23 rows in all.", OVER], "update 23")
+
+# The second count is of the total too.
+for meanwhile, expected in [
+    ("insert into items select 1 from numbers limit 11", ["The count has grown from 83 to 94.", 'Type "delete 94 or more"']),
+    ("insert into items select 1 from numbers limit 10", ["The count is now 93.\nDELETE", "shop=>"]),
+    ("alter table customers add best references orders (id) on delete cascade", [f"{ONE_CUSTOMER}\n{UNKNOWN}", 'Type "run in shop"']),
+]:
+    with Trial() as trial:
+        trial.asks(deletion(1), FIRST, "delete 83", answer=None)
+        trial.server.data.execute(meanwhile)
+        trial.user.answer("delete 83\n")
+        trial.user.see(*expected)
+        if "Type" in expected[1]:
+            assert trial.server.value("select count(*) from orders") == 22
+            trial.user.answer(expected[1].split('"')[1] + "\n")
+            trial.user.see("DELETE", "shop=>")
+        assert trial.server.value(LEFT) == "2 6"
+
+# A table that can't be read doesn't spoil the transaction.
+with Trial() as trial:
+    trial.server.data.set_authorizer(lambda action, table, *_: action == sqlite3.SQLITE_READ and table == "items")
+    assert "ERROR:  access to items" in trial.asks(f"begin; {deletion(2)}", [ONE_CUSTOMER, UNKNOWN], "run in shop")
+    trial.user.paste("select 1;")
+    trial.user.see("(1 row)", "shop=*>")
+
+# It's the same however psql is set up, and each query gets the variables' values from before the first.
+for options in ["--html", "--csv -x", "-P format=wrapped -P columns=30", "--echo-all --echo-queries", "--no-readline", "-v AUTOCOMMIT=off"]:
+    with Trial(psql_options=options.split()) as trial:
+        trial.user.paste("select id from customers limit 2;")
+        trial.user.paste(deletion(":'ROW_COUNT'"))
+        trial.user.see("\n".join(SECOND), "DELETE")

@@ -1,7 +1,7 @@
 """What the scripts share: a user at a real terminal, and a stand-in server for a real psql."""
 
 import fcntl, os, pty, re, select, shutil, socket, sqlite3, struct, sys, termios, threading, time
-from postgres import Catalog
+from postgres import Catalog, add_functions
 
 ESCAPES = re.compile(rb"\x1b\[[0-?]*[ -/]*[@-~]|\r")
 
@@ -84,6 +84,7 @@ class Server:
         self.catalog = ""  # SQL that adds to Postgres's catalog what SQLite doesn't have.
         self.data = sqlite3.connect(":memory:", isolation_level=None, check_same_thread=False)
         self.data.create_function("pg_sleep", 1, self.sleep)
+        add_functions(self.data)
         self.data.executescript(setup)
         self.listener = socket.create_server(("127.0.0.1", 0))
         self.psql = ["psql", "-X", "-h", "127.0.0.1", "-p", str(self.listener.getsockname()[1]), "-U", "ann"]
@@ -145,8 +146,10 @@ class Server:
         if found := re.fullmatch(r"set standard_conforming_strings = (on|off);|reset all;", query):
             self.strings = found[1] or self.role_strings
             return ""
-        if abbreviate(query) == "CATALOG":
-            return "select '{}' as answer".format(Catalog(self.data, self.catalog).answer(query).replace("'", "''"))
+        if (kind := abbreviate(query)) in ("CATALOG", "FURTHER"):
+            catalog = Catalog(self.data, self.catalog)
+            answer = catalog.answer(query) if kind == "CATALOG" else catalog.tally(self.data, query)
+            return "select '{}' as answer".format(answer.replace("'", "''"))
         return self.rewrites.get(query, query)
 
     def answer(self, query, status):
@@ -179,6 +182,8 @@ class Server:
 def abbreviate(query):
     if query.startswith("WITH RECURSIVE named"):
         return "CATALOG"
+    if query.endswith(") AS tallies "):
+        return "FURTHER"
     return re.sub(r"SELECT '\w+=' \|\| count\(\*\) \|\| '!'", "COUNT", query)
 
 

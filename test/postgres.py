@@ -28,6 +28,8 @@ IDIOMS = [
     (r"format_type\((\w+), -1\)", r"\1"),
     (r"'pg_catalog\.(\w+)'::regclass", r"'\1'"),
     (r"::regnamespace", ""),
+    (r"CAST\((\S+) AS integer\) OPERATOR\(pg_catalog\.=\) CAST\((\S+) AS integer\)", r"\1 = \2"),
+    (r"'\[\]'", "cast('[]' as blob)"),
     (r"(\w+)::regclass::text", r"shown(\1)"),
     (r"(\w+)::text", r"cast(\1 as text)"),
 ]
@@ -60,6 +62,18 @@ class ArrayAggregate(list):
         return json.dumps(self).encode()
 
 
+def add_functions(database):
+    database.create_function("jsonb_build_object", -1, build_object)
+    database.create_aggregate("jsonb_object_agg", 2, ObjectAggregate)
+    database.create_aggregate("jsonb_agg", 1, ArrayAggregate)
+
+
+def value(database, query):
+    for pattern, replacement in IDIOMS:
+        query = re.sub(pattern, replacement, query)
+    return database.execute(query).fetchone()[0].decode()
+
+
 def quoted(name):
     return name if re.fullmatch(r"[a-z_][a-z_0-9]*", name) else '"' + name.replace('"', '""') + '"'
 
@@ -78,9 +92,7 @@ class Catalog:
         secured = dict(self.tables.execute("select oid, relrowsecurity from pg_class"))
         self.tables.create_function("row_security_active", 1, secured.get)
         self.tables.create_function("shown", 1, self.names.__getitem__)
-        self.tables.create_function("jsonb_build_object", -1, build_object)
-        self.tables.create_aggregate("jsonb_object_agg", 2, ObjectAggregate)
-        self.tables.create_aggregate("jsonb_agg", 1, ArrayAggregate)
+        add_functions(self.tables)
 
     def describe(self, data):
         listed = sorted(data.execute("select schema, name, type from pragma_table_list"))
@@ -116,6 +128,14 @@ class Catalog:
     def answer(self, query):
         literal = re.search(r"E'((?:[^'\\]|''|\\\\)*)'::regclass::oid", query)
         query = query.replace(literal[0], str(self.id(literal[1].replace("''", "'").replace("\\\\", "\\"))))
-        for pattern, replacement in IDIOMS:
-            query = re.sub(pattern, replacement, query)
-        return self.tables.execute(query).fetchone()[0].decode()
+        return value(self.tables, query)
+
+    def tally(self, data, query):
+        """Runs the query about further rows. A partitioned table is a view with a tableoid and a ctid of its own."""
+
+        def identity(found):
+            if data.execute("select 1 from pragma_table_info(?) where name = 'ctid'", (found[2],)).fetchone():
+                return found[0]
+            return f", {self.id(found[2])} as tableoid, {found[1]}rowid as ctid"
+
+        return value(data, re.sub(r", (c\.|)tableoid, \1ctid(?=.*? FROM (?:\w+ AS p, .*? AS effect, |only )?([^ )]+))", identity, query))
