@@ -80,7 +80,7 @@ fn effect_on(catalog: Catalog, table: Oid, verb: Verb, assigned: [Text]) -> Effe
 }
 
 // Whether this may move rows from one partition to another.
-fn Effect.moves_rows(self, catalog: Catalog) -> Bool {
+pub fn Effect.moves_rows(self, catalog: Catalog) -> Bool {
   catalog.partition_keys.any(
     key => @columns.has(key.column) and catalog.is_within(key.table, @table)
   )

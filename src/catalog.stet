@@ -3,7 +3,7 @@
 
 import json { Json }
 
-// The number by which the server knows a table.
+// The number by which the server knows a table or a trigger.
 pub type Oid = Text
 
 // It has each table that its parts mention.
@@ -11,6 +11,7 @@ pub data Catalog {
   target: Oid,  // the table that the change names
   tables: Map<Oid, Table>,
   keys: List<ForeignKey> = [],
+  triggers: List<Trigger> = [],  // the enabled ones, less the server's own for constraints
   generated: List<Generated> = [],
   partition_keys: List<PartitionKey> = [],
 }
@@ -43,6 +44,15 @@ pub data Pair {
   operator: Text,
   referring_type: Text,
   referenced_type: Text,
+}
+
+pub data Trigger {
+  id: Oid,
+  copy_of: Oid,  // the trigger that a partition has this from, or 0
+  table: Oid,
+  name: Text,
+  function: Text,
+  events: u16,  // pg_trigger's tgtype
 }
 
 // A generated column, and one that it's worked out from.
@@ -115,6 +125,7 @@ pub fn query(table_name: Str) -> Text {
       'target', (SELECT id::text FROM named),
       'tables', ({tables_query}),
       'keys', ({keys_query}),
+      'triggers', ({triggers_query}),
       'generated', ({generated_query}),
       'partition_keys', ({partition_keys_query})
     ) AS answer
@@ -161,6 +172,20 @@ const keys_query = """
     )
   ))
   FROM reached JOIN foreign_keys ON confrelid = id
+  """
+
+// A regprocedure only has a schema if it needs one, which isn't so of a regproc. It ends with ().
+const triggers_query = """
+  SELECT jsonb_agg(jsonb_build_object(
+    'id', t.oid::text,
+    'copy_of', tgparentid::text,
+    'table', id::text,
+    'name', quote_ident(tgname),
+    'function', rtrim(tgfoid::regprocedure::text, '()'),
+    'events', tgtype
+  ))
+  FROM reached JOIN pg_catalog.pg_trigger AS t ON tgrelid = id
+  WHERE tgenabled <> 'D' AND NOT (tgisinternal AND tgconstraint <> 0)
   """
 
 const generated_query = """

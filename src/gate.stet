@@ -16,6 +16,7 @@ import ./statements { Statement }
 import ./station { Station }
 import ./syntax
 import ./tokens { Kind }
+import ./triggers { untrusted }
 import ./verdicts
 
 const loss_warning = "The transaction is no longer open."
@@ -104,7 +105,7 @@ fn clear(edit station: Station, statement: Statement, policy: Policy) -> Bool {
       or (any verdicts.judge(_, _) returned verdict {
         verdict is :insertion(rows) and rows <= policy.limit
       })
-      or clear_change(statement: statement, limit: policy.limit) returned true
+      or clear_change(statement: statement, policy: policy) returned true
   }
 
   // No answer can clear what has a control character, or was judged to take the keyboard.
@@ -154,7 +155,7 @@ fn clear(edit station: Station, statement: Statement, policy: Policy) -> Bool {
   is_approved = match verdicts.judge(statement.kinds(), policy.trusted) {
     :harmless => return true
     :change(change, unknown_function) =>
-      clear_change(edit station, statement, change, unknown_function, policy.limit)
+      clear_change(edit station, statement, change, unknown_function, policy)
     :insertion(rows) if rows <= policy.limit => return true
     :insertion(rows) => {
       warning = "{row_count(rows)} would be inserted in {station.prompt.database}."
@@ -232,7 +233,7 @@ fn clear_change(
   statement: Statement,
   change: Change,
   unknown_function: Text?,
-  limit: Size,
+  policy: Policy,
 ) -> Bool {
   claim Station.run never called
   claim if succeeds { count_rows(statement: statement, change: change) returned _ }
@@ -242,7 +243,7 @@ fn clear_change(
     change.condition is not none
       and unknown_function is none
       and last count_rows returned some(counted)
-      and counted <= limit
+      and counted <= policy.limit
   }
 
   claim if succeeds and result and not (confirm(statement: statement) returned true) {
@@ -257,7 +258,7 @@ fn clear_change(
     every count_rows(_, _, _) returned count {
       if count is some(rows) {
         after confirm(_, _, _, _) returned true {
-          last count_rows returned some(fresh) and fresh <= rows + limit
+          last count_rows returned some(fresh) and fresh <= rows + policy.limit
         }
       }
     }
@@ -283,20 +284,22 @@ fn clear_change(
   claim count_rows.calls.size <= 2
 
   before = station.prompt.transaction
-  count = measure(edit station, statement, change)
+  count = measure(edit station, statement, change, policy.trusted)
   if has_lost(station, before) { return false }
   :whole(reach) = count else return confirm_uncounted(edit station, statement, change, count)
 
   own = describe_rows(statement, change, reach.rows, station.prompt.database)
   report = own + reach.details().map(line => "\n{line}").join("")
   total = reach.total()
-  concern = concern_about(change, total, unknown_function, limit) else {
+  concern = concern_about(change, total, unknown_function, policy.limit)
+  if concern is none and reach.triggers.is_empty() {
     station.say(report, :note)
     return true
   }
 
-  confirm(edit station, statement, "{report}\n{concern}", "{change.verb.name} {total}")
-    and recount(edit station, statement, change, total, limit)
+  warning = if concern is some(reason) { "{report}\n{reason}" } else { report }
+  confirm(edit station, statement, warning, "{change.verb.name} {total}")
+    and recount(edit station, statement, change, reach, policy)
 }
 
 // Other sessions may have been at work during the question. Returns whether the change may still
@@ -305,21 +308,25 @@ fn recount(
   edit station: Station,
   statement: Statement,
   change: Change,
-  confirmed: Int,
-  limit: Size,
+  confirmed: Reach,
+  policy: Policy,
 ) -> Bool {
   if not check_backslashes(edit station, statement) { return false }
   before = station.prompt.transaction
-  count = measure(edit station, statement, change)
+  count = measure(edit station, statement, change, policy.trusted)
   if has_lost(station, before) { return false }
   :whole(reach) = count else return confirm_uncounted(edit station, statement, change, count)
+  for trigger in reach.triggers {
+    if not confirmed.triggers.has(trigger) { station.say(trigger.text(), :warning) }
+  }
+
   rows = reach.total()
-  if rows - confirmed > limit {
-    warning = describe_growth(confirmed, rows)
+  if rows - confirmed.total() > policy.limit {
+    warning = describe_growth(confirmed.total(), rows)
     return confirm(edit station, statement, warning, "{change.verb.name} {rows} or more")
   }
 
-  if rows != confirmed { station.say("The count is now {rows.with_commas()}.", :note) }
+  if rows != confirmed.total() { station.say("The count is now {rows.with_commas()}.", :note) }
   true
 }
 
@@ -331,21 +338,22 @@ type Count =
   | refused  // since the server may now misread its strings
 
 // Counts a change's rows, and then what it takes with it. After Ctrl-C it starts no further query.
-fn measure(edit station: Station, statement: Statement, change: Change) -> Count {
+fn measure(edit station: Station, statement: Statement, change: Change, trusted: [Text]) -> Count {
   rows = count_rows(edit station, statement, change) else return :failed
   if station.is_interrupted() { return :partial(rows) }
   if not check_backslashes(edit station, statement) { return :refused }
   catalog = read_catalog(edit station, statement, change) else return :partial(rows)
   columns = names.assigned_columns(statement, change)
   cascade = cascades.follow(catalog, change.verb, columns) else return :partial(rows)
-  if cascade.steps.is_empty() { return :whole(Reach { rows }) }
+  triggers = untrusted(catalog, cascade.effects, trusted)
+  if cascade.steps.is_empty() { return :whole(Reach { rows, triggers }) }
 
   if station.is_interrupted() { return :partial(rows) }
   if not check_backslashes(edit station, statement) { return :refused }
   tallies =
     count_further(edit station, statement, change, catalog, cascade) else return :partial(rows)
   further = by_table(catalog, tallies) else return :partial(rows)
-  :whole(Reach { rows, further })
+  :whole(Reach { rows, further, triggers })
 }
 
 fn confirm_uncounted(

@@ -5,6 +5,7 @@ import terminal { Screen }
 import ./arguments { runs_script }
 import ./gate { Policy }
 import ./keyboard
+import ./names
 import ./probes
 import ./pty { Pty }
 import ./relay
@@ -47,7 +48,7 @@ claim never uses keyboard.Keyboard.parse except [Station.exchange]
 // Sits in front of psql, and holds sweeping changes until their reach has been shown.
 data Options {
   limit: Size = 10,   // the most rows that may change without confirmation
-  trust: List<Text>,  // a function that changes nothing, such as reports.revenue
+  trust: List<Text>,  // a function that changes nothing, or whose triggers needn't stop a change
   show_server: Bool,  // put the user, host and port in each prompt and question
   mode: Mode,
 }
@@ -66,7 +67,7 @@ Options is cli.Cli {
 
 fn main() -> u8 {
   options = cli.read<Options>("second-thoughts") catch e { return cli.report(e) }
-  policy = Policy { limit: options.limit, trusted: options.trust.map(name => name.lower_ascii()) }
+  policy = Policy { limit: options.limit, trusted: options.trust.map(name => names.folded(name)) }
   match options.mode {
     :run(console, arguments) if runs_script(console.text(), arguments.texts()) => io.report(
       2,

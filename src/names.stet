@@ -1,4 +1,4 @@
-// Reads the names of the table and the columns that a change is about.
+// Reads names as the server does: those of a change's table and columns, and of trusted functions.
 
 import ./changes { Change }
 import ./statements { Statement }
@@ -43,6 +43,16 @@ pub fn assigned_columns(statement: Statement, change: Change) -> List<Text>? {
   }
 
   columns
+}
+
+// Returns a name in lower case, except for what's in double quotes.
+pub fn folded(name: Str) -> Text {
+  var parts = List<Text>()
+  for at, part in name.split('"').list() {
+    parts.push(if at % 2 == 0 { part.lower_ascii() } else { part })
+  }
+
+  parts.join(`"`)
 }
 
 fn identifier(statement: Statement, at: Size) -> Text? {

@@ -34,6 +34,8 @@ test "a long name is cut where the server cuts it" {
   expect assigned("update t set {front}bc = 1, \"{front}é\" = 2;") == "{front}b {front}"
 }
 
+expect folded(`Audit."Log""It".Now`) == `audit."Log""It".now`
+
 type Decoys = List<Decoy> where it.size <= 2
 
 test "a quoted name is its column, whatever is in it or around it" (

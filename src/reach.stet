@@ -2,10 +2,12 @@
 
 import ./catalog { Catalog }
 import ./tallies { Tally }
+import ./triggers { Mention }
 
 pub data Reach {
   rows: Int,  // the change's own
   further: List<Further> = [],
+  triggers: List<Mention> = [],  // those that it may fire, and that aren't trusted
 }
 
 // Rows that are changed through foreign keys.
@@ -36,7 +38,7 @@ pub fn by_table(catalog: Catalog, counted: [Tally]) -> List<Further>? {
 pub fn Reach.details(self) -> List<Text> {
   var lines = @further.map(further => further.text())
   if not lines.is_empty() { lines.push("{row_count(@total())} in all.") }
-  lines
+  lines + @triggers.map(trigger => trigger.text())
 }
 
 fn Further.text(self) -> Text {

@@ -159,3 +159,40 @@ for options in ["--html", "--csv -x", "-P format=wrapped -P columns=30", "--echo
         trial.user.paste("select id from customers limit 2;")
         trial.user.paste(deletion(":'ROW_COUNT'"))
         trial.user.see("\n".join(SECOND), "DELETE")
+
+
+def trigger(table, name, function, events):
+    return f"insert into pg_trigger (tgrelid, tgname, tgfoid, tgtype) values (id('{table}'), '{name}', '{function}', {events});"
+
+
+AUDIT = trigger("orders", "audit", "log_change", events=1 | 8)  # AFTER DELETE … FOR EACH ROW
+MAY_FIRE = "It may fire the trigger audit on orders, which calls log_change()."
+
+# A trigger needs the phrase, unless it's trusted or disabled.
+for options, alteration, is_named in [
+    ([], "", True),
+    ([], "update pg_trigger set tgconstraint = 7", True),  # CREATE CONSTRAINT TRIGGER
+    (["--trust", "audit"], "", True),
+    (["--trust", "log_change"], "", False),
+    ([], "update pg_trigger set tgenabled = 'D' where tgname = 'audit'", False),
+]:
+    with Trial(catalog=AUDIT + alteration, options=options) as trial:
+        if is_named:
+            trial.asks(deletion(2), [*SECOND, MAY_FIRE], "delete 10")
+        else:
+            trial.runs(deletion(2), SECOND)
+        trial.runs("update orders set customer_id = 3 where id = 1;", ["1 row of orders to be updated in shop."])
+
+# It's named even if its table has no rows at stake. A function is trusted by its name as it's shown.
+STAMPS = trigger("tickets", "a", '"Stamp"', events=16) + trigger("tickets", "b", "stamp", events=16)
+with Trial(catalog=STAMPS + AUDIT, options=["--trust", '"Stamp"']) as trial:
+    triggers = [MAY_FIRE, "It may fire the trigger b on tickets, which calls stamp()."]
+    trial.asks(deletion(3), [ONE_CUSTOMER, *triggers], "delete 1")
+    trial.asks(deletion(1), [*FIRST[:-1], *triggers, OVER], "delete 83")
+
+# One that's made during the question is named before the change runs.
+with Trial() as trial:
+    trial.asks(deletion(1), FIRST, "delete 83", answer=None)
+    trial.server.catalog = AUDIT
+    trial.user.answer("delete 83\n")
+    trial.user.see(f"{MAY_FIRE}\nDELETE", "shop=>")

@@ -11,13 +11,15 @@ TABLES = {
     "pg_constraint": """contype default 'f', conparentid default 0, conrelid, confrelid, confdeltype, confupdtype,
         conkey, confkey, conpfeqop, confdelsetcols""",
     "pg_operator": "oid, oprnamespace default 'pg_catalog', oprname, oprleft default 'integer', oprright default 'integer'",
+    "pg_trigger": """oid integer primary key, tgrelid, tgname, tgfoid, tgtype, tgenabled default 'O',
+        tgparentid default 0, tgisinternal default 0, tgconstraint default 0""",
     "pg_attrdef": "oid, adrelid, adnum",
     "pg_depend": "classid, objid, refclassid, refobjid, refobjsubid",
     "pg_partitioned_table": "partrelid, partattrs",
 }
 ACTIONS = {"NO ACTION": "a", "RESTRICT": "r", "CASCADE": "c", "SET NULL": "n", "SET DEFAULT": "d"}
 
-# An array is kept as JSON.
+# An array is kept as JSON, and a function, a type or a schema as its name.
 IDIOMS = [
     (r"= ANY \((\w+)\)", r"in (select value from json_each(\1))"),
     (
@@ -28,10 +30,11 @@ IDIOMS = [
     (r"format_type\((\w+), -1\)", r"\1"),
     (r"'pg_catalog\.(\w+)'::regclass", r"'\1'"),
     (r"::regnamespace", ""),
+    (r"::regprocedure::text", " || '()'"),
     (r"CAST\((\S+) AS integer\) OPERATOR\(pg_catalog\.=\) CAST\((\S+) AS integer\)", r"\1 = \2"),
     (r"'\[\]'", "cast('[]' as blob)"),
     (r"(\w+)::regclass::text", r"shown(\1)"),
-    (r"(\w+)::text", r"cast(\1 as text)"),
+    (r"([\w.]+)::text", r"cast(\1 as text)"),
 ]
 
 
@@ -92,6 +95,7 @@ class Catalog:
         secured = dict(self.tables.execute("select oid, relrowsecurity from pg_class"))
         self.tables.create_function("row_security_active", 1, secured.get)
         self.tables.create_function("shown", 1, self.names.__getitem__)
+        self.tables.create_function("quote_ident", 1, quoted)
         add_functions(self.tables)
 
     def describe(self, data):
@@ -117,6 +121,7 @@ class Catalog:
                     "pg_constraint", conrelid=oid, confrelid=parent, confdeltype=ACTIONS[on_delete], confupdtype=ACTIONS[on_update],
                     conkey=str(conkey), confkey=str(confkey), conpfeqop=str([0] * len(conkey)),
                 )
+                self.add("pg_trigger", tgrelid=parent, tgname="RI", tgfoid="ri", tgtype=1 | 8 | 16, tgisinternal=1, tgconstraint=1)
 
     def add(self, table, **row):
         self.tables.execute(f"insert into {table} ({', '.join(row)}) values (:{', :'.join(row)})", row)
