@@ -1,7 +1,7 @@
 // Follows a change through the foreign keys, to find what would be done to which tables.
 
 import ./catalog { Catalog, ForeignKey, Oid }
-import ./changes { Verb }
+import ./changes { Change, Verb }
 
 // What's done to some of a table's rows.
 pub data Effect {
@@ -18,9 +18,10 @@ pub data Cascade { effects: List<Effect>, steps: List<Step> = [] }
 
 // Returns none if the catalog can't show all that the change would do. `columns` are those that it
 // assigns, or none if they aren't known.
-pub fn follow(catalog: Catalog, verb: Verb, columns: List<Text>?) -> Cascade? {
-  own = effect_on(catalog, catalog.target, verb, columns else columns_that_matter(catalog))
-  cascade = spread(catalog, own)
+pub fn follow(catalog: Catalog, change: Change, columns: List<Text>?) -> Cascade? {
+  own = effect_on(catalog, catalog.target, change.verb, columns else columns_that_matter(catalog))
+  follows_keys = change.verb is not :truncate or change.has_cascade
+  cascade = if follows_keys { spread(catalog, own) } else { Cascade { effects: [own] } }
   if columns is none and not cascade.steps.is_empty() { return none }
   if cascade.effects.any(effect => is_uncertain(catalog, effect)) { none } else { cascade }
 }
@@ -62,7 +63,7 @@ fn consequence(catalog: Catalog, effect: Effect, key: ForeignKey) -> Effect? {
       :set_null | :set_default => copy key.pairs
       :restrict | :no_action => return none
     }
-    :truncate => return none
+    :truncate => return Effect { table: key.referring, verb: :truncate }
   }
 
   effect_on(catalog, key.referring, :update, pairs.map(pair => pair.referring))

@@ -1,11 +1,15 @@
 import ./catalog { Action, Generated, PartitionKey }
+import ./samples { change }
 import ./schemas { add_table, key, schema }
 
 // Describes the effects after the change's own. It's an update if it has columns, or else a
 // deletion.
 fn further(catalog: Catalog, columns: List<Text>? = List<Text>()) -> Text? {
-  verb: Verb = if columns is some([]) { :delete } else { :update }
-  cascade = try follow(catalog, verb, columns)
+  text = if columns is some([]) { "delete from a;" } else { "update a set n = 1;" }
+  describe(try follow(catalog, change(text), columns))
+}
+
+fn describe(cascade: Cascade) -> Text {
   cascade.effects[1..]
     .map(
       effect => ([copy effect.verb.name, effect.table] + effect.columns.keys().sorted()).join(" ")
@@ -82,4 +86,12 @@ test "an update that may move a row out from under a key can't be followed" {
   expect further(catalog, ["day"]) is none and further(catalog, ["note"]) == ""
   catalog.keys[0].on_delete = :restrict
   expect further(catalog, ["day"]) == ""
+}
+
+test "a TRUNCATE follows every key if it has CASCADE, and otherwise none" {
+  action = each(Action.all)
+  catalog =
+    schema("a", [key("b x", "a i", action), key("c x", "b i", action), key("a x", "d i", action)])
+  (text, expected) = each(("truncate a cascade;", "truncate b, truncate c"), ("truncate a;", ""))
+  expect follow(catalog, change(text), List<Text>()).map(cascade => describe(cascade)) == expected
 }

@@ -102,16 +102,21 @@ pub fn Catalog.is_opaque(self, id: Str) -> Bool {
   @parts(@root(id)).any(part => @table(part).is_opaque)
 }
 
-// Returns a query whose one value is a Catalog in JSON. `table_name` is as the user wrote it.
-pub fn query(table_name: Str) -> Text {
+// Returns a query whose one value is a Catalog in JSON. `table_name` is as the user wrote it. Keys
+// with no action are left out unless `wants_all_keys`, since they may link many more tables.
+pub fn query(table_name: Str, wants_all_keys: Bool) -> Text {
   // An E'…' means the same whatever standard_conforming_strings is.
   literal = "E'{table_name.replace(`\`, `\\`).replace("'", "''")}'"
+  filter = if wants_all_keys {
+    ""
+  } else {
+    "AND (confdeltype IN ('c', 'n', 'd') OR confupdtype IN ('c', 'n', 'd'))"
+  }
 
   // A key with a conparentid is only a partition's copy of another.
   rest = """
     foreign_keys AS (
-      SELECT * FROM pg_catalog.pg_constraint WHERE contype = 'f' AND conparentid = 0
-        AND (confdeltype IN ('c', 'n', 'd') OR confupdtype IN ('c', 'n', 'd'))
+      SELECT * FROM pg_catalog.pg_constraint WHERE contype = 'f' AND conparentid = 0 {filter}
     ),
     links(origin, destination) AS (
       SELECT confrelid, conrelid FROM foreign_keys

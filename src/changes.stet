@@ -16,10 +16,11 @@ pub data Span { start: Size, end: Size } where start < end
 
 pub data Change {
   verb: Verb,
-  target: Span,             // the table, with its alias
-  prefix: Span? = none,     // a WITH clause
-  joined: Span? = none,     // the tables after USING or FROM
-  condition: Span? = none,  // what follows WHERE
+  target: Span,               // the table, with its alias
+  prefix: Span? = none,       // a WITH clause
+  joined: Span? = none,       // the tables after USING or FROM
+  condition: Span? = none,    // what follows WHERE
+  has_cascade: Bool = false,  // whether it's a TRUNCATE … CASCADE
 }
 
 // The parts that a count has to repeat.
@@ -212,10 +213,12 @@ fn parse_ending(kinds: [Kind], verb_at: Size) -> (Size, Span?)? {
   if names_cursor { none } else { (where_at, try span_of(where_at + 1, end)) }
 }
 
-// Only takes one table's name, since CASCADE or a list would reach others.
+// Only takes one table's name, since a count can't stand for a list.
 fn parse_truncate(kinds: [Kind]) -> Change? {
   start = if keyword_at(kinds, 1) == "table" { 2 } else { 1 }
   name_at = if keyword_at(kinds, start) == "only" { start + 1 } else { start }
-  if kinds[name_at..] is not [_] | [_, :symbol('.'), _] { return none }
-  Change { verb: :truncate, target: try span_of(start, kinds.size) }
+  has_cascade = kinds.size > name_at + 1 and keyword_at(kinds, kinds.size - 1) == "cascade"
+  end = if has_cascade { kinds.size - 1 } else { kinds.size }
+  if kinds[name_at..end] is not [_] | [_, :symbol('.'), _] { return none }
+  Change { verb: :truncate, target: try span_of(start, end), has_cascade }
 }

@@ -22,6 +22,10 @@ test counted {
   "with old as (select 1) delete from t where a in (table old);" => "with old as (select 1) COUNT FROM t WHERE a in (table old);"
   "with t as (select 1) delete from public.t;"     => "with t as (select 1) COUNT FROM public.t;"
   "truncate table only s.t;"                       => "COUNT FROM only s.t;"
+  "truncate t CASCADE;"                            => "COUNT FROM t;"
+  "truncate table only s.t cascade;"               => "COUNT FROM only s.t;"
+  "truncate table cascade;"                        => "COUNT FROM cascade;"
+  "truncate s.cascade;"                            => "COUNT FROM s.cascade;"
 }
 
 test "a change isn't counted if the count could mislead or do harm" {
@@ -36,7 +40,8 @@ test "a change isn't counted if the count could mislead or do harm" {
     "with \"t\" as (select 1) update only t set a = 1;",
     "with a as (delete from u returning *) delete from t;",
     "with a as (select purge()) delete from t;",
-    "truncate t cascade;",
+    "truncate t, u cascade;",
+    "truncate t restart identity cascade;",
     "truncate t, u;",
     "truncate;",
     "delete from t where;",
@@ -75,7 +80,7 @@ test "a statement with any run of its words missing is judged without a panic" {
   words = each(
     "with a as ( select 1 ) update only s . t set a = b from u where c returning d",
     "delete from t using u where a not like ( b ) and ( c ) . d [ 1 ]",
-    "truncate table only s . t",
+    "truncate table only s . t cascade",
     "insert into t ( a [ 1 ] ) values ( 1 ) , ( 2 ) on conflict ( a ) do nothing",
     "explain ( analyze ) select ( a ) filter ( u ) group by rollup ( a )",
     "copy t from stdin",

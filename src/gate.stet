@@ -344,7 +344,7 @@ fn measure(edit station: Station, statement: Statement, change: Change, trusted:
   if not check_backslashes(edit station, statement) { return :refused }
   catalog = read_catalog(edit station, statement, change) else return :partial(rows)
   columns = names.assigned_columns(statement, change)
-  cascade = cascades.follow(catalog, change.verb, columns) else return :partial(rows)
+  cascade = cascades.follow(catalog, change, columns) else return :partial(rows)
   triggers = untrusted(catalog, cascade.effects, trusted)
   if cascade.steps.is_empty() { return :whole(Reach { rows, triggers }) }
 

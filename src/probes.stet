@@ -50,7 +50,7 @@ pub fn count_rows(edit station: Station, statement: Statement, change: Change) -
 
 // Asks the console about the tables around a change, as they stand now.
 pub fn read_catalog(edit station: Station, statement: Statement, change: Change) -> Catalog? {
-  query = catalog.query(names.table_name(statement, change))
+  query = catalog.query(names.table_name(statement, change), change.has_cascade)
   ask<Catalog>(edit station, statement, query, new_label("catalog"))
 }
 

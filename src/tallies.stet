@@ -31,6 +31,7 @@ pub fn query(
   cascade: Cascade,
   label: Str,
 ) -> Text? {
+  if change.verb is :truncate { return as_json(count_whole_tables(catalog, cascade)) }
   writer = Writer.new(catalog, cascade, label)
   definitions = (try writer.in_order()).map(at => {
     stage = writer.stages[at]
@@ -49,6 +50,17 @@ pub fn query(
 fn as_json(tallies: Str) -> Text {
   tally = "jsonb_build_object('table', tableoid::text, 'is_deleted', is_deleted, 'rows', n)"
   "SELECT coalesce(jsonb_agg({tally}), '[]') AS answer FROM ({tallies}) AS tallies"
+}
+
+// UNION counts a partition once, even if it's reached both by itself and with its table.
+fn count_whole_tables(catalog: Catalog, cascade: Cascade) -> Text {
+  own = catalog.parts(catalog.target).join(", ")
+  selections = cascade.effects[1..].map(effect => {
+    "SELECT tableoid, true AS is_deleted, count(*) AS n FROM {catalog.name(effect.table)}"
+      + " WHERE tableoid NOT IN ({own}) GROUP BY tableoid"
+  })
+
+  selections.join(" UNION ")
 }
 
 fn Writer.new(catalog: Catalog, cascade: Cascade, label: Str) -> Writer {

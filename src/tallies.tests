@@ -2,7 +2,7 @@ import ./samples { change, statement }
 import ./schemas { key, schema }
 
 fn written(text: Str, catalog: Catalog, columns: List<Text> = []) -> Text? {
-  cascade = cascades.follow(catalog, change(text).verb, columns) else panic("nothing is opaque")
+  cascade = cascades.follow(catalog, change(text), columns) else panic("nothing is opaque")
   query(statement(text), change(text), catalog, cascade, "k")
 }
 

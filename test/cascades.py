@@ -196,3 +196,13 @@ with Trial() as trial:
     trial.server.catalog = AUDIT
     trial.user.answer("delete 83\n")
     trial.user.see(f"{MAY_FIRE}\nDELETE", "shop=>")
+
+# A TRUNCATE with CASCADE empties each table that it reaches, whatever the keys' actions, and even in a circle.
+for setup in ["", "alter table customers add best references orders (id); alter table items add buyer references customers (id);"]:
+    with Trial(setup, catalog=AUDIT) as trial:
+        own, ending = "3 rows of customers to be deleted in shop.", "It has no WHERE."
+        lines = [own, also(66, "items"), also(22, "orders"), also(3, "tickets"), "94 rows in all."]
+        trial.asks("truncate customers cascade;", [*lines, ending], "truncate 94")
+        trial.server.catalog = trigger("orders", "audit", "log_change", events=32)
+        trial.asks("truncate customers cascade;", [*lines, MAY_FIRE, ending], "truncate 94")
+        trial.asks("truncate customers;", [own, ending], "truncate 3")

@@ -138,9 +138,14 @@ class Catalog:
     def tally(self, data, query):
         """Runs the query about further rows. A partitioned table is a view with a tableoid and a ctid of its own."""
 
-        def identity(found):
-            if data.execute("select 1 from pragma_table_info(?) where name = 'ctid'", (found[2],)).fetchone():
-                return found[0]
-            return f", {self.id(found[2])} as tableoid, {found[1]}rowid as ctid"
+        def is_partitioned(table):
+            return data.execute("select 1 from pragma_table_info(?) where name = 'ctid'", (table,)).fetchone()
 
+        def identity(found):
+            return found[0] if is_partitioned(found[2]) else f", {self.id(found[2])} as tableoid, {found[1]}rowid as ctid"
+
+        def whole_table(found):
+            return found[0] if is_partitioned(found[0]) else f"(select {self.id(found[0])} as tableoid from {found[0]})"
+
+        query = re.sub(r"\S+(?= WHERE tableoid)", whole_table, query)
         return value(data, re.sub(r", (c\.|)tableoid, \1ctid(?=.*? FROM (?:\w+ AS p, .*? AS effect, |only )?([^ )]+))", identity, query))
