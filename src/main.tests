@@ -174,6 +174,7 @@ test "a confirmed change runs at once only if its count has grown by no more tha
   growth = each(-200, -1, 0, limit, limit + 1, 50)
   in_scene(() => {
     user = User.start("--limit {limit} run psql")
+    Wire.meanwhile("truncate orders;")
     _ = user.paste("{each("", "begin; ")}{change} select 1;")
     rows = 200 + growth
     Wire.meanwhile("delete from customers where id > {rows};")
@@ -193,14 +194,15 @@ test "a confirmed change runs at once only if its count has grown by no more tha
   })
 }
 
-table Sweeping | options: Str  | text: Str                                     | phrase: Str {
-  no_where     | "--limit 999" | "delete from customers;"                      | "delete 200"
-  truncation   | "--limit 999" | "truncate customers;"                         | "truncate 200"
-  over_limit   | "--limit 0"   | "delete from orders where id = 1;"            | "delete 1"
-  insertion    | "--limit 1"   | "insert into orders (id) values (1), (2);"    | "insert 2"
-  unknown_call | ""            | "update orders set total = f() where id = 1;" | "update 1"
-  uncounted    | ""            | "delete from orders where nope = 1;"          | "run in shop"
-  unrecognized | ""            | "drop table orders;"                          | "run in shop"
+table Sweeping | options: Str   | text: Str                                     | phrase: Str {
+  no_where     | "--limit 9999" | "delete from customers;"                      | "delete 1400"
+  truncation   | "--limit 999"  | "truncate customers;"                         | "truncate 200"
+  over_limit   | "--limit 0"    | "delete from orders where id = 1;"            | "delete 1"
+  cascade      | "--limit 6"    | "delete from customers where id = 1;"         | "delete 7"
+  insertion    | "--limit 1"    | "insert into orders (id) values (1), (2);"    | "insert 2"
+  unknown_call | ""             | "update orders set total = f() where id = 1;" | "update 1"
+  uncounted    | ""             | "delete from orders where nope = 1;"          | "run in shop"
+  unrecognized | ""             | "drop table orders;"                          | "run in shop"
 }
 
 test "a sweeping change runs if it's confirmed, and never if it's refused" with scenarios {
@@ -382,6 +384,7 @@ table Carrier     | text: Str {
   insertion       | "insert into orders (status) values (?);"
   small           | "update orders set status = ? where id = 1;"
   large           | "delete from orders where status <> ?;"
+  cascade         | "delete from customers where name <> ?;"
   uncounted       | "delete from orders where nope = ?;"
   unrecognized    | "comment on table orders is ?;"
 }
@@ -468,6 +471,58 @@ test "Ctrl-C during the second count refuses the change, and holds the rest" wit
     expect user.enter("delete 1200") == ["COUNT FROM orders WHERE status <> 'slow';"]
     expect user.press("\u{3}") == ["^C"]
     expect user.screen().contains("Not run.\nHolding what came after it: 1 statement.")
+  })
+}
+
+test "deleting customers in practice counts their orders, and takes them too" with scenarios {
+  in_scene(() => {
+    user = User.start()
+    deletion = "delete from customers where id <= 2;"
+    count: List<Text> = ["COUNT FROM customers WHERE id <= 2;", "CATALOG", "FURTHER"]
+    expect user.enter(deletion) == count
+    expect user.screen().ends_with("""
+      2 rows of customers to be deleted in shop.
+      Also 12 rows of orders to be deleted.
+      14 rows in all.
+      That's over the limit of 10.
+      No transaction is open, so this can't be undone.
+      Type "delete 14" to run it, or "no":
+      """)
+
+    expect user.enter("delete 2").is_empty()
+    expect user.enter("delete 14") == count + [deletion]
+    _ = user.enter("select count(*) from orders; delete from customers where id = 3;")
+    expect user.screen().contains(" 1188\n")
+      and user.screen().ends_with("7 rows in all.\nDELETE 1\nshop=#")
+    Wire.meanwhile("drop table orders;")
+    _ = user.enter("delete from customers where id = 4;")
+    expect user.screen().ends_with("to be deleted in shop.\nDELETE 1\nshop=#")
+  })
+}
+
+test "Ctrl-C during a count's later queries refuses the change, and keeps the transaction"
+    with scenarios {
+  query = each("CATALOG", "FURTHER")
+  in_scene(() => {
+    user = User.start()
+    Wire.slow_down("{query.lower_ascii()}_")
+    expect user.enter("begin; delete from customers where id = 1; commit;").last() == query
+    expect user.press("\u{3}")
+      == ["^C", "ROLLBACK TO SAVEPOINT second_thoughts;", "RELEASE SAVEPOINT second_thoughts;"]
+    expect user.screen().contains("Not run.\nHolding") and user.screen().ends_with("shop=*#")
+    expect not user.screen().contains("Type")
+  })
+}
+
+test "a condition isn't repeated if the server changes its mind while the catalog is read"
+    with scenarios {
+  in_scene(() => {
+    user = User.start()
+    Wire.slow_down("catalog_")
+    expect user.paste(`delete from customers where name = 'a\b'; select 1;`).last() == "CATALOG"
+    Wire.take_backslashes_as_escapes()
+    _ = tasks.sleep(1m)
+    expect user.press("") == ["SHOW"] and user.screen().contains(backslash_refusal)
   })
 }
 
@@ -634,6 +689,7 @@ table Inside  | text: Str {
   insertion   | "insert into orders (id) values (0);"
   small       | "update orders set total = 1 where id < 4;"
   large       | "update orders set total = 2;"
+  cascade     | "delete from customers where id <= 2;"
   savepoint   | "savepoint a;"
   partly_back | "rollback to savepoint a;"
 }

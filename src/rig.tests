@@ -15,6 +15,8 @@ pub shared port Wire = Recording {
   take_other_work,
   take_backslashes_as_escapes,
   has_escapes,
+  slow_down,
+  is_slow,
 }
 
 pub type Recording {
@@ -22,6 +24,7 @@ pub type Recording {
   lines_until_drop: Int? = none,
   other_work: Text = "",
   escapes: Bool = false,
+  slow_mark: Text = "'slow'",
 }
 
 pub fn Recording.new() -> Recording { Recording {} }
@@ -45,6 +48,10 @@ fn Recording.take_other_work(edit self) -> Text { replace(edit @other_work, "") 
 // Turns standard_conforming_strings off, as a reload of the server's settings can at any time.
 fn Recording.take_backslashes_as_escapes(edit self) { @escapes = true }
 fn Recording.has_escapes(self) -> Bool { @escapes }
+
+// Sets the text that makes a statement slow.
+fn Recording.slow_down(edit self, mark: Text) { @slow_mark = mark }
+fn Recording.is_slow(self, line: Text) -> Bool { line.contains(@slow_mark) }
 
 // The toy console, with some of a real one's habits. It does a terminal's work on Ctrl-C and Ctrl-V
 // itself, since a simulated terminal doesn't.
@@ -84,8 +91,8 @@ fn respond(edit session: Session, line: Str) -> Text {
     return "The connection to the server was lost. Attempting reset: Succeeded.\n"
   }
 
-  // A statement that mentions 'slow' takes a minute, unless it's interrupted.
-  if line.contains("'slow'") and tasks.limit_waits(1m, () => Stdin.read(1)) is :ok([byte]) {
+  // A slow statement takes a minute, unless it's interrupted.
+  if Wire.is_slow(line) and tasks.limit_waits(1m, () => Stdin.read(1)) is :ok([byte]) {
     Wire.add(if byte == 0x03 { "^C" } else { "a key came while the console was busy" })
     return session.enter("canceled;")
   }
@@ -130,11 +137,12 @@ pub fn User.press(self, keys: [u8]) -> List<Text> {
 fn abbreviate(line: Str) -> Text {
   if line.starts_with("SHOW standard_conforming_strings") { return "SHOW" }
   if line.contains(`\gset catalog_`) { return "CATALOG" }
+  if line.contains(`\gset further_`) { return "FURTHER" }
   if line.cut_text(" || count(*) || '!'").1 is some(rest) { "COUNT{rest}" } else { line }
 }
 
 // Whether this abbreviated line is one of a count's queries.
-pub fn is_count(line: Str) -> Bool { line.starts_with("COUNT") or line == "CATALOG" }
+pub fn is_count(line: Str) -> Bool { line.starts_with("COUNT") or line is "CATALOG" | "FURTHER" }
 
 pub fn User.enter(self, line: Str) -> List<Text> { @press("{line}\r") }
 

@@ -15,6 +15,11 @@ user.see("Holding what came after it: 1 statement.", "shop=*#")
 user.press("rollback; select count(*) from orders;\n")
 user.see("ROLLBACK", " 1200", "shop=#")
 
+user.paste("begin; delete from customers where id <= 2; select count(*) from orders; rollback;")
+user.see("2 rows of customers to be deleted in shop.\nAlso 12 rows of orders to be deleted.\n14 rows in all.")
+user.answer("delete 14\n")
+user.see(" 1188", "ROLLBACK", "shop=#")
+
 # A terminal would cut this line short, and the condition would change.
 user.press("delete from orders where id > 0" + " " * 9000 + "and id = 5;\n")
 user.see("1 row of orders", "DELETE 1\n", "shop=#")

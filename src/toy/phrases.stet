@@ -92,12 +92,15 @@ pub fn Phrase.items(self) -> List<Phrase> {
 }
 
 // Moves past a list in parentheses, and returns its items.
-pub fn Phrase.list(edit self) -> List<Phrase> {
+pub fn Phrase.list(edit self) -> List<Phrase> { @group().items() }
+
+// Moves past a pair of parentheses, and returns what's between them.
+pub fn Phrase.group(edit self) -> Phrase {
   start = @at
   @need("(")
   end = syntax.find_outer(@kinds, start, at => @kinds[at] is :symbol(')')) else fail @syntax_error()
   @at = end + 1
-  @part(start + 1, end).items()
+  @part(start + 1, end)
 }
 
 fn Phrase.part(self, start: Size, end: Size) -> Phrase {

@@ -2,13 +2,19 @@
 // and picks out the part that matters.
 
 import json
-import /src/catalog { Catalog, Table }
+import /src/catalog { Catalog, ForeignKey, Pair, Table }
+import /src/tallies { Tally }
 import ./phrases { Phrase, unquote }
 import ./tables { Database }
 
 pub fn answer(database: Database, take query: Phrase, label: Str) -> Text {
-  if not label.starts_with("catalog_") { fail query.syntax_error() }
-  " {label} {json.encode(describe(database, named_table(query)))}"
+  value = match label.cut('_').0 {
+    "catalog" => json.encode(describe(database, named_table(query)))
+    "further" => json.encode(count_further(database, query, label))
+    else => fail query.syntax_error()
+  }
+
+  " {label} {value}"
 }
 
 fn named_table(take query: Phrase) -> Text {
@@ -21,5 +27,30 @@ fn named_table(take query: Phrase) -> Text {
 // A table's name serves as its number.
 fn describe(database: Database, target: Text) -> Catalog {
   tables = Map.of(database.names(), name => (name, Table { name, parent: none, is_opaque: false }))
-  Catalog { target, tables }
+  Catalog { target, tables, keys: if database.cascades_from(target) { [orders_key] } else { [] } }
+}
+
+const orders_key = ForeignKey {
+  referring: "orders",
+  referenced: "customers",
+  on_delete: :cascade,
+  on_update: :no_action,
+  pairs: [
+    Pair {
+      referring: "customer_id",
+      referenced: "id",
+      is_set_on_delete: true,
+      operator: "pg_catalog.=",
+      referring_type: "bigint",
+      referenced_type: "bigint",
+    },
+  ],
+}
+
+// The query begins by selecting the customers that are to be deleted.
+fn count_further(database: Database, take query: Phrase, label: Str) -> List<Tally> {
+  query.need("with recursive {label}_0 as")
+  var selection = query.group()
+  rows = database.count_orders(selection.cut_clause("where"))
+  if rows == 0 { [] } else { [Tally { table: "orders", is_deleted: true, rows }] }
 }

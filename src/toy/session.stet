@@ -12,6 +12,7 @@ const help = """
     SELECT … FROM … WHERE … LIMIT …   INSERT   UPDATE   DELETE   TRUNCATE   DROP TABLE
     BEGIN   COMMIT   ROLLBACK   SAVEPOINT name   ROLLBACK TO name   RELEASE name
     \\dt lists the tables, \\l the databases, \\c NAME opens another, and \\q quits.
+  Deleting a customer deletes their orders too.
   """
 
 // The open database as it was at a BEGIN, which has no name, or at a SAVEPOINT.

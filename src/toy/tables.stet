@@ -40,9 +40,13 @@ pub fn Database.execute(edit self, take phrase: Phrase) -> Text {
   if phrase.eat("select") { return @select(phrase) }
   if phrase.eat("insert into") { return @find_table(phrase.name()).insert(phrase) }
   if phrase.eat("update") { return @find_table(phrase.name()).update(phrase) }
-  if phrase.eat("delete from") { return @find_table(phrase.name()).delete(phrase) }
+  if phrase.eat("delete from") { return @delete(phrase) }
   if phrase.eat("truncate table") or phrase.eat("truncate") {
-    @find_table(only_name(phrase)).rows.clear()
+    target = phrase.name()
+    has_cascade = phrase.eat("cascade")
+    phrase.need_end()
+    @find_table(target).rows.clear()
+    if has_cascade and @cascades_from(target) { @tables["orders"].rows.clear() }
     return "TRUNCATE TABLE"
   }
 
@@ -51,6 +55,36 @@ pub fn Database.execute(edit self, take phrase: Phrase) -> Text {
   if not @tables.has(name) { fail missing_table(name) }
   @tables.retain((other, _) => other != name)
   "DROP TABLE"
+}
+
+// The toy has one foreign key, by which an order refers to its customer, ON DELETE CASCADE.
+pub fn Database.cascades_from(self, name: Str) -> Bool {
+  name == "customers" and @tables.has("orders")
+}
+
+// The positions of that key's columns, in customers and in orders.
+const id_column = 0
+const customer_column = 1
+
+fn belongs_to(order: Row, customers: Table) -> Bool {
+  order[customer_column] is not :null
+    and customers.rows.any(customer => customer[id_column] == order[customer_column])
+}
+
+// Counts the orders of the customers that pass this test.
+pub fn Database.count_orders(self, condition: Phrase?) -> Size {
+  customers = @find_table("customers").narrowed(condition)
+  @find_table("orders").rows.count(order => belongs_to(order, customers))
+}
+
+fn Database.delete(edit self, take phrase: Phrase) -> Text {
+  name = phrase.name()
+  deleted = @find_table(name).delete(phrase)
+  if @cascades_from(name) {
+    @tables["orders"].rows.retain(order => not belongs_to(order, deleted))
+  }
+
+  "DELETE {deleted.rows.size}"
 }
 
 fn missing_table(name: Str) -> SqlError {
@@ -162,13 +196,13 @@ fn Table.update(edit self, take phrase: Phrase) -> Text {
   "UPDATE {count}"
 }
 
-fn Table.delete(edit self, take phrase: Phrase) -> Text {
+// Returns the rows that were deleted.
+fn Table.delete(edit self, take phrase: Phrase) -> Table {
   condition = phrase.cut_clause("where")
   phrase.need_end()
-  kept = @rows.filter(row => not @matches(row, condition))
-  count = @rows.size - kept.size
-  @rows = kept
-  "DELETE {count}"
+  deleted = @narrowed(condition)
+  @rows = @rows.filter(row => not @matches(row, condition))
+  deleted
 }
 
 // Lays the rows out as psql does.

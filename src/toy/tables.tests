@@ -36,3 +36,16 @@ test "changes stay, and a failed one changes nothing" {
   expect run(edit database, "drop table orders;") == "DROP TABLE"
   expect not database.describe().contains("orders")
 }
+
+fn orders_left(text: Str) -> Int {
+  var database = Database.sample(10)
+  _ = run(edit database, text)
+  database.tables["orders"].rows.size
+}
+
+test orders_left {
+  "delete from customers where id <= 2;" => 48
+  "delete from customers where nope;"    => 60
+  "truncate customers cascade;"          => 0
+  "truncate customers;"                  => 60
+}
