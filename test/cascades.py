@@ -206,3 +206,39 @@ for setup in ["", "alter table customers add best references orders (id); alter 
         trial.server.catalog = trigger("orders", "audit", "log_change", events=32)
         trial.asks("truncate customers cascade;", [*lines, MAY_FIRE, ending], "truncate 94")
         trial.asks("truncate customers;", [own, ending], "truncate 3")
+
+# A table is named with its schema and quotes if it needs them, and a partitioned one counts as one.
+with Trial("""
+attach ':memory:' as crm;
+create table crm.leads ("Id" int primary key);
+create table crm."Calls" ("a:b" references leads ("Id") on update set default);
+insert into crm.leads values (1);
+insert into crm."Calls" values (1);
+create table visits_old (who references customers (id) on delete cascade);
+create table visits_new (who references customers (id) on delete cascade);
+insert into visits_old values (3), (3);
+insert into visits_new values (3), (2);
+create table visits (who);
+""", catalog="""
+update pg_class set relkind = 'p' where relname = 'visits';
+update pg_class set relispartition = 1 where relname like 'visits_%';
+insert into pg_inherits select oid, id('visits') from pg_class where relispartition;
+insert into pg_partitioned_table values (id('visits'), '[1]');
+""" + trigger("visits_old", "audit", "log_change", events=1 | 8)) as trial:
+    lines = ["1 row of crm.leads to be updated in shop.", also(1, 'crm."Calls"', "updated"), "2 rows in all."]
+    trial.runs('update crm.leads set "Id" = 2 where true;', lines)
+    on_partition = MAY_FIRE.replace("orders", "visits_old")
+    trial.asks(deletion(3), [ONE_CUSTOMER, also(3, "visits"), "4 rows in all.", on_partition], "delete 4")
+    trial.asks("update visits set who = 1 where who = 9;", ["0 rows of visits to be updated in shop.", on_partition], "update 0")
+
+# A key may refer to a column that's generated from the one that's assigned.
+with Trial("""
+create table tags (name, code as (lower(name)) stored unique);
+create table uses (code references tags (code) on update cascade);
+insert into tags values ('A');
+insert into uses values ('a');
+""", catalog="""
+insert into pg_attrdef values (7, id('tags'), 2);
+insert into pg_depend values ('pg_attrdef', 7, 'pg_class', id('tags'), 1);
+""") as trial:
+    trial.runs("update tags set name = 'B' where true;", ["1 row of tags to be updated in shop.", also(1, "uses", "updated"), "2 rows in all."])

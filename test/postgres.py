@@ -136,16 +136,8 @@ class Catalog:
         return value(self.tables, query)
 
     def tally(self, data, query):
-        """Runs the query about further rows. A partitioned table is a view with a tableoid and a ctid of its own."""
-
-        def is_partitioned(table):
-            return data.execute("select 1 from pragma_table_info(?) where name = 'ctid'", (table,)).fetchone()
-
-        def identity(found):
-            return found[0] if is_partitioned(found[2]) else f", {self.id(found[2])} as tableoid, {found[1]}rowid as ctid"
-
-        def whole_table(found):
-            return found[0] if is_partitioned(found[0]) else f"(select {self.id(found[0])} as tableoid from {found[0]})"
-
-        query = re.sub(r"\S+(?= WHERE tableoid)", whole_table, query)
-        return value(data, re.sub(r", (c\.|)tableoid, \1ctid(?=.*? FROM (?:\w+ AS p, .*? AS effect, |only )?([^ )]+))", identity, query))
+        """Runs the query about further rows, with a constant for each tableoid and a rowid for each ctid."""
+        identity = r", (c\.|)tableoid, \1ctid(?=.*? FROM (?:\w+ AS p, .*? AS effect, )?([^ )]+))"
+        query = re.sub(identity, lambda found: f", {self.id(found[2])} as tableoid, {found[1]}rowid as ctid", query)
+        query = re.sub(r"\S+(?= WHERE tableoid)", lambda table: f"(select {self.id(table[0])} as tableoid from {table[0]})", query)
+        return value(data, query)
