@@ -8,6 +8,7 @@ import ./cascades { Cascade }
 import ./catalog { Catalog }
 import ./changes { Change }
 import ./counts
+import ./keystrokes
 import ./names
 import ./prompts { Prompt, Transaction }
 import ./statements { Statement }
@@ -64,6 +65,9 @@ pub fn count_further(
 ) -> List<Tally>? {
   label = new_label("further")
   query = try tallies.query(statement, change, tables, cascade, label)
+
+  // A table's or a column's name may have a control character.
+  if not keystrokes.can_type(query) { return none }
   ask<List<Tally>>(edit station, statement, query, label)
 }
 

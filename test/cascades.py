@@ -242,3 +242,8 @@ insert into pg_attrdef values (7, id('tags'), 2);
 insert into pg_depend values ('pg_attrdef', 7, 'pg_class', id('tags'), 1);
 """) as trial:
     trial.runs("update tags set name = 'B' where true;", ["1 row of tags to be updated in shop.", also(1, "uses", "updated"), "2 rows in all."])
+
+# A name from the catalog isn't typed if the console would take part of it as a key.
+with Trial("""create table notes ("\x15select 1;" references customers (id) on delete cascade);""") as trial:
+    trial.asks(deletion(3), [ONE_CUSTOMER, UNKNOWN], "run in shop")
+    assert trial.server.take_queries() == ["COUNT FROM customers WHERE id = 3;", "CATALOG"]
