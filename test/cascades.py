@@ -21,10 +21,10 @@ UNKNOWN = "What it takes with it couldn't be counted."
 
 
 class Trial:
-    def __init__(self, setup="", catalog="", options=(), psql_options=()):
+    def __init__(self, setup="", catalog="", options=(), launcher=(), psql_options=()):
         self.server = Server(SHOP + setup)
         self.server.catalog = catalog
-        self.user = User(*options, "run", *self.server.psql, *psql_options, "shop")
+        self.user = User(*options, "run", *launcher, *self.server.psql, *psql_options, "shop")
         self.user.resize(200, 30)
         self.user.see("shop=>")
 
@@ -247,3 +247,11 @@ insert into pg_depend values ('pg_attrdef', 7, 'pg_class', id('tags'), 1);
 with Trial("""create table notes ("\x15select 1;" references customers (id) on delete cascade);""") as trial:
     trial.asks(deletion(3), [ONE_CUSTOMER, UNKNOWN], "run in shop")
     assert trial.server.take_queries() == ["COUNT FROM customers WHERE id = 3;", "CATALOG"]
+
+# A console that echoes our long queries, as one behind ssh does, doesn't put them on the screen.
+for psql_options in [[], ["--no-readline"]]:
+    with Trial(launcher=["sh", "-c", 'stty echo cols 80; exec "$@"', "sh"], psql_options=psql_options) as trial:
+        assert "SELECT" not in trial.asks(deletion(1), FIRST, "delete 83")
+        trial.server.catalog = "drop table pg_rewrite"
+        shown = trial.asks(deletion(1), [ONE_CUSTOMER, UNKNOWN], "run in shop")
+        assert "ERROR" in shown and "SELECT" not in shown, shown
