@@ -19,6 +19,12 @@ pub data Cascade { effects: List<Effect>, steps: List<Step> = [] }
 // Returns none if the catalog can't show all that the change would do. `columns` are those that it
 // assigns, or none if they aren't known.
 pub fn follow(catalog: Catalog, change: Change, columns: List<Text>?) -> Cascade? {
+  claim if result is some(found) {
+    found.effects.first() is some(first)
+      and first.table == catalog.target
+      and first.verb == change.verb
+  }
+
   own = effect_on(catalog, catalog.target, change.verb, columns else columns_that_matter(catalog))
   follows_keys = change.verb is not :truncate or change.has_cascade
   cascade = if follows_keys { spread(catalog, own) } else { Cascade { effects: [own] } }

@@ -4,6 +4,7 @@
 import codec
 import ./backslashes
 import ./cascades
+import ./catalog { Catalog }
 import ./changes { Change }
 import ./counts
 import ./keyboard
@@ -11,7 +12,7 @@ import ./keystrokes
 import ./names
 import ./probes { count_further, count_rows, has_lost, read_catalog }
 import ./prompts { Transaction }
-import ./reach { Reach, by_table, row_count }
+import ./reach { Reach, by_table, row_count, rows_in_all }
 import ./statements { Statement }
 import ./station { Station }
 import ./syntax
@@ -120,6 +121,7 @@ fn clear(edit station: Station, statement: Statement, policy: Policy) -> Bool {
   // Its backslashes are checked before it's counted or cleared, and again after anything that may
   // have taken a while, since the server's settings can change at any time.
   claim before count_rows(_, _, _) { is_freshly_checked(statement) }
+  claim before count_further(_, _, _, _, _) { is_freshly_checked(statement) }
   claim if succeeds and result { is_freshly_checked(statement) }
 
   // A deletion or an update is never cleared without an attempt to count it.
@@ -175,7 +177,9 @@ fn clear(edit station: Station, statement: Statement, policy: Policy) -> Bool {
 spec fn is_freshly_checked(statement: Statement) -> Bool {
   last check_backslashes(statement: statement) returned true
     and (after confirm(_, _, _, _) returned _ { check_backslashes returned true })
-    and after count_rows(_, _, _) returned _ { check_backslashes returned true }
+    and (after count_rows(_, _, _) returned _ { check_backslashes returned true })
+    and (after read_catalog(_, _, _) returned _ { check_backslashes returned true })
+    and after count_further(_, _, _, _, _) returned _ { check_backslashes returned true }
 }
 
 // Warns and returns false if the server may not end the statement's strings where we do.
@@ -238,44 +242,58 @@ fn clear_change(
   claim Station.run never called
   claim if succeeds { count_rows(statement: statement, change: change) returned _ }
 
-  // Without confirmation, it has a WHERE, and a count within the limit that has been shown.
+  // Without confirmation, it has a WHERE, no trigger to name, and a total within the limit. Its
+  // rows have been shown.
   claim if succeeds and result and not (confirm(statement: statement) returned true) {
     change.condition is not none
       and unknown_function is none
-      and last count_rows returned some(counted)
-      and counted <= policy.limit
+      and last measure returned :whole(counted)
+      and counted.triggers.is_empty()
+      and rows_in_all(counted) <= policy.limit
   }
 
   claim if succeeds and result and not (confirm(statement: statement) returned true) {
-    after count_rows(_, _, _) returned some(rows) {
-      any Station.say(_, text, _) returned _ { states_rows(text, rows) }
+    after measure(_, _, _, _) returned :whole(counted) {
+      any Station.say(_, text, _) returned _ { states_rows(text, counted.rows) }
     }
+  }
+
+  claim before measure(_, given, parts, trusted) {
+    given == statement and parts == change and trusted == policy.trusted
   }
 
   // If one answer clears a change that was counted, a count has come back since that answer, and
   // it's at most the limit above the one that was confirmed. Any second question was confirmed too.
   claim if succeeds and result and confirm.calls.size == 1 {
-    every count_rows(_, _, _) returned count {
-      if count is some(rows) {
+    every measure(_, _, _, _) returned outcome {
+      if outcome is :whole(counted) {
         after confirm(_, _, _, _) returned true {
-          last count_rows returned some(fresh) and fresh <= rows + policy.limit
+          last measure returned :whole(fresh)
+            and rows_in_all(fresh) <= rows_in_all(counted) + policy.limit
         }
       }
     }
   }
 
-  claim if succeeds and result { confirm never returned false }
+  claim if succeeds and result {
+    confirm never returned false and measure never returned :refused
+  }
 
-  // A question gives the count that came back, and has it in its phrase, or says that none did.
-  claim before confirm(_, _, warning, phrase) {
-    last count_rows returned count and match count {
-      some(rows) => if count_rows.calls.size == 1 {
-        states_rows(warning, rows) and phrase == change.verb.name + " " + signed_decimal(rows)
+  // A question gives the count that came back, and has the total in its phrase, or says what
+  // couldn't be counted.
+  claim before confirm(_, _, text, phrase) {
+    last measure returned outcome and match outcome {
+      :whole(counted) => if measure.calls.size == 1 {
+        states_rows(text, counted.rows)
+          and phrase == change.verb.name + " " + signed_decimal(rows_in_all(counted))
       } else {
-        states_growth(warning, rows)
-          and phrase == change.verb.name + " " + signed_decimal(rows) + " or more"
+        states_growth(text, rows_in_all(counted))
+          and phrase == change.verb.name + " " + signed_decimal(rows_in_all(counted)) + " or more"
       }
-      none => warning == "Its rows couldn't be counted."
+      :partial(rows) =>
+        states_rows(text, rows) and closes_with(text, "What it takes with it couldn't be counted.")
+      :failed => text == "Its rows couldn't be counted."
+      :refused => false
     }
   }
 
@@ -288,17 +306,15 @@ fn clear_change(
   if has_lost(station, before) { return false }
   :whole(reach) = count else return confirm_uncounted(edit station, statement, change, count)
 
-  own = describe_rows(statement, change, reach.rows, station.prompt.database)
-  report = own + reach.details().map(line => "\n{line}").join("")
   total = reach.total()
   concern = concern_about(change, total, unknown_function, policy.limit)
+  report = describe_reach(statement, change, reach, station.prompt.database, concern)
   if concern is none and reach.triggers.is_empty() {
     station.say(report, :note)
     return true
   }
 
-  warning = if concern is some(reason) { "{report}\n{reason}" } else { report }
-  confirm(edit station, statement, warning, "{change.verb.name} {total}")
+  confirm(edit station, statement, report, "{change.verb.name} {total}")
     and recount(edit station, statement, change, reach, policy)
 }
 
@@ -317,7 +333,9 @@ fn recount(
   if has_lost(station, before) { return false }
   :whole(reach) = count else return confirm_uncounted(edit station, statement, change, count)
   for trigger in reach.triggers {
-    if not confirmed.triggers.has(trigger) { station.say(trigger.text(), :warning) }
+    if not confirmed.triggers.has(trigger) and trigger.line() is some(line) {
+      station.say(line, :warning)
+    }
   }
 
   rows = reach.total()
@@ -339,6 +357,49 @@ type Count =
 
 // Counts a change's rows, and then what it takes with it. After Ctrl-C it starts no further query.
 fn measure(edit station: Station, statement: Statement, change: Change, trusted: [Text]) -> Count {
+  claim count_rows.calls.size <= 1
+  claim if succeeds {
+    last count_rows(statement: statement, change: change) returned own and match result {
+      :whole(counted) => own == counted.rows
+      :partial(counted) => own == counted
+      :failed => own is none
+      :refused => check_backslashes returned false
+    }
+  }
+
+  // A whole count has all the triggers that were found. If any key acts, it has every further row
+  // that the console counted.
+  claim if succeeds and result is :whole(counted) {
+    (last untrusted returned found and counted.triggers == found)
+      and last cascades.follow returned some(followed)
+      and if followed.steps.is_empty() {
+        counted.further.is_empty()
+      } else {
+        last count_further returned some(answer)
+          and rows_in_all(counted) == counted.rows + answer.sum(tally => tally.rows)
+      }
+  }
+
+  // Each part is worked out from the catalog that was read for this count.
+  claim before cascades.follow(tables, parts, assigned) {
+    is_fresh(tables, statement, change)
+      and parts == change
+      and assigned == names.assigned_columns(statement, change)
+  }
+
+  claim before untrusted(tables, effects, functions) {
+    is_fresh(tables, statement, change)
+      and functions == trusted
+      and last cascades.follow returned some(followed)
+      and identical(effects, followed.effects[..])
+  }
+
+  claim before count_further(_, given, parts, tables, plan) {
+    is_fresh(tables, given, parts)
+      and last cascades.follow returned some(followed)
+      and identical(plan, followed)
+  }
+
   rows = count_rows(edit station, statement, change) else return :failed
   if station.is_interrupted() { return :partial(rows) }
   if not check_backslashes(edit station, statement) { return :refused }
@@ -356,6 +417,11 @@ fn measure(edit station: Station, statement: Statement, change: Change, trusted:
   :whole(Reach { rows, further, triggers })
 }
 
+spec fn is_fresh(tables: Catalog, statement: Statement, change: Change) -> Bool {
+  last read_catalog(statement: statement, change: change) returned some(found)
+    and identical(tables, found)
+}
+
 fn confirm_uncounted(
   edit station: Station,
   statement: Statement,
@@ -364,8 +430,8 @@ fn confirm_uncounted(
 ) -> Bool {
   if count is :refused { return false }
   warning = if count is :partial(rows) {
-    own = describe_rows(statement, change, rows, station.prompt.database)
-    "{own}\nWhat it takes with it couldn't be counted."
+    remark = "What it takes with it couldn't be counted."
+    describe_reach(statement, change, Reach { rows }, station.prompt.database, remark)
   } else {
     "Its rows couldn't be counted."
   }
@@ -385,11 +451,26 @@ spec fn states_growth(message: [u8], rows: Int) -> Bool {
   message.ends_with(" to " + decimal_with_commas(rows) + ".")
 }
 
-fn describe_rows(statement: Statement, change: Change, rows: Int, database: Str) -> Text {
-  claim states_rows(result, rows)
+fn describe_reach(
+  statement: Statement,
+  change: Change,
+  reach: Reach,
+  database: Str,
+  remark: Text?,
+) -> Text {
+  claim states_rows(result, reach.rows)
+  claim if remark is some(line) { closes_with(result, line) }
 
   target = counts.excerpt(statement, change.target)
-  "{row_count(rows)} of {target} to be {change.verb.participle} in {database}."
+  own = "{row_count(reach.rows)} of {target} to be {change.verb.participle} in {database}."
+  details = reach.details().map(line => "\n{line}").join("")
+  if remark is some(line) { "{own}{details}\n{line}" } else { "{own}{details}" }
+}
+
+spec fn closes_with(message: [u8], line: [u8]) -> Bool {
+  opaque
+
+  message.ends_with(line)
 }
 
 spec fn states_rows(message: [u8], rows: Int) -> Bool {

@@ -51,6 +51,8 @@ pub fn count_rows(edit station: Station, statement: Statement, change: Change) -
 
 // Asks the console about the tables around a change, as they stand now.
 pub fn read_catalog(edit station: Station, statement: Statement, change: Change) -> Catalog? {
+  claim before answers.request(text, _) { catalog.query returned text }
+
   query = catalog.query(names.table_name(statement, change), change.has_cascade)
   ask<Catalog>(edit station, statement, query, new_label("catalog"))
 }
@@ -63,6 +65,11 @@ pub fn count_further(
   tables: Catalog,
   cascade: Cascade,
 ) -> List<Tally>? {
+  claim before answers.request(text, _) {
+    last tallies.query(statement: statement, change: change) returned some(written)
+      and text == written
+  }
+
   label = new_label("further")
   query = try tallies.query(statement, change, tables, cascade, label)
 
@@ -78,6 +85,11 @@ fn ask<T: json.Json + Owned>(
   query: Str,
   label: Str,
 ) -> T? {
+  claim before probe(_, _, text) { answers.request(query: query, label: label) returned text }
+  claim if succeeds and result is not none and old station.prompt.transaction.is_open() {
+    station.prompt == old station.prompt
+  }
+
   before = copy station.prompt
   output = probe(edit station, statement, answers.request(query, label))
   value = if answers.find(output, label) is some(answer) {

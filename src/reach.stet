@@ -13,11 +13,25 @@ pub data Reach {
 // Rows that are changed through foreign keys.
 pub data Further { table: Text, is_deleted: Bool, rows: Size }
 
-pub fn Reach.total(self) -> Int { @rows + @further.sum(further => further.rows) }
+pub fn Reach.total(self) -> Int {
+  claim result == rows_in_all(self)
+
+  @rows + @further.sum(further => further.rows)
+}
+
+pub spec fn rows_in_all(counted: Reach) -> Int {
+  opaque
+
+  counted.rows + counted.further.sum(further => further.rows)
+}
 
 // Adds up each table's partitions, and puts the tables in the order that they're shown in. Returns
 // none if a partition has been added since the catalog was read.
 pub fn by_table(catalog: Catalog, counted: [Tally]) -> List<Further>? {
+  claim if result is some(found) {
+    found.sum(further => further.rows) == counted.sum(tally => tally.rows)
+  }
+
   var tables = List<Further>()
   for tally in counted {
     if not catalog.tables.has(tally.table) { return none }
@@ -38,7 +52,7 @@ pub fn by_table(catalog: Catalog, counted: [Tally]) -> List<Further>? {
 pub fn Reach.details(self) -> List<Text> {
   var lines = @further.map(further => further.text())
   if not lines.is_empty() { lines.push("{row_count(@total())} in all.") }
-  lines + @triggers.map(trigger => trigger.text())
+  lines + @triggers.filter_map(trigger => trigger.line())
 }
 
 fn Further.text(self) -> Text {

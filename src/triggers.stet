@@ -15,25 +15,47 @@ table bit_for(verb: Verb) -> u16 {
 }
 
 // A trigger as the user is told of it.
-pub data Mention { table: Text, name: Text, function: Text }
+pub data Mention {
+  table: Text,
+  name: Text,
+  function: Text,
+  is_copy: Bool,  // whether it's a partition's copy of another that's mentioned
+}
 
-pub fn Mention.text(self) -> Text {
+pub fn Mention.line(self) -> Text? {
+  if @is_copy { return none }
   "It may fire the trigger {@name} on {@table}, which calls {@function}()."
 }
 
 // Returns those whose functions aren't trusted, by table and then by name.
 pub fn untrusted(catalog: Catalog, effects: [Effect], trusted: [Text]) -> List<Mention> {
+  // There's none only if each trigger for what's done to a table, or to its partitions, is trusted.
+  claim if result.is_empty() {
+    every trigger in catalog.triggers {
+      every effect in effects {
+        is_for_it = match effect.verb {
+          :delete => (trigger.events & 8) != 0
+          :update => (trigger.events & 16) != 0
+          :truncate => (trigger.events & 32) != 0
+        }
+
+        if is_for_it and catalog.is_within(trigger.table, effect.table) {
+          trusted.has(trigger.function)
+        }
+      }
+    }
+  }
+
   fired = catalog.triggers.filter(trigger => {
     not trusted.has(trigger.function) and effects.any(effect => may_fire(catalog, effect, trigger))
   })
 
-  // Each partition has its own copy of a trigger on the table above.
   ids = Set.of(fired.map(trigger => trigger.id))
-  originals = fired.filter(trigger => not ids.has(trigger.copy_of))
-  mentions = originals.map(trigger => Mention {
+  mentions = fired.map(trigger => Mention {
     table: catalog.name(trigger.table),
     name: trigger.name,
     function: trigger.function,
+    is_copy: ids.has(trigger.copy_of),
   })
 
   mentions.sorted_by(mention => (mention.table[..], mention.name[..]))

@@ -15,7 +15,10 @@ fn add(edit catalog: Catalog, table: Text, name: Text, events: u16, copy_of: Tex
 }
 
 fn named(catalog: Catalog, effects: List<Effect>, trusted: List<Text> = []) -> Text {
-  untrusted(catalog, effects, trusted).map(found => "{found.table} {found.name}").join(", ")
+  untrusted(catalog, effects, trusted)
+    .filter(found => found.line() is not none)
+    .map(found => "{found.table} {found.name}")
+    .join(", ")
 }
 
 test "a trigger is named once, if it's for what's done to its table and isn't trusted" {
