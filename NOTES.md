@@ -2,6 +2,7 @@
 
 ## Open questions about the spec
 - Should row security on the change's own table stop it, even if no key refers to that table? For now it does, with `What it takes with it couldn't be counted.`, since `delete … where true` can delete rows that a count can't see. A foreign table is treated the same, since its keys and triggers are on another server.
+- Should every change in a REPEATABLE READ or SERIALIZABLE transaction need `run in`? A query there can't see a key or a trigger that was added after the transaction's snapshot, so rule 13 only holds as of that snapshot. For now such changes are counted as usual.
 - Is `truncate t restart identity cascade` to be counted? For now it stays unrecognized, as it is without CASCADE, since it resets sequences too.
 
 ## Rules that must always hold
@@ -26,7 +27,7 @@
 - In a transaction, the count runs inside a savepoint named second_thoughts. In a failed transaction nothing is counted. If psql wraps a count's answer over two lines, we say that the rows couldn't be counted.
 - A count is up to three queries: the change's own rows, the catalog, and the further rows if a key's action leads anywhere. The third repeats the change's condition. What's said here of a count holds for each of them.
 - ON UPDATE CASCADE assigns only the referring columns whose own referenced columns are assigned. SET NULL and SET DEFAULT assign all of the key's, or those that ON DELETE lists. Assigning a column also assigns those that are generated from it.
-- If an UPDATE names a column by `:"name"`, and any key of its table has an ON UPDATE action, what it takes with it can't be counted.
+- If an UPDATE names a column by `:"name"`, and any key of its table has an ON UPDATE action, what it takes with it can't be counted. Nor can it if a name that we'd have to type has a control character, or the catalog's answer has a `�`.
 - Further rows of a partition are shown under the topmost partitioned table. If any part of that has row security or a rule, or is a foreign table, they can't be counted. A trigger is named on the partition that has it, unless it's a copy of one that's named on the table above.
 - An update of a partition key may move rows, so it may also fire the partitions' row triggers for DELETE and INSERT. If a key with an ON DELETE action refers to just one of those partitions, what it takes with it can't be counted. Where the partition key has an expression, any column counts as part of it.
 - A trigger is enabled unless it's disabled, so one for replicas counts. A key's actions are counted even if the server has been told to skip them.
