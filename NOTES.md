@@ -1,9 +1,7 @@
 # Notes
 
 ## Open questions about the spec
-- Should row security on the change's own table stop it, even if no key refers to that table? For now it does, with `What it takes with it couldn't be counted.`, since `delete … where true` can delete rows that a count can't see. A foreign table is treated the same, since its keys and triggers are on another server.
-- Should every change in a REPEATABLE READ or SERIALIZABLE transaction need `run in`? A query there can't see a key or a trigger that was added after the transaction's snapshot, so rule 13 only holds as of that snapshot. For now such changes are counted as usual.
-- Is `truncate t restart identity cascade` to be counted? For now it stays unrecognized, as it is without CASCADE, since it resets sequences too.
+- Should a FOR EACH STATEMENT trigger be left out too, when its table has no rows at stake? The server fires one even if no row matches, so that would break rule 13. For now it's still named where it would fire, and needs the phrase. It's named even if the change would be asked about anyway, so that the list doesn't depend on the limit.
 
 ## Rules that must always hold
 1. No part of a held statement reaches the console before I approve it.
@@ -20,6 +18,8 @@
 12. A backslash in a string never hides a statement from the checks.
 13. A deletion or an update runs unasked only if its rows, with all that it changes through foreign keys, are within the limit, and it can fire no trigger that I haven't trusted.
 14. Finding that out changes nothing, fires no trigger, and doesn't spoil my open transaction.
+15. A change that's over the limit, or has no WHERE, needs its phrase with its whole total, whichever triggers are left out.
+16. A table with rows at stake never loses a trigger from the list. A partitioned table counts as one.
 
 ## Other rules
 - After a BEGIN or START TRANSACTION that the prompt doesn't confirm, we say `The transaction didn't begin.`
@@ -30,6 +30,8 @@
 - If an UPDATE names a column by `:"name"`, and any key of its table has an ON UPDATE action, what it takes with it can't be counted. Nor can it if a name that we'd have to type has a control character, or the catalog's answer has a `�`.
 - Further rows of a partition are shown under the topmost partitioned table. If any part of that has row security or a rule, or is a foreign table, they can't be counted. A trigger is named on the partition that has it, unless it's a copy of one that's named on the table above.
 - An update of a partition key may move rows, so it may also fire the partitions' row triggers for DELETE and INSERT. If a key with an ON DELETE action refers to just one of those partitions, what it takes with it can't be counted. Where the partition key has an expression, any column counts as part of it.
+- A deletion or an update leaves out the triggers of a table with no rows at stake, except for a statement trigger that would fire anyway. That's one on the very table that the change names, or on one whose key acts on rows at stake. A key is taken to act on a deletion if any row of the table that it refers to is deleted, and on an update if any row there is at stake.
+- If further rows are found, the change's own table has rows at stake, even if its count was 0 a moment before.
 - A trigger is enabled unless it's disabled, so one for replicas counts. A key's actions are counted even if the server has been told to skip them.
 - `--trust` ignores case outside double quotes, so a function that's shown as `"Stamp"()` needs `--trust '"Stamp"'`.
 - When what a change takes with it can't be counted, we show the server's error if there is one, and name no triggers. A trigger that only the second count finds is named then, but doesn't bring another question.
