@@ -13,9 +13,11 @@ import ./names
 import ./probes { count_further, count_rows, has_lost, read_catalog }
 import ./prompts { Transaction }
 import ./reach { Reach, by_table, row_count, rows_in_all }
+import ./stakes { Stakes }
 import ./statements { Statement }
 import ./station { Station }
 import ./syntax
+import ./tallies { Tally }
 import ./tokens { Kind }
 import ./triggers { untrusted }
 import ./verdicts
@@ -387,7 +389,7 @@ fn measure(edit station: Station, statement: Statement, change: Change, trusted:
       and assigned == names.assigned_columns(statement, change)
   }
 
-  claim before untrusted(tables, effects, functions) {
+  claim before untrusted(tables, effects, _, functions) {
     is_fresh(tables, statement, change)
       and functions == trusted
       and last cascades.follow returned some(followed)
@@ -406,14 +408,16 @@ fn measure(edit station: Station, statement: Statement, change: Change, trusted:
   catalog = read_catalog(edit station, statement, change) else return :partial(rows)
   columns = names.assigned_columns(statement, change)
   cascade = cascades.follow(catalog, change, columns) else return :partial(rows)
-  triggers = untrusted(catalog, cascade.effects, trusted)
-  if cascade.steps.is_empty() { return :whole(Reach { rows, triggers }) }
-
-  if station.is_interrupted() { return :partial(rows) }
-  if not check_backslashes(edit station, statement) { return :refused }
-  tallies =
+  tallies = if cascade.steps.is_empty() {
+    List<Tally>()
+  } else {
+    if station.is_interrupted() { return :partial(rows) }
+    if not check_backslashes(edit station, statement) { return :refused }
     count_further(edit station, statement, change, catalog, cascade) else return :partial(rows)
+  }
+
   further = by_table(catalog, tallies) else return :partial(rows)
+  triggers = untrusted(catalog, cascade.effects, Stakes(catalog, rows, tallies), trusted)
   :whole(Reach { rows, further, triggers })
 }
 

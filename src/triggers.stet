@@ -3,6 +3,7 @@
 import ./cascades { Effect }
 import ./catalog { Catalog, Trigger }
 import ./changes { Verb }
+import ./stakes { Stakes }
 
 // The bits of a trigger's `events`.
 const for_each_row: u16 = 1
@@ -28,8 +29,14 @@ pub fn Mention.line(self) -> Text? {
 }
 
 // Returns those whose functions aren't trusted, by table and then by name.
-pub fn untrusted(catalog: Catalog, effects: [Effect], trusted: [Text]) -> List<Mention> {
-  // There's none only if each trigger for what's done to a table, or to its partitions, is trusted.
+pub fn untrusted(
+  catalog: Catalog,
+  effects: [Effect],
+  stakes: Stakes,
+  trusted: [Text],
+) -> List<Mention> {
+  // There's none only if each trigger for what's done to a table, or to its partitions, is trusted,
+  // or is a row trigger with no rows to fire for.
   claim if result.is_empty() {
     every trigger in catalog.triggers {
       every effect in effects {
@@ -41,13 +48,17 @@ pub fn untrusted(catalog: Catalog, effects: [Effect], trusted: [Text]) -> List<M
 
         if is_for_it and catalog.is_within(trigger.table, effect.table) {
           trusted.has(trigger.function)
+            or ((trigger.events & 1) != 0 and not stakes.are_in(catalog, trigger.table))
         }
       }
     }
   }
 
   fired = catalog.triggers.filter(trigger => {
-    not trusted.has(trigger.function) and effects.any(effect => may_fire(catalog, effect, trigger))
+    // A statement trigger fires even if no row matches. Those for TRUNCATE are all of that kind.
+    not trusted.has(trigger.function)
+      and ((trigger.events & for_each_row) == 0 or stakes.are_in(catalog, trigger.table))
+      and effects.any(effect => may_fire(catalog, effect, trigger))
   })
 
   ids = Set.of(fired.map(trigger => trigger.id))

@@ -1,5 +1,8 @@
 import ./catalog { PartitionKey }
-import ./schemas { add_table, schema }
+import ./cascades
+import ./samples { change }
+import ./schemas { add_table, key, schema }
+import ./tallies { Tally }
 
 // Adds a trigger whose number is its table's name and its own.
 fn add(edit catalog: Catalog, table: Text, name: Text, events: u16, copy_of: Text = "0") {
@@ -14,8 +17,24 @@ fn add(edit catalog: Catalog, table: Text, name: Text, events: u16, copy_of: Tex
   })
 }
 
+// Each table that has an effect has rows at stake.
 fn named(catalog: Catalog, effects: List<Effect>, trusted: List<Text> = []) -> Text {
-  untrusted(catalog, effects, trusted)
+  stakes = Stakes(catalog, 1, effects.map(effect => deleted(effect.table)))
+  listed(untrusted(catalog, effects, stakes, trusted))
+}
+
+fn deleted(table: Text) -> Tally { Tally { table, is_deleted: true, rows: 1 } }
+fn updated(table: Text) -> Tally { Tally { table, is_deleted: false, rows: 1 } }
+
+// Follows the change through the keys, and takes these to be its rows.
+fn named_for(text: Str, catalog: Catalog, own_rows: Int, further: List<Tally> = []) -> Text {
+  columns: List<Text> = if text.starts_with("update") { ["i"] } else { [] }
+  cascade = cascades.follow(catalog, change(text), columns) else panic("nothing is opaque")
+  listed(untrusted(catalog, cascade.effects, Stakes(catalog, own_rows, further), []))
+}
+
+fn listed(mentions: [Mention]) -> Text {
+  mentions
     .filter(found => found.line() is not none)
     .map(found => "{found.table} {found.name}")
     .join(", ")
@@ -58,4 +77,33 @@ test "a row that moves to another partition may fire the row triggers for DELETE
   (column, expected) = each(("day", "a/1 delete, a/2 insert"), ("note", ""))
   expect named(catalog, [Effect { table: "a", verb: :update, columns: Set<Text>.of([column]) }])
     == expected
+}
+
+test "a table with no rows at stake loses its row triggers, and one with any keeps them all" {
+  var catalog = schema("a", [key("b x", "a i", :cascade), key("b y", "a i", :set_null)])
+  add(edit catalog, "a", "delete", 1 | 8)
+  add(edit catalog, "b", "delete", 1 | 8)
+  add(edit catalog, "b", "update", 1 | 16)
+  expect named_for("delete from a;", catalog, 0) == ""
+  expect named_for("delete from a;", catalog, 1) == "a delete"
+
+  // With no rows of its own, another session has added some between the two queries.
+  expect named_for("delete from a;", catalog, each(1, 0), [each(deleted("b"), updated("b"))])
+    == "a delete, b delete, b update"
+}
+
+test "rows in one partition keep the triggers of the others" {
+  var catalog = schema("a/1", [key("a/2 x", "a i", :cascade), key("b x", "a i", :cascade)])
+  add(edit catalog, "a/2", "audit", 1 | 8)
+  add(edit catalog, "b/1", "audit", 1 | 8)
+  add_table(edit catalog, "b/2/1")
+  expect named_for("delete from a;", catalog, 0) == ""
+  expect named_for("delete from a;", catalog, 1) == "a/2 audit"
+  expect named_for("delete from a;", catalog, 1, [deleted("b/2/1")]) == "a/2 audit, b/1 audit"
+}
+
+test "a TRUNCATE names its triggers even if its tables are empty" {
+  var catalog = schema("a", [key("b x", "a i", :restrict), key("c x", "b i", :restrict)])
+  for table in ["a", "a/1", "c"] { add(edit catalog, table, "audit", 32) }
+  expect named_for("truncate a cascade;", catalog, 0) == "a audit, a/1 audit, c audit"
 }

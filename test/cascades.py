@@ -183,12 +183,47 @@ for options, alteration, is_named in [
             trial.runs(deletion(2), SECOND)
         trial.runs("update orders set customer_id = 3 where id = 1;", ["1 row of orders to be updated in shop."])
 
-# It's named even if its table has no rows at stake. A function is trusted by its name as it's shown.
+# A function is trusted by its name as it's shown.
 STAMPS = trigger("tickets", "a", '"Stamp"', events=16) + trigger("tickets", "b", "stamp", events=16)
 with Trial(catalog=STAMPS + AUDIT, options=["--trust", '"Stamp"']) as trial:
     triggers = [MAY_FIRE, "It may fire the trigger b on tickets, which calls stamp()."]
-    trial.asks(deletion(3), [ONE_CUSTOMER, *triggers], "delete 1")
+    trial.asks(deletion(3), [ONE_CUSTOMER, triggers[1]], "delete 1")  # A statement trigger needs no rows.
     trial.asks(deletion(1), [*FIRST[:-1], *triggers, OVER], "delete 83")
+
+BOTH = AUDIT + trigger("tickets", "touch", "log_change", events=1 | 16)  # AFTER UPDATE … FOR EACH ROW
+MAY_TOUCH = "It may fire the trigger touch on tickets, which calls log_change()."
+
+# A row trigger is only named if its table has rows at stake.
+with Trial(catalog=BOTH) as trial:
+    trial.runs(deletion(3), [ONE_CUSTOMER])
+    trial.asks(deletion(2), [*SECOND, MAY_FIRE, MAY_TOUCH], "delete 10")
+    trial.runs("delete from orders where id = 99;", ["0 rows of orders to be deleted in shop."])
+    lines = ["1 row of orders to be deleted in shop.", also(3, "items"), "4 rows in all.", MAY_FIRE]
+    trial.asks("delete from orders where id = 1;", lines, "delete 4")
+
+with Trial(catalog=BOTH) as trial:
+    trial.runs("update customers set id = 9 where id = 3;", ["1 row of customers to be updated in shop."])
+
+with Trial("insert into tickets values (4, 3);", catalog=BOTH) as trial:
+    trial.asks(deletion(3), [ONE_CUSTOMER, also(1, "tickets", "updated"), "2 rows in all.", MAY_TOUCH], "delete 2")
+
+# The other reasons to ask stay.
+with Trial("delete from tickets where customer_id = 1;", catalog=BOTH) as trial:
+    trial.asks(deletion(1), [*FIRST[:3], "81 rows in all.", MAY_FIRE, OVER], "delete 81")
+
+with Trial("delete from orders;", catalog=BOTH) as trial:
+    trial.asks("delete from orders;", ["0 rows of orders to be deleted in shop.", "It has no WHERE."], "delete 0")
+    lines = ["0 rows of tickets to be updated in shop.", "It also calls mystery(), whose effects aren't known."]
+    trial.asks("update tickets set id = mystery() where id = 99;", lines, "update 0")
+
+# The second count decides afresh which tables have rows at stake.
+with Trial("delete from tickets where customer_id = 2;", catalog=BOTH) as trial:
+    trial.asks(deletion(2), [*SECOND[:3], "9 rows in all.", MAY_FIRE], "delete 9", answer=None)
+    trial.server.data.execute("insert into tickets values (3, 2)")
+    trial.user.answer("delete 9\n")
+    assert trial.user.see("delete 9\n", "DELETE") == f"{MAY_TOUCH}\nThe count is now 10.\n"
+    trial.user.see("shop=>")
+    assert trial.server.value(LEFT) == "20 60"
 
 # One that's made during the question is named before the change runs.
 with Trial() as trial:
@@ -229,7 +264,10 @@ insert into pg_partitioned_table values (id('visits'), '[1]');
     trial.runs('update crm.leads set "Id" = 2 where true;', lines)
     on_partition = MAY_FIRE.replace("orders", "visits_old")
     trial.asks(deletion(3), [ONE_CUSTOMER, also(3, "visits"), "4 rows in all.", on_partition], "delete 4")
-    trial.asks("update visits set who = 1 where who = 9;", ["0 rows of visits to be updated in shop.", on_partition], "update 0")
+    trial.runs("update visits set who = 1 where who = 9;", ["0 rows of visits to be updated in shop."])
+    trial.server.data.execute("insert into visits values (9)")
+    trial.asks("update visits set who = 1 where who = 9;", ["1 row of visits to be updated in shop.", on_partition], "update 1")
+    trial.asks(deletion(2), [*SECOND[:4], also(1, "visits"), "11 rows in all.", on_partition, OVER], "delete 11")
 
 # A key may refer to a column that's generated from the one that's assigned.
 with Trial("""
