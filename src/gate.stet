@@ -389,11 +389,11 @@ fn measure(edit station: Station, statement: Statement, change: Change, trusted:
       and assigned == names.assigned_columns(statement, change)
   }
 
-  claim before untrusted(tables, effects, _, functions) {
+  claim before untrusted(tables, plan, _, functions) {
     is_fresh(tables, statement, change)
       and functions == trusted
       and last cascades.follow returned some(followed)
-      and identical(effects, followed.effects[..])
+      and identical(plan, followed)
   }
 
   claim before count_further(_, given, parts, tables, plan) {
@@ -417,7 +417,7 @@ fn measure(edit station: Station, statement: Statement, change: Change, trusted:
   }
 
   further = by_table(catalog, tallies) else return :partial(rows)
-  triggers = untrusted(catalog, cascade.effects, Stakes(catalog, rows, tallies), trusted)
+  triggers = untrusted(catalog, cascade, Stakes(catalog, rows, tallies), trusted)
   :whole(Reach { rows, further, triggers })
 }
 

@@ -1,6 +1,6 @@
 // Finds the triggers that a change may fire. Their work can't be counted, so the user is told.
 
-import ./cascades { Effect }
+import ./cascades { Cascade, Effect }
 import ./catalog { Catalog, Trigger }
 import ./changes { Verb }
 import ./stakes { Stakes }
@@ -31,15 +31,15 @@ pub fn Mention.line(self) -> Text? {
 // Returns those whose functions aren't trusted, by table and then by name.
 pub fn untrusted(
   catalog: Catalog,
-  effects: [Effect],
+  cascade: Cascade,
   stakes: Stakes,
   trusted: [Text],
 ) -> List<Mention> {
   // There's none only if each trigger for what's done to a table, or to its partitions, is trusted,
-  // or is a row trigger with no rows to fire for.
+  // or the table has no rows at stake in a deletion or an update.
   claim if result.is_empty() {
     every trigger in catalog.triggers {
-      every effect in effects {
+      every effect in cascade.effects {
         is_for_it = match effect.verb {
           :delete => (trigger.events & 8) != 0
           :update => (trigger.events & 16) != 0
@@ -48,17 +48,21 @@ pub fn untrusted(
 
         if is_for_it and catalog.is_within(trigger.table, effect.table) {
           trusted.has(trigger.function)
-            or ((trigger.events & 1) != 0 and not stakes.are_in(catalog, trigger.table))
+            or (cascade.effects[0].verb is not :truncate
+              and not stakes.are_in(catalog, trigger.table))
         }
       }
     }
   }
 
+  attempted = stakes.attempted(catalog, cascade)
   fired = catalog.triggers.filter(trigger => {
-    // A statement trigger fires even if no row matches. Those for TRUNCATE are all of that kind.
-    not trusted.has(trigger.function)
-      and ((trigger.events & for_each_row) == 0 or stakes.are_in(catalog, trigger.table))
-      and effects.any(effect => may_fire(catalog, effect, trigger))
+    if trusted.has(trigger.function) { return false }
+    if cascade.effects[0].verb is :truncate or stakes.are_in(catalog, trigger.table) {
+      cascade.effects.any(effect => may_fire(catalog, effect, trigger))
+    } else {
+      attempted.any(effect => fires_without_rows(effect, trigger))
+    }
   })
 
   ids = Set.of(fired.map(trigger => trigger.id))
@@ -80,4 +84,11 @@ fn may_fire(catalog: Catalog, effect: Effect, trigger: Trigger) -> Bool {
   (trigger.events & for_each_row) != 0
     and (trigger.events & (bit_for(:delete) | on_insert)) != 0
     and effect.moves_rows(catalog)
+}
+
+// A statement trigger fires even if no row matches, but only on the table that the statement names.
+fn fires_without_rows(effect: Effect, trigger: Trigger) -> Bool {
+  (trigger.events & for_each_row) == 0
+    and (trigger.events & bit_for(effect.verb)) != 0
+    and trigger.table == effect.table
 }

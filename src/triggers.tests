@@ -20,7 +20,7 @@ fn add(edit catalog: Catalog, table: Text, name: Text, events: u16, copy_of: Tex
 // Each table that has an effect has rows at stake.
 fn named(catalog: Catalog, effects: List<Effect>, trusted: List<Text> = []) -> Text {
   stakes = Stakes(catalog, 1, effects.map(effect => deleted(effect.table)))
-  listed(untrusted(catalog, effects, stakes, trusted))
+  listed(untrusted(catalog, Cascade { effects }, stakes, trusted))
 }
 
 fn deleted(table: Text) -> Tally { Tally { table, is_deleted: true, rows: 1 } }
@@ -30,7 +30,7 @@ fn updated(table: Text) -> Tally { Tally { table, is_deleted: false, rows: 1 } }
 fn named_for(text: Str, catalog: Catalog, own_rows: Int, further: List<Tally> = []) -> Text {
   columns: List<Text> = if text.starts_with("update") { ["i"] } else { [] }
   cascade = cascades.follow(catalog, change(text), columns) else panic("nothing is opaque")
-  listed(untrusted(catalog, cascade.effects, Stakes(catalog, own_rows, further), []))
+  listed(untrusted(catalog, cascade, Stakes(catalog, own_rows, further), []))
 }
 
 fn listed(mentions: [Mention]) -> Text {
@@ -106,4 +106,35 @@ test "a TRUNCATE names its triggers even if its tables are empty" {
   var catalog = schema("a", [key("b x", "a i", :restrict), key("c x", "b i", :restrict)])
   for table in ["a", "a/1", "c"] { add(edit catalog, table, "audit", 32) }
   expect named_for("truncate a cascade;", catalog, 0) == "a audit, a/1 audit, c audit"
+}
+
+test "with no rows at stake, a statement trigger is named only if its statement would run" {
+  var catalog =
+    schema("a", [key("b i", "a i", :cascade, :cascade), key("c i", "b i", :cascade, :cascade)])
+  for table in ["a", "b", "c"] { add(edit catalog, table, "audit", 8 | 16) }
+  add(edit catalog, "b", "other", 4 | 32)
+  (text, row) = each(("delete from a;", deleted("b")), ("update a set i = 1;", updated("b")))
+  expect named_for(text, catalog, 0) == "a audit"
+  expect named_for(text, catalog, 1) == "a audit, b audit"
+  expect named_for(text, catalog, 1, [row]) == "a audit, b audit, c audit"
+}
+
+test "a statement doesn't fire the statement triggers of its table's partitions" {
+  var catalog = schema("a", [])
+  for table in ["a", "a/1"] { add(edit catalog, table, "audit", 8) }
+  expect named_for("delete from a;", catalog, 0) == "a audit"
+  expect named_for("delete from a;", catalog, 1) == "a audit, a/1 audit"
+}
+
+test "rows that are only updated set off no action ON DELETE, but deleted ones may set off either" {
+  var catalog = schema("a", [
+    key("b x", "a i", :cascade),
+    key("b y", "a i", :set_null),
+    key("c y", "b y", :cascade, :cascade),
+  ])
+
+  add(edit catalog, "c", "delete", 8)
+  add(edit catalog, "c", "update", 16)
+  expect named_for("delete from a;", catalog, 1, [updated("b")]) == "c update"
+  expect named_for("delete from a;", catalog, 1, [deleted("b")]) == "c delete, c update"
 }

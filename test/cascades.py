@@ -216,6 +216,12 @@ with Trial("delete from orders;", catalog=BOTH) as trial:
     lines = ["0 rows of tickets to be updated in shop.", "It also calls mystery(), whose effects aren't known."]
     trial.asks("update tickets set id = mystery() where id = 99;", lines, "update 0")
 
+# The server fires a statement trigger even if no row matches, so one that would fire is still named.
+with Trial(catalog="".join(trigger(table, "audit", "log_change", events=8) for table in ["orders", "items"])) as trial:
+    trial.asks("delete from orders where id = 99;", ["0 rows of orders to be deleted in shop.", MAY_FIRE], "delete 0")
+    trial.asks(deletion(3), [ONE_CUSTOMER, MAY_FIRE], "delete 1")
+    trial.runs(deletion(99), ["0 rows of customers to be deleted in shop."])
+
 # The second count decides afresh which tables have rows at stake.
 with Trial("delete from tickets where customer_id = 2;", catalog=BOTH) as trial:
     trial.asks(deletion(2), [*SECOND[:3], "9 rows in all.", MAY_FIRE], "delete 9", answer=None)
