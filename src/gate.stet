@@ -13,7 +13,6 @@ import ./names
 import ./probes { count_further, count_rows, has_lost, read_catalog }
 import ./prompts { Transaction }
 import ./reach { Reach, by_table, row_count, rows_in_all }
-import ./stakes { Stakes }
 import ./statements { Statement }
 import ./station { Station }
 import ./syntax
@@ -389,11 +388,22 @@ fn measure(edit station: Station, statement: Statement, change: Change, trusted:
       and assigned == names.assigned_columns(statement, change)
   }
 
-  claim before untrusted(tables, plan, _, functions) {
+  claim before untrusted(tables, plan, _, _, functions) {
     is_fresh(tables, statement, change)
       and functions == trusted
       and last cascades.follow returned some(followed)
       and identical(plan, followed)
+  }
+
+  // Triggers are left out by the rows that this count found.
+  claim before untrusted(_, plan, own, others, _) {
+    last count_rows returned some(counted)
+      and own == counted
+      and if plan.steps.is_empty() {
+        others.is_empty()
+      } else {
+        last count_further returned some(answer) and others == answer[..]
+      }
   }
 
   claim before count_further(_, given, parts, tables, plan) {
@@ -417,7 +427,7 @@ fn measure(edit station: Station, statement: Statement, change: Change, trusted:
   }
 
   further = by_table(catalog, tallies) else return :partial(rows)
-  triggers = untrusted(catalog, cascade, Stakes(catalog, rows, tallies), trusted)
+  triggers = untrusted(catalog, cascade, rows, tallies, trusted)
   :whole(Reach { rows, further, triggers })
 }
 

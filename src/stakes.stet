@@ -40,3 +40,26 @@ fn Stakes.may_have_rows(self, catalog: Catalog, effect: Effect) -> Bool {
   table = catalog.root(effect.table)
   if effect.verb is :delete { @deleted.has(table) } else { @changed.has(table) }
 }
+
+// Whether any of the change's own rows or further rows are in this table.
+pub spec fn has_rows(catalog: Catalog, own_rows: Int, further: [Tally], table: Oid) -> Bool {
+  has_own_rows(catalog, own_rows, further, table)
+    or any tally in further { catalog.root(tally.table) == catalog.root(table) }
+}
+
+// A deletion doesn't reach further rows that are counted as updated.
+pub spec fn may_reach_rows(
+  catalog: Catalog,
+  own_rows: Int,
+  further: [Tally],
+  effect: Effect,
+) -> Bool {
+  has_own_rows(catalog, own_rows, further, effect.table) or any tally in further {
+    catalog.root(tally.table) == catalog.root(effect.table)
+      and (tally.is_deleted or effect.verb is not :delete)
+  }
+}
+
+spec fn has_own_rows(catalog: Catalog, own_rows: Int, further: [Tally], table: Oid) -> Bool {
+  catalog.root(table) == catalog.root(catalog.target) and (own_rows > 0 or further.size > 0)
+}

@@ -3,7 +3,8 @@
 import ./cascades { Cascade, Effect }
 import ./catalog { Catalog, Trigger }
 import ./changes { Verb }
-import ./stakes { Stakes }
+import ./stakes { Stakes, has_rows, may_reach_rows }
+import ./tallies { Tally }
 
 // The bits of a trigger's `events`.
 const for_each_row: u16 = 1
@@ -32,29 +33,50 @@ pub fn Mention.line(self) -> Text? {
 pub fn untrusted(
   catalog: Catalog,
   cascade: Cascade,
-  stakes: Stakes,
+  own_rows: Int,
+  further: [Tally],
   trusted: [Text],
 ) -> List<Mention> {
-  // There's none only if each trigger for what's done to a table, or to its partitions, is trusted,
-  // or the table has no rows at stake in a deletion or an update.
-  claim if result.is_empty() {
-    every trigger in catalog.triggers {
-      every effect in cascade.effects {
-        is_for_it = match effect.verb {
-          :delete => (trigger.events & 8) != 0
-          :update => (trigger.events & 16) != 0
-          :truncate => (trigger.events & 32) != 0
-        }
-
-        if is_for_it and catalog.is_within(trigger.table, effect.table) {
-          trusted.has(trigger.function)
-            or (cascade.effects[0].verb is not :truncate
-              and not stakes.are_in(catalog, trigger.table))
-        }
+  // A table with rows at stake, or one that's truncated, has each trigger for what's done to it.
+  claim every trigger in catalog.triggers {
+    every effect in cascade.effects {
+      if is_for(trigger, effect.verb)
+          and catalog.is_within(trigger.table, effect.table)
+          and (cascade.effects[0].verb is :truncate
+            or has_rows(catalog, own_rows, further, trigger.table)) {
+        trusted.has(trigger.function) or is_listed(catalog, trigger, result)
       }
     }
   }
 
+  // A statement trigger fires with no rows, for the change itself and for a key's action.
+  claim every trigger in catalog.triggers {
+    if is_for_statement(trigger, cascade.effects[0]) {
+      trusted.has(trigger.function) or is_listed(catalog, trigger, result)
+    }
+  }
+
+  claim every trigger in catalog.triggers {
+    every step in cascade.steps {
+      if cascade.effects.get(step.to) is some(action)
+          and is_for_statement(trigger, action)
+          and may_reach_rows(catalog, own_rows, further, cascade.effects[step.from]) {
+        trusted.has(trigger.function) or is_listed(catalog, trigger, result)
+      }
+    }
+  }
+
+  // No row trigger stops a deletion or an update for a table that it doesn't touch.
+  claim if cascade.effects[0].verb is not :truncate {
+    every mention in result {
+      any trigger in catalog.triggers {
+        is_about(catalog, mention, trigger)
+          and ((trigger.events & 1) == 0 or has_rows(catalog, own_rows, further, trigger.table))
+      }
+    }
+  }
+
+  stakes = Stakes(catalog, own_rows, further)
   attempted = stakes.attempted(catalog, cascade)
   fired = catalog.triggers.filter(trigger => {
     if trusted.has(trigger.function) { return false }
@@ -65,6 +87,12 @@ pub fn untrusted(
     }
   })
 
+  prove if cascade.effects[0].verb is not :truncate {
+    every trigger in fired {
+      (trigger.events & 1) == 0 or has_rows(catalog, own_rows, further, trigger.table)
+    }
+  }
+
   ids = Set.of(fired.map(trigger => trigger.id))
   mentions = fired.map(trigger => Mention {
     table: catalog.name(trigger.table),
@@ -73,7 +101,31 @@ pub fn untrusted(
     is_copy: ids.has(trigger.copy_of),
   })
 
+  prove every at in 0..fired.size { is_about(catalog, mentions[at], fired[at]) }
   mentions.sorted_by(mention => (mention.table[..], mention.name[..]))
+}
+
+spec fn is_for(trigger: Trigger, verb: Verb) -> Bool {
+  match verb {
+    :delete => (trigger.events & 8) != 0
+    :update => (trigger.events & 16) != 0
+    :truncate => (trigger.events & 32) != 0
+  }
+}
+
+spec fn is_for_statement(trigger: Trigger, effect: Effect) -> Bool {
+  (trigger.events & 1) == 0 and is_for(trigger, effect.verb) and trigger.table == effect.table
+}
+
+spec fn is_listed(catalog: Catalog, trigger: Trigger, mentions: [Mention]) -> Bool {
+  any mention in mentions { is_about(catalog, mention, trigger) }
+}
+
+spec fn is_about(catalog: Catalog, mention: Mention, trigger: Trigger) -> Bool {
+  catalog.tables.get(trigger.table) is some(table)
+    and mention.table == table.name
+    and mention.name == trigger.name
+    and mention.function == trigger.function
 }
 
 fn may_fire(catalog: Catalog, effect: Effect, trigger: Trigger) -> Bool {

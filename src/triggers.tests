@@ -2,7 +2,6 @@ import ./catalog { PartitionKey }
 import ./cascades
 import ./samples { change }
 import ./schemas { add_table, key, schema }
-import ./tallies { Tally }
 
 // Adds a trigger whose number is its table's name and its own.
 fn add(edit catalog: Catalog, table: Text, name: Text, events: u16, copy_of: Text = "0") {
@@ -19,8 +18,8 @@ fn add(edit catalog: Catalog, table: Text, name: Text, events: u16, copy_of: Tex
 
 // Each table that has an effect has rows at stake.
 fn named(catalog: Catalog, effects: List<Effect>, trusted: List<Text> = []) -> Text {
-  stakes = Stakes(catalog, 1, effects.map(effect => deleted(effect.table)))
-  listed(untrusted(catalog, Cascade { effects }, stakes, trusted))
+  further = effects.map(effect => deleted(effect.table))
+  listed(untrusted(catalog, Cascade { effects }, 1, further, trusted))
 }
 
 fn deleted(table: Text) -> Tally { Tally { table, is_deleted: true, rows: 1 } }
@@ -30,7 +29,7 @@ fn updated(table: Text) -> Tally { Tally { table, is_deleted: false, rows: 1 } }
 fn named_for(text: Str, catalog: Catalog, own_rows: Int, further: List<Tally> = []) -> Text {
   columns: List<Text> = if text.starts_with("update") { ["i"] } else { [] }
   cascade = cascades.follow(catalog, change(text), columns) else panic("nothing is opaque")
-  listed(untrusted(catalog, cascade, Stakes(catalog, own_rows, further), []))
+  listed(untrusted(catalog, cascade, own_rows, further, []))
 }
 
 fn listed(mentions: [Mention]) -> Text {
