@@ -62,5 +62,9 @@ ENDING = "200,301 rows in all.\nIt may fire the trigger audit on events, which c
 timed("3,300 tables", lambda: user.paste("delete from t0 where id = 1;"), ENDING)
 user.answer("no\n")
 user.see("Not run.", "shop=>")
+server.data.execute("delete from events")
+timed("and no rows under the trigger", lambda: user.paste("delete from t0 where id = 1;"), "\n301 rows in all.\nThat's over")
+user.answer("no\n")
+user.see("Not run.", "shop=>")
 user.press("\x04")
 assert user.exit_code() == 0
