@@ -48,7 +48,11 @@ No transaction is open, so this can't be undone.
 Type "delete 83" to run it, or "no":
 ```
 
-That covers CASCADE, SET NULL and SET DEFAULT, ON DELETE and ON UPDATE, and a TRUNCATE of one table with CASCADE. A trigger is named if it's enabled for what would be done to its table, even if no row there is at stake. In practice, deleting a customer deletes their orders.
+That covers CASCADE, SET NULL and SET DEFAULT, ON DELETE and ON UPDATE, and a TRUNCATE of one table with CASCADE. In practice, deleting a customer deletes their orders.
+
+A trigger is named if it's enabled for what would be done to its table, and any of the change's own or further rows are in that table, whether deleted or updated. A partitioned table counts as one. So deleting a customer with no orders runs unasked, though orders has a FOR EACH ROW trigger. A TRUNCATE names its triggers even for an empty table.
+
+A FOR EACH STATEMENT trigger fires even if no row matches. So with no rows at stake it's still named, on the change's own table, and on one whose key acts on rows at stake. Deleting that customer names such a trigger on orders, but not one on items.
 
 If only the change's own rows can be counted, you're told `What it takes with it couldn't be counted.`, and type `run in` and the database's name. That happens if a query fails or times out, if you may not read a table, or if the actions lead in a circle through several tables. It also happens if the change's table, or one that it leads to, is a view or a foreign table, or has a rule, children by INHERITS, or row security that applies to you.
 
@@ -94,9 +98,10 @@ The numbers are those of the rules in NOTES.md. The proofs are about what the re
 - The refusals of a control character, a `�` and a backslash aren't part of the verdict, and do look inside quotes. So does reading the name of a change's table or of an assigned column.
 - A statement with a backslash in a plain string is counted or handed over only if the console said that `standard_conforming_strings` is on, after any earlier count or question about it. It's only tested that such strings are found on a command's line, and that asking changes nothing that you see.
 
-**Counts (4, 6, 10, 13, 14)**
+**Counts (4, 6, 10, 13 to 16)**
 - A change that's recognized as a deletion or an update runs unconfirmed only if it has a WHERE, its own rows were counted and shown, the catalog was read for it, no untrusted trigger was found, and its total is within the limit. If any key was found to act, that total has every further row that the console's answer gave.
-- No untrusted trigger is missed that the catalog lists for what was found to be done to a table. Reading the catalog, following the keys, telling which table a partition belongs to, and the query that counts further rows are only tested, as are the lines about further rows and triggers.
+- No untrusted trigger is missed that the catalog lists for what was found to be done to a table, if that same count found rows at stake there, or the change is a TRUNCATE. Nor is a statement trigger for the change itself, or for a key's action that was found to follow from such rows. A deletion or an update lists no row trigger of a table with no rows at stake. It's only tested that the other statement triggers are left out, and that those for a row that moves between partitions are named.
+- Reading the catalog, following the keys, telling which table a partition belongs to, and the query that counts further rows are only tested, as are the lines about further rows and triggers.
 - If one answer clears a change that was counted in full, a second total came back after that answer, and was at most the limit above the first. If there's a second question, it has to be confirmed too. A change is only counted again once it has been confirmed, and never a third time.
 - The number that's first shown is the one that the console printed for the change's own rows, between its label and the closing `!`. The one that a count is said to have grown to, and the one in each phrase, is that count's total. Otherwise the question says that the rows, or what the change takes with it, couldn't be counted. That the count is the number of rows that will change is only tested.
 - In a transaction, each of a count's queries comes after a SAVEPOINT, with nothing between but putting back psql's variables. It's followed by a ROLLBACK TO and then a RELEASE, unless the session ends or the prompt shows that the transaction has gone. It's only used if the prompt is then as it was. In a failed transaction, no query or savepoint is typed. If the prompt shows a transaction after a query and showed none before it, a ROLLBACK is typed, and only then. That the queries about the catalog and further rows only read, and so fire no trigger, is only tested.
@@ -116,6 +121,6 @@ The numbers are those of the rules in NOTES.md. The proofs are about what the re
 ## What's only tested
 Besides what's named above: asking nothing once a count has lost the transaction, holding the rest after a failed BEGIN or an AND CHAIN, that a change and its count get the variables' values from before that count, which commands take the keyboard, that the console receives a line as it was handed over and the screen a message, the rest of what the messages say, reading prompts, showing the server, refusing `-c` and `-f`, and that nothing panics. If something does, the relay ends and types no more.
 
-src/ has generated statements full of decoys, and whole sessions against a simulated console. In those, the connection is lost at each line of a transaction in turn, and phrases are typed ahead, pasted and split across the start of a question. The scripts in test/ use real terminals and a real psql, but their server is a stand-in that keeps its data in SQLite. One of them takes the functions that return several rows from Postgres's own catalog. Another compares the counts of deletions and updates that join other tables with the rows that then change. SQLite has no DELETE … USING, so there that's run as the join that Postgres defines it to be. A third compares the command lines that are refused with those on which psql runs a script. A fourth makes up 400 sets of foreign keys, and compares the further rows with a model's, and with those that SQLite then changes.
+src/ has generated statements full of decoys, and whole sessions against a simulated console. In those, the connection is lost at each line of a transaction in turn, and phrases are typed ahead, pasted and split across the start of a question. The scripts in test/ use real terminals and a real psql, but their server is a stand-in that keeps its data in SQLite. One of them takes the functions that return several rows from Postgres's own catalog. Another compares the counts of deletions and updates that join other tables with the rows that then change. SQLite has no DELETE … USING, so there that's run as the join that Postgres defines it to be. A third compares the command lines that are refused with those on which psql runs a script. A fourth makes up 400 sets of foreign keys, and compares the further rows with a model's, and with those that SQLite then changes. For 50 of them it checks the triggers that are named against the model's too.
 
-No test runs against a real Postgres server, or through a real ssh. The queries about the catalog and further rows run on SQLite, over an imitation of Postgres's catalog, with their casts and arrays reworded (test/postgres.py). So no test shows that Postgres accepts them. If it rejects one, you see its error, and the change needs `run in`.
+No test runs against a real Postgres server, or through a real ssh. The queries about the catalog and further rows run on SQLite, over an imitation of Postgres's catalog, with their casts and arrays reworded (test/postgres.py). So no test shows that Postgres accepts them, or that it fires its triggers as the model does. If it rejects a query, you see its error, and the change needs `run in`.
