@@ -82,44 +82,59 @@ If a transaction disappears from the prompt with no COMMIT, END, ROLLBACK or ABO
 - What psql runs by itself isn't checked. So a console whose file name is `psql` isn't started if it has a `-c` or a `-f`, however that's spelled. Those options can't be seen behind ssh or a script, and nor can what's in `.psqlrc`.
 
 ## What's proved
-The numbers are those of the rules in NOTES.md. The proofs are about what the relay decides, says and hands over. They take the prompt as it was read, and say nothing of what psql or the server then does. Most would also hold of a relay that held everything, so it's the tests that show that good statements get through.
+The numbers are those of the rules in NOTES.md. These limits apply to all of the proofs:
+- They're about what the relay decides, says and hands over. They take the prompt as it was read, and say nothing of what psql or the server then does.
+- They judge a statement by its tokens: its words, symbols and quotes. It's only tested that the text that's counted and handed over matches those tokens, and is what you typed or pasted. An unmarked paste can lose characters (REVIEWS.md, bug 3).
+- Most would also hold of a relay that held everything, or got stuck. It's the tests that show that good statements get through.
 
 **Held statements (1, 3, 11)**
-- A statement is handed to the console only by the gate, unchanged, and only after it was judged harmless, found to be small, or confirmed with its exact phrase. No phrase clears one that has a control character, or was judged to take the keyboard. Other lines are typed only by the code that counts, reads the catalog, asks for `standard_conforming_strings`, saves and restores psql's variables around those, starts up, quits or answers a password prompt.
+- A statement is handed to the console only after it was judged harmless, found to be small, or confirmed with its exact phrase.
+- Other lines are typed only by the code that counts, reads the catalog, asks for `standard_conforming_strings`, saves and restores psql's variables, starts up, quits or answers a password prompt.
+- No phrase clears a statement that was found to have a control character, or to take the keyboard. Finding those is only tested.
 - A statement that has a `�` is neither counted nor handed over. That bytes which aren't UTF-8 always leave one is only tested.
-- A statement that begins with DELETE, UPDATE or TRUNCATE is never judged harmless. Nor is one that begins with INSERT, WITH, SELECT, VALUES, TABLE or a parenthesis, and has a keyword that writes. The rest of what's harmless is only tested.
-- A count takes from its change only the WITH, the table, the joined tables and the condition. Those have no keyword that writes, none of the assignments and none of the RETURNING list, and the condition is the whole of it. This is proved of tokens. Where each token lies in the text is only tested, and so is that the queries about the catalog and further rows take nothing else.
-- Once a statement is stopped, no other from that paste or line is tried, and the statements and keys that were waiting are taken out of line. `\held` only puts text on your line when no key is waiting. That it's the text that was held is only tested.
+- A statement that begins with DELETE, UPDATE or TRUNCATE is never judged harmless. Nor is an INSERT or a query that has a keyword that writes. The rest of what's harmless, such as an EXPLAIN, is only tested.
+- A count repeats only the change's WITH, its table, its joined tables and its whole condition. It has no keyword that writes, no assignment and no RETURNING list. That the queries about the catalog and further rows take nothing else is only tested.
+- Once a statement is stopped, the statements and keys that have arrived after it don't run. Waiting for the rest of an unmarked paste, to hold that too, is only tested.
+- `\held` only puts text on your line when no key is waiting to send it. That it's the text that was held is only tested.
 
 **Quotes and comments (2, 12)**
-- Words inside a `'…'`, an `E'…'`, a `"…"`, a dollar quote, a line comment or a block comment can be swapped for any others, of any length, and the text has the same tokens, and so the same verdict. They may have semicolons and any other text, except for the marks that could end or nest that quote or comment. They can't be empty, or be part of a dollar quote's own tag.
-- Statements are made of just those tokens, in order, and end only at a semicolon or a backslash command that's among them, or at `help`, `quit` or `exit`.
-- Both rest on the account of psql's reading in src/outline.stet, which the lexer is proved to follow. It's only tested that psql agrees with it, that a text reads the same a line at a time, and which semicolons are inside parentheses or a routine's body. Quotes in a backslash command's arguments aren't covered.
-- The refusals of a control character, a `�` and a backslash aren't part of the verdict, and do look inside quotes. So does reading the name of a change's table or of an assigned column.
-- A statement with a backslash in a plain string is counted or handed over only if the console said that `standard_conforming_strings` is on, after any earlier count or question about it. It's only tested that such strings are found on a command's line, and that asking changes nothing that you see.
+- Changing the words inside a quote or a comment never changes what kind of statement it's judged to be. That covers `'…'`, `E'…'`, `"…"`, dollar quotes and both kinds of comment. The words can be any text, even with semicolons, so long as they aren't empty, have no mark that could end or nest the quote or comment, and aren't part of a dollar quote's tag.
+- No semicolon in a quote or a comment ends a statement. One ends only at a semicolon or a backslash command outside them, or at `help`, `quit` or `exit`.
+- Both rest on src/outline.stet, an account of how psql reads SQL, which the relay is proved to follow. It's only tested that psql agrees with it, that a text reads the same a line at a time, and which semicolons are inside parentheses or a routine's body. Quotes in a backslash command's arguments aren't covered.
+- The relay does look inside quotes to refuse a control character, a `�` or a backslash, and to read the name of a change's table or of an assigned column.
+- A statement with a backslash in a plain string is counted or handed over only if the console has said that `standard_conforming_strings` is on. It has to say so again after each count or question. It's only tested that such strings are found on a command's line, and that asking changes nothing that you see.
 
 **Counts (4, 6, 10, 13 to 16)**
-- A change that's recognized as a deletion or an update runs unconfirmed only if it has a WHERE, its own rows were counted and shown, the catalog was read for it, no untrusted trigger was found, and its total is within the limit. If any key was found to act, that total has every further row that the console's answer gave.
-- No untrusted trigger is missed that the catalog lists for what was found to be done to a table, if that same count found rows at stake there, or the change is a TRUNCATE. Nor is a statement trigger for the change itself, or for a key's action that was found to follow from such rows. A deletion or an update lists no row trigger of a table with no rows at stake. It's only tested that the other statement triggers are left out, and that those for a row that moves between partitions are named.
-- Reading the catalog, following the keys, telling which table a partition belongs to, and the query that counts further rows are only tested, as are the lines about further rows and triggers.
-- If one answer clears a change that was counted in full, a second total came back after that answer, and was at most the limit above the first. If there's a second question, it has to be confirmed too. A change is only counted again once it has been confirmed, and never a third time.
-- The number that's first shown is the one that the console printed for the change's own rows, between its label and the closing `!`. The one that a count is said to have grown to, and the one in each phrase, is that count's total. Otherwise the question says that the rows, or what the change takes with it, couldn't be counted. That the count is the number of rows that will change is only tested.
-- In a transaction, each of a count's queries comes after a SAVEPOINT, with nothing between but putting back psql's variables. It's followed by a ROLLBACK TO and then a RELEASE, unless the session ends or the prompt shows that the transaction has gone. It's only used if the prompt is then as it was. In a failed transaction, no query or savepoint is typed. If the prompt shows a transaction after a query and showed none before it, a ROLLBACK is typed, and only then. That the queries about the catalog and further rows only read, and so fire no trigger, is only tested.
-- A change is only counted if the search for unknown and unsteady functions found none in those parts. That search, and its lists, are only tested.
+
+These rules are about what the relay found. Finding it is only tested: reading the catalog, following the keys, telling which table a partition belongs to, and whether a count is the number of rows that will change. So are the lines that show further rows and triggers.
+- A recognized deletion or update runs unasked only if it has a WHERE, its own rows were counted and shown, no untrusted trigger was found, and its total is within the limit. The total has every further row that the console counted.
+- If a table has rows at stake, or is truncated, no untrusted trigger for what would be done to it is left out.
+- Nor is an untrusted statement trigger on the change's own table, or on one whose key acts on rows at stake. It's only tested that other statement triggers are left out, and that those for a row that moves between partitions are named.
+- A deletion or an update names no row trigger of a table with no rows at stake.
+- Once you confirm a total, the change runs only if a fresh total is at most the limit above it, or you confirm a second question. It's never counted a third time.
+- The number that's first shown is the one that the console printed for the change's own rows. The number in a phrase, and the one that a count is said to have grown to, is that count's total. If a count failed, the question says so.
+- In a transaction, each of a count's queries comes after a SAVEPOINT, which is then rolled back and released, unless the transaction or the session has ended. The answer is only used if the prompt is then as it was. Nothing is counted in a failed transaction.
+- If a count opens a transaction, a ROLLBACK is typed. It's never typed in a transaction of yours that the prompt shows. That the queries about the catalog and further rows only read, and so fire no trigger, is only tested.
+- A change is only counted if no unknown or unsteady function was found in the parts that the count repeats. Finding them is only tested. It goes by name alone, so a function of yours that has a built-in's name is taken for the built-in, in any statement.
 
 **Answers (5)**
-- A question begins only once no key has been read for 300 ms. Its warning is shown before an answer is read. The answer starts empty, and is made only of keys that came after the question began and weren't a marked paste. It's only tested that each key is read, and its time noted, as it arrives.
+- A question begins only once no key has been read for 300 ms, and its warning is shown before an answer is read.
+- The answer is made only of keys that came after the question began, and weren't a marked paste. It's only tested that each key is read, and its time noted, as it arrives.
 
 **Transactions and connections (7, 9)**
-- A statement that comes up while the prompt shows a transaction is handed over only if the prompt still shows one. If it shows none afterwards, the statement counts as stopped, unless it begins with COMMIT, END, ROLLBACK or ABORT and has no TO or PREPARED, and the console is still connected, and no report of a lost connection was noticed. Noticing psql's report is only tested.
-- After a `\c` or `\connect`, the rest goes on only if the prompt shows another database, or that name was the command's one argument, and never after two on a line. If a paste goes on to its end, none of its statements was skipped, except a `\held` with no other command on its line. Finding the commands on a line is only tested.
+
+Rule 7 is only proved of a transaction that the prompt showed before the statement. With AUTOCOMMIT off, it doesn't show one before a transaction's first statement. If the connection is lost during that one, the rest of the paste does go on (REVIEWS.md, bug 1).
+- A statement that comes up in a transaction is handed over only if the prompt still shows one.
+- If the prompt shows none afterwards, the rest is held. The exception is a COMMIT, END, ROLLBACK or ABORT, without TO or PREPARED, after which the console is connected and hasn't reported a lost connection. Noticing psql's report is only tested.
+- After a `\c` or `\connect`, the rest goes on only if the prompt shows another database, or that name was the command's one argument. It never goes on after two on a line. Finding the commands on a line is only tested.
+- If a paste goes on to its end, none of its statements was skipped. A `\held` with no other command on its line is the relay's own, and isn't passed on.
 
 **Insertions (8)**
-- An INSERT is given a number of rows only if it has a VALUES list, with no query before it, and no UNION or keyword that writes after it. The number is one more than the commas between the rows, so no row is missed. It's the number that's held to the limit, and that a question shows and asks for.
-- That list calls none of the listed built-in functions that return several rows by its bare name, unless it's trusted. It's only tested that none is missing from the listed ones, and that they're found as `pg_catalog.f(…)`, as `(a).f` or in a column's subscript.
+- An INSERT is given a number of rows only if they come from one VALUES list, with no query before it, and no UNION or keyword that writes after it. No row of that list is missed. That number is the one that's held to the limit, and that a question shows and asks for.
+- The list doesn't call, by its bare name, a built-in function that's known to return several rows, unless you trust it. It's only tested that all of those are known, and that they're found as `pg_catalog.f(…)`, as `(a).f` or in a column's subscript.
 
 ## What's only tested
-Besides what's named above: asking nothing once a count has lost the transaction, holding the rest after a failed BEGIN or an AND CHAIN, that a change and its count get the variables' values from before that count, which commands take the keyboard, that the console receives a line as it was handed over and the screen a message, the rest of what the messages say, reading prompts, showing the server, refusing `-c` and `-f`, and that nothing panics. If something does, the relay ends and types no more.
+Besides what's named above: asking nothing once a count has lost the transaction, holding the rest after a failed BEGIN or an AND CHAIN, that a change and its count get the variables' values from before that count, that the console receives a line as it was handed over and the screen a message, the rest of what the messages say, reading prompts, showing the server, refusing `-c` and `-f`, and that nothing panics. If something does, the relay ends and types no more.
 
 src/ has generated statements full of decoys, and whole sessions against a simulated console. In those, the connection is lost at each line of a transaction in turn, and phrases are typed ahead, pasted and split across the start of a question. The scripts in test/ use real terminals and a real psql, but their server is a stand-in that keeps its data in SQLite. One of them takes the functions that return several rows from Postgres's own catalog. Another compares the counts of deletions and updates that join other tables with the rows that then change. SQLite has no DELETE … USING, so there that's run as the join that Postgres defines it to be. A third compares the command lines that are refused with those on which psql runs a script. A fourth makes up 400 sets of foreign keys, and compares the further rows with a model's, and with those that SQLite then changes. For 50 of them it checks the triggers that are named against the model's too.
 
