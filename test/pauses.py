@@ -1,0 +1,50 @@
+#!/usr/bin/env python3
+"""Checks that a real psql's results aren't taken for its prompt when a link pauses in them."""
+
+from harness import SHOP, Server, User
+from link import behind_link
+
+SETUP = SHOP + """
+create table events as select id, '{:id => ' || id || ', :kind => "signup", :plan => "free"}' as payload from orders limit 200;
+create table archive (id, payload);
+"""
+
+
+def start(link, *options):
+    server = Server(SETUP)
+    user = User("run", *link, *server.psql, *options, "shop")
+    user.see("shop=>")
+    return server, user
+
+
+def finish(user):
+    """Returns all that was shown and hasn't been seen."""
+    user.press("\\q\n")
+    assert user.exit_code() == 0
+    return user.unread.decode()
+
+
+for pause in [0.01, 1]:
+    server, user = start(behind_link(r'100,"\{:id => ', pause), "--csv", "-v", "AUTOCOMMIT=off")
+    user.paste("insert into archive select * from events returning *;\ndelete from events where id > 0;\ncommit;")
+    user.answer("run in shop\n")
+    rows = "".join(f'{n},"{{:id => {n}, :kind => ""signup"", :plan => ""free""}}"\n' for n in range(1, 201))
+    assert user.see("id,payload\n", "Held:") == rows + "INSERT 0 200\n"
+    assert "A transaction is open" in user.see('Type "delete 200"')
+    user.answer("delete 200\n")
+    assert user.see("delete 200\n", "COMMIT") == "DELETE 200\n"
+    finish(user)
+    assert "ROLLBACK;" not in server.queries
+    assert server.value("select count(*) from archive") == 200 and server.value("select count(*) from events") == 0
+
+    server, user = start(behind_link(r"a\r\nshop=> ", pause), "-At")
+    user.paste("begin; select 'a' || char(10) || 'shop=' || '> b'; delete from orders where id = 2; commit;")
+    assert user.see("BEGIN\n", "COMMIT") == "a\nshop=> b\n1 row of orders to be deleted in shop.\nDELETE 1\n"
+    finish(user)
+    assert server.value("select count(*) from orders") == 599 and not server.data.in_transaction
+
+    server, user = start(behind_link(r"\{:id => 100, :kind => ", pause), "-x")
+    user.paste("begin; select * from events; commit;")
+    user.see("RECORD 200", "COMMIT")
+    finish(user)
+    assert server.queries == ["begin;", "select * from events;", "commit;"]
