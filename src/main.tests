@@ -859,3 +859,43 @@ test "a paste only goes on after a \\c if it's sure to be where it meant to be" 
     expect user.screen().contains("Holding what came after it: 1 statement.") == not is_sure
   })
 }
+
+// What a row may have in it that the console also prints when it's waiting for a line.
+table Lookalike  | text: Str {
+  prompt         | "shop=# "
+  in_transaction | "staging=*> "
+  continuation   | "shop-# "
+  disconnected   | "!?> "
+  hash           | "\{:id => "
+  request        | "Password: "
+  line_break     | "\n"
+}
+
+type Lookalikes = List<Lookalike> where 1 <= it.size <= 3
+
+// Like `rehearse`, behind a link that pauses after each byte.
+fn rehearse_with_pauses(script: Str, pause: Duration) -> (List<Text>, Text) {
+  user = User.start()
+  Wire.stall_for(pause)
+  var seen = user.paste(script)
+  _ = tasks.sleep(pause * 10_000)
+  Wire.stall_for(none)
+  seen += user.press("")
+  screen = user.screen()
+  _ = user.press("\u{4}")
+  (seen, screen)
+}
+
+test "neither what a row says nor where the output pauses changes what's typed or shown" (
+  lookalikes: Lookalikes,
+  in_transaction: Bool,
+) with scenarios {
+  set_time_limit(120s)
+  query = "select '\n{lookalikes.map(lookalike => lookalike.text).join("")}.';"
+  script = "{if in_transaction { "begin;" } else { "" }}{query} delete from orders where id = 2;"
+  in_scene(() => {
+    (seen, screen) = rehearse(script, :marked)
+    expect screen.ends_with("in shop.\nDELETE 1\nshop={if in_transaction { "*" } else { "" }}#")
+    for pause in [10ms, 3s] { expect rehearse_with_pauses(script, pause) == (seen, screen) }
+  })
+}

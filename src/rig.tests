@@ -17,6 +17,8 @@ pub shared port Wire = Recording {
   has_escapes,
   slow_down,
   is_slow,
+  stall_for,
+  stall,
 }
 
 pub type Recording {
@@ -25,6 +27,7 @@ pub type Recording {
   other_work: Text = "",
   escapes: Bool = false,
   slow_mark: Text = "'slow'",
+  pause: Duration? = none,
 }
 
 pub fn Recording.new() -> Recording { Recording {} }
@@ -53,11 +56,23 @@ fn Recording.has_escapes(self) -> Bool { @escapes }
 fn Recording.slow_down(edit self, mark: Text) { @slow_mark = mark }
 fn Recording.is_slow(self, line: Text) -> Bool { line.contains(@slow_mark) }
 
+// Has the console's output pause after each byte, as a link's may anywhere.
+fn Recording.stall_for(edit self, pause: Duration?) { @pause = pause }
+fn Recording.stall(self) -> Duration? { @pause }
+
+fn print(text: Str) {
+  pause = Wire.stall() else return io.write_stdout(text)
+  for byte in text.bytes {
+    io.write_stdout([byte])
+    _ = tasks.sleep(pause)
+  }
+}
+
 // The toy console, with some of a real one's habits. It does a terminal's work on Ctrl-C and Ctrl-V
 // itself, since a simulated terminal doesn't.
 pub fn fake_console(name: Str) -> u8 {
   var session = Session.new(), line = List<u8>()
-  io.write_stdout(if name == "sqlite3" { "sqlite> " } else { session.prompt() })
+  print(if name == "sqlite3" { "sqlite> " } else { session.prompt() })
   while Stdin.read(4096) is :ok(bytes) {
     for at, byte in bytes {
       match byte {
@@ -65,16 +80,16 @@ pub fn fake_console(name: Str) -> u8 {
         0x03 => {
           Wire.add("^C")
           session.interrupt()
-          io.write_stdout("\n{session.prompt()}")
+          print("\n{session.prompt()}")
         }
         '\n' => {
           text = replace(edit line, []).utf8_lossy()
           Wire.add(text)
           if at < bytes.size - 1 { Wire.add("a key came while the console was busy") }
-          if name == "ssh" { io.write_stdout("{text}\r\n") }
-          io.write_stdout(respond(edit session, text))
+          if name == "ssh" { print("{text}\r\n") }
+          print(respond(edit session, text))
           if session.has_quit { return 7 }
-          io.write_stdout(session.prompt())
+          print(session.prompt())
         }
         else => line.push(byte)
       }
@@ -99,7 +114,7 @@ fn respond(edit session: Session, line: Str) -> Text {
 
   // This database wants a password, and gives up after a minute.
   if line == `\c staging ann` {
-    io.write_stdout("Password for user ann: ")
+    print("Password for user ann: ")
     :ok(password) = tasks.limit_waits(1m, () => Stdin.read(99)) else return "\ntimed out\n"
     Wire.add("password {password.utf8_lossy().trim()}")
     if password != "tea\n".bytes { return "\nPrevious connection kept\n" }
