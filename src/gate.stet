@@ -7,6 +7,7 @@ import ./cascades
 import ./catalog { Catalog }
 import ./changes { Change }
 import ./counts
+import ./habits
 import ./keyboard
 import ./keystrokes
 import ./names
@@ -38,7 +39,7 @@ pub data Policy {
 // Returns whether the statement was typed and ran to its end, with no transaction lost on the way.
 pub fn pass(edit station: Station, statement: Statement, policy: Policy) -> Bool {
   // The statement is typed just as it was cleared, and only then. Nothing is typed twice.
-  claim before Station.run(_, text) {
+  claim before Station.run(_, text, _) {
     text == statement.text and clear(statement: statement, policy: policy) returned true
   }
 
@@ -46,7 +47,7 @@ pub fn pass(edit station: Station, statement: Statement, policy: Policy) -> Bool
   claim if succeeds and result { Station.run returned true }
 
   // A statement that comes up inside a transaction is only typed inside one.
-  claim before Station.run(then, _) {
+  claim before Station.run(then, _, _) {
     if old station.prompt.transaction.is_open() { then.prompt.transaction.is_open() }
   }
 
@@ -65,7 +66,7 @@ pub fn pass(edit station: Station, statement: Statement, policy: Policy) -> Bool
     station.say(loss_warning, :warning)
   } else if is_cleared and not station.is_interrupted() {
     before = station.prompt.transaction
-    has_run = station.run(statement.text)
+    has_run = station.run(statement.text, habits.of(statement.kinds()))
     return check_transaction(edit station, statement, before) and has_run
   }
 

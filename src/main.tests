@@ -899,3 +899,10 @@ test "neither what a row says nor where the output pauses changes what's typed o
     for pause in [10ms, 3s] { expect rehearse_with_pauses(script, pause) == (seen, screen) }
   })
 }
+
+test "a row that pauses isn't taken for a request for a password, or warned of" with scenarios {
+  script = "select '\nPassword: .';"
+  in_scene(() => {
+    expect rehearse_with_pauses(script, 3s) == rehearse(script, :marked)
+  })
+}

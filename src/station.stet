@@ -5,6 +5,7 @@ import tasks
 import terminal { Screen }
 import extra/tui { Editor }
 import ./display { Display, Tone }
+import ./habits { Habit }
 import ./keyboard { Entry, Keyboard, Urgent }
 import ./keystrokes
 import ./prompts { Prompt }
@@ -66,7 +67,7 @@ pub fn Station.close(edit self) { write(@display.finish()) }
 
 // Waits for the console's first prompt.
 pub fn Station.connect(edit self, shows_server: Bool) {
-  _ = @await_prompt(expects_more: false)
+  _ = @await_prompt(:connects, expects_more: false)
 
   // A pager would need the keyboard. The user's own prompts may leave out the transaction, or have
   // other text that we'd take for part of the database's name. %015 is a carriage return, which
@@ -189,8 +190,8 @@ pub fn Station.read_answer(edit self, label: Str, is_secret: Bool = false) -> Te
 
 // Types a statement, and waits until the console is ready for another. Returns false if the user
 // interrupted it, or the console didn't agree about where it ends.
-pub fn Station.run(edit self, statement: Str) -> Bool {
-  @type_statement(statement, can_interrupt: true)
+pub fn Station.run(edit self, statement: Str, habit: Habit) -> Bool {
+  @type_statement(statement, habit, can_interrupt: true)
 }
 
 // Runs a query of our own, and returns its output without showing it.
@@ -208,17 +209,17 @@ pub fn Station.inquire(edit self, inquiry: Str) -> List<Text> {
 
 fn Station.capture(edit self, statement: Str, can_interrupt: Bool) -> List<Text> {
   @captured = []
-  _ = @type_statement(statement, can_interrupt)
+  _ = @type_statement(statement, :prints, can_interrupt)
   @captured.take() else panic("only this function stops capturing")
 }
 
-fn Station.type_statement(edit self, statement: Str, can_interrupt: Bool) -> Bool {
+fn Station.type_statement(edit self, statement: Str, habit: Habit, can_interrupt: Bool) -> Bool {
   lines = statement.split('\n').list()
   for at, line in lines {
     is_last = at == lines.size - 1
     @type_line(line)
     (prompt, was_interrupted) =
-      @await_prompt(expects_more: not is_last, can_interrupt: can_interrupt)
+      @await_prompt(habit, expects_more: not is_last, can_interrupt: can_interrupt)
     if was_interrupted or prompt.is_ready() != is_last {
       if not was_interrupted {
         @say("The console didn't end the statement where we do.", :warning)
@@ -237,7 +238,7 @@ fn Station.cancel_unfinished(edit self) {
   loop {
     @pty.forget_prompt()
     @pty.interrupt()
-    if @await_prompt(expects_more: false).0.is_ready() { return }
+    if @await_prompt(:unknown, expects_more: false).0.is_ready() { return }
   }
 }
 
@@ -251,6 +252,7 @@ fn Station.type_line(edit self, line: Str) {
 // Returns the console's next prompt, and whether the user pressed Ctrl-C on the way.
 fn Station.await_prompt(
   edit self,
+  habit: Habit,
   expects_more: Bool,
   can_interrupt: Bool = true,
 ) -> (Prompt, Bool) {
@@ -269,14 +271,14 @@ fn Station.await_prompt(
       }
 
       timeout = pause - silence
-    } else if prompts.asks_for_secret(line) {
+    } else if habit.may_ask_for_secret and prompts.asks_for_secret(line) {
       if silence >= doubtful_pause {
         if not @relay_secret(line) { was_interrupted = true }
         continue
       }
 
       timeout = doubtful_pause - silence
-    } else if not line.is_blank() and not has_warned {
+    } else if habit.may_prompt and not line.is_blank() and not has_warned {
       has_warned = silence >= stuck_pause
       if has_warned { @warn_of_strange_prompt(line) } else { timeout = stuck_pause - silence }
     }
