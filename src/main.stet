@@ -37,6 +37,7 @@ claim never uses Pty.type_line except [
   Station.save_outcome,
   Station.restore_outcome,
   Station.relay_secret,
+  Station.seal_prompts,
 ]
 
 claim never uses Pty.send except [Pty.type_line, Pty.interrupt]
@@ -95,8 +96,8 @@ fn guard(console: Command, policy: Policy, shows_server: Bool) -> u8 {
 
 // Returns the console's exit code.
 fn attend(screen: Screen, console: Command, policy: Policy, shows_server: Bool) -> u8 {
-  var desk = Station.new(screen, Pty.start(console, screen.size()))
-  relay.serve(edit desk, policy, shows_server) catch Ended(ended) {
+  var desk = Station.new(screen, Pty.start(console, screen.size()), shows_server)
+  relay.serve(edit desk, policy) catch Ended(ended) {
     desk.close()
     return ended.code
   }

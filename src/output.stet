@@ -30,10 +30,13 @@ pub fn LineBuffer.possible_prompt(self) -> Text {
   if prompt.size <= max_prompt_bytes { plain_text(prompt) } else { "" }
 }
 
-// Removes and returns what's on the prompt's line before it.
-pub fn LineBuffer.take_before_prompt(edit self) -> Text {
-  prompt = @unfinished.split_off(@unfinished.find_last('\r') else 0)
-  plain_text(replace(edit @unfinished, prompt))
+// If the line that hasn't ended closes with a text between two marks, removes the line, and returns
+// what's before the marks and what's between them.
+pub fn LineBuffer.take_enclosed(edit self, mark: [u8]) -> (Text, Text)? {
+  (front, inside) = (try @unfinished.strip_suffix(mark)).cut_bytes(mark)
+  parts = (plain_text(front), plain_text(try inside))
+  @unfinished.clear()
+  parts
 }
 
 pub fn LineBuffer.take_unfinished(edit self) -> Text { plain_text(replace(edit @unfinished, [])) }

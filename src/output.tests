@@ -20,5 +20,13 @@ test "a carriage return parts a prompt from what's before it" {
   before = each("", " a", "shop=# ").repeat(each(1, 2000))
   expect buffer.add("{before}\r\u{1b}[Kshop=# ").is_empty()
   expect buffer.possible_prompt() == "shop=# "
-  expect buffer.take_before_prompt() == before and buffer.possible_prompt() == "shop=# "
+}
+
+test "a text between marks is found, whatever is before it on its line" {
+  var buffer = LineBuffer.new()
+  before = each("", " a", "shop=# ").repeat(each(1, 2000))
+  _ = buffer.add("{before}{each("", "\u{1b}[1")}mark shop=# ")
+  expect buffer.take_enclosed("mark ") is none
+  _ = buffer.add("mark ")
+  expect buffer.take_enclosed("mark ") == (before, "shop=# ") and buffer.take_unfinished() == ""
 }

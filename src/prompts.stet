@@ -19,8 +19,8 @@ pub data Prompt {
 }
 
 // Has psql give the server between two unit separators, since a name can have any printable
-// character. %[ and %] keep a line editor from wrapping a long one.
-pub const server_format = "%[%037%n@%M:%>%037%]"
+// character.
+pub const server_format = "%037%n@%M:%>%037"
 const separator = "\u{1f}"
 
 // The marks for a new statement: the usual one, with no connection, and in an inactive \if. We

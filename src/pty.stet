@@ -7,6 +7,7 @@ import net
 import system
 import ./keystrokes
 import ./output { LineBuffer }
+import ./seals { Piece, Seal }
 
 const only_child = 0
 const ctrl_c: u8 = 3
@@ -17,7 +18,7 @@ pub type Pty {
   buffer: LineBuffer = LineBuffer.new(),
 }
 
-pub type Event = lines(List<Text>) | exited(last_line: Text, code: u8)
+pub type Event = output(List<Piece>) | exited(last_line: Text, code: u8)
 
 pub fn Pty.start(command: Command, size: (Int, Int)) -> Pty {
   // The user has already seen what they typed, and needn't see what we type.
@@ -48,10 +49,10 @@ pub fn Pty.start(command: Command, size: (Int, Int)) -> Pty {
 // Waits until `next` has an event, or the task is canceled.
 pub fn Pty.wait(edit self) { @children.wait() }
 
-pub fn Pty.next(edit self) -> Event? {
+pub fn Pty.next(edit self, edit seal: Seal) -> Event? {
   match try @children.next() {
-    :output(_, bytes) | :error(_, bytes) => :lines(@buffer.add(bytes))
-    :writable(_) => :lines([])
+    :output(_, bytes) | :error(_, bytes) => :output(seal.read(edit @buffer, bytes))
+    :writable(_) => :output([])
     :exited(_, result) => :exited(@buffer.take_unfinished(), exit_code(result.status))
   }
 }
@@ -66,7 +67,6 @@ fn exit_code(status: exec.ExitStatus) -> u8 {
 }
 
 pub fn Pty.possible_prompt(self) -> Text { @buffer.possible_prompt() }
-pub fn Pty.take_before_prompt(edit self) -> Text { @buffer.take_before_prompt() }
 pub fn Pty.forget_prompt(edit self) { _ = @buffer.take_unfinished() }
 
 pub fn Pty.type_line(edit self, line: Str) {

@@ -8,15 +8,16 @@ test "a console's lines, its last words and its exit code come through" {
     code: 3,
   })
 
-  var pty = Pty.start(exec.any_program("psql"), (80, 24)), seen = List<Text>()
+  var pty = Pty.start(exec.any_program("psql"), (80, 24)), seen = List<Piece>()
+  var seal = Seal.new(shows_server: false)
   pty.type_line("select 1;")
   loop {
     pty.wait()
-    while pty.next() is some(event) {
+    while pty.next(edit seal) is some(event) {
       match event {
-        :lines(lines) => seen += lines
+        :output(pieces) => seen += pieces
         :exited(last_line, code) => {
-          expect seen == ["one", "two"] and last_line == "bye" and code == 3
+          expect seen == [:line("one"), :line("two")] and last_line == "bye" and code == 3
           return
         }
       }

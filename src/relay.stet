@@ -11,8 +11,8 @@ type Relay {
 }
 
 // Goes on until it fails with `Ended`.
-pub fn serve(edit station: Station, policy: Policy, shows_server: Bool) {
-  station.connect(shows_server)
+pub fn serve(edit station: Station, policy: Policy) {
+  station.connect()
   var relay = Relay { policy }
   loop {
     match station.read_line(relay.assembler.continuation_mark()) {

@@ -10,13 +10,12 @@ import ./keyboard { Entry, Keyboard, Urgent }
 import ./keystrokes
 import ./prompts { Prompt }
 import ./pty { Pty }
+import ./seals { Seal, SealedPrompt }
 
 // The failure that ends a session, with the code to exit with.
 pub data Ended { code: u8 }
 
-// A row of data can look like a prompt if we read it before the rest of its line. So we believe a
-// prompt once nothing has followed it for a moment, and wait longer for one that we didn't expect.
-const usual_pause = 3ms
+// How long the console has to be silent after an interrupt, or at a request for a secret.
 const doubtful_pause = 200ms
 
 // How long the console may sit at something that isn't a prompt before we say so.
@@ -33,6 +32,7 @@ const outcome_variables: [Str] = [
 pub type Station {
   screen: Screen,
   pty: Pty,
+  seal: Seal,
   display: Display,
   keyboard: Keyboard = Keyboard.new(),
   editor: Editor = Editor.new([]),
@@ -43,16 +43,18 @@ pub type Station {
     sign: '>',
   },
   pub readonly was_cut_off: Bool = false,  // whether the connection was lost at the last line
+  reply: Prompt? = none,  // the prompt that has come since we last typed
+  is_sealing: Bool = false,  // whether we're waiting for the seal's command to take effect
   last_output: MonotonicTime,
   last_key: MonotonicTime,
   echo: Text? = none,            // the line that we typed, which a remote terminal may send back
   captured: List<Text>? = none,  // the console's lines, while they aren't being shown
 }
 
-pub fn Station.new(screen: Screen, take pty: Pty) -> Station {
+pub fn Station.new(screen: Screen, take pty: Pty, shows_server: Bool) -> Station {
   now = Clock.monotonic()
   display = Display.new(screen.size(), terminal.palette(:output))
-  Station { screen, pty, display, last_output: now, last_key: now }
+  Station { screen, pty, seal: Seal.new(shows_server), display, last_output: now, last_key: now }
 }
 
 pub fn Station.say(edit self, text: Str, tone: Tone) {
@@ -66,16 +68,11 @@ pub fn Station.is_interrupted(self) -> Bool { @keyboard.has_interrupt() }
 pub fn Station.close(edit self) { write(@display.finish()) }
 
 // Waits for the console's first prompt.
-pub fn Station.connect(edit self, shows_server: Bool) {
-  _ = @await_prompt(:connects, expects_more: false)
+pub fn Station.connect(edit self) {
+  _ = @await_prompt(:connects, is_first: true)
 
-  // A pager would need the keyboard. The user's own prompts may leave out the transaction, or have
-  // other text that we'd take for part of the database's name. %015 is a carriage return, which
-  // parts the prompt from any output that didn't end its line.
+  // A pager would need the keyboard.
   @run_chore(`\pset pager off`)
-  server = if shows_server { prompts.server_format } else { "" }
-  @run_chore("\\set PROMPT1 '%015{server}%/%R%x%# '")
-  @run_chore(`\set PROMPT2 '%/%R%x%# '`)
 }
 
 pub fn Station.quit(edit self) { @run_chore(`\q`) }
@@ -218,8 +215,7 @@ fn Station.type_statement(edit self, statement: Str, habit: Habit, can_interrupt
   for at, line in lines {
     is_last = at == lines.size - 1
     @type_line(line)
-    (prompt, was_interrupted) =
-      @await_prompt(habit, expects_more: not is_last, can_interrupt: can_interrupt)
+    (prompt, was_interrupted) = @await_prompt(habit, can_interrupt)
     if was_interrupted or prompt.is_ready() != is_last {
       if not was_interrupted {
         @say("The console didn't end the statement where we do.", :warning)
@@ -236,41 +232,44 @@ fn Station.type_statement(edit self, statement: Str, habit: Habit, can_interrupt
 // Whatever the console has been left with would otherwise join the next statement.
 fn Station.cancel_unfinished(edit self) {
   loop {
-    @pty.forget_prompt()
+    @reply = none
     @pty.interrupt()
-    if @await_prompt(:unknown, expects_more: false).0.is_ready() { return }
+    if @await_prompt(:unknown).0.is_ready() { return }
   }
 }
 
 fn Station.type_line(edit self, line: Str) {
-  @pty.forget_prompt()
+  @reply = none
   @pty.type_line(line)
   @echo = line
   @was_cut_off = false
+}
+
+// This is safe at what only looks like a prompt, since psql then reads it at its next real one.
+fn Station.seal_prompts(edit self) {
+  @type_line(@seal.command())
+  @is_sealing = true
 }
 
 // Returns the console's next prompt, and whether the user pressed Ctrl-C on the way.
 fn Station.await_prompt(
   edit self,
   habit: Habit,
-  expects_more: Bool,
   can_interrupt: Bool = true,
+  is_first: Bool = false,
 ) -> (Prompt, Bool) {
   var was_interrupted = false, has_warned = false
   loop {
     line = @pty.possible_prompt()
     silence = Clock.monotonic() - @last_output
     var timeout: Duration = forever
-    if prompts.parse(line) is some(prompt) {
-      is_expected = prompt.is_ready() != expects_more and not was_interrupted
-      pause = if not is_expected { doubtful_pause } else if expects_more { 0s } else { usual_pause }
-      if silence >= pause {
-        output = @pty.take_before_prompt()
-        if not output.is_empty() { @receive_line(output) }
-        return (prompt, was_interrupted)
-      }
-
-      timeout = pause - silence
+    if was_interrupted and silence < doubtful_pause {
+      timeout = doubtful_pause - silence
+    } else if @reply is some(prompt) {
+      return (prompt, was_interrupted)
+    } else if is_first and not @is_sealing and prompts.parse(line) is some(own) and own.is_ready() {
+      @seal_prompts()
+      continue
     } else if habit.may_ask_for_secret and prompts.asks_for_secret(line) {
       if silence >= doubtful_pause {
         if not @relay_secret(line) { was_interrupted = true }
@@ -306,6 +305,7 @@ fn Station.relay_secret(edit self, request: Text) -> Bool {
   if answer is some(secret) and keyboard.is_garbled(secret) {
     @say(keyboard.encoding_warning, :warning)
   } else if answer is some(secret) and keystrokes.can_type(secret) and not secret.has('\n') {
+    @pty.forget_prompt()
     @type_line(secret)
     return true
   }
@@ -352,10 +352,15 @@ fn Station.exchange(edit self, timeout: Duration) -> Bool {
 }
 
 fn Station.receive_output(edit self) {
-  while @pty.next() is some(event) {
+  while @pty.next(edit @seal) is some(event) {
     @last_output = Clock.monotonic()
     match event {
-      :lines(lines) => for line in lines { @receive_line(line) }
+      :output(pieces) => for piece in pieces {
+        match piece {
+          :line(line) => @receive_line(line)
+          :prompt(sealed) => @receive_prompt(sealed)
+        }
+      }
       :exited(last_line, code) => {
         for line in @captured.take() else [] { @say(line, :plain) }
         if not last_line.is_blank() { @say(last_line, :plain) }
@@ -363,15 +368,25 @@ fn Station.receive_output(edit self) {
       }
     }
   }
+}
 
-  if prompts.parse(@pty.possible_prompt()) is some(prompt) and prompt.is_ready() {
-    @prompt = prompt
-  }
+fn Station.receive_prompt(edit self, sealed: SealedPrompt) {
+  prompt = prompts.parse(sealed.text) else return @warn_of_strange_prompt(sealed.text)
+  if prompt.is_ready() { @prompt = prompt }
+  @reply = prompt
+  @is_sealing = false
 }
 
 fn Station.receive_line(edit self, line: Text) {
-  // With its echo off, a line editor still ends the line.
-  if @echo.take() is some(typed) and (line == typed or line.is_empty()) { return }
+  // With its echo off, a line editor still ends the line. It may first redraw the prompt's blank.
+  if @echo.take() is some(typed) and (line.trim() == typed.trim() or line.is_blank()) { return }
+
+  // Nor do we show the user's own prompt, or our command's echo after it.
+  if @is_sealing
+      and (line.is_blank() or line.contains("PROMPT") or prompts.parse(line) is not none) {
+    return
+  }
+
   if prompts.reports_lost_connection(line) { @was_cut_off = true }
   if edit @captured is some(lines) { lines.push(line) } else { @display.print(line) }
 }

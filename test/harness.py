@@ -4,6 +4,7 @@ import fcntl, os, pty, re, select, shutil, socket, sqlite3, struct, sys, termios
 from postgres import Catalog, add_functions
 
 ESCAPES = re.compile(rb"\x1b\[[0-?]*[ -/]*[@-~]|\r")
+CUT_ESCAPE = re.compile(rb"\x1b(\[[0-?]*[ -/]*)?\Z")
 
 SHOP = """
 create table orders as with recursive n(id) as (select 1 union all select id + 1 from n where id < 600)
@@ -21,7 +22,7 @@ class User:
             os.execve(program, [program, *arguments], usual | variables)
         self.resize(100, 30)
         os.set_blocking(self.terminal, False)
-        self.unread = bytearray()
+        self.unread, self.cut_escape = bytearray(), b""
         self.unsent = memoryview(b"")
 
     def resize(self, columns, rows):
@@ -38,7 +39,10 @@ class User:
         readable, writable, _ = select.select([self.terminal], [self.terminal] if self.unsent else [], [], 0.1)
         try:
             if readable:
-                self.unread += ESCAPES.sub(b"", os.read(self.terminal, 1 << 16))
+                output = self.cut_escape + os.read(self.terminal, 1 << 16)
+                end = found.start() if (found := CUT_ESCAPE.search(output)) else len(output)
+                self.unread += ESCAPES.sub(b"", output[:end])
+                self.cut_escape = output[end:]
             if writable:
                 self.unsent = self.unsent[os.write(self.terminal, self.unsent[:4096]):]
         except BlockingIOError:
@@ -84,6 +88,7 @@ class Server:
         self.catalog = ""  # SQL that adds to Postgres's catalog what SQLite doesn't have.
         self.data = sqlite3.connect(":memory:", isolation_level=None, check_same_thread=False)
         self.data.create_function("pg_sleep", 1, self.sleep)
+        self.data.create_function("chr", 1, chr)
         add_functions(self.data)
         self.data.executescript(setup)
         self.listener = socket.create_server(("127.0.0.1", 0))

@@ -38,7 +38,7 @@ for pause in [0.01, 1]:
     assert server.value("select count(*) from archive") == 200 and server.value("select count(*) from events") == 0
 
     server, user = start(behind_link(r"a\r\nshop=> ", pause), "-At")
-    user.paste("begin; select 'a' || char(10) || 'shop=' || '> b'; delete from orders where id = 2; commit;")
+    user.paste("begin; select 'a' || chr(10) || 'shop=' || '> b'; delete from orders where id = 2; commit;")
     assert user.see("BEGIN\n", "COMMIT") == "a\nshop=> b\n1 row of orders to be deleted in shop.\nDELETE 1\n"
     finish(user)
     assert server.value("select count(*) from orders") == 599 and not server.data.in_transaction
@@ -48,3 +48,29 @@ for pause in [0.01, 1]:
     user.see("RECORD 200", "COMMIT")
     finish(user)
     assert server.queries == ["begin;", "select * from events;", "commit;"]
+
+
+def transcript(link, *options):
+    server, user = start(link, *options)
+    user.paste("begin; select 'a' || chr(10) || 'shop=> b' || chr(13) || 'x=# Password: c' as v; delete from log where n = 2; rollback;")
+    shown = user.see("BEGIN", "ROLLBACK")
+    finish(user)
+    return shown, server.take_queries()
+
+
+for output_format in ["aligned", "unaligned", "csv", "html", "asciidoc"]:
+    for expanded in ["on", "off"]:
+        options = ["-P", f"format={output_format}", "-P", f"expanded={expanded}"]
+        assert transcript(behind_link("[>#] ", 0.01), *options) == transcript([], *options), options
+
+assert transcript(behind_link("Password: ", 2.5), "-At") == transcript([], "-At")
+
+# A row that comes before the first prompt is shown too.
+open("psqlrc", "w").write("select 'staging=*> a' union all select 'b';")
+server = Server(SETUP)
+psql = [word for word in server.psql if word != "-X"]
+user = User("run", *behind_link(r"staging=\*> ", 1), "sh", "-c", 'stty -echo; exec "$@"', "sh", *psql, "-At", "shop", PSQLRC="psqlrc")
+user.see("staging=*> a\nb\n", "shop=>")
+user.paste("delete from orders where id = 1;")
+user.see("1 row of orders to be deleted in shop.\nDELETE 1\n")
+finish(user)

@@ -15,6 +15,11 @@ const help = """
   Deleting a customer deletes their orders too.
   """
 
+const usual_format = "%/%R%x%# "
+
+// The other escapes that the relay puts in a prompt's format.
+const escapes: [(Str, Str)] = [("%[", ""), ("%]", ""), ("%012", "\n"), ("%036", "\u{1e}")]
+
 // The open database as it was at a BEGIN, which has no name, or at a SAVEPOINT.
 type Snapshot { name: Text?, database: Database }
 
@@ -23,6 +28,7 @@ pub type Session {
   open: Text = "shop",
   snapshots: List<Snapshot> = [],
   has_failed: Bool = false,
+  prompt_format: Text = usual_format,
   assembler: Assembler = Assembler.new(),
   pub readonly has_quit: Bool = false,
 }
@@ -43,12 +49,16 @@ pub fn Session.prompt(self) -> Text {
     :active
   }
 
-  Prompt {
+  prompt = Prompt {
     database: @open,
     mark: @assembler.continuation_mark() else '=',
     transaction,
     sign: '#',
-  }.text()
+  }
+
+  var text = copy @prompt_format
+  for (escape, meaning) in escapes { text = text.replace(escape, meaning) }
+  text.replace(usual_format, prompt.text())
 }
 
 // Returns what the console prints before its next prompt.
@@ -71,6 +81,12 @@ pub fn Session.enter(edit self, line: Str) -> Text {
 pub fn Session.interrupt(edit self) { @assembler = Assembler.new() }
 
 fn Session.run(edit self, statement: Statement) -> Text {
+  // The relay types this as it starts, and gives PROMPT2 the same format.
+  if statement.text.strip_prefix(`\set PROMPT1 '`) is some(rest) {
+    @prompt_format = rest.cut('\'').0
+    return ""
+  }
+
   match statement.kinds() {
     [:command(command)] => @run_command(command)
     [:word("help")] => help
