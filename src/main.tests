@@ -906,3 +906,18 @@ test "a row that pauses isn't taken for a request for a password, or warned of" 
     expect rehearse_with_pauses(script, 3s) == rehearse(script, :marked)
   })
 }
+
+test "the prompt that a late Ctrl-C brings isn't taken for the next statement's" with scenarios {
+  in_scene(() => {
+    user = User.start()
+    Wire.stall_for(1s)
+    _ = user.enter("select 1;")
+    _ = user.press("\u{3}")
+    while not user.screen().ends_with("(1 row)\n\nshop=#") { _ = tasks.sleep(1s) }
+    var seen = user.paste("begin; select 2; commit;")
+    Wire.stall_for(none)
+    _ = tasks.sleep(10m)
+    seen += user.press("")
+    expect seen.filter(line => line != "^C") == ["begin;", "select 2;", "commit;"]
+  })
+}

@@ -84,7 +84,7 @@ pub fn fake_console(name: Str) -> u8 {
         }
         '\n' => {
           text = replace(edit line, []).utf8_lossy()
-          Wire.add(text)
+          if not is_seal(text) { Wire.add(text) }
           if at < bytes.size - 1 { Wire.add("a key came while the console was busy") }
           if name == "ssh" { print("{text}\r\n") }
           print(respond(edit session, text))
@@ -99,7 +99,11 @@ pub fn fake_console(name: Str) -> u8 {
   0
 }
 
+// The relay types this whenever it likes, and it doesn't reach the server.
+fn is_seal(line: Str) -> Bool { line.starts_with(`\set PROMPT1 '%[`) }
+
 fn respond(edit session: Session, line: Str) -> Text {
+  if is_seal(line) { return session.enter(line) }
   for work in Wire.take_other_work().lines() { _ = session.enter(work) }
   if Wire.is_dropped() {
     _ = session.enter(`\c`)

@@ -45,6 +45,7 @@ pub type Station {
   pub readonly was_cut_off: Bool = false,  // whether the connection was lost at the last line
   reply: Prompt? = none,  // the prompt that has come since we last typed
   is_sealing: Bool = false,  // whether we're waiting for the seal's command to take effect
+  needs_sealing: Bool = false,  // whether a stray prompt may come, or the format may have changed
   last_output: MonotonicTime,
   last_key: MonotonicTime,
   echo: Text? = none,            // the line that we typed, which a remote terminal may send back
@@ -211,6 +212,13 @@ fn Station.capture(edit self, statement: Str, can_interrupt: Bool) -> List<Text>
 }
 
 fn Station.type_statement(edit self, statement: Str, habit: Habit, can_interrupt: Bool) -> Bool {
+  // psql would ignore the command in an inactive \if.
+  if @needs_sealing and @prompt.mark != '@' {
+    @seal_prompts()
+    if @await_prompt(:prints, can_interrupt).1 { return false }
+  }
+
+  if habit.may_prompt { @needs_sealing = true }
   lines = statement.split('\n').list()
   for at, line in lines {
     is_last = at == lines.size - 1
@@ -233,7 +241,7 @@ fn Station.type_statement(edit self, statement: Str, habit: Habit, can_interrupt
 fn Station.cancel_unfinished(edit self) {
   loop {
     @reply = none
-    @pty.interrupt()
+    @interrupt_console()
     if @await_prompt(:unknown).0.is_ready() { return }
   }
 }
@@ -245,9 +253,11 @@ fn Station.type_line(edit self, line: Str) {
   @was_cut_off = false
 }
 
-// This is safe at what only looks like a prompt, since psql then reads it at its next real one.
+// No prompt that's already on its way counts as a reply after this. It's safe at what only looks
+// like a prompt, since psql then reads it at its next real one.
 fn Station.seal_prompts(edit self) {
-  @type_line(@seal.command())
+  @type_line(@seal.next_command())
+  @needs_sealing = false
   @is_sealing = true
 }
 
@@ -258,7 +268,7 @@ fn Station.await_prompt(
   can_interrupt: Bool = true,
   is_first: Bool = false,
 ) -> (Prompt, Bool) {
-  var was_interrupted = false, has_warned = false
+  var was_interrupted = false, has_warned = false, is_unsealed = is_first
   loop {
     line = @pty.possible_prompt()
     silence = Clock.monotonic() - @last_output
@@ -267,8 +277,9 @@ fn Station.await_prompt(
       timeout = doubtful_pause - silence
     } else if @reply is some(prompt) {
       return (prompt, was_interrupted)
-    } else if is_first and not @is_sealing and prompts.parse(line) is some(own) and own.is_ready() {
+    } else if is_unsealed and prompts.parse(line) is some(own) and own.is_ready() {
       @seal_prompts()
+      is_unsealed = false
       continue
     } else if habit.may_ask_for_secret and prompts.asks_for_secret(line) {
       if silence >= doubtful_pause {
@@ -286,13 +297,19 @@ fn Station.await_prompt(
     if @exchange(timeout) and can_interrupt {
       was_interrupted = true
       @interrupt_console()
+
+      // A script may have put the user's own prompt back.
+      if has_warned { is_unsealed = true }
     }
   }
 }
 
 fn Station.interrupt_console(edit self) {
   @pty.interrupt()
-  @last_output = Clock.monotonic()  // The interrupt may bring a prompt of its own.
+
+  // The interrupt may bring a prompt of its own.
+  @last_output = Clock.monotonic()
+  @needs_sealing = true
 }
 
 // Asks the user for the password that the console wants. Returns false if they give none.
@@ -336,6 +353,7 @@ fn Station.exchange(edit self, timeout: Duration) -> Bool {
   if was_resized {
     @display.resize(screen.size())
     @pty.resize(screen.size())
+    @needs_sealing = true  // libedit may draw its prompt again.
   }
 
   @receive_output()
@@ -373,13 +391,14 @@ fn Station.receive_output(edit self) {
 fn Station.receive_prompt(edit self, sealed: SealedPrompt) {
   prompt = prompts.parse(sealed.text) else return @warn_of_strange_prompt(sealed.text)
   if prompt.is_ready() { @prompt = prompt }
+  if not sealed.is_current { return }
   @reply = prompt
   @is_sealing = false
 }
 
 fn Station.receive_line(edit self, line: Text) {
-  // With its echo off, a line editor still ends the line. It may first redraw the prompt's blank.
-  if @echo.take() is some(typed) and (line.trim() == typed.trim() or line.is_blank()) { return }
+  // With its echo off, a line editor still ends the line.
+  if @echo.take() is some(typed) and (line == typed or line.is_empty()) { return }
 
   // Nor do we show the user's own prompt, or our command's echo after it.
   if @is_sealing

@@ -1,7 +1,7 @@
 #!/usr/bin/env python3
 """Checks that the database and the transaction are followed, however a real psql is set up."""
 
-import re, time
+import ctypes.util, re, time
 from harness import Server, User
 
 SETUP = "create table orders (id); insert into orders values (1);"
@@ -101,3 +101,26 @@ user.paste("drop table orders;")
 assert not re.search("@|On ", user.see("to run it"))
 user.press("\x1c")
 assert user.exit_code() == 131
+
+# A script may set the prompts. After PROMPT1, it takes Ctrl-C to have them sealed again.
+for name in ["PROMPT1", "PROMPT2"]:
+    open("script.sql", "w").write(f"\\set {name} '%/=> '")
+    server = Server(SETUP)
+    user = User("run", *server.psql, "shop")
+    user.see("shop=>")
+    user.paste("begin;\n\\i script.sql")
+    user.answer("run in shop\n")
+    if name == "PROMPT1":
+        user.see("That isn't psql's usual prompt")
+        user.press("\x03")
+    user.see("shop=*>")
+    user.paste("select\n6 * 7;")
+    user.see("42\n", "shop=*>")
+    user.press("\x04")
+    assert user.exit_code() == 0
+
+# Some builds of psql have libedit in place of readline, which draws a prompt in its own way.
+if libedit := ctypes.util.find_library("edit"):
+    for echo in ["-echo", "echo"]:
+        narrow = ["sh", "-c", f'stty {echo} cols 30; LD_PRELOAD={libedit} exec "$@"', "sh"]
+        check(own_options=["--show-server"], launcher=narrow, disturb=resize)

@@ -18,7 +18,13 @@ const help = """
 const usual_format = "%/%R%x%# "
 
 // The other escapes that the relay puts in a prompt's format.
-const escapes: [(Str, Str)] = [("%[", ""), ("%]", ""), ("%012", "\n"), ("%036", "\u{1e}")]
+const escapes: [(Str, Str)] = [
+  ("%[", ""),
+  ("%]", ""),
+  ("%012", "\n"),
+  ("%035", "\u{1d}"),
+  ("%036", "\u{1e}"),
+]
 
 // The open database as it was at a BEGIN, which has no name, or at a SAVEPOINT.
 type Snapshot { name: Text?, database: Database }
@@ -81,9 +87,14 @@ pub fn Session.enter(edit self, line: Str) -> Text {
 pub fn Session.interrupt(edit self) { @assembler = Assembler.new() }
 
 fn Session.run(edit self, statement: Statement) -> Text {
-  // The relay types this as it starts, and gives PROMPT2 the same format.
+  // The relay types this, then sets a variable that the format names, and then PROMPT2 to match.
   if statement.text.strip_prefix(`\set PROMPT1 '`) is some(rest) {
-    @prompt_format = rest.cut('\'').0
+    (format, after) = rest.cut('\'')
+    @prompt_format = match (after else "").words().list() {
+      [`\set`, name, value, ..] => format.replace("%:{name}:", value)
+      else => format
+    }
+
     return ""
   }
 
