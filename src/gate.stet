@@ -111,9 +111,12 @@ fn clear(edit station: Station, statement: Statement, policy: Policy) -> Bool {
       or clear_change(statement: statement, policy: policy) returned true
   }
 
-  // No answer can clear what has a control character, or was judged to take the keyboard.
+  // No answer can clear what has a control character, or was judged to take the keyboard or to
+  // set the prompt.
   claim if succeeds and result {
-    keystrokes.can_type(statement.text) and verdicts.judge never returned :needs_keyboard
+    keystrokes.can_type(statement.text)
+      and verdicts.judge never returned :needs_keyboard
+      and verdicts.judge never returned :sets_prompt
   }
 
   // Nor can one clear what has the mark that's left by bytes that weren't UTF-8.
@@ -169,6 +172,13 @@ fn clear(edit station: Station, statement: Statement, policy: Policy) -> Bool {
       confirm_blindly(edit station, statement, "Unrecognized: {reason.text()}.")
     :needs_keyboard => {
       station.say("This would have the console read keys itself, which can't be checked.", :warning)
+      false
+    }
+    :sets_prompt => {
+      station.say(
+        "This may change psql's prompt, which then couldn't be told from a row.",
+        :warning,
+      )
       false
     }
   }

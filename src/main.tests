@@ -921,3 +921,11 @@ test "the prompt that a late Ctrl-C brings isn't taken for the next statement's"
     expect seen.filter(line => line != "^C") == ["begin;", "select 2;", "commit;"]
   })
 }
+
+test "setting the prompt is refused, with the reason" with scenarios {
+  in_scene(() => {
+    user = User.start()
+    expect user.enter(`\set PROMPT1 '%/=> '`).is_empty()
+    expect user.screen().ends_with("couldn't be told from a row.\nNot run.\nshop=#")
+  })
+}

@@ -354,3 +354,19 @@ test "what only looks like one of those isn't refused" {
 
   expect verdict(text) is not :needs_keyboard
 }
+
+test "a command that may set a prompt is refused, however it's written" {
+  command = each(
+    `\set PROMPT1 '%/=> '`,
+    `\unset PROMPT2`,
+    `\getenv PROMPT1 PS1`,
+    `\set PROMPT'1' a`,
+    `\set :name a`,
+  )
+
+  expect verdict(each("", `\x `, `select 1 \g `) + command) is :sets_prompt
+}
+
+test "one that only mentions a prompt isn't" {
+  expect verdict(each(`\set a :PROMPT1`, `\set PROMPT3 a`, `\echo PROMPT1`)) is not :sets_prompt
+}
