@@ -1,6 +1,6 @@
 """What the scripts share: a user at a real terminal, and a stand-in server for a real psql."""
 
-import fcntl, os, pty, re, select, shutil, socket, sqlite3, struct, sys, termios, threading, time
+import fcntl, itertools, os, pty, re, select, shutil, socket, sqlite3, struct, sys, termios, threading, time
 from postgres import Catalog, add_functions
 
 ESCAPES = re.compile(rb"\x1b\[[0-?]*[ -/]*[@-~]|\r")
@@ -83,6 +83,8 @@ class Server:
             sys.exit(0)
         self.queries, self.password, self.canceled = [], password, threading.Event()
         self.session, self.is_down = None, False
+        self.drops_at = lambda query: False  # Whether to end the session in place of running a query.
+        self.process_ids = itertools.count(100)
         self.role_strings = self.strings = "on"  # standard_conforming_strings, for the role and the session
         self.rewrites = {}  # What to run in place of a query that SQLite doesn't have.
         self.catalog = ""  # SQL that adds to Postgres's catalog what SQLite doesn't have.
@@ -101,11 +103,14 @@ class Server:
 
     def drop(self):
         """Ends the newest session and its transaction, as a timeout does."""
-        self.data.rollback()
         connection, thread = self.session
+        self.hang_up(connection)
+        thread.join()
+
+    def hang_up(self, connection):
+        self.data.rollback()
         connection.sendall(message(b"E", b"SFATAL\0Mterminating connection due to timeout\0\0"))
         connection.shutdown(socket.SHUT_RDWR)
-        thread.join()
 
     def value(self, query):
         return self.data.execute(query).fetchone()[0]
@@ -136,10 +141,14 @@ class Server:
             reply = message(b"R", bytes(4)) + b"".join(message(b"S", setting) for setting in settings)
             self.session = connection, threading.current_thread()
             self.strings = self.role_strings
-            connection.sendall(reply + self.report_strings() + message(b"K", bytes(8)) + message(b"Z", b"I"))
+            connection.sendall(reply + self.report_strings() + message(b"K", struct.pack("!II", next(self.process_ids), 0)) + message(b"Z", b"I"))
             status = b"I"
             while stream.read(1) == b"Q":
-                reply, status = self.answer(read_body()[:-1].decode(), status)
+                query = read_body()[:-1].decode()
+                if self.drops_at(query):
+                    self.drops_at = lambda query: False
+                    return self.hang_up(connection)
+                reply, status = self.answer(query, status)
                 connection.sendall(reply + self.report_strings() + message(b"Z", status))
 
     def report_strings(self):

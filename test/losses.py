@@ -1,0 +1,56 @@
+#!/usr/bin/env python3
+"""Checks that a paste stops when a real psql loses its connection, in a transaction or not."""
+
+from harness import SHOP, Server, User
+
+SETUP = SHOP + "create table acc (id, bal); insert into acc values (1, 100), (2, 100);"
+ERROR = "terminating connection due to timeout"
+LOST = "The connection was lost.\n"
+HOLDING = "Holding what came after it: "
+MANUAL = ["-v", "AUTOCOMMIT=off"]
+
+
+def start(*options, server=None, **variables):
+    server = server or Server(SETUP)
+    user = User("run", *server.psql, *options, "shop", **variables)
+    user.see("shop=>")
+    return server, user
+
+
+def finish(server, user):
+    user.press("\\q\n")
+    assert user.exit_code() == 0
+    return server.take_queries()
+
+
+# With AUTOCOMMIT off, the prompt doesn't show a transaction until its first statement has run.
+for first, second in [
+    ("update acc set bal = bal - 50 where id = 1;", "update acc set bal = bal + 50 where id = 2;"),
+    ("insert into acc values (3, -50);", "insert into acc values (4, 50);"),
+]:
+    server, user = start(*MANUAL)
+    server.drops_at = lambda query: query == first
+    user.paste(f"{first} {second} commit;")
+    assert LOST + HOLDING + "2 statements." in user.see(ERROR, "shop=>")
+    finish(server, user)
+    assert server.data.execute("select bal from acc").fetchall() == [(100,), (100,)]
+
+for paste, verdict, held in [
+    ("select 1; delete from orders where id = 1;", "", "delete from orders where id = 1;"),
+    ("delete from orders where id = 1; select 1;", "Not run.\n", "select 1;"),
+]:
+    server, user = start()
+    server.drop()
+    user.paste(paste)
+    assert "Held:" not in user.see(ERROR, LOST + verdict + HOLDING + "1 statement.")
+    user.press("\\held\n")
+    user.see("Edit this", held)
+    user.press("\x03")
+    assert finish(server, user) == []
+
+# Neither an error nor a row is a loss.
+for first in ["select nope;", "select 'The connection to the server was lost.';"]:
+    server, user = start("-At")
+    user.paste(f"{first} select 2;")
+    user.see("\n2\n")
+    assert finish(server, user) == [first, "select 2;"]
