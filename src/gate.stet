@@ -46,6 +46,12 @@ pub fn pass(edit station: Station, statement: Statement, policy: Policy) -> Bool
   claim Station.run.calls.size <= 1
   claim if succeeds and result { Station.run returned true }
 
+  // Once the connection has been lost, the statement is neither typed nor asked about, and what
+  // follows it doesn't go on.
+  claim before Station.run(then, _, _) { not then.was_cut_off }
+  claim before confirm(then, _, _, _) { not then.was_cut_off }
+  claim if succeeds and result { not station.was_cut_off }
+
   // A statement that comes up inside a transaction is only typed inside one.
   claim before Station.run(then, _, _) {
     if old station.prompt.transaction.is_open() { then.prompt.transaction.is_open() }

@@ -772,11 +772,24 @@ test "a transaction that fails to begin holds the rest, even after an earlier on
   })
 }
 
-test "a connection that's lost with no transaction holds nothing" with scenarios {
+test "wherever the connection is lost with no transaction, nothing more reaches the console" (
+  insides: Insides,
+  is_marked: Bool,
+) with scenarios {
+  set_time_limit(120s)
   in_scene(() => {
-    user = User.start()
-    Wire.drop_after(0)
-    expect user.paste("select 1; select 2;") == ["select 1;", "select 2;"]
+    script = "{insides.map(inside => "{inside.text}\n").join("")}select 'a\\b';\nselect 1;"
+    delivery: Delivery = if is_marked { :marked } else { :keys }
+    (whole, _) = rehearse(script, delivery)
+    expect whole.last() == "select 1;"
+    for lost_at in 0..whole.size - 1 {
+      (seen, screen) = rehearse(script, delivery, drop_after: lost_at)
+      expect seen == whole[..=lost_at]
+      said = screen.cut_text("Attempting reset: Succeeded.\n").1 else ""
+      verdict = if script.contains(whole[lost_at]) { "" } else { "Not run.\n" }
+      expect said.contains("The connection was lost.\n{verdict}Holding what came after it")
+      expect not said.contains("Held:")
+    }
   })
 }
 
