@@ -11,7 +11,7 @@ import ./habits
 import ./keyboard
 import ./keystrokes
 import ./names
-import ./probes { count_further, count_rows, has_lost, read_catalog }
+import ./probes { count_further, count_rows, read_catalog }
 import ./prompts { Transaction }
 import ./reach { Reach, by_table, row_count, rows_in_all }
 import ./statements { Statement }
@@ -21,8 +21,6 @@ import ./tallies { Tally }
 import ./tokens { Kind }
 import ./triggers { untrusted }
 import ./verdicts
-
-const loss_warning = "The transaction is no longer open."
 
 // psql would otherwise write ROLLBACK in the file that \o has sent the user's results to.
 const quiet_rollback: [Str] = [
@@ -36,7 +34,8 @@ pub data Policy {
   trusted: List<Text>,  // functions that change nothing, besides the built-in ones
 }
 
-// Returns whether the statement was typed and ran to its end, with no transaction lost on the way.
+// Returns whether the statement was typed and ran to its end, with no connection or transaction
+// lost on the way.
 pub fn pass(edit station: Station, statement: Statement, policy: Policy) -> Bool {
   // The statement is typed just as it was cleared, and only then. Nothing is typed twice.
   claim before Station.run(_, text, _) {
@@ -48,9 +47,9 @@ pub fn pass(edit station: Station, statement: Statement, policy: Policy) -> Bool
 
   // Once the connection has been lost, the statement is neither typed nor asked about, and what
   // follows it doesn't go on.
-  claim before Station.run(then, _, _) { not then.was_cut_off }
-  claim before confirm(then, _, _, _) { not then.was_cut_off }
-  claim if succeeds and result { not station.was_cut_off }
+  claim before Station.run(then, _, _) { not then.was_cut_off() }
+  claim before confirm(then, _, _, _) { old station.was_cut_off() or not then.was_cut_off() }
+  claim if succeeds and result { not station.was_cut_off() }
 
   // A statement that comes up inside a transaction is only typed inside one.
   claim before Station.run(then, _, _) {
@@ -63,13 +62,13 @@ pub fn pass(edit station: Station, statement: Statement, policy: Policy) -> Bool
     station.prompt.transaction.is_open()
       or (asks_to_end(statement.kinds())
         and station.prompt.transaction is :idle
-        and not station.was_cut_off)
+        and not station.was_cut_off())
   }
 
   before_count = station.prompt.transaction
   is_cleared = clear(edit station, statement, policy)
   if has_lost(station, before_count) {
-    station.say(loss_warning, :warning)
+    station.say(loss_warning(before_count), :warning)
   } else if is_cleared and not station.is_interrupted() {
     before = station.prompt.transaction
     has_run = station.run(statement.text, habits.of(statement.kinds()))
@@ -80,24 +79,32 @@ pub fn pass(edit station: Station, statement: Statement, policy: Policy) -> Bool
   false
 }
 
-// Warns and returns false if a statement has left no transaction where there should be one.
+// Whether the connection has gone, or the transaction that was open before.
+fn has_lost(station: Station, before: Transaction) -> Bool {
+  station.was_cut_off() or (before.is_open() and not station.prompt.transaction.is_open())
+}
+
+fn loss_warning(before: Transaction) -> Str {
+  if before.is_open() { "The transaction is no longer open." } else { "The connection was lost." }
+}
+
+// Warns and returns false if a statement has lost the connection, or has left no transaction where
+// there should be one.
 fn check_transaction(edit station: Station, statement: Statement, before: Transaction) -> Bool {
-  if station.prompt.transaction.is_open() { return true }
+  after = station.prompt.transaction
+  if after.is_open() and not station.was_cut_off() { return true }
   kinds = statement.kinds()
 
   // At the prompt, a new connection looks just like a COMMIT that worked.
-  is_connected = station.prompt.transaction is :idle and not station.was_cut_off
-  if before.is_open() and not (verdicts.ends_transaction(kinds) and is_connected) {
-    station.say(loss_warning, :warning)
-    return false
-  }
-
-  if verdicts.begins_transaction(kinds) {
+  has_ended = verdicts.ends_transaction(kinds) and after is :idle and not station.was_cut_off()
+  is_lost = has_lost(station, before) and not has_ended
+  if is_lost { station.say(loss_warning(before), :warning) }
+  if verdicts.begins_transaction(kinds) and not before.is_open() {
     station.say("The transaction didn't begin.", :warning)
     return false
   }
 
-  true
+  not is_lost
 }
 
 spec fn asks_to_end(kinds: [Kind]) -> Bool {
@@ -218,7 +225,7 @@ fn check_backslashes(edit station: Station, statement: Statement) -> Bool {
     )
   }
 
-  conforms
+  conforms and not station.was_cut_off()
 }
 
 // Returns whether the server says that standard_conforming_strings is on.
@@ -314,6 +321,9 @@ fn clear_change(
       :refused => false
     }
   }
+
+  // It isn't asked about once a count has lost the connection.
+  claim before confirm(then, _, _, _) { not then.was_cut_off() }
 
   // It's only counted again once it has been confirmed, and never a third time.
   claim before count_rows(_, _, _) { count_rows never called or confirm returned true }

@@ -10,16 +10,11 @@ import ./changes { Change }
 import ./counts
 import ./keystrokes
 import ./names
-import ./prompts { Prompt, Transaction }
+import ./prompts { Prompt }
 import ./statements { Statement }
 import ./station { Station }
 import ./syntax
 import ./tallies { Tally }
-
-// When psql loses its connection it makes another, which has no transaction.
-pub fn has_lost(station: Station, before: Transaction) -> Bool {
-  before.is_open() and not station.prompt.transaction.is_open()
-}
 
 // Asks the console how many rows a change would reach. If it gives no number, shows what it said.
 pub fn count_rows(edit station: Station, statement: Statement, change: Change) -> Int? {
@@ -109,7 +104,7 @@ fn show(edit station: Station, lines: [Text]) {
 }
 
 fn has_disturbed(station: Station, before: Prompt) -> Bool {
-  before.transaction.is_open() and station.prompt != before
+  station.was_cut_off() or (before.transaction.is_open() and station.prompt != before)
 }
 
 // Returns a query's output. A query sets psql's ROW_COUNT and the like, which the statement may be
@@ -194,7 +189,7 @@ fn run_in_savepoint(edit station: Station, query: Str, has_variable: Bool) -> Li
 
   // The SAVEPOINT has set psql's variables too.
   if needs_savepoint and has_variable { station.restore_outcome() }
-  if has_lost(station, before) { return [] }
+  if needs_savepoint and not station.prompt.transaction.is_open() { return [] }
   output = station.run_unseen(query)
   if needs_savepoint and station.prompt.transaction.is_open() {
     station.run_chore("ROLLBACK TO SAVEPOINT second_thoughts;")

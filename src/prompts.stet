@@ -71,8 +71,3 @@ pub fn asks_for_secret(line: Str) -> Bool {
     and not lower.starts_with(" ")
     and ["password", "passphrase", "enter it again"].any(word => lower.contains(word))
 }
-
-// Whether this line is psql's report that it's making a new connection.
-pub fn reports_lost_connection(line: Str) -> Bool {
-  line.starts_with("The connection to the server was lost.")
-}

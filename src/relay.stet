@@ -36,6 +36,9 @@ fn Relay.enter(edit self, edit station: Station, text: Str) {
     after run_in_turn(_, _, _) returned false { Relay.hold_rest returned _ }
   }
 
+  // No other line is read meanwhile, so a lost connection isn't forgotten.
+  claim never uses Station.read_line
+
   // Each is checked with the user's own limit and trusted functions.
   claim before run_in_turn(_, _, policy) { policy == old @policy }
 

@@ -25,6 +25,8 @@ pub type Seal {
 
 pub data SealedPrompt {
   text: Text,
+  process_id: Text,
+  has_succeeded: Bool,
   is_current: Bool,  // whether psql had read the seal's latest command
 }
 
@@ -40,7 +42,7 @@ pub fn Seal.new(shows_server: Bool) -> Seal {
 pub fn Seal.next_command(edit self) -> Text {
   @round += 1
   server = if @shows_server { prompts.server_format } else { "" }
-  sealed = "{@word}%036%:{round_variable}:%035{server}%/%R%x%# {@word}%036"
+  sealed = "{@word}%036%:{round_variable}:%035%p%035%:ERROR:%035{server}%/%R%x%# {@word}%036"
   "\\set PROMPT1 '%[{sealed}%] %012' \\set {round_variable} {@round} \\set PROMPT2 :PROMPT1"
 }
 
@@ -70,6 +72,11 @@ pub fn Seal.read(edit self, edit buffer: LineBuffer, bytes: [u8]) -> List<Piece>
 }
 
 fn Seal.open(self, fields: Str) -> SealedPrompt? {
-  [round, text] = fields.split(field_end).list() else return none
-  SealedPrompt { text, is_current: round == "{@round}" }
+  [round, process_id, has_failed, text] = fields.split(field_end).list() else return none
+  SealedPrompt {
+    text,
+    process_id,
+    has_succeeded: has_failed == "false",
+    is_current: round == "{@round}",
+  }
 }

@@ -13,7 +13,7 @@ fn pieces(output: Str, cut: Size) -> List<Text> {
 test "lines and prompts are the same wherever the output is cut" {
   // These are from readline, from libedit, and from a psql with neither.
   (open, close) = each(("\u{1b}[?2004h", " \r\r\n"), ("", " "), ("\u{1}", "\u{2} \r\n"))
-  prompt = "{open}c0ffee\u{1e}0\u{1d}shop=# c0ffee\u{1e}{close}"
+  prompt = "{open}c0ffee\u{1e}0\u{1d}7\u{1d}false\u{1d}shop=# c0ffee\u{1e}{close}"
   output = "{prompt} a\r\n\r\nb=# {prompt} c{prompt}"
   expect pieces(output, each(0..=output.size))
     == ["[shop=# ]", " a", "", "b=# ", "[shop=# ]", " c", "[shop=# ]"]
@@ -21,6 +21,6 @@ test "lines and prompts are the same wherever the output is cut" {
 
 test "neither another seal nor our own command is a prompt" {
   var seal = sample()
-  line = each("c0ffef\u{1e}0\u{1d}shop=# c0ffef\u{1e}", seal.next_command())
+  line = each("c0ffef\u{1e}0\u{1d}7\u{1d}false\u{1d}shop=# c0ffef\u{1e}", seal.next_command())
   expect pieces("{line}\r\n", each(0..=line.size)) == [line]
 }

@@ -4,6 +4,7 @@
 import tasks
 import terminal { Screen }
 import extra/tui { Editor }
+import ./connection { Status, Watch }
 import ./display { Display, Tone }
 import ./habits { Habit }
 import ./keyboard { Entry, Keyboard, Urgent }
@@ -29,6 +30,8 @@ const outcome_variables: [Str] = [
   "ERROR", "LAST_ERROR_MESSAGE", "LAST_ERROR_SQLSTATE", "ROW_COUNT", "SQLSTATE",
 ]
 
+const unconnected = Prompt { database: "", mark: '!', transaction: :unknown, sign: '>' }
+
 pub type Station {
   screen: Screen,
   pty: Pty,
@@ -36,15 +39,10 @@ pub type Station {
   display: Display,
   keyboard: Keyboard = Keyboard.new(),
   editor: Editor = Editor.new([]),
-  pub readonly prompt: Prompt = Prompt {
-    database: "",
-    mark: '!',
-    transaction: :unknown,
-    sign: '>',
-  },
-  pub readonly was_cut_off: Bool = false,  // whether the connection was lost at the last line
-  reply: Prompt? = none,  // the prompt that has come since we last typed
-  is_sealing: Bool = false,  // whether we're waiting for the seal's command to take effect
+  pub readonly prompt: Prompt = unconnected,
+  watch: Watch = Watch.new(unconnected),
+  reply: Prompt? = none,        // the prompt that has come since we last typed
+  is_sealing: Bool = false,     // whether we're waiting for the seal's command to take effect
   needs_sealing: Bool = false,  // whether a stray prompt may come, or the format may have changed
   last_output: MonotonicTime,
   last_key: MonotonicTime,
@@ -65,6 +63,9 @@ pub fn Station.say(edit self, text: Str, tone: Tone) {
 
 // Whether the user has pressed Ctrl-C since the line that we're working on.
 pub fn Station.is_interrupted(self) -> Bool { @keyboard.has_interrupt() }
+
+// Whether the connection has been lost since that line.
+pub fn Station.was_cut_off(self) -> Bool { @watch.has_loss }
 
 pub fn Station.close(edit self) { write(@display.finish()) }
 
@@ -93,6 +94,7 @@ fn Station.copy_variable(edit self, from: Str, to: Str) {
 
 // Lets the user type or paste a line, after a prompt with this mark.
 pub fn Station.read_line(edit self, mark: Char?) -> Entry {
+  @watch.forget_loss()
   loop {
     label = Prompt { ..@prompt, mark: mark else @prompt.mark }.text()
     match @keyboard.continue_line(edit @editor) {
@@ -197,8 +199,14 @@ pub fn Station.run_unseen(edit self, query: Str) -> List<Text> {
   @capture(query, can_interrupt: true)
 }
 
-// Runs a quick statement of our own, which Ctrl-C mustn't cancel.
-pub fn Station.run_chore(edit self, chore: Str) { _ = @capture(chore, can_interrupt: false) }
+// Runs a quick statement of our own, which Ctrl-C mustn't cancel. Its output is only shown if it
+// loses the connection.
+pub fn Station.run_chore(edit self, chore: Str) {
+  output = @capture(chore, can_interrupt: false)
+  if @was_cut_off() {
+    for line in output { @say(line, :plain) }
+  }
+}
 
 // Like `run_chore`, for one whose output we need.
 pub fn Station.inquire(edit self, inquiry: Str) -> List<Text> {
@@ -218,6 +226,7 @@ fn Station.type_statement(edit self, statement: Str, habit: Habit, can_interrupt
     if @await_prompt(:prints, can_interrupt).1 { return false }
   }
 
+  @watch.begin_statement(may_switch: habit is :connects)
   if habit.may_prompt { @needs_sealing = true }
   lines = statement.split('\n').list()
   for at, line in lines {
@@ -250,7 +259,6 @@ fn Station.type_line(edit self, line: Str) {
   @reply = none
   @pty.type_line(line)
   @echo = line
-  @was_cut_off = false
 }
 
 // No prompt that's already on its way counts as a reply after this. It's safe at what only looks
@@ -390,6 +398,8 @@ fn Station.receive_output(edit self) {
 
 fn Station.receive_prompt(edit self, sealed: SealedPrompt) {
   prompt = prompts.parse(sealed.text) else return @warn_of_strange_prompt(sealed.text)
+  status = Status { prompt, process_id: sealed.process_id, has_succeeded: sealed.has_succeeded }
+  @watch.see_prompt(status)
   if prompt.is_ready() { @prompt = prompt }
   if not sealed.is_current { return }
   @reply = prompt
@@ -406,7 +416,7 @@ fn Station.receive_line(edit self, line: Text) {
     return
   }
 
-  if prompts.reports_lost_connection(line) { @was_cut_off = true }
+  @watch.see_line(line)
   if edit @captured is some(lines) { lines.push(line) } else { @display.print(line) }
 }
 

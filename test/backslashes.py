@@ -4,7 +4,7 @@
 from harness import SHOP, Server, User
 
 HIDING = r"select 'a\', '; delete from orders; --';"
-REFUSAL = "The server may read a backslash in this string as an escape. Write it as E'…'.\nNot run.\n"
+REFUSAL = "The server may read a backslash in this string as an escape. Write it as E'…'.\n"
 
 
 def start(setting, *options):
@@ -22,9 +22,9 @@ def finish(server, user):
     return [query for query in server.take_queries() if not query.startswith("SHOW")]
 
 
-def check_refused(user, statement):
+def check_refused(user, statement, also=""):
     user.paste(f"{statement}\n\\echo no'  'statement.")
-    assert REFUSAL + "Holding what came after it: 1" in user.see(" statement."), statement
+    assert REFUSAL + also + "Not run.\nHolding what came after it: 1" in user.see(" statement."), statement
     user.see(">")
 
 
@@ -49,7 +49,7 @@ for way_back in ["reset all;", "\\c shop", "reload", "reconnect"]:
         user.paste(f"{way_back}\n\\echo all'  'ready")
         user.see("all  ready")
         expected += [way_back] * (way_back == "reset all;")
-    check_refused(user, HIDING)
+    check_refused(user, HIDING, "The connection was lost.\n" * (way_back == "reconnect"))
     check_refused(user, f"\\copy ({HIDING[:-1]}) to stdout")
     assert finish(server, user) == expected
 

@@ -1,6 +1,7 @@
 #!/usr/bin/env python3
 """Checks that a paste stops when a real psql loses its connection, in a transaction or not."""
 
+import itertools
 from harness import SHOP, Server, User
 
 SETUP = SHOP + "create table acc (id, bal); insert into acc values (1, 100), (2, 100);"
@@ -49,8 +50,29 @@ for paste, verdict, held in [
     assert finish(server, user) == []
 
 # Neither an error nor a row is a loss.
-for first in ["select nope;", "select 'The connection to the server was lost.';"]:
+REPORT = "The connection to the server was lost."
+for first in ["select nope;", f"select '{REPORT}';", f"select '{REPORT} Attempting reset: Succeeded.';"]:
     server, user = start("-At")
     user.paste(f"{first} select 2;")
     user.see("\n2\n")
     assert finish(server, user) == [first, "select 2;"]
+
+# A loss is noticed in any language, and in English even if the server's process id is no help.
+for variables, process_ids in [({"LANGUAGE": "de"}, itertools.count(7)), ({}, itertools.repeat(7)), ({}, itertools.repeat(0))]:
+    for earlier, first, warning in [("", "select 1;", LOST), ("begin;", "commit;", "The transaction is no longer open.\n")]:
+        server = Server(SETUP)
+        server.process_ids = process_ids
+        server.drops_at = lambda query: query == first
+        server, user = start(server=server, **variables)
+        user.paste(f"{earlier} {first} select 2;")
+        user.see(ERROR, warning + HOLDING + "1 statement.")
+        assert "select 2;" not in finish(server, user)
+
+# So is one during a command, or when psql can't reconnect.
+for first, is_down in [("\\dt", False), ("select 1;", True)]:
+    server, user = start()
+    server.is_down = is_down
+    server.drop()
+    user.paste(f"{first}\n\\c shop\nselect 2;")
+    user.see(ERROR, LOST + HOLDING + "2 statements.")
+    assert finish(server, user) == []

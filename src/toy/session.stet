@@ -21,6 +21,8 @@ const usual_format = "%/%R%x%# "
 const escapes: [(Str, Str)] = [
   ("%[", ""),
   ("%]", ""),
+  ("%p", ""),
+  ("%:ERROR:", ""),
   ("%012", "\n"),
   ("%035", "\u{1d}"),
   ("%036", "\u{1e}"),
