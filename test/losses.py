@@ -76,3 +76,26 @@ for first, is_down in [("\\dt", False), ("select 1;", True)]:
     user.paste(f"{first}\n\\c shop\nselect 2;")
     user.see(ERROR, LOST + HOLDING + "2 statements.")
     assert finish(server, user) == []
+
+# When psql's own BEGIN or SAVEPOINT loses the connection, it doesn't reconnect until the next query.
+for reconnects in [True, False]:
+    server, user = start(*MANUAL)
+    server.drop()
+    user.paste("delete from orders where id = 1; select 2;")
+    user.see(ERROR, LOST + "Not run.\n" + HOLDING + "1 statement.", "shop=?>")
+    if reconnects:
+        user.press("\\c shop\nselect count(*) from orders;\n")
+        user.see(" 600\n", "shop=>")
+    assert finish(server, user) == ["BEGIN", "select count(*) from orders;"] * reconnects
+
+server, user = start("-v", "ON_ERROR_ROLLBACK=interactive")
+user.press("begin;\n")
+user.see("shop=*>")
+server.drop()
+user.paste("select 1; select 2;")
+user.see(ERROR, "The transaction is no longer open.\n" + HOLDING + "1 statement.", "shop=?>")
+user.press("select 3;\n")
+user.see("Attempting reset: Succeeded.", "shop=>")
+user.press("select 4;\n")
+user.see(" 4\n(1 row)")
+assert finish(server, user) == ["begin;", "select 4;"]
