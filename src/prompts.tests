@@ -43,3 +43,14 @@ test asks_for_secret {
   "password=# "             => false
   " password: "             => false
 }
+
+test "each prompt that psql can print with a database is read as it was meant" {
+  prompt = Prompt {
+    database: "shop",
+    mark: each('=', '@', '-', '\'', '"', '$', '(', '*'),
+    transaction: each(Transaction.all),
+    sign: each('>', '#'),
+  }
+
+  expect parse(prompt.text()) == prompt
+}

@@ -1,7 +1,7 @@
 #!/usr/bin/env python3
 """Checks that a paste stops when a real psql loses its connection, in a transaction or not."""
 
-import itertools
+import itertools, re
 from harness import SHOP, Server, User
 
 SETUP = SHOP + "create table acc (id, bal); insert into acc values (1, 100), (2, 100);"
@@ -99,3 +99,31 @@ user.see("Attempting reset: Succeeded.", "shop=>")
 user.press("select 4;\n")
 user.see(" 4\n(1 row)")
 assert finish(server, user) == ["begin;", "select 4;"]
+
+
+def drop_at(number, paste, options):
+    """Drops the query that comes after this many, and returns false if there is none."""
+    server, user = start(*options)
+    server.drops_at = lambda query: len(server.queries) == number
+    user.paste(f"{paste}\n\\echo no'  'statements.")
+    shown = user.see("statements.\n", " statement")
+    if shown.endswith("no ") and len(server.queries) <= number and ERROR not in shown:
+        finish(server, user)
+        return False
+    assert shown.count(ERROR) == 1 and shown.count(LOST) + shown.count("no longer open") == 1, shown
+    assert HOLDING in shown and not re.search("Held:|usual prompt|_[0-9a-f]{8}", shown), shown
+    user.press("\\c shop\nselect 6 * 7;\n")
+    user.see(" 42\n")
+    assert [query for query in finish(server, user)[number:] if query != "BEGIN"] == ["select 6 * 7;"]
+    return True
+
+
+# Whichever query loses it, the user's, ours or psql's own, the error is shown, the rest is held, and
+# the session goes on.
+CHANGE = "delete from orders where id = 1 and note <> 'a\\b';"
+for paste, options in [
+    (CHANGE, []),
+    (f"{CHANGE} commit;", MANUAL),
+    (f"begin; {CHANGE} commit;", ["-v", "ON_ERROR_ROLLBACK=on"]),
+]:
+    assert next(number for number in itertools.count() if not drop_at(number, paste, options)) >= 6
