@@ -58,9 +58,12 @@ fn is_lost(before: Status, after: Status, may_switch: Bool, was_reported: Bool) 
   }
 
   was_connected = before.prompt.transaction is not :unknown
-  if after.prompt.transaction is :unknown { return was_connected }
+  keeps_name = after.prompt.database == before.prompt.database
+
+  // psql forgets the database's name when it fails to reconnect.
+  if after.prompt.transaction is :unknown { return was_connected or not keeps_name }
   is_new = not was_connected or after.process_id != before.process_id
-  if is_new and not may_switch and after.prompt.database == before.prompt.database { return true }
+  if is_new and not may_switch and keeps_name { return true }
 
   // A server that has restarted may give the same id again, and a proxy may give none. That leaves
   // the report, unless the prompt shows that it was only a row.

@@ -10,6 +10,11 @@ fn lost(before: Str, after: Str, signs: Str) -> Bool {
 }
 
 test lost {
+  "shop=> 7 ok", "shop=?>  ok", ""                 => true
+  "shop=?>  ok", "shop=?>  ok", ""                 => false
+  "shop=?>  ok", "shop=> 7 ok", ""                 => true
+  "shop=?>  ok", "shop=> 8 ok", "switch"           => false
+  "shop=?>  ok", "!?>  ok", ""                     => true
   "shop=> 7 ok", "shop=> 7 error", ""              => false
   "shop=> 7 ok", "shop=> 8 ok", ""                 => true
   "shop=> 7 ok", "shop=> 8 ok", "switch"           => false

@@ -2,6 +2,7 @@
 // statement.
 
 import codec
+import ./answers
 import ./backslashes
 import ./cascades
 import ./catalog { Catalog }
@@ -247,13 +248,18 @@ fn strings_conform(edit station: Station) -> Bool {
   if before is :failed or station.prompt.mark != '=' { return false }
   label = "strings_{codec.hex(Random.bytes(4))}"
   output = station.inquire(backslashes.inquiry(label))
+  news = if station.was_cut_off() {
+    answers.complaints(output, label)
+  } else {
+    copy backslashes.news(output, label)
+  }
 
   // With AUTOCOMMIT off, psql has begun a transaction for the inquiry.
   if not before.is_open() and station.prompt.transaction.is_open() {
     for line in quiet_rollback { station.run_chore(line) }
   }
 
-  for line in backslashes.news(output, label) { station.say(line, :plain) }
+  for line in news { station.say(line, :plain) }
   output.has("{label} on")
 }
 

@@ -19,7 +19,7 @@ import ./tallies { Tally }
 // Asks the console how many rows a change would reach. If it gives no number, shows what it said.
 pub fn count_rows(edit station: Station, statement: Statement, change: Change) -> Int? {
   // The only query that it types is the count.
-  claim before probe(_, _, text) {
+  claim before probe(_, _, text, _) {
     counts.query(statement: statement, change: change) returned text
   }
 
@@ -38,7 +38,7 @@ pub fn count_rows(edit station: Station, statement: Statement, change: Change) -
 
   before = copy station.prompt
   label = new_label("rows")
-  output = probe(edit station, statement, counts.query(statement, change, label))
+  output = probe(edit station, statement, counts.query(statement, change, label), label)
   rows = counts.find_answer(output, label)
   if rows is none { show(edit station, output) }
   if has_disturbed(station, before) { none } else { rows }
@@ -80,13 +80,13 @@ fn ask<T: json.Json + Owned>(
   query: Str,
   label: Str,
 ) -> T? {
-  claim before probe(_, _, text) { answers.request(query: query, label: label) returned text }
+  claim before probe(_, _, text, _) { answers.request(query: query, label: label) returned text }
   claim if succeeds and result is not none and old station.prompt.transaction.is_open() {
     station.prompt == old station.prompt
   }
 
   before = copy station.prompt
-  output = probe(edit station, statement, answers.request(query, label))
+  output = probe(edit station, statement, answers.request(query, label), label)
   value = if answers.find(output, label) is some(answer) {
     json.try_decode<T>(answer)
   } else {
@@ -109,19 +109,24 @@ fn has_disturbed(station: Station, before: Prompt) -> Bool {
 
 // Returns a query's output. A query sets psql's ROW_COUNT and the like, which the statement may be
 // about to use.
-fn probe(edit station: Station, statement: Statement, query: Str) -> List<Text> {
-  claim before run_in_savepoint(_, text, _) { text == query }
+fn probe(edit station: Station, statement: Statement, query: Str, label: Str) -> List<Text> {
+  claim before run_in_savepoint(_, text, _, _) { text == query }
   claim run_in_savepoint.calls.size <= 1
   claim if succeeds { last run_in_savepoint returned output and result == output }
 
   has_variable = syntax.has_quoted_variable(statement.kinds())
   if has_variable { station.save_outcome() }
-  output = run_in_savepoint(edit station, query, has_variable)
+  output = run_in_savepoint(edit station, query, label, has_variable)
   if has_variable { station.restore_outcome() }
   output
 }
 
-fn run_in_savepoint(edit station: Station, query: Str, has_variable: Bool) -> List<Text> {
+fn run_in_savepoint(
+  edit station: Station,
+  query: Str,
+  label: Str,
+  has_variable: Bool,
+) -> List<Text> {
   // The only things that it types are the query, our savepoint's statements, and a ROLLBACK of a
   // transaction that isn't the user's.
   claim before Station.run_unseen(_, text) { text == query }
@@ -191,6 +196,9 @@ fn run_in_savepoint(edit station: Station, query: Str, has_variable: Bool) -> Li
   if needs_savepoint and has_variable { station.restore_outcome() }
   if needs_savepoint and not station.prompt.transaction.is_open() { return [] }
   output = station.run_unseen(query)
+
+  // With ON_ERROR_ROLLBACK, psql's own RELEASE can lose the connection after the answer has come.
+  is_lost = station.was_cut_off()
   if needs_savepoint and station.prompt.transaction.is_open() {
     station.run_chore("ROLLBACK TO SAVEPOINT second_thoughts;")
   }
@@ -201,5 +209,7 @@ fn run_in_savepoint(edit station: Station, query: Str, has_variable: Bool) -> Li
 
   // With AUTOCOMMIT off, psql has begun a transaction for the query.
   if not needs_savepoint and station.prompt.transaction.is_open() { station.run_chore("ROLLBACK;") }
-  output
+  if not is_lost { return output }
+  show(edit station, answers.complaints(output, label))
+  []
 }

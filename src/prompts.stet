@@ -55,8 +55,9 @@ fn parse_usual(line: Str) -> Prompt? {
     for mark in (ready_marks + continuation_marks).chars {
       database = front.strip_suffix("{mark}") else continue
 
-      // Only a console with no connection has no database.
-      if database.is_empty() != (transaction is :unknown) { continue }
+      // Only a console with no connection has no database. It keeps the name until it has tried to
+      // reconnect.
+      if database.is_empty() and transaction is not :unknown { continue }
       return Prompt { database, mark, transaction, sign }
     }
   }

@@ -85,7 +85,7 @@ for reconnects in [True, False]:
     user.see(ERROR, LOST + "Not run.\n" + HOLDING + "1 statement.", "shop=?>")
     if reconnects:
         user.press("\\c shop\nselect count(*) from orders;\n")
-        user.see(" 600\n", "shop=>")
+        user.see(" 600\n", "shop=*>")
     assert finish(server, user) == ["BEGIN", "select count(*) from orders;"] * reconnects
 
 server, user = start("-v", "ON_ERROR_ROLLBACK=interactive")
