@@ -3,6 +3,7 @@
 
 import os
 from harness import Server, User
+from link import behind_link
 
 SETUP = "create table t (id, name); insert into t values (1, 'Ann'), (2, 'Bo'), (3, 'O\x92Neil');"
 
@@ -37,3 +38,15 @@ for inputrc in ['set editing-mode vi\n"jk": vi-movement-mode\n', '"zz": "select"
     assert finish(server, user) == ["COUNT FROM t WHERE id = 1;", update, "COUNT FROM t WHERE name = 'Dijkstra (jazz)';", deletion]
     assert open(".inputrc").read() == inputrc
 os.remove(".inputrc")
+
+# Each key is bound, including Enter and the Ctrl-V that quotes another, wherever the file is found.
+EVERY_KEY = "".join(f'"\\x{key:02x}": backward-delete-char\n' for key in range(1, 256))
+QUERY = "select $q$" + "".join(map(chr, range(32, 127))) + "\té\n~世界$q$;"
+for mode in ["emacs", "vi"]:
+    for path, variables in [(".inputrc", {}), ("elsewhere", {"INPUTRC": "elsewhere"})]:
+        write(path, f"set editing-mode {mode}\nset show-mode-in-prompt on\n{EVERY_KEY}")
+        for launcher in [[], behind_link("never", 0)]:
+            server, user = start(launcher=launcher, **variables)
+            user.paste(QUERY)
+            assert finish(server, user) == [QUERY]
+        os.remove(path)
