@@ -32,6 +32,12 @@ pub fn Pty.start(command: Command, size: (Int, Int)) -> Pty {
     rows: size.1,
     terminal_modes: modes,
     input_permit: exec.any_input(),
+
+    // The user's key bindings would act on what we type, after it has been checked.
+    settings: [
+      exec.EnvVar { name: "INPUTRC", value: "/dev/null" },
+      exec.EnvVar { name: "EDITRC", value: "/dev/null" },
+    ],
   }
 
   child = match exec.start(command, options) {
