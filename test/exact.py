@@ -50,3 +50,10 @@ for mode in ["emacs", "vi"]:
             user.paste(QUERY)
             assert finish(server, user) == [QUERY]
         os.remove(path)
+
+# These come as plain keys.
+server, user = start()
+user.press("delete from t where name like '%\x92%';\ninsert into t values (4, 'a\x85b\x9bc');\n")
+assert "1 row of t to be deleted in shop.\nDELETE 1\n" in user.see("INSERT 0 1")
+finish(server, user)
+assert server.data.execute("select name from t").fetchall() == [("Ann",), ("Bo",), ("a\x85b\x9bc",)]
