@@ -37,3 +37,31 @@ test "bytes that aren't UTF-8 leave a mark in their line, however they arrive" (
   line = keyboard.take_text()
   expect line.starts_with("'a") and line.contains("\u{fffd}") and line.ends_with("b';\n")
 }
+
+fn expect_kept(text: Str) {
+  for (open, close) in [("", ""), ("\u{1b}[200~", "\u{1b}[201~")] {
+    typed = "{open}{text}{close}\r"
+    for cut in 0..=typed.size {
+      var keyboard = Keyboard.new()
+      _ = keyboard.receive(typed.bytes[..cut])
+      _ = keyboard.receive(typed.bytes[cut..])
+      expect keyboard.take_text() == "{text}\n"
+    }
+  }
+}
+
+// ASCII's control characters are the editing keys.
+fn as_text(code: Int) -> Text {
+  if code >= 0x20 and code != 0x7f and Char.of(u32(code)) is some(char) { "{char}" } else { "" }
+}
+
+test "each of the first 12,288 characters is kept, as a key or in a marked paste" {
+  for code in 0..0x3000 { expect_kept("a{as_text(code)}1A") }
+}
+
+type Code = Int where 0 <= it <= 0x10ffff
+type Codes = List<Code> where it.size <= 12
+
+test "so is any run of characters" (codes: Codes) {
+  expect_kept(codes.map(code => as_text(code)).join(""))
+}
