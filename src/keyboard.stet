@@ -59,6 +59,9 @@ fn Keyboard.parse(edit self) -> List<Urgent> {
       :key(:char('z'), :ctrl) => urgent.push(:suspend)
       :key(:char('\\'), :ctrl) => urgent.push(:quit)
       :unknown(bytes) if bytes.utf8() is none => @add_new(:key(:char(replacement), :plain))
+
+      // The parser has no key for U+0080 to U+009F.
+      :unknown(bytes) if bytes is [0xc2, code] => @add_new(:key(:char(Char(code)), :plain))
       _ if is_repeat => {}
       _ if is_line_feed => @add_new(:key(:enter, :plain))
       else => {
