@@ -57,3 +57,11 @@ user.press("delete from t where name like '%\x92%';\ninsert into t values (4, 'a
 assert "1 row of t to be deleted in shop.\nDELETE 1\n" in user.see("INSERT 0 1")
 finish(server, user)
 assert server.data.execute("select name from t").fetchall() == [("Ann",), ("Bo",), ("a\x85b\x9bc",)]
+
+# With no line editor, psql's terminal gathers lines, and drops what passes 4,095 bytes.
+for launcher in [[], behind_link("never", 0)]:
+    for options in [[], ["--no-readline"]]:
+        server, user = start(*options, launcher=launcher)
+        queries = [f"select length('{filler * size}\n');" for filler in "xé" for size in (999, 4095, 6000)]
+        user.paste(" ".join(queries))
+        assert finish(server, user) == queries, (launcher, options)
