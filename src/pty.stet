@@ -75,8 +75,9 @@ fn exit_code(status: exec.ExitStatus) -> u8 {
 pub fn Pty.possible_prompt(self) -> Text { @buffer.possible_prompt() }
 pub fn Pty.forget_prompt(edit self) { _ = @buffer.take_unfinished() }
 
-pub fn Pty.type_line(edit self, line: Str) {
-  gathers_lines = Exec.modes(@terminal) is :ok(modes) and modes.has(:icanon)
+pub fn Pty.type_line(edit self, line: Str, has_no_editor: Bool) {
+  // Behind ssh, the terminal that gathers lines isn't the one whose modes we can see.
+  gathers_lines = has_no_editor or (Exec.modes(@terminal) is :ok(modes) and modes.has(:icanon))
   @send(keystrokes.for_line(line, gathers_lines))
 }
 

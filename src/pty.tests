@@ -10,7 +10,7 @@ test "a console's lines, its last words and its exit code come through" {
 
   var pty = Pty.start(exec.any_program("psql"), (80, 24)), seen = List<Piece>()
   var seal = Seal.new(shows_server: false)
-  pty.type_line("select 1;")
+  pty.type_line("select 1;", has_no_editor: false)
   loop {
     pty.wait()
     while pty.next(edit seal) is some(event) {

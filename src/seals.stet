@@ -21,6 +21,7 @@ pub type Seal {
   shows_server: Bool,
   round: Int = 0,  // how many commands it has given
   trailer_read: Size = trailer.size,
+  has_editor: Bool? = none,  // known from the first prompt
 }
 
 pub data SealedPrompt {
@@ -35,6 +36,9 @@ pub type Piece = line(Text) | prompt(SealedPrompt)
 pub fn Seal.new(shows_server: Bool) -> Seal {
   Seal { word: codec.hex(Random.bytes(6)), shows_server }
 }
+
+// Whether psql reads straight from its terminal, as with --no-readline.
+pub fn Seal.shows_no_editor(self) -> Bool { @has_editor == false }
 
 // Returns the line that has psql seal its prompts. %[ and %] keep a line editor from wrapping one,
 // and libedit needs a space after them. %012 is a line break, which keeps readline from repeating a
@@ -62,6 +66,7 @@ pub fn Seal.read(edit self, edit buffer: LineBuffer, bytes: [u8]) -> List<Piece>
     for line in take buffer.add(rest[..size]) { pieces.push(:line(line)) }
     rest = rest[size..]
     (front, text) = buffer.take_enclosed(concat([@word, [seal_end]])) else continue
+    if @has_editor is none { @has_editor = not front.ends_with("\u{1}") }
     last_line = front.trim_suffix("\u{1}")
     if not last_line.is_empty() { pieces.push(:line(last_line)) }
     pieces.push(if @open(text) is some(prompt) { :prompt(prompt) } else { :line(text) })

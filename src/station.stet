@@ -257,7 +257,7 @@ fn Station.cancel_unfinished(edit self) {
 
 fn Station.type_line(edit self, line: Str) {
   @reply = none
-  @pty.type_line(line)
+  @pty.type_line(line, @seal.shows_no_editor())
   @echo = line
 }
 
