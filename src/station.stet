@@ -408,7 +408,8 @@ fn Station.receive_prompt(edit self, sealed: SealedPrompt) {
 
 fn Station.receive_line(edit self, line: Text) {
   // With its echo off, a line editor still ends the line.
-  if @echo.take() is some(typed) and (line == typed or line.is_empty()) { return }
+  is_from_editor = line.is_empty() and not @seal.shows_no_editor()
+  if @echo.take() is some(typed) and (line == typed or is_from_editor) { return }
 
   // Nor do we show the user's own prompt, or our command's echo after it.
   if @is_sealing

@@ -65,6 +65,14 @@ for output_format in ["aligned", "unaligned", "csv", "html", "asciidoc"]:
 
 assert transcript(behind_link("Password: ", 2.5), "-At") == transcript([], "-At")
 
+# A blank first row isn't taken for the end of the line that was typed.
+for link in [[], behind_link(r"\n", 0.01)]:
+    for options in [[], ["--no-readline"]]:
+        server, user = start(link, "-At", *options)
+        user.paste("begin; select '' union all select 'b'; rollback;")
+        assert user.see("BEGIN\n", "ROLLBACK") == "\nb\n"
+        finish(user)
+
 # A row that comes before the first prompt is shown too.
 open("psqlrc", "w").write("select 'staging=*> a' union all select 'b';")
 server = Server(SETUP)
