@@ -27,6 +27,7 @@ Holding what came after it: 1 statement. To review that, type \held
 | An INSERT whose values call `generate_series`, `unnest` or another built-in function that can return several rows, even in a subquery | Its rows can't be counted, so you type `run in` and the database's name |
 | Anything else, a call of an unknown function, or a change that couldn't be counted | You type `run in` and the database's name |
 | `\e`, `\prompt`, COPY FROM STDIN, turning on the pager, or a control character | It's refused, since the console would take keys that nobody has checked |
+| Setting or unsetting PROMPT1 or PROMPT2 | It's refused, since the prompt then couldn't be told from a row |
 | Anything with a `�`, which is how bytes that aren't UTF-8 are shown | It's refused, even if the `�` is a real one. `chr(65533)` gives that character |
 | A backslash in a plain `'…'`, while `standard_conforming_strings` is off or can't be found out | It's refused, since the server may end the string somewhere else. Write it as `E'…'` |
 
@@ -64,19 +65,28 @@ Options go before `run` or `practice`. `--limit ROWS` is the most rows that may 
 
 `\held` puts held text back on your line, to edit, send or drop. Ctrl-C refuses or cancels a statement and holds the rest. Ctrl-D quits, and Ctrl-\ quits even if the console is stuck.
 
-If a transaction disappears from the prompt with no COMMIT, END, ROLLBACK or ABORT, as when psql reconnects, you're told `The transaction is no longer open.` The rest of the paste is held, with anything typed ahead, and a change that was being counted isn't run. The rest is also held after a BEGIN that fails, or if the connection is lost at the COMMIT or ROLLBACK.
+Whenever the connection is lost during a statement or a count, you see psql's error, and the rest of the paste is held, with anything typed ahead. A change that was being counted isn't run or asked about. You're told `The transaction is no longer open.` if the prompt showed one, and otherwise `The connection was lost.` If the prompt is then `shop=?>`, psql hasn't reconnected yet. Use `\c`, or send a statement, which fails and makes it reconnect.
+
+The rest is also held if a transaction disappears from the prompt with no COMMIT, END, ROLLBACK or ABORT, and after a BEGIN that fails.
+
+Whatever your own prompt is, you see psql's usual one, `%/%R%x%# `. The relay has psql put a random word around each prompt, which you don't see, so no row can pass for one.
+
+Your .inputrc isn't read or changed. The console is started with `INPUTRC=/dev/null`, and `EDITRC=/dev/null` for a psql that has libedit, so that no key binding can alter a statement after it's checked. **Behind ssh, you have to pass that on yourself,** as the first limit below says.
 
 ## What it can't see
+- ssh, sudo, `docker exec` and a script that resets its environment don't pass INPUTRC on. The far side's .inputrc then applies, and can alter a statement or a count with no warning. Set it there, as in `run ssh -t db env INPUTRC=/dev/null psql shop`, or turn psql's line editor off with `psql -n`.
 - A trigger's work isn't counted or followed. A trusted one can change any number of rows unasked, or assign a column that a key refers to.
 - INSERT isn't checked for triggers or rules. Nothing is counted for DROP, or for a TRUNCATE of several tables or with RESTART IDENTITY, which are unrecognized.
 - Keys and triggers are read from the catalog of Postgres 15. On an older server that query fails, so every change needs `run in`.
 - In a REPEATABLE READ or SERIALIZABLE transaction, the catalog is read as of its snapshot. A key or a trigger that another session has added since isn't seen, though the server will act on it.
 - The total may be more than what changes, since it includes rows whose values stay the same, and a key may yet refuse the whole change.
 - A count leaves out what other sessions do once it has begun, to rows, keys or triggers. It doesn't know that a view or an operator may call a function, or that `a.f` or `(a).f` may call one of yours.
-- It only knows psql. It replaces your prompt with psql's usual one, `%/%R%x%# `, and relies on that, so don't set PROMPT1 in the session. Nothing is typed until it has seen a prompt that ends like that one, with or without the `%x`. If yours has another form, use `psql -X`. With `--show-server`, a console that echoes, with `TERM=dumb` in the C locale, may draw a prompt that can't be read.
-- A connection that's lost at the COMMIT itself looks like a commit at the prompt. It's only noticed if psql says so in English, or can't reconnect. Either way, check whether the commit took effect.
+- It only knows psql. Nothing is typed until it has seen a prompt that ends like psql's usual one, with or without the `%x`. If yours has another form, use `psql -X`. If something that `.psqlrc` prints looks like that, the relay only sets the prompts early, though a line of that output may then be left out. If a script that you run by `\i` sets PROMPT1, you're warned, and Ctrl-C brings the prompt back so long as the new one has that form.
+- While `\i` or a command that runs a program is at work, a row that pauses after `Password: ` can be taken for a request for one. Ctrl-C declines it.
+- A lost connection is noticed in any language, by the prompt or by the server's new process id. Three kinds are only noticed if psql speaks English: where a proxy gives no process id, where the new id is the same as the old, and on a line that also has a `\c` or `\i`. With the same id, it's missed even then if psql doesn't record a failed query, as it doesn't for `\d`. A line that copies psql's whole report of a loss holds the rest needlessly, if it's in an error's message or there's no process id.
+- psql itself may go on after a loss within one line of backslash commands, or one `\gexec`. If the connection is lost at a COMMIT, check whether the commit took effect.
 - A switch is judged by the database's name, and not by the server or the user, even with `--show-server`. So after a `\c` or `\connect` that leaves the name as it was, the rest goes on only if that name was the command's one argument. After `\c shop ann` in shop it's held, even if the switch worked.
-- If a terminal doesn't mark its pastes, they look like typing. So the phrase does answer a question if it's pasted while the question is showing, or comes later in a paste that stalls for 300 ms or more. And once a statement has been stopped, lines that come after such a stall aren't held.
+- If a terminal doesn't mark its pastes, they look like typing. So the phrase does answer a question if it's pasted while the question is showing, or comes later in a paste that stalls for 300 ms or more. And once a statement has been stopped, lines that come after such a stall aren't held. ASCII's control characters in such a paste, other than tabs and line breaks, are taken for keys, and so is what follows an Esc. They edit the line or are ignored.
 - `:2` in brackets, as in `a[1:2]`, is taken for a slice, even if psql has a variable named 2, whose text would then run unchecked.
 - The server is asked for `standard_conforming_strings` just before each statement or count that depends on it. A reload of its settings in the instant between the two isn't seen. Your text is always split as if the setting were on, so `'it\'s';` leaves a quote open, which Ctrl-C drops.
 - What psql runs by itself isn't checked. So a console whose file name is `psql` isn't started if it has a `-c` or a `-f`, however that's spelled. Those options can't be seen behind ssh or a script, and nor can what's in `.psqlrc`.
@@ -84,13 +94,13 @@ If a transaction disappears from the prompt with no COMMIT, END, ROLLBACK or ABO
 ## What's proved
 The numbers are those of the rules in NOTES.md. These limits apply to all of the proofs:
 - They're about what the relay decides, says and hands over. They take the prompt as it was read, and say nothing of what psql or the server then does.
-- They judge a statement by its tokens: its words, symbols and quotes. It's only tested that the text that's counted and handed over matches those tokens, and is what you typed or pasted. An unmarked paste can lose characters (REVIEWS.md, bug 3).
+- They judge a statement by its tokens: its words, symbols and quotes. It's only tested that the text that's counted and handed over matches those tokens, and is what you typed or pasted.
 - Most would also hold of a relay that held everything, or got stuck. It's the tests that show that good statements get through.
 
 **Held statements (1, 3, 11)**
 - A statement is handed to the console only after it was judged harmless, found to be small, or confirmed with its exact phrase.
-- Other lines are typed only by the code that counts, reads the catalog, asks for `standard_conforming_strings`, saves and restores psql's variables, starts up, quits or answers a password prompt.
-- No phrase clears a statement that was found to have a control character, or to take the keyboard. Finding those is only tested.
+- Other lines are typed only by the code that counts, reads the catalog, asks for `standard_conforming_strings`, saves and restores psql's variables, starts up, sets psql's prompts, quits or answers a password prompt.
+- No phrase clears a statement that was found to have a control character, to take the keyboard or to set a prompt. Finding those is only tested.
 - A statement that has a `�` is neither counted nor handed over. That bytes which aren't UTF-8 always leave one is only tested.
 - A statement that begins with DELETE, UPDATE or TRUNCATE is never judged harmless. Nor is an INSERT or a query that has a keyword that writes. The rest of what's harmless, such as an EXPLAIN, is only tested.
 - A count repeats only the change's WITH, its table, its joined tables and its whole condition. It has no keyword that writes, no assignment and no RETURNING list. That the queries about the catalog and further rows take nothing else is only tested.
@@ -121,11 +131,13 @@ These rules are about what the relay found. Finding it is only tested: reading t
 - A question begins only once no key has been read for 300 ms, and its warning is shown before an answer is read.
 - The answer is made only of keys that came after the question began, and weren't a marked paste. It's only tested that each key is read, and its time noted, as it arrives.
 
-**Transactions and connections (7, 9)**
+**Transactions and connections (7, 9, 18)**
 
-Rule 7 is only proved of a transaction that the prompt showed before the statement. With AUTOCOMMIT off, it doesn't show one before a transaction's first statement. If the connection is lost during that one, the rest of the paste does go on (REVIEWS.md, bug 1).
+These rules are about the losses that the relay noticed. It's only tested that psql's prompts and reports show each one.
+- Once a loss has been noticed during a statement or its counts, that statement isn't handed over or asked about, and the rest is held, transaction or not. The loss isn't forgotten until you're asked for a new line.
+- A loss is noticed if a prompt shows no connection where the last had one. So it is if a prompt shows another process id in the same database, unless the statement was found to have a `\c` or to run a script.
 - A statement that comes up in a transaction is handed over only if the prompt still shows one.
-- If the prompt shows none afterwards, the rest is held. The exception is a COMMIT, END, ROLLBACK or ABORT, without TO or PREPARED, after which the console is connected and hasn't reported a lost connection. Noticing psql's report is only tested.
+- If the prompt shows none afterwards, the rest is held. The exception is a COMMIT, END, ROLLBACK or ABORT, without TO or PREPARED, after which the console is connected and no loss was noticed.
 - After a `\c` or `\connect`, the rest goes on only if the prompt shows another database, or that name was the command's one argument. It never goes on after two on a line. Finding the commands on a line is only tested.
 - If a paste goes on to its end, none of its statements was skipped. A `\held` with no other command on its line is the relay's own, and isn't passed on.
 
@@ -134,8 +146,8 @@ Rule 7 is only proved of a transaction that the prompt showed before the stateme
 - The list doesn't call, by its bare name, a built-in function that's known to return several rows, unless you trust it. It's only tested that all of those are known, and that they're found as `pg_catalog.f(…)`, as `(a).f` or in a column's subscript.
 
 ## What's only tested
-Besides what's named above: asking nothing once a count has lost the transaction, holding the rest after a failed BEGIN or an AND CHAIN, that a change and its count get the variables' values from before that count, that the console receives a line as it was handed over and the screen a message, the rest of what the messages say, reading prompts, showing the server, refusing `-c` and `-f`, and that nothing panics. If something does, the relay ends and types no more.
+Besides what's named above: holding the rest after a failed BEGIN or an AND CHAIN, that a change and its count get the variables' values from before that count, that the console receives a line as it was handed over and the screen a message, the rest of what the messages say, reading prompts and telling them from rows (17), that the characters you enter are the ones that the server gets (19), showing the server, refusing `-c` and `-f`, and that nothing panics. If something does, the relay ends and types no more.
 
-src/ has generated statements full of decoys, and whole sessions against a simulated console. In those, the connection is lost at each line of a transaction in turn, and phrases are typed ahead, pasted and split across the start of a question. The scripts in test/ use real terminals and a real psql, but their server is a stand-in that keeps its data in SQLite. One of them takes the functions that return several rows from Postgres's own catalog. Another compares the counts of deletions and updates that join other tables with the rows that then change. SQLite has no DELETE … USING, so there that's run as the join that Postgres defines it to be. A third compares the command lines that are refused with those on which psql runs a script. A fourth makes up 400 sets of foreign keys, and compares the further rows with a model's, and with those that SQLite then changes. For 50 of them it checks the triggers that are named against the model's too.
+src/ has generated statements full of decoys, and whole sessions against a simulated console. In those, the connection is lost at each line of a paste in turn, rows that look like prompts pause at every byte, and phrases are typed ahead, pasted and split across the start of a question. The scripts in test/ use real terminals and a real psql, but their server is a stand-in that keeps its data in SQLite. One of them takes the functions that return several rows from Postgres's own catalog. Another compares the counts of deletions and updates that join other tables with the rows that then change. SQLite has no DELETE … USING, so there that's run as the join that Postgres defines it to be. A third compares the command lines that are refused with those on which psql runs a script. A fourth makes up 400 sets of foreign keys, and compares the further rows with a model's, and with those that SQLite then changes. For 50 of them it checks the triggers that are named against the model's too. Others put psql behind a link that pauses, drop the connection at each query in turn, and bind every key in .inputrc.
 
 No test runs against a real Postgres server, or through a real ssh. The queries about the catalog and further rows run on SQLite, over an imitation of Postgres's catalog, with their casts and arrays reworded (test/postgres.py). So no test shows that Postgres accepts them, or that it fires its triggers as the model does. If it rejects a query, you see its error, and the change needs `run in`.

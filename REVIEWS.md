@@ -93,3 +93,5 @@ I saw each of these. The first two are limits that README.md or NOTES.md names.
 - **A paste goes on after an SQL error.** An INSERT that was meant to copy a row failed, and the DELETE of that row ran unasked.
 - **Held text doesn't remember where it was held.** A small deletion that was held in a transaction in shop came back by `\held` in staging, with no transaction, and ran at Enter with no word of that.
 - **Behind a link, `psql -n` cuts a long line in silence.** A two-line string of 6,004 characters was stored with 4,073. Without the link it's whole. That's the far terminal's limit on a line, but the relay could refuse such a line.
+
+Bugs 1, 2, 3, 5, 6 and 12 have since been fixed, as have the gaps about a paste after psql reconnects, PROMPT1, a COMMIT in German, and a long line behind a link.
