@@ -90,6 +90,14 @@ Your .inputrc isn't read or changed. The console is started with `INPUTRC=/dev/n
 - `:2` in brackets, as in `a[1:2]`, is taken for a slice, even if psql has a variable named 2, whose text would then run unchecked.
 - The server is asked for `standard_conforming_strings` just before each statement or count that depends on it. A reload of its settings in the instant between the two isn't seen. Your text is always split as if the setting were on, so `'it\'s';` leaves a quote open, which Ctrl-C drops.
 - What psql runs by itself isn't checked. So a console whose file name is `psql` isn't started if it has a `-c` or a `-f`, however that's spelled. Those options can't be seen behind ssh or a script, and nor can what's in `.psqlrc`.
+- After a count, a bare `\g`, `\gx` or `\g file` repeats the relay's own last statement. That can abort a transaction, or write the wrong thing to the file.
+- Under `\o`, a count writes in that file, and the change is reported as uncounted.
+- A function of yours that has a built-in's name is taken for the built-in. It runs unasked, and in counts.
+- A paste goes on after an SQL error, unless the connection or a transaction was lost, or a BEGIN failed.
+- `\g (pager=always)`, `psql -S` and a request for a password in German leave the session stuck.
+- Held text can pick up a mistyped answer, or join lines that Ctrl-C parted. It doesn't remember where it was held.
+- A notification that comes during a count isn't shown.
+- The toy console can't count what TRUNCATE … CASCADE takes with it.
 
 ## What's proved
 The numbers are those of the rules in NOTES.md. These limits apply to all of the proofs:
@@ -114,7 +122,7 @@ The numbers are those of the rules in NOTES.md. These limits apply to all of the
 - The relay does look inside quotes to refuse a control character, a `�` or a backslash, and to read the name of a change's table or of an assigned column.
 - A statement with a backslash in a plain string is counted or handed over only if the console has said that `standard_conforming_strings` is on. It has to say so again after each count or question. It's only tested that such strings are found on a command's line, and that asking changes nothing that you see.
 
-**Counts (4, 6, 10, 13 to 16)**
+**Counts (4, 6, 10, 13, 14)**
 
 These rules are about what the relay found. Finding it is only tested: reading the catalog, following the keys, telling which table a partition belongs to, and whether a count is the number of rows that will change. So are the lines that show further rows and triggers.
 - A recognized deletion or update runs unasked only if it has a WHERE, its own rows were counted and shown, no untrusted trigger was found, and its total is within the limit. The total has every further row that the console counted.
@@ -131,7 +139,7 @@ These rules are about what the relay found. Finding it is only tested: reading t
 - A question begins only once no key has been read for 300 ms, and its warning is shown before an answer is read.
 - The answer is made only of keys that came after the question began, and weren't a marked paste. It's only tested that each key is read, and its time noted, as it arrives.
 
-**Transactions and connections (7, 9, 18)**
+**Transactions and connections (7, 9)**
 
 These rules are about the losses that the relay noticed. It's only tested that psql's prompts and reports show each one.
 - Once a loss has been noticed during a statement or its counts, that statement isn't handed over or asked about, and the rest is held, transaction or not. The loss isn't forgotten until you're asked for a new line.
@@ -146,7 +154,7 @@ These rules are about the losses that the relay noticed. It's only tested that p
 - The list doesn't call, by its bare name, a built-in function that's known to return several rows, unless you trust it. It's only tested that all of those are known, and that they're found as `pg_catalog.f(…)`, as `(a).f` or in a column's subscript.
 
 ## What's only tested
-Besides what's named above: holding the rest after a failed BEGIN or an AND CHAIN, that a change and its count get the variables' values from before that count, that the console receives a line as it was handed over and the screen a message, the rest of what the messages say, reading prompts and telling them from rows (17), that the characters you enter are the ones that the server gets (19), showing the server, refusing `-c` and `-f`, and that nothing panics. If something does, the relay ends and types no more.
+Besides what's named above: holding the rest after a failed BEGIN or an AND CHAIN, that a change and its count get the variables' values from before that count, that the console receives a line as it was handed over and the screen a message, the rest of what the messages say, reading prompts and telling them from rows (15), that the characters you enter are the ones that the server gets (11), showing the server, refusing `-c` and `-f`, and that nothing panics. If something does, the relay ends and types no more.
 
 src/ has generated statements full of decoys, and whole sessions against a simulated console. In those, the connection is lost at each line of a paste in turn, rows that look like prompts pause at every byte, and phrases are typed ahead, pasted and split across the start of a question. The scripts in test/ use real terminals and a real psql, but their server is a stand-in that keeps its data in SQLite. One of them takes the functions that return several rows from Postgres's own catalog. Another compares the counts of deletions and updates that join other tables with the rows that then change. SQLite has no DELETE … USING, so there that's run as the join that Postgres defines it to be. A third compares the command lines that are refused with those on which psql runs a script. A fourth makes up 400 sets of foreign keys, and compares the further rows with a model's, and with those that SQLite then changes. For 50 of them it checks the triggers that are named against the model's too. Others put psql behind a link that pauses, drop the connection at each query in turn, and bind every key in .inputrc.
 
