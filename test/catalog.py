@@ -3,7 +3,7 @@
 INSERT of its result is held."""
 
 import os, shutil, subprocess, sys
-from harness import User
+from harness import CTRL_D, User
 
 
 def functions_with_several_rows():
@@ -36,5 +36,4 @@ for start in range(0, len(names), len(users)):
     for user, _ in batch:
         user.see("Not run.", "shop=#")
 for user in users:
-    user.press("\x04")
-    assert user.exit_code() == 0
+    user.quit(CTRL_D)

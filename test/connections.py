@@ -2,33 +2,15 @@
 """Checks that a paste stops when a real psql isn't on the connection that it was meant for."""
 
 import re
-from harness import Server, User
+from harness import NOTHING_HELD, echo, finish, start
 
-SETUP = """
-create table orders as with recursive n(id) as (select 1 union all select id + 1 from n where id < 600) select id from n;
-create table log (n);
-"""
 LOST = "The transaction is no longer open."
-
-
-def start(*options):
-    server = Server(SETUP)
-    user = User("run", *server.psql, *options, "shop")
-    user.see("shop=>")
-    return server, user
-
-
-def finish(server, user):
-    """Returns the queries that the server got, once the relay has dealt with all that was typed."""
-    user.press("\\q\n")
-    assert user.exit_code() == 0
-    return server.take_queries()
 
 
 def start_with_dropped_transaction(*statements):
     server, user = start()
-    user.paste(" ".join(["begin;", *statements, "\\echo all'  'ready"]))
-    user.see("all  ready")
+    user.paste(" ".join(["begin;", *statements, echo("all ready")]))
+    user.see("all ready")
     server.take_queries()
     server.drop()
     return server, user
@@ -57,7 +39,7 @@ for earlier, first in [
     server, user = start_with_dropped_transaction(earlier)
     user.paste(f"{first} insert into log values (1); rollback;")
     user.see("Attempting reset: Succeeded.", LOST, "Holding what came after it: 2 statements.", "shop=>")
-    assert finish(server, user) == [] and server.value("select count(*) from log") == 0
+    assert finish(server, user) == [] and server.value("select count(*) from log") == 20
 
 # It drops before a count.
 server, user = start_with_dropped_transaction()
@@ -69,7 +51,7 @@ assert finish(server, user) == []
 
 # It drops before the COMMIT, so the copy is lost, and the original has to stay.
 server, user = start_with_dropped_transaction("insert into log values (1);")
-user.paste("commit; delete from orders where id = 1; \\echo no'  'statements.")
+user.paste(f"commit; delete from orders where id = 1; {NOTHING_HELD}")
 assert LOST in user.see(" statements.")
 assert finish(server, user) == []
 
@@ -91,7 +73,7 @@ server, user = start("-v", "PROMPT1=%/%R%# ")
 user.paste("begin; select 6 * 7;")
 user.see("42\n")
 server.drop()
-user.paste("select 1; delete from orders where id = 1; rollback; \\echo no'  'statements.")
+user.paste(f"select 1; delete from orders where id = 1; rollback; {NOTHING_HELD}")
 assert LOST in user.see(" statements.")
 assert finish(server, user) == ["begin;", "select 6 * 7;"]
 

@@ -3,7 +3,7 @@
 number of rows that then change."""
 
 import itertools
-from harness import Server, User
+from harness import CTRL_D, echo, start
 
 # Some orders match no flag, some match several, and some have nulls or are duplicates.
 SETUP = """
@@ -34,21 +34,19 @@ CONDITIONS = [
     " where customer = who and id in (select id from orders where customer < 3)",
 ]
 
-server = Server(SETUP)
-user = User("run", *server.psql, "shop")
-user.see("shop=>")
+server, user = start(setup=SETUP)
 
 
 def check(change, verb, rows, has_where):
     before = server.data.total_changes
-    user.paste(f"begin; {change} rollback; \\echo rolled'  'back")
+    user.paste(f"begin; {change} rollback; {echo('rolled back')}")
     user.see("BEGIN")
     shown = user.see(" of orders as o to be").split()[-2]
     assert shown == str(rows), (change, shown, rows)
     if not has_where:
         assert server.data.total_changes == before
         user.answer(f"{verb} {rows}\n")
-    user.see("rolled  back", "shop=>")
+    user.see("rolled back", "shop=>")
     assert server.data.total_changes - before == rows, change
 
 
@@ -67,5 +65,4 @@ for joined, condition in itertools.product(JOINED, CONDITIONS):
     counts.add(rows)
 
 assert len(counts) >= 6 and {0, 7} <= counts, counts
-user.press("\x04")
-assert user.exit_code() == 0
+user.quit(CTRL_D)

@@ -2,23 +2,10 @@
 """Checks that a real psql's server gets exactly the characters that were entered."""
 
 import os
-from harness import Server, User
+from harness import finish, start
 from link import behind_link
 
 SETUP = "create table t (id, name); insert into t values (1, 'Ann'), (2, 'Bo'), (3, 'O\x92Neil');"
-
-
-def start(*options, launcher=(), **variables):
-    server = Server(SETUP)
-    user = User("run", *launcher, *server.psql, *options, "shop", **variables)
-    user.see("shop=>")
-    return server, user
-
-
-def finish(server, user):
-    user.press("\\q\n")
-    assert user.exit_code() == 0
-    return [query for query in server.take_queries() if query != "CATALOG"]
 
 
 def write(path, text):
@@ -28,14 +15,14 @@ def write(path, text):
 
 for inputrc in ['set editing-mode vi\n"jk": vi-movement-mode\n', '"zz": "select"\n', '"(": "\\C-v()\\C-b"\n']:
     write(".inputrc", inputrc)
-    server, user = start()
+    server, user = start(setup=SETUP)
     update, deletion = "update t set name = 'Dijkstra (jazz)' where id = 1;", "delete from t where name = 'Dijkstra (jazz)';"
     user.paste(update)
     assert user.see(f"{update}\n", "UPDATE 1\n") == "1 row of t to be updated in shop.\n"
     assert server.value("select name from t where id = 1") == "Dijkstra (jazz)"
     user.paste(deletion)
     assert user.see(f"{deletion}\n", "DELETE 1\n") == "1 row of t to be deleted in shop.\n"
-    assert finish(server, user) == ["COUNT FROM t WHERE id = 1;", update, "COUNT FROM t WHERE name = 'Dijkstra (jazz)';", deletion]
+    assert finish(server, user) == ["COUNT FROM t WHERE id = 1;", "CATALOG", update, "COUNT FROM t WHERE name = 'Dijkstra (jazz)';", "CATALOG", deletion]
     assert open(".inputrc").read() == inputrc
 os.remove(".inputrc")
 
@@ -46,13 +33,13 @@ for mode in ["emacs", "vi"]:
     for path, variables in [(".inputrc", {}), ("elsewhere", {"INPUTRC": "elsewhere"})]:
         write(path, f"set editing-mode {mode}\nset show-mode-in-prompt on\n{EVERY_KEY}")
         for launcher in [[], behind_link("never", 0)]:
-            server, user = start(launcher=launcher, **variables)
+            server, user = start(launcher=launcher, variables=variables)
             user.paste(QUERY)
             assert finish(server, user) == [QUERY]
         os.remove(path)
 
 # These come as plain keys.
-server, user = start()
+server, user = start(setup=SETUP)
 user.press("delete from t where name like '%\x92%';\ninsert into t values (4, 'a\x85b\x9bc');\n")
 assert "1 row of t to be deleted in shop.\nDELETE 1\n" in user.see("INSERT 0 1")
 finish(server, user)

@@ -1,4 +1,5 @@
-"""What the scripts share: a user at a real terminal, and a stand-in server for a real psql."""
+"""What the scripts share: a user at a real terminal, a stand-in server for a real psql, and the
+way to start and finish a session between them."""
 
 import fcntl, itertools, os, pty, re, select, shutil, socket, sqlite3, struct, sys, termios, threading, time
 from postgres import Catalog, add_functions
@@ -6,11 +7,39 @@ from postgres import Catalog, add_functions
 ESCAPES = re.compile(rb"\x1b\[[0-?]*[ -/]*[@-~]|\r")
 CUT_ESCAPE = re.compile(rb"\x1b(\[[0-?]*[ -/]*)?\Z")
 
+# The usual database. Orders has the ids 1 to 600, and log has 20 rows whose n is 1.
 SHOP = """
 create table orders as with recursive n(id) as (select 1 union all select id + 1 from n where id < 600)
   select id, 'new' as note from n;
 create table log as select 1 as n, '' as note from orders limit 20;
 """
+CTRL_D = "\x04"
+
+
+def start(*psql_options, setup=SHOP, relay_options=(), launcher=(), variables={}, **server_options):
+    """Guards a psql that's connected to a new server, and returns the server and the user at the
+    first prompt. `launcher` is a command to put before psql, and `variables` go in the environment."""
+    server = Server(setup, **server_options)
+    user = User(*relay_options, "run", *launcher, *server.psql, *psql_options, "shop", **variables)
+    user.see("shop=>")
+    return server, user
+
+
+def finish(server, user):
+    """Returns the queries that the server got, once the relay has dealt with all that was typed."""
+    user.quit()
+    return server.take_queries()
+
+
+def echo(words):
+    """Returns a command that prints these words. Its spaces are in quotes, so that a script that
+    waits for the words sees psql print them, and not the relay show the line that was entered."""
+    return "\\echo " + words.replace(" ", "' '")
+
+
+# Ends a paste that should be held. " statement" then comes either way, from the relay's count of what
+# it holds or from this, so a paste that goes on fails its check at once, and doesn't time out.
+NOTHING_HELD = echo("no statements.")
 
 
 class User:
@@ -66,6 +95,10 @@ class User:
         self.see('or "no":')
         self.press(keys)
 
+    def quit(self, keys="\\q\n"):
+        self.press(keys)
+        assert self.exit_code() == 0
+
     def exit_code(self):
         deadline = time.time() + 90
         while self.exchange():
@@ -77,17 +110,17 @@ class Server:
     """Speaks enough of Postgres's protocol for psql. It keeps its data in SQLite, and lists the
     queries that it gets."""
 
-    def __init__(self, setup, password=None):
+    def __init__(self, setup, password=None, catalog="", role_strings="on", process_ids=None):
         if not shutil.which("psql"):
             open(os.environ["SKIP_FILE"], "w").write("psql isn't installed")
             sys.exit(0)
         self.queries, self.password, self.canceled = [], password, threading.Event()
         self.session, self.is_down = None, False
         self.drops_at = lambda query: False  # Whether to end the session in place of running a query.
-        self.process_ids = itertools.count(100)
-        self.role_strings = self.strings = "on"  # standard_conforming_strings, for the role and the session
+        self.process_ids = process_ids or itertools.count(100)
+        self.role_strings = self.strings = role_strings  # standard_conforming_strings, for the role and the session
         self.rewrites = {}  # What to run in place of a query that SQLite doesn't have.
-        self.catalog = ""  # SQL that adds to Postgres's catalog what SQLite doesn't have.
+        self.catalog = catalog  # SQL that adds to Postgres's catalog what SQLite doesn't have.
         self.data = sqlite3.connect(":memory:", isolation_level=None, check_same_thread=False)
         self.data.create_function("pg_sleep", 1, self.sleep)
         self.data.create_function("chr", 1, chr)

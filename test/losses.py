@@ -2,34 +2,20 @@
 """Checks that a paste stops when a real psql loses its connection, in a transaction or not."""
 
 import itertools, re
-from harness import SHOP, Server, User
+from harness import NOTHING_HELD, finish, start
 
-SETUP = SHOP + "create table acc (id, bal); insert into acc values (1, 100), (2, 100);"
+ACCOUNTS = "create table acc (id, bal); insert into acc values (1, 100), (2, 100);"
 ERROR = "terminating connection due to timeout"
 LOST = "The connection was lost.\n"
 HOLDING = "Holding what came after it: "
 MANUAL = ["-v", "AUTOCOMMIT=off"]
-
-
-def start(*options, server=None, **variables):
-    server = server or Server(SETUP)
-    user = User("run", *server.psql, *options, "shop", **variables)
-    user.see("shop=>")
-    return server, user
-
-
-def finish(server, user):
-    user.press("\\q\n")
-    assert user.exit_code() == 0
-    return server.take_queries()
-
 
 # With AUTOCOMMIT off, the prompt doesn't show a transaction until its first statement has run.
 for first, second in [
     ("update acc set bal = bal - 50 where id = 1;", "update acc set bal = bal + 50 where id = 2;"),
     ("insert into acc values (3, -50);", "insert into acc values (4, 50);"),
 ]:
-    server, user = start(*MANUAL)
+    server, user = start(*MANUAL, setup=ACCOUNTS)
     server.drops_at = lambda query: query == first
     user.paste(f"{first} {second} commit;")
     assert LOST + HOLDING + "2 statements." in user.see(ERROR, "shop=>")
@@ -60,10 +46,8 @@ for first in ["select nope;", f"select '{REPORT}';", f"select '{REPORT} Attempti
 # A loss is noticed in any language, and in English even if the server's process id is no help.
 for variables, process_ids in [({"LANGUAGE": "de"}, itertools.count(7)), ({}, itertools.repeat(7)), ({}, itertools.repeat(0))]:
     for earlier, first, warning in [("", "select 1;", LOST), ("begin;", "commit;", "The transaction is no longer open.\n")]:
-        server = Server(SETUP)
-        server.process_ids = process_ids
+        server, user = start(variables=variables, process_ids=process_ids)
         server.drops_at = lambda query: query == first
-        server, user = start(server=server, **variables)
         user.paste(f"{earlier} {first} select 2;")
         user.see(ERROR, warning + HOLDING + "1 statement.")
         assert "select 2;" not in finish(server, user)
@@ -105,9 +89,9 @@ def drop_at(number, paste, options):
     """Drops the query that comes after this many, and returns false if there is none."""
     server, user = start(*options)
     server.drops_at = lambda query: len(server.queries) == number
-    user.paste(f"{paste}\n\\echo no'  'statements.")
-    shown = user.see("statements.\n", " statement")
-    if shown.endswith("no ") and len(server.queries) <= number and ERROR not in shown:
+    user.paste(f"{paste}\n{NOTHING_HELD}")
+    shown = user.see("statements.\n", " statement")  # The first ends the paste, as it's shown.
+    if shown.endswith("no") and len(server.queries) <= number and ERROR not in shown:
         finish(server, user)
         return False
     assert shown.count(ERROR) == 1 and shown.count(LOST) + shown.count("no longer open") == 1, shown

@@ -1,7 +1,7 @@
 #!/usr/bin/env python3
 """Checks that a real psql's results aren't taken for its prompt when a link pauses in them."""
 
-from harness import SHOP, Server, User
+from harness import SHOP, Server, User, finish, start
 from link import behind_link
 
 SETUP = SHOP + """
@@ -9,23 +9,8 @@ create table events as select id, '{:id => ' || id || ', :kind => "signup", :pla
 create table archive (id, payload);
 """
 
-
-def start(link, *options):
-    server = Server(SETUP)
-    user = User("run", *link, *server.psql, *options, "shop")
-    user.see("shop=>")
-    return server, user
-
-
-def finish(user):
-    """Returns all that was shown and hasn't been seen."""
-    user.press("\\q\n")
-    assert user.exit_code() == 0
-    return user.unread.decode()
-
-
 for pause in [0.01, 1]:
-    server, user = start(behind_link(r'100,"\{:id => ', pause), "--csv", "-v", "AUTOCOMMIT=off")
+    server, user = start("--csv", "-v", "AUTOCOMMIT=off", setup=SETUP, launcher=behind_link(r'100,"\{:id => ', pause))
     user.paste("insert into archive select * from events returning *;\ndelete from events where id > 0;\ncommit;")
     user.answer("run in shop\n")
     rows = "".join(f'{n},"{{:id => {n}, :kind => ""signup"", :plan => ""free""}}"\n' for n in range(1, 201))
@@ -33,29 +18,28 @@ for pause in [0.01, 1]:
     assert "A transaction is open" in user.see('Type "delete 200"')
     user.answer("delete 200\n")
     assert user.see("delete 200\n", "COMMIT") == "DELETE 200\n"
-    finish(user)
+    user.quit()
     assert "ROLLBACK;" not in server.queries
     assert server.value("select count(*) from archive") == 200 and server.value("select count(*) from events") == 0
 
-    server, user = start(behind_link(r"a\r\nshop=> ", pause), "-At")
+    server, user = start("-At", setup=SETUP, launcher=behind_link(r"a\r\nshop=> ", pause))
     user.paste("begin; select 'a' || chr(10) || 'shop=' || '> b'; delete from orders where id = 2; commit;")
     assert user.see("BEGIN\n", "COMMIT") == "a\nshop=> b\n1 row of orders to be deleted in shop.\nDELETE 1\n"
-    finish(user)
+    user.quit()
     assert server.value("select count(*) from orders") == 599 and not server.data.in_transaction
 
-    server, user = start(behind_link(r"\{:id => 100, :kind => ", pause), "-x")
+    server, user = start("-x", setup=SETUP, launcher=behind_link(r"\{:id => 100, :kind => ", pause))
     user.paste("begin; select * from events; commit;")
     user.see("RECORD 200", "COMMIT")
-    finish(user)
+    user.quit()
     assert server.queries == ["begin;", "select * from events;", "commit;"]
 
 
 def transcript(link, *options):
-    server, user = start(link, *options)
+    server, user = start(*options, launcher=link)
     user.paste("begin; select 'a' || chr(10) || 'shop=> b' || chr(13) || 'x=# Password: c' as v; delete from log where n = 2; rollback;")
     shown = user.see("BEGIN", "ROLLBACK")
-    finish(user)
-    return shown, server.take_queries()
+    return shown, finish(server, user)
 
 
 for output_format in ["aligned", "unaligned", "csv", "html", "asciidoc"]:
@@ -68,10 +52,10 @@ assert transcript(behind_link("Password: ", 2.5), "-At") == transcript([], "-At"
 # A blank first row isn't taken for the end of the line that was typed.
 for link in [[], behind_link(r"\n", 0.01)]:
     for options in [[], ["--no-readline"]]:
-        server, user = start(link, "-At", *options)
+        server, user = start("-At", *options, launcher=link)
         user.paste("begin; select '' union all select 'b'; rollback;")
         assert user.see("BEGIN\n", "ROLLBACK") == "\nb\n"
-        finish(user)
+        user.quit()
 
 # A row that comes before the first prompt is shown too.
 open("psqlrc", "w").write("select 'staging=*> a' union all select 'b';")
@@ -81,4 +65,4 @@ user = User("run", *behind_link(r"staging=\*> ", 1), "sh", "-c", 'stty -echo; ex
 user.see("staging=*> a\nb\n", "shop=>")
 user.paste("delete from orders where id = 1;")
 user.see("1 row of orders to be deleted in shop.\nDELETE 1\n")
-finish(user)
+user.quit()

@@ -2,7 +2,7 @@
 """Runs the relay and the toy console on real terminals, with real signals."""
 
 import os, signal, termios
-from harness import User
+from harness import CTRL_D, User
 
 user = User("practice")
 user.see("shop=#")
@@ -23,8 +23,7 @@ user.see(" 1188", "ROLLBACK", "shop=#")
 # A terminal would cut this line short, and the condition would change.
 user.press("delete from orders where id > 0" + " " * 9000 + "and id = 5;\n")
 user.see("1 row of orders", "DELETE 1\n", "shop=#")
-user.press("\x04")
-assert user.exit_code() == 0
+user.quit(CTRL_D)
 
 # A signal ends the relay, which gives the terminal back as it was.
 user = User("practice")

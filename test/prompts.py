@@ -2,15 +2,13 @@
 """Checks that the database and the transaction are followed, however a real psql is set up."""
 
 import ctypes.util, re, time
-from harness import Server, User
+from harness import CTRL_D, Server, User, start
 
 SETUP = "create table orders (id); insert into orders values (1);"
 
 
-def check(*options, own_options=(), launcher=(), disturb=lambda user: None):
-    server = Server(SETUP)
-    user = User(*own_options, "run", *launcher, *server.psql, *options, "shop")
-    user.see("shop=>")
+def check(*options, relay_options=(), launcher=(), disturb=lambda user: None):
+    server, user = start(*options, setup=SETUP, relay_options=relay_options, launcher=launcher)
 
     # A question names the database and the transaction, which a count that fails doesn't spoil.
     user.paste("begin;")
@@ -29,8 +27,8 @@ def check(*options, own_options=(), launcher=(), disturb=lambda user: None):
     user.paste("\\c staging nobody\ndelete from orders where id = 1;")
     user.see("Previous connection kept")
     assert "Holding what came after it: 1 statement." in user.see("shop=>"), options
-    user.press("\x04")
-    assert user.exit_code() == 0 and server.value("select count(*) from orders") == 1
+    user.quit(CTRL_D)
+    assert server.value("select count(*) from orders") == 1
 
 
 # The second of these fronts is different each time.
@@ -67,7 +65,7 @@ for options, launcher in [((), ()), (["--no-readline"], ()), ((), ECHOING)]:
 # don't cut the prompt short.
 for echo in ["-echo", "echo"]:
     narrow = ["sh", "-c", f'stty {echo} cols 40; LC_ALL=C exec "$@"', "sh"]
-    check("-U", "ann of " + "a" * 50, own_options=["--show-server"], launcher=narrow, disturb=resize)
+    check("-U", "ann of " + "a" * 50, relay_options=["--show-server"], launcher=narrow, disturb=resize)
 
 # With --show-server, each prompt and question follows the connection.
 server = Server(SETUP)
@@ -93,8 +91,8 @@ user.paste("drop table log;")
 assert "On " not in user.see("Held:", "to run it")
 user.answer("no\n")
 user.see("Not run.", "!?>")
-user.press("\x04")
-assert user.exit_code() == 0 and server.take_queries() == ["begin;", "rollback\n;"]
+user.quit(CTRL_D)
+assert server.take_queries() == ["begin;", "rollback\n;"]
 
 user = User("--show-server", "practice")
 user.paste("drop table orders;")
@@ -105,9 +103,7 @@ assert user.exit_code() == 131
 # A script may set the prompts. After PROMPT1, it takes Ctrl-C to have them sealed again.
 for name in ["PROMPT1", "PROMPT2"]:
     open("script.sql", "w").write(f"\\set {name} '%/=> '")
-    server = Server(SETUP)
-    user = User("run", *server.psql, "shop")
-    user.see("shop=>")
+    server, user = start(setup=SETUP)
     user.paste("begin;\n\\i script.sql")
     user.answer("run in shop\n")
     if name == "PROMPT1":
@@ -116,11 +112,10 @@ for name in ["PROMPT1", "PROMPT2"]:
     user.see("shop=*>")
     user.paste("select\n6 * 7;")
     user.see("42\n", "shop=*>")
-    user.press("\x04")
-    assert user.exit_code() == 0
+    user.quit(CTRL_D)
 
 # Some builds of psql have libedit in place of readline, which draws a prompt in its own way.
 if libedit := ctypes.util.find_library("edit"):
     for echo in ["-echo", "echo"]:
         narrow = ["sh", "-c", f'stty {echo} cols 30; LD_PRELOAD={libedit} exec "$@"', "sh"]
-        check(own_options=["--show-server"], launcher=narrow, disturb=resize)
+        check(relay_options=["--show-server"], launcher=narrow, disturb=resize)

@@ -2,7 +2,7 @@
 """Guards a real psql, and checks exactly which queries reach its server."""
 
 import re
-from harness import Server, User
+from harness import CTRL_D, Server, User, start
 
 SETUP = """
 create table orders as with recursive n(id) as (select 1 union all select id + 1 from n where id < 500)
@@ -11,22 +11,14 @@ create table flags as select customer from orders where customer < 3;
 """
 
 
-def start(server, *options, **variables):
-    user = User("--trust", "pg_sleep", "run", *server.psql, *options, "shop", **variables)
-    user.see("shop=>")
-    return user
-
-
-def finish(user):
+def run_one_more_and_quit(user):
     user.press("select 'all ' || 'done';\n")
     user.see("all done", "shop=>")
-    user.press("\x04")
-    assert user.exit_code() == 0
+    user.quit(CTRL_D)
 
 
 def check_exact_text(*options, **variables):
-    server = Server(SETUP)
-    user = start(server, *options, **variables)
+    server, user = start(*options, setup=SETUP, variables=variables)
     statements = [
         "select 'a\tb;\n\n é 世界', \"x;\" /* ; /* ' */\n */\nfrom\torders;",
         "select $f$ ; delete from orders; $$\n$f$, E'\\'; delete from orders; ', 'C:\\';",
@@ -34,7 +26,7 @@ def check_exact_text(*options, **variables):
         "select '" + "é\t-" * 4000 + "';",
     ]
     user.paste(" ".join(statements))
-    finish(user)
+    run_one_more_and_quit(user)
     assert server.take_queries()[:-1] == [statements[0], "SHOW standard_conforming_strings ", *statements[1:]]
 
 
@@ -44,8 +36,7 @@ check_exact_text("--no-readline")
 check_exact_text(LC_ALL="C")
 
 # The count matches what the change then does, in each of psql's output formats.
-server = Server(SETUP)
-user = start(server)
+server, user = start(setup=SETUP, relay_options=["--trust", "pg_sleep"])
 user.press("begin;\n")
 for change, rows, output_format in [
     ("delete from orders as o where o.id > 480 -- or true\n and note <> 'where;';", 20, "aligned"),
@@ -80,12 +71,11 @@ assert server.take_queries() == [SAVED_COUNT[0], "COUNT FROM orders WHERE pg_sle
 user.press("rollback;\ndelete from orders \\timing\n")
 user.answer("run in shop\n")
 user.see("didn't end the statement", "shop=>")
-finish(user)
+run_one_more_and_quit(user)
 assert server.take_queries() == ["rollback;", "select 'all ' || 'done';"]
 
 # Wherever psql wraps the answer, its first digits aren't taken for the count.
-server = Server(SETUP)
-user = start(server)
+server, user = start(setup=SETUP)
 user.press("\\pset format wrapped\n")
 for expanded, columns in [("off", range(16, 22)), ("on", range(25, 32))]:
     reaches = set()
@@ -96,12 +86,11 @@ for expanded, columns in [("off", range(16, 22)), ("on", range(25, 32))]:
         user.answer("no\n")
         user.see("Not run.", "shop=>")
     assert reaches == {"500 rows of orders", "couldn't be counted"}, reaches
-user.press("\x04")
-assert user.exit_code() == 0 and server.value("select count(*) from orders") == 500
+user.quit(CTRL_D)
+assert server.value("select count(*) from orders") == 500
 
 # With AUTOCOMMIT off, psql begins a transaction for a count. The user isn't left in it.
-server = Server(SETUP)
-user = start(server, "-v", "AUTOCOMMIT=off")
+server, user = start("-v", "AUTOCOMMIT=off", setup=SETUP)
 for condition in ["nope", "id > 0"]:
     user.paste(f"delete from orders where {condition};")
     user.answer("no\n")
@@ -109,17 +98,16 @@ for condition in ["nope", "id > 0"]:
     assert user.see(">") == "" and not server.data.in_transaction
 user.paste("delete from orders where id = 1; rollback;")
 user.see("DELETE 1", "shop=>")
-user.press("\x04")
-assert user.exit_code() == 0 and server.value("select count(*) from orders") == 500
+user.quit(CTRL_D)
+assert server.value("select count(*) from orders") == 500
 
 # A change gets the same ROW_COUNT as its count did, even though our SAVEPOINT sets that too.
 for beginning in ["", "begin;"]:
-    server = Server(SETUP)
-    user = start(server)
+    server, user = start(setup=SETUP)
     user.paste(f"{beginning} select id from orders limit 495; delete from orders where id > cast(:'ROW_COUNT' as int);")
     assert user.see(" of orders to be deleted").endswith("\n5 rows")
     user.press("commit;\n" if beginning else "")
-    finish(user)
+    run_one_more_and_quit(user)
     assert server.value("select count(*) from orders") == 495
 
 # Passwords, another database, and more rows than a screen, for which psql would start a pager.

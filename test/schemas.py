@@ -4,7 +4,7 @@ model that follows one row at a time, and that no other row changes when SQLite 
 Some of the schemas have triggers, and those that are named are checked against the model too."""
 
 import collections, random, re
-from harness import Server, User
+from harness import CTRL_D, echo, start
 
 Key = collections.namedtuple("Key", "child columns parent referenced on_delete on_update")
 TABLES, COLUMNS = ["t0", "t1", "t2", "t3"], "abcd"
@@ -71,10 +71,8 @@ def model(rows, keys, own, column):
     return {row: "deleted" if (row, None) in events else "updated" for row, _ in events if row not in own}, fired
 
 
-server = Server("")
+server, user = start(setup="", relay_options=["--limit", "99"])
 data = server.data
-user = User("--limit", "99", "run", *server.psql, "shop")
-user.see("shop=>")
 seen = collections.Counter()
 for trial in range(400):
     may_circle = trial % 4 == 0
@@ -85,7 +83,7 @@ for trial in range(400):
     table, column, bound = chance.choice(TABLES[:2]), chance.choice([None, None, "a", "b"]), chance.randint(1, 2)
     own = {row for row in before if row[0] == table and before[row]["a"] < bound}
     change = f"update {table} set {column} = {column} + 9" if column else f"delete from {table}"
-    user.paste(f"{change} where a < {bound};\n\\echo it'  'ran")
+    user.paste(f"{change} where a < {bound};\n{echo('it ran')}")
     user.see(" in shop.\n")
     if (first := user.see("\n")) == "What it takes with it couldn't be counted.":
         assert may_circle, (change, keys)
@@ -98,7 +96,7 @@ for trial in range(400):
     if server.catalog:
         text += user.see('Type "')
         user.answer(user.see('"') + "\n")
-    text += user.see("it  ran")
+    text += user.see("it ran")
     shown = {(name, fate): int(rows) for rows, name, fate in re.findall(r"Also (\d+) rows? of (\w+) to be (\w+)", text)}
     fates, fired = model(before, keys, own, column)
     assert shown == collections.Counter((row[0], fate) for row, fate in fates.items()), (change, keys, shown, fates)
@@ -121,5 +119,4 @@ for trial in range(400):
 
 assert seen["circles"] >= 5 and seen["changes with further rows"] >= 100, seen
 assert seen["triggers that fire with no rows"] >= 5, seen
-user.press("\x04")
-assert user.exit_code() == 0
+user.quit(CTRL_D)
