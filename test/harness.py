@@ -16,11 +16,11 @@ create table log as select 1 as n, '' as note from orders limit 20;
 CTRL_D = "\x04"
 
 
-def start(*psql_options, setup=SHOP, relay_options=(), launcher=(), variables={}, **server_options):
+def start(*psql_options, setup=SHOP, relay_options=(), launcher=(), columns=100, variables={}, **server_options):
     """Guards a psql that's connected to a new server, and returns the server and the user at the
     first prompt. `launcher` is a command to put before psql, and `variables` go in the environment."""
     server = Server(setup, **server_options)
-    user = User(*relay_options, "run", *launcher, *server.psql, *psql_options, "shop", **variables)
+    user = User(*relay_options, "run", *launcher, *server.psql, *psql_options, "shop", columns=columns, **variables)
     user.see("shop=>")
     return server, user
 
@@ -43,13 +43,13 @@ NOTHING_HELD = echo("no statements.")
 
 
 class User:
-    def __init__(self, *arguments, **variables):
+    def __init__(self, *arguments, columns=100, **variables):
         self.pid, self.terminal = pty.fork()
         if self.pid == 0:
             program = os.environ["PROGRAM"]
             usual = {"PATH": os.environ["PATH"], "HOME": os.getcwd(), "TERM": "xterm", "LC_ALL": "C.UTF-8"}
             os.execve(program, [program, *arguments], usual | variables)
-        self.resize(100, 30)
+        self.resize(columns, 30)
         os.set_blocking(self.terminal, False)
         self.unread, self.cut_escape = bytearray(), b""
         self.unsent = memoryview(b"")
