@@ -52,6 +52,20 @@ user.see("!?>")
 check_refused(user, HIDING)
 assert without_shows(finish(server, user)) == ["begin;", "select nope;"]
 
+# Nor can it in an inactive \if.
+server, user = start()
+user.press("\\if false\n")
+user.answer("run in shop\n")
+user.see("shop@>")
+check_refused(user, r"select 'a\b';")
+assert server.take_queries() == []
+user.press("\\endif\n")
+user.answer("run in shop\n")
+user.see("shop=>")
+user.paste(r"select 'a\b';")
+user.see(" a\\b\n(1 row)")
+assert without_shows(finish(server, user)) == [r"select 'a\b';"]
+
 # While it's on, asking for it leaves nothing on the screen.
 server, user = start(role_strings="on")
 user.paste(r"begin; delete from orders where id = 7 and note <> 'C:\'; rollback;")

@@ -193,6 +193,9 @@ class Server:
         if found := re.fullmatch(r"set standard_conforming_strings = (on|off);|reset all;", query):
             self.strings = found[1] or self.role_strings
             return ""
+        if query == "commit and chain;":
+            self.data.commit()
+            return "begin"
         if (kind := abbreviate(query)) in ("CATALOG", "FURTHER"):
             catalog = Catalog(self.data, self.catalog)
             answer = catalog.answer(query) if kind == "CATALOG" else catalog.tally(self.data, query)

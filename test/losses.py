@@ -2,7 +2,7 @@
 """Checks that a paste stops when a real psql loses its connection, in a transaction or not."""
 
 import itertools, re
-from harness import NOTHING_HELD, echo, finish, start
+from harness import CTRL_D, NOTHING_HELD, echo, finish, start
 
 ACCOUNTS = "create table acc (id, bal); insert into acc values (1, 100), (2, 100);"
 ERROR = "terminating connection due to timeout"
@@ -103,6 +103,12 @@ shown = user.see("42\n")
 assert TRANSACTION_LOST not in shown and "Holding" not in shown
 assert [query for query in finish(server, user) if not re.search("COUNT|CATALOG|SAVEPOINT", query)] == sum(pastes, [])
 
+# Nor does a COMMIT AND CHAIN, which leaves a new one open.
+server, user = start()
+user.paste("begin; delete from orders where id = 1; commit and chain; delete from orders where id = 2; rollback; select count(*) from orders;")
+assert not re.search("Held:|Holding|ERROR", user.see(" 599\n(1 row)"))
+assert "delete from orders where id = 2;" in finish(server, user)
+
 # With AUTOCOMMIT off, the prompt doesn't show a transaction until its first statement has run.
 for first, second in [
     ("update acc set bal = bal - 50 where id = 1;", "update acc set bal = bal + 50 where id = 2;"),
@@ -165,6 +171,16 @@ for reconnects in [True, False]:
         user.press("\\c shop\nselect count(*) from orders;\n")
         user.see(" 600\n", "shop=*>")
     assert finish(server, user) == ["BEGIN", "select count(*) from orders;"] * reconnects
+
+server, user = start(*MANUAL)
+server.drop()
+user.paste("select 1; select 2;")
+user.see(CONNECTION_LOST + HOLDING + "1 statement.", "shop=?>")
+user.press("\\held\n")
+user.see("Edit this", "select 2;")
+user.press("\x03")
+user.quit(CTRL_D)
+assert server.take_queries() == []
 
 server, user = start("-v", "ON_ERROR_ROLLBACK=interactive")
 user.press("begin;\n")

@@ -36,6 +36,10 @@ user = User("run", "sh", "-c", "echo no server; exit 9")
 user.see("no server")
 assert user.exit_code() == 9
 
+user = User("run", "sh", "-c", "echo bye; kill -9 $$")
+user.see("bye")
+assert user.exit_code() == 137
+
 # An argument isn't changed if it isn't UTF-8, since psql's -v can put it in a statement.
 user = User("run", "sh", "-c", 'printf %s "$0" | od -An -tx1; echo end', b"caf\xe9")
 assert user.see("end").split() == ["63", "61", "66", "e9"]
