@@ -1,6 +1,6 @@
 import tasks
 import server/scenarios { run_command, start_command }
-import ./rig { Recording, User, Wire, fake_console, is_count }
+import ./sessions/rig { Delivery, Recording, User, Wire, fake_console, is_count, rehearse }
 import ./samples { Decoy, as_string, decoy_text }
 
 with Wire = Recording.new()
@@ -526,23 +526,6 @@ test "a condition isn't repeated if the server changes its mind while the catalo
   })
 }
 
-// The ways that a script can arrive: as a marked paste, or as keys at some speed.
-type Delivery = marked | keys | keys_with_cr_lf | trickle | line_by_line
-
-fn User.deliver(self, script: Str, delivery: Delivery) -> List<Text> {
-  keys = "{script}\n".replace("\n", if delivery is :keys_with_cr_lf { "\r\n" } else { "\r" })
-  match delivery {
-    :marked => return @paste(script)
-    :keys | :keys_with_cr_lf => @process.type_text(keys)
-    :trickle | :line_by_line => for char in keys.chars {
-      @process.type_text("{char}")
-      _ = tasks.sleep(if delivery is :line_by_line and char == '\r' { 2s } else { 5ms })
-    }
-  }
-
-  @press("")
-}
-
 test "refusing a statement holds the rest of its paste, however that arrives" with scenarios {
   in_scene(() => {
     user = User.start()
@@ -695,26 +678,6 @@ table Inside  | text: Str {
 }
 
 type Insides = List<Inside> where it.size <= 4
-
-// Answers each question with its phrase, and returns the lines that reach the console meanwhile.
-fn User.confirm_all(self) -> List<Text> {
-  var seen = List<Text>()
-  while @screen().strip_suffix(`" to run it, or "no":`) is some(front) {
-    seen += @enter(front.cut_last('"').1 else panic("the phrase is in quotes"))
-  }
-
-  seen
-}
-
-// Returns the lines that reach the console, and the screen, when a script is sent and confirmed.
-fn rehearse(script: Str, delivery: Delivery, drop_after: Int? = none) -> (List<Text>, Text) {
-  user = User.start()
-  if drop_after is some(lines) { Wire.drop_after(lines) }
-  seen = user.deliver(script, delivery) + user.confirm_all()
-  screen = user.screen()
-  _ = user.press("\u{4}")
-  (seen, screen)
-}
 
 test "wherever a transaction is lost, nothing more reaches the console" (
   insides: Insides,
@@ -886,19 +849,6 @@ table Lookalike  | text: Str {
 
 type Lookalikes = List<Lookalike> where 1 <= it.size <= 3
 
-// Like `rehearse`, behind a link that pauses after each byte.
-fn rehearse_with_pauses(script: Str, pause: Duration) -> (List<Text>, Text) {
-  user = User.start()
-  Wire.stall_for(pause)
-  var seen = user.paste(script)
-  _ = tasks.sleep(pause * 10_000)
-  Wire.stall_for(none)
-  seen += user.press("")
-  screen = user.screen()
-  _ = user.press("\u{4}")
-  (seen, screen)
-}
-
 test "neither what a row says nor where the output pauses changes what's typed or shown" (
   lookalikes: Lookalikes,
   in_transaction: Bool,
@@ -909,14 +859,16 @@ test "neither what a row says nor where the output pauses changes what's typed o
   in_scene(() => {
     (seen, screen) = rehearse(script, :marked)
     expect screen.ends_with("in shop.\nDELETE 1\nshop={if in_transaction { "*" } else { "" }}#")
-    for pause in [10ms, 3s] { expect rehearse_with_pauses(script, pause) == (seen, screen) }
+    for pause in [10ms, 3s] {
+      expect rehearse(script, :marked, pause: pause) == (seen, screen)
+    }
   })
 }
 
 test "a row that pauses isn't taken for a request for a password, or warned of" with scenarios {
   script = "select '\nPassword: .';"
   in_scene(() => {
-    expect rehearse_with_pauses(script, 3s) == rehearse(script, :marked)
+    expect rehearse(script, :marked, pause: 3s) == rehearse(script, :marked)
   })
 }
 

@@ -4,7 +4,7 @@ import io
 import tasks
 import extra/tui
 import server/scenarios { HostProcess, start_command }
-import ./toy/session { Session }
+import ../toy/session { Session }
 
 pub shared port Wire = Recording {
   add,
@@ -174,4 +174,55 @@ pub fn User.screen(self) -> Text {
   var pane = tui.Pane.new(80, 24, 0)
   _ = pane.push(@process.terminal_output())
   pane.frame(0).text().trim_end().lines().map(line => copy line.trim_end()).join("\n")
+}
+
+// The ways that a script can arrive: as a marked paste, or as keys at some speed.
+pub type Delivery = marked | keys | keys_with_cr_lf | trickle | line_by_line
+
+pub fn User.deliver(self, script: Str, delivery: Delivery) -> List<Text> {
+  keys = "{script}\n".replace("\n", if delivery is :keys_with_cr_lf { "\r\n" } else { "\r" })
+  match delivery {
+    :marked => return @paste(script)
+    :keys | :keys_with_cr_lf => @process.type_text(keys)
+    :trickle | :line_by_line => for char in keys.chars {
+      @process.type_text("{char}")
+      _ = tasks.sleep(if delivery is :line_by_line and char == '\r' { 2s } else { 5ms })
+    }
+  }
+
+  @press("")
+}
+
+// Answers each question with its phrase, and returns the lines that reach the console meanwhile.
+pub fn User.confirm_all(self) -> List<Text> {
+  var seen = List<Text>()
+  while @screen().strip_suffix(`" to run it, or "no":`) is some(front) {
+    seen += @enter(front.cut_last('"').1 else panic("the phrase is in quotes"))
+  }
+
+  seen
+}
+
+// Returns the lines that reach the console, and the screen, when a script is sent and confirmed.
+// The connection may be lost after some lines, or the console's output may pause after each byte.
+pub fn rehearse(
+  script: Str,
+  delivery: Delivery,
+  drop_after: Int? = none,
+  pause: Duration? = none,
+) -> (List<Text>, Text) {
+  user = User.start()
+  if drop_after is some(lines) { Wire.drop_after(lines) }
+  Wire.stall_for(pause)
+  var seen = user.deliver(script, delivery)
+  if pause is some(per_byte) {
+    _ = tasks.sleep(per_byte * 10_000)
+    Wire.stall_for(none)
+    seen += user.press("")
+  }
+
+  seen += user.confirm_all()
+  screen = user.screen()
+  _ = user.press("\u{4}")
+  (seen, screen)
 }
