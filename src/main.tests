@@ -1,3 +1,5 @@
+// Starting the program. The tests of whole sessions are in sessions/, by subject.
+
 import tasks
 import server/scenarios { run_command, start_command }
 import ./sessions/rig { Delivery, Recording, User, Wire, fake_console, is_count, rehearse }
@@ -5,7 +7,7 @@ import ./samples { Decoy, as_string, decoy_text }
 
 with Wire = Recording.new()
 
-fn in_scene(scene: fn()) {
+pub fn in_scene(scene: fn()) {
   scenarios.run(main, autostart: false, other_programs: name => fake_console(name), scene)
 }
 
@@ -50,67 +52,6 @@ test "a console starts if it only seems to have a script, or isn't psql" with sc
   )
   in_scene(() => {
     expect User.start("run {command}").enter("select 1;") == ["select 1;"]
-  })
-}
-
-test "a statement is passed on whole, and the prompts are followed" with scenarios {
-  in_scene(() => {
-    user = User.start("run {each("psql", "ssh")} --any option")
-    expect user.enter("\\c staging") == ["\\c staging"]
-    expect user.enter("begin; select 'a;") == ["begin;"]
-    expect user.enter("b' = ''").is_empty()
-    expect user.enter(";") == ["select 'a;", "b' = ''", ";"]
-    expect user.screen() == """
-      shop=# \\c staging
-      You are now connected to database "staging".
-      staging=# begin; select 'a;
-      BEGIN
-      staging'*# b' = ''
-      staging-*# ;
-       ?column?
-      ----------
-       f
-      (1 row)
-
-      staging=*#
-      """
-
-    expect user.press("\u{4}") == ["\\q"] and user.process.exit_code() == 7
-  })
-}
-
-test "Ctrl-C forgets an unfinished statement" with scenarios {
-  in_scene(() => {
-    user = User.start()
-    expect user.press("delete from orders\rwhere\u{3}").is_empty()
-    expect user.enter("select 1;") == ["select 1;"]
-  })
-}
-
-test "keys wait while the console is busy" with scenarios {
-  in_scene(() => {
-    user = User.start()
-    expect user.enter("select 'slow';") == ["select 'slow';"]
-    expect user.enter("select 2;").is_empty()
-    _ = tasks.sleep(1m)
-    expect Wire.take_all() == ["select 2;"]
-  })
-}
-
-test "a console that reads a quote differently is cleared" with scenarios {
-  in_scene(() => {
-    user = User.start()
-    expect user.enter(`select 'a\'; select 2;`) == ["SHOW", `select 'a\';`, "^C"]
-    expect user.screen().contains("The console didn't end the statement where we do.")
-  })
-}
-
-test "nothing is typed at a prompt that isn't psql's" with scenarios {
-  in_scene(() => {
-    user = User.start("run sqlite3")
-    expect user.enter("select 1;").is_empty()
-    expect user.screen().starts_with("sqlite>\nThat isn't psql's usual prompt")
-    expect user.press("\u{1c}").is_empty() and user.process.exit_code() == 131
   })
 }
 
@@ -330,50 +271,6 @@ test "each question needs an answer of its own" with scenarios {
 test "a function that the user trusts needs no confirmation" with scenarios {
   in_scene(() => {
     expect User.start("--trust Report run psql").enter("select report();") == ["select report();"]
-  })
-}
-
-test "what can't be typed safely is never typed" with scenarios {
-  in_scene(() => {
-    user = User.start()
-    expect user.paste(each("select '\u{15}drop table orders; --';", "\\e")).is_empty()
-    expect user.screen().ends_with("Not run.\nshop=#")
-  })
-}
-
-fn in_latin_1(text: Str) -> List<u8> { text.bytes.replace("é", [0xe9]) }
-
-test "a statement in Latin-1 is refused, and the same in UTF-8 runs" with scenarios {
-  update = "update orders set status = 'José' where id = 3;"
-  deletion = "delete from orders where status = 'café';"
-  (open, close) = each(("", ""), ("\u{1b}[200~", "\u{1b}[201~"))
-  keys = "{open}select 1; {update} {deletion}{close}\r"
-  refusal = "This has text that isn't UTF-8.\nNot run.\n"
-  in_scene(() => {
-    user = User.start()
-    expect user.press(in_latin_1(keys)) == ["select 1;"]
-    expect user.screen().contains("{refusal}Holding what came after it: 1 statement.")
-    expect user.enter("\\held").is_empty() and user.enter("").is_empty()
-    expect user.screen().ends_with("'caf\u{fffd}';\n{refusal}shop=#")
-    expect user.press(keys).filter(line => not is_count(line)) == ["select 1;", update, deletion]
-  })
-}
-
-test "a byte that isn't UTF-8 stays with the text that was typed ahead" with scenarios {
-  in_scene(() => {
-    user = User.start()
-    _ = user.press(in_latin_1("drop table orders;\rselect 'café"))
-    _ = user.press("\u{3}")
-    expect user.enter("\\held").is_empty() and user.screen().ends_with("shop=# select 'caf\u{fffd}")
-  })
-}
-
-test "a password that isn't UTF-8 isn't typed" with scenarios {
-  in_scene(() => {
-    user = User.start()
-    _ = user.enter("\\c staging ann")
-    expect user.press(in_latin_1("thé\r")) == ["password \u{3}"]
-    expect user.screen().contains("This has text that isn't UTF-8.")
   })
 }
 
@@ -756,26 +653,6 @@ test "wherever the connection is lost with no transaction, nothing more reaches 
   })
 }
 
-test "a password is asked for afresh, and isn't shown" with scenarios {
-  in_scene(() => {
-    user = User.start()
-    expect user.enter("\\c staging ann\rselect 1;") == ["\\c staging ann"]
-    expect user.screen().ends_with("Password for user ann:")
-    expect (if each(true, false) { user.paste("tea") } else { user.enter("tea") })
-      == ["password tea", "select 1;"]
-    expect not user.process.terminal_output().contains("tea")
-  })
-}
-
-test "a password isn't typed once the console has stopped asking" with scenarios {
-  in_scene(() => {
-    user = User.start()
-    _ = user.enter("\\c staging ann")
-    _ = tasks.sleep(2m)
-    expect user.enter("drop table orders;").is_empty()
-  })
-}
-
 test "a paste stops if it fails to switch databases" with scenarios {
   in_scene(() => {
     user = User.start()
@@ -833,64 +710,5 @@ test "a paste only goes on after a \\c if it's sure to be where it meant to be" 
     is_sure = user.screen().ends_with("staging=#") or (lead is :nothing and arguments == [:this])
     expect seen == if is_sure { [switch, "select 2;"] } else { [switch] }
     expect user.screen().contains("Holding what came after it: 1 statement.") == not is_sure
-  })
-}
-
-// What a row may have in it that the console also prints when it's waiting for a line.
-table Lookalike  | text: Str {
-  prompt         | "shop=# "
-  in_transaction | "staging=*> "
-  continuation   | "shop-# "
-  disconnected   | "!?> "
-  hash           | "\{:id => "
-  request        | "Password: "
-  line_break     | "\n"
-}
-
-type Lookalikes = List<Lookalike> where 1 <= it.size <= 3
-
-test "neither what a row says nor where the output pauses changes what's typed or shown" (
-  lookalikes: Lookalikes,
-  in_transaction: Bool,
-) with scenarios {
-  set_time_limit(120s)
-  query = "select '\n{lookalikes.map(lookalike => lookalike.text).join("")}.';"
-  script = "{if in_transaction { "begin;" } else { "" }}{query} delete from orders where id = 2;"
-  in_scene(() => {
-    (seen, screen) = rehearse(script, :marked)
-    expect screen.ends_with("in shop.\nDELETE 1\nshop={if in_transaction { "*" } else { "" }}#")
-    for pause in [10ms, 3s] {
-      expect rehearse(script, :marked, pause: pause) == (seen, screen)
-    }
-  })
-}
-
-test "a row that pauses isn't taken for a request for a password, or warned of" with scenarios {
-  script = "select '\nPassword: .';"
-  in_scene(() => {
-    expect rehearse(script, :marked, pause: 3s) == rehearse(script, :marked)
-  })
-}
-
-test "the prompt that a late Ctrl-C brings isn't taken for the next statement's" with scenarios {
-  in_scene(() => {
-    user = User.start()
-    Wire.stall_for(1s)
-    _ = user.enter("select 1;")
-    _ = user.press("\u{3}")
-    while not user.screen().ends_with("(1 row)\n\nshop=#") { _ = tasks.sleep(1s) }
-    var seen = user.paste("begin; select 2; commit;")
-    Wire.stall_for(none)
-    _ = tasks.sleep(10m)
-    seen += user.press("")
-    expect seen.filter(line => line != "^C") == ["begin;", "select 2;", "commit;"]
-  })
-}
-
-test "setting the prompt is refused, with the reason" with scenarios {
-  in_scene(() => {
-    user = User.start()
-    expect user.enter(`\set PROMPT1 '%/=> '`).is_empty()
-    expect user.screen().ends_with("couldn't be told from a row.\nNot run.\nshop=#")
   })
 }
