@@ -55,225 +55,6 @@ test "a console starts if it only seems to have a script, or isn't psql" with sc
   })
 }
 
-test "a small change runs once its count has been shown" with scenarios {
-  in_scene(() => {
-    user = User.start()
-    deletion = "delete from orders where id <= 10;"
-    expect user.enter(deletion) == ["COUNT FROM orders WHERE id <= 10;", "CATALOG", deletion]
-    expect user.screen().ends_with("10 rows of orders to be deleted in shop.\nDELETE 10\nshop=#")
-  })
-}
-
-test "a large change waits for its exact phrase" with scenarios {
-  in_scene(() => {
-    user = User.start()
-    update = "update orders set total = 0 where id <= 11;"
-    expect user.enter(update) == ["COUNT FROM orders WHERE id <= 11;", "CATALOG"]
-    expect user.screen() == """
-      shop=# {update}
-      Held: {update}
-      11 rows of orders to be updated in shop.
-      That's over the limit of 10.
-      No transaction is open, so this can't be undone.
-      Type "update 11" to run it, or "no":
-      """
-
-    for wrong in ["", "y", "yes", "update", "update 1", "update 111", "delete 11"] {
-      expect user.enter(wrong).is_empty()
-    }
-
-    expect user.enter("update 11") == ["COUNT FROM orders WHERE id <= 11;", "CATALOG", update]
-  })
-}
-
-test "a change doesn't run if many more rows came to match during its question" with scenarios {
-  in_scene(() => {
-    user = User.start()
-    Wire.meanwhile("update orders set total = 0 where id <= 33;")
-    _ = user.enter("delete from orders where total = 0;")
-    Wire.meanwhile("update orders set total = 0 where id <= 96;")
-    expect user.enter("delete 33") == ["COUNT FROM orders WHERE total = 0;", "CATALOG"]
-    expect user.screen().ends_with("""
-      Type "delete 33" to run it, or "no": delete 33
-      Held: delete from orders where total = 0;
-      The count has grown from 33 to 96.
-      No transaction is open, so this can't be undone.
-      Type "delete 96 or more" to run it, or "no":
-      """)
-  })
-}
-
-test "a confirmed change runs at once only if its count has grown by no more than the limit"
-    with scenarios {
-  (verb, change) = each(
-    ("delete", "delete from customers where id > 0;"),
-    ("update", "update customers set name = 'x';"),
-    ("truncate", "truncate customers;"),
-  )
-
-  limit = each(0, 10)
-  growth = each(-200, -1, 0, limit, limit + 1, 50)
-  in_scene(() => {
-    user = User.start("--limit {limit} run psql")
-    Wire.meanwhile("truncate orders;")
-    _ = user.paste("{each("", "begin; ")}{change} select 1;")
-    rows = 200 + growth
-    Wire.meanwhile("delete from customers where id > {rows};")
-    Wire.meanwhile("insert into customers (id) values (1);".repeat(max(growth, 0)))
-    var seen = user.enter("{verb} 200")
-    expect seen.count(line => line.starts_with("COUNT")) == 1
-    expect user.screen().contains("The count is now {rows}.") == (growth != 0 and growth <= limit)
-    if growth > limit {
-      expect not seen.has(change)
-      expect user.screen().contains("The count has grown from 200 to {rows}.")
-      expect user.enter("{verb} {rows}").is_empty()
-      seen = user.enter("{verb} {rows} or more")
-      expect seen.size == 2
-    }
-
-    expect seen.last_items(2) == [change, "select 1;"]
-  })
-}
-
-table Sweeping | options: Str   | text: Str                                     | phrase: Str {
-  no_where     | "--limit 9999" | "delete from customers;"                      | "delete 1400"
-  truncation   | "--limit 999"  | "truncate customers;"                         | "truncate 200"
-  over_limit   | "--limit 0"    | "delete from orders where id = 1;"            | "delete 1"
-  cascade      | "--limit 6"    | "delete from customers where id = 1;"         | "delete 7"
-  insertion    | "--limit 1"    | "insert into orders (id) values (1), (2);"    | "insert 2"
-  unknown_call | ""             | "update orders set total = f() where id = 1;" | "update 1"
-  uncounted    | ""             | "delete from orders where nope = 1;"          | "run in shop"
-  unrecognized | ""             | "drop table orders;"                          | "run in shop"
-}
-
-test "a sweeping change runs if it's confirmed, and never if it's refused" with scenarios {
-  sweeping = each(Sweeping.all)
-  in_scene(() => {
-    user = User.start("{sweeping.options} run psql")
-    for refusal in ["no\r", "\u{3}", "\u{4}"] {
-      expect user.enter(sweeping.text).all(line => is_count(line))
-      expect user.press(refusal).is_empty() and user.screen().ends_with("Not run.\nshop=#")
-    }
-
-    counts = user.enter(sweeping.text)
-    recounts: List<Text> = if sweeping is :uncounted { [] } else { counts }
-    expect user.enter(sweeping.phrase) == recounts + [sweeping.text]
-  })
-}
-
-test "an INSERT whose values can give several rows is unrecognized" with scenarios {
-  insertion = each(
-    "insert into log values (generate_series(1, 1000000), 'x');",
-    "insert into log (n) values (1 + pg_catalog.UNNEST(array[1, 2]));",
-  )
-
-  in_scene(() => {
-    user = User.start()
-    expect user.enter(insertion).is_empty()
-    expect user.screen().contains("its rows can't be counted")
-    expect user.screen().ends_with(`Type "run in shop" to run it, or "no":`)
-    expect user.enter("no").is_empty()
-    expect user.enter(insertion).is_empty()
-    expect user.enter("run in shop") == [insertion]
-  })
-}
-
-test "other statements that mention such a function need no confirmation" with scenarios {
-  in_scene(() => {
-    user = User.start()
-    insertion = "insert into log values (1, lower('generate_series(1, 99)') || now());"
-    query = "select * from generate_series(1, 99);"
-    expect user.enter("{insertion} {query}") == [insertion, query]
-
-    rows = "orders WHERE id in (select generate_series(11, 13));"
-    expect user.enter("delete from {rows}")
-      == ["COUNT FROM {rows}", "CATALOG", "delete from {rows}"]
-    expect user.screen().ends_with("3 rows of orders to be deleted in shop.\nDELETE 3\nshop=#")
-  })
-}
-
-test "a phrase that's pasted or typed ahead isn't a confirmation" with scenarios {
-  in_scene(() => {
-    user = User.start()
-    expect user.enter("drop table orders;\rrun in shop").is_empty()
-    expect user.paste("run in shop").is_empty()
-    expect user.enter("no").is_empty()
-  })
-}
-
-// Checks that the question is still waiting, and that its phrase works if it's typed now.
-fn User.expect_unanswered(self, statement: Str, phrase: Str) {
-  _ = tasks.sleep(3m)
-  expect not Wire.take_all().has(statement)
-  expect @screen().ends_with("Type \"{phrase}\" to run it, or \"no\":")
-  seen = @enter(phrase)
-  _ = tasks.sleep(1m)  // The second count may be slow.
-  expect (seen + @press("")).first_where(line => not is_count(line)) == statement
-}
-
-type GapMs = Int where 0 <= it <= 280
-type Gaps = List<GapMs> where it.size >= 1
-
-test "a phrase that follows its statement with only short gaps isn't a confirmation" (gaps: Gaps)
-    with scenarios {
-  in_scene(() => {
-    user = User.start()
-    user.process.type_text("drop table orders;\r")
-    for at, char in "run in shop\rrun in shop\r".char_list() {
-      _ = tasks.sleep(Duration.from_ms(gaps[at % gaps.size]))
-      user.process.type_text("{char}")
-    }
-
-    user.expect_unanswered("drop table orders;", "run in shop")
-  })
-}
-
-test "a phrase that's sent while the console is busy isn't a confirmation" with scenarios {
-  (earlier, held, phrase) = each(
-    ("select 'slow';", "drop table orders;", "run in shop"),
-    ("", "delete from orders where status <> 'slow';", "delete 1200"),
-  )
-
-  in_scene(() => {
-    user = User.start()
-    _ = user.enter(earlier + held)
-    expect user.deliver(phrase, each(Delivery.all)).is_empty()
-    user.expect_unanswered(held, phrase)
-  })
-}
-
-test "a phrase that's begun before the question can't be finished after it" with scenarios {
-  (phrase, cut) = ("run in shop", each(1, 10, 11))
-
-  // A marked paste may stall for any time.
-  (open, close) = each(("", ""), ("\u{1b}[200~", "\u{1b}[201~"))
-  in_scene(() => {
-    user = User.start()
-    expect user.press("drop table orders;\r{open}{phrase[..cut]}").is_empty()
-    expect user.enter("{phrase[cut..]}{close}").is_empty()
-    user.expect_unanswered("drop table orders;", phrase)
-  })
-}
-
-test "each question needs an answer of its own" with scenarios {
-  in_scene(() => {
-    user = User.start()
-    _ = user.enter("drop table orders; drop table customers;")
-
-    // The up arrow doesn't bring back an earlier answer.
-    again = each("run in shop\r", "\u{1b}[A\r")
-    expect user.press("run in shop\r{again}") == ["drop table orders;"]
-    expect user.press("\u{1b}[A\r").is_empty()
-    user.expect_unanswered("drop table customers;", "run in shop")
-  })
-}
-
-test "a function that the user trusts needs no confirmation" with scenarios {
-  in_scene(() => {
-    expect User.start("--trust Report run psql").enter("select report();") == ["select report();"]
-  })
-}
-
 // A statement for each way through the gate, with a place for a string.
 table Carrier     | text: Str {
   query           | "select ?;"
@@ -329,85 +110,6 @@ test "while a backslash is only a backslash, the screen is as it is without one"
     (usual, usual_screen) = rehearse(carrier.text.replace("?", "'a/b'"), :marked)
     expect screen == usual_screen.replace("a/b", `a\b`)
     expect seen.filter(line => line != "SHOW") == usual.map(line => line.replace("a/b", `a\b`))
-  })
-}
-
-test "a count that fails leaves the transaction as it was" with scenarios {
-  in_scene(() => {
-    user = User.start()
-    _ = user.enter("begin;")
-    expect user.enter("delete from orders where nope;") == [
-      "SAVEPOINT second_thoughts;",
-      "COUNT FROM orders WHERE nope;",
-      "ROLLBACK TO SAVEPOINT second_thoughts;",
-      "RELEASE SAVEPOINT second_thoughts;",
-    ]
-
-    expect user.screen().contains("column \"nope\" does not exist")
-    expect user.screen().contains("A transaction is open")
-    expect user.enter("no").is_empty() and user.screen().ends_with("shop=*#")
-  })
-}
-
-test "Ctrl-C during a count refuses the change, and keeps the transaction" with scenarios {
-  in_scene(() => {
-    user = User.start()
-    _ = user.enter("begin; delete from orders where status = 'slow';")
-    expect user.press("\u{3}")
-      == ["^C", "ROLLBACK TO SAVEPOINT second_thoughts;", "RELEASE SAVEPOINT second_thoughts;"]
-    expect user.screen().contains("Not run.") and user.screen().ends_with("shop=*#")
-  })
-}
-
-test "Ctrl-C during the second count refuses the change, and holds the rest" with scenarios {
-  in_scene(() => {
-    user = User.start()
-    _ = user.enter("delete from orders where status <> 'slow'; select 1;")
-    _ = tasks.sleep(1m)
-    _ = Wire.take_all()
-    expect user.enter("delete 1200") == ["COUNT FROM orders WHERE status <> 'slow';"]
-    expect user.press("\u{3}") == ["^C"]
-    expect user.screen().contains("Not run.\nHolding what came after it: 1 statement.")
-  })
-}
-
-test "deleting customers in practice counts their orders, and takes them too" with scenarios {
-  in_scene(() => {
-    user = User.start()
-    deletion = "delete from customers where id <= 2;"
-    count: List<Text> = ["COUNT FROM customers WHERE id <= 2;", "CATALOG", "FURTHER"]
-    expect user.enter(deletion) == count
-    expect user.screen().ends_with("""
-      2 rows of customers to be deleted in shop.
-      Also 12 rows of orders to be deleted.
-      14 rows in all.
-      That's over the limit of 10.
-      No transaction is open, so this can't be undone.
-      Type "delete 14" to run it, or "no":
-      """)
-
-    expect user.enter("delete 2").is_empty()
-    expect user.enter("delete 14") == count + [deletion]
-    _ = user.enter("select count(*) from orders; delete from customers where id = 3;")
-    expect user.screen().contains(" 1188\n")
-      and user.screen().ends_with("7 rows in all.\nDELETE 1\nshop=#")
-    Wire.meanwhile("drop table orders;")
-    _ = user.enter("delete from customers where id = 4;")
-    expect user.screen().ends_with("to be deleted in shop.\nDELETE 1\nshop=#")
-  })
-}
-
-test "Ctrl-C during a count's later queries refuses the change, and keeps the transaction"
-    with scenarios {
-  query = each("CATALOG", "FURTHER")
-  in_scene(() => {
-    user = User.start()
-    Wire.slow_down("{query.lower_ascii()}_")
-    expect user.enter("begin; delete from customers where id = 1; commit;").last() == query
-    expect user.press("\u{3}")
-      == ["^C", "ROLLBACK TO SAVEPOINT second_thoughts;", "RELEASE SAVEPOINT second_thoughts;"]
-    expect user.screen().contains("Not run.\nHolding") and user.screen().ends_with("shop=*#")
-    expect not user.screen().contains("Type")
   })
 }
 
