@@ -11,14 +11,14 @@ pub data Status {
 }
 
 pub type Watch {
-  pub readonly has_loss: Bool = false,
+  pub readonly has_lost_connection: Bool = false,
   status: Status,
   may_switch: Bool = false,
   was_reported: Bool = false,
 }
 
 pub fn Watch.new(prompt: Prompt) -> Watch { Watch { status: Status { prompt } } }
-pub fn Watch.forget_loss(edit self) { @has_loss = false }
+pub fn Watch.forget_lost_connection(edit self) { @has_lost_connection = false }
 pub fn Watch.begin_statement(edit self, may_switch: Bool) { @may_switch = may_switch }
 
 pub fn Watch.see_line(edit self, line: Str) {
@@ -29,16 +29,26 @@ pub fn Watch.see_line(edit self, line: Str) {
 
 pub fn Watch.see_prompt(edit self, status: Status) {
   // A later prompt doesn't undo a loss.
-  claim @has_loss == (old @has_loss or is_lost(old @status, status, @may_switch, old @was_reported))
+  claim @has_lost_connection
+    == (old @has_lost_connection
+      or shows_lost_connection(old @status, status, @may_switch, old @was_reported))
 
-  if is_lost(@status, status, @may_switch, @was_reported) { @has_loss = true }
+  if shows_lost_connection(@status, status, @may_switch, @was_reported) {
+    @has_lost_connection = true
+  }
+
   @status = status
   @was_reported = false
 }
 
 // `may_switch` is whether the user may have asked for a new connection, and `was_reported` whether
 // a line read like psql's report of a loss.
-fn is_lost(before: Status, after: Status, may_switch: Bool, was_reported: Bool) -> Bool {
+fn shows_lost_connection(
+  before: Status,
+  after: Status,
+  may_switch: Bool,
+  was_reported: Bool,
+) -> Bool {
   // A connection doesn't go unnoticed, and nor does another take its place unasked.
   claim if before.prompt.transaction is not :unknown and after.prompt.transaction is :unknown {
     result

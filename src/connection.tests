@@ -6,7 +6,12 @@ fn status(text: Str) -> Status {
 }
 
 fn lost(before: Str, after: Str, signs: Str) -> Bool {
-  is_lost(status(before), status(after), signs.contains("switch"), signs.contains("report"))
+  shows_lost_connection(
+    status(before),
+    status(after),
+    signs.contains("switch"),
+    signs.contains("report"),
+  )
 }
 
 test lost {

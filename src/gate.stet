@@ -48,9 +48,12 @@ pub fn pass(edit station: Station, statement: Statement, policy: Policy) -> Bool
 
   // Once the connection has been lost, the statement is neither typed nor asked about, and what
   // follows it doesn't go on.
-  claim before Station.run(then, _, _) { not then.was_cut_off() }
-  claim before confirm(then, _, _, _) { old station.was_cut_off() or not then.was_cut_off() }
-  claim if succeeds and result { not station.was_cut_off() }
+  claim before Station.run(then, _, _) { not then.has_lost_connection() }
+  claim before confirm(then, _, _, _) {
+    old station.has_lost_connection() or not then.has_lost_connection()
+  }
+
+  claim if succeeds and result { not station.has_lost_connection() }
 
   // A statement that comes up inside a transaction is only typed inside one.
   claim before Station.run(then, _, _) {
@@ -63,12 +66,12 @@ pub fn pass(edit station: Station, statement: Statement, policy: Policy) -> Bool
     station.prompt.transaction.is_open()
       or (asks_to_end(statement.kinds())
         and station.prompt.transaction is :idle
-        and not station.was_cut_off())
+        and not station.has_lost_connection())
   }
 
   before_count = station.prompt.transaction
   is_cleared = clear(edit station, statement, policy)
-  if has_lost(station, before_count) {
+  if has_lost_connection_or_transaction(station, before_count) {
     station.say(loss_warning(before_count), :warning)
   } else if is_cleared and not station.is_interrupted() {
     before = station.prompt.transaction
@@ -80,9 +83,8 @@ pub fn pass(edit station: Station, statement: Statement, policy: Policy) -> Bool
   false
 }
 
-// Whether the connection has gone, or the transaction that was open before.
-fn has_lost(station: Station, before: Transaction) -> Bool {
-  station.was_cut_off() or (before.is_open() and not station.prompt.transaction.is_open())
+fn has_lost_connection_or_transaction(station: Station, before: Transaction) -> Bool {
+  station.has_lost_connection() or (before.is_open() and not station.prompt.transaction.is_open())
 }
 
 fn loss_warning(before: Transaction) -> Str {
@@ -93,19 +95,20 @@ fn loss_warning(before: Transaction) -> Str {
 // there should be one.
 fn check_transaction(edit station: Station, statement: Statement, before: Transaction) -> Bool {
   after = station.prompt.transaction
-  if after.is_open() and not station.was_cut_off() { return true }
+  if after.is_open() and not station.has_lost_connection() { return true }
   kinds = statement.kinds()
 
   // At the prompt, a new connection looks just like a COMMIT that worked.
-  has_ended = verdicts.ends_transaction(kinds) and after is :idle and not station.was_cut_off()
-  is_lost = has_lost(station, before) and not has_ended
-  if is_lost { station.say(loss_warning(before), :warning) }
+  has_ended_as_asked =
+    verdicts.ends_transaction(kinds) and after is :idle and not station.has_lost_connection()
+  needs_warning = has_lost_connection_or_transaction(station, before) and not has_ended_as_asked
+  if needs_warning { station.say(loss_warning(before), :warning) }
   if verdicts.begins_transaction(kinds) and not before.is_open() {
     station.say("The transaction didn't begin.", :warning)
     return false
   }
 
-  not is_lost
+  not needs_warning
 }
 
 spec fn asks_to_end(kinds: [Kind]) -> Bool {
@@ -226,7 +229,7 @@ fn check_backslashes(edit station: Station, statement: Statement) -> Bool {
     )
   }
 
-  conforms and not station.was_cut_off()
+  conforms and not station.has_lost_connection()
 }
 
 // Returns whether the server says that standard_conforming_strings is on.
@@ -248,7 +251,7 @@ fn strings_conform(edit station: Station) -> Bool {
   if before is :failed or station.prompt.mark != '=' { return false }
   label = "strings_{codec.hex(Random.bytes(4))}"
   output = station.inquire(backslashes.inquiry(label))
-  news = if station.was_cut_off() {
+  news = if station.has_lost_connection() {
     answers.complaints(output, label)
   } else {
     copy backslashes.news(output, label)
@@ -329,7 +332,7 @@ fn clear_change(
   }
 
   // It isn't asked about once a count has lost the connection.
-  claim before confirm(then, _, _, _) { not then.was_cut_off() }
+  claim before confirm(then, _, _, _) { not then.has_lost_connection() }
 
   // It's only counted again once it has been confirmed, and never a third time.
   claim before count_rows(_, _, _) { count_rows never called or confirm returned true }
@@ -337,7 +340,7 @@ fn clear_change(
 
   before = station.prompt.transaction
   count = measure(edit station, statement, change, policy.trusted)
-  if has_lost(station, before) { return false }
+  if has_lost_connection_or_transaction(station, before) { return false }
   :whole(reach) = count else return confirm_uncounted(edit station, statement, change, count)
 
   total = reach.total()
@@ -364,7 +367,7 @@ fn recount(
   if not check_backslashes(edit station, statement) { return false }
   before = station.prompt.transaction
   count = measure(edit station, statement, change, policy.trusted)
-  if has_lost(station, before) { return false }
+  if has_lost_connection_or_transaction(station, before) { return false }
   :whole(reach) = count else return confirm_uncounted(edit station, statement, change, count)
   for trigger in reach.triggers {
     if not confirmed.triggers.has(trigger) and trigger.line() is some(line) {

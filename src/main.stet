@@ -44,7 +44,7 @@ claim never uses Pty.type_line except [
 claim never uses Pty.send except [Pty.type_line, Pty.interrupt]
 
 // A lost connection is only forgotten when the user is asked for a new line.
-claim never uses connection.Watch.forget_loss except [Station.read_line]
+claim never uses connection.Watch.forget_lost_connection except [Station.read_line]
 
 // A key is only new when it has just been read from the terminal.
 claim never uses keyboard.Keyboard.add_new except [keyboard.Keyboard.parse]

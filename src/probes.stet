@@ -41,7 +41,7 @@ pub fn count_rows(edit station: Station, statement: Statement, change: Change) -
   output = probe(edit station, statement, counts.query(statement, change, label), label)
   rows = counts.find_answer(output, label)
   if rows is none { show(edit station, output) }
-  if has_disturbed(station, before) { none } else { rows }
+  if has_disturbed_connection_or_transaction(station, before) { none } else { rows }
 }
 
 // Asks the console about the tables around a change, as they stand now.
@@ -94,7 +94,7 @@ fn ask<T: json.Json + Owned>(
   }
 
   if value is none { show(edit station, answers.complaints(output, label)) }
-  if has_disturbed(station, before) { none } else { value }
+  if has_disturbed_connection_or_transaction(station, before) { none } else { value }
 }
 
 fn new_label(subject: Str) -> Text { "{subject}_{codec.hex(Random.bytes(4))}" }
@@ -103,8 +103,8 @@ fn show(edit station: Station, lines: [Text]) {
   if not lines.is_empty() { station.say(lines.join("\n"), :plain) }
 }
 
-fn has_disturbed(station: Station, before: Prompt) -> Bool {
-  station.was_cut_off() or (before.transaction.is_open() and station.prompt != before)
+fn has_disturbed_connection_or_transaction(station: Station, before: Prompt) -> Bool {
+  station.has_lost_connection() or (before.transaction.is_open() and station.prompt != before)
 }
 
 // Returns a query's output. A query sets psql's ROW_COUNT and the like, which the statement may be
@@ -198,7 +198,7 @@ fn run_in_savepoint(
   output = station.run_unseen(query)
 
   // With ON_ERROR_ROLLBACK, psql's own RELEASE can lose the connection after the answer has come.
-  is_lost = station.was_cut_off()
+  has_lost_connection = station.has_lost_connection()
   if needs_savepoint and station.prompt.transaction.is_open() {
     station.run_chore("ROLLBACK TO SAVEPOINT second_thoughts;")
   }
@@ -209,7 +209,7 @@ fn run_in_savepoint(
 
   // With AUTOCOMMIT off, psql has begun a transaction for the query.
   if not needs_savepoint and station.prompt.transaction.is_open() { station.run_chore("ROLLBACK;") }
-  if not is_lost { return output }
+  if not has_lost_connection { return output }
   show(edit station, answers.complaints(output, label))
   []
 }

@@ -65,7 +65,7 @@ pub fn Station.say(edit self, text: Str, tone: Tone) {
 pub fn Station.is_interrupted(self) -> Bool { @keyboard.has_interrupt() }
 
 // Whether the connection has been lost since that line.
-pub fn Station.was_cut_off(self) -> Bool { @watch.has_loss }
+pub fn Station.has_lost_connection(self) -> Bool { @watch.has_lost_connection }
 
 pub fn Station.close(edit self) { write(@display.finish()) }
 
@@ -94,7 +94,7 @@ fn Station.copy_variable(edit self, from: Str, to: Str) {
 
 // Lets the user type or paste a line, after a prompt with this mark.
 pub fn Station.read_line(edit self, mark: Char?) -> Entry {
-  @watch.forget_loss()
+  @watch.forget_lost_connection()
   loop {
     label = Prompt { ..@prompt, mark: mark else @prompt.mark }.text()
     match @keyboard.continue_line(edit @editor) {
@@ -203,7 +203,7 @@ pub fn Station.run_unseen(edit self, query: Str) -> List<Text> {
 // loses the connection.
 pub fn Station.run_chore(edit self, chore: Str) {
   output = @capture(chore, can_interrupt: false)
-  if @was_cut_off() {
+  if @has_lost_connection() {
     for line in output { @say(line, :plain) }
   }
 }
