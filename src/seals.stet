@@ -16,10 +16,18 @@ const round_variable = "second_thoughts_round"
 // libedit leaves out the line break.
 const trailer: [u8] = [2, ' ', '\r', '\n']
 
+// Whether psql needs the seal's command again.
+type Condition =
+  | intact
+  | doubtful  // before the next statement, since a stray prompt may come or the format may change
+  | missing   // as soon as it shows a prompt of its own, since no sealed one is expected
+
 pub type Seal {
   word: Text,
   shows_server: Bool,
-  round: Int = 0,  // how many commands it has given
+  condition: Condition = :missing,
+  round: Int = 0,            // how many commands it has given
+  is_pending: Bool = false,  // whether the latest has yet to bring a prompt
   trailer_read: Size = trailer.size,
   has_editor: Bool? = none,  // known from the first prompt
 }
@@ -40,11 +48,32 @@ pub fn Seal.new(shows_server: Bool) -> Seal {
 // Whether psql reads straight from its terminal, as with --no-readline.
 pub fn Seal.shows_no_editor(self) -> Bool { @has_editor == false }
 
+pub fn Seal.is_intact(self) -> Bool { @condition is :intact }
+pub fn Seal.is_missing(self) -> Bool { @condition is :missing }
+pub fn Seal.mark_missing(edit self) { @condition = :missing }
+
+pub fn Seal.doubt(edit self) {
+  if @condition is :intact { @condition = :doubtful }
+}
+
+// Notes that psql has shown a prompt from the latest command.
+pub fn Seal.acknowledge(edit self) {
+  @is_pending = false
+  if @condition is :missing { @condition = :doubtful }
+}
+
+// Whether this line is only the user's own prompt, or our command's echo after it.
+pub fn Seal.is_clutter(self, line: Str) -> Bool {
+  @is_pending and (line.is_blank() or line.contains("PROMPT") or prompts.parse(line) is not none)
+}
+
 // Returns the line that has psql seal its prompts. %[ and %] keep a line editor from wrapping one,
 // and libedit needs a space after them. %012 is a line break, which keeps readline from repeating a
 // prompt when it redraws its line.
 pub fn Seal.next_command(edit self) -> Text {
+  @condition = :intact
   @round += 1
+  @is_pending = true
   server = if @shows_server { prompts.server_format } else { "" }
   sealed = "{@word}%036%:{round_variable}:%035%p%035%:ERROR:%035{server}%/%R%x%# {@word}%036"
   "\\set PROMPT1 '%[{sealed}%] %012' \\set {round_variable} {@round} \\set PROMPT2 :PROMPT1"

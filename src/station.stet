@@ -41,9 +41,7 @@ pub type Station {
   editor: Editor = Editor.new([]),
   pub readonly prompt: Prompt = unconnected,
   watch: Watch = Watch.new(unconnected),
-  reply: Prompt? = none,        // the prompt that has come since we last typed
-  is_sealing: Bool = false,     // whether we're waiting for the seal's command to take effect
-  needs_sealing: Bool = false,  // whether a stray prompt may come, or the format may have changed
+  reply: Prompt? = none,  // the prompt that has come since we last typed
   last_output: MonotonicTime,
   last_key: MonotonicTime,
   echo: Text? = none,            // the line that we typed, which a remote terminal may send back
@@ -71,7 +69,7 @@ pub fn Station.close(edit self) { write(@display.finish()) }
 
 // Waits for the console's first prompt.
 pub fn Station.connect(edit self) {
-  _ = @await_prompt(:connects, is_first: true)
+  _ = @await_prompt(:connects)
 
   // A pager would need the keyboard.
   @run_chore(`\pset pager off`)
@@ -221,13 +219,13 @@ fn Station.capture(edit self, statement: Str, can_interrupt: Bool) -> List<Text>
 
 fn Station.type_statement(edit self, statement: Str, habit: Habit, can_interrupt: Bool) -> Bool {
   // psql would ignore the command in an inactive \if.
-  if @needs_sealing and @prompt.mark != '@' {
+  if not @seal.is_intact() and @prompt.mark != '@' {
     @seal_prompts()
     if @await_prompt(:prints, can_interrupt).1 { return false }
   }
 
   @watch.begin_statement(may_switch: habit is :connects)
-  if habit.may_prompt { @needs_sealing = true }
+  if habit.may_prompt { @seal.doubt() }
   lines = statement.split('\n').list()
   for at, line in lines {
     is_last = at == lines.size - 1
@@ -263,20 +261,11 @@ fn Station.type_line(edit self, line: Str) {
 
 // No prompt that's already on its way counts as a reply after this. It's safe at what only looks
 // like a prompt, since psql then reads it at its next real one.
-fn Station.seal_prompts(edit self) {
-  @type_line(@seal.next_command())
-  @needs_sealing = false
-  @is_sealing = true
-}
+fn Station.seal_prompts(edit self) { @type_line(@seal.next_command()) }
 
 // Returns the console's next prompt, and whether the user pressed Ctrl-C on the way.
-fn Station.await_prompt(
-  edit self,
-  habit: Habit,
-  can_interrupt: Bool = true,
-  is_first: Bool = false,
-) -> (Prompt, Bool) {
-  var was_interrupted = false, has_warned = false, is_unsealed = is_first
+fn Station.await_prompt(edit self, habit: Habit, can_interrupt: Bool = true) -> (Prompt, Bool) {
+  var was_interrupted = false, has_warned = false
   loop {
     line = @pty.possible_prompt()
     silence = Clock.monotonic() - @last_output
@@ -285,9 +274,8 @@ fn Station.await_prompt(
       timeout = doubtful_pause - silence
     } else if @reply is some(prompt) {
       return (prompt, was_interrupted)
-    } else if is_unsealed and prompts.parse(line) is some(own) and own.is_ready() {
+    } else if @seal.is_missing() and prompts.parse(line) is some(own) and own.is_ready() {
       @seal_prompts()
-      is_unsealed = false
       continue
     } else if habit.may_ask_for_secret and prompts.asks_for_secret(line) {
       if silence >= doubtful_pause {
@@ -307,7 +295,7 @@ fn Station.await_prompt(
       @interrupt_console()
 
       // A script may have put the user's own prompt back.
-      if has_warned { is_unsealed = true }
+      if has_warned and @reply is none { @seal.mark_missing() }
     }
   }
 }
@@ -317,7 +305,7 @@ fn Station.interrupt_console(edit self) {
 
   // The interrupt may bring a prompt of its own.
   @last_output = Clock.monotonic()
-  @needs_sealing = true
+  @seal.doubt()
 }
 
 // Asks the user for the password that the console wants. Returns false if they give none.
@@ -361,7 +349,7 @@ fn Station.exchange(edit self, timeout: Duration) -> Bool {
   if was_resized {
     @display.resize(screen.size())
     @pty.resize(screen.size())
-    @needs_sealing = true  // libedit may draw its prompt again.
+    @seal.doubt()  // libedit may draw its prompt again.
   }
 
   @receive_output()
@@ -403,20 +391,14 @@ fn Station.receive_prompt(edit self, sealed: SealedPrompt) {
   if prompt.is_ready() { @prompt = prompt }
   if not sealed.is_current { return }
   @reply = prompt
-  @is_sealing = false
+  @seal.acknowledge()
 }
 
 fn Station.receive_line(edit self, line: Text) {
   // With its echo off, a line editor still ends the line.
   is_from_editor = line.is_empty() and not @seal.shows_no_editor()
   if @echo.take() is some(typed) and (line == typed or is_from_editor) { return }
-
-  // Nor do we show the user's own prompt, or our command's echo after it.
-  if @is_sealing
-      and (line.is_blank() or line.contains("PROMPT") or prompts.parse(line) is not none) {
-    return
-  }
-
+  if @seal.is_clutter(line) { return }
   @watch.see_line(line)
   if edit @captured is some(lines) { lines.push(line) } else { @display.print(line) }
 }
