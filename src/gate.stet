@@ -48,33 +48,33 @@ pub fn pass(edit station: Station, statement: Statement, policy: Policy) -> Bool
 
   // Once the connection has been lost, the statement is neither typed nor asked about, and what
   // follows it doesn't go on.
-  claim before Station.run(then, _, _) { not then.has_lost_connection() }
+  claim before Station.run(then, _, _) { not then.psql.has_lost_connection() }
   claim before confirm(then, _, _, _) {
-    old station.has_lost_connection() or not then.has_lost_connection()
+    old station.psql.has_lost_connection() or not then.psql.has_lost_connection()
   }
 
-  claim if succeeds and result { not station.has_lost_connection() }
+  claim if succeeds and result { not station.psql.has_lost_connection() }
 
   // A statement that comes up inside a transaction is only typed inside one.
   claim before Station.run(then, _, _) {
-    if old station.prompt.transaction.is_open() { then.prompt.transaction.is_open() }
+    if old station.psql.prompt.transaction.is_open() { then.psql.prompt.transaction.is_open() }
   }
 
   // What follows it only goes on inside one too, unless it asked for the transaction to end, and
   // the connection held.
-  claim if succeeds and result and old station.prompt.transaction.is_open() {
-    station.prompt.transaction.is_open()
+  claim if succeeds and result and old station.psql.prompt.transaction.is_open() {
+    station.psql.prompt.transaction.is_open()
       or (asks_to_end(statement.kinds())
-        and station.prompt.transaction is :idle
-        and not station.has_lost_connection())
+        and station.psql.prompt.transaction is :idle
+        and not station.psql.has_lost_connection())
   }
 
-  before_count = station.prompt.transaction
+  before_count = station.psql.prompt.transaction
   is_cleared = clear(edit station, statement, policy)
   if has_lost_connection_or_transaction(station, before_count) {
     station.say(loss_warning(before_count), :warning)
   } else if is_cleared and not station.is_interrupted() {
-    before = station.prompt.transaction
+    before = station.psql.prompt.transaction
     has_run = station.run(statement.text, habits.of(statement.kinds()))
     return check_transaction(edit station, statement, before) and has_run
   }
@@ -84,7 +84,8 @@ pub fn pass(edit station: Station, statement: Statement, policy: Policy) -> Bool
 }
 
 fn has_lost_connection_or_transaction(station: Station, before: Transaction) -> Bool {
-  station.has_lost_connection() or (before.is_open() and not station.prompt.transaction.is_open())
+  station.psql.has_lost_connection()
+    or (before.is_open() and not station.psql.prompt.transaction.is_open())
 }
 
 fn loss_warning(before: Transaction) -> Str {
@@ -94,13 +95,13 @@ fn loss_warning(before: Transaction) -> Str {
 // Warns and returns false if a statement has lost the connection, or has left no transaction where
 // there should be one.
 fn check_transaction(edit station: Station, statement: Statement, before: Transaction) -> Bool {
-  after = station.prompt.transaction
-  if after.is_open() and not station.has_lost_connection() { return true }
+  after = station.psql.prompt.transaction
+  if after.is_open() and not station.psql.has_lost_connection() { return true }
   kinds = statement.kinds()
 
   // At the prompt, a new connection looks just like a COMMIT that worked.
   has_ended_as_asked =
-    verdicts.ends_transaction(kinds) and after is :idle and not station.has_lost_connection()
+    verdicts.ends_transaction(kinds) and after is :idle and not station.psql.has_lost_connection()
   needs_warning = has_lost_connection_or_transaction(station, before) and not has_ended_as_asked
   if needs_warning { station.say(loss_warning(before), :warning) }
   if verdicts.begins_transaction(kinds) and not before.is_open() {
@@ -182,7 +183,7 @@ fn clear(edit station: Station, statement: Statement, policy: Policy) -> Bool {
       clear_change(edit station, statement, change, unknown_function, policy)
     :insertion(rows) if rows <= policy.limit => return true
     :insertion(rows) => {
-      warning = "{row_count(rows)} would be inserted in {station.prompt.database}."
+      warning = "{row_count(rows)} would be inserted in {station.psql.prompt.database}."
       confirm(edit station, statement, warning, "insert {rows}")
     }
     :unrecognized(reason) =>
@@ -229,7 +230,7 @@ fn check_backslashes(edit station: Station, statement: Statement) -> Bool {
     )
   }
 
-  conforms and not station.has_lost_connection()
+  conforms and not station.psql.has_lost_connection()
 }
 
 // Returns whether the server says that standard_conforming_strings is on.
@@ -243,22 +244,22 @@ fn strings_conform(edit station: Station) -> Bool {
   // It only types the inquiry, and a ROLLBACK of a transaction that isn't the user's.
   claim before Station.inquire(_, text) { backslashes.inquiry returned text }
   claim before Station.run_chore(_, text) {
-    quiet_rollback.has(text) and not old station.prompt.transaction.is_open()
+    quiet_rollback.has(text) and not old station.psql.prompt.transaction.is_open()
   }
 
   // No query runs in a failed transaction, with no connection or in an inactive \if.
-  before = station.prompt.transaction
-  if before is :failed or station.prompt.mark != '=' { return false }
+  before = station.psql.prompt.transaction
+  if before is :failed or station.psql.prompt.mark != '=' { return false }
   label = "strings_{codec.hex(Random.bytes(4))}"
   output = station.inquire(backslashes.inquiry(label))
-  news = if station.has_lost_connection() {
+  news = if station.psql.has_lost_connection() {
     answers.complaints(output, label)
   } else {
     copy backslashes.news(output, label)
   }
 
   // With AUTOCOMMIT off, psql has begun a transaction for the inquiry.
-  if not before.is_open() and station.prompt.transaction.is_open() {
+  if not before.is_open() and station.psql.prompt.transaction.is_open() {
     for line in quiet_rollback { station.run_chore(line) }
   }
 
@@ -332,20 +333,20 @@ fn clear_change(
   }
 
   // It isn't asked about once a count has lost the connection.
-  claim before confirm(then, _, _, _) { not then.has_lost_connection() }
+  claim before confirm(then, _, _, _) { not then.psql.has_lost_connection() }
 
   // It's only counted again once it has been confirmed, and never a third time.
   claim before count_rows(_, _, _) { count_rows never called or confirm returned true }
   claim count_rows.calls.size <= 2
 
-  before = station.prompt.transaction
+  before = station.psql.prompt.transaction
   count = measure(edit station, statement, change, policy.trusted)
   if has_lost_connection_or_transaction(station, before) { return false }
   :whole(reach) = count else return confirm_uncounted(edit station, statement, change, count)
 
   total = reach.total()
   concern = concern_about(change, total, unknown_function, policy.limit)
-  report = describe_reach(statement, change, reach, station.prompt.database, concern)
+  report = describe_reach(statement, change, reach, station.psql.prompt.database, concern)
   if concern is none and reach.triggers.is_empty() {
     station.say(report, :note)
     return true
@@ -365,7 +366,7 @@ fn recount(
   policy: Policy,
 ) -> Bool {
   if not check_backslashes(edit station, statement) { return false }
-  before = station.prompt.transaction
+  before = station.psql.prompt.transaction
   count = measure(edit station, statement, change, policy.trusted)
   if has_lost_connection_or_transaction(station, before) { return false }
   :whole(reach) = count else return confirm_uncounted(edit station, statement, change, count)
@@ -481,7 +482,7 @@ fn confirm_uncounted(
   if count is :refused { return false }
   warning = if count is :partial(rows) {
     remark = "What it takes with it couldn't be counted."
-    describe_reach(statement, change, Reach { rows }, station.prompt.database, remark)
+    describe_reach(statement, change, Reach { rows }, station.psql.prompt.database, remark)
   } else {
     "Its rows couldn't be counted."
   }
@@ -541,7 +542,7 @@ fn confirm_blindly(edit station: Station, statement: Statement, warning: Str) ->
   // Enter alone can't confirm it, even if there's no database to name.
   claim before confirm(_, _, _, phrase) { phrase.starts_with("run in") }
 
-  confirm(edit station, statement, warning, "run in {station.prompt.database}".trim())
+  confirm(edit station, statement, warning, "run in {station.psql.prompt.database}".trim())
 }
 
 // Returns whether the user typed the phrase.
@@ -570,8 +571,8 @@ fn confirm(edit station: Station, statement: Statement, warning: Str, phrase: St
   station.begin_question()
   if station.is_interrupted() { return false }
   station.say("Held: {statement.text.replace("\n", "\n      ")}", :plain)
-  if station.prompt.server is some(server) { station.say("On {server}.", :warning) }
-  station.say("{warning}\n{station.prompt.transaction.description}", :warning)
+  if station.psql.prompt.server is some(server) { station.say("On {server}.", :warning) }
+  station.say("{warning}\n{station.psql.prompt.transaction.description}", :warning)
   loop {
     answer = station.read_answer("Type \"{phrase}\" to run it, or \"no\": ") else return false
     if answer.trim() == phrase { return true }

@@ -8,6 +8,7 @@ import ./gate { Policy }
 import ./keyboard
 import ./names
 import ./probes
+import ./psql { Psql }
 import ./pty { Pty }
 import ./relay
 import ./station { Ended, Station }
@@ -38,7 +39,7 @@ claim never uses Pty.type_line except [
   Station.save_outcome,
   Station.restore_outcome,
   Station.relay_secret,
-  Station.seal_prompts,
+  Psql.seal_prompts,
 ]
 
 claim never uses Pty.send except [Pty.type_line, Pty.interrupt]
@@ -100,7 +101,7 @@ fn guard(console: Command, policy: Policy, shows_server: Bool) -> u8 {
 
 // Returns the console's exit code.
 fn attend(screen: Screen, console: Command, policy: Policy, shows_server: Bool) -> u8 {
-  var desk = Station.new(screen, Pty.start(console, screen.size()), shows_server)
+  var desk = Station.new(screen, Psql.new(Pty.start(console, screen.size()), shows_server))
   relay.serve(edit desk, policy) catch Ended(ended) {
     desk.close()
     return ended.code

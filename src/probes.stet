@@ -32,11 +32,11 @@ pub fn count_rows(edit station: Station, statement: Statement, change: Change) -
   }
 
   // A count only stands if the transaction is as it was.
-  claim if succeeds and result is not none and old station.prompt.transaction.is_open() {
-    station.prompt == old station.prompt
+  claim if succeeds and result is not none and old station.psql.prompt.transaction.is_open() {
+    station.psql.prompt == old station.psql.prompt
   }
 
-  before = copy station.prompt
+  before = copy station.psql.prompt
   label = new_label("rows")
   output = probe(edit station, statement, counts.query(statement, change, label), label)
   rows = counts.find_answer(output, label)
@@ -81,11 +81,11 @@ fn ask<T: json.Json + Owned>(
   label: Str,
 ) -> T? {
   claim before probe(_, _, text, _) { answers.request(query: query, label: label) returned text }
-  claim if succeeds and result is not none and old station.prompt.transaction.is_open() {
-    station.prompt == old station.prompt
+  claim if succeeds and result is not none and old station.psql.prompt.transaction.is_open() {
+    station.psql.prompt == old station.psql.prompt
   }
 
-  before = copy station.prompt
+  before = copy station.psql.prompt
   output = probe(edit station, statement, answers.request(query, label), label)
   value = if answers.find(output, label) is some(answer) {
     json.try_decode<T>(answer)
@@ -104,7 +104,8 @@ fn show(edit station: Station, lines: [Text]) {
 }
 
 fn has_disturbed_connection_or_transaction(station: Station, before: Prompt) -> Bool {
-  station.has_lost_connection() or (before.transaction.is_open() and station.prompt != before)
+  station.psql.has_lost_connection()
+    or (before.transaction.is_open() and station.psql.prompt != before)
 }
 
 // Returns a query's output. A query sets psql's ROW_COUNT and the like, which the statement may be
@@ -131,7 +132,7 @@ fn run_in_savepoint(
   // transaction that isn't the user's.
   claim before Station.run_unseen(_, text) { text == query }
   claim before Station.run_chore(_, text) {
-    if old station.prompt.transaction.is_open() {
+    if old station.psql.prompt.transaction.is_open() {
       text == "SAVEPOINT second_thoughts;"
         or text == "ROLLBACK TO SAVEPOINT second_thoughts;"
         or text == "RELEASE SAVEPOINT second_thoughts;"
@@ -148,16 +149,16 @@ fn run_in_savepoint(
 
   // In a transaction, the query comes straight after a savepoint.
   claim before Station.run_unseen(_, _) {
-    if old station.prompt.transaction.is_open() {
+    if old station.psql.prompt.transaction.is_open() {
       last Station.run_chore(chore: "SAVEPOINT second_thoughts;") returned _
     }
   }
 
   // The savepoint is rolled back after the query, and only then released, unless the prompt has
   // shown that the transaction is gone.
-  claim if succeeds and old station.prompt.transaction.is_open() {
+  claim if succeeds and old station.psql.prompt.transaction.is_open() {
     after Station.run_unseen(then, _) returned _ {
-      not then.prompt.transaction.is_open()
+      not then.psql.prompt.transaction.is_open()
         or Station.run_chore(chore: "ROLLBACK TO SAVEPOINT second_thoughts;") returned _
     }
   }
@@ -169,23 +170,23 @@ fn run_in_savepoint(
   }
 
   // A transaction that's still open isn't left with our savepoint.
-  claim if succeeds and old station.prompt.transaction is :active {
-    not station.prompt.transaction.is_open()
+  claim if succeeds and old station.psql.prompt.transaction is :active {
+    not station.psql.prompt.transaction.is_open()
       or last Station.run_chore(chore: "RELEASE SAVEPOINT second_thoughts;") returned _
   }
 
   // If the query leaves a transaction where there was none, that has been told to roll back.
-  claim if succeeds and not old station.prompt.transaction.is_open() {
-    not station.prompt.transaction.is_open()
+  claim if succeeds and not old station.psql.prompt.transaction.is_open() {
+    not station.psql.prompt.transaction.is_open()
       or last Station.run_chore(chore: "ROLLBACK;") returned _
   }
 
   // Nothing is typed in a transaction that has failed, where no savepoint can be made.
-  claim if old station.prompt.transaction is :failed {
+  claim if old station.psql.prompt.transaction is :failed {
     Station.run_unseen never called and Station.run_chore never called
   }
 
-  before = station.prompt.transaction
+  before = station.psql.prompt.transaction
   if before is :failed { return [] }
 
   // Without a savepoint, a query that fails or is canceled would abort the user's transaction.
@@ -194,21 +195,24 @@ fn run_in_savepoint(
 
   // The SAVEPOINT has set psql's variables too.
   if needs_savepoint and has_variable { station.restore_outcome() }
-  if needs_savepoint and not station.prompt.transaction.is_open() { return [] }
+  if needs_savepoint and not station.psql.prompt.transaction.is_open() { return [] }
   output = station.run_unseen(query)
 
   // With ON_ERROR_ROLLBACK, psql's own RELEASE can lose the connection after the answer has come.
-  has_lost_connection = station.has_lost_connection()
-  if needs_savepoint and station.prompt.transaction.is_open() {
+  has_lost_connection = station.psql.has_lost_connection()
+  if needs_savepoint and station.psql.prompt.transaction.is_open() {
     station.run_chore("ROLLBACK TO SAVEPOINT second_thoughts;")
   }
 
-  if needs_savepoint and station.prompt.transaction.is_open() {
+  if needs_savepoint and station.psql.prompt.transaction.is_open() {
     station.run_chore("RELEASE SAVEPOINT second_thoughts;")
   }
 
   // With AUTOCOMMIT off, psql has begun a transaction for the query.
-  if not needs_savepoint and station.prompt.transaction.is_open() { station.run_chore("ROLLBACK;") }
+  if not needs_savepoint and station.psql.prompt.transaction.is_open() {
+    station.run_chore("ROLLBACK;")
+  }
+
   if not has_lost_connection { return output }
   show(edit station, answers.complaints(output, label))
   []

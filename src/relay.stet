@@ -78,10 +78,10 @@ fn run_in_turn(edit station: Station, statement: Statement, policy: Policy) -> B
   // After a \c, the prompt shows another database, or the command named this one and nothing else.
   claim if succeeds and result and statement.tokens.last()?.kind is some(:command(command)) {
     if is_switch(command.name) or any name in command.later_names { is_switch(name) } {
-      station.prompt.database != old station.prompt.database
+      station.psql.prompt.database != old station.psql.prompt.database
         or (command.is_plain
           and statement.text.word_list() is [_, argument]
-          and argument == station.prompt.database)
+          and argument == station.psql.prompt.database)
     }
   }
 
@@ -90,11 +90,11 @@ fn run_in_turn(edit station: Station, statement: Statement, policy: Policy) -> B
     ([command.name] + command.later_names).count(name => is_switch(name)) <= 1
   }
 
-  database = copy station.prompt.database
+  database = copy station.psql.prompt.database
   gate.pass(edit station, statement, policy)
     and not station.is_interrupted()
     and not station.has_strays()
-    and not is_doubtful_switch(statement, database, station.prompt.database)
+    and not is_doubtful_switch(statement, database, station.psql.prompt.database)
 }
 
 spec fn is_recall(statement: Statement) -> Bool {

@@ -4,14 +4,12 @@
 import tasks
 import terminal { Screen }
 import extra/tui { Editor }
-import ./connection { Status, Watch }
 import ./display { Display, Tone }
 import ./habits { Habit }
 import ./keyboard { Entry, Keyboard, Urgent }
 import ./keystrokes
 import ./prompts { Prompt }
-import ./pty { Pty }
-import ./seals { Seal, SealedPrompt }
+import ./psql { Psql }
 
 // The failure that ends a session, with the code to exit with.
 pub data Ended { code: u8 }
@@ -30,28 +28,18 @@ const outcome_variables: [Str] = [
   "ERROR", "LAST_ERROR_MESSAGE", "LAST_ERROR_SQLSTATE", "ROW_COUNT", "SQLSTATE",
 ]
 
-const unconnected = Prompt { database: "", mark: '!', transaction: :unknown, sign: '>' }
-
 pub type Station {
+  pub psql: Psql,
   screen: Screen,
-  pty: Pty,
-  seal: Seal,
   display: Display,
   keyboard: Keyboard = Keyboard.new(),
   editor: Editor = Editor.new([]),
-  pub readonly prompt: Prompt = unconnected,
-  watch: Watch = Watch.new(unconnected),
-  reply: Prompt? = none,  // the prompt that has come since we last typed
-  last_output: MonotonicTime,
   last_key: MonotonicTime,
-  echo: Text? = none,            // the line that we typed, which a remote terminal may send back
-  captured: List<Text>? = none,  // the console's lines, while they aren't being shown
 }
 
-pub fn Station.new(screen: Screen, take pty: Pty, shows_server: Bool) -> Station {
-  now = Clock.monotonic()
+pub fn Station.new(screen: Screen, take psql: Psql) -> Station {
   display = Display.new(screen.size(), terminal.palette(:output))
-  Station { screen, pty, seal: Seal.new(shows_server), display, last_output: now, last_key: now }
+  Station { psql, screen, display, last_key: Clock.monotonic() }
 }
 
 pub fn Station.say(edit self, text: Str, tone: Tone) {
@@ -61,9 +49,6 @@ pub fn Station.say(edit self, text: Str, tone: Tone) {
 
 // Whether the user has pressed Ctrl-C since the line that we're working on.
 pub fn Station.is_interrupted(self) -> Bool { @keyboard.has_interrupt() }
-
-// Whether the connection has been lost since that line.
-pub fn Station.has_lost_connection(self) -> Bool { @watch.has_lost_connection }
 
 pub fn Station.close(edit self) { write(@display.finish()) }
 
@@ -92,9 +77,9 @@ fn Station.copy_variable(edit self, from: Str, to: Str) {
 
 // Lets the user type or paste a line, after a prompt with this mark.
 pub fn Station.read_line(edit self, mark: Char?) -> Entry {
-  @watch.forget_lost_connection()
+  @psql.forget_lost_connection()
   loop {
-    label = Prompt { ..@prompt, mark: mark else @prompt.mark }.text()
+    label = Prompt { ..@psql.prompt, mark: mark else @psql.prompt.mark }.text()
     match @keyboard.continue_line(edit @editor) {
       some(:line(text)) => {
         @display.print_entry(label, text)
@@ -201,7 +186,7 @@ pub fn Station.run_unseen(edit self, query: Str) -> List<Text> {
 // loses the connection.
 pub fn Station.run_chore(edit self, chore: Str) {
   output = @capture(chore, can_interrupt: false)
-  if @has_lost_connection() {
+  if @psql.has_lost_connection() {
     for line in output { @say(line, :plain) }
   }
 }
@@ -212,24 +197,22 @@ pub fn Station.inquire(edit self, inquiry: Str) -> List<Text> {
 }
 
 fn Station.capture(edit self, statement: Str, can_interrupt: Bool) -> List<Text> {
-  @captured = []
+  @psql.begin_capture()
   _ = @type_statement(statement, :prints, can_interrupt)
-  @captured.take() else panic("only this function stops capturing")
+  @psql.end_capture()
 }
 
 fn Station.type_statement(edit self, statement: Str, habit: Habit, can_interrupt: Bool) -> Bool {
-  // psql would ignore the command in an inactive \if.
-  if not @seal.is_intact() and @prompt.mark != '@' {
-    @seal_prompts()
+  if @psql.is_due_for_seal() {
+    @psql.seal_prompts()
     if @await_prompt(:prints, can_interrupt).1 { return false }
   }
 
-  @watch.begin_statement(may_switch: habit is :connects)
-  if habit.may_prompt { @seal.doubt() }
+  @psql.begin_statement(habit)
   lines = statement.split('\n').list()
   for at, line in lines {
     is_last = at == lines.size - 1
-    @type_line(line)
+    @psql.type_line(line)
     (prompt, was_interrupted) = @await_prompt(habit, can_interrupt)
     if was_interrupted or prompt.is_ready() != is_last {
       if not was_interrupted {
@@ -247,35 +230,24 @@ fn Station.type_statement(edit self, statement: Str, habit: Habit, can_interrupt
 // Whatever the console has been left with would otherwise join the next statement.
 fn Station.cancel_unfinished(edit self) {
   loop {
-    @reply = none
-    @interrupt_console()
+    @psql.drop_unfinished()
     if @await_prompt(:unknown).0.is_ready() { return }
   }
 }
-
-fn Station.type_line(edit self, line: Str) {
-  @reply = none
-  @pty.type_line(line, @seal.shows_no_editor())
-  @echo = line
-}
-
-// No prompt that's already on its way counts as a reply after this. It's safe at what only looks
-// like a prompt, since psql then reads it at its next real one.
-fn Station.seal_prompts(edit self) { @type_line(@seal.next_command()) }
 
 // Returns the console's next prompt, and whether the user pressed Ctrl-C on the way.
 fn Station.await_prompt(edit self, habit: Habit, can_interrupt: Bool = true) -> (Prompt, Bool) {
   var was_interrupted = false, has_warned = false
   loop {
-    line = @pty.possible_prompt()
-    silence = Clock.monotonic() - @last_output
+    line = @psql.possible_prompt()
+    silence = @psql.silence()
     var timeout: Duration = forever
     if was_interrupted and silence < doubtful_pause {
       timeout = doubtful_pause - silence
-    } else if @reply is some(prompt) {
+    } else if @psql.reply is some(prompt) {
       return (prompt, was_interrupted)
-    } else if @seal.is_missing() and prompts.parse(line) is some(own) and own.is_ready() {
-      @seal_prompts()
+    } else if @psql.is_unsealed_prompt(line) {
+      @psql.seal_prompts()
       continue
     } else if habit.may_ask_for_secret and prompts.asks_for_secret(line) {
       if silence >= doubtful_pause {
@@ -292,20 +264,12 @@ fn Station.await_prompt(edit self, habit: Habit, can_interrupt: Bool = true) -> 
     write(@display.draw(""))
     if @exchange(timeout) and can_interrupt {
       was_interrupted = true
-      @interrupt_console()
+      @psql.interrupt()
 
       // A script may have put the user's own prompt back.
-      if has_warned and @reply is none { @seal.mark_missing() }
+      if has_warned { @psql.give_up_on_seal() }
     }
   }
-}
-
-fn Station.interrupt_console(edit self) {
-  @pty.interrupt()
-
-  // The interrupt may bring a prompt of its own.
-  @last_output = Clock.monotonic()
-  @seal.doubt()
 }
 
 // Asks the user for the password that the console wants. Returns false if they give none.
@@ -314,17 +278,16 @@ fn Station.relay_secret(edit self, request: Text) -> Bool {
   answer = @read_answer(request, is_secret: true)
 
   // If the console has moved on meanwhile, it could take the answer as a statement.
-  if @pty.possible_prompt() != request { return false }
+  if @psql.possible_prompt() != request { return false }
   if answer is some(secret) and keyboard.is_garbled(secret) {
     @say(keyboard.encoding_warning, :warning)
   } else if answer is some(secret) and keystrokes.can_type(secret) and not secret.has('\n') {
-    @pty.forget_prompt()
-    @type_line(secret)
+    @psql.type_secret(secret)
     return true
   }
 
   // If the console ignores this, its request is still there, and we ask again.
-  @interrupt_console()
+  @psql.interrupt()
   false
 }
 
@@ -338,7 +301,7 @@ fn Station.warn_of_strange_prompt(edit self, line: Str) {
 fn Station.exchange(edit self, timeout: Duration) -> Bool {
   screen = @screen
   limit = min(timeout, @keyboard.patience() else forever)
-  edit console = @pty
+  edit console = @psql
   (_, typed, was_resized) = tasks.race(
     () => tasks.limit_waits(limit, () => console.wait()),
     () => Stdin.read(65_536),
@@ -348,8 +311,7 @@ fn Station.exchange(edit self, timeout: Duration) -> Bool {
   if tasks.is_canceled() { fail Ended { code: 1 } }
   if was_resized {
     @display.resize(screen.size())
-    @pty.resize(screen.size())
-    @seal.doubt()  // libedit may draw its prompt again.
+    @psql.resize(screen.size())
   }
 
   @receive_output()
@@ -366,41 +328,13 @@ fn Station.exchange(edit self, timeout: Duration) -> Bool {
 }
 
 fn Station.receive_output(edit self) {
-  while @pty.next(edit @seal) is some(event) {
-    @last_output = Clock.monotonic()
-    match event {
-      :output(pieces) => for piece in pieces {
-        match piece {
-          :line(line) => @receive_line(line)
-          :prompt(sealed) => @receive_prompt(sealed)
-        }
-      }
-      :exited(last_line, code) => {
-        for line in @captured.take() else [] { @say(line, :plain) }
-        if not last_line.is_blank() { @say(last_line, :plain) }
-        fail Ended { code }
-      }
+  for news in @psql.receive() {
+    match news {
+      :line(line) => @display.print(line)
+      :strange_prompt(line) => @warn_of_strange_prompt(line)
+      :exited(code) => fail Ended { code }
     }
   }
-}
-
-fn Station.receive_prompt(edit self, sealed: SealedPrompt) {
-  prompt = prompts.parse(sealed.text) else return @warn_of_strange_prompt(sealed.text)
-  status = Status { prompt, process_id: sealed.process_id, has_succeeded: sealed.has_succeeded }
-  @watch.see_prompt(status)
-  if prompt.is_ready() { @prompt = prompt }
-  if not sealed.is_current { return }
-  @reply = prompt
-  @seal.acknowledge()
-}
-
-fn Station.receive_line(edit self, line: Text) {
-  // With its echo off, a line editor still ends the line.
-  is_from_editor = line.is_empty() and not @seal.shows_no_editor()
-  if @echo.take() is some(typed) and (line == typed or is_from_editor) { return }
-  if @seal.is_clutter(line) { return }
-  @watch.see_line(line)
-  if edit @captured is some(lines) { lines.push(line) } else { @display.print(line) }
 }
 
 // Returns whether one of the keys is Ctrl-C.
