@@ -21,6 +21,8 @@ import ./syntax
 import ./tallies { Tally }
 import ./tokens { Kind }
 import ./triggers { untrusted }
+import ./typist { run_and_capture, run_and_discard }
+import ./variables
 import ./verdicts
 
 // psql would otherwise write ROLLBACK in the file that \o has sent the user's results to.
@@ -39,16 +41,16 @@ pub data Policy {
 // lost on the way.
 pub fn pass(edit station: Station, statement: Statement, policy: Policy) -> Bool {
   // The statement is typed just as it was cleared, and only then. Nothing is typed twice.
-  claim before Station.run(_, text, _) {
+  claim before typist.run_and_show(_, text, _) {
     text == statement.text and clear(statement: statement, policy: policy) returned true
   }
 
-  claim Station.run.calls.size <= 1
-  claim if succeeds and result { Station.run returned true }
+  claim typist.run_and_show.calls.size <= 1
+  claim if succeeds and result { typist.run_and_show returned true }
 
   // Once the connection has been lost, the statement is neither typed nor asked about, and what
   // follows it doesn't go on.
-  claim before Station.run(then, _, _) { not then.psql.has_lost_connection() }
+  claim before typist.run_and_show(then, _, _) { not then.psql.has_lost_connection() }
   claim before confirm(then, _, _, _) {
     old station.psql.has_lost_connection() or not then.psql.has_lost_connection()
   }
@@ -56,7 +58,7 @@ pub fn pass(edit station: Station, statement: Statement, policy: Policy) -> Bool
   claim if succeeds and result { not station.psql.has_lost_connection() }
 
   // A statement that comes up inside a transaction is only typed inside one.
-  claim before Station.run(then, _, _) {
+  claim before typist.run_and_show(then, _, _) {
     if old station.psql.prompt.transaction.is_open() { then.psql.prompt.transaction.is_open() }
   }
 
@@ -75,7 +77,7 @@ pub fn pass(edit station: Station, statement: Statement, policy: Policy) -> Bool
     station.say(loss_warning(before_count), :warning)
   } else if is_cleared and not station.is_interrupted() {
     before = station.psql.prompt.transaction
-    has_run = station.run(statement.text, habits.of(statement.kinds()))
+    has_run = typist.run_and_show(edit station, statement.text, habits.of(statement.kinds()))
     return check_transaction(edit station, statement, before) and has_run
   }
 
@@ -119,7 +121,7 @@ spec fn asks_to_end(kinds: [Kind]) -> Bool {
 
 // Returns whether the statement may run.
 fn clear(edit station: Station, statement: Statement, policy: Policy) -> Bool {
-  claim Station.run never called
+  claim typist.run_and_show never called
   claim if succeeds and result {
     confirm(statement: statement) returned true
       or verdicts.judge returned :harmless
@@ -220,9 +222,9 @@ fn check_backslashes(edit station: Station, statement: Statement) -> Bool {
 
   if not backslashes.in_plain_string(statement) { return true }
   has_variable = syntax.may_have_variable(statement.kinds())
-  if has_variable { station.save_outcome() }
+  if has_variable { variables.save(edit station) }
   conforms = strings_conform(edit station)
-  if has_variable { station.restore_outcome() }
+  if has_variable { variables.restore(edit station) }
   if not conforms {
     station.say(
       "The server may read a backslash in this string as an escape. Write it as E'…'.",
@@ -237,13 +239,13 @@ fn check_backslashes(edit station: Station, statement: Statement) -> Bool {
 fn strings_conform(edit station: Station) -> Bool {
   claim if succeeds and result {
     last backslashes.inquiry(label: label) returned _
-      and last Station.inquire returned output
+      and last run_and_capture returned output
       and any line in output { line == label + " on" }
   }
 
   // It only types the inquiry, and a ROLLBACK of a transaction that isn't the user's.
-  claim before Station.inquire(_, text) { backslashes.inquiry returned text }
-  claim before Station.run_chore(_, text) {
+  claim before run_and_capture(_, text, _) { backslashes.inquiry returned text }
+  claim before run_and_discard(_, text) {
     quiet_rollback.has(text) and not old station.psql.prompt.transaction.is_open()
   }
 
@@ -251,7 +253,7 @@ fn strings_conform(edit station: Station) -> Bool {
   before = station.psql.prompt.transaction
   if before is :failed or station.psql.prompt.mark != '=' { return false }
   label = "strings_{codec.hex(Random.bytes(4))}"
-  output = station.inquire(backslashes.inquiry(label))
+  output = run_and_capture(edit station, backslashes.inquiry(label), can_interrupt: false)
   news = if station.psql.has_lost_connection() {
     answers.complaints(output, label)
   } else {
@@ -260,7 +262,7 @@ fn strings_conform(edit station: Station) -> Bool {
 
   // With AUTOCOMMIT off, psql has begun a transaction for the inquiry.
   if not before.is_open() and station.psql.prompt.transaction.is_open() {
-    for line in quiet_rollback { station.run_chore(line) }
+    for line in quiet_rollback { run_and_discard(edit station, line) }
   }
 
   for line in news { station.say(line, :plain) }
@@ -274,7 +276,7 @@ fn clear_change(
   unknown_function: Text?,
   policy: Policy,
 ) -> Bool {
-  claim Station.run never called
+  claim typist.run_and_show never called
   claim if succeeds { count_rows(statement: statement, change: change) returned _ }
 
   // Without confirmation, it has a WHERE, no trigger to name, and a total within the limit. Its

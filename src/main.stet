@@ -7,38 +7,39 @@ import ./connection
 import ./gate { Policy }
 import ./keyboard
 import ./names
+import ./passwords
 import ./probes
 import ./psql { Psql }
 import ./pty { Pty }
 import ./relay
 import ./station { Ended, Station }
 import ./toy/repl
+import ./typist
+import ./variables
 
 // A user's statement only reaches the console through the gate. A hidden query is only a count, or
 // reads the catalog, or asks how the server reads strings.
-claim never uses Station.run except [gate.pass]
+claim never uses typist.run_and_show except [gate.pass]
 claim never uses gate.pass except [relay.run_in_turn]
 claim never uses relay.run_in_turn except [relay.Relay.enter]
-claim never uses Station.run_unseen except [probes.run_in_savepoint]
+claim never uses typist.run_and_capture except [probes.run_in_savepoint, gate.strings_conform]
 claim never uses probes.run_in_savepoint except [probes.probe]
 claim never uses probes.probe except [probes.count_rows, probes.read_catalog, probes.count_further]
-claim never uses Station.inquire except [gate.strings_conform]
 
-claim never uses Station.run_chore except [
+claim never uses typist.run_and_discard except [
   probes.run_in_savepoint,
   gate.strings_conform,
-  Station.connect,
-  Station.quit,
+  typist.connect,
+  typist.quit,
 ]
 
 claim never uses Pty.type_line except [
-  Station.run,
-  Station.run_unseen,
-  Station.run_chore,
-  Station.inquire,
-  Station.save_outcome,
-  Station.restore_outcome,
-  Station.relay_secret,
+  typist.run_and_show,
+  typist.run_and_capture,
+  typist.run_and_discard,
+  variables.save,
+  variables.restore,
+  passwords.relay,
   Psql.seal_prompts,
 ]
 

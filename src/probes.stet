@@ -15,6 +15,8 @@ import ./statements { Statement }
 import ./station { Station }
 import ./syntax
 import ./tallies { Tally }
+import ./typist { run_and_capture, run_and_discard }
+import ./variables
 
 // Asks the console how many rows a change would reach. If it gives no number, shows what it said.
 pub fn count_rows(edit station: Station, statement: Statement, change: Change) -> Int? {
@@ -116,9 +118,9 @@ fn probe(edit station: Station, statement: Statement, query: Str, label: Str) ->
   claim if succeeds { last run_in_savepoint returned output and result == output }
 
   has_variable = syntax.has_quoted_variable(statement.kinds())
-  if has_variable { station.save_outcome() }
+  if has_variable { variables.save(edit station) }
   output = run_in_savepoint(edit station, query, label, has_variable)
-  if has_variable { station.restore_outcome() }
+  if has_variable { variables.restore(edit station) }
   output
 }
 
@@ -130,8 +132,8 @@ fn run_in_savepoint(
 ) -> List<Text> {
   // The only things that it types are the query, our savepoint's statements, and a ROLLBACK of a
   // transaction that isn't the user's.
-  claim before Station.run_unseen(_, text) { text == query }
-  claim before Station.run_chore(_, text) {
+  claim before run_and_capture(_, text, _) { text == query }
+  claim before run_and_discard(_, text) {
     if old station.psql.prompt.transaction.is_open() {
       text == "SAVEPOINT second_thoughts;"
         or text == "ROLLBACK TO SAVEPOINT second_thoughts;"
@@ -142,48 +144,48 @@ fn run_in_savepoint(
   }
 
   // What it returns is what the console printed for that query.
-  claim Station.run_unseen.calls.size <= 1
+  claim run_and_capture.calls.size <= 1
   claim if succeeds and not result.is_empty() {
-    last Station.run_unseen returned output and result == output
+    last run_and_capture returned output and result == output
   }
 
   // In a transaction, the query comes straight after a savepoint.
-  claim before Station.run_unseen(_, _) {
+  claim before run_and_capture(_, _, _) {
     if old station.psql.prompt.transaction.is_open() {
-      last Station.run_chore(chore: "SAVEPOINT second_thoughts;") returned _
+      last run_and_discard(text: "SAVEPOINT second_thoughts;") returned _
     }
   }
 
   // The savepoint is rolled back after the query, and only then released, unless the prompt has
   // shown that the transaction is gone.
   claim if succeeds and old station.psql.prompt.transaction.is_open() {
-    after Station.run_unseen(then, _) returned _ {
+    after run_and_capture(then, _, _) returned _ {
       not then.psql.prompt.transaction.is_open()
-        or Station.run_chore(chore: "ROLLBACK TO SAVEPOINT second_thoughts;") returned _
+        or run_and_discard(text: "ROLLBACK TO SAVEPOINT second_thoughts;") returned _
     }
   }
 
-  claim before Station.run_chore(_, text) {
+  claim before run_and_discard(_, text) {
     if text == "RELEASE SAVEPOINT second_thoughts;" {
-      last Station.run_chore(chore: "ROLLBACK TO SAVEPOINT second_thoughts;") returned _
+      last run_and_discard(text: "ROLLBACK TO SAVEPOINT second_thoughts;") returned _
     }
   }
 
   // A transaction that's still open isn't left with our savepoint.
   claim if succeeds and old station.psql.prompt.transaction is :active {
     not station.psql.prompt.transaction.is_open()
-      or last Station.run_chore(chore: "RELEASE SAVEPOINT second_thoughts;") returned _
+      or last run_and_discard(text: "RELEASE SAVEPOINT second_thoughts;") returned _
   }
 
   // If the query leaves a transaction where there was none, that has been told to roll back.
   claim if succeeds and not old station.psql.prompt.transaction.is_open() {
     not station.psql.prompt.transaction.is_open()
-      or last Station.run_chore(chore: "ROLLBACK;") returned _
+      or last run_and_discard(text: "ROLLBACK;") returned _
   }
 
   // Nothing is typed in a transaction that has failed, where no savepoint can be made.
   claim if old station.psql.prompt.transaction is :failed {
-    Station.run_unseen never called and Station.run_chore never called
+    run_and_capture never called and run_and_discard never called
   }
 
   before = station.psql.prompt.transaction
@@ -191,26 +193,26 @@ fn run_in_savepoint(
 
   // Without a savepoint, a query that fails or is canceled would abort the user's transaction.
   needs_savepoint = before is :active
-  if needs_savepoint { station.run_chore("SAVEPOINT second_thoughts;") }
+  if needs_savepoint { run_and_discard(edit station, "SAVEPOINT second_thoughts;") }
 
   // The SAVEPOINT has set psql's variables too.
-  if needs_savepoint and has_variable { station.restore_outcome() }
+  if needs_savepoint and has_variable { variables.restore(edit station) }
   if needs_savepoint and not station.psql.prompt.transaction.is_open() { return [] }
-  output = station.run_unseen(query)
+  output = run_and_capture(edit station, query, can_interrupt: true)
 
   // With ON_ERROR_ROLLBACK, psql's own RELEASE can lose the connection after the answer has come.
   has_lost_connection = station.psql.has_lost_connection()
   if needs_savepoint and station.psql.prompt.transaction.is_open() {
-    station.run_chore("ROLLBACK TO SAVEPOINT second_thoughts;")
+    run_and_discard(edit station, "ROLLBACK TO SAVEPOINT second_thoughts;")
   }
 
   if needs_savepoint and station.psql.prompt.transaction.is_open() {
-    station.run_chore("RELEASE SAVEPOINT second_thoughts;")
+    run_and_discard(edit station, "RELEASE SAVEPOINT second_thoughts;")
   }
 
   // With AUTOCOMMIT off, psql has begun a transaction for the query.
   if not needs_savepoint and station.psql.prompt.transaction.is_open() {
-    station.run_chore("ROLLBACK;")
+    run_and_discard(edit station, "ROLLBACK;")
   }
 
   if not has_lost_connection { return output }

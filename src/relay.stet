@@ -3,6 +3,7 @@
 import ./gate { Policy }
 import ./statements { Assembler, Statement }
 import ./station { Station }
+import ./typist
 
 type Relay {
   policy: Policy,
@@ -12,13 +13,13 @@ type Relay {
 
 // Goes on until it fails with `Ended`.
 pub fn serve(edit station: Station, policy: Policy) {
-  station.connect()
+  typist.connect(edit station)
   var relay = Relay { policy }
   loop {
     match station.read_line(relay.assembler.continuation_mark()) {
       :line(text) => relay.enter(edit station, text)
       :canceled => relay.assembler = Assembler.new()
-      :closed => station.quit()
+      :closed => typist.quit(edit station)
     }
   }
 }
