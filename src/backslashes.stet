@@ -1,5 +1,5 @@
 // With standard_conforming_strings off, a backslash in a plain '…' can escape a quote, so that the
-// string doesn't end where we think. This finds such strings, and asks the server for that setting.
+// string doesn't end where we think. This finds such strings.
 
 import ./statements { Statement }
 import ./tokens { Lexer }
@@ -36,20 +36,4 @@ fn in_sql(sql: Str) -> Bool {
   }
 
   lexer.opening is not none and is_at_risk(sql[lexer.start..])
-}
-
-// Has psql print the label and the setting. Unlike a SELECT, a SHOW doesn't fix a transaction's
-// snapshot, and unlike a query's result, an \echo isn't changed by \pset or sent away by \o.
-pub fn inquiry(label: Str) -> Text {
-  variable = "{label}standard_conforming_strings"
-  "SHOW standard_conforming_strings \\gset {label} \\echo {label} :{variable} \\unset {variable}"
-}
-
-// Returns the part of an inquiry's output that the user should see: why it failed, or else any
-// notifications that came with it.
-pub fn news(output: [Text], label: Str) -> [Text] {
-  end = output.find_last_where(line => line.starts_with("{label} ")) else return output
-  if output[end].ends_with("standard_conforming_strings") { return output[..end] }
-  start = output[..end].find_where(line => line.starts_with("Asynchronous notification")) else end
-  output[start..end]
 }

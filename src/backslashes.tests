@@ -14,10 +14,3 @@ test is_found {
   `select 1 \; select 'a\';`                         => true
   `\x \\ select 'a\';`                               => true
 }
-
-test news {
-  ["Time: 1 ms", "k on"], "k"                              => []
-  ["Time: 1 ms", "Asynchronous notification a", "b", "k off"], "k" => ["Asynchronous notification a", "b"]
-  ["FATAL:  gone", "k :kstandard_conforming_strings"], "k" => ["FATAL:  gone"]
-  ["FATAL:  gone"], "k"                                    => ["FATAL:  gone"]
-}

@@ -238,13 +238,16 @@ fn check_backslashes(edit station: Station, statement: Statement) -> Bool {
 // Returns whether the server says that standard_conforming_strings is on.
 fn strings_conform(edit station: Station) -> Bool {
   claim if succeeds and result {
-    last backslashes.inquiry(label: label) returned _
+    last answers.request(label: label) returned _
       and last run_and_capture returned output
       and any line in output { line == label + " on" }
   }
 
   // It only types the inquiry, and a ROLLBACK of a transaction that isn't the user's.
-  claim before run_and_capture(_, text, _) { backslashes.inquiry returned text }
+  claim before run_and_capture(_, text, _) {
+    answers.request(query: "SHOW standard_conforming_strings") returned text
+  }
+
   claim before run_and_discard(_, text) {
     quiet_rollback.has(text) and not old station.psql.prompt.transaction.is_open()
   }
@@ -253,11 +256,15 @@ fn strings_conform(edit station: Station) -> Bool {
   before = station.psql.prompt.transaction
   if before is :failed or station.psql.prompt.mark != '=' { return false }
   label = "strings_{codec.hex(Random.bytes(4))}"
-  output = run_and_capture(edit station, backslashes.inquiry(label), can_interrupt: false)
+
+  // Unlike a SELECT, a SHOW doesn't fix a transaction's snapshot.
+  request =
+    answers.request("SHOW standard_conforming_strings", "standard_conforming_strings", label)
+  output = run_and_capture(edit station, request, can_interrupt: false)
   news = if station.psql.has_lost_connection() {
     answers.complaints(output, label)
   } else {
-    copy backslashes.news(output, label)
+    copy answers.news(output, label)
   }
 
   // With AUTOCOMMIT off, psql has begun a transaction for the inquiry.

@@ -48,7 +48,7 @@ pub fn count_rows(edit station: Station, statement: Statement, change: Change) -
 
 // Asks the console about the tables around a change, as they stand now.
 pub fn read_catalog(edit station: Station, statement: Statement, change: Change) -> Catalog? {
-  claim before answers.request(text, _) { catalog.query returned text }
+  claim before answers.request(text, _, _) { catalog.query returned text }
 
   query = catalog.query(names.table_name(statement, change), change.has_cascade)
   ask<Catalog>(edit station, statement, query, new_label("catalog"))
@@ -62,7 +62,7 @@ pub fn count_further(
   tables: Catalog,
   cascade: Cascade,
 ) -> List<Tally>? {
-  claim before answers.request(text, _) {
+  claim before answers.request(text, _, _) {
     last tallies.query(statement: statement, change: change) returned some(written)
       and text == written
   }
@@ -75,7 +75,7 @@ pub fn count_further(
   ask<List<Tally>>(edit station, statement, query, label)
 }
 
-// Returns a query's one value. If the console gives none, shows what it said.
+// Returns the value in a query's column `answer`. If the console gives none, shows what it said.
 fn ask<T: json.Json + Owned>(
   edit station: Station,
   statement: Statement,
@@ -88,7 +88,7 @@ fn ask<T: json.Json + Owned>(
   }
 
   before = copy station.psql.prompt
-  output = probe(edit station, statement, answers.request(query, label), label)
+  output = probe(edit station, statement, answers.request(query, "answer", label), label)
   value = if answers.find(output, label) is some(answer) {
     json.try_decode<T>(answer)
   } else {

@@ -14,7 +14,7 @@ pub fn answer(database: Database, take query: Phrase, label: Str) -> Text {
     else => fail query.syntax_error()
   }
 
-  " {label} {value}"
+  "{label} {value}"
 }
 
 fn named_table(take query: Phrase) -> Text {
