@@ -1,8 +1,6 @@
 // Decides whether a statement goes to the console. This is the only place that types a user's
 // statement.
 
-import codec
-import ./answers
 import ./backslashes
 import ./cascades
 import ./catalog { Catalog }
@@ -12,25 +10,16 @@ import ./habits
 import ./keyboard
 import ./keystrokes
 import ./names
-import ./probes { count_further, count_rows, read_catalog }
+import ./probes { count_further, count_rows, read_catalog, strings_conform }
 import ./prompts { Transaction }
 import ./reach { Reach, by_table, row_count, rows_in_all }
 import ./statements { Statement }
 import ./station { Station }
-import ./syntax
 import ./tallies { Tally }
 import ./tokens { Kind }
 import ./triggers { untrusted }
-import ./typist { run_and_capture, run_and_discard }
-import ./variables
+import ./typist
 import ./verdicts
-
-// psql would otherwise write ROLLBACK in the file that \o has sent the user's results to.
-const quiet_rollback: [Str] = [
-  `\set second_thoughts_QUIET :QUIET \set QUIET on`,
-  "ROLLBACK;",
-  `\set QUIET :second_thoughts_QUIET`,
-]
 
 pub data Policy {
   limit: Size,          // the most rows that may change without confirmation
@@ -221,10 +210,7 @@ fn check_backslashes(edit station: Station, statement: Statement) -> Bool {
   }
 
   if not backslashes.in_plain_string(statement) { return true }
-  has_variable = syntax.may_have_variable(statement.kinds())
-  if has_variable { variables.save(edit station) }
-  conforms = strings_conform(edit station)
-  if has_variable { variables.restore(edit station) }
+  conforms = strings_conform(edit station, statement)
   if not conforms {
     station.say(
       "The server may read a backslash in this string as an escape. Write it as E'…'.",
@@ -233,47 +219,6 @@ fn check_backslashes(edit station: Station, statement: Statement) -> Bool {
   }
 
   conforms and not station.psql.has_lost_connection()
-}
-
-// Returns whether the server says that standard_conforming_strings is on.
-fn strings_conform(edit station: Station) -> Bool {
-  claim if succeeds and result {
-    last answers.request(label: label) returned _
-      and last run_and_capture returned output
-      and any line in output { line == label + " on" }
-  }
-
-  // It only types the inquiry, and a ROLLBACK of a transaction that isn't the user's.
-  claim before run_and_capture(_, text, _) {
-    answers.request(query: "SHOW standard_conforming_strings") returned text
-  }
-
-  claim before run_and_discard(_, text) {
-    quiet_rollback.has(text) and not old station.psql.prompt.transaction.is_open()
-  }
-
-  // No query runs in a failed transaction, with no connection or in an inactive \if.
-  before = station.psql.prompt.transaction
-  if before is :failed or station.psql.prompt.mark != '=' { return false }
-  label = "strings_{codec.hex(Random.bytes(4))}"
-
-  // Unlike a SELECT, a SHOW doesn't fix a transaction's snapshot.
-  request =
-    answers.request("SHOW standard_conforming_strings", "standard_conforming_strings", label)
-  output = run_and_capture(edit station, request, can_interrupt: false)
-  news = if station.psql.has_lost_connection() {
-    answers.complaints(output, label)
-  } else {
-    copy answers.news(output, label)
-  }
-
-  // With AUTOCOMMIT off, psql has begun a transaction for the inquiry.
-  if not before.is_open() and station.psql.prompt.transaction.is_open() {
-    for line in quiet_rollback { run_and_discard(edit station, line) }
-  }
-
-  for line in news { station.say(line, :plain) }
-  output.has("{label} on")
 }
 
 fn clear_change(

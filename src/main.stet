@@ -5,6 +5,7 @@ import terminal { Screen }
 import ./arguments { runs_script }
 import ./connection
 import ./gate { Policy }
+import ./hidden
 import ./keyboard
 import ./names
 import ./passwords
@@ -22,15 +23,15 @@ import ./variables
 claim never uses typist.run_and_show except [gate.pass]
 claim never uses gate.pass except [relay.run_in_turn]
 claim never uses relay.run_in_turn except [relay.Relay.enter]
-claim never uses typist.run_and_capture except [probes.run_in_savepoint, gate.strings_conform]
-claim never uses probes.run_in_savepoint except [probes.probe]
-claim never uses probes.probe except [probes.count_rows, probes.read_catalog, probes.count_further]
+claim never uses typist.run_and_capture except [hidden.run_and_undo]
+claim never uses typist.run_and_discard except [hidden.run_and_undo, typist.connect, typist.quit]
+claim never uses hidden.run_and_undo except [hidden.run]
 
-claim never uses typist.run_and_discard except [
-  probes.run_in_savepoint,
-  gate.strings_conform,
-  typist.connect,
-  typist.quit,
+claim never uses hidden.run except [
+  probes.count_rows,
+  probes.read_catalog,
+  probes.count_further,
+  probes.strings_conform,
 ]
 
 claim never uses Pty.type_line except [
