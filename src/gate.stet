@@ -9,10 +9,11 @@ import ./counts
 import ./habits
 import ./keyboard
 import ./keystrokes
+import ./messages { Concern, closes_with, states_growth, states_rows }
 import ./names
 import ./probes { count_further, count_rows, read_catalog, strings_conform }
 import ./prompts { Transaction }
-import ./reach { Reach, by_table, row_count, rows_in_all }
+import ./reach { Reach, by_table, rows_in_all }
 import ./statements { Statement }
 import ./station { Station }
 import ./tallies { Tally }
@@ -163,7 +164,7 @@ fn clear(edit station: Station, statement: Statement, policy: Policy) -> Bool {
   }
 
   if not keystrokes.can_type(statement.text) {
-    station.say("This has a control character, which the console would take as a key.", :warning)
+    station.say(messages.has_control_character, :warning)
     return false
   }
 
@@ -174,20 +175,17 @@ fn clear(edit station: Station, statement: Statement, policy: Policy) -> Bool {
       clear_change(edit station, statement, change, unknown_function, policy)
     :insertion(rows) if rows <= policy.limit => return true
     :insertion(rows) => {
-      warning = "{row_count(rows)} would be inserted in {station.psql.prompt.database}."
+      warning = messages.describe_insertion(rows, station.psql.prompt.database)
       confirm(edit station, statement, warning, "insert {rows}")
     }
     :unrecognized(reason) =>
-      confirm_blindly(edit station, statement, "Unrecognized: {reason.text()}.")
+      confirm_blindly(edit station, statement, messages.describe_unrecognized(reason))
     :needs_keyboard => {
-      station.say("This would have the console read keys itself, which can't be checked.", :warning)
+      station.say(messages.needs_keyboard, :warning)
       false
     }
     :sets_prompt => {
-      station.say(
-        "This may change psql's prompt, which then couldn't be told from a row.",
-        :warning,
-      )
+      station.say(messages.sets_prompt, :warning)
       false
     }
   }
@@ -211,12 +209,7 @@ fn check_backslashes(edit station: Station, statement: Statement) -> Bool {
 
   if not backslashes.in_plain_string(statement) { return true }
   conforms = strings_conform(edit station, statement)
-  if not conforms {
-    station.say(
-      "The server may read a backslash in this string as an escape. Write it as E'…'.",
-      :warning,
-    )
-  }
+  if not conforms { station.say(messages.has_backslash, :warning) }
 
   conforms and not station.psql.has_lost_connection()
 }
@@ -300,7 +293,8 @@ fn clear_change(
 
   total = reach.total()
   concern = concern_about(change, total, unknown_function, policy.limit)
-  report = describe_reach(statement, change, reach, station.psql.prompt.database, concern)
+  remark = concern.map(reason => reason.text())
+  report = messages.describe_reach(statement, change, reach, station.psql.prompt.database, remark)
   if concern is none and reach.triggers.is_empty() {
     station.say(report, :note)
     return true
@@ -308,6 +302,13 @@ fn clear_change(
 
   confirm(edit station, statement, report, "{change.verb.name} {total}")
     and recount(edit station, statement, change, reach, policy)
+}
+
+// Returns why a change that has been counted needs confirmation, triggers aside.
+fn concern_about(change: Change, rows: Int, unknown_function: Text?, limit: Size) -> Concern? {
+  if change.condition is none { return :no_where }
+  if rows > limit { return :over_limit(limit) }
+  :unknown_function(try unknown_function)
 }
 
 // Other sessions may have been at work during the question. Returns whether the change may still
@@ -332,11 +333,11 @@ fn recount(
 
   rows = reach.total()
   if rows - confirmed.total() > policy.limit {
-    warning = describe_growth(confirmed.total(), rows)
+    warning = messages.describe_growth(confirmed.total(), rows)
     return confirm(edit station, statement, warning, "{change.verb.name} {rows} or more")
   }
 
-  if rows != confirmed.total() { station.say("The count is now {rows.with_commas()}.", :note) }
+  if rows != confirmed.total() { station.say(messages.describe_new_count(rows), :note) }
   true
 }
 
@@ -435,60 +436,13 @@ fn confirm_uncounted(
 ) -> Bool {
   if count is :refused { return false }
   warning = if count is :partial(rows) {
-    remark = "What it takes with it couldn't be counted."
-    describe_reach(statement, change, Reach { rows }, station.psql.prompt.database, remark)
+    remark = messages.further_uncounted
+    messages.describe_reach(statement, change, Reach { rows }, station.psql.prompt.database, remark)
   } else {
-    "Its rows couldn't be counted."
+    messages.uncounted
   }
 
   confirm_blindly(edit station, statement, warning)
-}
-
-fn describe_growth(confirmed: Int, rows: Int) -> Text {
-  claim states_growth(result, rows)
-
-  "The count has grown from {confirmed.with_commas()} to {rows.with_commas()}."
-}
-
-spec fn states_growth(message: [u8], rows: Int) -> Bool {
-  opaque
-
-  message.ends_with(" to " + decimal_with_commas(rows) + ".")
-}
-
-fn describe_reach(
-  statement: Statement,
-  change: Change,
-  reach: Reach,
-  database: Str,
-  remark: Text?,
-) -> Text {
-  claim states_rows(result, reach.rows)
-  claim if remark is some(line) { closes_with(result, line) }
-
-  target = counts.excerpt(statement, change.target)
-  own = "{row_count(reach.rows)} of {target} to be {change.verb.participle} in {database}."
-  details = reach.details().map(line => "\n{line}").join("")
-  if remark is some(line) { "{own}{details}\n{line}" } else { "{own}{details}" }
-}
-
-spec fn closes_with(message: [u8], line: [u8]) -> Bool {
-  opaque
-
-  message.ends_with(line)
-}
-
-spec fn states_rows(message: [u8], rows: Int) -> Bool {
-  opaque
-
-  (decimal_with_commas(rows) + " row").is_prefix_of(message)
-}
-
-// Returns why a change that has been counted needs confirmation, or none if it doesn't.
-fn concern_about(change: Change, rows: Int, unknown_function: Text?, limit: Size) -> Text? {
-  if change.condition is none { return "It has no WHERE." }
-  if rows > limit { return "That's over the limit of {limit.with_commas()}." }
-  "It also calls {try unknown_function}(), whose effects aren't known."
 }
 
 // With no number to repeat, the user names the database.
