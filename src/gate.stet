@@ -9,10 +9,11 @@ import ./counts
 import ./habits
 import ./keyboard
 import ./keystrokes
+import ./losses { has_lost_connection_or_transaction }
 import ./messages { Concern, closes_with, states_growth, states_rows }
 import ./names
 import ./probes { count_further, count_rows, read_catalog, strings_conform }
-import ./prompts { Transaction }
+import ./questions { confirm, confirm_blindly }
 import ./reach { Reach, by_table, rows_in_all }
 import ./statements { Statement }
 import ./station { Station }
@@ -64,44 +65,15 @@ pub fn pass(edit station: Station, statement: Statement, policy: Policy) -> Bool
   before_count = station.psql.prompt.transaction
   is_cleared = clear(edit station, statement, policy)
   if has_lost_connection_or_transaction(station, before_count) {
-    station.say(loss_warning(before_count), :warning)
+    losses.warn(edit station, before_count)
   } else if is_cleared and not station.is_interrupted() {
     before = station.psql.prompt.transaction
     has_run = typist.run_and_show(edit station, statement.text, habits.of(statement.kinds()))
-    return check_transaction(edit station, statement, before) and has_run
+    return losses.check_after(edit station, statement, before) and has_run
   }
 
   station.say("Not run.", :warning)
   false
-}
-
-fn has_lost_connection_or_transaction(station: Station, before: Transaction) -> Bool {
-  station.psql.has_lost_connection()
-    or (before.is_open() and not station.psql.prompt.transaction.is_open())
-}
-
-fn loss_warning(before: Transaction) -> Str {
-  if before.is_open() { "The transaction is no longer open." } else { "The connection was lost." }
-}
-
-// Warns and returns false if a statement has lost the connection, or has left no transaction where
-// there should be one.
-fn check_transaction(edit station: Station, statement: Statement, before: Transaction) -> Bool {
-  after = station.psql.prompt.transaction
-  if after.is_open() and not station.psql.has_lost_connection() { return true }
-  kinds = statement.kinds()
-
-  // At the prompt, a new connection looks just like a COMMIT that worked.
-  has_ended_as_asked =
-    verdicts.ends_transaction(kinds) and after is :idle and not station.psql.has_lost_connection()
-  needs_warning = has_lost_connection_or_transaction(station, before) and not has_ended_as_asked
-  if needs_warning { station.say(loss_warning(before), :warning) }
-  if verdicts.begins_transaction(kinds) and not before.is_open() {
-    station.say("The transaction didn't begin.", :warning)
-    return false
-  }
-
-  not needs_warning
 }
 
 spec fn asks_to_end(kinds: [Kind]) -> Bool {
@@ -443,48 +415,4 @@ fn confirm_uncounted(
   }
 
   confirm_blindly(edit station, statement, warning)
-}
-
-// With no number to repeat, the user names the database.
-fn confirm_blindly(edit station: Station, statement: Statement, warning: Str) -> Bool {
-  // Enter alone can't confirm it, even if there's no database to name.
-  claim before confirm(_, _, _, phrase) { phrase.starts_with("run in") }
-
-  confirm(edit station, statement, warning, "run in {station.psql.prompt.database}".trim())
-}
-
-// Returns whether the user typed the phrase.
-fn confirm(edit station: Station, statement: Statement, warning: Str, phrase: Str) -> Bool {
-  claim before Station.read_answer(_, _, is_secret) {
-    not is_secret and Station.begin_question returned _
-  }
-
-  // Each key of the answer came after the question began, and none is a marked paste.
-  claim before keyboard.Keyboard.press(keys, _, event) {
-    keyboard.Keyboard.begin_question returned _
-      and keys.has_taken_new(event)
-      and event is not :paste(_)
-  }
-
-  // The warning is shown first, and the question names the phrase.
-  claim before Station.read_answer(_, question, _) {
-    (any Station.say(_, text, _) returned _ { warning.is_prefix_of(text) })
-      and ("Type \"" + phrase + "\"").is_prefix_of(question)
-  }
-
-  claim if succeeds and result {
-    last Station.read_answer returned some(answer) and answer.trim() == phrase
-  }
-
-  station.begin_question()
-  if station.is_interrupted() { return false }
-  station.say("Held: {statement.text.replace("\n", "\n      ")}", :plain)
-  if station.psql.prompt.server is some(server) { station.say("On {server}.", :warning) }
-  station.say("{warning}\n{station.psql.prompt.transaction.description}", :warning)
-  loop {
-    answer = station.read_answer("Type \"{phrase}\" to run it, or \"no\": ") else return false
-    if answer.trim() == phrase { return true }
-    if answer.trim().lower_ascii() is "no" | "n" { return false }
-    station.put_back(answer)
-  }
 }
