@@ -1,11 +1,25 @@
 // With standard_conforming_strings off, a backslash in a plain '…' can escape a quote, so that the
-// string doesn't end where we think. This finds such strings.
+// string doesn't end where we think. This finds such strings, and refuses them unless it's on.
 
+import ./messages
+import ./probes { strings_conform }
 import ./statements { Statement }
+import ./station { Station }
 import ./tokens { Lexer }
 
+// Warns and returns false if the server may not end the statement's strings where we do.
+pub fn check_backslashes(edit station: Station, statement: Statement) -> Bool {
+  claim if succeeds and result and has_plain_backslash(statement) { strings_conform returned true }
+
+  if not in_plain_string(statement) { return true }
+  conforms = strings_conform(edit station, statement)
+  if not conforms { station.say(messages.has_backslash, :warning) }
+
+  conforms and not station.psql.has_lost_connection()
+}
+
 // Whether a plain string has a backslash.
-pub fn in_plain_string(statement: Statement) -> Bool {
+fn in_plain_string(statement: Statement) -> Bool {
   claim if has_plain_backslash(statement) { result }
 
   statement.tokens.any(token => {

@@ -1,25 +1,20 @@
 // Decides whether a statement goes to the console. This is the only place that types a user's
 // statement.
 
-import ./backslashes
-import ./cascades
-import ./catalog { Catalog }
+import ./backslashes { check_backslashes }
 import ./changes { Change }
-import ./counts
 import ./habits
 import ./keyboard
 import ./keystrokes
 import ./losses { has_lost_connection_or_transaction }
+import ./measures { Count, measure }
 import ./messages { Concern, closes_with, states_growth, states_rows }
-import ./names
-import ./probes { count_further, count_rows, read_catalog, strings_conform }
+import ./probes { count_further, count_rows, read_catalog }
 import ./questions { confirm, confirm_blindly }
-import ./reach { Reach, by_table, rows_in_all }
+import ./reach { Reach, rows_in_all }
 import ./statements { Statement }
 import ./station { Station }
-import ./tallies { Tally }
 import ./tokens { Kind }
-import ./triggers { untrusted }
 import ./typist
 import ./verdicts
 
@@ -173,19 +168,6 @@ spec fn is_freshly_checked(statement: Statement) -> Bool {
     and after count_further(_, _, _, _, _) returned _ { check_backslashes returned true }
 }
 
-// Warns and returns false if the server may not end the statement's strings where we do.
-fn check_backslashes(edit station: Station, statement: Statement) -> Bool {
-  claim if succeeds and result and backslashes.has_plain_backslash(statement) {
-    strings_conform returned true
-  }
-
-  if not backslashes.in_plain_string(statement) { return true }
-  conforms = strings_conform(edit station, statement)
-  if not conforms { station.say(messages.has_backslash, :warning) }
-
-  conforms and not station.psql.has_lost_connection()
-}
-
 fn clear_change(
   edit station: Station,
   statement: Statement,
@@ -230,7 +212,7 @@ fn clear_change(
   }
 
   claim if succeeds and result {
-    confirm never returned false and measure never returned :refused
+    confirm never returned false and measure never returned :abandoned
   }
 
   // A question gives the count that came back, and has the total in its phrase, or says what
@@ -247,7 +229,7 @@ fn clear_change(
       :partial(rows) =>
         states_rows(text, rows) and closes_with(text, "What it takes with it couldn't be counted.")
       :failed => text == "Its rows couldn't be counted."
-      :refused => false
+      :abandoned => false
     }
   }
 
@@ -258,9 +240,7 @@ fn clear_change(
   claim before count_rows(_, _, _) { count_rows never called or confirm returned true }
   claim count_rows.calls.size <= 2
 
-  before = station.psql.prompt.transaction
   count = measure(edit station, statement, change, policy.trusted)
-  if has_lost_connection_or_transaction(station, before) { return false }
   :whole(reach) = count else return confirm_uncounted(edit station, statement, change, count)
 
   total = reach.total()
@@ -293,9 +273,7 @@ fn recount(
   policy: Policy,
 ) -> Bool {
   if not check_backslashes(edit station, statement) { return false }
-  before = station.psql.prompt.transaction
   count = measure(edit station, statement, change, policy.trusted)
-  if has_lost_connection_or_transaction(station, before) { return false }
   :whole(reach) = count else return confirm_uncounted(edit station, statement, change, count)
   for trigger in reach.triggers {
     if not confirmed.triggers.has(trigger) and trigger.line() is some(line) {
@@ -313,100 +291,13 @@ fn recount(
   true
 }
 
-// What came of an attempt to count a change.
-type Count =
-  | whole(Reach)
-  | partial(rows: Int)  // its own rows, but not what it takes with it
-  | failed
-  | refused  // since the server may now misread its strings
-
-// Counts a change's rows, and then what it takes with it. After Ctrl-C it starts no further query.
-fn measure(edit station: Station, statement: Statement, change: Change, trusted: [Text]) -> Count {
-  claim count_rows.calls.size <= 1
-  claim if succeeds {
-    last count_rows(statement: statement, change: change) returned own and match result {
-      :whole(counted) => own == counted.rows
-      :partial(counted) => own == counted
-      :failed => own is none
-      :refused => check_backslashes returned false
-    }
-  }
-
-  // A whole count has all the triggers that were found. If any key acts, it has every further row
-  // that the console counted.
-  claim if succeeds and result is :whole(counted) {
-    (last untrusted returned found and counted.triggers == found)
-      and last cascades.follow returned some(followed)
-      and if followed.steps.is_empty() {
-        counted.further.is_empty()
-      } else {
-        last count_further returned some(answer)
-          and rows_in_all(counted) == counted.rows + answer.sum(tally => tally.rows)
-      }
-  }
-
-  // Each part is worked out from the catalog that was read for this count.
-  claim before cascades.follow(tables, parts, assigned) {
-    is_fresh(tables, statement, change)
-      and parts == change
-      and assigned == names.assigned_columns(statement, change)
-  }
-
-  claim before untrusted(tables, plan, _, _, functions) {
-    is_fresh(tables, statement, change)
-      and functions == trusted
-      and last cascades.follow returned some(followed)
-      and identical(plan, followed)
-  }
-
-  // Triggers are left out by the rows that this count found.
-  claim before untrusted(_, plan, own, others, _) {
-    last count_rows returned some(counted)
-      and own == counted
-      and if plan.steps.is_empty() {
-        others.is_empty()
-      } else {
-        last count_further returned some(answer) and others == answer[..]
-      }
-  }
-
-  claim before count_further(_, given, parts, tables, plan) {
-    is_fresh(tables, given, parts)
-      and last cascades.follow returned some(followed)
-      and identical(plan, followed)
-  }
-
-  rows = count_rows(edit station, statement, change) else return :failed
-  if station.is_interrupted() { return :partial(rows) }
-  if not check_backslashes(edit station, statement) { return :refused }
-  catalog = read_catalog(edit station, statement, change) else return :partial(rows)
-  columns = names.assigned_columns(statement, change)
-  cascade = cascades.follow(catalog, change, columns) else return :partial(rows)
-  tallies = if cascade.steps.is_empty() {
-    List<Tally>()
-  } else {
-    if station.is_interrupted() { return :partial(rows) }
-    if not check_backslashes(edit station, statement) { return :refused }
-    count_further(edit station, statement, change, catalog, cascade) else return :partial(rows)
-  }
-
-  further = by_table(catalog, tallies) else return :partial(rows)
-  triggers = untrusted(catalog, cascade, rows, tallies, trusted)
-  :whole(Reach { rows, further, triggers })
-}
-
-spec fn is_fresh(tables: Catalog, statement: Statement, change: Change) -> Bool {
-  last read_catalog(statement: statement, change: change) returned some(found)
-    and identical(tables, found)
-}
-
 fn confirm_uncounted(
   edit station: Station,
   statement: Statement,
   change: Change,
   count: Count,
 ) -> Bool {
-  if count is :refused { return false }
+  if count is :abandoned { return false }
   warning = if count is :partial(rows) {
     remark = messages.further_uncounted
     messages.describe_reach(statement, change, Reach { rows }, station.psql.prompt.database, remark)
