@@ -17,13 +17,14 @@ pub fn of(kinds: [Kind]) -> Habit {
   has_variable = kinds.has(:doubtful(:variable))
   some(:command(command)) = kinds.last() else return if has_variable { :asks } else { :prints }
 
-  names = [command.name] + command.later_names
+  names = [command.name] + command.later_names()
   if names.any(name => name is "c" | "connect" | "i" | "include" | "ir" | "include_relative") {
     return :connects
   }
 
   runs_program = names.has("!")
-    or command.words.any(word => word == "program" or word.starts_with("|") or word.has('`'))
+    or command.lower_words()
+      .any(word => word == "program" or word.starts_with("|") or word.has('`'))
   if has_variable or runs_program or names.has("password") { return :asks }
   if verdicts.judge(kinds, []) is :unrecognized(:unknown_command) { :unknown } else { :prints }
 }

@@ -11,6 +11,7 @@ test habit {
   `\password`                       => :asks
   `\! ssh db`                       => :asks
   `select 1 \g |gpg -c`             => :asks
+  `\copy t to PROGRAM 'gpg -c'`     => :asks
   `:staging;`                       => :asks
   `\x \c staging`                   => :connects
   `\i fix.sql`                      => :connects

@@ -1,8 +1,7 @@
 // Starting the program. The tests of whole sessions are in sessions/, by subject.
 
-import tasks
 import server/scenarios { run_command, start_command }
-import ./sessions/rig { Delivery, Recording, User, Wire, fake_console, is_count, rehearse }
+import ./sessions/rig { Recording, User, Wire, fake_console }
 
 with Wire = Recording.new()
 

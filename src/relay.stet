@@ -78,7 +78,7 @@ fn run_in_turn(edit station: Station, statement: Statement, policy: Policy) -> B
 
   // After a \c, the prompt shows another database, or the command named this one and nothing else.
   claim if succeeds and result and statement.tokens.last()?.kind is some(:command(command)) {
-    if is_switch(command.name) or any name in command.later_names { is_switch(name) } {
+    if is_switch(command.name) or any name in command.later_names() { is_switch(name) } {
       station.psql.prompt.database != old station.psql.prompt.database
         or (command.is_plain
           and statement.text.word_list() is [_, argument]
@@ -88,7 +88,7 @@ fn run_in_turn(edit station: Station, statement: Statement, policy: Policy) -> B
 
   // Nothing goes on after two of them, since the prompt would change if only the first worked.
   claim if succeeds and result and statement.tokens.last()?.kind is some(:command(command)) {
-    ([command.name] + command.later_names).count(name => is_switch(name)) <= 1
+    ([command.name] + command.later_names()).count(name => is_switch(name)) <= 1
   }
 
   database = copy station.psql.prompt.database
@@ -111,9 +111,9 @@ spec fn is_switch(command_name: Str) -> Bool { command_name == "c" or command_na
 // hasn't changed, any other argument may have asked for another server or user.
 fn is_doubtful_switch(statement: Statement, before: Str, after: Str) -> Bool {
   some(:command(command)) = statement.tokens.last()?.kind else return false
-  switches = ([command.name] + command.later_names).count(name => name is "c" | "connect")
+  switches = ([command.name] + command.later_names()).count(name => name is "c" | "connect")
 
-  // The command's own words won't do, since they're in lower case and stop at a quote.
+  // The command's own words won't do, since they leave out what's in quotes.
   only_names_it = command.is_plain and statement.text.words().list() is [_, name] and name == after
   switches > 1 or (switches == 1 and after == before and not only_names_it)
 }

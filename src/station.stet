@@ -7,7 +7,7 @@ import extra/tui { Editor }
 import ./display { Display, Tone }
 import ./keyboard { Entry, Keyboard, Urgent }
 import ./psql { Psql }
-import ./prompts
+import ./prompts { Prompt }
 
 // The failure that ends a session, with the code to exit with.
 pub data Ended { code: u8 }
@@ -43,7 +43,7 @@ pub fn Station.close(edit self) { write(@display.finish()) }
 pub fn Station.read_line(edit self, mark: Char?) -> Entry {
   @psql.forget_lost_connection()
   loop {
-    label = prompts.Prompt { ..@psql.prompt, mark: mark else @psql.prompt.mark }.text()
+    label = Prompt { ..@psql.prompt, mark: mark else @psql.prompt.mark }.text()
     match @keyboard.continue_line(edit @editor) {
       some(:line(text)) => {
         @display.print_entry(label, text)

@@ -19,11 +19,17 @@ pub type Kind =
 // One of psql's backslash commands, which runs to the end of its line.
 pub data Command {
   name: Text,
-  // the rest of the line in lower case, with only the opening mark of each quote
+  // the rest of the line, with only the opening mark of each quote
   words: List<Text> = [],
   has_arguments: Bool = false,
-  is_plain: Bool = true,         // whether the line has no second command and no `shell command`
-  later_names: List<Text> = [],  // those of any further commands on the line
+  is_plain: Bool = true,  // whether the line has no second command and no `shell command`
+}
+
+pub fn Command.lower_words(self) -> List<Text> { @words.map(word => word.lower_ascii()) }
+
+// Returns the names of any further commands on the line.
+pub fn Command.later_names(self) -> List<Text> {
+  @words.filter_map(word => copy try word.strip_prefix("\\"))
 }
 
 // Text that the console may not read as we do.
@@ -221,13 +227,11 @@ fn number_size(rest: Str) -> Size {
 fn read_command(line: Str) -> Command {
   name = line[..end_of_run(line, 0, byte => not blanks.has(byte) and byte != '\\')]
   arguments = line[name.size..]
-  words = command_words(arguments)
   Command {
     name,
-    words: words.map(word => word.lower_ascii()),
+    words: command_words(arguments),
     has_arguments: not arguments.is_blank(),
     is_plain: not line.has('\\') and not line.has('`'),
-    later_names: words.filter_map(word => copy try word.strip_prefix("\\")),
   }
 }
 
@@ -294,6 +298,8 @@ spec fn closing(text: [u8], at: Int, quote: u8, has_escapes: Bool) -> Int? {
 }
 
 // Only quote marks and backslashes decide where a quote ends. Any other bytes can be changed.
+// `quoted_words_never_change_tokens` is only about the tokens' kinds. This adds that the quote ends
+// at the same byte, which matters since a count copies a statement's text by its tokens' places.
 pub proof fn words_never_end_a_quote(a: [u8], b: [u8], at: Int, quote: u8, has_escapes: Bool) {
   require a.size == b.size
   require every i in 0..a.size {

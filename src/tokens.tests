@@ -39,14 +39,17 @@ test kinds {
   "a::b"              => [:word("a"), :cast, :word("b")]
   ":id :'id'"         => [:doubtful(:variable), :symbol(':'), :string]
   "1where"            => [:doubtful(:joined_number), :word("where")]
-  `\c Shop 'a b' c`   => [:command(Command { name: "c", words: ["shop", "'", "c"], has_arguments: true, is_plain: true, later_names: [] })]
-  `\x\g`              => [:command(Command { name: "x", words: ["\\g"], has_arguments: true, is_plain: false, later_names: ["g"] })]
-  "\\echo `id`"       => [:command(Command { name: "echo", words: ["`"], has_arguments: true, is_plain: false, later_names: [] })]
+  `\c Shop 'a b' c`   => [:command(Command { name: "c", words: ["Shop", "'", "c"], has_arguments: true, is_plain: true })]
+  `\x\g`              => [:command(Command { name: "x", words: ["\\g"], has_arguments: true, is_plain: false })]
+  "\\echo `id`"       => [:command(Command { name: "echo", words: ["`"], has_arguments: true, is_plain: false })]
 }
 
-fn later_names(arguments: Str) -> List<Text> { read_command("x{arguments}").later_names }
+fn later_names(arguments: Str) -> List<Text> { read_command("x{arguments}").later_names() }
 
 test later_names {
+  `\g`                     => ["g"]
+  ` Shop 'a b' c`          => []
+  ` \C Title`              => ["C"]
   ` a\x\c b`               => ["x", "c"]
   ` '\c' "\c" 'a\' \c' \t` => ["t"]
   ` "a\" \c`               => ["c"]

@@ -107,9 +107,9 @@ fn Session.run(edit self, statement: Statement) -> Text {
 
     // The relay types this before a string with a backslash, and expects its label back.
     [:word("show"), :word("standard_conforming_strings"), :command(command)]
-      if command.name == "gset" and command.words.first() is some(label) => "{label} on"
+      if command.name == "gset" and command.lower_words().first() is some(label) => "{label} on"
     [:word("with"), .., :command(command)]
-      if command.name == "gset" and command.words.first() is some(label) =>
+      if command.name == "gset" and command.lower_words().first() is some(label) =>
         replies.answer(@databases[@open], Phrase.of(statement), label)
     [.., :command(command)] if command.name != "g" =>
       "the toy console can't run \\{command.name} here"
@@ -122,7 +122,7 @@ fn Session.run_command(edit self, command: Command) -> Text {
     "?" | "h" => return help
     "d" | "dt" => return @databases[@open].describe()
     "l" => return grid(["database"], @databases.map((name, _) => [name]))
-    "c" | "connect" => return @connect(command.words.first() else copy @open)
+    "c" | "connect" => return @connect(command.lower_words().first() else copy @open)
     "q" | "quit" => @has_quit = true
     "set" | "pset" => {}  // The relay types these as it starts.
     else => return "invalid command \\{command.name}"
