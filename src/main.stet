@@ -17,6 +17,7 @@ import ./station { Ended, Station }
 import ./toy/repl
 import ./typist
 import ./variables
+import ./waits
 
 // A user's statement only reaches the console through the gate. A hidden query is only a count, or
 // reads the catalog, or asks how the server reads strings.
@@ -44,6 +45,7 @@ claim never uses Pty.type_line except [
   Psql.seal_prompts,
 ]
 
+claim never uses passwords.relay except [waits.await_prompt]
 claim never uses Pty.send except [Pty.type_line, Pty.interrupt]
 
 // A lost connection is only forgotten when the user is asked for a new line.

@@ -6,8 +6,8 @@ import terminal { Screen }
 import extra/tui { Editor }
 import ./display { Display, Tone }
 import ./keyboard { Entry, Keyboard, Urgent }
-import ./psql { Psql }
 import ./prompts { Prompt }
+import ./psql { Psql }
 
 // The failure that ends a session, with the code to exit with.
 pub data Ended { code: u8 }
