@@ -104,7 +104,7 @@ test "Ctrl-C during the second count refuses the change, and holds the rest" wit
   })
 }
 
-test "deleting customers in practice counts their orders, and takes them too" with scenarios {
+test "deleting the toy's customers counts their orders, and takes them too" with scenarios {
   in_scene(() => {
     user = User.start()
     deletion = "delete from customers where id <= 2;"
