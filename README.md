@@ -58,8 +58,8 @@ Options go before `run` or `practice`:
 ## What's proved, and what's only tested
 The proofs are about what the relay decides, given what it has read. These things are proved:
 - A statement is handed to the console only if it was judged harmless, found to be small, or confirmed with its phrase.
-- Words and semicolons inside quotes or comments don't change what kind of statement it's judged to be, or end it.
-- A deletion or an update runs unasked only if it has a WHERE, its count was shown, its total is within the limit, and no untrusted trigger was found.
+- Words and semicolons inside quotes or comments don't change what kind of statement it's judged to be, or end it. That psql agrees on where those end is only tested.
+- A recognized deletion or update runs unasked only if it has a WHERE, its count was shown, its total is within the limit, and no untrusted trigger was found.
 - Keys that came before a question can't answer it, and nor can a paste that your terminal marks as one.
 - Once you refuse a statement, or the relay notices a lost connection or transaction, what has arrived after it is held.
 
@@ -175,7 +175,7 @@ These rules are about what the relay found. Finding it is only tested: reading t
 - The number that's first shown is the one that the console printed for the change's own rows. The number in a phrase, and the one that a count is said to have grown to, is that count's total. If a count failed, the question says so.
 - In a transaction, each of a count's queries comes after a SAVEPOINT, which is then rolled back and released, unless the transaction or the session has ended. The answer is only used if the prompt is then as it was. Nothing is counted in a failed transaction.
 - If a count opens a transaction, a ROLLBACK is typed. It's never typed in a transaction of yours that the prompt shows. That the queries about the catalog and further rows only read, and so fire no trigger, is only tested.
-- A change is only counted if no unknown or unsteady function was found in the parts that the count repeats. Finding them is only tested.
+- A change is only counted if no unknown function, and no unsteady one such as `random()`, was found in the parts that the count repeats. Finding them is only tested.
 
 ### Answers (5)
 - A question begins only once no key has been read for 300 ms, and its warning is shown before an answer is read.
